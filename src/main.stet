@@ -1,0 +1,53 @@
+// A household's receipt store, which keeps receipts attached to the entries of a plain text ledger
+// as that's edited. NOTES.md lists what must always hold, and README.md says what checks each rule.
+
+import cores
+import settings
+import system
+import server/attachments
+import server/auth
+import server/config
+import server/http
+import server/members
+import server/saved_state
+import ./accounts
+import ./receipt_routes
+import ./state { database }
+
+fn add_routes(edit router: http.Router<Text>) {
+  accounts.add_routes(edit router)
+  receipt_routes.add_routes(edit router)
+  router.health("/healthz", () => true)
+}
+
+fn sign_in(request: http.SignInRequest) -> auth.SignIn<Text> {
+  members.identify_caller(request, database.members())
+}
+
+fn main() {
+  system.private_file_modes()  // so that this machine's other users can't read what it saves
+  host = settings.host("HOST") else "127.0.0.1"
+  port = settings.port("PORT") else 8080
+  http_config = http.Config {
+    max_body: 65_536,
+    logged_params: ["id"],  // The log shows each write's :id, so it mustn't be a secret.
+  }
+
+  // Check the settings first, since opening the data may upgrade it, and that can't be undone.
+  http_config.validate(host)
+  options = saved_state.Options { files: attachments.Options { max_bytes_per_owner: 20 << 30 } }
+  with saved_state.Store = database.open(options) {
+    members.add_admin_from_env("BOOKKEEPER_NAME", "BOOKKEEPER_PASSWORD", database)
+    cores.each(config.core_count(port), _ => {
+      http.serve(
+        host,
+        port,
+        http_config,
+        sign_in,
+        http.coded_errors,
+        add_routes,
+        store: database.upkeep(),
+      )
+    })
+  }
+}

@@ -1,0 +1,46 @@
+// The stored data, and the rules that every change to it has to follow.
+import server/saved_state { Tx }
+import server/store
+import ./receipt { Receipt }
+
+pub data ReceiptIndexes {
+  content: store.Index<(Text, Int, Int)>,  // the file's hash, the day and the total
+}
+
+pub ReceiptIndexes is store.Indexes<Text, Receipt> {
+  fn add_keys(edit self, _id: Text, receipt: Receipt) {
+    // A receipt that was uploaded twice could be assigned twice. The file alone isn't the key,
+    // since one photo may show several receipts.
+    details = receipt.details
+    @content.add_unique(
+      (receipt.upload.file.sha256, details.date.day_number(), details.total_cents)
+    )
+  }
+}
+
+pub type State {
+  pub receipts: store.Table<Text, Receipt, store.InMemory, ReceiptIndexes> = store.Table(),
+}
+
+pub State is store.Tables
+
+pub const database = saved_state.Database<State>.new()
+
+pub State is saved_state.Stored {
+  keeps_members = true
+  keeps_files = true
+
+  // This runs after every change, whichever route made it. If a rule is broken, nothing is saved.
+  fn rules(before: State, after: State, edit tx: Tx) {
+    // A new table won't compile until it's listed here.
+    State { receipts } = after
+
+    uploads_are_fixed = receipts.all_changes(before.receipts, (_, was, now) => match (was, now) {
+      (some(old_row), some(new_row)) => old_row.upload == new_row.upload
+      (none, some(new_row)) => new_row.upload.member_id == tx.user_id
+      (_, none) => true
+    })
+
+    tx.guard_rule("a receipt keeps the file and the uploader that it came with", uploads_are_fixed)
+  }
+}

@@ -1,0 +1,28 @@
+// These tests break each rule in `State.rules` on purpose. The routes never do, so nothing else
+// would notice if a rule were weakened or removed.
+import time
+import server/attachments { fake_file }
+import ./receipt { Details, Upload }
+
+fn receipt_of(member_id: Str, contents: Str) -> Receipt {
+  upload = Upload { member_id, file: fake_file(contents), media_type: "image/png" }
+  date = time.Date { year: 2027, month: 1, day: 5 }
+  Receipt { upload, details: Details { date, merchant: "Grocer", total_cents: 5000 } }
+}
+
+// Returns whether the rules let `user_id` make this edit, starting from a State in which Ann has
+// the receipt "r".
+fn is_allowed(user_id: Str, make_edit: fn(edit State)) -> Bool {
+  var before = State {}
+  before.receipts.put("r", receipt_of("ann", "photo"))
+  var after = copy before, tx = saved_state.fake_tx(user_id, Moment.epoch())
+  make_edit(edit after)
+  saved_state.run_rules(before, after, edit tx)
+  tx.broken_rule is none
+}
+
+test "a receipt keeps the file and the uploader that it came with" {
+  expect is_allowed("ann", state => state.receipts.put("new", receipt_of("ann", "scan")))
+  expect not is_allowed("ann", state => state.receipts.put("new", receipt_of("bo", "scan")))
+  expect not is_allowed("ann", state => state.receipts.put("r", receipt_of("ann", "scan")))
+}
