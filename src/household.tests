@@ -1,14 +1,25 @@
 // Helpers for the tests that run the real server on a simulated network, disk and clock.
+import json
 import server/scenarios { Reply, TestClient, anonymous, as_user }
+import ./main
 
-pub const server_settings: List<Text> = ["BOOKKEEPER_NAME=bea", "BOOKKEEPER_PASSWORD=bea password"]
+pub fn with_server(scene: fn()) {
+  settings = ["BOOKKEEPER_NAME=bea", "BOOKKEEPER_PASSWORD=bea password"]
+  scenarios.run(main.main, settings: settings, scene)
+}
 
-pub fn log_in(name: Str) -> TestClient {
+pub fn logged_in(name: Str) -> TestClient {
   as_user(name)
     .with_login(anonymous().post("/login", "name={name}&password={name}+password", :form))
 }
 
-pub fn bookkeeper() -> TestClient { log_in("bea") }
+pub fn bookkeeper() -> TestClient { logged_in("bea") }
+
+pub fn new_person(name: Str, role: Str) -> TestClient {
+  body = json.object().put("name", name).put("password", "{name} password").put("role", role)
+  expect bookkeeper().post("/people", body.finish()).status() == 201
+  logged_in(name)
+}
 
 pub fn post_receipt(client: TestClient, date: Str, merchant: Str, cents: Int) -> Reply {
   query = "date={date}&merchant={merchant.percent_encode()}&total_cents={cents}"

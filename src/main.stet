@@ -10,6 +10,7 @@ import server/config
 import server/http
 import server/members
 import server/saved_state
+import ./access { Role }
 import ./accounts
 import ./receipt_routes
 import ./state { database }
@@ -24,12 +25,13 @@ fn sign_in(request: http.SignInRequest) -> auth.SignIn<Text> {
   members.identify_caller(request, database.members())
 }
 
-fn main() {
+pub fn main() {
   system.private_file_modes()  // so that this machine's other users can't read what it saves
   host = settings.host("HOST") else "127.0.0.1"
   port = settings.port("PORT") else 8080
   http_config = http.Config {
     max_body: 65_536,
+    staff_role: Role.bookkeeper.level,
     logged_params: ["id"],  // The log shows each write's :id, so it mustn't be a secret.
   }
 
@@ -37,7 +39,12 @@ fn main() {
   http_config.validate(host)
   options = saved_state.Options { files: attachments.Options { max_bytes_per_owner: 20 << 30 } }
   with saved_state.Store = database.open(options) {
-    members.add_admin_from_env("BOOKKEEPER_NAME", "BOOKKEEPER_PASSWORD", database)
+    members.add_admin_from_env(
+      "BOOKKEEPER_NAME",
+      "BOOKKEEPER_PASSWORD",
+      database,
+      Role.bookkeeper.level,
+    )
     cores.each(config.core_count(port), _ => {
       http.serve(
         host,

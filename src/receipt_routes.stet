@@ -6,6 +6,7 @@ import server/attachments
 import server/http { Created, Reply, Request, SignedIn }
 import server/rules
 import server/verbs { Verbs }
+import ./access
 import ./money { Cents }
 import ./receipt { Details, Merchant, Receipt, Upload }
 import ./state { database }
@@ -48,7 +49,10 @@ fn upload(caller: SignedIn<Text>, edit out: http.Stream, request: Request, new: 
     max_file_bytes,
     edit out,
     database,
-    (_, tx) => tx.user_id,
+    (_, tx) => {
+      access.permit(tx.role, :add_receipt)
+      tx.user_id
+    },
     (state, tx, file) => {
       error.check(file.blob.size > 0, "send the receipt's file as the body", code: "empty_file")
       id = tx.new_id()

@@ -1,6 +1,7 @@
 // The stored data, and the rules that every change to it has to follow.
 import server/saved_state { Tx }
 import server/store
+import ./access { Role }
 import ./receipt { Receipt }
 
 pub data ReceiptIndexes {
@@ -35,6 +36,15 @@ pub State is saved_state.Stored {
     // A new table won't compile until it's listed here.
     State { receipts } = after
 
+    is_bookkeeper = tx.role == Role.bookkeeper.level
+    is_family = tx.role == Role.family.level
+
+    only_own_receipts = receipts.all_changes(before.receipts, (_, was, now) => {
+      is_bookkeeper or (is_family and is_own(was, tx.user_id) and is_own(now, tx.user_id))
+    })
+
+    tx.guard_rule("only the bookkeeper or its uploader changes a receipt", only_own_receipts)
+
     uploads_are_fixed = receipts.all_changes(before.receipts, (_, was, now) => match (was, now) {
       (some(old_row), some(new_row)) => old_row.upload == new_row.upload
       (none, some(new_row)) => new_row.upload.member_id == tx.user_id
@@ -43,4 +53,9 @@ pub State is saved_state.Stored {
 
     tx.guard_rule("a receipt keeps the file and the uploader that it came with", uploads_are_fixed)
   }
+}
+
+fn is_own(row: Receipt?, member_id: Str) -> Bool {
+  receipt = row else return true
+  receipt.upload.member_id == member_id
 }

@@ -12,17 +12,29 @@ fn receipt_of(member_id: Str, contents: Str) -> Receipt {
 
 // Returns whether the rules let `user_id` make this edit, starting from a State in which Ann has
 // the receipt "r".
-fn is_allowed(user_id: Str, make_edit: fn(edit State)) -> Bool {
+fn is_allowed(user_id: Str, role: Role, make_edit: fn(edit State)) -> Bool {
   var before = State {}
   before.receipts.put("r", receipt_of("ann", "photo"))
-  var after = copy before, tx = saved_state.fake_tx(user_id, Moment.epoch())
+  var after = copy before, tx = saved_state.fake_tx(user_id, Moment.epoch(), role.level)
   make_edit(edit after)
   saved_state.run_rules(before, after, edit tx)
   tx.broken_rule is none
 }
 
 test "a receipt keeps the file and the uploader that it came with" {
-  expect is_allowed("ann", state => state.receipts.put("new", receipt_of("ann", "scan")))
-  expect not is_allowed("ann", state => state.receipts.put("new", receipt_of("bo", "scan")))
-  expect not is_allowed("ann", state => state.receipts.put("r", receipt_of("ann", "scan")))
+  expect is_allowed("ann", :family, state => state.receipts.put("new", receipt_of("ann", "scan")))
+  expect not is_allowed(
+    "ann",
+    :family,
+    state => state.receipts.put("new", receipt_of("bo", "scan")),
+  )
+  expect not is_allowed("ann", :family, state => state.receipts.put("r", receipt_of("ann", "scan")))
+}
+
+test "only the bookkeeper or its uploader changes a receipt" {
+  expect is_allowed("ann", :family, state => state.receipts.remove("r"))
+  expect is_allowed("bea", :bookkeeper, state => state.receipts.remove("r"))
+  expect not is_allowed("bo", :family, state => state.receipts.remove("r"))
+  expect not is_allowed("al", :accountant, state => state.receipts.remove("r"))
+  expect not is_allowed("al", :accountant, state => state.receipts.put("new", receipt_of("al", "")))
 }

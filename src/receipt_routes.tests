@@ -1,10 +1,9 @@
-// These tests run the real server on a simulated network, disk and clock.
 import server/scenarios { anonymous, kill, start }
-import ./household { bookkeeper, post_receipt, server_settings }
+import ./household { bookkeeper, post_receipt, with_server }
 
-fn with_server(scene: fn()) { scenarios.run(main, settings: server_settings, scene) }
+with scenarios
 
-test "a receipt is stored once, and survives a crash" with scenarios {
+test "a receipt is stored once, and survives a crash" {
   with_server(() => {
     bea = bookkeeper()
     reply = post_receipt(bea, "2027-01-05", "Grocer", 5000)
@@ -18,7 +17,7 @@ test "a receipt is stored once, and survives a crash" with scenarios {
   })
 }
 
-test "a receipt needs a member, a file, a real date, a merchant and whole cents" with scenarios {
+test "a receipt needs a member, a file, a real date, a merchant and whole cents" {
   with_server(() => {
     bea = bookkeeper()
     expect post_receipt(anonymous(), "2027-01-05", "Grocer", 5000).status() == 401

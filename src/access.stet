@@ -1,0 +1,42 @@
+// Who may do what. Handlers ask here, and don't test a caller's role themselves.
+import error
+import json { Json }
+
+// `level` is the role that server/members stores. It lets the bookkeeper, who has the highest,
+// manage the others. Rights don't otherwise grow with it: see `may`.
+pub table Role | level: Int {
+  accountant   | 0
+  family       | 1
+  bookkeeper   | 2
+}
+
+pub Role is Json
+
+pub fn Role.of_level(level: Int) -> Role? {
+  match level {
+    0 => :accountant
+    1 => :family
+    2 => :bookkeeper
+    else => none
+  }
+}
+
+pub type Action = add_receipt | read_books | keep_books
+
+table may(role: Role, action: Action) -> Bool {
+  :bookkeeper | _            => true
+  :family     | :add_receipt => true
+  :accountant | :read_books  => true
+  _           | _            => false
+}
+
+fn allows(level: Int, action: Action) -> Bool {
+  Role.of_level(level) is some(role) and may(role, action)
+}
+
+// Inside a change, pass `tx.role`, so that a proof of the rules knows it too.
+pub fn permit(level: Int, action: Action) {
+  if not allows(level, action) {
+    fail error.forbidden("your role doesn't allow that", code: "not_allowed")
+  }
+}

@@ -1,0 +1,38 @@
+import server/scenarios { anonymous }
+import ./household { new_person, bookkeeper, logged_in, post_receipt, with_server }
+
+with scenarios
+
+test "only the bookkeeper adds people, and the accountant can't upload" {
+  with_server(() => {
+    (bea, ann, al) = (bookkeeper(), new_person("ann", "family"), new_person("al", "accountant"))
+    expect post_receipt(ann, "2027-01-05", "Grocer", 5000).status() == 201
+    expect post_receipt(al, "2027-01-05", "Cafe", 400).status() == 403
+
+    body = `{"name":"eve","password":"eve password","role":"family"}`
+    expect ann.post("/people", body).status() == 403 and al.post("/people", body).status() == 403
+    expect bea.post("/people", body.replace("family", "bookkeeper")).status() == 400
+    expect ann.get("/people").status() == 403
+    expect al.get("/people").text_at("items.1.role") == "family"
+  })
+}
+
+test "someone who is removed loses access, and the bookkeeper can't be removed" {
+  with_server(() => {
+    (bea, ann) = (bookkeeper(), new_person("ann", "family"))
+    people = bea.get("/people")
+    expect bea.delete("/people/{people.text_at("items.0.id")}").status() == 403
+    expect bea.delete("/people/{people.text_at("items.1.id")}").status() == 204
+    expect post_receipt(ann, "2027-01-05", "Grocer", 5000).status() == 401
+  })
+}
+
+test "a new password replaces the one that the bookkeeper chose" {
+  with_server(() => {
+    ann = new_person("ann", "family")
+    body = `{"password":"ann password","new_password":"only ann knows"}`
+    expect ann.post("/password", body).status() == 200
+    expect anonymous().post("/login", "name=ann&password=ann+password", :form).status() == 401
+    expect anonymous().post("/login", "name=ann&password=only+ann+knows", :form).status() == 200
+  })
+}
