@@ -1,6 +1,8 @@
 // Who may do what. Handlers ask here, and don't test a caller's role themselves.
 import error
 import json { Json }
+import ./receipt { Receipt }
+import ./state { State }
 
 // `level` is the role that server/members stores. It lets the bookkeeper, who has the highest,
 // manage the others. Rights don't otherwise grow with it: see `may`.
@@ -39,4 +41,23 @@ pub fn permit(level: Int, action: Action) {
   if not allows(level, action) {
     fail error.forbidden("your role doesn't allow that", code: "not_allowed")
   }
+}
+
+// Family members see only the receipts that they uploaded.
+pub fn may_see(level: Int, member_id: Str, receipt: Receipt) -> Bool {
+  allows(level, :read_books)
+    or (allows(level, :add_receipt) and receipt.upload.member_id == member_id)
+}
+
+// A receipt that the member may not see gets 404, as if it didn't exist.
+pub fn receipt_to_read(state: State, level: Int, member_id: Str, id: Str) -> Receipt {
+  receipt = error.found(state.receipts.get(id))
+  if not may_see(level, member_id, receipt) { fail error.not_found() }
+  receipt
+}
+
+// Returns a receipt that the member may correct or delete.
+pub fn receipt_to_change(state: State, level: Int, member_id: Str, id: Str) -> Receipt {
+  permit(level, :add_receipt)
+  receipt_to_read(state, level, member_id, id)
 }

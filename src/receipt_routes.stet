@@ -3,17 +3,23 @@ import error
 import json { Json }
 import time
 import server/attachments
-import server/http { Created, Reply, Request, SignedIn }
+import server/http { Created, Reply, Request, Response, SignedIn }
 import server/rules
 import server/verbs { Verbs }
 import ./access
 import ./money { Cents }
+import ./paging { Page, Wanted }
 import ./receipt { Details, Merchant, Receipt, Upload }
 import ./state { database }
 
 const max_file_bytes = 25 << 20
 
 pub fn add_routes(edit router: http.Router<Text>) {
+  router.read("GET /receipts", list)
+  router.read("GET /receipts/:id", show)
+  router.stream("GET /receipts/:id/file", download)
+  router.write("PUT /receipts/:id", correct)
+  router.write("DELETE /receipts/:id", delete)
   router.with(http.Options { max_body: max_file_bytes, stream_body: true }, group => {
     group.write_stream("POST /receipts", upload)
   })
@@ -30,6 +36,29 @@ data ReceiptView is Json {
 fn view(id: Str, receipt: Receipt) -> ReceiptView {
   Details { date, merchant, total_cents } = receipt.details
   ReceiptView { id, date, merchant, total_cents, uploaded_by: receipt.upload.member_id }
+}
+
+fn list(caller: SignedIn<Text>, request: Request, wanted: Wanted) -> Page<ReceiptView> {
+  database.read(request, state => {
+    rows = state.receipts.all_by(it => it.date)
+    paging.reply(rows.page(wanted.cursor, wanted.limit, (id, receipt) => {
+      if access.may_see(caller.role, caller.id, receipt) { some(view(id, receipt)) } else { none }
+    }))
+  })
+}
+
+fn show(caller: SignedIn<Text>, request: Request, id: Str) -> ReceiptView {
+  database.read(
+    request,
+    state => view(id, access.receipt_to_read(state, caller.role, caller.id, id)),
+  )
+}
+
+fn download(caller: SignedIn<Text>, edit out: http.Stream, id: Str, request: Request) {
+  receipt =
+    database.read(request, state => access.receipt_to_read(state, caller.role, caller.id, id))
+  Upload { file, media_type, .. } = receipt.upload
+  attachments.send(request, database.upload_folder(), file, media_type, "receipt-{id}", edit out)
 }
 
 data NewDetails is http.Query { date: time.Date, merchant: Merchant, total_cents: Cents }
@@ -66,6 +95,24 @@ fn upload(caller: SignedIn<Text>, edit out: http.Stream, request: Request, new: 
       Created(view(id, receipt)).respond()
     },
   )
+}
+
+fn correct(caller: SignedIn<Text>, request: Request, id: Str, details: Details) -> Response {
+  database.write(request, caller, (state, tx) => {
+    var receipt = access.receipt_to_change(state, tx.role, tx.user_id, id)
+    receipt.details = details
+    if state.receipts.has_conflict(id, receipt) { fail duplicate() }
+    state.receipts.put(id, receipt)
+    http.json_of(200, view(id, receipt))
+  })
+}
+
+fn delete(caller: SignedIn<Text>, request: Request, id: Str) -> Response {
+  database.write(request, caller, (state, tx) => {
+    _ = access.receipt_to_change(state, tx.role, tx.user_id, id)
+    state.receipts.remove(id)
+    http.empty(204)
+  })
 }
 
 fn duplicate() -> error.Error {

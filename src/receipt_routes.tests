@@ -1,5 +1,5 @@
 import server/scenarios { anonymous, kill, start }
-import ./household { bookkeeper, post_receipt, with_server }
+import ./household { bookkeeper, new_person, post_receipt, with_server }
 
 with scenarios
 
@@ -31,5 +31,55 @@ test "a receipt needs a member, a file, a real date, a merchant and whole cents"
     ] {
       expect bea.post("/receipts?{query}", "photo", :text).status() == 400
     }
+  })
+}
+
+test "a family member sees only their own receipts, and the accountant sees them all" {
+  with_server(() => {
+    (ann, bo) = (new_person("ann", "family"), new_person("bo", "family"))
+    al = new_person("al", "accountant")
+    id = post_receipt(ann, "2027-01-05", "Gift shop", 5000).text_at("id")
+    _ = post_receipt(bo, "2027-01-02", "Cafe", 400)
+
+    expect bo.get("/receipts").int_at("items.size") == 1
+    expect not bo.get("/receipts").contains("Gift shop")
+    for path in ["/receipts/{id}", "/receipts/{id}/file"] {
+      expect bo.get(path).status() == 404
+      expect ann.get(path).status() == 200 and al.get(path).status() == 200
+    }
+
+    expect al.get("/receipts/{id}/file").body == "a photo from Gift shop"
+
+    first = al.get("/receipts?limit=1")
+    expect first.text_at("items.0.merchant") == "Cafe"
+    second = al.get("/receipts?limit=1&cursor={first.text_at("next")}")
+    expect second.text_at("items.0.id") == id and second.json_at("next") == "null"
+  })
+}
+
+test "its uploader can correct or delete a receipt" {
+  with_server(() => {
+    (ann, bo) = (new_person("ann", "family"), new_person("bo", "family"))
+    al = new_person("al", "accountant")
+    path = "/receipts/{post_receipt(ann, "2027-01-05", "Grocer", 5000).text_at("id")}"
+    _ = post_receipt(ann, "2027-01-05", "Grocer", 700)
+
+    details = `{"date":"2027-01-05","merchant":"Grocer","total_cents":5100}`
+    expect bo.put(path, details).status() == 404 and al.put(path, details).status() == 403
+    expect ann.put(path, details.replace("5100", "700")).text_at("error") == "duplicate"
+    expect ann.put(path, details).status() == 200
+    expect ann.get(path).int_at("total_cents") == 5100
+
+    expect bo.delete(path).status() == 404 and al.delete(path).status() == 403
+    expect ann.delete(path).status() == 204 and ann.get(path).status() == 404
+  })
+}
+
+test "a removed member's receipts are kept" {
+  with_server(() => {
+    reply = post_receipt(new_person("ann", "family"), "2027-01-05", "Grocer", 5000)
+    bea = bookkeeper()
+    expect bea.delete("/people/{reply.text_at("uploaded_by")}").status() == 204
+    expect bea.get("/receipts/{reply.text_at("id")}/file").body == "a photo from Grocer"
   })
 }

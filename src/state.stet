@@ -1,18 +1,22 @@
 // The stored data, and the rules that every change to it has to follow.
+import time
 import server/saved_state { Tx }
 import server/store
 import ./access { Role }
 import ./receipt { Receipt }
 
 pub data ReceiptIndexes {
+  date: store.Index<time.Date>,
   content: store.Index<(Text, Int, Int)>,  // the file's hash, the day and the total
 }
 
 pub ReceiptIndexes is store.Indexes<Text, Receipt> {
   fn add_keys(edit self, _id: Text, receipt: Receipt) {
+    details = receipt.details
+    @date.add(details.date)
+
     // A receipt that was uploaded twice could be assigned twice. The file alone isn't the key,
     // since one photo may show several receipts.
-    details = receipt.details
     @content.add_unique(
       (receipt.upload.file.sha256, details.date.day_number(), details.total_cents)
     )
