@@ -14,3 +14,11 @@
 5. A confirmed link is to an entry in the latest ledger, and no entry is supported by more than it spent.
 6. The accountant changes nothing, and only the bookkeeper changes the ledger or a link.
 7. Nobody sees a receipt or the ledger unless their role allows it.
+
+## Other rules
+- An entry's spending is the sum of its postings to accounts under `Expenses` or `Expense`, in any case. Entries that spend nothing, such as transfers and refunds, aren't listed and take no receipts.
+- A ledger that can't be read exactly is refused whole, with the line: `include` and other directives that change entries, dates with no year, decimal commas, fractions of a cent, unit prices (`@`) on spending, and spending in a second currency.
+- Budgets (`~`), automated postings (`=`), virtual postings and second dates are ignored. Whether entries balance isn't checked.
+- Spacing, the order of postings, status marks (`*`, `!`) and balance assertions aren't part of an entry, so changing them isn't an edit.
+- The same file can't be stored twice with the same date and total.
+- A removed member's receipts are kept.

@@ -1,0 +1,204 @@
+// Reads the spending from a journal, the plain text format of Ledger and hledger:
+//
+//     2027-01-05 * Corner Grocer  ; a note
+//         Expenses:Food      $42.10
+//         Liabilities:Card
+//
+// What can't be read exactly is refused, since a skipped entry would hide spending.
+import time
+import ./ledger { Entries, Entry, Posting }
+import ./money { Amount, Cents }
+
+pub const max_payee_bytes = 1_000
+
+pub table Problem   | message: Literal {
+  bad_date          | "write the date as year-month-day"
+  bad_amount        | "write an amount such as $1,204.50, and a foreign one with its cost after @@"
+  missing_amount    | "only one posting may leave out its amount"
+  too_large         | "the entry spends more than 1,000,000,000"
+  long_payee        | "the payee is longer than 1,000 bytes"
+  second_currency   | "all spending has to be in one currency, so give this one's cost after @@"
+  stray_posting     | "this indented line belongs to no entry"
+  unknown_directive | "this is neither an entry, a comment nor a directive that can be skipped"
+}
+
+pub data Invalid { line: Int, problem: Problem }
+
+pub fn read_entries(text: Str) -> Entries {
+  var entries = List<Entry>(), currency: Text? = none
+  for block in entry_blocks(text.trim_prefix("\u{feff}")) {
+    (entry, spent_in) = read_entry(block) else continue
+    if currency is some(earlier) and earlier != spent_in {
+      fail Invalid { line: block.header.number, problem: :second_currency }
+    }
+
+    currency = spent_in
+    entries.push(entry)
+  }
+
+  ledger.identify(entries)
+}
+
+// ## Lines
+
+data Line { number: Int, text: Str }
+
+// An entry's first line, and the indented ones under it.
+data Block { header: Line, body: List<Line> = [] }
+
+type Place = between | in_entry | in_directive | in_comment
+
+// These don't change what any entry says. Others, such as include, alias and year, do.
+const skipped_directives = ["account", "commodity", "payee", "tag", "P", "N"]
+
+fn entry_blocks(text: Str) -> List<Block> {
+  var blocks = List<Block>(), place = Place.between
+  for index, whole in text.lines() {
+    line = Line { number: index + 1, text: whole.trim() }
+    if place == :in_comment {
+      if line.text == "end comment" { place = :between }
+    } else if line.text.is_empty() {
+      place = :between
+    } else if not whole[0].is_space() {
+      place = place_begun_by(line)
+      if place == :in_entry { blocks.push(Block { header: line }) }
+    } else if place == :in_entry {
+      blocks[blocks.size - 1].body.push(line)
+    } else if place == :between and not line.text.starts_with(";") {
+      fail Invalid { line: line.number, problem: :stray_posting }
+    }
+  }
+
+  blocks
+}
+
+fn place_begun_by(line: Line) -> Place {
+  (word, _) = first_word(line.text)
+  match line.text.get(0) {
+    some('0'..='9') => :in_entry
+    some(';' | '#' | '*' | '%' | '|') => :between
+    some('~' | '=') => :in_directive  // a budget, or an automated posting
+    _ if word == "comment" => :in_comment
+    _ if skipped_directives.any(name => name == word) => :in_directive
+    _ => fail Invalid { line: line.number, problem: :unknown_directive }
+  }
+}
+
+const blanks = ascii_set(" \t")
+
+fn first_word(text: Str) -> (Str, Str) {
+  end = text.find_in(blanks) else text.size
+  (text[..end], text[end..].trim())
+}
+
+// Clearing an entry or a posting isn't an edit, so its mark is dropped.
+fn without_status(text: Str) -> Str {
+  (text.strip_prefix("*") else text.strip_prefix("!") else text).trim()
+}
+
+// Returns the text before `mark`, and adds what's after it to the notes.
+fn cut_note(text: Str, mark: Str, edit notes: List<Text>) -> Text {
+  (before, note) = text.cut_text(mark)
+  if note is some(words) and not words.is_blank() { notes.push(tidy(words)) }
+  before.trim()
+}
+
+fn tidy(text: Str) -> Text { text.words().list().join(" ") }
+
+// ## Entries
+
+data PostingLine { number: Int, posting: Posting, has_balance: Bool }
+
+// Returns the entry and its currency, or none if it isn't spending.
+fn read_entry(block: Block) -> (Entry, Text)? {
+  line = block.header.number
+  var notes = List<Text>()
+  (date, payee) = read_header(block.header, edit notes)
+  lines = block.body.filter_map(body_line => read_posting(body_line, edit notes))
+  spent = try amount_spent(lines)
+  if spent.cents <= 0 { return none }
+  if payee.size > max_payee_bytes { fail Invalid { line, problem: :long_payee } }
+
+  postings = lines.map(it => it.posting).sorted_by(it => (it.account[..], it.amount[..]))
+  (Entry { date, payee, cents: spent.cents, postings, notes }, spent.currency)
+}
+
+// The header is `DATE[=DATE] [*] [(CODE)] PAYEE [| NOTE] [; NOTE]`.
+fn read_header(header: Line, edit notes: List<Text>) -> (time.Date, Text) {
+  text = cut_note(header.text, ";", edit notes)
+  (dates, rest) = first_word(text)
+  date = read_date(dates.cut('=').0) else fail Invalid { line: header.number, problem: :bad_date }
+  var description = without_status(rest)
+  if description.starts_with("(") and description.cut(')') is (code, some(after)) {
+    notes.push("{code})")
+    description = after
+  }
+
+  (date, tidy(cut_note(description, "|", edit notes)))
+}
+
+fn read_date(text: Str) -> time.Date? {
+  [year, month, day] = text.split_in(ascii_set("-/.")).list() else return none
+  if year.size != 4 { return none }
+  time.Date.of(try year.to_int(), try month.to_int(), try day.to_int())
+}
+
+// A posting is `[*] ACCOUNT  [AMOUNT] [= BALANCE] [; NOTE]`. Returns none for a line with only a
+// note, and for a virtual posting, which moves no money. The balance is left out of the Posting,
+// since it changes when entries are reordered.
+fn read_posting(line: Line, edit notes: List<Text>) -> PostingLine? {
+  text = without_status(cut_note(line.text, ";", edit notes)).replace("\t", "  ")
+  if text.is_empty() or text.starts_with("(") or text.starts_with("[") { return none }
+  (account, rest) = text.cut_text("  ")
+  (amount, balance) = (rest else "").cut('=')
+  posting = Posting { account, amount: tidy(amount) }
+  PostingLine { number: line.number, posting, has_balance: balance is not none }
+}
+
+fn is_expense(line: PostingLine) -> Bool {
+  top = line.posting.account.cut(':').0
+  top.equals_no_case_ascii("expenses") or top.equals_no_case_ascii("expense")
+}
+
+// Returns the sum of the postings to expense accounts, or none if there aren't any. The amounts of
+// other postings are read only if they're needed, so they may be in shares or anything else.
+fn amount_spent(lines: [PostingLine]) -> Amount? {
+  expenses = lines.filter(line => is_expense(line))
+  unstated = lines.filter(line => line.posting.amount.is_empty() and not line.has_balance)
+  if unstated is [_, second, ..] {
+    fail Invalid { line: second.number, problem: :missing_amount }
+  }
+
+  if not unstated.any(line => is_expense(line)) { return add_up(expenses) }
+
+  // An entry balances, so the expenses are the opposite of everything else.
+  others = add_up(lines.filter(line => not is_expense(line)))
+    else fail Invalid { line: unstated[0].number, problem: :bad_amount }
+  Amount { currency: others.currency, cents: -others.cents }
+}
+
+fn add_up(lines: [PostingLine]) -> Amount? {
+  first = try lines.first()
+  currency = cost(first).currency
+  var cents = 0
+  for line in lines {
+    amount = cost(line)
+    if amount.currency != currency {
+      fail Invalid { line: line.number, problem: :second_currency }
+    }
+
+    cents += amount.cents
+    if cents.abs() > money.max_cents { fail Invalid { line: line.number, problem: :too_large } }
+  }
+
+  Amount { currency, cents }
+}
+
+// A posting such as "20 EUR @@ $22" counts as its cost, which takes the sign of the quantity.
+fn cost(line: PostingLine) -> Amount {
+  (quantity, price) = line.posting.amount.cut_text("@@")
+  amount = money.read_amount((price else quantity).trim())
+    else fail Invalid { line: line.number, problem: :bad_amount }
+  if price is none or not quantity.has('-') { return amount }
+  Amount { currency: amount.currency, cents: -amount.cents.abs() }
+}

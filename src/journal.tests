@@ -1,0 +1,112 @@
+import random
+
+fn spending(text: Str) -> List<Text> {
+  read_entries(text).values().map(entry => "{entry.date} {entry.payee} {entry.cents}").sorted()
+}
+
+test "a journal's spending is read, and the rest is skipped" {
+  text = """
+    ; Household accounts
+    account Expenses:Food
+        note What we eat
+    ~ monthly
+        Expenses:Rent  $900
+        Assets:Bank
+    comment
+    2027-01-01 Not an entry
+    end comment
+
+    2027/1/5=2027/1/7 * (104) Corner  Grocer | weekly shop  ; paid by Ann
+        Expenses:Food          $42.10  ; bread
+        expenses:Home Goods\t$1,000.00
+        Expenses:Coupons       -$2.10
+        (Budget:Food)          $-42.10
+        Liabilities:Card       = $-1,040
+    2027-01-06 Cafe
+        ! Assets:Cash  $-4.50 = $20
+        Expenses:Coffee
+
+    2027-01-07 Salary
+        Assets:Bank  $3,000
+        Income:Work
+    2027-01-08 Refund
+        Expenses:Food  $-5
+        Liabilities:Card
+    2027-01-09 Broker
+        Assets:Shares  1.2345 VTI @ $200.001
+        Expenses:Fees  $1
+        Assets:Bank
+    2027-01-10 Bäckerei
+        Expenses:Travel  20 EUR @@ $22
+        Expenses:Travel  -2 EUR @@ $2.20
+        Liabilities:Card
+    """
+  expected: List<Text> = [
+    "2027-01-05 Corner Grocer 104000",
+    "2027-01-06 Cafe 450",
+    "2027-01-09 Broker 100",
+    "2027-01-10 Bäckerei 1980",
+  ]
+  expect spending(text) == expected
+  expect spending("\u{feff}" + text.replace("\n", "\r\n")) == expected
+  expect read_entries(text).values()[0].notes == ["paid by Ann", "(104)", "weekly shop", "bread"]
+  expect spending("").is_empty()
+}
+
+fn refusal(text: Str) -> (Int, Problem)? {
+  _ = read_entries(text) catch e { return (e.line, e.problem) }
+  none
+}
+
+test refusal {
+  "2027-02-30 A"                                    => (1, :bad_date)
+  "01/05 A"                                         => (1, :bad_date)
+  "2027-01-05 A\n Expenses:X  $1.005\n Cash"        => (2, :bad_amount)
+  "2027-01-05 A\n Expenses:X  2 EUR @ $1.10\n Cash" => (2, :bad_amount)
+  "2027-01-05 A\n Cash  = $20\n Expenses:X"         => (2, :bad_amount)
+  "2027-01-05 A\n Expenses:X $1"                    => (2, :bad_amount)
+  "2027-01-05 A\n Expenses:X $1\n Cash"             => (3, :missing_amount)
+  "2027-01-05 A\n Expenses:X  $1000000000\n Expenses:Y  $1" => (3, :too_large)
+  "2027-01-05 {"A".repeat(1001)}\n Expenses:X  $1"  => (1, :long_payee)
+  "2027-01-05 A\n Expenses:X  $1\n Expenses:Y  1 EUR" => (3, :second_currency)
+  "2027-01-05 A\n Expenses:X  $1\n2027-01-05 B\n Expenses:X  €1" => (3, :second_currency)
+  "2027-01-05 A\n Expenses:X  $1\n\n Expenses:Y  $1" => (4, :stray_posting)
+  "; Expenses\ninclude 2026.journal"                => (2, :unknown_directive)
+}
+
+const coffee = "2027-01-05 Cafe\n  Expenses:Coffee  $4\n  Cash\n"
+
+test "layout, status marks and balances aren't part of an entry" {
+  restyled = "2027/01/05  *  Cafe\n\tCash  = $16\n\t* Expenses:Coffee        $4\n"
+  expect read_entries(restyled) == read_entries(coffee)
+}
+
+test "an id is the same in every release, and tells alike entries apart" {
+  ids = read_entries(coffee + coffee + coffee + "  ; Ann's\n").keys()
+  expect ids == [
+    "2027-01-05-8a581f237b342b5e1b04-1", "2027-01-05-8a581f237b342b5e1b04-2",
+    "2027-01-05-b7749c43644c88c708b8-1",
+  ]
+}
+
+// With so few values, entries are often alike, or differ in just one way.
+data Drawn { is_later: Bool, is_cafe: Bool, is_dear: Bool, has_note: Bool }
+
+fn Drawn.text(self) -> Text {
+  header = "2027-01-0{if @is_later { 6 } else { 5 }} {if @is_cafe { "Cafe" } else { "Grocer" }}"
+  note = if @has_note { "  ; a note\n" } else { "" }
+  "{header}\n{note}  Expenses:Food  ${if @is_dear { 9 } else { 4 }}\n  Cash\n"
+}
+
+test "the order of entries changes no entry and no id" (drawn: List<Drawn>, seed: u32) {
+  var texts = drawn.map(it => it.text()), rng = random.new(seed)
+  entries = read_entries(texts.join(""))
+  expect entries.size == drawn.size
+  rng.shuffle(edit texts)
+  expect read_entries(texts.join("\n")) == entries
+}
+
+test "a damaged journal is read or refused" (at: u8, damage: Text) {
+  cut = at % coffee.size
+  _ = refusal(coffee[..cut] + damage + coffee[cut..])
+}
