@@ -22,3 +22,4 @@
 - Spacing, the order of postings, status marks (`*`, `!`) and balance assertions aren't part of an entry, so changing them isn't an edit.
 - The same file can't be stored twice with the same date and total.
 - A removed member's receipts are kept.
+- Of two ledger uploads that overlap, one may get 409 `ledger_changed`, and can be sent again.

@@ -25,3 +25,12 @@ pub fn post_receipt(client: TestClient, date: Str, merchant: Str, cents: Int) ->
   query = "date={date}&merchant={merchant.percent_encode()}&total_cents={cents}"
   client.post("/receipts?{query}", "a photo from {merchant}", :text)
 }
+
+// Returns the text of a ledger's entry.
+pub fn spent(date: Str, payee: Str, cents: Int, account: Str = "Food") -> Text {
+  "{date} {payee}\n  Expenses:{account}  ${cents / 100}.{(cents % 100).zero_pad(2)}\n  Assets:Bank\n"
+}
+
+pub fn put_ledger(client: TestClient, entries: [Text]) -> Reply {
+  client.put("/ledger", entries.join("\n"), :text)
+}

@@ -10,7 +10,7 @@ pub data Posting is Json { account: Text, amount: Text }
 
 // `cents` is what the entry spent. `copies` counts the entries in its ledger that are exactly
 // alike, including this one.
-pub data Entry is Json {
+pub data Entry {
   date: time.Date,
   payee: Text,
   cents: Cents,
@@ -40,6 +40,6 @@ pub fn identify(entries: [Entry]) -> Entries {
 // every entry.
 fn fingerprint_of(entry: Entry) -> Text {
   postings = entry.postings.map(posting => (posting.account, posting.amount))
-  hash = sha256.sha256(json.encode((entry.payee, entry.cents, postings, entry.notes)))
+  hash = sha256.sha256(json.encode((entry.payee, entry.cents, postings, entry.notes[..])))
   "{entry.date}-{codec.hex(hash[..10])}"
 }

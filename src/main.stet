@@ -12,12 +12,14 @@ import server/members
 import server/saved_state
 import ./access { Role }
 import ./accounts
+import ./ledger_routes
 import ./receipt_routes
 import ./state { database }
 
 fn add_routes(edit router: http.Router<Text>) {
   accounts.add_routes(edit router)
   receipt_routes.add_routes(edit router)
+  ledger_routes.add_routes(edit router)
   router.health("/healthz", () => true)
 }
 

@@ -3,6 +3,7 @@ import time
 import server/saved_state { Tx }
 import server/store
 import ./access { Role }
+import ./ledger { Entry }
 import ./receipt { Receipt }
 
 pub data ReceiptIndexes {
@@ -25,6 +26,11 @@ pub ReceiptIndexes is store.Indexes<Text, Receipt> {
 
 pub type State {
   pub receipts: store.Table<Text, Receipt, store.InMemory, ReceiptIndexes> = store.Table(),
+  pub entries: store.Table<Text, Entry> = store.Table(),  // the latest ledger's spending
+  pub ledger_version: Int = 0,                            // how many ledgers have been uploaded
+
+  // Its one row is the latest ledger, by version. A plain field would be copied by every change.
+  pub ledger_text: store.Table<Int, Text> = store.Table(),
 }
 
 pub State is store.Tables
@@ -38,10 +44,15 @@ pub State is saved_state.Stored {
   // This runs after every change, whichever route made it. If a rule is broken, nothing is saved.
   fn rules(before: State, after: State, edit tx: Tx) {
     // A new table won't compile until it's listed here.
-    State { receipts } = after
+    State { receipts, entries, ledger_version, ledger_text } = after
 
     is_bookkeeper = tx.role == Role.bookkeeper.level
     is_family = tx.role == Role.family.level
+
+    keeps_ledger = ledger_version == before.ledger_version
+      and ledger_text.all_changes(before.ledger_text, (_, _, _) => false)
+      and entries.all_changes(before.entries, (_, _, _) => false)
+    tx.guard_rule("only the bookkeeper changes the ledger", is_bookkeeper or keeps_ledger)
 
     only_own_receipts = receipts.all_changes(before.receipts, (_, was, now) => {
       is_bookkeeper or (is_family and is_own(was, tx.user_id) and is_own(now, tx.user_id))

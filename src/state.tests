@@ -4,9 +4,12 @@ import time
 import server/attachments { fake_file }
 import ./receipt { Details, Upload }
 
+const date = time.Date { year: 2027, month: 1, day: 5 }
+
+fn entry_of(cents: Int) -> Entry { Entry { date, payee: "Grocer", cents } }
+
 fn receipt_of(member_id: Str, contents: Str) -> Receipt {
   upload = Upload { member_id, file: fake_file(contents), media_type: "image/png" }
-  date = time.Date { year: 2027, month: 1, day: 5 }
   Receipt { upload, details: Details { date, merchant: "Grocer", total_cents: 5000 } }
 }
 
@@ -37,4 +40,12 @@ test "only the bookkeeper or its uploader changes a receipt" {
   expect not is_allowed("bo", :family, state => state.receipts.remove("r"))
   expect not is_allowed("al", :accountant, state => state.receipts.remove("r"))
   expect not is_allowed("al", :accountant, state => state.receipts.put("new", receipt_of("al", "")))
+}
+
+test "only the bookkeeper changes the ledger" {
+  role = each(Role.all)
+  is_bookkeeper = role == :bookkeeper
+  expect is_allowed("ann", role, state => state.entries.put("new", entry_of(1))) == is_bookkeeper
+  expect is_allowed("ann", role, state => state.ledger_text.put(1, "")) == is_bookkeeper
+  expect is_allowed("ann", role, state => state.ledger_version += 1) == is_bookkeeper
 }

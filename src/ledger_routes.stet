@@ -1,0 +1,103 @@
+// The routes for the ledger and its entries.
+import error
+import json { Json }
+import time
+import server/http { Request, Response, SignedIn, Staff }
+import server/verbs { Verbs }
+import ./access
+import ./books
+import ./journal
+import ./ledger { Entries, Entry, Posting }
+import ./paging { Page, Wanted }
+import ./revision
+import ./state { database }
+
+// These keep an upload within the time that the store gives one change.
+const max_ledger_bytes = 16 << 20
+const max_entries = 50_000
+const max_entries_a_day = 200
+
+pub fn add_routes(edit router: http.Router<Text>) {
+  router.read("GET /ledger", download)
+  router.read("GET /entries", list_entries)
+  router.read("GET /entries/:id", show_entry)
+  router.with(http.Options { max_body: max_ledger_bytes, memory: 1 << 30, cpu: 10s }, group => {
+    group.write("PUT /ledger", upload)
+  })
+}
+
+data Uploaded is Json { version: Int, entries: Int }
+
+fn upload(caller: Staff<Text>, request: Request, body: http.Body) -> Response {
+  text = body.bytes.utf8() else fail invalid_ledger("the ledger isn't UTF-8 text")
+  entries = request.compute(() => Frozen.of(read_ledger(text)))
+  (version, changes) = database.read(request, state => {
+    (state.ledger_version, Frozen.of(revision.compare(state.entries.all().to_map(), entries)))
+  })
+
+  database.write(request, caller, (state, tx) => {
+    access.permit(tx.role, :keep_books)
+    if state.ledger_version != version {
+      fail error.conflict("another ledger was uploaded meanwhile", code: "ledger_changed")
+    }
+
+    books.replace_ledger(edit state, text, changes)
+    http.json_of(200, Uploaded { version: state.ledger_version, entries: entries.size })
+  })
+}
+
+fn read_ledger(text: Str) -> Entries {
+  entries = journal.read_entries(text) catch e {
+    fail invalid_ledger("line {e.line}: {e.problem.message}")
+  }
+
+  if entries.size > max_entries {
+    fail invalid_ledger("a ledger may have {max_entries} spending entries")
+  }
+
+  var counts = Map<time.Date, Int>()
+  for _, entry in entries { counts.increment(entry.date) }
+  if counts.any((_, count) => count > max_entries_a_day) {
+    fail invalid_ledger("a day may have {max_entries_a_day} spending entries")
+  }
+
+  entries
+}
+
+fn invalid_ledger(take reason: error.Sentence) -> error.Error {
+  error.new(422, reason, code: "invalid_ledger")
+}
+
+fn download(caller: SignedIn<Text>, request: Request) -> Response {
+  access.permit(caller.role, :read_books)
+  text = database.read(request, state => error.found(state.ledger_text.get(state.ledger_version)))
+  http.text(200, text)
+}
+
+data EntryView is Json {
+  id: Text,
+  date: time.Date,
+  payee: Text,
+  cents: Int,
+  postings: List<Posting>,
+  notes: List<Text>,
+}
+
+fn view(id: Str, entry: Entry) -> EntryView {
+  Entry { date, payee, cents, postings, notes, .. } = entry
+  EntryView { id, date, payee, cents, postings, notes }
+}
+
+fn list_entries(caller: SignedIn<Text>, request: Request, wanted: Wanted) -> Page<EntryView> {
+  access.permit(caller.role, :read_books)
+  database.read(request, state => {
+    paging.reply(
+      state.entries.all().page(wanted.cursor, wanted.limit, (id, entry) => view(id, entry))
+    )
+  })
+}
+
+fn show_entry(caller: SignedIn<Text>, request: Request, id: Str) -> EntryView {
+  access.permit(caller.role, :read_books)
+  database.read(request, state => view(id, error.found(state.entries.get(id))))
+}

@@ -1,0 +1,64 @@
+import tasks
+import server/scenarios { kill, start }
+import ./household { bookkeeper, new_person, put_ledger, spent, with_server }
+
+with scenarios
+
+const cafe = spent("2027-01-06", "Cafe", 400)
+const grocer = spent("2027-01-05", "Grocer", 5000)
+
+test "an uploaded ledger replaces the last one, and survives a crash" {
+  with_server(() => {
+    bea = bookkeeper()
+    expect bea.get("/ledger").status() == 404
+    expect put_ledger(bea, [cafe, grocer]).int_at("entries") == 2
+    entries = bea.get("/entries")
+    expect entries.text_at("items.0.payee") == "Grocer" and entries.int_at("items.1.cents") == 400
+
+    expect put_ledger(bea, [cafe]).int_at("version") == 2
+    kill()
+    start([])
+    expect bea.get("/ledger").body == cafe
+    expect bea.get("/entries/{entries.text_at("items.0.id")}").status() == 404
+    expect bea.get("/entries/{entries.text_at("items.1.id")}").text_at("payee") == "Cafe"
+  })
+}
+
+test "a ledger that can't be read is refused, and the last one stays" {
+  with_server(() => {
+    bea = bookkeeper()
+    _ = put_ledger(bea, [cafe])
+    reply = put_ledger(bea, [grocer, "2027-13-01 Cafe\n"])
+    expect reply.status() == 422
+    expect reply.text_at("message") == "line 5: write the date as year-month-day"
+    expect bea.call_with_bytes("PUT", "/ledger", [0xff]).status() == 422
+    expect put_ledger(bea, [cafe.repeat(201)]).status() == 422
+    expect bea.get("/ledger").body == cafe
+    expect put_ledger(bea, [cafe.repeat(200)]).int_at("entries") == 200
+  })
+}
+
+test "the accountant only reads the ledger, and family members don't" {
+  with_server(() => {
+    (ann, al) = (new_person("ann", "family"), new_person("al", "accountant"))
+    _ = put_ledger(bookkeeper(), [cafe])
+    expect put_ledger(ann, []).status() == 403 and put_ledger(al, []).status() == 403
+    id = al.get("/entries").text_at("items.0.id")
+    for path in ["/ledger", "/entries", "/entries/{id}"] {
+      expect al.get(path).status() == 200 and ann.get(path).status() == 403
+    }
+  })
+}
+
+test "two uploads at once never leave a mixture" {
+  with_server(() => {
+    bea = bookkeeper()
+    texts = [cafe, grocer]
+    statuses =
+      simulate(only: [], () => tasks.map_index(2, i => put_ledger(bea, [texts[i]]).status()))
+    expect statuses.has(200) and statuses.all(status => status == 200 or status == 409)
+    entries = bea.get("/entries")
+    expect entries.int_at("items.size") == 1
+    expect bea.get("/ledger").contains(entries.text_at("items.0.payee"))
+  })
+}
