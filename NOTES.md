@@ -23,3 +23,4 @@
 - The same file can't be stored twice with the same date and total.
 - A removed member's receipts are kept.
 - Of two ledger uploads that overlap, one may get 409 `ledger_changed`, and can be sent again.
+- A family member can correct or delete their own receipt until it has a link. After that only the bookkeeper can correct it, and nobody can delete it until its links are removed.

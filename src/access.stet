@@ -32,7 +32,7 @@ table may(role: Role, action: Action) -> Bool {
   _           | _            => false
 }
 
-fn allows(level: Int, action: Action) -> Bool {
+pub fn allows(level: Int, action: Action) -> Bool {
   Role.of_level(level) is some(role) and may(role, action)
 }
 
@@ -56,8 +56,11 @@ pub fn receipt_to_read(state: State, level: Int, member_id: Str, id: Str) -> Rec
   receipt
 }
 
-// Returns a receipt that the member may correct or delete.
+// Returns a receipt that the member may correct or delete. Once it has links, the books rest on it,
+// so only the bookkeeper may.
 pub fn receipt_to_change(state: State, level: Int, member_id: Str, id: Str) -> Receipt {
   permit(level, :add_receipt)
-  receipt_to_read(state, level, member_id, id)
+  receipt = receipt_to_read(state, level, member_id, id)
+  if not receipt.links.is_empty() { permit(level, :keep_books) }
+  receipt
 }

@@ -1,12 +1,59 @@
 // The changes that the bookkeeper makes to the State.
+import error
+import ./link { Share }
+import ./receipt { Receipt }
 import ./revision { Revision }
 import ./state { State }
 
 // `revision` has to have been worked out from this state's entries.
 pub fn replace_ledger(edit state: State, text: Str, revision: Revision) {
+  if revision.removed.any(id => state.supported_cents(id) > 0) {
+    fail error.conflict("an entry that has links was edited", code: "has_links")
+  }
+
   state.ledger_version += 1
   state.ledger_text.clear()
   state.ledger_text.put(state.ledger_version, text)
   for id in revision.removed { state.entries.remove(id) }
   for id, entry in revision.written { state.entries.put(id, entry) }
+}
+
+// Every change to a receipt rewrites all of its links.
+const max_links = 1_000
+
+// Adds all of the links, or fails and adds none.
+pub fn confirm(edit state: State, receipt_id: Str, shares: [Share]) -> Receipt {
+  var receipt = error.found(state.receipts.get(receipt_id))
+  for share in shares { assign(state, edit receipt, share) }
+  state.receipts.put(receipt_id, receipt)
+  receipt
+}
+
+fn assign(state: State, edit receipt: Receipt, share: Share) {
+  entry = state.entries.get(share.entry_id)
+    else fail error.conflict("the latest ledger has no such entry", code: "no_such_entry")
+
+  // This also keeps one request from counting twice on the same unsupported cents.
+  if receipt.has_link_to(share.entry_id) {
+    fail error.conflict("the receipt is already linked to that entry", code: "already_linked")
+  }
+
+  if receipt.links.size >= max_links {
+    fail error.conflict("a receipt may have {max_links} links", code: "too_many_links")
+  }
+
+  unsupported = entry.cents - state.supported_cents(share.entry_id)
+  if share.cents > unsupported {
+    fail error.conflict("the entry has {unsupported} unsupported cents", code: "over_entry")
+  }
+
+  if not receipt.assign(share) {
+    fail error.conflict("that would assign more than the receipt's total", code: "over_total")
+  }
+}
+
+pub fn unlink(edit state: State, receipt_id: Str, entry_id: Str) {
+  var receipt = error.found(state.receipts.get(receipt_id))
+  if not receipt.unlink(entry_id) { fail error.not_found() }
+  state.receipts.put(receipt_id, receipt)
 }

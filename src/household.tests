@@ -34,3 +34,18 @@ pub fn spent(date: Str, payee: Str, cents: Int, account: Str = "Food") -> Text {
 pub fn put_ledger(client: TestClient, entries: [Text]) -> Reply {
   client.put("/ledger", entries.join("\n"), :text)
 }
+
+// Returns the ids of the ledger's entries, by date.
+pub fn entry_ids(client: TestClient) -> List<Text> {
+  entries = client.get("/entries")
+  List.filled_by(entries.int_at("items.size"), i => entries.text_at("items.{i}.id"))
+}
+
+pub fn links_body(links: [(Text, Int)]) -> Text {
+  items = links.map(((id, cents)) => json.object().put("entry_id", id).put("cents", cents).finish())
+  "\{\"links\":[{items.join(",")}]}"
+}
+
+pub fn post_links(client: TestClient, receipt_id: Str, links: [(Text, Int)]) -> Reply {
+  client.post("/receipts/{receipt_id}/links", links_body(links))
+}

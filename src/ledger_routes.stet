@@ -7,10 +7,11 @@ import server/verbs { Verbs }
 import ./access
 import ./books
 import ./journal
-import ./ledger { Entries, Entry, Posting }
+import ./ledger { Entries }
 import ./paging { Page, Wanted }
 import ./revision
 import ./state { database }
+import ./views { EntryView }
 
 // These keep an upload within the time that the store gives one change.
 const max_ledger_bytes = 16 << 20
@@ -74,30 +75,17 @@ fn download(caller: SignedIn<Text>, request: Request) -> Response {
   http.text(200, text)
 }
 
-data EntryView is Json {
-  id: Text,
-  date: time.Date,
-  payee: Text,
-  cents: Int,
-  postings: List<Posting>,
-  notes: List<Text>,
-}
-
-fn view(id: Str, entry: Entry) -> EntryView {
-  Entry { date, payee, cents, postings, notes, .. } = entry
-  EntryView { id, date, payee, cents, postings, notes }
-}
-
 fn list_entries(caller: SignedIn<Text>, request: Request, wanted: Wanted) -> Page<EntryView> {
   access.permit(caller.role, :read_books)
   database.read(request, state => {
     paging.reply(
-      state.entries.all().page(wanted.cursor, wanted.limit, (id, entry) => view(id, entry))
+      state.entries.all()
+        .page(wanted.cursor, wanted.limit, (id, entry) => views.of_entry(state, id, entry))
     )
   })
 }
 
 fn show_entry(caller: SignedIn<Text>, request: Request, id: Str) -> EntryView {
   access.permit(caller.role, :read_books)
-  database.read(request, state => view(id, error.found(state.entries.get(id))))
+  database.read(request, state => views.of_entry(state, id, error.found(state.entries.get(id))))
 }

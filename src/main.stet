@@ -13,6 +13,7 @@ import server/saved_state
 import ./access { Role }
 import ./accounts
 import ./ledger_routes
+import ./link_routes
 import ./receipt_routes
 import ./state { database }
 
@@ -20,6 +21,7 @@ fn add_routes(edit router: http.Router<Text>) {
   accounts.add_routes(edit router)
   receipt_routes.add_routes(edit router)
   ledger_routes.add_routes(edit router)
+  link_routes.add_routes(edit router)
   router.health("/healthz", () => true)
 }
 

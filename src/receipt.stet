@@ -1,7 +1,9 @@
-// A receipt: its file, and what its uploader says is on it.
+// A receipt: its file, what its uploader says is on it, and the entries that it's assigned to.
 import json { Json }
 import time
 import server/attachments
+import server/store
+import ./link { Link, Share }
 import ./money { Cents }
 
 pub type Merchant = Text where not it.is_blank() and it.char_count() <= 200
@@ -11,4 +13,54 @@ pub Details is Json
 
 pub data Upload { member_id: Text, file: attachments.File, media_type: Text }
 
-pub data Receipt { upload: Upload, details: Details }
+pub type Receipt {
+  pub readonly upload: Upload,
+  pub readonly details: Details,
+  pub readonly links: List<Link> = [],
+}
+  // The amounts assigned from a receipt never exceed its total.
+  claim @links.sum(link => link.cents) <= @details.total_cents
+
+pub Receipt is store.Row
+pub Receipt is Equal
+
+pub fn Receipt.new(take upload: Upload, take details: Details) -> Receipt {
+  Receipt { upload, details }
+}
+
+pub fn Receipt.assigned_cents(self) -> Int { @links.sum(link => link.cents) }
+
+pub fn Receipt.unassigned_cents(self) -> Int { @details.total_cents - @assigned_cents() }
+
+pub fn Receipt.has_link_to(self, entry_id: Str) -> Bool {
+  @links.any(link => link.entry_id == entry_id)
+}
+
+// Returns false if the new total is less than what's been assigned.
+pub fn Receipt.correct(edit self, take details: Details) -> Bool {
+  if details.total_cents < @assigned_cents() { return false }
+  @details = details
+  true
+}
+
+// Adds a confirmed link. Returns false if the receipt hasn't that much left.
+pub fn Receipt.assign(edit self, share: Share) -> Bool {
+  claim result == ((old @links).sum(link => link.cents) + share.cents <= @details.total_cents)
+  claim @links
+    == if result {
+      old @links + [Link { entry_id: share.entry_id, cents: share.cents }]
+    } else {
+      old @links
+    }
+
+  if share.cents > @unassigned_cents() { return false }
+  @links.push(Link { entry_id: share.entry_id, cents: share.cents })
+  true
+}
+
+// Returns false if it has no such link.
+pub fn Receipt.unlink(edit self, entry_id: Str) -> Bool {
+  count = @links.size
+  @links.retain(link => link.entry_id != entry_id)
+  @links.size < count
+}

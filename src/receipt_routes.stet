@@ -1,6 +1,5 @@
 // The routes for receipts and their files.
 import error
-import json { Json }
 import time
 import server/attachments
 import server/http { Created, Reply, Request, Response, SignedIn }
@@ -11,6 +10,7 @@ import ./money { Cents }
 import ./paging { Page, Wanted }
 import ./receipt { Details, Merchant, Receipt, Upload }
 import ./state { database }
+import ./views { ReceiptView }
 
 const max_file_bytes = 25 << 20
 
@@ -25,24 +25,15 @@ pub fn add_routes(edit router: http.Router<Text>) {
   })
 }
 
-data ReceiptView is Json {
-  id: Text,
-  date: time.Date,
-  merchant: Text,
-  total_cents: Int,
-  uploaded_by: Text,
-}
-
-fn view(id: Str, receipt: Receipt) -> ReceiptView {
-  Details { date, merchant, total_cents } = receipt.details
-  ReceiptView { id, date, merchant, total_cents, uploaded_by: receipt.upload.member_id }
-}
-
 fn list(caller: SignedIn<Text>, request: Request, wanted: Wanted) -> Page<ReceiptView> {
   database.read(request, state => {
     rows = state.receipts.all_by(it => it.date)
     paging.reply(rows.page(wanted.cursor, wanted.limit, (id, receipt) => {
-      if access.may_see(caller.role, caller.id, receipt) { some(view(id, receipt)) } else { none }
+      if access.may_see(caller.role, caller.id, receipt) {
+        some(views.of_receipt(caller.role, id, receipt))
+      } else {
+        none
+      }
     }))
   })
 }
@@ -50,7 +41,11 @@ fn list(caller: SignedIn<Text>, request: Request, wanted: Wanted) -> Page<Receip
 fn show(caller: SignedIn<Text>, request: Request, id: Str) -> ReceiptView {
   database.read(
     request,
-    state => view(id, access.receipt_to_read(state, caller.role, caller.id, id)),
+    state => views.of_receipt(
+      caller.role,
+      id,
+      access.receipt_to_read(state, caller.role, caller.id, id),
+    ),
   )
 }
 
@@ -85,14 +80,11 @@ fn upload(caller: SignedIn<Text>, edit out: http.Stream, request: Request, new: 
     (state, tx, file) => {
       error.check(file.blob.size > 0, "send the receipt's file as the body", code: "empty_file")
       id = tx.new_id()
-      receipt = Receipt {
-        upload: Upload { member_id: tx.user_id, file, media_type },
-        details: new.details(),
-      }
+      receipt = Receipt(Upload { member_id: tx.user_id, file, media_type }, new.details())
 
       if state.receipts.has_conflict(id, receipt) { fail duplicate() }
       state.receipts.insert(id, receipt)
-      Created(view(id, receipt)).respond()
+      Created(views.of_receipt(tx.role, id, receipt)).respond()
     },
   )
 }
@@ -100,16 +92,23 @@ fn upload(caller: SignedIn<Text>, edit out: http.Stream, request: Request, new: 
 fn correct(caller: SignedIn<Text>, request: Request, id: Str, details: Details) -> Response {
   database.write(request, caller, (state, tx) => {
     var receipt = access.receipt_to_change(state, tx.role, tx.user_id, id)
-    receipt.details = details
+    if not receipt.correct(details) {
+      fail error.conflict("more than that is already assigned", code: "over_total")
+    }
+
     if state.receipts.has_conflict(id, receipt) { fail duplicate() }
     state.receipts.put(id, receipt)
-    http.json_of(200, view(id, receipt))
+    http.json_of(200, views.of_receipt(tx.role, id, receipt))
   })
 }
 
 fn delete(caller: SignedIn<Text>, request: Request, id: Str) -> Response {
   database.write(request, caller, (state, tx) => {
-    _ = access.receipt_to_change(state, tx.role, tx.user_id, id)
+    receipt = access.receipt_to_change(state, tx.role, tx.user_id, id)
+    if not receipt.links.is_empty() {
+      fail error.conflict("remove its links first", code: "has_links")
+    }
+
     state.receipts.remove(id)
     http.empty(204)
   })

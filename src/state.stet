@@ -8,6 +8,7 @@ import ./receipt { Receipt }
 
 pub data ReceiptIndexes {
   date: store.Index<time.Date>,
+  linked: store.Index<Text>,               // the entries that it supports, and by how much
   content: store.Index<(Text, Int, Int)>,  // the file's hash, the day and the total
 }
 
@@ -15,6 +16,7 @@ pub ReceiptIndexes is store.Indexes<Text, Receipt> {
   fn add_keys(edit self, _id: Text, receipt: Receipt) {
     details = receipt.details
     @date.add(details.date)
+    for link in receipt.links { @linked.add_amount(link.entry_id, link.cents) }
 
     // A receipt that was uploaded twice could be assigned twice. The file alone isn't the key,
     // since one photo may show several receipts.
@@ -34,6 +36,15 @@ pub type State {
 }
 
 pub State is store.Tables
+
+// The sum of the confirmed links to an entry.
+pub fn State.supported_cents(self, entry_id: Str) -> Size {
+  @receipts.sum_by(it => it.linked, entry_id)
+}
+
+pub fn State.receipts_linked_to(self, entry_id: Str) -> List<Text> {
+  @receipts.all_with_key(it => it.linked, entry_id).keys()
+}
 
 pub const database = saved_state.Database<State>.new()
 
@@ -55,10 +66,19 @@ pub State is saved_state.Stored {
     tx.guard_rule("only the bookkeeper changes the ledger", is_bookkeeper or keeps_ledger)
 
     only_own_receipts = receipts.all_changes(before.receipts, (_, was, now) => {
-      is_bookkeeper or (is_family and is_own(was, tx.user_id) and is_own(now, tx.user_id))
+      is_bookkeeper
+        or (is_family and is_own_unlinked(was, tx.user_id) and is_own_unlinked(now, tx.user_id))
     })
 
-    tx.guard_rule("only the bookkeeper or its uploader changes a receipt", only_own_receipts)
+    tx.guard_rule("only the bookkeeper changes links, or someone else's receipt", only_own_receipts)
+
+    // This can be broken from either side: by a new link, or by a change to an entry.
+    links_fit = receipts.all_changes(before.receipts, (_, _, now) => {
+      receipt = now else return true
+      receipt.links.all(link => covers_its_links(after, link.entry_id))
+    }) and entries.all_changes(before.entries, (id, _, _) => covers_its_links(after, id))
+
+    tx.guard_rule("confirmed links are to entries that spent at least as much", links_fit)
 
     uploads_are_fixed = receipts.all_changes(before.receipts, (_, was, now) => match (was, now) {
       (some(old_row), some(new_row)) => old_row.upload == new_row.upload
@@ -70,7 +90,11 @@ pub State is saved_state.Stored {
   }
 }
 
-fn is_own(row: Receipt?, member_id: Str) -> Bool {
+fn is_own_unlinked(row: Receipt?, member_id: Str) -> Bool {
   receipt = row else return true
-  receipt.upload.member_id == member_id
+  receipt.upload.member_id == member_id and receipt.links.is_empty()
+}
+
+fn covers_its_links(state: State, entry_id: Str) -> Bool {
+  state.supported_cents(entry_id) <= (state.entries.get(entry_id)?.cents else 0)
 }

@@ -2,6 +2,7 @@
 // would notice if a rule were weakened or removed.
 import time
 import server/attachments { fake_file }
+import ./link { Share }
 import ./receipt { Details, Upload }
 
 const date = time.Date { year: 2027, month: 1, day: 5 }
@@ -10,14 +11,23 @@ fn entry_of(cents: Int) -> Entry { Entry { date, payee: "Grocer", cents } }
 
 fn receipt_of(member_id: Str, contents: Str) -> Receipt {
   upload = Upload { member_id, file: fake_file(contents), media_type: "image/png" }
-  Receipt { upload, details: Details { date, merchant: "Grocer", total_cents: 5000 } }
+  Receipt(upload, Details { date, merchant: "Grocer", total_cents: 5000 })
+}
+
+fn add_link(edit state: State, receipt_id: Str, entry_id: Str, cents: Int) {
+  expect state.receipts.update(receipt_id, receipt => {
+    expect receipt.assign(Share { entry_id, cents })
+  })
 }
 
 // Returns whether the rules let `user_id` make this edit, starting from a State in which Ann has
-// the receipt "r".
+// the receipts "r" and "linked", and the second supports 600 of the 1,000 cents of the entry "e".
 fn is_allowed(user_id: Str, role: Role, make_edit: fn(edit State)) -> Bool {
   var before = State {}
   before.receipts.put("r", receipt_of("ann", "photo"))
+  before.receipts.put("linked", receipt_of("ann", "another photo"))
+  before.entries.put("e", entry_of(1000))
+  add_link(edit before, "linked", "e", 600)
   var after = copy before, tx = saved_state.fake_tx(user_id, Moment.epoch(), role.level)
   make_edit(edit after)
   saved_state.run_rules(before, after, edit tx)
@@ -34,7 +44,9 @@ test "a receipt keeps the file and the uploader that it came with" {
   expect not is_allowed("ann", :family, state => state.receipts.put("r", receipt_of("ann", "scan")))
 }
 
-test "only the bookkeeper or its uploader changes a receipt" {
+test "only the bookkeeper changes links, or someone else's receipt" {
+  expect not is_allowed("ann", :family, state => add_link(edit state, "r", "e", 1))
+  expect not is_allowed("ann", :family, state => state.receipts.remove("linked"))
   expect is_allowed("ann", :family, state => state.receipts.remove("r"))
   expect is_allowed("bea", :bookkeeper, state => state.receipts.remove("r"))
   expect not is_allowed("bo", :family, state => state.receipts.remove("r"))
@@ -48,4 +60,13 @@ test "only the bookkeeper changes the ledger" {
   expect is_allowed("ann", role, state => state.entries.put("new", entry_of(1))) == is_bookkeeper
   expect is_allowed("ann", role, state => state.ledger_text.put(1, "")) == is_bookkeeper
   expect is_allowed("ann", role, state => state.ledger_version += 1) == is_bookkeeper
+}
+
+test "confirmed links are to entries that spent at least as much" {
+  expect is_allowed("bea", :bookkeeper, state => add_link(edit state, "r", "e", 400))
+  expect not is_allowed("bea", :bookkeeper, state => add_link(edit state, "r", "e", 401))
+  expect not is_allowed("bea", :bookkeeper, state => add_link(edit state, "r", "gone", 1))
+  expect is_allowed("bea", :bookkeeper, state => state.entries.put("e", entry_of(600)))
+  expect not is_allowed("bea", :bookkeeper, state => state.entries.put("e", entry_of(599)))
+  expect not is_allowed("bea", :bookkeeper, state => state.entries.remove("e"))
 }

@@ -1,0 +1,32 @@
+// The routes by which the bookkeeper links receipts to entries.
+import json { Json }
+import server/http { Request, Response, Staff }
+import server/verbs { Verbs }
+import ./access
+import ./books
+import ./link { Share }
+import ./state { database }
+import ./views
+
+pub fn add_routes(edit router: http.Router<Text>) {
+  router.write("POST /receipts/:id/links", confirm)
+  router.write("DELETE /receipts/:id/links/:entry_id", unlink)
+}
+
+data NewLinks is Json { links: List<Share> }
+
+fn confirm(caller: Staff<Text>, request: Request, id: Str, new: NewLinks) -> Response {
+  database.write(request, caller, (state, tx) => {
+    access.permit(tx.role, :keep_books)
+    receipt = books.confirm(edit state, id, new.links)
+    http.json_of(200, views.of_receipt(tx.role, id, receipt))
+  })
+}
+
+fn unlink(caller: Staff<Text>, request: Request, id: Str, entry_id: Str) -> Response {
+  database.write(request, caller, (state, tx) => {
+    access.permit(tx.role, :keep_books)
+    books.unlink(edit state, id, entry_id)
+    http.empty(204)
+  })
+}

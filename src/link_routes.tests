@@ -1,0 +1,85 @@
+import tasks
+import server/scenarios
+import ./household {
+  bookkeeper, entry_ids, new_person, post_links, post_receipt, put_ledger, spent, with_server,
+}
+
+with scenarios
+
+const charges: List<Text> = [spent("2027-01-05", "Shop", 3000), spent("2027-01-07", "Shop", 2500)]
+
+test "a receipt is assigned to several charges, up to its total to the cent" {
+  with_server(() => {
+    bea = bookkeeper()
+    _ = put_ledger(bea, charges)
+    ids = entry_ids(bea)
+    receipt = post_receipt(bea, "2027-01-05", "Shop", 5000).text_at("id")
+
+    expect post_links(bea, receipt, [(ids[0], 3000), (ids[1], 2001)]).text_at("error")
+      == "over_total"
+    expect bea.get("/receipts/{receipt}").int_at("links.size") == 0
+    expect post_links(bea, receipt, [(ids[0], 3000), (ids[1], 2000)]).int_at("unassigned_cents")
+      == 0
+
+    entry = bea.get("/entries/{ids[1]}")
+    expect entry.int_at("unsupported_cents") == 500 and entry.text_at("receipt_ids.0") == receipt
+
+    expect bea.delete("/receipts/{receipt}/links/{ids[0]}").status() == 204
+    expect bea.delete("/receipts/{receipt}/links/{ids[0]}").status() == 404
+    expect bea.get("/receipts/{receipt}").int_at("unassigned_cents") == 3000
+  })
+}
+
+test "an entry takes several receipts, up to what it spent" {
+  with_server(() => {
+    bea = bookkeeper()
+    _ = put_ledger(bea, charges)
+    id = entry_ids(bea)[0]
+    first = post_receipt(bea, "2027-01-05", "Shop", 2000).text_at("id")
+    second = post_receipt(bea, "2027-01-05", "Shop", 1500).text_at("id")
+
+    expect post_links(bea, first, [(id, 0)]).status() == 400
+    expect post_links(bea, first, [("gone", 1)]).text_at("error") == "no_such_entry"
+    expect post_links(bea, first, [(id, 1), (id, 1)]).text_at("error") == "already_linked"
+    expect post_links(bea, first, [(id, 2000)]).status() == 200
+    expect post_links(bea, second, [(id, 1001)]).text_at("error") == "over_entry"
+    expect post_links(bea, second, [(id, 1000)]).status() == 200
+  })
+}
+
+test "a linked receipt can't be deleted or lowered, and only the bookkeeper corrects it" {
+  with_server(() => {
+    (bea, ann, al) = (bookkeeper(), new_person("ann", "family"), new_person("al", "accountant"))
+    _ = put_ledger(bea, charges)
+    id = entry_ids(bea)[0]
+    receipt = post_receipt(ann, "2027-01-05", "Shop", 5000).text_at("id")
+    for client in [ann, al] {
+      expect post_links(client, receipt, [(id, 3000)]).status() == 403
+    }
+
+    _ = post_links(bea, receipt, [(id, 3000)])
+
+    path = "/receipts/{receipt}"
+    details = `{"date":"2027-01-05","merchant":"Shop","total_cents":3000}`
+    expect ann.put(path, details).status() == 403 and ann.delete(path).status() == 403
+    expect bea.put(path, details.replace("3000", "2999")).text_at("error") == "over_total"
+    expect bea.put(path, details).status() == 200
+    expect bea.delete(path).text_at("error") == "has_links"
+    expect al.get(path).contains(id) and not ann.get(path).contains(id)
+  })
+}
+
+test "two confirmations at once can't overdraw a receipt" {
+  with_server(() => {
+    bea = bookkeeper()
+    _ = put_ledger(bea, charges)
+    ids = entry_ids(bea)
+    receipt = post_receipt(bea, "2027-01-05", "Shop", 3000).text_at("id")
+    statuses = simulate(only: [], () => {
+      tasks.map_index(2, i => post_links(bea, receipt, [(ids[i], 2000)]).status())
+    })
+
+    expect statuses.sorted() == [200, 409]
+    expect bea.get("/receipts/{receipt}").int_at("unassigned_cents") == 1000
+  })
+}

@@ -1,0 +1,52 @@
+// Receipts and entries as clients see them. These are apart from the stored types, so that a new
+// stored field isn't sent by accident.
+import json { Json }
+import time
+import ./access
+import ./ledger { Entry, Posting }
+import ./link { Share }
+import ./receipt { Details, Receipt }
+import ./state { State }
+
+pub data ReceiptView is Json {
+  id: Text,
+  date: time.Date,
+  merchant: Text,
+  total_cents: Int,
+  unassigned_cents: Int,
+  uploaded_by: Text,
+  links: List<Share>?,  // left out for someone who may not read the ledger
+}
+
+// `level` is the role of whoever will see it.
+pub fn of_receipt(level: Int, id: Str, receipt: Receipt) -> ReceiptView {
+  Details { date, merchant, total_cents } = receipt.details
+  links = receipt.links.map(link => Share { entry_id: link.entry_id, cents: link.cents })
+  ReceiptView {
+    id,
+    date,
+    merchant,
+    total_cents,
+    unassigned_cents: receipt.unassigned_cents(),
+    uploaded_by: receipt.upload.member_id,
+    links: if access.allows(level, :read_books) { some(links) } else { none },
+  }
+}
+
+pub data EntryView is Json {
+  id: Text,
+  date: time.Date,
+  payee: Text,
+  cents: Int,
+  unsupported_cents: Int,
+  receipt_ids: List<Text>,
+  postings: List<Posting>,
+  notes: List<Text>,
+}
+
+pub fn of_entry(state: State, id: Str, entry: Entry) -> EntryView {
+  Entry { date, payee, cents, postings, notes, .. } = entry
+  unsupported_cents = cents - state.supported_cents(id)
+  receipt_ids = state.receipts_linked_to(id)
+  EntryView { id, date, payee, cents, unsupported_cents, receipt_ids, postings, notes }
+}
