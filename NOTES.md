@@ -24,3 +24,5 @@
 - A removed member's receipts are kept.
 - Of two ledger uploads that overlap, one may get 409 `ledger_changed`, and can be sent again.
 - A family member can correct or delete their own receipt until it has a link. After that only the bookkeeper can correct it, and nobody can delete it until its links are removed.
+- A link that waits still counts against its receipt's total, but supports no entry.
+- Entries that are exactly alike can't be told apart. Adding another changes no link, but if one of them is edited or deleted, the links to all of them wait.

@@ -7,8 +7,10 @@ import ./state { State }
 
 // `revision` has to have been worked out from this state's entries.
 pub fn replace_ledger(edit state: State, text: Str, revision: Revision) {
-  if revision.removed.any(id => state.supported_cents(id) > 0) {
-    fail error.conflict("an entry that has links was edited", code: "has_links")
+  var affected = Set<Text>()
+  for entry_id, _ in revision.departures { affected.extend(state.receipts_linked_to(entry_id)) }
+  for id in affected {
+    _ = state.receipts.update(id, receipt => receipt.follow(revision.departures))
   }
 
   state.ledger_version += 1
@@ -29,12 +31,21 @@ pub fn confirm(edit state: State, receipt_id: Str, shares: [Share]) -> Receipt {
   receipt
 }
 
+// Replaces a link that waits with confirmed ones. What they don't use goes back to the receipt.
+pub fn decide(edit state: State, receipt_id: Str, entry_id: Str, shares: [Share]) -> Receipt {
+  var receipt = error.found(state.receipts.get(receipt_id))
+  if not receipt.unlink(entry_id, waiting: true) { fail error.not_found() }
+  for share in shares { assign(state, edit receipt, share) }
+  state.receipts.put(receipt_id, receipt)
+  receipt
+}
+
 fn assign(state: State, edit receipt: Receipt, share: Share) {
   entry = state.entries.get(share.entry_id)
     else fail error.conflict("the latest ledger has no such entry", code: "no_such_entry")
 
   // This also keeps one request from counting twice on the same unsupported cents.
-  if receipt.has_link_to(share.entry_id) {
+  if receipt.is_confirmed_for(share.entry_id) {
     fail error.conflict("the receipt is already linked to that entry", code: "already_linked")
   }
 
@@ -54,6 +65,6 @@ fn assign(state: State, edit receipt: Receipt, share: Share) {
 
 pub fn unlink(edit state: State, receipt_id: Str, entry_id: Str) {
   var receipt = error.found(state.receipts.get(receipt_id))
-  if not receipt.unlink(entry_id) { fail error.not_found() }
+  if not receipt.unlink(entry_id, waiting: false) { fail error.not_found() }
   state.receipts.put(receipt_id, receipt)
 }

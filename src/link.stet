@@ -1,7 +1,36 @@
-// A link assigns part of a receipt's total to an entry.
+// A link assigns part of a receipt's total to an entry. It's confirmed, or it waits for a person.
 import json { Json }
+import time
 import ./money { Cents }
 
 pub data Share is Json { entry_id: Text, cents: Cents }
 
-pub data Link { entry_id: Text, cents: Cents }
+// Why a link couldn't follow its entry.
+pub type Reason =
+  | missing    // Nothing in the new ledger looks like the entry.
+  | ambiguous  // No successor is clearly the best, or another entry has as good a claim to it.
+
+// An entry as it was before an upload took it out of the ledger.
+pub data FormerEntry is Json { date: time.Date, payee: Text, cents: Cents, copies: Int }
+
+pub data Wait { reason: Reason, entry: FormerEntry }
+
+// A link that waits keeps its cents from the receipt, but supports no entry.
+pub data Link { entry_id: Text, cents: Cents, wait: Wait? = none }
+
+pub fn Link.is_waiting(self) -> Bool { @wait is not none }
+
+// What became of an entry that an upload took out.
+pub type Fate = missing | ambiguous
+
+pub data Departure { entry: FormerEntry, fate: Fate }
+
+// Returns the links that take this one's place when its entry leaves the ledger.
+pub fn Link.follow(self, departure: Departure) -> List<Link> {
+  reason: Reason = match departure.fate {
+    :missing => :missing
+    :ambiguous => :ambiguous
+  }
+
+  [Link { ..self, wait: Wait { reason, entry: departure.entry } }]
+}

@@ -11,6 +11,7 @@ import ./views
 pub fn add_routes(edit router: http.Router<Text>) {
   router.write("POST /receipts/:id/links", confirm)
   router.write("DELETE /receipts/:id/links/:entry_id", unlink)
+  router.write("POST /receipts/:id/decisions/:entry_id", decide)
 }
 
 data NewLinks is Json { links: List<Share> }
@@ -28,5 +29,19 @@ fn unlink(caller: Staff<Text>, request: Request, id: Str, entry_id: Str) -> Resp
     access.permit(tx.role, :keep_books)
     books.unlink(edit state, id, entry_id)
     http.empty(204)
+  })
+}
+
+fn decide(
+  caller: Staff<Text>,
+  request: Request,
+  id: Str,
+  entry_id: Str,
+  new: NewLinks,
+) -> Response {
+  database.write(request, caller, (state, tx) => {
+    access.permit(tx.role, :keep_books)
+    receipt = books.decide(edit state, id, entry_id, new.links)
+    http.json_of(200, views.of_receipt(tx.role, id, receipt))
   })
 }

@@ -1,7 +1,8 @@
 import tasks
 import server/scenarios
 import ./household {
-  bookkeeper, entry_ids, new_person, post_links, post_receipt, put_ledger, spent, with_server,
+  bookkeeper, entry_ids, links_body, new_person, post_links, post_receipt, put_ledger, spent,
+  with_server,
 }
 
 with scenarios
@@ -81,5 +82,54 @@ test "two confirmations at once can't overdraw a receipt" {
 
     expect statuses.sorted() == [200, 409]
     expect bea.get("/receipts/{receipt}").int_at("unassigned_cents") == 1000
+  })
+}
+
+test "a link whose entry is gone waits with its cents, until the bookkeeper decides" {
+  with_server(() => {
+    bea = bookkeeper()
+    _ = put_ledger(bea, charges)
+    ids = entry_ids(bea)
+    receipt = post_receipt(bea, "2027-01-05", "Shop", 3000).text_at("id")
+    linked = post_links(bea, receipt, [(ids[0], 3000)])
+    (path, decision) = ("/receipts/{receipt}", "/receipts/{receipt}/decisions/{ids[0]}")
+    expect bea.post(decision, links_body([])).status() == 404
+
+    _ = put_ledger(bea, charges.reversed())
+    expect bea.get(path).body == linked.body
+
+    _ = put_ledger(bea, [charges[1]])
+    waiting = bea.get(path)
+    expect waiting.text_at("links.0.status") == "waiting"
+    expect waiting.text_at("links.0.reason") == "missing"
+    expect waiting.text_at("links.0.former_entry.date") == "2027-01-05"
+    expect post_links(bea, receipt, [(ids[1], 1)]).text_at("error") == "over_total"
+    expect bea.delete(path).status() == 409 and bea.get("{path}/file").status() == 200
+
+    expect bea.post(decision, links_body([(ids[1], 2501)])).text_at("error") == "over_entry"
+    expect bea.get(path).body == waiting.body
+    decided = bea.post(decision, links_body([(ids[1], 2500)]))
+    expect decided.int_at("links.size") == 1 and decided.text_at("links.0.status") == "confirmed"
+    expect decided.int_at("unassigned_cents") == 500
+  })
+}
+
+test "a confirmation during an upload is refused, or is brought up to date by it" {
+  with_server(() => {
+    bea = bookkeeper()
+    _ = put_ledger(bea, charges)
+    id = entry_ids(bea)[0]
+    receipt = post_receipt(bea, "2027-01-05", "Shop", 3000).text_at("id")
+    replies = simulate(only: [], () => tasks.map_index(2, i => {
+      if i == 0 { put_ledger(bea, []) } else { post_links(bea, receipt, [(id, 3000)]) }
+    }))
+
+    expect replies[0].status() == 200
+    now = bea.get("/receipts/{receipt}")
+    if replies[1].status() == 200 {
+      expect now.text_at("links.0.status") == "waiting"
+    } else {
+      expect replies[1].text_at("error") == "no_such_entry" and now.int_at("links.size") == 0
+    }
   })
 }

@@ -3,7 +3,7 @@ import json { Json }
 import time
 import server/attachments
 import server/store
-import ./link { Link, Share }
+import ./link { Departure, Link, Share }
 import ./money { Cents }
 
 pub type Merchant = Text where not it.is_blank() and it.char_count() <= 200
@@ -28,12 +28,13 @@ pub fn Receipt.new(take upload: Upload, take details: Details) -> Receipt {
   Receipt { upload, details }
 }
 
+// This includes the links that wait.
 pub fn Receipt.assigned_cents(self) -> Int { @links.sum(link => link.cents) }
 
 pub fn Receipt.unassigned_cents(self) -> Int { @details.total_cents - @assigned_cents() }
 
-pub fn Receipt.has_link_to(self, entry_id: Str) -> Bool {
-  @links.any(link => link.entry_id == entry_id)
+pub fn Receipt.is_confirmed_for(self, entry_id: Str) -> Bool {
+  @links.any(link => link.entry_id == entry_id and not link.is_waiting())
 }
 
 // Returns false if the new total is less than what's been assigned.
@@ -58,9 +59,24 @@ pub fn Receipt.assign(edit self, share: Share) -> Bool {
   true
 }
 
-// Returns false if it has no such link.
-pub fn Receipt.unlink(edit self, entry_id: Str) -> Bool {
+// Removes its confirmed link to an entry, or the links that wait since that entry left. Returns
+// false if there were none.
+pub fn Receipt.unlink(edit self, entry_id: Str, waiting: Bool) -> Bool {
   count = @links.size
-  @links.retain(link => link.entry_id != entry_id)
+  @links.retain(link => link.entry_id != entry_id or link.is_waiting() != waiting)
   @links.size < count
+}
+
+// Brings its confirmed links up to date with a new ledger.
+pub fn Receipt.follow(edit self, departures: Map<Text, Departure>) {
+  var links = List<Link>()
+  for link in @links {
+    if not link.is_waiting() and departures.get(link.entry_id) is some(departure) {
+      links.append(link.follow(departure))
+    } else {
+      links.push(link)
+    }
+  }
+
+  @links = links
 }

@@ -1,17 +1,34 @@
 // What changes when one ledger replaces another. It's worked out from the two ledgers alone, so the
 // slow part of an upload doesn't hold up other writers.
-import ./ledger { Entries }
+import ./ledger { Entries, Entry }
+import ./link { Departure, Fate, FormerEntry }
 
 pub data Revision {
-  removed: List<Text>,  // the ids that the new ledger doesn't have
-  written: Entries,     // the entries that are new, or have another number of copies
+  removed: List<Text>,               // the ids that the new ledger doesn't have
+  written: Entries,                  // the entries that are new, or have another number of copies
+  departures: Map<Text, Departure>,  // the old entries whose links can't stay as they are
 }
 
 pub fn compare(before: Entries, after: Entries) -> Revision {
-  var written = Entries()
+  var written = Entries(), departures = Map<Text, Departure>()
   for id, entry in after {
     if before.get(id) != entry { written[id] = entry }
   }
 
-  Revision { removed: before.keys().filter(id => not after.has(id)), written }
+  for id, entry in before {
+    if stays(id, before, after) { continue }
+    fate: Fate = if after.has(id) { :ambiguous } else { :missing }
+    departures[id] = Departure { entry: former(entry), fate }
+  }
+
+  Revision { removed: before.keys().filter(id => not after.has(id)), written, departures }
+}
+
+// If one of several alike entries was edited or deleted, nothing says which, so none of them stays.
+fn stays(id: Str, before: Entries, after: Entries) -> Bool {
+  before.get(id) is some(was) and after.get(id) is some(now) and now.copies >= was.copies
+}
+
+fn former(entry: Entry) -> FormerEntry {
+  FormerEntry { date: entry.date, payee: entry.payee, cents: entry.cents, copies: entry.copies }
 }

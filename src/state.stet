@@ -16,7 +16,9 @@ pub ReceiptIndexes is store.Indexes<Text, Receipt> {
   fn add_keys(edit self, _id: Text, receipt: Receipt) {
     details = receipt.details
     @date.add(details.date)
-    for link in receipt.links { @linked.add_amount(link.entry_id, link.cents) }
+    for link in receipt.links {
+      if not link.is_waiting() { @linked.add_amount(link.entry_id, link.cents) }
+    }
 
     // A receipt that was uploaded twice could be assigned twice. The file alone isn't the key,
     // since one photo may show several receipts.
@@ -71,6 +73,18 @@ pub State is saved_state.Stored {
     })
 
     tx.guard_rule("only the bookkeeper changes links, or someone else's receipt", only_own_receipts)
+
+    keeps_receipts = receipts.all_changes(before.receipts, (_, was, now) => {
+      was is some(old_row)
+        and now is some(new_row)
+        and new_row.details == old_row.details
+        and new_row.assigned_cents() == old_row.assigned_cents()
+    })
+
+    tx.guard_rule(
+      "a new ledger loses no receipt and no assigned cent",
+      ledger_version == before.ledger_version or keeps_receipts,
+    )
 
     // This can be broken from either side: by a new link, or by a change to an entry.
     links_fit = receipts.all_changes(before.receipts, (_, _, now) => {

@@ -70,3 +70,18 @@ test "confirmed links are to entries that spent at least as much" {
   expect not is_allowed("bea", :bookkeeper, state => state.entries.put("e", entry_of(599)))
   expect not is_allowed("bea", :bookkeeper, state => state.entries.remove("e"))
 }
+
+fn is_allowed_in_upload(make_edit: fn(edit State)) -> Bool {
+  is_allowed("bea", :bookkeeper, state => {
+    state.ledger_version += 1
+    make_edit(edit state)
+  })
+}
+
+test "a new ledger loses no receipt and no assigned cent" {
+  expect is_allowed_in_upload(state => state.entries.put("new", entry_of(1)))
+  expect not is_allowed_in_upload(state => state.receipts.remove("r"))
+  expect not is_allowed_in_upload(state => {
+    _ = state.receipts.update("linked", receipt => { _ = receipt.unlink("e", waiting: false) })
+  })
+}

@@ -4,9 +4,29 @@ import json { Json }
 import time
 import ./access
 import ./ledger { Entry, Posting }
-import ./link { Share }
+import ./link { FormerEntry, Link, Reason }
 import ./receipt { Details, Receipt }
 import ./state { State }
+
+pub type Status = confirmed | waiting
+
+pub data LinkView is Json {
+  entry_id: Text,
+  cents: Int,
+  status: Status,
+  reason: Reason?,
+  former_entry: FormerEntry?,
+}
+
+pub fn of_link(link: Link) -> LinkView {
+  LinkView {
+    entry_id: link.entry_id,
+    cents: link.cents,
+    status: if link.is_waiting() { :waiting } else { :confirmed },
+    reason: link.wait?.reason,
+    former_entry: link.wait?.entry,
+  }
+}
 
 pub data ReceiptView is Json {
   id: Text,
@@ -15,13 +35,13 @@ pub data ReceiptView is Json {
   total_cents: Int,
   unassigned_cents: Int,
   uploaded_by: Text,
-  links: List<Share>?,  // left out for someone who may not read the ledger
+  links: List<LinkView>?,  // left out for someone who may not read the ledger
 }
 
 // `level` is the role of whoever will see it.
 pub fn of_receipt(level: Int, id: Str, receipt: Receipt) -> ReceiptView {
   Details { date, merchant, total_cents } = receipt.details
-  links = receipt.links.map(link => Share { entry_id: link.entry_id, cents: link.cents })
+  links = receipt.links.map(link => of_link(link))
   ReceiptView {
     id,
     date,
