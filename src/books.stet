@@ -1,23 +1,32 @@
 // The changes that the bookkeeper makes to the State.
 import error
-import ./link { Share }
+import ./link { Departure, Share }
 import ./receipt { Receipt }
 import ./revision { Revision }
 import ./state { State }
 
 // `revision` has to have been worked out from this state's entries.
 pub fn replace_ledger(edit state: State, text: Str, revision: Revision) {
-  var affected = Set<Text>()
-  for entry_id, _ in revision.departures { affected.extend(state.receipts_linked_to(entry_id)) }
-  for id in affected {
-    _ = state.receipts.update(id, receipt => receipt.follow(revision.departures))
-  }
-
+  carry_links(edit state, revision)
   state.ledger_version += 1
   state.ledger_text.clear()
   state.ledger_text.put(state.ledger_version, text)
   for id in revision.removed { state.entries.remove(id) }
   for id, entry in revision.written { state.entries.put(id, entry) }
+}
+
+fn carry_links(edit state: State, revision: Revision) {
+  var departures = Map<Text, Departure>(), affected = Set<Text>()
+  for entry_id, departure in revision.departures {
+    supported = state.supported_cents(entry_id)
+    if supported == 0 { continue }
+    departures[entry_id] = departure.for_links(supported)
+    affected.extend(state.receipts_linked_to(entry_id))
+  }
+
+  for id in affected {
+    _ = state.receipts.update(id, receipt => receipt.follow(departures))
+  }
 }
 
 // Every change to a receipt rewrites all of its links.

@@ -9,6 +9,7 @@ pub data Share is Json { entry_id: Text, cents: Cents }
 pub type Reason =
   | missing    // Nothing in the new ledger looks like the entry.
   | ambiguous  // No successor is clearly the best, or another entry has as good a claim to it.
+  | lowered    // Its successor spent less than the links assign to it.
 
 // An entry as it was before an upload took it out of the ledger.
 pub data FormerEntry is Json { date: time.Date, payee: Text, cents: Cents, copies: Int }
@@ -20,17 +21,25 @@ pub data Link { entry_id: Text, cents: Cents, wait: Wait? = none }
 
 pub fn Link.is_waiting(self) -> Bool { @wait is not none }
 
-// What became of an entry that an upload took out.
-pub type Fate = missing | ambiguous
+// What became of an entry that an upload took out. A successor's Share is all that it spent.
+pub type Fate = edited(Share) | unclear(Reason)
 
 pub data Departure { entry: FormerEntry, fate: Fate }
 
-// Returns the links that take this one's place when its entry leaves the ledger.
-pub fn Link.follow(self, departure: Departure) -> List<Link> {
-  reason: Reason = match departure.fate {
-    :missing => :missing
-    :ambiguous => :ambiguous
+// Returns this departure as it is for links that add up to `supported` cents. If they no longer
+// fit, a person has to say which of them gives way.
+pub fn Departure.for_links(self, supported: Int) -> Departure {
+  if @fate is :edited(successor) and successor.cents < supported {
+    return Departure { entry: @entry, fate: :unclear(:lowered) }
   }
 
-  [Link { ..self, wait: Wait { reason, entry: departure.entry } }]
+  self
+}
+
+// Returns the links that take this one's place when its entry leaves the ledger.
+pub fn Link.follow(self, departure: Departure) -> List<Link> {
+  match departure.fate {
+    :edited(successor) => [Link { entry_id: successor.entry_id, cents: @cents }]
+    :unclear(reason) => [Link { ..self, wait: Wait { reason, entry: departure.entry } }]
+  }
 }

@@ -133,3 +133,37 @@ test "a confirmation during an upload is refused, or is brought up to date by it
     }
   })
 }
+
+test "a link follows its entry through edits, until the entry spends less than the link" {
+  with_server(() => {
+    bea = bookkeeper()
+    _ = put_ledger(bea, [spent("2027-01-05", "Diner", 3000)])
+    receipt = post_receipt(bea, "2027-01-05", "Diner", 3000).text_at("id")
+    _ = post_links(bea, receipt, [(entry_ids(bea)[0], 3000)])
+
+    _ = put_ledger(bea, [spent("2027-01-07", "The Diner", 3000, "Meals")])
+    _ = put_ledger(bea, [spent("2027-01-07", "The Diner", 3600, "Meals")])
+    entry = bea.get("/entries")
+    expect entry.text_at("items.0.receipt_ids.0") == receipt
+    expect entry.int_at("items.0.unsupported_cents") == 600
+
+    _ = put_ledger(bea, [spent("2027-01-07", "The Diner", 2999, "Meals")])
+    expect bea.get("/receipts/{receipt}").text_at("links.0.reason") == "lowered"
+  })
+}
+
+test "with two equally good successors a link waits, even after one of them is deleted" {
+  with_server(() => {
+    bea = bookkeeper()
+    _ = put_ledger(bea, [spent("2027-01-05", "Diner", 3000)])
+    receipt = post_receipt(bea, "2027-01-05", "Diner", 3000).text_at("id")
+    _ = post_links(bea, receipt, [(entry_ids(bea)[0], 3000)])
+
+    rivals = [spent("2027-01-04", "Diner", 3000), spent("2027-01-06", "Diner", 3000)]
+    for count in [2, 1] {
+      _ = put_ledger(bea, rivals[..count])
+      expect bea.get("/receipts/{receipt}").text_at("links.0.reason") == "ambiguous"
+      expect bea.get("/receipts/{receipt}/file").body == "a photo from Diner"
+    }
+  })
+}

@@ -1,7 +1,8 @@
 // What changes when one ledger replaces another. It's worked out from the two ledgers alone, so the
 // slow part of an upload doesn't hold up other writers.
 import ./ledger { Entries, Entry }
-import ./link { Departure, Fate, FormerEntry }
+import ./link { Departure, FormerEntry }
+import ./successors
 
 pub data Revision {
   removed: List<Text>,               // the ids that the new ledger doesn't have
@@ -10,15 +11,20 @@ pub data Revision {
 }
 
 pub fn compare(before: Entries, after: Entries) -> Revision {
-  var written = Entries(), departures = Map<Text, Departure>()
+  var written = Entries(), arrived = Entries(), departed = Entries()
   for id, entry in after {
     if before.get(id) != entry { written[id] = entry }
+    if not stays(id, before, after) { arrived[id] = entry }
   }
 
   for id, entry in before {
-    if stays(id, before, after) { continue }
-    fate: Fate = if after.has(id) { :ambiguous } else { :missing }
-    departures[id] = Departure { entry: former(entry), fate }
+    if not stays(id, before, after) { departed[id] = entry }
+  }
+
+  fates = successors.fates(departed, arrived)
+  var departures = Map<Text, Departure>()
+  for id, entry in departed {
+    departures[id] = Departure { entry: former(entry), fate: fates[id] }
   }
 
   Revision { removed: before.keys().filter(id => not after.has(id)), written, departures }

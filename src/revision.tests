@@ -1,0 +1,74 @@
+import time
+import ./ledger { Posting }
+
+fn entry(day: Int, payee: Str, cents: Int, account: Str = "Food", note: Str = "") -> Entry {
+  date = time.Date.of(2027, 1, day) else panic("that's a date")
+  Entry { date, payee, cents, postings: [Posting { account, amount: "" }], notes: [note] }
+}
+
+// Describes what becomes of the first of the old entries.
+fn outcome(old_entries: [Entry], new_entries: [Entry]) -> Text {
+  (before, after) = (ledger.identify(old_entries), ledger.identify(new_entries))
+  departure = compare(before, after).departures.get(before.keys()[0]) else return "stays"
+  match departure.fate {
+    :edited(successor) => describe(after[successor.entry_id])
+    :unclear(reason) => reason.name
+  }
+}
+
+fn describe(it: Entry) -> Text { "{it.date.day} {it.payee} {it.cents}" }
+
+const shop = entry(10, "Shop", 5000)
+
+test "an entry is followed through an edit" {
+  expect outcome([shop], [entry(10, "Shop", 5000, "Home", "a note")]) == "10 Shop 5000"
+  expect outcome([shop], [entry(15, "SHOP #4 LEEDS", 5000)]) == "15 SHOP #4 LEEDS 5000"
+  expect outcome([shop], [entry(5, "Shop", 5000)]) == "5 Shop 5000"
+  expect outcome([shop], [entry(10, "Shop", 5500)]) == "10 Shop 5500"
+  expect outcome([shop], [entry(10, "Hardware", 5000, "Home")]) == "10 Hardware 5000"
+}
+
+test "another purchase isn't taken for an edit" {
+  expect outcome([shop], [entry(16, "Shop", 5000), entry(4, "Shop", 5000)]) == "missing"
+  expect outcome([shop], [entry(11, "Shop", 5500)]) == "missing"
+  expect outcome([shop], [entry(11, "Cafe", 5000), entry(10, "Cafe", 400)]) == "missing"
+
+  // This one was there already.
+  next_day = entry(11, "Shop", 5000)
+  expect outcome([shop, next_day], [next_day]) == "missing"
+  expect outcome([shop], [next_day, shop]) == "stays"
+}
+
+test "two equally good successors are a tie" {
+  (before, after, dearer) =
+    (entry(9, "Shop", 5000), entry(12, "Shop", 5000), entry(10, "Shop", 5500))
+  expect outcome([shop], [before, after]) == "ambiguous"
+  expect outcome([shop], [after, after]) == "ambiguous"
+  expect outcome([shop], [after, dearer]) == "ambiguous"
+  expect outcome([shop], [after, dearer, entry(10, "Shop", 5000, "Home")]) == "10 Shop 5000"
+}
+
+test "a successor goes to the entry with the better claim, or to neither" {
+  (other, refiled) = (entry(12, "Shop", 5000), entry(12, "Shop", 5000, "Home"))
+  expect outcome([shop, other], [refiled]) == "ambiguous"
+  expect outcome([other, shop], [refiled]) == "12 Shop 5000"
+  expect outcome([shop, other], [entry(11, "Shop", 5000)]) == "ambiguous"
+}
+
+test "renaming a payee everywhere keeps each day's entry apart" {
+  days = [10, 8, 9, 11, 12]
+  renamed = days.map(day => entry(day, "Cafe Roma", 400))
+  expect outcome(days.map(day => entry(day, "Cafe", 400)), renamed) == "10 Cafe Roma 400"
+}
+
+test "notes tell apart entries that were edited alike" {
+  old_entries = [entry(10, "Cafe", 400, "Food", "Ann"), entry(10, "Cafe", 400, "Food", "Bo")]
+  new_entries = [entry(11, "Cafe", 400, "Food", "Bo"), entry(12, "Cafe", 400, "Food", "Ann")]
+  expect outcome(old_entries, new_entries) == "12 Cafe 400"
+}
+
+test "entries that are exactly alike stay until one of them goes" {
+  expect outcome([shop, shop], [shop, shop, shop]) == "stays"
+  expect outcome([shop, shop], [shop]) == "ambiguous"
+  expect outcome([shop, shop], [shop, entry(10, "Shop", 5500)]) == "ambiguous"
+}
