@@ -10,6 +10,7 @@ pub type Reason =
   | missing    // Nothing in the new ledger looks like the entry.
   | ambiguous  // No successor is clearly the best, or another entry has as good a claim to it.
   | lowered    // Its successor spent less than the links assign to it.
+  | split      // The entry was split, and this link was for only part of it.
 
 // An entry as it was before an upload took it out of the ledger.
 pub data FormerEntry is Json { date: time.Date, payee: Text, cents: Cents, copies: Int }
@@ -22,7 +23,7 @@ pub data Link { entry_id: Text, cents: Cents, wait: Wait? = none }
 pub fn Link.is_waiting(self) -> Bool { @wait is not none }
 
 // What became of an entry that an upload took out. A successor's Share is all that it spent.
-pub type Fate = edited(Share) | unclear(Reason)
+pub type Fate = edited(Share) | split(List<Share>) | unclear(Reason)
 
 pub data Departure { entry: FormerEntry, fate: Fate }
 
@@ -40,6 +41,14 @@ pub fn Departure.for_links(self, supported: Int) -> Departure {
 pub fn Link.follow(self, departure: Departure) -> List<Link> {
   match departure.fate {
     :edited(successor) => [Link { entry_id: successor.entry_id, cents: @cents }]
-    :unclear(reason) => [Link { ..self, wait: Wait { reason, entry: departure.entry } }]
+    :split(parts) if parts.sum(part => part.cents) == @cents => {
+      parts.map(part => Link { entry_id: part.entry_id, cents: part.cents })
+    }
+    :split(_) => [@waiting(:split, departure)]
+    :unclear(reason) => [@waiting(reason, departure)]
   }
+}
+
+fn Link.waiting(self, reason: Reason, departure: Departure) -> Link {
+  Link { ..self, wait: Wait { reason, entry: departure.entry } }
 }

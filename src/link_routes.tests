@@ -167,3 +167,22 @@ test "with two equally good successors a link waits, even after one of them is d
     }
   })
 }
+
+test "a link for a whole entry is divided when that's split, and one for part of it waits" {
+  with_server(() => {
+    bea = bookkeeper()
+    _ = put_ledger(bea, [spent("2027-01-05", "Shop", 5500)])
+    receipt = post_receipt(bea, "2027-01-05", "Shop", 5500).text_at("id")
+    cents = each(5500, 5499)
+    _ = post_links(bea, receipt, [(entry_ids(bea)[0], cents)])
+
+    _ = put_ledger(bea, charges)
+    now = bea.get("/receipts/{receipt}")
+    if cents == 5500 {
+      expect [now.text_at("links.0.entry_id"), now.text_at("links.1.entry_id")] == entry_ids(bea)
+      expect now.int_at("links.0.cents") == 3000 and now.int_at("links.1.cents") == 2500
+    } else {
+      expect now.text_at("links.0.reason") == "split" and now.int_at("links.0.cents") == 5499
+    }
+  })
+}

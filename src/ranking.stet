@@ -4,7 +4,7 @@
 // reverse, and so settle by accident what only a person knows.
 
 pub type PayeeChange = same | respelled | replaced
-pub type AmountChange = same | changed
+pub type AmountChange = same | divided | changed
 
 // How far a successor is from the old entry. Each variant lists its cases from nearest to farthest.
 pub data Distance {

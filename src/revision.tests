@@ -12,6 +12,7 @@ fn outcome(old_entries: [Entry], new_entries: [Entry]) -> Text {
   departure = compare(before, after).departures.get(before.keys()[0]) else return "stays"
   match departure.fate {
     :edited(successor) => describe(after[successor.entry_id])
+    :split(parts) => parts.map(part => describe(after[part.entry_id])).join(" + ")
     :unclear(reason) => reason.name
   }
 }
@@ -71,4 +72,39 @@ test "entries that are exactly alike stay until one of them goes" {
   expect outcome([shop, shop], [shop, shop, shop]) == "stays"
   expect outcome([shop, shop], [shop]) == "ambiguous"
   expect outcome([shop, shop], [shop, entry(10, "Shop", 5500)]) == "ambiguous"
+}
+
+const large_part = entry(10, "Shop", 3000)
+const small_part = entry(13, "Shop online", 2000, "Home")
+
+test "an entry is followed into parts that add up to it exactly" {
+  expect outcome([shop], [small_part, entry(11, "Shop", 700), large_part])
+    == "10 Shop 3000 + 13 Shop online 2000"
+  half = entry(10, "Shop", 2500)
+  expect outcome([shop], [half, half]) == "10 Shop 2500 + 10 Shop 2500"
+  expect outcome([shop], [half, entry(10, "Shop", 2501)]) == "ambiguous"
+  expect outcome([shop], [entry(11, "Shop", 3000), entry(11, "Cafe", 2000)]) == "missing"
+}
+
+test "a split that has a rival is a tie" {
+  rival = each(entry(11, "Shop", 2000), entry(12, "Shop", 5000), entry(10, "Shop", 5500))
+  expect outcome([shop], [large_part, small_part, rival]) == "ambiguous"
+}
+
+test "a split is a tie if another entry may have become one of its parts" {
+  expect outcome([shop, entry(13, "Shop", 2000)], [large_part, small_part]) == "ambiguous"
+}
+
+test "amounts that happen to add up don't disturb a renaming" {
+  old_entries = [shop, large_part, entry(11, "Shop", 2000)]
+  renamed = old_entries.map(it => Entry { ..it, payee: "The Shop" })
+  expect outcome(old_entries, renamed) == "10 The Shop 5000"
+  expect outcome(old_entries.reversed(), renamed) == "11 The Shop 2000"
+}
+
+test "with too many possible parts to search, nothing is assumed" {
+  small = List.filled_by(11, i => entry(11, "Shop", i + 1))
+  expect outcome([shop], small[1..] + [large_part, small_part])
+    == "10 Shop 3000 + 13 Shop online 2000"
+  expect outcome([shop], small + [large_part, small_part]) == "ambiguous"
 }

@@ -5,6 +5,7 @@ import ./link { Fate, Share }
 import ./money { Cents }
 import ./name { Name }
 import ./ranking { Distance, PayeeChange }
+import ./subsets
 
 // Under a week, so that next week's payment isn't taken for an edit of this week's.
 const max_days_moved = 5
@@ -19,7 +20,8 @@ pub fn fates(departed: Entries, arrived: Entries) -> Map<Text, Fate> {
     distances = candidates.map(candidate => candidate.distance)
     nearest = ranking.unbeaten(distances)
     for candidate in candidates {
-      if nearest.has(candidate.distance) { claims[candidate.at].add(candidate.distance) }
+      if not nearest.has(candidate.distance) { continue }
+      for at in candidate.parts { claims[at].add(candidate.distance) }
     }
 
     choices.push((was.id, choose(candidates, distances)))
@@ -60,20 +62,48 @@ fn profile(id: Str, entry: Entry) -> Profile {
 
 // ## One entry's candidates
 
-// `at` is a position in the arrivals.
-data Candidate { at: Size, distance: Distance }
+// `parts` are positions in the arrivals: one for an edit, and several for a split.
+data Candidate { parts: List<Size>, distance: Distance }
 
 fn candidates_for(was: Profile, arrivals: [Profile]) -> List<Candidate> {
   first = arrivals.partition_point(it => it.day < was.day - max_days_moved)
   end = arrivals.partition_point(it => it.day <= was.day + max_days_moved)
   var candidates = List<Candidate>()
   for at in first..end {
-    if edit_distance(was, arrivals[at]) is some(distance) {
-      candidates.push(Candidate { at, distance })
-    }
+    distance = edit_distance(was, arrivals[at]) else continue
+    candidates.push(Candidate { parts: [at], distance })
   }
 
-  candidates
+  if candidates.any(it => it.distance.beats(split_distance)) { return candidates }
+
+  var pool = List<Size>()
+  for at in first..end {
+    now = arrivals[at]
+    if now.cents < was.cents and payee_change(was, now) != :replaced { pool.push(at) }
+  }
+
+  ways = splits(was.cents, pool, arrivals)
+
+  // The parts of a split aren't also its rivals, as edits that lowered the amount.
+  if ways is [parts] { candidates.retain(it => not parts.has(it.parts[0])) }
+  candidates + ways.map(parts => Candidate { parts, distance: split_distance })
+}
+
+// All splits are equally good. One loses only to an edit that kept the date and the amount, with a
+// payee that's at most respelled.
+const split_distance = Distance { payee: :respelled, amount: :divided }
+
+const max_split_pool = 12
+
+// Returns the only way to make up `cents` from the pool, if there is one. If there are several, or
+// too many entries to tell, each entry is returned by itself, so that they tie.
+fn splits(cents: Cents, pool: [Size], arrivals: [Profile]) -> List<List<Size>> {
+  if pool.size <= max_split_pool {
+    sets = subsets.adding_up_to(cents, pool.map(at => arrivals[at].cents), limit: 2)
+    if sets.size < 2 { return sets.map(set => set.map(i => pool[i])) }
+  }
+
+  pool.map(at => [at])
 }
 
 // An edit keeps two of the date, the amount and the payee, which may be respelled. Returns none if
@@ -122,9 +152,10 @@ fn Claims.is_won_by(self, distance: Distance) -> Bool {
 fn settle(choice: Choice, arrivals: [Profile], claims: [Claims]) -> Fate {
   match choice {
     :no_candidate => :unclear(:missing)
-    :best(best) if claims[best.at].is_won_by(best.distance) => :edited(share(arrivals[best.at]))
+    :best(best) if best.parts.all(at => claims[at].is_won_by(best.distance)) => {
+      shares = best.parts.map(at => Share { entry_id: arrivals[at].id, cents: arrivals[at].cents })
+      if shares is [only] { :edited(only) } else { :split(shares) }
+    }
     :best(_) | :tie => :unclear(:ambiguous)
   }
 }
-
-fn share(successor: Profile) -> Share { Share { entry_id: successor.id, cents: successor.cents } }
