@@ -13,6 +13,7 @@ pub fn replace_ledger(edit state: State, text: Str, revision: Revision) {
   state.ledger_text.put(state.ledger_version, text)
   for id in revision.removed { state.entries.remove(id) }
   for id, entry in revision.written { state.entries.put(id, entry) }
+  resume_links(edit state, revision)
 }
 
 fn carry_links(edit state: State, revision: Revision) {
@@ -26,6 +27,17 @@ fn carry_links(edit state: State, revision: Revision) {
 
   for id in affected {
     _ = state.receipts.update(id, receipt => receipt.follow(departures))
+  }
+}
+
+// This undoes the damage of uploading the wrong file, which would otherwise take a decision for
+// every link.
+fn resume_links(edit state: State, revision: Revision) {
+  for entry_id, entry in revision.written {
+    for id in state.receipts.all_with_key(it => it.awaited, entry_id).keys() {
+      room = entry.cents - state.supported_cents(entry_id)
+      _ = state.receipts.update(id, receipt => receipt.resume(entry_id, entry.copies, room))
+    }
   }
 }
 

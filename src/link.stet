@@ -22,6 +22,15 @@ pub data Link { entry_id: Text, cents: Cents, wait: Wait? = none }
 
 pub fn Link.is_waiting(self) -> Bool { @wait is not none }
 
+// Returns whether it waits only because this entry went missing. A tie needs a person even if the
+// entry comes back, and so does an entry that comes back with fewer copies.
+pub fn Link.is_missing(self, entry_id: Str, copies: Int) -> Bool {
+  @entry_id == entry_id
+    and @wait is some(wait)
+    and wait.reason == :missing
+    and wait.entry.copies <= copies
+}
+
 // What became of an entry that an upload took out. A successor's Share is all that it spent.
 pub type Fate = edited(Share) | split(List<Share>) | unclear(Reason)
 

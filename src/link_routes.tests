@@ -186,3 +186,36 @@ test "a link for a whole entry is divided when that's split, and one for part of
     }
   })
 }
+
+test "after the wrong file is uploaded, the right one restores the links" {
+  with_server(() => {
+    bea = bookkeeper()
+    _ = put_ledger(bea, charges)
+    ids = entry_ids(bea)
+    receipt = post_receipt(bea, "2027-01-05", "Shop", 5500).text_at("id")
+    linked = post_links(bea, receipt, [(ids[0], 3000), (ids[1], 2500)])
+
+    _ = put_ledger(bea, [spent("2019-06-01", "Garage", 900)])
+    expect not bea.get("/receipts/{receipt}").contains("confirmed")
+    _ = put_ledger(bea, charges)
+    expect bea.get("/receipts/{receipt}").body == linked.body
+  })
+}
+
+test "a link isn't restored to an entry that's taken, or that may be the wrong copy" {
+  with_server(() => {
+    bea = bookkeeper()
+    (first, second) = (spent("2027-01-05", "Shop", 3000), spent("2027-01-06", "Shop", 3000))
+    cafe = spent("2027-02-01", "Cafe", 400)
+    _ = put_ledger(bea, [first, second, cafe, cafe])
+    ids = entry_ids(bea)
+    receipts =
+      List.filled_by(3, i => post_receipt(bea, "2027-01-05", "Shop {i}", 3000).text_at("id"))
+    for i, cents in [3000, 3000, 400] { _ = post_links(bea, receipts[i], [(ids[i], cents)]) }
+
+    _ = put_ledger(bea, [second])
+    _ = put_ledger(bea, [first, cafe])
+    statuses = receipts.map(id => bea.get("/receipts/{id}").text_at("links.0.status"))
+    expect statuses == ["waiting", "confirmed", "waiting"]
+  })
+}

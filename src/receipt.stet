@@ -80,3 +80,9 @@ pub fn Receipt.follow(edit self, departures: Map<Text, Departure>) {
 
   @links = links
 }
+
+// Confirms again its link to an entry that went missing and is back, if it fits in `room` cents.
+pub fn Receipt.resume(edit self, entry_id: Str, copies: Int, room: Int) {
+  at = @links.find_where(link => link.is_missing(entry_id, copies)) else return
+  if @links[at].cents <= room and not @is_confirmed_for(entry_id) { @links[at].wait = none }
+}

@@ -9,6 +9,7 @@ import ./receipt { Receipt }
 pub data ReceiptIndexes {
   date: store.Index<time.Date>,
   linked: store.Index<Text>,               // the entries that it supports, and by how much
+  awaited: store.Index<Text>,              // the entries that its waiting links were to
   content: store.Index<(Text, Int, Int)>,  // the file's hash, the day and the total
 }
 
@@ -17,7 +18,11 @@ pub ReceiptIndexes is store.Indexes<Text, Receipt> {
     details = receipt.details
     @date.add(details.date)
     for link in receipt.links {
-      if not link.is_waiting() { @linked.add_amount(link.entry_id, link.cents) }
+      if link.is_waiting() {
+        @awaited.add(link.entry_id)
+      } else {
+        @linked.add_amount(link.entry_id, link.cents)
+      }
     }
 
     // A receipt that was uploaded twice could be assigned twice. The file alone isn't the key,
