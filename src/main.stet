@@ -15,6 +15,7 @@ import ./accounts
 import ./ledger_routes
 import ./link_routes
 import ./receipt_routes
+import ./report_routes
 import ./state { database }
 
 fn add_routes(edit router: http.Router<Text>) {
@@ -22,6 +23,7 @@ fn add_routes(edit router: http.Router<Text>) {
   receipt_routes.add_routes(edit router)
   ledger_routes.add_routes(edit router)
   link_routes.add_routes(edit router)
+  report_routes.add_routes(edit router)
   router.health("/healthz", () => true)
 }
 

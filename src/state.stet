@@ -8,6 +8,7 @@ import ./receipt { Receipt }
 
 pub data ReceiptIndexes {
   date: store.Index<time.Date>,
+  unused: store.Index<time.Date>,          // its date, if some of its total is unassigned
   linked: store.Index<Text>,               // the entries that it supports, and by how much
   awaited: store.Index<Text>,              // the entries that its waiting links were to
   content: store.Index<(Text, Int, Int)>,  // the file's hash, the day and the total
@@ -17,6 +18,7 @@ pub ReceiptIndexes is store.Indexes<Text, Receipt> {
   fn add_keys(edit self, _id: Text, receipt: Receipt) {
     details = receipt.details
     @date.add(details.date)
+    if receipt.unassigned_cents() > 0 { @unused.add(details.date) }
     for link in receipt.links {
       if link.is_waiting() {
         @awaited.add(link.entry_id)
@@ -43,6 +45,17 @@ pub type State {
 }
 
 pub State is store.Tables
+
+// Walks the entries from one date through another. An id begins with its date, and "~" sorts after
+// the rest of it.
+pub fn State.entries_between(self, first: time.Date?, last: time.Date?) -> store.Iter<Text, Entry> {
+  from self
+  claim not result.has_started
+
+  start = first.map(date => "{date}") else ""
+  end = last.map(date => "{date}~") else "~"
+  @entries.all().from(start).through(end)
+}
 
 // The sum of the confirmed links to an entry.
 pub fn State.supported_cents(self, entry_id: Str) -> Size {
