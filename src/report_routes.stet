@@ -1,19 +1,82 @@
 // The routes that say what's left to do.
 import error
 import json { Json }
+import time
 import server/http { Request, SignedIn }
 import server/verbs { Verbs }
 import ./access
+import ./link { Link }
 import ./matching { Charge, Proposal, Purchase }
 import ./money { Cents }
 import ./paging { Page, Wanted }
 import ./receipt { Receipt }
 import ./state { database, State }
-import ./views { ReceiptView }
+import ./views { EntryView, LinkView, ReceiptView }
 
 pub fn add_routes(edit router: http.Router<Text>) {
+  router.read("GET /reports/unsupported", list_unsupported)
+  router.read("GET /reports/unused", list_unused)
+  router.read("GET /reports/decisions", list_decisions)
   router.read("GET /proposals", list_proposals)
   router.read("GET /receipts/:id/proposals", show_proposals)
+}
+
+// Both dates are included.
+data Period is http.Query { from: time.Date?, to: time.Date? }
+
+fn list_unsupported(
+  caller: SignedIn<Text>,
+  request: Request,
+  period: Period,
+  wanted: Wanted,
+) -> Page<EntryView> {
+  access.permit(caller.role, :read_books)
+  database.read(request, state => {
+    rows = state.entries_between(period.from, period.to)
+    paging.reply(rows.page(wanted.cursor, wanted.limit, (id, entry) => {
+      if state.supported_cents(id) < entry.cents {
+        some(views.of_entry(state, id, entry))
+      } else {
+        none
+      }
+    }))
+  })
+}
+
+fn list_unused(caller: SignedIn<Text>, request: Request, wanted: Wanted) -> Page<ReceiptView> {
+  access.permit(caller.role, :read_books)
+  database.read(request, state => {
+    rows = state.receipts.all_by(it => it.unused)
+    paging.reply(
+      rows.page(
+        wanted.cursor,
+        wanted.limit,
+        (id, receipt) => views.of_receipt(caller.role, id, receipt),
+      )
+    )
+  })
+}
+
+data Decision is Json { link: LinkView, proposals: List<Proposal> }
+data Undecided is Json { receipt: ReceiptView, decisions: List<Decision> }
+
+fn list_decisions(caller: SignedIn<Text>, request: Request, wanted: Wanted) -> Page<Undecided> {
+  access.permit(caller.role, :read_books)
+  database.read(request, state => {
+    rows = state.receipts.all_by(it => it.undecided)
+    paging.reply(rows.page(wanted.cursor, wanted.limit, (id, receipt) => {
+      decisions = receipt.links.filter_map(link => decision(state, receipt, link))
+      Undecided { receipt: views.of_receipt(caller.role, id, receipt), decisions }
+    }))
+  })
+}
+
+// The proposals come from the latest ledger, which may have changed again since the link began to
+// wait. Returns none for a confirmed link.
+fn decision(state: State, receipt: Receipt, link: Link) -> Decision? {
+  former = try link.wait?.entry
+  purchase = Purchase { date: former.date, merchant: former.payee, cents: link.cents }
+  Decision { link: views.of_link(link), proposals: proposals_for(state, receipt, purchase) }
 }
 
 data Proposed is Json { receipt: ReceiptView, proposals: List<Proposal> }

@@ -1,5 +1,7 @@
 import server/scenarios
-import ./household { bookkeeper, new_person, post_receipt, put_ledger, spent, with_server }
+import ./household {
+  bookkeeper, entry_ids, new_person, post_links, post_receipt, put_ledger, spent, with_server,
+}
 
 with scenarios
 
@@ -39,5 +41,54 @@ test "receipts at the ends of the calendar are matched too" {
       expect found.int_at("proposals.size") == 1
         and found.text_at("proposals.0.charges.0.date") == date
     }
+  })
+}
+
+test "spending is unsupported, and a receipt unused, until its last cent is assigned" {
+  with_server(() => {
+    (bea, al) = (bookkeeper(), new_person("al", "accountant"))
+    _ = put_ledger(bea, entries)
+    ids = entry_ids(bea)
+    cafe = post_receipt(bea, "2026-12-31", "Cafe", 400).text_at("id")
+    amazon = post_receipt(bea, "2027-01-05", "Amazon", 3000).text_at("id")
+    expect al.get("/reports/unused").int_at("items.size") == 2
+    expect al.get("/reports/unsupported").int_at("items.size") == 3
+    expect al.get("/reports/unsupported?from=2027-01-05&to=2027-02-04").int_at("items.size") == 2
+    expect al.get("/reports/unsupported?from=2027-01-06&to=2027-02-03").int_at("items.size") == 0
+
+    _ = post_links(bea, cafe, [(ids[0], 400)])
+    _ = post_links(bea, amazon, [(ids[1], 2999)])
+    unused = al.get("/reports/unused")
+    expect unused.int_at("items.size") == 1 and unused.int_at("items.0.unassigned_cents") == 1
+    first = al.get("/reports/unsupported?limit=1")
+    expect first.text_at("items.0.id") == ids[1] and first.int_at("items.0.unsupported_cents") == 1
+    rest = al.get("/reports/unsupported?cursor={first.text_at("next")}")
+    expect rest.int_at("items.size") == 1 and rest.text_at("items.0.id") == ids[2]
+  })
+}
+
+test "a link that waits is listed with its possible successors, until it's decided" {
+  with_server(() => {
+    (bea, al) = (bookkeeper(), new_person("al", "accountant"))
+    _ = put_ledger(bea, [spent("2027-01-05", "Cafe", 400)])
+    old_id = entry_ids(bea)[0]
+    id = post_receipt(bea, "2027-01-05", "Cafe", 400).text_at("id")
+    _ = post_links(bea, id, [(old_id, 400)])
+    expect al.get("/reports/decisions").int_at("items.size") == 0
+
+    _ = put_ledger(bea, [spent("2027-01-04", "Cafe", 400), spent("2027-01-06", "Cafe", 400)])
+    listed = al.get("/reports/decisions")
+    expect listed.text_at("items.0.decisions.0.link.entry_id") == old_id
+    offered =
+      List.filled_by(2, i => listed.text_at("items.0.decisions.0.proposals.{i}.links.0.entry_id"))
+    expect offered == entry_ids(al)
+    expect al.get("/reports/unsupported").int_at("items.size") == 2
+    expect al.get("/reports/unused").int_at("items.size") == 0
+
+    body = "\{\"links\":{listed.json_at("items.0.decisions.0.proposals.1.links")}}"
+    expect al.post("/receipts/{id}/decisions/{old_id}", body).status() == 403
+    expect bea.post("/receipts/{id}/decisions/{old_id}", body).status() == 200
+    expect al.get("/reports/decisions").int_at("items.size") == 0
+    expect al.get("/entries/{offered[1]}").text_at("receipt_ids.0") == id
   })
 }

@@ -9,6 +9,7 @@ import ./receipt { Receipt }
 pub data ReceiptIndexes {
   date: store.Index<time.Date>,
   unused: store.Index<time.Date>,          // its date, if some of its total is unassigned
+  undecided: store.Index<time.Date>,       // its date, if it has a link that waits
   linked: store.Index<Text>,               // the entries that it supports, and by how much
   awaited: store.Index<Text>,              // the entries that its waiting links were to
   content: store.Index<(Text, Int, Int)>,  // the file's hash, the day and the total
@@ -19,6 +20,7 @@ pub ReceiptIndexes is store.Indexes<Text, Receipt> {
     details = receipt.details
     @date.add(details.date)
     if receipt.unassigned_cents() > 0 { @unused.add(details.date) }
+    if receipt.links.any(link => link.is_waiting()) { @undecided.add(details.date) }
     for link in receipt.links {
       if link.is_waiting() {
         @awaited.add(link.entry_id)
