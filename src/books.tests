@@ -1,0 +1,105 @@
+// These make random edits to a small ledger, with random links, and look for harm.
+import random
+import time
+import server/attachments { fake_file }
+import server/saved_state
+import ./access { Role }
+import ./ledger { Entry }
+import ./receipt { Details, Upload }
+import ./revision
+
+// With so few values, entries are often alike, tie, or add up to each other.
+type Few = Int where 0 <= it <= 2
+data Drawn { day: Few, payee: Few, cents: Few }
+
+fn Drawn.entry(self) -> Entry {
+  date = time.Date.of(2027, 1, 1 + 4 * @day) else panic("that's a date")
+  Entry { date, payee: ["Shop", "The Shop", "Cafe"][@payee], cents: 1 + @cents }
+}
+
+// The entries to take out, by position, and those to add.
+data Edit { remove: List<u8>, add: List<Drawn> }
+
+// Saves a new ledger as the route does, and expects that the rules allow it.
+fn upload(edit state: State, entries: [Entry]) {
+  before = copy state
+  replace_ledger(
+    edit state,
+    "",
+    revision.compare(before.entries.all().to_map(), ledger.identify(entries)),
+  )
+  var tx = saved_state.fake_tx("bea", Moment.epoch(), Role.bookkeeper.level)
+  saved_state.run_rules(before, state, edit tx)
+  expect tx.broken_rule is none
+}
+
+fn state_with_receipts() -> State {
+  var state = State {}
+  for i in 0..4 {
+    uploaded = Upload { member_id: "ann", file: fake_file("{i}"), media_type: "image/png" }
+    date = time.Date { year: 2027, month: 1, day: 1 }
+    state.receipts.put("{i}", Receipt(uploaded, Details { date, merchant: "Shop", total_cents: 6 }))
+  }
+
+  state
+}
+
+// Tries a link to each entry. Those that don't fit are refused.
+fn link_at_random(edit state: State, edit rng: random.Rng) {
+  for entry_id in state.entries.all().keys() {
+    share = Share { entry_id, cents: 1 + rng.below(3) }
+    _ = confirm(edit state, "{rng.below(4)}", [share]) catch _ { continue }
+  }
+}
+
+test "whatever the edits, every cent stays assigned, and order never matters" (
+  edits: List<Edit>,
+  seed: u32,
+) {
+  var state = state_with_receipts(), entries = List<Entry>(), rng = random.new(seed)
+  for change in edits.first_items(6) {
+    for at in change.remove.first_items(3) {
+      if not entries.is_empty() { _ = entries.remove(at % entries.size) }
+    }
+
+    entries += change.add.first_items(4).map(drawn => drawn.entry())
+    before = state.receipts.all().values()
+    var shuffled = copy entries, other = copy state
+    rng.shuffle(edit shuffled)
+    upload(edit state, entries)
+    upload(edit other, shuffled)
+
+    // An edit ends the same way whatever order it comes in, and a reordering alone changes nothing.
+    after = state.receipts.all().values()
+    expect other.receipts.all().values() == after
+    upload(edit state, shuffled)
+    expect state.receipts.all().values() == after
+
+    for i, receipt in after {
+      expect receipt.links.sum(link => link.cents) == before[i].links.sum(link => link.cents)
+      expect before[i].links.all(link => link.wait?.reason != :ambiguous or receipt.links.has(link))
+    }
+
+    confirmed = after.flat_map(receipt => receipt.links).filter(link => link.wait is none)
+    for link in confirmed {
+      supported = confirmed.filter(it => it.entry_id == link.entry_id).sum(it => it.cents)
+      expect state.entries.get(link.entry_id) is some(entry) and supported <= entry.cents
+    }
+
+    link_at_random(edit state, edit rng)
+  }
+}
+
+test "a link never goes to one of two successors that are exactly alike" (was: Drawn, now: Drawn) {
+  if was == now { return }
+  var state = state_with_receipts()
+  upload(edit state, [was.entry()])
+  entry_id = state.entries.all().keys()[0]
+  _ = confirm(edit state, "0", [Share { entry_id, cents: was.entry().cents }])
+  upload(edit state, [now.entry(), now.entry()])
+
+  // It waits, unless the two are its halves, and each has a link.
+  links = state.receipts.all().values()[0].links
+  expect links.all(link => link.is_waiting())
+    or (links.size == 2 and was.cents == 1 and now.cents == 0)
+}
