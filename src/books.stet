@@ -42,7 +42,7 @@ fn resume_links(edit state: State, revision: Revision) {
 }
 
 // Every change to a receipt rewrites all of its links.
-const max_links = 1_000
+const max_links = 100
 
 // Adds all of the links, or fails and adds none.
 pub fn confirm(edit state: State, receipt_id: Str, shares: [Share]) -> Receipt {

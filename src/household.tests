@@ -37,7 +37,7 @@ pub fn put_ledger(client: TestClient, entries: [Text]) -> Reply {
 
 // Returns the ids of the ledger's entries, by date.
 pub fn entry_ids(client: TestClient) -> List<Text> {
-  entries = client.get("/entries")
+  entries = client.get("/entries?limit=200")
   List.filled_by(entries.int_at("items.size"), i => entries.text_at("items.{i}.id"))
 }
 

@@ -13,7 +13,8 @@ import ./revision
 import ./state { database }
 import ./views { EntryView }
 
-// These keep an upload within the time that the store gives one change.
+// At these sizes, an upload that edits every entry takes under 10 s and about 600 MB. Each edited
+// entry is compared with those of 11 days, so a crowded day costs the square of its size.
 const max_ledger_bytes = 16 << 20
 const max_entries = 50_000
 const max_entries_a_day = 200

@@ -219,3 +219,14 @@ test "a link isn't restored to an entry that's taken, or that may be the wrong c
     expect statuses == ["waiting", "confirmed", "waiting"]
   })
 }
+
+test "a receipt takes 100 links" {
+  with_server(() => {
+    bea = bookkeeper()
+    _ = put_ledger(bea, [spent("2027-01-05", "Shop", 1).repeat(101)])
+    links = entry_ids(bea).map(id => (id, 1))
+    receipt = post_receipt(bea, "2027-01-05", "Shop", 101).text_at("id")
+    expect post_links(bea, receipt, links[..100]).status() == 200
+    expect post_links(bea, receipt, links[100..]).text_at("error") == "too_many_links"
+  })
+}

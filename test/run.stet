@@ -1,0 +1,88 @@
+// Runs the built server with the largest ledger and the largest file that it takes, edits every
+// entry, and kills it to see that everything is really on the disk.
+import exec
+import json { Json }
+import settings
+import time
+import unix
+import web
+
+const entry_count = 50_000
+const file_bytes = 25 << 20
+
+data Login is Json { name: Text, password: Text }
+data Session is Json { token: Text }
+data Uploaded is Json { entries: Int }
+data Share is Json { entry_id: Text, cents: Int }
+data Proposal is Json { links: List<Share> }
+data Proposed is Json { proposals: List<Proposal> }
+data Link is Json { entry_id: Text, status: Text }
+data Receipt is Json { id: Text, links: List<Link> }
+data Entry is Json { payee: Text }
+
+const login = Login { name: "bea", password: "a long password" }
+
+// Starts the server, and waits until it says that it's ready.
+fn start() -> exec.Child {
+  program = settings.program("PROGRAM") else panic("PROGRAM isn't set")
+  options = exec.Start {
+    output: :pipe,
+    error: :inherit,
+    overrides: exec.any_environment(),
+    settings: [
+      exec.EnvVar { name: "BOOKKEEPER_NAME", value: "bea" },
+      exec.EnvVar { name: "BOOKKEEPER_PASSWORD", value: "a long password" },
+    ],
+  }
+
+  :started(server) = exec.start(program, options) else panic("the server didn't start")
+  if Exec.stream(server, :output)?.next() is none { panic("the server didn't start") }
+  server
+}
+
+// Uploads just under 16 MiB, with 200 entries a day.
+fn upload_ledger(api: web.Client, payee: Str) {
+  var text = ""
+  for i in 0..entry_count {
+    date = time.Date { year: 2027, month: 1, day: 1 }.plus_days(i / 200) else panic("that's a date")
+    text.add("{date} {payee}\n  ; {"x".repeat(265)}\n  Expenses:Food  ${i + 1}\n  Assets:Bank\n")
+  }
+
+  request = web.Request { method: "PUT", body: :bytes("text/plain", text), timeout: 60s }
+  if api.request("/ledger", request).parse_json<Uploaded>().entries != entry_count {
+    panic("some entries are missing")
+  }
+}
+
+fn main() {
+  url = settings.url("URL") else panic("URL isn't set")
+  var api = web.Client { site: web.site(url) }, server = start()
+  api.auth = web.bearer_from_secret(api.post_json<Session>("/login", json.encode(login)).token, url)
+  upload_ledger(api, "Shop")
+
+  file = List.filled_by(file_bytes, i => u8(i % 251))
+  id = api.post(
+    "/receipts?date=2027-01-01&merchant=Shop&total_cents=7700",
+    :bytes("image/png", file),
+  ).parse_json<Receipt>().id
+  best = api.get_json<Proposed>("/receipts/{id}/proposals").proposals[0]
+  _ = api.post_json<Receipt>("/receipts/{id}/links", json.encode(best))
+  upload_ledger(api, "The Shop")
+
+  _ = exec.stop(server, :kill, 0s)
+  server = start()
+  [link] = api.get_json<Receipt>("/receipts/{id}").links else panic("the link is lost")
+  if link.status != "confirmed"
+      or api.get_json<Entry>("/entries/{link.entry_id}").payee != "The Shop" {
+    panic("the link didn't follow its entry")
+  }
+
+  download = api.request("/receipts/{id}/file", web.Request { max_body: file_bytes })
+  if download.full_body() != file { panic("the file is damaged") }
+
+  // On Windows, :term is a kill.
+  stopped = exec.stop(server, :term, 10s)
+  if stopped is not :exited(0) and Process.system() is not :windows {
+    panic("the server didn't stop cleanly")
+  }
+}
