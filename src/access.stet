@@ -38,6 +38,15 @@ pub fn allows(level: Int, action: Action) -> Bool {
 
 // Inside a change, pass `tx.role`, so that a proof of the rules knows it too.
 pub fn permit(level: Int, action: Action) {
+  claim if action == :keep_books { succeeds == (level == Role.bookkeeper.level) }
+  claim if action == :read_books {
+    succeeds == (level == Role.bookkeeper.level or level == Role.accountant.level)
+  }
+
+  claim if action == :add_receipt {
+    succeeds == (level == Role.bookkeeper.level or level == Role.family.level)
+  }
+
   if not allows(level, action) {
     fail error.forbidden("your role doesn't allow that", code: "not_allowed")
   }
@@ -45,6 +54,8 @@ pub fn permit(level: Int, action: Action) {
 
 // Family members see only the receipts that they uploaded.
 pub fn may_see(level: Int, member_id: Str, receipt: Receipt) -> Bool {
+  claim if level == Role.family.level { result == (receipt.upload.member_id == member_id) }
+
   allows(level, :read_books)
     or (allows(level, :add_receipt) and receipt.upload.member_id == member_id)
 }

@@ -7,6 +7,11 @@ import ./state { State }
 
 // `revision` has to have been worked out from this state's entries.
 pub fn replace_ledger(edit state: State, text: Str, revision: Revision) {
+  claim keeps_receipts(old state, state)
+  claim if revision.departures.is_empty() and revision.written.is_empty() {
+    identical(state.receipts, old state.receipts)
+  }
+
   carry_links(edit state, revision)
   state.ledger_version += 1
   state.ledger_text.clear()
@@ -16,7 +21,22 @@ pub fn replace_ledger(edit state: State, text: Str, revision: Revision) {
   resume_links(edit state, revision)
 }
 
+// Both have the same receipts, with the same details and as much assigned.
+spec fn keeps_receipts(before: State, after: State) -> Bool {
+  every id: Text {
+    match (before.receipts.row(id), after.receipts.row(id)) {
+      (some(was), some(now)) => now.details == was.details
+        and now.upload == was.upload
+        and now.links.sum(link => link.cents) == was.links.sum(link => link.cents)
+      (none, none) => true
+      else => false
+    }
+  }
+}
+
 fn carry_links(edit state: State, revision: Revision) {
+  claim keeps_receipts(old state, state)
+
   var departures = Map<Text, Departure>(), affected = Set<Text>()
   for entry_id, departure in revision.departures {
     supported = state.supported_cents(entry_id)
@@ -33,6 +53,8 @@ fn carry_links(edit state: State, revision: Revision) {
 // This undoes the damage of uploading the wrong file, which would otherwise take a decision for
 // every link.
 fn resume_links(edit state: State, revision: Revision) {
+  claim keeps_receipts(old state, state)
+
   for entry_id, entry in revision.written {
     for id in state.receipts.all_with_key(it => it.awaited, entry_id).keys() {
       room = entry.cents - state.supported_cents(entry_id)

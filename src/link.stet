@@ -39,6 +39,9 @@ pub data Departure { entry: FormerEntry, fate: Fate }
 // Returns this departure as it is for links that add up to `supported` cents. If they no longer
 // fit, a person has to say which of them gives way.
 pub fn Departure.for_links(self, supported: Int) -> Departure {
+  claim if @fate is :unclear(_) { result == self }
+  claim if result.fate is :edited(successor) { supported <= successor.cents }
+
   if @fate is :edited(successor) and successor.cents < supported {
     return Departure { entry: @entry, fate: :unclear(:lowered) }
   }
@@ -48,6 +51,12 @@ pub fn Departure.for_links(self, supported: Int) -> Departure {
 
 // Returns the links that take this one's place when its entry leaves the ledger.
 pub fn Link.follow(self, departure: Departure) -> List<Link> {
+  // No cent is lost or made, and a link whose entry has no clear successor waits where it was.
+  claim result.sum(link => link.cents) == @cents
+  claim if departure.fate is :unclear(_) {
+    result.size == 1 and result[0].is_waiting() and result[0].entry_id == @entry_id
+  }
+
   match departure.fate {
     :edited(successor) => [Link { entry_id: successor.entry_id, cents: @cents }]
     :split(parts) if parts.sum(part => part.cents) == @cents => {

@@ -37,6 +37,11 @@ pub fn clear_best(distances: [Distance]) -> Size? {
   if distances.is_empty() { return none }
   var best: Size = 0
   for at, distance in distances {
+    invariant best < distances.size
+    invariant every i in 0..at {
+      if beats_the_rest(distances, i) { best == i }
+    }
+
     if distance.beats(distances[best]) { best = at }
   }
 
@@ -56,4 +61,8 @@ pub fn unbeaten(distances: [Distance]) -> List<Distance> {
   var distinct = List<Distance>()
   for distance in distances { distinct.push_unique(distance) }
   distinct.filter(distance => not distinct.any(other => other.beats(distance)))
+}
+
+pub proof fn no_two_beat_each_other(a: Distance, b: Distance) {
+  claim not (a.beats(b) and b.beats(a))
 }

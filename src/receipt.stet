@@ -39,6 +39,8 @@ pub fn Receipt.is_confirmed_for(self, entry_id: Str) -> Bool {
 
 // Returns false if the new total is less than what's been assigned.
 pub fn Receipt.correct(edit self, take details: Details) -> Bool {
+  claim result == (@links.sum(link => link.cents) <= (old details).total_cents)
+
   if details.total_cents < @assigned_cents() { return false }
   @details = details
   true
@@ -69,8 +71,30 @@ pub fn Receipt.unlink(edit self, entry_id: Str, waiting: Bool) -> Bool {
 
 // Brings its confirmed links up to date with a new ledger.
 pub fn Receipt.follow(edit self, departures: Map<Text, Departure>) {
+  claim @links.sum(link => link.cents) == (old @links).sum(link => link.cents)
+  claim @details == old @details and @upload == old @upload
+
+  // Editing some entries never disturbs a link to another, or one that already waits.
+  claim every link in old @links {
+    if link.is_waiting() or not departures.has(link.entry_id) { @links.has(link) }
+  }
+
+  // A link whose entry has no clear successor waits, with all of its cents.
+  claim every link in old @links {
+    if departures.get(link.entry_id)?.fate is some(:unclear(_)) { has_waiting(@links, link) }
+  }
+
   var links = List<Link>()
-  for link in @links {
+  for at, link in @links {
+    invariant links.sum(it => it.cents) == @links[..at].sum(it => it.cents)
+    invariant every done in @links[..at] {
+      if done.is_waiting() or not departures.has(done.entry_id) { links.has(done) }
+    }
+
+    invariant every done in @links[..at] {
+      if departures.get(done.entry_id)?.fate is some(:unclear(_)) { has_waiting(links, done) }
+    }
+
     if not link.is_waiting() and departures.get(link.entry_id) is some(departure) {
       links.append(link.follow(departure))
     } else {
@@ -81,8 +105,22 @@ pub fn Receipt.follow(edit self, departures: Map<Text, Departure>) {
   @links = links
 }
 
+spec fn has_waiting(links: [Link], was: Link) -> Bool {
+  any link in links {
+    link.is_waiting() and link.entry_id == was.entry_id and link.cents == was.cents
+  }
+}
+
 // Confirms again its link to an entry that went missing and is back, if it fits in `room` cents.
 pub fn Receipt.resume(edit self, entry_id: Str, copies: Int, room: Int) {
+  claim @links.sum(link => link.cents) == (old @links).sum(link => link.cents)
+  claim @details == old @details and @upload == old @upload
+
+  // A tie is left for a person.
+  claim every link in old @links {
+    if link.wait?.reason == :ambiguous { @links.has(link) }
+  }
+
   at = @links.find_where(link => link.is_missing(entry_id, copies)) else return
   if @links[at].cents <= room and not @is_confirmed_for(entry_id) { @links[at].wait = none }
 }

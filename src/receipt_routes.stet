@@ -78,6 +78,7 @@ fn upload(caller: SignedIn<Text>, edit out: http.Stream, request: Request, new: 
       tx.user_id
     },
     (state, tx, file) => {
+      access.permit(tx.role, :add_receipt)  // again, since the rules' proof sees only this function
       error.check(file.blob.size > 0, "send the receipt's file as the body", code: "empty_file")
       id = tx.new_id()
       receipt = Receipt(Upload { member_id: tx.user_id, file, media_type }, new.details())

@@ -11,19 +11,33 @@ pub data Revision {
 }
 
 pub fn compare(before: Entries, after: Entries) -> Revision {
+  // Maps are equal whatever their order, so this says that reordering changes nothing.
+  claim if before == after { result.departures.is_empty() and result.written.is_empty() }
+
+  // Nor do other edits disturb an entry that's still there as it was.
+  claim every id, entry in before {
+    if after.get(id) == entry { not result.departures.has(id) }
+  }
+
   var written = Entries(), arrived = Entries(), departed = Entries()
   for id, entry in after {
+    invariant if before == after { written.is_empty() }
+
     if before.get(id) != entry { written[id] = entry }
     if not stays(id, before, after) { arrived[id] = entry }
   }
 
   for id, entry in before {
+    invariant every gone, _ in departed { before.has(gone) and not stays(gone, before, after) }
+
     if not stays(id, before, after) { departed[id] = entry }
   }
 
   fates = successors.fates(departed, arrived)
   var departures = Map<Text, Departure>()
   for id, entry in departed {
+    invariant every gone, _ in departures { departed.has(gone) }
+
     departures[id] = Departure { entry: former(entry), fate: fates[id] }
   }
 

@@ -85,14 +85,20 @@ pub State is saved_state.Stored {
     keeps_ledger = ledger_version == before.ledger_version
       and ledger_text.all_changes(before.ledger_text, (_, _, _) => false)
       and entries.all_changes(before.entries, (_, _, _) => false)
-    tx.guard_rule("only the bookkeeper changes the ledger", is_bookkeeper or keeps_ledger)
+    kept_ledger =
+      tx.keeps_rule("only the bookkeeper changes the ledger", is_bookkeeper or keeps_ledger)
+    proved require kept_ledger
 
     only_own_receipts = receipts.all_changes(before.receipts, (_, was, now) => {
       is_bookkeeper
         or (is_family and is_own_unlinked(was, tx.user_id) and is_own_unlinked(now, tx.user_id))
     })
 
-    tx.guard_rule("only the bookkeeper changes links, or someone else's receipt", only_own_receipts)
+    kept_receipts = tx.keeps_rule(
+      "only the bookkeeper changes links, or someone else's receipt",
+      only_own_receipts,
+    )
+    proved require kept_receipts
 
     keeps_receipts = receipts.all_changes(before.receipts, (_, was, now) => {
       was is some(old_row)
@@ -101,10 +107,11 @@ pub State is saved_state.Stored {
         and new_row.assigned_cents() == old_row.assigned_cents()
     })
 
-    tx.guard_rule(
+    kept_cents = tx.keeps_rule(
       "a new ledger loses no receipt and no assigned cent",
       ledger_version == before.ledger_version or keeps_receipts,
     )
+    proved require kept_cents
 
     // This can be broken from either side: by a new link, or by a change to an entry.
     links_fit = receipts.all_changes(before.receipts, (_, _, now) => {
@@ -120,7 +127,11 @@ pub State is saved_state.Stored {
       (_, none) => true
     })
 
-    tx.guard_rule("a receipt keeps the file and the uploader that it came with", uploads_are_fixed)
+    kept_uploads = tx.keeps_rule(
+      "a receipt keeps the file and the uploader that it came with",
+      uploads_are_fixed,
+    )
+    proved require kept_uploads
   }
 }
 

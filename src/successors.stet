@@ -17,14 +17,13 @@ pub fn fates(departed: Entries, arrived: Entries) -> Map<Text, Fate> {
   var claims = List.filled(arrivals.size, Claims {}), choices = List<(Text, Choice)>()
   for was in profiles(departed) {
     candidates = candidates_for(was, arrivals)
-    distances = candidates.map(candidate => candidate.distance)
-    nearest = ranking.unbeaten(distances)
+    nearest = ranking.unbeaten(candidates.map(candidate => candidate.distance))
     for candidate in candidates {
       if not nearest.has(candidate.distance) { continue }
       for at in candidate.parts { claims[at].add(candidate.distance) }
     }
 
-    choices.push((was.id, choose(candidates, distances)))
+    choices.push((was.id, choose(candidates)))
   }
 
   Map.of(choices, ((id, choice)) => (id, settle(choice, arrivals, claims)))
@@ -131,9 +130,23 @@ fn payee_change(was: Profile, now: Profile) -> PayeeChange {
 
 type Choice = no_candidate | tie | best(Candidate)
 
-fn choose(candidates: [Candidate], distances: [Distance]) -> Choice {
+fn choose(candidates: [Candidate]) -> Choice {
+  // Of two candidates that are equally good, neither is chosen.
+  claim every i in 0..candidates.size {
+    every j in 0..i {
+      if is_tie(candidates[i], candidates[j]) {
+        result != :best(candidates[i]) and result != :best(candidates[j])
+      }
+    }
+  }
+
   if candidates.is_empty() { return :no_candidate }
+  distances = candidates.map(candidate => candidate.distance)
   :best(candidates[ranking.clear_best(distances) else return :tie])
+}
+
+spec fn is_tie(a: Candidate, b: Candidate) -> Bool {
+  a.distance == b.distance or not (a.distance.beats(b.distance) or b.distance.beats(a.distance))
 }
 
 // The distances from the departed entries that an arrival may be the successor of.
@@ -150,6 +163,8 @@ fn Claims.is_won_by(self, distance: Distance) -> Bool {
 
 // An entry gets its best candidate only if no other entry has as good a claim to it.
 fn settle(choice: Choice, arrivals: [Profile], claims: [Claims]) -> Fate {
+  claim if choice is :tie { result == :unclear(:ambiguous) }
+
   match choice {
     :no_candidate => :unclear(:missing)
     :best(best) if best.parts.all(at => claims[at].is_won_by(best.distance)) => {
