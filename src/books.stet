@@ -36,6 +36,7 @@ spec fn keeps_receipts(before: State, after: State) -> Bool {
 
 fn carry_links(edit state: State, revision: Revision) {
   claim keeps_receipts(old state, state)
+  claim if revision.departures.is_empty() { identical(state.receipts, old state.receipts) }
 
   var departures = Map<Text, Departure>(), affected = Set<Text>()
   for entry_id, departure in revision.departures {
@@ -54,6 +55,7 @@ fn carry_links(edit state: State, revision: Revision) {
 // every link.
 fn resume_links(edit state: State, revision: Revision) {
   claim keeps_receipts(old state, state)
+  claim if revision.written.is_empty() { identical(state.receipts, old state.receipts) }
 
   for entry_id, entry in revision.written {
     for id in state.receipts.all_with_key(it => it.awaited, entry_id).keys() {

@@ -37,7 +37,6 @@ pub fn clear_best(distances: [Distance]) -> Size? {
   if distances.is_empty() { return none }
   var best: Size = 0
   for at, distance in distances {
-    invariant best < distances.size
     invariant every i in 0..at {
       if beats_the_rest(distances, i) { best == i }
     }

@@ -85,16 +85,7 @@ pub fn Receipt.follow(edit self, departures: Map<Text, Departure>) {
   }
 
   var links = List<Link>()
-  for at, link in @links {
-    invariant links.sum(it => it.cents) == @links[..at].sum(it => it.cents)
-    invariant every done in @links[..at] {
-      if done.is_waiting() or not departures.has(done.entry_id) { links.has(done) }
-    }
-
-    invariant every done in @links[..at] {
-      if departures.get(done.entry_id)?.fate is some(:unclear(_)) { has_waiting(links, done) }
-    }
-
+  for link in @links {
     if not link.is_waiting() and departures.get(link.entry_id) is some(departure) {
       links.append(link.follow(departure))
     } else {

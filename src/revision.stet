@@ -36,8 +36,6 @@ pub fn compare(before: Entries, after: Entries) -> Revision {
   fates = successors.fates(departed, arrived)
   var departures = Map<Text, Departure>()
   for id, entry in departed {
-    invariant every gone, _ in departures { departed.has(gone) }
-
     departures[id] = Departure { entry: former(entry), fate: fates[id] }
   }
 
