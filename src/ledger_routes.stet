@@ -28,7 +28,8 @@ pub fn add_routes(edit router: http.Router<Text>) {
   })
 }
 
-data Uploaded is Json { version: Int, entries: Int }
+// A jump in `receipts_waiting` tells the bookkeeper at once that this was the wrong file.
+data Uploaded is Json { version: Int, entries: Int, receipts_waiting: Int }
 
 fn upload(caller: Staff<Text>, request: Request, body: http.Body) -> Response {
   text = body.bytes.utf8() else fail invalid_ledger("the ledger isn't UTF-8 text")
@@ -44,7 +45,12 @@ fn upload(caller: Staff<Text>, request: Request, body: http.Body) -> Response {
     }
 
     books.replace_ledger(edit state, text, changes)
-    http.json_of(200, Uploaded { version: state.ledger_version, entries: entries.size })
+    receipts_waiting = state.receipts.all_by(it => it.undecided).count()
+    http.json_of(200, Uploaded {
+      version: state.ledger_version,
+      entries: entries.size,
+      receipts_waiting,
+    })
   })
 }
 

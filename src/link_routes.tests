@@ -195,9 +195,9 @@ test "after the wrong file is uploaded, the right one restores the links" {
     receipt = post_receipt(bea, "2027-01-05", "Shop", 5500).text_at("id")
     linked = post_links(bea, receipt, [(ids[0], 3000), (ids[1], 2500)])
 
-    _ = put_ledger(bea, [spent("2019-06-01", "Garage", 900)])
+    expect put_ledger(bea, [spent("2019-06-01", "Garage", 900)]).int_at("receipts_waiting") == 1
     expect not bea.get("/receipts/{receipt}").contains("confirmed")
-    _ = put_ledger(bea, charges)
+    expect put_ledger(bea, charges).int_at("receipts_waiting") == 0
     expect bea.get("/receipts/{receipt}").body == linked.body
   })
 }
