@@ -53,7 +53,21 @@ fn download(caller: SignedIn<Text>, edit out: http.Stream, id: Str, request: Req
   receipt =
     database.read(request, state => access.receipt_to_read(state, caller.role, caller.id, id))
   Upload { file, media_type, .. } = receipt.upload
-  attachments.send(request, database.upload_folder(), file, media_type, "receipt-{id}", edit out)
+  name = "receipt-{id}{extension(media_type)}"
+  attachments.send(request, database.upload_folder(), file, media_type, name, edit out)
+}
+
+// So that a saved download opens in the right program.
+fn extension(media_type: Str) -> Text {
+  match media_type.cut(';').0.trim().lower_ascii() {
+    "application/pdf" => ".pdf"
+    "image/heic" => ".heic"
+    "image/jpeg" => ".jpg"
+    "image/png" => ".png"
+    "image/webp" => ".webp"
+    "text/plain" => ".txt"
+    else => ""
+  }
 }
 
 data NewDetails is http.Query { date: time.Date, merchant: Merchant, total_cents: Cents }
@@ -66,6 +80,12 @@ fn NewDetails.details(self) -> Details {
 fn upload(caller: SignedIn<Text>, edit out: http.Stream, request: Request, new: NewDetails) {
   media_type = request.header("content-type") else "application/octet-stream"
   error.check(media_type.size <= 255, "the content type is too long")
+
+  // A form's wrapping would be stored as part of the file, which nobody could then open.
+  if media_type.lower_ascii().starts_with("multipart/") {
+    fail error.new(415, "send the file itself as the body, and not a form", code: "bad_type")
+  }
+
   attachments.receive(
     request,
     rules.caller(caller),

@@ -83,3 +83,16 @@ test "a removed member's receipts are kept" {
     expect bea.get("/receipts/{reply.text_at("id")}/file").body == "a photo from Grocer"
   })
 }
+
+test "a file is downloaded with its type and a name to match, and a form is refused" {
+  with_server(() => {
+    (bea, path) = (bookkeeper(), "/receipts?date=2027-01-05&merchant=A&total_cents=1")
+    form = bea.with_header("content-type", "multipart/form-data; boundary=x")
+    expect form.call_with_bytes("POST", path, "--x--").status() == 415
+
+    pdf = bea.with_header("content-type", "application/pdf")
+    id = pdf.call_with_bytes("POST", path, "%PDF-1.4").text_at("id")
+    file = bea.get("/receipts/{id}/file")
+    expect file.header("content-type") == "application/pdf" and file.contains("receipt-{id}.pdf")
+  })
+}
