@@ -107,19 +107,22 @@ fn tidy(text: Str) -> Text { text.words().list().join(" ") }
 
 // ## Entries
 
-data PostingLine { number: Int, posting: Posting, has_balance: Bool }
+data PostingLine { number: Int, posting: Posting, has_balance: Bool, notes: List<Text> }
 
 // Returns the entry and its currency, or none if it isn't spending.
 fn read_entry(block: Block) -> (Entry, Text)? {
   line = block.header.number
   var notes = List<Text>()
   (date, payee) = read_header(block.header, edit notes)
-  lines = block.body.filter_map(body_line => read_posting(body_line, edit notes))
+  lines = read_postings(block.body, edit notes)
   spent = try amount_spent(lines)
   if spent.cents <= 0 { return none }
   if payee.size > max_payee_bytes { fail Invalid { line, problem: :long_payee } }
 
-  postings = lines.map(it => it.posting).sorted_by(it => (it.account[..], it.amount[..]))
+  // Notes are sorted along with their postings, or swapping two postings would be an edit.
+  sorted = lines.sorted_by(it => (it.posting.account[..], it.posting.amount[..], it.notes[..]))
+  postings = sorted.map(it => it.posting)
+  notes += sorted.flat_map(it => it.notes)
   (Entry { date, payee, cents: spent.cents, postings, notes }, spent.currency)
 }
 
@@ -130,7 +133,7 @@ fn read_header(header: Line, edit notes: List<Text>) -> (time.Date, Text) {
   date = read_date(dates.cut('=').0) else fail Invalid { line: header.number, problem: :bad_date }
   var description = without_status(rest)
   if description.starts_with("(") and description.cut(')') is (code, some(after)) {
-    notes.push("{code})")
+    notes.push(tidy("{code})"))
     description = after
   }
 
@@ -143,16 +146,32 @@ fn read_date(text: Str) -> time.Date? {
   time.Date.of(try year.to_int(), try month.to_int(), try day.to_int())
 }
 
-// A posting is `[*] ACCOUNT  [AMOUNT] [= BALANCE] [; NOTE]`. Returns none for a line with only a
-// note, and for a virtual posting, which moves no money. The balance is left out of the Posting,
-// since it changes when entries are reordered.
-fn read_posting(line: Line, edit notes: List<Text>) -> PostingLine? {
+// A line with only a note belongs to the posting above it, or else to the entry. Virtual postings
+// move no money, so they're left out.
+fn read_postings(body: [Line], edit entry_notes: List<Text>) -> List<PostingLine> {
+  var lines = List<PostingLine>()
+  for line in body {
+    if not line.text.starts_with(";") {
+      lines.push(read_posting(line))
+    } else {
+      edit notes = if lines.is_empty() { entry_notes } else { lines[lines.size - 1].notes }
+      _ = cut_note(line.text, ";", edit notes)
+    }
+  }
+
+  lines.retain(line => line.posting.account.get(0) is not none | some('(' | '['))
+  lines
+}
+
+// A posting is `[*] ACCOUNT  [AMOUNT] [= BALANCE] [; NOTE]`. The balance is left out of the
+// Posting, since it changes when entries are reordered.
+fn read_posting(line: Line) -> PostingLine {
+  var notes = List<Text>()
   text = without_status(cut_note(line.text, ";", edit notes)).replace("\t", "  ")
-  if text.is_empty() or text.starts_with("(") or text.starts_with("[") { return none }
   (account, rest) = text.cut_text("  ")
   (amount, balance) = (rest else "").cut('=')
   posting = Posting { account, amount: tidy(amount) }
-  PostingLine { number: line.number, posting, has_balance: balance is not none }
+  PostingLine { number: line.number, posting, has_balance: balance is not none, notes }
 }
 
 fn is_expense(line: PostingLine) -> Bool {
@@ -188,7 +207,10 @@ fn add_up(lines: [PostingLine]) -> Amount? {
     }
 
     cents += amount.cents
-    if cents.abs() > money.max_cents { fail Invalid { line: line.number, problem: :too_large } }
+  }
+
+  if cents.abs() > money.max_cents {
+    fail Invalid { line: lines[lines.size - 1].number, problem: :too_large }
   }
 
   Amount { currency, cents }

@@ -1,4 +1,5 @@
 import random
+import ./journal_writer
 
 fn spending(text: Str) -> List<Text> {
   read_entries(text).values().map(entry => "{entry.date} {entry.payee} {entry.cents}").sorted()
@@ -81,6 +82,19 @@ test "layout, status marks and balances aren't part of an entry" {
   expect read_entries(restyled) == read_entries(coffee)
 }
 
+test "notes move with their postings, and a virtual posting's are ignored" {
+  (food, home) = ("  Expenses:Food  $4  ; bread\n", "  Expenses:Home  $9\n  ; soap\n")
+  entries = read_entries("2027-01-05 (no. 7) Shop\n{food}{home}  Cash\n")
+  expect entries.values()[0].notes == ["(no. 7)", "bread", "soap"]
+  expect read_entries("2027-01-05 (no.  7) Shop\n{home}{food}  Cash\n") == entries
+  expect read_entries(coffee + "  (Budget)  $-4  ; a note\n") == read_entries(coffee)
+}
+
+test "the limit is on an entry's sum, whatever the order of its postings" {
+  postings = " Expenses:X  $1000000000\n Expenses:Y  $1\n Expenses:Z  $-1\n"
+  expect spending("2027-01-05 A\n{postings}") == ["2027-01-05 A 100000000000"]
+}
+
 test "an id is the same in every release, and tells alike entries apart" {
   ids = read_entries(coffee + coffee + coffee + "  ; Ann's\n").keys()
   expect ids == [
@@ -104,6 +118,23 @@ test "the order of entries changes no entry and no id" (drawn: List<Drawn>, seed
   expect entries.size == drawn.size
   rng.shuffle(edit texts)
   expect read_entries(texts.join("\n")) == entries
+}
+
+test "nor do layout, directives, balances or the order of postings" (
+  drawn: List<journal_writer.Drawn>,
+  seed: u32,
+) {
+  var rng = random.new(seed)
+  expect read_entries(journal_writer.write(drawn, edit rng))
+    == read_entries(journal_writer.write(drawn, edit rng))
+}
+
+test "a journal in any layout yields all of its spending, and nothing else" (
+  drawn: List<journal_writer.Drawn>,
+  seed: u32,
+) {
+  var rng = random.new(seed)
+  expect spending(journal_writer.write(drawn, edit rng)) == journal_writer.spending_of(drawn)
 }
 
 test "a damaged journal is read or refused" (at: u8, damage: Text) {

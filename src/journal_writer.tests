@@ -1,0 +1,130 @@
+// Writes drawn entries as a journal, in a layout that's chosen at random. It shares no code with
+// the reader, and knows what each entry spent without reading anything.
+import random { Rng }
+
+// With so few values, entries are often alike, or differ in just one way.
+type Few = Int where 0 <= it <= 2
+
+table Account  | text: Literal         | is_expense: Bool {
+  food         | "Expenses:Food"       | true
+  home         | "expenses:Home Goods" | true
+  other        | "EXPENSE"             | true
+  cash         | "Assets:Cash"         | false
+  claimed_back | "Income:Expenses"     | false
+  owed         | "Expenses Owed:Ann"   | false
+}
+
+table Price      | text: Literal     | cents: Int {
+  small          | "$4"              | 400
+  large          | "$1,204.5"        | 120_450
+  cent           | ".01 $"           | 1
+  coupon         | "-$4"             | -400
+  refund         | "$-2.10"          | -210
+  foreign        | "20 EUR @@ $22"   | 2200
+  foreign_refund | "EUR -2 @@ $2.20" | -220
+}
+
+data Item { account: Account, price: Price, notes: Few }
+
+// A card pays for the items. `unstated` is the posting that leaves out its amount, counting from
+// the card's.
+pub data Drawn { day: Few, payee: Few, notes: Few, items: Items, unstated: Few?, copies: Few }
+type Items = List<Item> where it.size <= 3
+
+const payees = ["Cafe", "Corner Grocer", "Bäckerei 24"]
+
+// Returns a line for each entry that spent something, in sorted order.
+pub fn spending_of(drawn: [Drawn]) -> List<Text> {
+  var lines = List<Text>()
+  for entry in drawn {
+    cents = entry.items.filter(item => item.account.is_expense).sum(item => item.price.cents)
+    if cents <= 0 { continue }
+    lines.grow_by(1 + entry.copies, "2027-01-0{5 + entry.day} {payees[entry.payee]} {cents}")
+  }
+
+  lines.sorted()
+}
+
+// Each call gives the same entries in another order and layout.
+pub fn write(drawn: [Drawn], edit rng: Rng) -> Text {
+  var entries = drawn.flat_map(entry => List.filled(1 + entry.copies, entry))
+  rng.shuffle(edit entries)
+  var text = pick(["", "\u{feff}"], edit rng)
+  for entry in entries {
+    for _ in 0..rng.below(3) { text.add(pick(fillers, edit rng)) }
+    text.add(entry_text(entry, edit rng))
+  }
+
+  text.add(pick(fillers, edit rng))
+  text.trim_suffix(pick(["", "\n"], edit rng)).replace("\n", pick(["\n", "\r\n", " \n"], edit rng))
+}
+
+// What may stand between entries. None of it is spending, though some of it looks that way.
+const fillers = [
+  "\n",
+  " \t\n  ; an indented comment\n",
+  "; 2027-01-05 Cafe\n;  Expenses:Food  $4\n",
+  "# a comment\n* a heading\n% a comment\n| a comment\n",
+  "comment\n2027-01-05 Cafe\n  Expenses:Food  $4\n\ninclude 2026.journal\nend comment\n",
+  "account Expenses:Food  ; type:X\n  note What we eat\n",
+  "commodity $\n  format $1,000.00\n",
+  "payee Cafe\ntag trip\n",
+  "P 2027-01-05 EUR $1.1234\nN $\n",
+  "~ monthly\n  Expenses:Rent  $900\n  Assets:Bank\n",
+  "= Expenses:Food\n  Expenses:Tax  0.2\n  Assets:Bank  -0.2\n",
+]
+
+fn entry_text(entry: Drawn, edit rng: Rng) -> Text {
+  mark = pick(["-", "/", "."], edit rng)
+  zero = pick(["0", ""], edit rng)
+  second_date = pick(["", "=2027-01-09"], edit rng)
+  date = "2027{mark}{zero}1{mark}{zero}{5 + entry.day}{second_date}"
+  payee = payees[entry.payee]
+  description = [payee, "{payee} ; by Ann", "(no. 104) {payee} | weekly shop"][entry.notes]
+  var text = spaced("{date} {status(edit rng)}{description}", edit rng) + "\n"
+  if entry.notes == 2 { text.add(spaced(" ; paid in person", edit rng) + "\n") }
+
+  paid = -entry.items.sum(item => item.price.cents)
+  amount = "${if paid < 0 { "-" } else { "" }}{paid.abs() / 100}.{(paid.abs() % 100).zero_pad(2)}"
+  var postings: List<Text> = [
+    posting_text("Liabilities:Card", if entry.unstated == 0 { "" } else { amount }, 0, edit rng),
+  ]
+  for at, item in entry.items {
+    stated = if entry.unstated == at + 1 { "" } else { item.price.text }
+    postings.push(posting_text(item.account.text, stated, item.notes, edit rng))
+  }
+
+  postings.push(pick(virtual_postings, edit rng))
+  rng.shuffle(edit postings)
+  text + postings.join("")
+}
+
+const virtual_postings = [
+  "",
+  "  (Expenses:Planned)  $9  ; a budget\n",
+  "  [Expenses:Planned]  $9\n  ; a budget\n  [Assets:Envelope]\n",
+]
+
+fn posting_text(account: Str, amount: Str, notes: Few, edit rng: Rng) -> Text {
+  var text = spaced(" {status(edit rng)}", edit rng) + account
+  if not amount.is_empty() {
+    balance = pick(["", " = ${rng.below(99)}", "==* $-{rng.below(99)}"], edit rng)
+    text.add(pick(["  ", "\t", " \t", "      "], edit rng) + spaced(amount + balance, edit rng))
+  }
+
+  // A posting's notes may begin on its own line or on the next.
+  for note in [["; bread"][..0], ["; bread"][..], ["; to share", "; and bread"][..]][notes] {
+    gap = if text.has(';') { "\n " } else { pick(["  ", "\n "], edit rng) }
+    text.add(spaced(gap + note, edit rng))
+  }
+
+  text + "\n"
+}
+
+fn status(edit rng: Rng) -> Text { pick(["", "* ", "! "], edit rng) }
+
+fn spaced(text: Str, edit rng: Rng) -> Text {
+  text.replace(" ", pick([" ", "   ", "\t"], edit rng))
+}
+
+fn pick(choices: [Str], edit rng: Rng) -> Text { choices[rng.below(choices.size)] }
