@@ -46,17 +46,20 @@ data Line { number: Int, text: Str }
 // An entry's first line, and the indented ones under it.
 data Block { header: Line, body: List<Line> = [] }
 
-type Place = between | in_entry | in_directive | in_comment
+type Place = between | in_entry | in_directive | in_expense_account | in_comment
 
 // These don't change what any entry says. Others, such as include, alias and year, do.
-const skipped_directives = ["account", "commodity", "payee", "tag", "P", "N"]
+const skipped_directives = ["account", "commodity", "payee", "tag"]
+
+// Under an account's directive, these send it postings that don't name it.
+const redirections = ["alias", "default", "payee"]
 
 fn entry_blocks(text: Str) -> List<Block> {
   var blocks = List<Block>(), place = Place.between
   for index, whole in text.lines() {
     line = Line { number: index + 1, text: whole.trim() }
     if place == :in_comment {
-      if line.text == "end comment" { place = :between }
+      if tidy(line.text).starts_with("end comment") { place = :between }
     } else if line.text.is_empty() {
       place = :between
     } else if not whole[0].is_space() {
@@ -66,6 +69,8 @@ fn entry_blocks(text: Str) -> List<Block> {
       blocks[blocks.size - 1].body.push(line)
     } else if place == :between and not line.text.starts_with(";") {
       fail Invalid { line: line.number, problem: :stray_posting }
+    } else if place == :in_expense_account and redirections.has(first_word(line.text).0) {
+      fail Invalid { line: line.number, problem: :unknown_directive }
     }
   }
 
@@ -73,12 +78,14 @@ fn entry_blocks(text: Str) -> List<Block> {
 }
 
 fn place_begun_by(line: Line) -> Place {
-  (word, _) = first_word(line.text)
+  (word, rest) = first_word(line.text)
   match line.text.get(0) {
     some('0'..='9') => :in_entry
     some(';' | '#' | '*' | '%' | '|') => :between
     some('~' | '=') => :in_directive  // a budget, or an automated posting
     _ if word == "comment" => :in_comment
+    _ if word == "P" or word == "N" => :between  // These take one line, so a posting can't follow.
+    _ if word == "account" and is_expense_account(rest.cut(';').0.trim()) => :in_expense_account
     _ if skipped_directives.any(name => name == word) => :in_directive
     _ => fail Invalid { line: line.number, problem: :unknown_directive }
   }
@@ -174,8 +181,10 @@ fn read_posting(line: Line) -> PostingLine {
   PostingLine { number: line.number, posting, has_balance: balance is not none, notes }
 }
 
-fn is_expense(line: PostingLine) -> Bool {
-  top = line.posting.account.cut(':').0
+fn is_expense(line: PostingLine) -> Bool { is_expense_account(line.posting.account) }
+
+fn is_expense_account(account: Str) -> Bool {
+  top = account.cut(':').0
   top.equals_no_case_ascii("expenses") or top.equals_no_case_ascii("expense")
 }
 
@@ -221,6 +230,15 @@ fn cost(line: PostingLine) -> Amount {
   (quantity, price) = line.posting.amount.cut_text("@@")
   amount = money.read_amount((price else quantity).trim())
     else fail Invalid { line: line.number, problem: :bad_amount }
-  if price is none or not quantity.has('-') { return amount }
+  if price is none or not is_negative(quantity) { return amount }
   Amount { currency: amount.currency, cents: -amount.cents.abs() }
+}
+
+const digits = ascii_set("0123456789")
+
+// A hyphen in a quoted commodity, or in a lot's date after the number, isn't a sign.
+fn is_negative(quantity: Str) -> Bool {
+  (before, quoted) = quantity.cut('"')
+  unquoted = before + ((quoted else "").cut('"').1 else "")
+  unquoted.first_bytes(unquoted.find_in(digits) else unquoted.size).has('-')
 }

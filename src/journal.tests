@@ -1,4 +1,5 @@
 import random
+import ./journal_model
 import ./journal_writer
 
 fn spending(text: Str) -> List<Text> {
@@ -73,9 +74,21 @@ test refusal {
   "2027-01-05 A\n Expenses:X  $1\n2027-01-05 B\n Expenses:X  €1" => (3, :second_currency)
   "2027-01-05 A\n Expenses:X  $1\n\n Expenses:Y  $1" => (4, :stray_posting)
   "; Expenses\ninclude 2026.journal"                => (2, :unknown_directive)
+  "2027-01-05 A\nP 2027-01-05 EUR $1\n Expenses:X  $1" => (3, :stray_posting)
+  "account Expenses:Food\n note Bread\n alias food" => (3, :unknown_directive)
+  "account Expenses  ; the rest\n default"          => (2, :unknown_directive)
+  "account Assets:Bank\n alias bank"                => none
 }
 
 const coffee = "2027-01-05 Cafe\n  Expenses:Coffee  $4\n  Cash\n"
+
+test "no spending hides behind a hyphen or the end of a comment" {
+  expect spending("2027-01-05 A\n Expenses:X  1 \"GIFT-CARD\" @@ $25\n Cash")
+    == ["2027-01-05 A 2500"]
+  shares = " Assets:Shares  10 VTI [2026-01-02] @@ $2,000\n Cash  $-2,010\n"
+  expect spending("2027-01-05 A\n{shares} Expenses:Fees") == ["2027-01-05 A 1000"]
+  expect spending("comment\nend  comment ; of 2026\n{coffee}") == ["2027-01-05 Cafe 400"]
+}
 
 test "layout, status marks and balances aren't part of an entry" {
   restyled = "2027/01/05  *  Cafe\n\tCash  = $16\n\t* Expenses:Coffee        $4\n"
@@ -140,4 +153,39 @@ test "a journal in any layout yields all of its spending, and nothing else" (
 test "a damaged journal is read or refused" (at: u8, damage: Text) {
   cut = at % coffee.size
   _ = refusal(coffee[..cut] + damage + coffee[cut..])
+}
+
+// Makes one slip of the kind that a person makes in an editor.
+fn damaged(text: Str, edit rng: random.Rng) -> Text {
+  var lines: List<Text> = text.split('\n').map(line => Text(line))
+  (at, other) = (rng.below(lines.size), rng.below(lines.size))
+  line = copy lines[at]
+  before = line.first_bytes(rng.below(line.size + 1))
+  after = line[before.size..]
+  typed =
+    rng.choice([" ", "  ", "\n", ";", "-", ",", ".", "0", "7", "=", "@", "(", "$", "x"]) else ""
+  match rng.below(8) {
+    0 => _ = lines.remove(at)
+    1 => lines.insert(other, line)
+    2 => lines.swap(at, other)
+    3 => lines[at] = if line.starts_with(" ") { line.trim() } else { " " + line }
+    4 => lines[at] = before
+    5 => lines[at] = before + typed + after.last_bytes(max(after.size - 1, 0))
+    else => lines[at] = before + typed + after
+  }
+
+  lines.join("\n")
+}
+
+test "a damaged journal that's accepted spends what a plain reader finds in it" (
+  drawn: List<journal_writer.Drawn>,
+  seed: u32,
+) {
+  var rng = random.new(seed)
+  text = journal_writer.write(drawn.first_items(3), edit rng)
+  expect journal_model.spending(text) == journal_writer.spending_of(drawn.first_items(3))
+  for _ in 0..8 {
+    changed = damaged(text, edit rng)
+    if refusal(changed) is none { expect journal_model.spending(changed) == spending(changed) }
+  }
 }

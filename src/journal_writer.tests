@@ -14,14 +14,17 @@ table Account  | text: Literal         | is_expense: Bool {
   owed         | "Expenses Owed:Ann"   | false
 }
 
-table Price      | text: Literal     | cents: Int {
-  small          | "$4"              | 400
-  large          | "$1,204.5"        | 120_450
-  cent           | ".01 $"           | 1
-  coupon         | "-$4"             | -400
-  refund         | "$-2.10"          | -210
-  foreign        | "20 EUR @@ $22"   | 2200
-  foreign_refund | "EUR -2 @@ $2.20" | -220
+table Price      | text: Literal                | cents: Int {
+  small          | "$4"                         | 400
+  large          | "$1,204.5"                   | 120_450
+  cent           | ".01 $"                      | 1
+  coupon         | "-$4"                        | -400
+  refund         | "$-2.10"                     | -210
+  foreign        | "20 EUR @@ $22"              | 2200
+  foreign_refund | "EUR -2 @@ $2.20"            | -220
+  lot            | "10 VTI [2026-01-02] @@ $20" | 2000
+  gift_card      | `"GIFT-CARD" 1 @@ $25`       | 2500
+  gift_refund    | `"CARD 4" -1 @@ $25`         | -2500
 }
 
 data Item { account: Account, price: Price, notes: Few }

@@ -43,5 +43,5 @@ fn read_cents(number: Str) -> Int? {
 fn has_thousands_in_place(whole: Str) -> Bool {
   groups = whole.split(',').list()
   [first, _, ..] = groups else return true
-  1 <= first.size <= 3 and groups[1..].all(group => group.size == 3)
+  1 <= first.size <= 3 and first[0] != '0' and groups[1..].all(group => group.size == 3)
 }

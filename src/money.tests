@@ -9,6 +9,7 @@ test read_amount {
   "$1,000,000,000.01" => none
   "$4.505"            => none
   "4,50 EUR"          => none
+  "0,500 EUR"         => none
   "1.204,50 EUR"      => none
   "1.2.3"             => none
   "-$-4"              => none
