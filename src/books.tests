@@ -4,16 +4,18 @@ import time
 import server/attachments { fake_file }
 import server/saved_state
 import ./access { Role }
-import ./ledger { Entry }
+import ./ledger { Entry, Posting }
+import ./link { Link }
 import ./receipt { Details, Upload }
 import ./revision
+import ./upload_model
 
 // With so few values, entries are often alike, tie, or add up to each other.
 type Few = Int where 0 <= it <= 2
 data Drawn { day: Few, payee: Few, cents: Few }
 
 fn Drawn.entry(self) -> Entry {
-  date = time.Date.of(2027, 1, 1 + 4 * @day) else panic("that's a date")
+  date = january(1 + 4 * @day)
   Entry { date, payee: ["Shop", "The Shop", "Cafe"][@payee], cents: 1 + @cents }
 }
 
@@ -102,4 +104,70 @@ test "a link never goes to one of two successors that are exactly alike" (was: D
   links = state.receipts.all().values()[0].links
   expect links.all(link => link.is_waiting())
     or (links.size == 2 and was.cents == 1 and now.cents == 0)
+}
+
+fn links_of(state: State) -> List<List<Link>> { state.receipts.all().values().map(it => it.links) }
+
+// ## Against a model
+
+// The days are 1, 5 and 6 apart, which is on either side of the limit.
+fn random_entry(edit rng: random.Rng) -> Entry {
+  Entry {
+    date: january([1, 6, 7][rng.below(3)]),
+    payee: ["Shop", "The Shop", "Cafe"][rng.below(3)],
+    cents: 1 + rng.below(4),
+    postings: [Posting { account: ["Food", "Home"][rng.below(2)], amount: "" }],
+    notes: [["", "a note"][rng.below(2)]],
+  }
+}
+
+fn january(day: Int) -> time.Date { time.Date.of(2027, 1, day) else panic("that's a date") }
+
+// Returns the entry with one of its fields drawn again.
+fn nudged(entry: Entry, edit rng: random.Rng) -> Entry {
+  other = random_entry(edit rng)
+  match rng.below(5) {
+    0 => Entry { ..entry, date: other.date }
+    1 => Entry { ..entry, payee: other.payee }
+    2 => Entry { ..entry, cents: other.cents }
+    3 => Entry { ..entry, postings: other.postings }
+    else => Entry { ..entry, notes: other.notes }
+  }
+}
+
+type Step = add | duplicate | delete | change | fork | divide | go_back
+
+fn take_step(step: Step, edit entries: List<Entry>, past: [List<Entry>], edit rng: random.Rng) {
+  if step == :add or entries.is_empty() { return entries.push(random_entry(edit rng)) }
+  was = entries.remove(rng.below(entries.size))
+  match step {
+    :add | :delete => {}
+    :duplicate => entries += [was, was]
+    :change => entries.push(nudged(was, edit rng))
+    :fork => entries += [nudged(was, edit rng), nudged(was, edit rng)]
+    :divide => for cents in [1, max(was.cents - 1, 1)] {
+      entries.push(Entry { ..nudged(was, edit rng), cents })
+    }
+    :go_back => entries = rng.choice(past) else []
+  }
+}
+
+test "in a crowded ledger, every link goes just where NOTES.md says" (
+  uploads: List<List<Step>>,
+  seed: u32,
+) {
+  var state = state_with_receipts(), rng = random.new(seed), past = List<List<Entry>>()
+  var entries = List.filled_by(rng.below(5), _ => random_entry(edit rng))
+  upload(edit state, entries)
+  for steps in uploads.first_items(5) {
+    link_at_random(edit state, edit rng)
+    before = ledger.identify(entries)
+    past.push(entries)
+    for step in steps.first_items(4) { take_step(step, edit entries, past, edit rng) }
+    after = ledger.identify(entries)
+    expected = upload_model.carried(links_of(state), before, after)
+    upload(edit state, entries)
+    expect links_of(state) == expected
+    expect state.entries.all().to_map() == after
+  }
 }

@@ -1,0 +1,121 @@
+// What an upload does to links, written out from NOTES.md by trying everything. It shares no
+// function with the real code.
+import time
+import ./ledger { Entries, Entry }
+import ./link { FormerEntry, Link, Reason, Wait }
+
+// Returns each receipt's links as they should be once `after` has replaced `before`.
+pub fn carried(receipts: [List<Link>], before: Entries, after: Entries) -> List<List<Link>> {
+  var (departed, arrived) = (copy before, copy after)
+  departed.retain((id, was) => (after.get(id)?.copies else 0) < was.copies)
+  arrived.retain((id, _) => departed.has(id) or not before.has(id))
+  var result = receipts.map(links => links.flat_map(link => {
+    if link.wait is not none or not departed.has(link.entry_id) { return [link] }
+    follow(link, supported(receipts, link.entry_id), departed, arrived)
+  }))
+
+  for r in 0..result.size {
+    for at in 0..result[r].size {
+      Link { entry_id, cents, wait } = copy result[r][at]
+      now = after.get(entry_id) else continue
+      if wait is some(Wait { reason: :missing, entry })
+          and before.get(entry_id) != now
+          and now.copies >= entry.copies
+          and supported(result, entry_id) + cents <= now.cents
+          and supported([result[r]], entry_id) == 0 {
+        result[r][at].wait = none
+      }
+    }
+  }
+
+  result
+}
+
+fn supported(receipts: [List<Link>], entry_id: Str) -> Int {
+  receipts.sum(
+    links => links.filter(it => it.entry_id == entry_id and it.wait is none).sum(it => it.cents)
+  )
+}
+
+fn follow(link: Link, assigned: Int, departed: Entries, arrived: Entries) -> List<Link> {
+  was = departed[link.entry_id]
+  best = best_successors(was, arrived)
+  if best.is_empty() { return [waiting(link, was, :missing)] }
+  [only] = best else return [waiting(link, was, :ambiguous)]
+  for id, other in departed {
+    if id != link.entry_id and best_successors(other, arrived).any(rival => {
+      rival.ids.any(part => only.ids.has(part)) and not is_better(only.change, rival.change)
+    }) {
+      return [waiting(link, was, :ambiguous)]
+    }
+  }
+
+  if only.ids is [id] {
+    if arrived[id].cents < assigned { return [waiting(link, was, :lowered)] }
+    return [Link { entry_id: id, cents: link.cents }]
+  }
+
+  if link.cents < was.cents { return [waiting(link, was, :split)] }
+  only.ids.sorted().map(id => Link { entry_id: id, cents: arrived[id].cents })
+}
+
+fn waiting(link: Link, was: Entry, reason: Reason) -> Link {
+  entry = FormerEntry { date: was.date, payee: was.payee, cents: was.cents, copies: was.copies }
+  Link { ..link, wait: Wait { reason, entry } }
+}
+
+// How much the date, the payee, the amount, the accounts and the notes changed, from 0 to 2.
+type Change = [Int; 5]
+
+const split: Change = [0, 1, 1, 0, 0]
+
+fn is_better(a: Change, b: Change) -> Bool {
+  (first, end) = if a[..3] == b[..3] { (3, 5) } else { (0, 3) }
+  a != b and every i in first..end { a[i] <= b[i] }
+}
+
+data Successor { ids: List<Text>, change: Change }
+
+fn best_successors(was: Entry, arrived: Entries) -> List<Successor> {
+  var all = List<Successor>(), parts = List<Text>()
+  for id, now in arrived {
+    if time.days_between(was.date, now.date).abs() > 5 { continue }
+    change = change_between(was, now)
+    if Int(change[0] == 0) + Int(change[1] <= 1) + Int(change[2] == 0) >= 2 {
+      all.push(Successor { ids: [id], change })
+    }
+
+    if change[1] <= 1 and now.cents < was.cents { parts.push(id) }
+  }
+
+  if not all.any(it => is_better(it.change, split)) {
+    ways = if parts.size > 12 { [] } else { ways_to_make(was.cents, parts, arrived) }
+    if ways is [ids] {
+      all.retain(it => not ids.has(it.ids[0]))
+      all.push(Successor { ids, change: split })
+    } else if ways.size > 1 or parts.size > 12 {
+      all += parts.map(id => Successor { ids: [id], change: split })
+    }
+  }
+
+  all.filter(it => not all.any(other => is_better(other.change, it.change)))
+}
+
+// In these tests, a payee is only ever respelled by adding a word.
+fn change_between(was: Entry, now: Entry) -> Change {
+  is_respelled = was.payee.contains(now.payee) or now.payee.contains(was.payee)
+  [
+    Int(now.date != was.date),
+    if now.payee == was.payee { 0 } else if is_respelled { 1 } else { 2 },
+    2 * Int(now.cents != was.cents),
+    Int(now.postings.map(it => it.account) != was.postings.map(it => it.account)),
+    Int(now.notes != was.notes),
+  ]
+}
+
+fn ways_to_make(cents: Int, ids: [Text], arrived: Entries) -> List<List<Text>> {
+  if cents == 0 { return [[]] }
+  if cents < 0 or ids.is_empty() { return [] }
+  with_first = ways_to_make(cents - arrived[ids[0]].cents, ids[1..], arrived)
+  with_first.map(rest => rest + ids[..1]) + ways_to_make(cents, ids[1..], arrived)
+}
