@@ -5,7 +5,7 @@ import server/attachments { fake_file }
 import server/saved_state
 import ./access { Role }
 import ./ledger { Entry, Posting }
-import ./link { Link }
+import ./link { Link, Reason }
 import ./receipt { Details, Upload }
 import ./revision
 import ./upload_model
@@ -169,5 +169,112 @@ test "in a crowded ledger, every link goes just where NOTES.md says" (
     upload(edit state, entries)
     expect links_of(state) == expected
     expect state.entries.all().to_map() == after
+  }
+}
+
+// ## Edits whose outcome is known
+// These don't use the rules for successors. Each knows what it did to an entry, and looks there.
+
+type Days = Int where -5 <= it <= 5
+type Alteration = move(Days) | respell | rename | raise | refile | annotate | move_and_respell(Days)
+
+fn altered(was: Entry, how: Alteration) -> Entry {
+  match how {
+    :move(days) => Entry { ..was, date: january(was.date.day + days) }
+    :respell => Entry { ..was, payee: "{was.payee.upper_ascii()} #12 LEEDS" }
+    :rename => Entry { ..was, payee: "{was.payee}ers" }
+    :raise => Entry { ..was, cents: was.cents + 1 }
+    :refile => Entry { ..was, postings: [Posting { account: "Home", amount: "" }] }
+    :annotate => Entry { ..was, notes: ["a note"] }
+    :move_and_respell(days) => altered(altered(was, :move(days)), :respell)
+  }
+}
+
+// Adds a receipt for this many cents of an entry, and returns its id.
+fn add_linked_receipt(edit state: State, entry: Entry, cents: Int) -> Text {
+  id = "{state.receipts.size()}"
+  uploaded = Upload { member_id: "ann", file: fake_file(id), media_type: "image/png" }
+  details = Details { date: entry.date, merchant: entry.payee, total_cents: cents }
+  state.receipts.put(id, Receipt(uploaded, details))
+  _ = confirm(edit state, id, [Share { entry_id: id_of(entry), cents }])
+  id
+}
+
+fn id_of(entry: Entry) -> Text { ledger.identify([entry]).keys()[0] }
+
+fn link_to(entry: Entry, cents: Int) -> Link { Link { entry_id: id_of(entry), cents } }
+
+fn has_only_waiting(state: State, id: Str, was: Entry, cents: Int, reason: Reason) -> Bool {
+  state.receipts.get(id)?.links is some([link])
+    and (link.entry_id, link.cents, link.wait?.reason) == (id_of(was), cents, some(reason))
+}
+
+type Event = keep | alter(Alteration) | cut(Days, Days?) | remove
+
+// Every purchase has its own merchant and amounts, so a person would have no doubt about any.
+test "when many entries change at once, each link follows its own" (
+  purchases: List<(Days, Event)>,
+) {
+  var before = List<Entry>(), became = List<List<Entry>>()
+  for at, (day, event) in purchases.first_items(8) {
+    payee = ["Ash", "Birch", "Cedar", "Elm", "Fir", "Oak", "Pine", "Yew"][at]
+    was = Entry { date: january(15 + day), payee, cents: 10_000 + 100 * at }
+    before.push(was)
+    became.push(match event {
+      :keep => [was]
+      :alter(how) => [altered(was, how)]
+      :cut(second_day, third_day) => {
+        var parts: List<Entry> = [Entry { ..altered(was, :move(second_day)), cents: 3000 + at }]
+        if third_day is some(days) {
+          parts.push(Entry { ..altered(was, :move_and_respell(days)), cents: 500 + at })
+        }
+
+        parts + [Entry { ..was, cents: was.cents - parts.sum(part => part.cents) }]
+      }
+      :remove => []
+    })
+  }
+
+  var state = State {}
+  upload(edit state, before)
+  ids = before.map(was => add_linked_receipt(edit state, was, was.cents))
+  upload(edit state, became.flat_map(entries => entries).reversed())
+  for at, was in before {
+    links = state.receipts.get(ids[at])?.links else []
+    match became[at] {
+      [] => expect has_only_waiting(state, ids[at], was, was.cents, :missing)
+      [now] => expect links == [link_to(now, was.cents)]
+      parts =>
+        expect links == parts.map(it => link_to(it, it.cents)).sorted_by(it => it.entry_id[..])
+    }
+  }
+}
+
+// Each changed the entry in a way that the other didn't, or both moved it.
+fn are_equally_good(a: Alteration, b: Alteration) -> Bool {
+  match (a, b) {
+    (:move(_) | :move_and_respell(_), :rename | :raise) => true
+    (:move(_), :move(_) | :respell) | (:move_and_respell(_), :move_and_respell(_)) => true
+    (:respell | :rename, :raise) | (:refile, :annotate) => true
+    else => false
+  }
+}
+
+test "with two different successors that are equally good, every receipt's link waits" (
+  first: Alteration,
+  second: Alteration,
+  more_receipts: Few,
+  bystanders: List<Drawn>,
+) {
+  if not are_equally_good(first, second) and not are_equally_good(second, first) { return }
+  if [first, second].any(how => how is :move(0) | :move_and_respell(0)) { return }
+  was = Entry { date: january(7), payee: "Shop", cents: 5000 }
+  var state = State {}
+  upload(edit state, [was])
+  ids = List.filled_by(1 + more_receipts, i => add_linked_receipt(edit state, was, 1000 + i))
+  others = bystanders.first_items(4).map(it => it.entry())
+  upload(edit state, others + [altered(was, first), altered(was, second)])
+  for i, id in ids {
+    expect has_only_waiting(state, id, was, 1000 + i, :ambiguous)
   }
 }
