@@ -2,7 +2,7 @@
 
 ## Open questions
 - **Which ledger format?** The spec says "plain text ledger". This reads the journal format of Ledger and hledger, in one file and one currency.
-- **What may family members see?** The spec only says that they upload. They see their own receipts, and neither the ledger nor anyone else's receipts.
+- **What may family members see?** The spec only says that they upload. They see their own receipts, and neither the ledger nor anyone else's receipts. Two things are still told: how much of their own receipt is assigned, and that a file is a duplicate, even if someone else stored it with that date and total.
 - **Who is the person that a link waits for?** The bookkeeper, who alone confirms, removes and decides links.
 - **One household or many?** A server keeps one household, with one ledger.
 
