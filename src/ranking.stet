@@ -57,8 +57,20 @@ spec fn beats_the_rest(distances: [Distance], best: Int) -> Bool {
 
 // Returns the distances that no other beats, each once.
 pub fn unbeaten(distances: [Distance]) -> List<Distance> {
+  claim every distance: Distance {
+    result.has(distance)
+      == (distances.has(distance) and not distances.any(other => other.beats(distance)))
+  }
+
   var distinct = List<Distance>()
-  for distance in distances { distinct.push_unique(distance) }
+  for done, distance in distances {
+    invariant every it in distinct { distances.has(it) }
+    invariant every i in 0..done { distinct.has(distances[i]) }
+
+    distinct.push_unique(distance)
+  }
+
+  prove every it in distances { distinct.has(it) }
   distinct.filter(distance => not distinct.any(other => other.beats(distance)))
 }
 

@@ -1,11 +1,17 @@
 // Works out which of the entries that arrived in an upload each departed entry became. When that's
 // in doubt it says so, since a link that waits costs a minute and a wrong one may never be noticed.
+part proofs/successors
+
 import ./ledger { Entries, Entry }
 import ./link { Fate, Share }
 import ./money { Cents }
 import ./name { Name }
 import ./ranking { Distance, PayeeChange }
 import ./subsets
+import ./successor_rules {
+  any_split, are_apart, as_edit, has_no_split, is_best_edit, is_best_split, is_beyond_doubt,
+  is_near, is_split, may_be_part, name_of, payee_between, successors_in,
+}
 
 // Under a week, so that next week's payment isn't taken for an edit of this week's.
 const max_days_moved = 5
@@ -13,24 +19,66 @@ const max_days_moved = 5
 // Returns the fate of each departed entry, by id. Those without links take part too, since one of
 // them may have the better claim to a successor.
 pub fn fates(departed: Entries, arrived: Entries) -> Map<Text, Fate> {
-  arrivals = profiles(arrived)
-  var claims = List.filled(arrivals.size, Claims {}), choices = List<(Text, Choice)>()
-  for was in profiles(departed) {
-    candidates = candidates_for(was, arrivals)
-    nearest = ranking.unbeaten(candidates.map(candidate => candidate.distance))
-    for candidate in candidates {
-      if not nearest.has(candidate.distance) { continue }
-      for at in candidate.parts { claims[at].add(candidate.distance) }
-    }
-
-    choices.push((was.id, choose(candidates)))
+  // An entry gets a successor only if that's better than every other one that it could have.
+  claim every id, was in departed {
+    result.get(id) is some(fate) and is_beyond_doubt(was, fate, arrived)
   }
 
-  Map.of(choices, ((id, choice)) => (id, settle(choice, arrivals, claims)))
+  claim every _, fate in result {
+    every share in successors_in(fate) { arrived.get(share.entry_id)?.cents == share.cents }
+  }
+
+  // No two entries get the same successor.
+  claim every id, fate in result {
+    every other_id, other in result { id == other_id or are_apart(fate, other) }
+  }
+
+  (departures, arrivals) = (profiles(departed), profiles(arrived))
+  (choices, claims) = choices_for(departures, arrivals)
+  settled =
+    List.filled_by(choices.size, i => (departures[i].id, settle(choices[i], arrivals, claims)))
+  prove every i in 0..settled.size {
+    is_beyond_doubt(departures[i].entry, settled[i].1, arrived)
+  } by {
+    holds_of_entries(departures[i].entry, choices[i], settled[i].1, arrivals, arrived)
+  }
+
+  prove every i in 0..settled.size {
+    every j in 0..settled.size { i == j or are_apart(settled[i].1, settled[j].1) }
+  } by {
+    winners_are_apart(choices, claims, arrivals, i, settled.map(it => it.1))
+  }
+
+  Map.of(settled, it => it)
+}
+
+// Returns each departure's own choice, and the claims of them all on each arrival.
+fn choices_for(departures: [Profile], arrivals: [Profile]) -> (List<Choice>, List<Claims>) {
+  proved require is_by_day(arrivals)
+  claim result.0.size == departures.size and result.1.size == arrivals.size
+  claim every i, choice in result.0 { is_right(departures[i].entry, choice, arrivals) }
+  claim are_staked(result.0, result.1)
+
+  var claims = List.filled(arrivals.size, Claims {}), choices = List<Choice>()
+  for done, was in departures {
+    invariant choices.size == done and claims.size == arrivals.size
+    invariant every i, choice in choices { is_right(departures[i].entry, choice, arrivals) }
+    invariant are_staked(choices, claims)
+
+    candidates = candidates_for(was, arrivals)
+    spec earlier = claims
+    stake(candidates, edit claims)
+    choice = choose(candidates)
+    prove is_right(was.entry, choice, arrivals)
+    proof one_more_stake(choices, choice, earlier, claims)
+    choices.push(choice)
+  }
+
+  (choices, claims)
 }
 
 // What's compared of an entry.
-data Profile {
+type Profile {
   id: Text,
   day: Int,
   cents: Cents,
@@ -38,16 +86,26 @@ data Profile {
   name: Name,
   accounts: List<Text>,
   notes: List<Text>,
+  entry: ProofOnly<Entry>,
 }
+  claim @day == @entry.date.day_number() and @cents == @entry.cents
+  claim @payee == @entry.payee and name_of(@entry) == @name
+  claim @accounts == @entry.postings.map(it => it.account) and @notes == @entry.notes
 
 // Returns them by day, and then by id, so that the order of the file can't matter.
 fn profiles(entries: Entries) -> List<Profile> {
+  claim is_by_day(result) and lists(result, entries)
+
   var all = entries.map((id, entry) => profile(id, entry))
+  prove all.map(it => it.id) == entries.entry_list().map(it => it.key)
+  prove lists(all, entries)
   all.sort_by(it => (it.day, it.id[..]))
   all
 }
 
 fn profile(id: Str, entry: Entry) -> Profile {
+  claim result.id == id and identical(result.entry, entry)
+
   Profile {
     id,
     day: entry.date.day_number(),
@@ -56,6 +114,7 @@ fn profile(id: Str, entry: Entry) -> Profile {
     name: Name(entry.payee),
     accounts: entry.postings.map(posting => posting.account),
     notes: entry.notes,
+    entry: proof_only(entry),
   }
 }
 
@@ -65,27 +124,71 @@ fn profile(id: Str, entry: Entry) -> Profile {
 data Candidate { parts: List<Size>, distance: Distance }
 
 fn candidates_for(was: Profile, arrivals: [Profile]) -> List<Candidate> {
+  proved require is_by_day(arrivals)
+  claim every at, candidate in result {
+    if wins(result, at) { is_right(was.entry, :best(candidate), arrivals) }
+  }
+
+  claim if result.is_empty() { is_right(was.entry, :no_candidate, arrivals) }
+
+  (first, end) = days_near(was, arrivals)
+  var candidates = edits_among(was, arrivals, first, end)
+  spec edits = candidates
+  if candidates.any(it => it.distance.beats(split_distance)) {
+    prove every at in 0..edits.size {
+      if wins(edits, at) { is_right(was.entry, :best(edits[at]), arrivals) }
+    } by {
+      best_edit_is_right(was.entry, edits, at, arrivals)
+    }
+
+    return candidates
+  }
+
+  ways = splits(was, arrivals, first, end)
+
+  // The parts of a split aren't also its rivals, as edits that lowered the amount.
+  if ways is [parts] { candidates.retain(it => not parts.has(it.parts[0])) }
+  all = candidates + ways.map(parts => Candidate { parts, distance: split_distance })
+  prove every at in 0..all.size {
+    if wins(all, at) { is_right(was.entry, :best(all[at]), arrivals) }
+  } by {
+    if ways.is_empty() {
+      best_edit_is_right(was.entry, edits, at, arrivals)
+    } else if ways.size == 1 {
+      prove all[all.size - 1].distance == any_split
+      prove at == all.size - 1
+      only_split_is_right(was.entry, edits, ways[0], arrivals)
+    } else {
+      prove all[all.size - 1].distance == any_split and all[all.size - 2].distance == any_split
+      prove not wins(all, at)
+    }
+  }
+
+  all
+}
+
+// Returns the range of the arrivals that are dated near enough to be successors.
+fn days_near(was: Profile, arrivals: [Profile]) -> (Size, Size) {
+  proved require is_by_day(arrivals)
+  claim is_window(was.entry, arrivals, result.0, result.1)
+
   first = arrivals.partition_point(it => it.day < was.day - max_days_moved)
-  end = arrivals.partition_point(it => it.day <= was.day + max_days_moved)
+  (first, arrivals.partition_point(it => it.day <= was.day + max_days_moved))
+}
+
+fn edits_among(was: Profile, arrivals: [Profile], first: Size, end: Size) -> List<Candidate> {
+  proved require is_window(was.entry, arrivals, first, end)
+  claim are_edits_before(was.entry, result, arrivals, arrivals.size)
+
   var candidates = List<Candidate>()
   for at in first..end {
+    invariant are_edits_before(was.entry, candidates, arrivals, at)
+
     distance = edit_distance(was, arrivals[at]) else continue
     candidates.push(Candidate { parts: [at], distance })
   }
 
-  if candidates.any(it => it.distance.beats(split_distance)) { return candidates }
-
-  var pool = List<Size>()
-  for at in first..end {
-    now = arrivals[at]
-    if now.cents < was.cents and payee_change(was, now) != :replaced { pool.push(at) }
-  }
-
-  ways = splits(was.cents, pool, arrivals)
-
-  // The parts of a split aren't also its rivals, as edits that lowered the amount.
-  if ways is [parts] { candidates.retain(it => not parts.has(it.parts[0])) }
-  candidates + ways.map(parts => Candidate { parts, distance: split_distance })
+  candidates
 }
 
 // All splits are equally good. One loses only to an edit that kept the date and the amount, with a
@@ -94,11 +197,42 @@ const split_distance = Distance { payee: :respelled, amount: :divided }
 
 const max_split_pool = 12
 
-// Returns the only way to make up `cents` from the pool, if there is one. If there are several, or
-// too many entries to tell, each entry is returned by itself, so that they tie.
-fn splits(cents: Cents, pool: [Size], arrivals: [Profile]) -> List<List<Size>> {
+// Returns the only way to make up the entry from those in the range, if there is one. If there are
+// several, or too many entries to tell, each possible part is returned by itself, so that they tie.
+fn splits(was: Profile, arrivals: [Profile], first: Size, end: Size) -> List<List<Size>> {
+  proved require is_window(was.entry, arrivals, first, end)
+  claim if result.is_empty() { has_no_split_at(was.entry, arrivals) }
+  claim if result is [parts] { is_only_split_at(was.entry, parts, arrivals) }
+
+  var pool = List<Size>()
+  for at in first..end {
+    invariant is_pool_before(was.entry, pool, arrivals, at)
+
+    now = arrivals[at]
+    if now.cents < was.cents and payee_change(was, now) != :replaced { pool.push(at) }
+  }
+
+  prove is_pool_before(was.entry, pool, arrivals, arrivals.size)
   if pool.size <= max_split_pool {
-    sets = subsets.adding_up_to(cents, pool.map(at => arrivals[at].cents), limit: 2)
+    amounts = pool.map(at => arrivals[at].cents)
+    sets = subsets.adding_up_to(was.cents, amounts, limit: 2)
+    prove every set in sets { is_split_at(was.entry, set.map(i => pool[i]), arrivals) } by {
+      set_is_split(was.entry, set, pool, amounts, arrivals)
+    }
+
+    prove if sets.size >= 2 {
+      sets[0].size >= 2 and sets[0][0] != sets[0][1] and pool.size >= 2
+    }
+
+    prove every parts: List<Size> {
+      if sets.size < 2 and is_split_at(was.entry, parts, arrivals) {
+        sets.size == 1 and parts.all(at => sets[0].map(i => pool[i]).has(at))
+      }
+    } by {
+      split_is_set(was.entry, parts, pool, amounts, arrivals)
+      prove sets.size == 1 and subsets.has_same_members(sets[0], places_in(pool, parts))
+    }
+
     if sets.size < 2 { return sets.map(set => set.map(i => pool[i])) }
   }
 
@@ -108,6 +242,8 @@ fn splits(cents: Cents, pool: [Size], arrivals: [Profile]) -> List<List<Size>> {
 // An edit keeps two of the date, the amount and the payee, which may be respelled. Returns none if
 // `now` is too different to be one.
 fn edit_distance(was: Profile, now: Profile) -> Distance? {
+  claim if is_near(was.entry, now.entry) { result == as_edit(was.entry, now.entry) }
+
   (is_moved, is_repriced) = (now.day != was.day, now.cents != was.cents)
   if is_moved and is_repriced { return none }
   payee = payee_change(was, now)
@@ -122,6 +258,8 @@ fn edit_distance(was: Profile, now: Profile) -> Distance? {
 }
 
 fn payee_change(was: Profile, now: Profile) -> PayeeChange {
+  claim result == payee_between(was.entry, now.entry)
+
   if now.payee == was.payee { return :same }
   if now.name.resembles(was.name) { :respelled } else { :replaced }
 }
@@ -140,6 +278,11 @@ fn choose(candidates: [Candidate]) -> Choice {
     }
   }
 
+  claim (result is :no_candidate) == candidates.is_empty()
+  claim if result is :best(best) {
+    any at, candidate in candidates { candidate == best and wins(candidates, at) }
+  }
+
   if candidates.is_empty() { return :no_candidate }
   distances = candidates.map(candidate => candidate.distance)
   :best(candidates[ranking.clear_best(distances) else return :tie])
@@ -154,16 +297,58 @@ data Claims { distances: List<Distance> = [] }
 
 // Two equal claims are already a tie, so a third isn't kept.
 fn Claims.add(edit self, distance: Distance) {
+  claim every other: Distance { @count(other) >= (old self).count(other) }
+  claim @count(distance) >= min((old self).count(distance) + 1, 2)
+
   if @distances.count(it => it == distance) < 2 { @distances.push(distance) }
 }
 
+// An entry lays claim to the parts of each of its candidates that no other beats.
+fn stake(candidates: [Candidate], edit claims: [Claims]) {
+  claim only_grew(old claims, claims)
+  claim every at, candidate in candidates {
+    if wins(candidates, at) { is_staked(candidate, old claims, claims) }
+  }
+
+  nearest = ranking.unbeaten(candidates.map(candidate => candidate.distance))
+  prove every at, candidate in candidates {
+    if wins(candidates, at) { nearest.has(candidate.distance) }
+  }
+
+  for done, candidate in candidates {
+    invariant only_grew(old claims, claims)
+    invariant every at in 0..done {
+      if wins(candidates, at) { is_staked(candidates[at], old claims, claims) }
+    }
+
+    if nearest.has(candidate.distance) { stake_parts(candidate, edit claims) }
+  }
+}
+
+fn stake_parts(candidate: Candidate, edit claims: [Claims]) {
+  claim only_grew(old claims, claims) and is_staked(candidate, old claims, claims)
+
+  for done, at in candidate.parts {
+    invariant only_grew(old claims, claims)
+    invariant every i in 0..done {
+      has_one_more(old claims, claims, candidate.parts[i], candidate.distance)
+    }
+
+    claims[at].add(candidate.distance)
+  }
+}
+
 fn Claims.is_won_by(self, distance: Distance) -> Bool {
+  claim if result { @is_held_by(distance) }
+
   ranking.clear_best(@distances) is some(best) and @distances[best] == distance
 }
 
 // An entry gets its best candidate only if no other entry has as good a claim to it.
 fn settle(choice: Choice, arrivals: [Profile], claims: [Claims]) -> Fate {
   claim if choice is :tie { result == :unclear(:ambiguous) }
+  claim is_fate_of(choice, result, arrivals)
+  claim result is :unclear(_) or is_won(choice, claims)
 
   match choice {
     :no_candidate => :unclear(:missing)
