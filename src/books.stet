@@ -1,9 +1,13 @@
 // The changes that the bookkeeper makes to the State.
+part proofs/books
+
 import error
-import ./link { Departure, Share }
-import ./receipt { Receipt }
+import ./ledger { Entries, Entry }
+import ./link { Departure, Link, Share }
+import ./receipt { Receipt, has_waiting }
 import ./revision { Revision }
-import ./state { State }
+import ./state { State, support_is_from }
+import ./successor_rules { as_edit, is_best_edit, is_best_split, is_beyond_doubt }
 
 // `revision` has to have been worked out from this state's entries.
 pub fn replace_ledger(edit state: State, text: Str, revision: Revision) {
@@ -12,6 +16,19 @@ pub fn replace_ledger(edit state: State, text: Str, revision: Revision) {
     identical(state.receipts, old state.receipts)
   }
 
+  // Every receipt gets the verdict on each entry that it was linked to.
+  claim passes_on(old state, state, revision)
+
+  // If an entry has two equally good successors, every link to it waits.
+  claim every id: Text {
+    every link in links_of(old state, id) {
+      if revision.is_sound() and link.wait is none and is_tied(link.entry_id, revision) {
+        has_waiting(links_of(state, id), link)
+      }
+    }
+  }
+
+  spec start = state
   carry_links(edit state, revision)
   state.ledger_version += 1
   state.ledger_text.clear()
@@ -19,6 +36,60 @@ pub fn replace_ledger(edit state: State, text: Str, revision: Revision) {
   for id in revision.removed { state.entries.remove(id) }
   for id, entry in revision.written { state.entries.put(id, entry) }
   resume_links(edit state, revision)
+  prove passes_on(start, state, revision)
+  prove every id: Text {
+    every link in links_of(start, id) {
+      if revision.is_sound() and link.wait is none and is_tied(link.entry_id, revision) {
+        has_waiting(links_of(state, id), link)
+      }
+    }
+  } by {
+    ties_wait(start, state, revision, id)
+  }
+}
+
+pub spec fn links_of(state: State, id: Text) -> [Link] {
+  if state.receipts.row(id) is some(receipt) { receipt.links } else { [] }
+}
+
+// Each receipt has the links that its old ones were to become. This leaves out one whose entry is
+// missing, since that's confirmed again if the entry comes back.
+spec fn passes_on(before: State, after: State, revision: Revision) -> Bool {
+  every id: Text {
+    every link in links_of(before, id) {
+      every now in outcome(link, before, revision) {
+        now.wait?.reason == :missing or links_of(after, id).has(now)
+      }
+    }
+  }
+}
+
+spec fn outcome(link: Link, state: State, revision: Revision) -> [Link] {
+  if link.wait is none and revision.departures.get(link.entry_id) is some(departure) {
+    link.under(departure.verdict(state.support(link.entry_id)))
+  } else {
+    [link]
+  }
+}
+
+// The entry was edited, and has two successors that nothing beats. Nor was it clearly split, which
+// is the one way that both could be right.
+spec fn is_tied(entry_id: Text, revision: Revision) -> Bool {
+  was = revision.before.get(entry_id) else return false
+  arrived = revision.arrived
+  not revision.keeps(entry_id)
+    and (every ids: List<Text> { not is_best_split(was, ids, arrived) })
+    and any first, one in arrived {
+      any second, other in arrived {
+        first != second and is_unbeaten(was, one, arrived) and is_unbeaten(was, other, arrived)
+      }
+    }
+}
+
+spec fn is_unbeaten(was: Entry, now: Entry, arrived: Entries) -> Bool {
+  as_edit(was, now) is some(distance) and every _, other in arrived {
+    if as_edit(was, other) is some(rival) { not rival.beats(distance) }
+  }
 }
 
 // Both have the same receipts, with the same details and as much assigned.
@@ -38,17 +109,56 @@ fn carry_links(edit state: State, revision: Revision) {
   claim keeps_receipts(old state, state)
   claim if revision.departures.is_empty() { identical(state.receipts, old state.receipts) }
 
-  var departures = Map<Text, Departure>(), affected = Set<Text>()
-  for entry_id, departure in revision.departures {
-    supported = state.supported_cents(entry_id)
-    if supported == 0 { continue }
-    departures[entry_id] = departure.for_links(supported)
-    affected.extend(state.receipts_linked_to(entry_id))
+  claim identical(state, State { ..old state, receipts: state.receipts })
+  claim is_carried(old state, state, revision)
+
+  spec start = state
+  (verdicts, affected) = verdicts_on(state, revision)
+  for id in affected {
+    invariant keeps_receipts(start, state)
+    invariant every other: Text {
+      links_of(state, other)
+        == if affected.has(other) and not _rest.has(other) {
+          carried_by(links_of(start, other), verdicts)
+        } else {
+          links_of(start, other)
+        }
+    }
+
+    _ = state.receipts.update(id, receipt => receipt.follow(verdicts))
   }
 
-  for id in affected {
-    _ = state.receipts.update(id, receipt => receipt.follow(departures))
+  prove every id: Text {
+    links_of(state, id) == outcomes(links_of(start, id), start, revision)
+  } by {
+    verdicts_suffice(start, revision, verdicts, affected, id)
   }
+}
+
+// Returns the verdict on each departed entry that has links, and the receipts that hold those.
+fn verdicts_on(state: State, revision: Revision) -> (Map<Text, Departure>, Set<Text>) {
+  claim if revision.departures.is_empty() { result.1.is_empty() }
+  claim every entry_id: Text { has_verdict(entry_id, state, revision, result.0, result.1) }
+
+  var verdicts = Map<Text, Departure>(), affected = Set<Text>()
+  for entry_id, departure in revision.departures {
+    invariant if revision.departures.is_empty() { affected.is_empty() }
+    invariant every other: Text {
+      if _rest.has(other) {
+        not verdicts.has(other)
+      } else {
+        has_verdict(other, state, revision, verdicts, affected)
+      }
+    }
+
+    ids = state.receipts_linked_to(entry_id)
+    prove every id: Text { ids.has(id) == is_linked(state, id, entry_id) }
+    if ids.is_empty() { continue }
+    verdicts[entry_id] = departure.for_links(state.count_support(entry_id))
+    affected.extend(ids)
+  }
+
+  (verdicts, affected)
 }
 
 // This undoes the damage of uploading the wrong file, which would otherwise take a decision for
@@ -56,6 +166,8 @@ fn carry_links(edit state: State, revision: Revision) {
 fn resume_links(edit state: State, revision: Revision) {
   claim keeps_receipts(old state, state)
   claim if revision.written.is_empty() { identical(state.receipts, old state.receipts) }
+
+  claim keeps_settled(old state, state)
 
   for entry_id, entry in revision.written {
     for id in state.receipts.all_with_key(it => it.awaited, entry_id).keys() {

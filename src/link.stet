@@ -22,6 +22,11 @@ pub data Link { entry_id: Text, cents: Cents, wait: Wait? = none }
 
 pub fn Link.is_waiting(self) -> Bool { @wait is not none }
 
+// How much it supports this entry by.
+pub spec fn Link.cents_for(self, entry_id: Str) -> Int {
+  if @wait is none and @entry_id == entry_id { @cents } else { 0 }
+}
+
 // Returns whether it waits only because this entry went missing. A tie needs a person even if the
 // entry comes back, and so does an entry that comes back with fewer copies.
 pub fn Link.is_missing(self, entry_id: Str, copies: Int) -> Bool {
@@ -41,12 +46,18 @@ pub data Departure { entry: FormerEntry, fate: Fate }
 pub fn Departure.for_links(self, supported: Int) -> Departure {
   claim if @fate is :unclear(_) { result == self }
   claim if result.fate is :edited(successor) { supported <= successor.cents }
+  claim result == @verdict(supported)
 
   if @fate is :edited(successor) and successor.cents < supported {
     return Departure { entry: @entry, fate: :unclear(:lowered) }
   }
 
   self
+}
+
+pub spec fn Departure.verdict(self, supported: Int) -> Departure {
+  is_lowered = @fate is :edited(successor) and supported > successor.cents
+  Departure { entry: @entry, fate: if is_lowered { :unclear(:lowered) } else { @fate } }
 }
 
 // Returns the links that take this one's place when its entry leaves the ledger.
@@ -57,6 +68,8 @@ pub fn Link.follow(self, departure: Departure) -> List<Link> {
     result.size == 1 and result[0].is_waiting() and result[0].entry_id == @entry_id
   }
 
+  claim result == @under(departure)
+
   match departure.fate {
     :edited(successor) => [Link { entry_id: successor.entry_id, cents: @cents }]
     :split(parts) if parts.sum(part => part.cents) == @cents => {
@@ -65,6 +78,24 @@ pub fn Link.follow(self, departure: Departure) -> List<Link> {
     :split(_) => [@waiting(:split, departure)]
     :unclear(reason) => [@waiting(reason, departure)]
   }
+}
+
+pub spec fn Link.under(self, verdict: Departure) -> [Link] {
+  if verdict.fate is :edited(successor) {
+    return [Link { entry_id: successor.entry_id, cents: @cents }]
+  }
+
+  if verdict.fate is :split(parts) and parts.sum(part => part.cents) == @cents {
+    return parts.map(part => Link { entry_id: part.entry_id, cents: part.cents })
+  }
+
+  reason = if verdict.fate is :unclear(why) { why } else { :split }
+  [Link { entry_id: @entry_id, cents: @cents, wait: Wait { reason, entry: verdict.entry } }]
+}
+
+// What it becomes in an upload that has these verdicts.
+pub spec fn Link.carried(self, verdicts: Map<Text, Departure>) -> [Link] {
+  if @wait is none and verdicts.get(@entry_id) is some(verdict) { @under(verdict) } else { [self] }
 }
 
 fn Link.waiting(self, reason: Reason, departure: Departure) -> Link {

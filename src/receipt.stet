@@ -33,6 +33,11 @@ pub fn Receipt.assigned_cents(self) -> Int { @links.sum(link => link.cents) }
 
 pub fn Receipt.unassigned_cents(self) -> Int { @details.total_cents - @assigned_cents() }
 
+// How much of it supports this entry.
+pub spec fn Receipt.cents_for(self, entry_id: Str) -> Int {
+  @links.sum(link => link.cents_for(entry_id))
+}
+
 pub fn Receipt.is_confirmed_for(self, entry_id: Str) -> Bool {
   @links.any(link => link.entry_id == entry_id and not link.is_waiting())
 }
@@ -74,6 +79,8 @@ pub fn Receipt.follow(edit self, departures: Map<Text, Departure>) {
   claim @links.sum(link => link.cents) == (old @links).sum(link => link.cents)
   claim @details == old @details and @upload == old @upload
 
+  claim @links == (old @links).flat_map(link => link.carried(departures))
+
   // Editing some entries never disturbs a link to another, or one that already waits.
   claim every link in old @links {
     if link.is_waiting() or not departures.has(link.entry_id) { @links.has(link) }
@@ -85,7 +92,9 @@ pub fn Receipt.follow(edit self, departures: Map<Text, Departure>) {
   }
 
   var links = List<Link>()
-  for link in @links {
+  for done, link in @links {
+    invariant links == @links[..done].flat_map(it => it.carried(departures))
+
     if not link.is_waiting() and departures.get(link.entry_id) is some(departure) {
       links.append(link.follow(departure))
     } else {
@@ -96,7 +105,7 @@ pub fn Receipt.follow(edit self, departures: Map<Text, Departure>) {
   @links = links
 }
 
-spec fn has_waiting(links: [Link], was: Link) -> Bool {
+pub spec fn has_waiting(links: [Link], was: Link) -> Bool {
   any link in links {
     link.is_waiting() and link.entry_id == was.entry_id and link.cents == was.cents
   }
@@ -107,9 +116,9 @@ pub fn Receipt.resume(edit self, entry_id: Str, copies: Int, room: Int) {
   claim @links.sum(link => link.cents) == (old @links).sum(link => link.cents)
   claim @details == old @details and @upload == old @upload
 
-  // A tie is left for a person.
+  // Only a link whose entry went missing can change, so a tie is left for a person.
   claim every link in old @links {
-    if link.wait?.reason == :ambiguous { @links.has(link) }
+    if link.wait?.reason != :missing { @links.has(link) }
   }
 
   at = @links.find_where(link => link.is_missing(entry_id, copies)) else return

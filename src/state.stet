@@ -1,4 +1,6 @@
 // The stored data, and the rules that every change to it has to follow.
+part proofs/state
+
 import time
 import server/saved_state { Tx }
 import server/store
@@ -17,6 +19,11 @@ pub data ReceiptIndexes {
 
 pub ReceiptIndexes is store.Indexes<Text, Receipt> {
   fn add_keys(edit self, _id: Text, receipt: Receipt) {
+    claim every entry_id: Text {
+      @linked.has(entry_id)
+        == ((old @linked).has(entry_id) or receipt.links.any(link => link.cents_for(entry_id) > 0))
+    }
+
     details = receipt.details
     @date.add(details.date)
     if receipt.unassigned_cents() > 0 { @unused.add(details.date) }
@@ -65,7 +72,42 @@ pub fn State.supported_cents(self, entry_id: Str) -> Size {
 }
 
 pub fn State.receipts_linked_to(self, entry_id: Str) -> List<Text> {
+  claim result.all_distinct(id => id)
+  claim every id: Text {
+    result.has(id)
+      == (@receipts.row(id) is some(receipt)
+        and receipt.links.any(link => link.cents_for(entry_id) > 0))
+  }
+
   @receipts.all_with_key(it => it.linked, entry_id).keys()
+}
+
+// What the receipts' own links add up to, as against the index's total.
+pub spec fn State.support(self, entry_id: Str) -> Int {
+  @receipts.sum(receipt => receipt.cents_for(entry_id))
+}
+
+// Returns the same as `supported_cents`, by reading the links. A proof can't see into an index's
+// total, so changes are decided by this, and the rules then check them by that.
+pub fn State.count_support(self, entry_id: Str) -> Int {
+  claim result == @support(entry_id)
+
+  ids = @receipts_linked_to(entry_id)
+  proof support_is_from(self, ids, entry_id)
+  ids.sum(id => @cents_from(id, entry_id))
+}
+
+fn State.cents_from(self, id: Str, entry_id: Str) -> Int {
+  claim result == @support_from(id, entry_id)
+
+  @receipts.read(
+    id,
+    receipt => receipt.links.sum(link => if link.entry_id == entry_id and not link.is_waiting() {
+      link.cents
+    } else {
+      0
+    }),
+  ) else 0
 }
 
 pub const database = saved_state.Database<State>.new()

@@ -8,6 +8,7 @@ import ./ranking { Distance, PayeeChange }
 
 // Whether `fate` leaves no doubt about what became of `was`. Waiting for a person is always safe.
 pub spec fn is_beyond_doubt(was: Entry, fate: Fate, arrived: Entries) -> Bool {
+  opaque
   match fate {
     :edited(successor) => is_best_edit(was, successor.entry_id, arrived)
     :split(parts) => is_best_split(was, parts.map(part => part.entry_id), arrived)
