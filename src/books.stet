@@ -1,19 +1,34 @@
 // The changes that the bookkeeper makes to the State.
-part proofs/books
+part proofs/books, proofs/fitting
 
 import error
 import ./ledger { Entries, Entry }
 import ./link { Departure, Link, Share }
 import ./receipt { Receipt, has_waiting }
 import ./revision { Revision }
-import ./state { State, support_is_from }
-import ./successor_rules { as_edit, is_best_edit, is_best_split, is_beyond_doubt }
+import ./state { State }
+import ./successor_rules {
+  as_edit, is_best_edit, is_best_split, is_beyond_doubt, is_split, are_apart, successors_in,
+}
+
+// Works out what replacing this state's ledger with one that has these entries would change.
+pub fn revision_to(state: State, entries: Entries) -> Revision {
+  claim follows_from(state, result) and identical(result.after, entries)
+
+  revision.compare(state.entries.all().to_map(), entries)
+}
 
 // `revision` has to have been worked out from this state's entries.
 pub fn replace_ledger(edit state: State, text: Str, revision: Revision) {
   claim keeps_receipts(old state, state)
   claim if revision.departures.is_empty() and revision.written.is_empty() {
     identical(state.receipts, old state.receipts)
+  }
+
+  // The new ledger is saved, and the links fit it, whatever it says.
+  claim if follows_from(old state, revision) {
+    has_entries(state, revision.after)
+      and (state.has_fitting_links() or not (old state).has_fitting_links())
   }
 
   // Every receipt gets the verdict on each entry that it was linked to.
@@ -33,8 +48,19 @@ pub fn replace_ledger(edit state: State, text: Str, revision: Revision) {
   state.ledger_version += 1
   state.ledger_text.clear()
   state.ledger_text.put(state.ledger_version, text)
-  for id in revision.removed { state.entries.remove(id) }
-  for id, entry in revision.written { state.entries.put(id, entry) }
+  write_entries(edit state, revision)
+  prove if follows_from(start, revision) { has_entries(state, revision.after) }
+  prove if follows_from(start, revision) and start.has_fitting_links() {
+    state.has_fitting_links()
+  } by {
+    prove is_carried(start, state, revision)
+    carried_links_fit(start, state, revision)
+  }
+
+  prove every id: Text {
+    state.entries.row(id) == revision.written.get(id) or not revision.written.has(id)
+  }
+
   resume_links(edit state, revision)
   prove passes_on(start, state, revision)
   prove every id: Text {
@@ -46,6 +72,14 @@ pub fn replace_ledger(edit state: State, text: Str, revision: Revision) {
   } by {
     ties_wait(start, state, revision, id)
   }
+}
+
+spec fn follows_from(state: State, revision: Revision) -> Bool {
+  revision.is_sound() and has_entries(state, revision.before)
+}
+
+spec fn has_entries(state: State, entries: Entries) -> Bool {
+  every id: Text { state.entries.row(id) == entries.get(id) }
 }
 
 pub spec fn links_of(state: State, id: Text) -> [Link] {
@@ -161,6 +195,23 @@ fn verdicts_on(state: State, revision: Revision) -> (Map<Text, Departure>, Set<T
   (verdicts, affected)
 }
 
+fn write_entries(edit state: State, revision: Revision) {
+  claim identical(state, State { ..old state, entries: state.entries })
+  claim every id: Text {
+    state.entries.row(id)
+      == if revision.written.has(id) {
+        revision.written.get(id)
+      } else if revision.removed.has(id) {
+        none
+      } else {
+        (old state).entries.row(id)
+      }
+  }
+
+  for id in revision.removed { state.entries.remove(id) }
+  for id, entry in revision.written { state.entries.put(id, entry) }
+}
+
 // This undoes the damage of uploading the wrong file, which would otherwise take a decision for
 // every link.
 fn resume_links(edit state: State, revision: Revision) {
@@ -169,11 +220,29 @@ fn resume_links(edit state: State, revision: Revision) {
 
   claim keeps_settled(old state, state)
 
-  for entry_id, entry in revision.written {
-    for id in state.receipts.all_with_key(it => it.awaited, entry_id).keys() {
-      room = entry.cents - state.supported_cents(entry_id)
-      _ = state.receipts.update(id, receipt => receipt.resume(entry_id, entry.copies, room))
-    }
+  claim identical(state.entries, old state.entries)
+  claim if (old state).has_fitting_links() { state.has_fitting_links() }
+
+  for entry_id, _ in revision.written { resume_links_to(edit state, entry_id) }
+}
+
+fn resume_links_to(edit state: State, entry_id: Str) {
+  claim keeps_receipts(old state, state) and keeps_settled(old state, state)
+  claim identical(state, State { ..old state, receipts: state.receipts })
+  claim if (old state).has_fitting_links() { state.has_fitting_links() }
+
+  ids = state.receipts.all_with_key(it => it.awaited, entry_id).keys()
+  if ids.is_empty() { return }
+  entry = state.entries.get(entry_id) else return
+  var room = entry.cents - state.count_support(entry_id)
+  for id in ids {
+    invariant keeps_receipts(old state, state) and keeps_settled(old state, state)
+    invariant room == state.spent(entry_id) - state.support(entry_id)
+    invariant if (old state).has_fitting_links() { state.has_fitting_links() }
+
+    _ = state.receipts.update(id, receipt => {
+      room -= receipt.resume(entry_id, entry.copies, room)
+    })
   }
 }
 
@@ -182,22 +251,50 @@ const max_links = 100
 
 // Adds all of the links, or fails and adds none.
 pub fn confirm(edit state: State, receipt_id: Str, shares: [Share]) -> Receipt {
+  claim if (old state).has_fitting_links() { state.has_fitting_links() }
+
   var receipt = error.found(state.receipts.get(receipt_id))
-  for share in shares { assign(state, edit receipt, share) }
+  for share in shares {
+    invariant adds_only_what_fits(state, receipt_id, receipt)
+
+    assign(state, edit receipt, share)
+  }
+
   state.receipts.put(receipt_id, receipt)
   receipt
 }
 
 // Replaces a link that waits with confirmed ones. What they don't use goes back to the receipt.
 pub fn decide(edit state: State, receipt_id: Str, entry_id: Str, shares: [Share]) -> Receipt {
+  claim if (old state).has_fitting_links() { state.has_fitting_links() }
+
   var receipt = error.found(state.receipts.get(receipt_id))
   if not receipt.unlink(entry_id, waiting: true) { fail error.not_found() }
-  for share in shares { assign(state, edit receipt, share) }
+  for share in shares {
+    invariant adds_only_what_fits(state, receipt_id, receipt)
+
+    assign(state, edit receipt, share)
+  }
+
   state.receipts.put(receipt_id, receipt)
   receipt
 }
 
 fn assign(state: State, edit receipt: Receipt, share: Share) {
+  // It's refused only for one of these reasons.
+  claim succeeds
+    == (not (old receipt).is_confirmed_for(share.entry_id)
+      and (old receipt).links.size < 100
+      and state.support(share.entry_id) + share.cents <= state.spent(share.entry_id)
+      and (old receipt).links.sum(link => link.cents) + share.cents
+        <= (old receipt).details.total_cents)
+  claim every entry_id: Text {
+    if succeeds {
+      receipt.cents_for(entry_id)
+        == if entry_id == share.entry_id { share.cents } else { (old receipt).cents_for(entry_id) }
+    }
+  }
+
   entry = state.entries.get(share.entry_id)
     else fail error.conflict("the latest ledger has no such entry", code: "no_such_entry")
 
@@ -210,7 +307,7 @@ fn assign(state: State, edit receipt: Receipt, share: Share) {
     fail error.conflict("a receipt may have {max_links} links", code: "too_many_links")
   }
 
-  unsupported = entry.cents - state.supported_cents(share.entry_id)
+  unsupported = entry.cents - state.count_support(share.entry_id)
   if share.cents > unsupported {
     fail error.conflict("the entry has {unsupported} unsupported cents", code: "over_entry")
   }
@@ -221,6 +318,8 @@ fn assign(state: State, edit receipt: Receipt, share: Share) {
 }
 
 pub fn unlink(edit state: State, receipt_id: Str, entry_id: Str) {
+  claim if (old state).has_fitting_links() { state.has_fitting_links() }
+
   var receipt = error.found(state.receipts.get(receipt_id))
   if not receipt.unlink(entry_id, waiting: false) { fail error.not_found() }
   state.receipts.put(receipt_id, receipt)

@@ -7,7 +7,6 @@ import ./access { Role }
 import ./ledger { Entry, Posting }
 import ./link { Link, Reason }
 import ./receipt { Details, Upload }
-import ./revision
 import ./upload_model
 
 // With so few values, entries are often alike, tie, or add up to each other.
@@ -25,11 +24,7 @@ data Edit { remove: List<u8>, add: List<Drawn> }
 // Saves a new ledger as the route does, and expects that the rules allow it.
 fn upload(edit state: State, entries: [Entry]) {
   before = copy state
-  replace_ledger(
-    edit state,
-    "",
-    revision.compare(before.entries.all().to_map(), ledger.identify(entries)),
-  )
+  replace_ledger(edit state, "", revision_to(before, ledger.identify(entries)))
   var tx = saved_state.fake_tx("bea", Moment.epoch(), Role.bookkeeper.level)
   saved_state.run_rules(before, state, edit tx)
   expect tx.broken_rule is none
@@ -106,7 +101,7 @@ test "a link never goes to one of two successors that are exactly alike" (was: D
     or (links.size == 2 and was.cents == 1 and now.cents == 0)
 }
 
-fn links_of(state: State) -> List<List<Link>> { state.receipts.all().values().map(it => it.links) }
+fn all_links(state: State) -> List<List<Link>> { state.receipts.all().values().map(it => it.links) }
 
 // ## Against a model
 
@@ -165,10 +160,11 @@ test "in a crowded ledger, every link goes just where NOTES.md says" (
     past.push(entries)
     for step in steps.first_items(4) { take_step(step, edit entries, past, edit rng) }
     after = ledger.identify(entries)
-    expected = upload_model.carried(links_of(state), before, after)
+    expected = upload_model.carried(all_links(state), before, after)
     upload(edit state, entries)
-    expect links_of(state) == expected
+    expect all_links(state) == expected
     expect state.entries.all().to_map() == after
+    expect after.all((id, _) => state.count_support(id) == state.supported_cents(id))
   }
 }
 

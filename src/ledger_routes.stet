@@ -9,7 +9,6 @@ import ./books
 import ./journal
 import ./ledger { Entries }
 import ./paging { Page, Wanted }
-import ./revision
 import ./state { database }
 import ./views { EntryView }
 
@@ -35,7 +34,7 @@ fn upload(caller: Staff<Text>, request: Request, body: http.Body) -> Response {
   text = body.bytes.utf8() else fail invalid_ledger("the ledger isn't UTF-8 text")
   entries = request.compute(() => Frozen.of(read_ledger(text)))
   (version, changes) = database.read(request, state => {
-    (state.ledger_version, Frozen.of(revision.compare(state.entries.all().to_map(), entries)))
+    (state.ledger_version, Frozen.of(books.revision_to(state, entries)))
   })
 
   database.write(request, caller, (state, tx) => {

@@ -69,6 +69,8 @@ pub fn Receipt.assign(edit self, share: Share) -> Bool {
 // Removes its confirmed link to an entry, or the links that wait since that entry left. Returns
 // false if there were none.
 pub fn Receipt.unlink(edit self, entry_id: Str, waiting: Bool) -> Bool {
+  claim every other: Text { @cents_for(other) <= (old self).cents_for(other) }
+
   count = @links.size
   @links.retain(link => link.entry_id != entry_id or link.is_waiting() != waiting)
   @links.size < count
@@ -112,7 +114,13 @@ pub spec fn has_waiting(links: [Link], was: Link) -> Bool {
 }
 
 // Confirms again its link to an entry that went missing and is back, if it fits in `room` cents.
-pub fn Receipt.resume(edit self, entry_id: Str, copies: Int, room: Int) {
+// Returns the cents that it took.
+pub fn Receipt.resume(edit self, entry_id: Str, copies: Int, room: Int) -> Int {
+  claim result == 0 or 0 < result <= room
+  claim every other: Text {
+    @cents_for(other) == (old self).cents_for(other) + if other == entry_id { result } else { 0 }
+  }
+
   claim @links.sum(link => link.cents) == (old @links).sum(link => link.cents)
   claim @details == old @details and @upload == old @upload
 
@@ -121,6 +129,9 @@ pub fn Receipt.resume(edit self, entry_id: Str, copies: Int, room: Int) {
     if link.wait?.reason != :missing { @links.has(link) }
   }
 
-  at = @links.find_where(link => link.is_missing(entry_id, copies)) else return
-  if @links[at].cents <= room and not @is_confirmed_for(entry_id) { @links[at].wait = none }
+  if @is_confirmed_for(entry_id) { return 0 }
+  at = @links.find_where(link => link.is_missing(entry_id, copies) and link.cents <= room)
+    else return 0
+  @links[at].wait = none
+  @links[at].cents
 }

@@ -110,6 +110,15 @@ fn State.cents_from(self, id: Str, entry_id: Str) -> Int {
   ) else 0
 }
 
+// Every confirmed link is to an entry in the ledger, and none is supported by more than it spent.
+pub spec fn State.has_fitting_links(self) -> Bool {
+  every entry_id: Text { @support(entry_id) <= @spent(entry_id) }
+}
+
+pub spec fn State.spent(self, entry_id: Str) -> Int { @entries.row(entry_id)?.cents else 0 }
+
+pub proof fn a_new_store_has_fitting_links() { claim State {}.has_fitting_links() }
+
 pub const database = saved_state.Database<State>.new()
 
 pub State is saved_state.Stored {
@@ -162,6 +171,14 @@ pub State is saved_state.Stored {
     }) and entries.all_changes(before.entries, (id, _, _) => covers_its_links(after, id))
 
     tx.guard_rule("confirmed links are to entries that spent at least as much", links_fit)
+
+    // No route but the upload can break that. The upload is left to the claim on
+    // `books.replace_ledger`, since this proof can't see that its revision is of these entries.
+    if not tx.skips_proof {
+      proved require if ledger_version == before.ledger_version and before.has_fitting_links() {
+        after.has_fitting_links()
+      }
+    }
 
     uploads_are_fixed = receipts.all_changes(before.receipts, (_, was, now) => match (was, now) {
       (some(old_row), some(new_row)) => old_row.upload == new_row.upload

@@ -5,7 +5,7 @@ pub spec fn State.support_from(self, id: Text, entry_id: Str) -> Int {
   if @receipts.row(id) is some(receipt) { receipt.cents_for(entry_id) } else { 0 }
 }
 
-pub proof fn support_is_from(state: State, ids: [Text], entry_id: Str) {
+proof fn support_is_from(state: State, ids: [Text], entry_id: Str) {
   require ids.all_distinct(id => id)
   require every id: Text { ids.has(id) or state.support_from(id, entry_id) == 0 }
   claim state.support(entry_id) == ids.sum(id => state.support_from(id, entry_id))
