@@ -14,6 +14,7 @@ import ./access { Role }
 import ./accounts
 import ./ledger_routes
 import ./link_routes
+import ./privacy
 import ./receipt_routes
 import ./report_routes
 import ./state { database }

@@ -5,11 +5,11 @@ import server/attachments
 import server/http { Created, Reply, Request, Response, SignedIn }
 import server/rules
 import server/verbs { Verbs }
-import ./access
+import ./access { Role }
 import ./money { Cents }
 import ./paging { Page, Wanted }
 import ./receipt { Details, Merchant, Receipt, Upload }
-import ./state { database }
+import ./state { database, State }
 import ./views { ReceiptView }
 
 const max_file_bytes = 25 << 20
@@ -26,27 +26,40 @@ pub fn add_routes(edit router: http.Router<Text>) {
 }
 
 fn list(caller: SignedIn<Text>, request: Request, wanted: Wanted) -> Page<ReceiptView> {
-  database.read(request, state => {
-    rows = state.receipts.all_by(it => it.date)
-    paging.reply(rows.page(wanted.cursor, wanted.limit, (id, receipt) => {
-      if access.may_see(caller.role, caller.id, receipt) {
-        some(views.of_receipt(caller.role, id, receipt))
-      } else {
-        none
-      }
-    }))
-  })
+  database.read(request, state => listed(state, caller.role, caller.id, wanted))
+}
+
+fn listed(state: State, level: Int, member_id: Str, wanted: Wanted) -> Page<ReceiptView> {
+  // A family member's list has only their own receipts, and nothing from the ledger.
+  claim if level == Role.family.level {
+    every item in result.items { item.uploaded_by == member_id and item.links is none }
+  }
+
+  rows = state.receipts.all_by(it => it.date)
+  paging.reply(
+    rows.page(
+      wanted.cursor,
+      wanted.limit,
+      (id, receipt) => view_if_allowed(level, member_id, id, receipt),
+    )
+  )
+}
+
+fn view_if_allowed(level: Int, member_id: Str, id: Str, receipt: Receipt) -> ReceiptView? {
+  if access.may_see(level, member_id, receipt) {
+    views.of_receipt(level, id, receipt)
+  } else {
+    none
+  }
 }
 
 fn show(caller: SignedIn<Text>, request: Request, id: Str) -> ReceiptView {
-  database.read(
-    request,
-    state => views.of_receipt(
-      caller.role,
-      id,
-      access.receipt_to_read(state, caller.role, caller.id, id),
-    ),
-  )
+  database.read(request, state => shown(state, caller.role, caller.id, id))
+}
+
+// privacy.stet proves what this can't tell a family member, so keep the handler's logic in here.
+pub fn shown(state: State, level: Int, member_id: Str, id: Str) -> ReceiptView {
+  views.of_receipt(level, id, access.receipt_to_read(state, level, member_id, id))
 }
 
 fn download(caller: SignedIn<Text>, edit out: http.Stream, id: Str, request: Request) {
