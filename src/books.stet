@@ -8,7 +8,7 @@ import ./receipt { Receipt, has_waiting }
 import ./revision { Revision }
 import ./state { State }
 import ./successor_rules {
-  as_edit, is_best_edit, is_best_split, is_beyond_doubt, is_split, are_apart, successors_in,
+  are_apart, as_edit, is_best_edit, is_best_split, is_beyond_doubt, successors_in,
 }
 
 // Works out what replacing this state's ledger with one that has these entries would change.
@@ -35,13 +35,7 @@ pub fn replace_ledger(edit state: State, text: Str, revision: Revision) {
   claim passes_on(old state, state, revision)
 
   // If an entry has two equally good successors, every link to it waits.
-  claim every id: Text {
-    every link in links_of(old state, id) {
-      if revision.is_sound() and link.wait is none and is_tied(link.entry_id, revision) {
-        has_waiting(links_of(state, id), link)
-      }
-    }
-  }
+  claim if revision.is_sound() { ties_wait(old state, state, revision) }
 
   spec start = state
   carry_links(edit state, revision)
@@ -57,21 +51,9 @@ pub fn replace_ledger(edit state: State, text: Str, revision: Revision) {
     carried_links_fit(start, state, revision)
   }
 
-  prove every id: Text {
-    state.entries.row(id) == revision.written.get(id) or not revision.written.has(id)
-  }
-
   resume_links(edit state, revision)
   prove passes_on(start, state, revision)
-  prove every id: Text {
-    every link in links_of(start, id) {
-      if revision.is_sound() and link.wait is none and is_tied(link.entry_id, revision) {
-        has_waiting(links_of(state, id), link)
-      }
-    }
-  } by {
-    ties_wait(start, state, revision, id)
-  }
+  proof verdicts_make_ties_wait(start, state, revision)
 }
 
 spec fn follows_from(state: State, revision: Revision) -> Bool {
@@ -82,7 +64,7 @@ spec fn has_entries(state: State, entries: Entries) -> Bool {
   every id: Text { state.entries.row(id) == entries.get(id) }
 }
 
-pub spec fn links_of(state: State, id: Text) -> [Link] {
+spec fn links_of(state: State, id: Text) -> [Link] {
   if state.receipts.row(id) is some(receipt) { receipt.links } else { [] }
 }
 
@@ -103,6 +85,16 @@ spec fn outcome(link: Link, state: State, revision: Revision) -> [Link] {
     link.under(departure.verdict(state.support(link.entry_id)))
   } else {
     [link]
+  }
+}
+
+spec fn ties_wait(before: State, after: State, revision: Revision) -> Bool {
+  every id: Text {
+    every link in links_of(before, id) {
+      if link.wait is none and is_tied(link.entry_id, revision) {
+        has_waiting(links_of(after, id), link)
+      }
+    }
   }
 }
 
@@ -142,14 +134,12 @@ spec fn keeps_receipts(before: State, after: State) -> Bool {
 fn carry_links(edit state: State, revision: Revision) {
   claim keeps_receipts(old state, state)
   claim if revision.departures.is_empty() { identical(state.receipts, old state.receipts) }
-
   claim identical(state, State { ..old state, receipts: state.receipts })
   claim is_carried(old state, state, revision)
 
   spec start = state
   (verdicts, affected) = verdicts_on(state, revision)
   for id in affected {
-    invariant keeps_receipts(start, state)
     invariant every other: Text {
       links_of(state, other)
         == if affected.has(other) and not _rest.has(other) {
@@ -217,9 +207,7 @@ fn write_entries(edit state: State, revision: Revision) {
 fn resume_links(edit state: State, revision: Revision) {
   claim keeps_receipts(old state, state)
   claim if revision.written.is_empty() { identical(state.receipts, old state.receipts) }
-
   claim keeps_settled(old state, state)
-
   claim identical(state.entries, old state.entries)
   claim if (old state).has_fitting_links() { state.has_fitting_links() }
 

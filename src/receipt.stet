@@ -94,9 +94,7 @@ pub fn Receipt.follow(edit self, departures: Map<Text, Departure>) {
   }
 
   var links = List<Link>()
-  for done, link in @links {
-    invariant links == @links[..done].flat_map(it => it.carried(departures))
-
+  for link in @links {
     if not link.is_waiting() and departures.get(link.entry_id) is some(departure) {
       links.append(link.follow(departure))
     } else {

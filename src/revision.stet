@@ -6,13 +6,19 @@ import ./successor_rules { are_apart, is_beyond_doubt, successors_in }
 import ./successors
 
 pub type Revision {
-  pub readonly removed: List<Text>,  // the ids that the new ledger doesn't have
-  pub readonly written: Entries,     // the entries that are new, or have another number of copies
-  // the old entries whose links can't stay as they are
+  // The ids that the new ledger doesn't have.
+  pub readonly removed: List<Text>,
+
+  // The entries that are new, or have another number of copies.
+  pub readonly written: Entries,
+
+  // The old entries whose links can't stay as they are.
   pub readonly departures: Map<Text, Departure>,
+
+  // For claims: the two ledgers, and the new one's entries that may be successors.
   pub readonly before: ProofOnly<Entries>,
   pub readonly after: ProofOnly<Entries>,
-  pub readonly arrived: ProofOnly<Entries>,  // the entries that may be successors
+  pub readonly arrived: ProofOnly<Entries>,
 }
 
 // Both ledgers are fully accounted for, and each departed entry's fate is beyond doubt.
@@ -65,14 +71,8 @@ pub fn compare(before: Entries, after: Entries) -> Revision {
   departures = with_fates(departed, fates)
   removed = before.keys().filter(id => not after.has(id))
   prove every id: Text { removed.has(id) == (before.has(id) and not after.has(id)) }
-  prove every id, departure in departures { identical(fates.get(id), some(departure.fate)) }
   prove every id, departure in departures {
     before.get(id) is some(was) and is_beyond_doubt(was, departure.fate, arrived)
-  } by {
-    prove identical(departed.get(id), before.get(id))
-    if departed.get(id) is some(was) {
-      prove fates.get(id) is some(fate) and is_beyond_doubt(was, fate, arrived)
-    }
   }
 
   prove if before == after { departed.is_empty() } by {
@@ -113,8 +113,6 @@ fn new_or_changed(before: Entries, after: Entries) -> Entries {
 
   var found = Entries()
   for id, entry in after {
-    invariant if before == after { found.is_empty() }
-
     if before.get(id) != entry { found[id] = entry }
   }
 

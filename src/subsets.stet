@@ -22,7 +22,6 @@ pub fn adding_up_to(total: Int, amounts: [Cents], limit: Size) -> List<List<Size
   sums = subset_sums(amounts)
   var masks = List<u32>()
   for mask, sum in sums {
-    invariant every found in masks { found < sums.size and sums[found] == total }
     invariant every earlier: u32 {
       if earlier < mask and sums[earlier] == total and earlier.count_ones() >= 2 {
         masks.has(earlier)
@@ -99,8 +98,6 @@ fn positions(mask: u32) -> List<Size> {
 
   var found = List<Size>()
   for at in 0..max_amounts {
-    invariant found == members(mask, at)
-
     if ((mask >> at) & 1) == 1 { found.push(at) }
   }
 

@@ -63,14 +63,11 @@ fn choices_for(departures: [Profile], arrivals: [Profile]) -> (List<Choice>, Lis
   for done, was in departures {
     invariant choices.size == done and claims.size == arrivals.size
     invariant every i, choice in choices { is_right(departures[i].entry, choice, arrivals) }
-    invariant are_staked(choices, claims)
 
     candidates = candidates_for(was, arrivals)
-    spec earlier = claims
     stake(candidates, edit claims)
     choice = choose(candidates)
     prove is_right(was.entry, choice, arrivals)
-    proof one_more_stake(choices, choice, earlier, claims)
     choices.push(choice)
   }
 
@@ -160,7 +157,6 @@ fn candidates_for(was: Profile, arrivals: [Profile]) -> List<Candidate> {
       only_split_is_right(was.entry, edits, ways[0], arrivals)
     } else {
       prove all[all.size - 1].distance == any_split and all[all.size - 2].distance == any_split
-      prove not wins(all, at)
     }
   }
 
@@ -206,8 +202,6 @@ fn splits(was: Profile, arrivals: [Profile], first: Size, end: Size) -> List<Lis
 
   var pool = List<Size>()
   for at in first..end {
-    invariant is_pool_before(was.entry, pool, arrivals, at)
-
     now = arrivals[at]
     if now.cents < was.cents and payee_change(was, now) != :replaced { pool.push(at) }
   }
@@ -315,12 +309,7 @@ fn stake(candidates: [Candidate], edit claims: [Claims]) {
     if wins(candidates, at) { nearest.has(candidate.distance) }
   }
 
-  for done, candidate in candidates {
-    invariant only_grew(old claims, claims)
-    invariant every at in 0..done {
-      if wins(candidates, at) { is_staked(candidates[at], old claims, claims) }
-    }
-
+  for candidate in candidates {
     if nearest.has(candidate.distance) { stake_parts(candidate, edit claims) }
   }
 }
@@ -329,7 +318,6 @@ fn stake_parts(candidate: Candidate, edit claims: [Claims]) {
   claim only_grew(old claims, claims) and is_staked(candidate, old claims, claims)
 
   for done, at in candidate.parts {
-    invariant only_grew(old claims, claims)
     invariant every i in 0..done {
       has_one_more(old claims, claims, candidate.parts[i], candidate.distance)
     }

@@ -63,28 +63,6 @@ proof fn verdicts_suffice(
   prove every link in links {
     outcome(link, state, revision) == link.carried(verdicts)
       and (affected.has(id) or outcome(link, state, revision) == [link])
-  } by {
-    prove has_verdict(link.entry_id, state, revision, verdicts, affected)
-    prove link.wait is not none or is_linked(state, id, link.entry_id)
-  }
-
-  same_outcomes(links, state, revision, verdicts)
-}
-
-proof fn same_outcomes(
-  links: [Link],
-  state: State,
-  revision: Revision,
-  verdicts: Map<Text, Departure>,
-) {
-  require every link in links { outcome(link, state, revision) == link.carried(verdicts) }
-  claim outcomes(links, state, revision) == carried_by(links, verdicts)
-  claim if every link in links { outcome(link, state, revision) == [link] } {
-    outcomes(links, state, revision) == links
-  }
-
-  if not links.is_empty() {
-    same_outcomes(links[..links.size - 1], state, revision, verdicts)
   }
 }
 
@@ -107,7 +85,7 @@ proof fn tie_is_unclear(entry_id: Text, revision: Revision) {
   }
 }
 
-proof fn ties_wait(before: State, after: State, revision: Revision, id: Text) {
+proof fn one_receipts_ties_wait(before: State, after: State, revision: Revision, id: Text) {
   require passes_on(before, after, revision)
   claim every link in links_of(before, id) {
     if revision.is_sound() and link.wait is none and is_tied(link.entry_id, revision) {
@@ -118,5 +96,20 @@ proof fn ties_wait(before: State, after: State, revision: Revision, id: Text) {
       tie_is_unclear(link.entry_id, revision)
       prove links_of(after, id).has(outcome(link, before, revision)[0])
     }
+  }
+}
+
+proof fn verdicts_make_ties_wait(before: State, after: State, revision: Revision) {
+  require passes_on(before, after, revision)
+  claim if revision.is_sound() { ties_wait(before, after, revision) }
+
+  prove every id: Text {
+    every link in links_of(before, id) {
+      if revision.is_sound() and link.wait is none and is_tied(link.entry_id, revision) {
+        has_waiting(links_of(after, id), link)
+      }
+    }
+  } by {
+    one_receipts_ties_wait(before, after, revision, id)
   }
 }

@@ -42,7 +42,6 @@ proof fn rows_add_up(
   if rows.last() is some(last) {
     rest = rows[..rows.size - 1]
     rows_add_up(rest, entry_id, state, revision)
-    prove links_in(rows) == links_in(rest) + last.value.links
   }
 }
 
@@ -53,8 +52,6 @@ proof fn outcomes_add_up(links: [Link], entry_id: Text, state: State, revision: 
   if links.last() is some(last) {
     rest = links[..links.size - 1]
     outcomes_add_up(rest, entry_id, state, revision)
-    prove outcomes(links, state, revision)
-      == outcomes(rest, state, revision) + outcome(last, state, revision)
   }
 }
 
@@ -121,29 +118,12 @@ spec fn leads_to(departure: Departure, entry_id: Text) -> Bool {
   successors_in(departure.fate).any(share => share.entry_id == entry_id)
 }
 
-// A link gives nothing to an entry that's not its own or its own's successor.
-proof fn goes_nowhere_else(link: Link, entry_id: Text, state: State, revision: Revision) {
-  require not (revision.departures.get(link.entry_id) is some(departure)
-    and leads_to(departure, entry_id))
-  claim cents_for(outcome(link, state, revision), entry_id)
-    == if revision.departures.has(entry_id) { 0 } else { link.cents_for(entry_id) }
-
-  if link.wait is none and revision.departures.has(link.entry_id) {
-    prove every now in outcome(link, state, revision) { now.cents_for(entry_id) == 0 }
-  }
-}
-
 proof fn one_part_counts(parts: [Share], at: Int) {
   require 0 <= at < parts.size, parts.all_distinct(part => part.entry_id)
   claim cents_for(
     parts.map(part => Link { entry_id: part.entry_id, cents: part.cents }),
     parts[at].entry_id,
   ) == parts[at].cents
-
-  links = parts.map(part => Link { entry_id: part.entry_id, cents: part.cents })
-  prove every other in links.without(at) { other.cents_for(parts[at].entry_id) == 0 }
-  prove cents_for(links.without(at), parts[at].entry_id) == 0
-  sum_without(links, at, link => link.cents_for(parts[at].entry_id))
 }
 
 // ## Where all of them go
@@ -169,7 +149,6 @@ proof fn one_whole_link(
 
   if links.last() is some(last) {
     rest = links[..links.size - 1]
-    prove cents_for(links, gone) == cents_for(rest, gone) + last.cents_for(gone)
     one_whole_link(rest, gone, whole, entry_id, cents, state, revision)
   }
 }
@@ -194,8 +173,6 @@ proof fn has_one_source(
     if revision.departures.get(link.entry_id) is some(other) {
       prove are_apart(departure.fate, other.fate)
     }
-
-    goes_nowhere_else(link, entry_id, state, revision)
   }
 }
 
@@ -203,10 +180,6 @@ proof fn split_is_exact(was: Entry, parts: List<Share>, arrived: Entries) {
   require is_beyond_doubt(was, :split(parts), arrived)
   require every part in parts { arrived.get(part.entry_id)?.cents == part.cents }
   claim parts.all_distinct(part => part.entry_id) and parts.sum(part => part.cents) == was.cents
-
-  ids = parts.map(part => part.entry_id)
-  prove is_split(was, ids, arrived)
-  prove ids.map(id => arrived.get(id)?.cents else 0) == parts.map(part => part.cents)
 }
 
 proof fn successor_fits(
@@ -263,7 +236,6 @@ proof fn other_entry_fits(links: [Link], entry_id: Text, state: State, revision:
 
   if links.last() is some(last) {
     other_entry_fits(links[..links.size - 1], entry_id, state, revision)
-    goes_nowhere_else(last, entry_id, state, revision)
   }
 }
 
@@ -281,7 +253,6 @@ proof fn carried_links_fit(before: State, after: State, revision: Revision) {
       (gone, departure) = (source.key, source.value)
       at = successors_in(departure.fate).find_where(share => share.entry_id == entry_id) else 0
       prove revision.arrived.get(entry_id)?.cents == successors_in(departure.fate)[at].cents
-      prove not revision.keeps(entry_id)
       support_is_of_every_link(before, revision, gone)
       prove before.support(gone) <= (revision.before.get(gone)?.cents else 0)
       successor_fits(links, gone, departure, at, before, revision)

@@ -43,11 +43,6 @@ proof fn sum_with_a_bit(amounts: [Cents], mask: u32, at: Int, end: Int) {
   }
 }
 
-proof fn no_high_bits(mask: u32, size: Int, at: Int) {
-  require 0 <= size <= 16, mask < 1 << size, size <= at
-  claim not has_bit(mask, at)
-}
-
 proof fn one_more_amount(amounts: [Cents], mask: u32, at: Int) {
   require 0 <= at < amounts.size <= 16, mask < 1 << (at + 1)
   claim if mask < 1 << at { sum_of(amounts, mask, at + 1) == sum_of(amounts, mask, at) }
@@ -55,11 +50,8 @@ proof fn one_more_amount(amounts: [Cents], mask: u32, at: Int) {
     sum_of(amounts, mask, at + 1) == sum_of(amounts, u32(mask - (1 << at)), at) + amounts[at]
   }
 
-  if mask < 1 << at {
-    no_high_bits(mask, at, at)
-  } else {
+  if mask >= 1 << at {
     lower = u32(mask - (1 << at))
-    no_high_bits(lower, at, at)
     prove (lower | bit(at)) == mask by bits
     sum_with_a_bit(amounts, lower, at, at + 1)
   }
@@ -77,15 +69,7 @@ proof fn members_add_up(amounts: [Cents], mask: u32) {
   claim adds_up(members(mask, 16), amounts, sum_of(amounts, mask, amounts.size))
 
   members_sum(amounts, mask, 16)
-  prove every at in amounts.size..16 { not has_bit(mask, at) } by {
-    no_high_bits(mask, amounts.size, at)
-  }
-}
-
-proof fn empty_sum(amounts: [Cents], end: Int) {
-  claim sum_of(amounts, 0, end) == 0
-
-  if end > 0 { empty_sum(amounts, end - 1) }
+  prove every at in amounts.size..16 { not has_bit(mask, at) }
 }
 
 proof fn counts_two(mask: u32, a: Int, b: Int) {
@@ -110,12 +94,8 @@ proof fn mask_of_set(amounts: [Cents], set: [Size]) {
     mask_of_set(amounts, rest)
     stays_below(mask_of(rest), last, amounts.size)
     sum_with_a_bit(amounts, mask_of(rest), last, amounts.size)
-    prove every at: Size { has_bit(mask_of(set), at) == set.has(at) } by {
-      setting_a_bit(mask_of(rest), last, at)
-    }
+    prove every at: Size { has_bit(mask_of(set), at) == set.has(at) }
 
     if set.size >= 2 { counts_two(mask_of(set), set[0], last) }
-  } else {
-    empty_sum(amounts, amounts.size)
   }
 }

@@ -103,7 +103,6 @@ proof fn best_edit_is_right(was: Entry, edits: [Candidate], best: Int, arrivals:
   require edits.any(it => it.distance.beats(any_split)) or has_no_split_at(was, arrivals)
   claim is_right(was, :best(edits[best]), arrivals)
 
-  prove beats_other_edits(was, edits[best], arrivals)
   prove edits[best].distance.beats(any_split) or has_no_split_at(was, arrivals)
 }
 
@@ -143,9 +142,6 @@ proof fn set_is_split(
     are_amounts_of(amounts, pool, arrivals)
   require subsets.adds_up(set, amounts, was.cents)
   claim is_split_at(was, set.map(i => pool[i]), arrivals)
-
-  prove set.size >= 2
-  prove set.map(i => pool[i]).sum(at => cents_at(arrivals, at)) == was.cents
 }
 
 spec fn places_in(pool: [Size], parts: [Size]) -> [Size] {
@@ -196,8 +192,6 @@ proof fn is_listed(was: Entry, id: Text, now: Entry, arrivals: [Profile], arrive
   require lists(arrivals, arrived), identical(arrived.get(id), some(now)), arrivals.size <= 1 << 48
   claim arrivals.get(position_of(id, arrivals))?.id == id
   claim edit_at(was, arrivals, position_of(id, arrivals)) == as_edit(was, now)
-
-  prove identical(arrivals[position_of(id, arrivals)].entry, now)
 }
 
 proof fn split_has_positions(was: Entry, ids: [Text], arrivals: [Profile], arrived: Entries) {
@@ -303,12 +297,6 @@ spec fn are_staked(choices: [Choice], claims: [Claims]) -> Bool {
   }
 }
 
-proof fn one_more_stake(choices: [Choice], choice: Choice, before: [Claims], after: [Claims]) {
-  require are_staked(choices, before), only_grew(before, after)
-  require if choice is :best(best) { is_staked(best, before, after) }
-  claim are_staked(choices + [choice], after)
-}
-
 spec fn is_won(choice: Choice, claims: [Claims]) -> Bool {
   choice is :best(best)
     and every at in best.parts { at < claims.size and claims[at].is_held_by(best.distance) }
@@ -329,22 +317,6 @@ proof fn one_winner(
     is_won(choices[i], claims),
     is_won(choices[j], claims)
   claim not (a.parts.has(at) and b.parts.has(at))
-
-  if a.parts.has(at) and b.parts.has(at) {
-    ranking.no_two_beat_each_other(a.distance, b.distance)
-    prove claims[at].distances.has(a.distance) and claims[at].distances.has(b.distance)
-    prove a.distance == b.distance
-    prove choices == choices[..j] + choices[j..]
-    prove choices[..j].count(it => wants(it, at, a.distance)) >= 1 by {
-      prove wants(choices[..j][i], at, a.distance)
-    }
-
-    prove choices[j..].count(it => wants(it, at, a.distance)) >= 1 by {
-      prove wants(choices[j..][0], at, a.distance)
-    }
-
-    prove stakes(claims, at, a.distance) >= 2
-  }
 }
 
 proof fn winners_are_apart(
