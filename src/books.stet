@@ -178,7 +178,7 @@ fn verdicts_on(state: State, revision: Revision) -> (Map<Text, Departure>, Set<T
     ids = state.receipts_linked_to(entry_id)
     prove every id: Text { ids.has(id) == is_linked(state, id, entry_id) }
     if ids.is_empty() { continue }
-    verdicts[entry_id] = departure.for_links(state.count_support(entry_id))
+    verdicts[entry_id] = departure.for_links(state.count_support_from(ids, entry_id))
     affected.extend(ids)
   }
 

@@ -38,6 +38,16 @@ pub spec fn Receipt.cents_for(self, entry_id: Str) -> Int {
   @links.sum(link => link.cents_for(entry_id))
 }
 
+pub fn Receipt.confirmed_cents(self, entry_id: Str) -> Int {
+  claim result == @cents_for(entry_id)
+
+  @links.sum(link => if link.entry_id == entry_id and not link.is_waiting() {
+    link.cents
+  } else {
+    0
+  })
+}
+
 pub fn Receipt.is_confirmed_for(self, entry_id: Str) -> Bool {
   @links.any(link => link.entry_id == entry_id and not link.is_waiting())
 }

@@ -92,22 +92,17 @@ pub spec fn State.support(self, entry_id: Str) -> Int {
 pub fn State.count_support(self, entry_id: Str) -> Int {
   claim result == @support(entry_id)
 
-  ids = @receipts_linked_to(entry_id)
-  proof support_is_from(self, ids, entry_id)
-  ids.sum(id => @cents_from(id, entry_id))
+  @count_support_from(@receipts_linked_to(entry_id), entry_id)
 }
 
-fn State.cents_from(self, id: Str, entry_id: Str) -> Int {
-  claim result == @support_from(id, entry_id)
+// This is for a caller that has already looked up the entry's receipts.
+pub fn State.count_support_from(self, ids: [Text], entry_id: Str) -> Int {
+  proved require ids.all_distinct(id => id)
+  proved require every id: Text { ids.has(id) or @support_from(id, entry_id) == 0 }
+  claim result == @support(entry_id)
 
-  @receipts.read(
-    id,
-    receipt => receipt.links.sum(link => if link.entry_id == entry_id and not link.is_waiting() {
-      link.cents
-    } else {
-      0
-    }),
-  ) else 0
+  proof support_is_from(self, ids, entry_id)
+  ids.sum(id => @receipts.read(id, receipt => receipt.confirmed_cents(entry_id)) else 0)
 }
 
 // Every confirmed link is to an entry in the ledger, and none is supported by more than it spent.
