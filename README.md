@@ -63,13 +63,31 @@ A link waits because its entry is `missing`, its successor is `ambiguous`, the e
 A file may be 25 MiB, and each person may store 20 GiB. A receipt takes 100 links. A ledger may be 16 MiB, with 50,000 spending entries and 200 on one day. At that size, an upload that edits every entry takes 2 to 9 seconds and about 600 MB.
 
 ## What's proved, and what isn't
-Proved, for every input:
-- The amounts assigned from a receipt, including those that wait, never exceed its total.
-- If a new ledger has the same entries as the old one, no receipt or link changes. That reordering the text gives the same entries is only tested.
-- Of two successors that are equally good, neither is chosen, and a link whose entry has no clear successor waits with all of its cents. Finding the successors, judging how good each is, and passing the verdict on to each receipt are only tested.
-- No ledger upload removes a receipt, or changes its file, its details or the sum that's assigned from it.
-- Only the bookkeeper changes the ledger or a link. A family member changes only their own unlinked receipts, and the accountant changes no receipt.
+### Proved, for every input
+**Totals.** The amounts assigned from a receipt, including those that wait, never exceed its total. No ledger upload removes a receipt, or changes its file, its details or the sum that's assigned from it.
 
-Checked at every change, which is refused if it fails: each confirmed link is to an entry in the latest ledger, and an entry's links don't exceed what it spent.
+**Reordering.** If a new ledger has the same entries as the old one, no receipt or link changes. That reordering the text gives the same entries is only tested.
 
-Only tested: reading the ledger, proposals, the reports, who may read what, managing people, simultaneous requests, and surviving crashes and disk faults. The proofs trust the server library's sign-in and storage.
+**Ties.** When an edited entry has two equally good successors, every link to it waits with all of its cents, on every receipt. The exception is an entry that was clearly split. A link follows an edit only if that's better than every other edit and split among the new entries, and is divided only if there's just one way to split. No two entries get the same successor.
+- The proof takes two things from the code, which are only tested: when two names are one merchant's, and when one change is smaller than another.
+- It would allow a link to wait needlessly. That a clear edit or split is followed is only tested. So is which of two edited entries gets a successor that both could claim, and when a link that waits is restored.
+
+**Links fit the ledger.** An upload saves just the entries that were read from it. If the links fitted the old ledger, then each confirmed link is to an entry in the new one, and no entry is supported by more than it spent. Every other route keeps that true, and a new link is refused only if it doesn't fit, is already there, or would be its receipt's 101st.
+- The proof supposes that the ledger wasn't replaced between an upload's comparing it and saving. A version number sees to that, and is only tested.
+
+**Who changes what.** Only the bookkeeper changes the ledger or a link. A family member changes only their own unlinked receipts, and the accountant changes no receipt.
+
+**What a family member is told.** When they ask for a receipt or its file, the answer or the refusal depends only on their own receipt with that id: what they uploaded, its details, and how much of it is assigned. So does whether they're allowed to correct or delete it. Their list has only their own receipts, with no links.
+- The proof trusts each handler to pass on who is asking. The list's order and pages, the rest of a write's reply, and the other routes are only tested.
+- The refusal of a duplicate does tell someone who has the very same file that it's stored. Nothing checks how long a reply takes.
+
+The proofs trust the server library's sign-in and storage.
+
+### Checked at every change
+A change is refused unless the confirmed links that it touches fit the ledger. This backs up the proof above, and uses the totals that the store's index keeps. That those agree with the links is only tested.
+
+### Only tested
+- **Reading the ledger.** Drawn entries are written in random orders and layouts, with directives, comments, balances and notes, and have to give the same ids and their known spending. A damaged journal that's accepted has to spend what a plain reader finds in it.
+- **Following edits.** Random uploads to a crowded ledger are compared, link for link, with a plain model of NOTES.md. Other tests make edits, splits and ties whose right outcome is known.
+- **Who may read what.** Every route is tried by every role. A family member also tries them all in pairs of worlds that differ only in the ledger, a link or someone else's receipt, and has to be sent the same bytes.
+- Proposals, the reports, managing people, simultaneous requests, and surviving crashes and disk faults.
