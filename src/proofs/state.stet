@@ -35,5 +35,14 @@ proof fn sum_by_ids(rows: SpecMap<Text, Receipt>, ids: [Text], entry_id: Str) {
     prove every id in rest {
       cents_in(others, id, entry_id) == cents_in(rows, id, entry_id)
     }
+
+    // Taking out one row leaves the others' sum alone. Without these steps, the search is slow.
+    prove rest.sum(id => cents_in(others, id, entry_id))
+      == rest.sum(id => cents_in(rows, id, entry_id))
+  } else {
+    // With no ids left, no row has anything for the entry.
+    prove every row in rows.entry_list() {
+      cents_in(rows, row.key, entry_id) == row.value.cents_for(entry_id)
+    }
   }
 }
