@@ -56,6 +56,16 @@ test "a successor goes to the entry with the better claim, or to neither" {
   expect outcome([shop, other], [entry(11, "Shop", 5000)]) == "ambiguous"
 }
 
+test "an entry that's left waiting keeps its claim to a second-best successor" {
+  // One of the twins was refiled, and the first entry was deleted.
+  (deleted, twin) = (entry(10, "Cafe", 400, "Work"), entry(12, "Cafe", 400))
+  expect outcome([deleted, twin, twin], [twin, entry(12, "Cafe", 400, "Work")]) == "ambiguous"
+
+  // One of the twins was split.
+  like_a_part = entry(14, "Shop online", 2000, "Home")
+  expect outcome([like_a_part, shop, shop], [shop, large_part, small_part]) == "ambiguous"
+}
+
 test "renaming a payee everywhere keeps each day's entry apart" {
   days = [10, 8, 9, 11, 12]
   renamed = days.map(day => entry(day, "Cafe Roma", 400))
