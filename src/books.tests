@@ -168,6 +168,35 @@ test "in a crowded ledger, every link goes just where NOTES.md says" (
   }
 }
 
+// This doesn't use the rules for successors. It shows the real code just two of the old entries,
+// and just what one of them became. If that's in doubt, then seeing more can only settle it by
+// finding where the other one went.
+test "no entry takes a successor that one left waiting has as good a claim to" (seed: u32) {
+  var rng = random.new(seed)
+  for _ in 0..10 {
+    var entries = List.filled_by(2, _ => random_entry(edit rng))
+    for step in [Step.duplicate, :fork] { take_step(step, edit entries, [], edit rng) }
+    before = ledger.identify(entries)
+    for step in [Step.change, :divide, :delete] { take_step(step, edit entries, [], edit rng) }
+    after = ledger.identify(entries)
+    departures = revision.compare(before, after).departures
+    for id, Departure { fate, .. } in departures {
+      shares: List<Share> = match fate {
+        :edited(successor) => [successor]
+        :split(parts) => parts
+        :unclear(_) => continue
+      }
+
+      successors = Map.of(shares, it => (it.entry_id, after[it.entry_id]))
+      for rival_id, rival in departures {
+        if rival.fate is not :unclear(_) { continue }
+        pair: Entries = Map.of_pairs([("it", before[id]), ("rival", before[rival_id])])
+        expect revision.compare(pair, successors).departures["it"].fate == fate
+      }
+    }
+  }
+}
+
 // ## Edits whose outcome is known
 // These don't use the rules for successors. Each knows what it did to an entry, and looks there.
 
