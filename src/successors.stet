@@ -35,8 +35,9 @@ pub fn fates(departed: Entries, arrived: Entries) -> Map<Text, Fate> {
 
   (departures, arrivals) = (profiles(departed), profiles(arrived))
   (choices, claims) = choices_for(departures, arrivals)
+  has_won = winners(departures, arrivals, choices, claims)
   settled =
-    List.filled_by(choices.size, i => (departures[i].id, settle(choices[i], arrivals, claims)))
+    List.filled_by(choices.size, i => (departures[i].id, settle(choices[i], has_won[i], arrivals)))
   prove every i in 0..settled.size {
     is_beyond_doubt(departures[i].entry, settled[i].1, arrived)
   } by {
@@ -161,6 +162,16 @@ fn candidates_for(was: Profile, arrivals: [Profile]) -> List<Candidate> {
   }
 
   all
+}
+
+// Unlike `candidates_for`, this leaves out nothing for being worse than something else.
+fn every_candidate(was: Profile, arrivals: [Profile]) -> List<Candidate> {
+  proved require is_by_day(arrivals)
+
+  (first, end) = days_near(was, arrivals)
+  ways = splits(was, arrivals, first, end)
+  edits_among(was, arrivals, first, end)
+    + ways.map(parts => Candidate { parts, distance: split_distance })
 }
 
 // Returns the range of the arrivals that are dated near enough to be successors.
@@ -332,15 +343,56 @@ fn Claims.is_won_by(self, distance: Distance) -> Bool {
   ranking.clear_best(@distances) is some(best) and @distances[best] == distance
 }
 
-// An entry gets its best candidate only if no other entry has as good a claim to it.
-fn settle(choice: Choice, arrivals: [Profile], claims: [Claims]) -> Fate {
+// The departure that has won an arrival so far.
+data Holder { departure: Size, distance: Distance }
+
+// Returns whether each departure gets its choice, which it does only if no other has as good a
+// claim to it. One that doesn't may have become any of its candidates, so it then lays claim to
+// them all, and that may cost others their own choices.
+fn winners(
+  departures: [Profile],
+  arrivals: [Profile],
+  choices: [Choice],
+  claims: [Claims],
+) -> List<Bool> {
+  proved require is_by_day(arrivals)
+  claim result.size == choices.size
+  claim every i, choice in choices { not result[i] or is_won(choice, claims) }
+
+  var has_won = List.filled(choices.size, false), losers = List<Size>()
+  var holders = List.filled<Holder?>(arrivals.size, none)
+  for departure, choice in choices {
+    if choice is :best(best) and best.parts.all(at => claims[at].is_won_by(best.distance)) {
+      has_won[departure] = true
+      for at in best.parts { holders[at] = Holder { departure, distance: best.distance } }
+    } else if choice is not :no_candidate {
+      losers.push(departure)
+    }
+  }
+
+  while losers.pop() is some(loser) {
+    for candidate in every_candidate(departures[loser], arrivals) {
+      for at in candidate.parts {
+        Holder { departure, distance } = holders[at] else continue
+        if has_won[departure] and not distance.beats(candidate.distance) {
+          has_won[departure] = false
+          losers.push(departure)
+        }
+      }
+    }
+  }
+
+  has_won
+}
+
+fn settle(choice: Choice, has_won: Bool, arrivals: [Profile]) -> Fate {
   claim if choice is :tie { result == :unclear(:ambiguous) }
   claim is_fate_of(choice, result, arrivals)
-  claim result is :unclear(_) or is_won(choice, claims)
+  claim result is :unclear(_) or has_won
 
   match choice {
     :no_candidate => :unclear(:missing)
-    :best(best) if best.parts.all(at => claims[at].is_won_by(best.distance)) => {
+    :best(best) if has_won => {
       shares = best.parts.map(at => Share { entry_id: arrivals[at].id, cents: arrivals[at].cents })
       if shares is [only] { :edited(only) } else { :split(shares) }
     }

@@ -9,9 +9,12 @@ pub fn carried(receipts: [List<Link>], before: Entries, after: Entries) -> List<
   var (departed, arrived) = (copy before, copy after)
   departed.retain((id, was) => (after.get(id)?.copies else 0) < was.copies)
   arrived.retain((id, _) => departed.has(id) or not before.has(id))
+  in_doubt = doubtful(departed, arrived)
   var result = receipts.map(links => links.flat_map(link => {
     if link.wait is not none or not departed.has(link.entry_id) { return [link] }
-    follow(link, supported(receipts, link.entry_id), departed, arrived)
+    was = departed[link.entry_id]
+    if in_doubt.has(link.entry_id) { return [waiting(link, was, :ambiguous)] }
+    follow(link, supported(receipts, link.entry_id), was, arrived)
   }))
 
   for r in 0..result.size {
@@ -37,19 +40,35 @@ fn supported(receipts: [List<Link>], entry_id: Str) -> Int {
   )
 }
 
-fn follow(link: Link, assigned: Int, departed: Entries, arrived: Entries) -> List<Link> {
-  was = departed[link.entry_id]
-  best = best_successors(was, arrived)
-  if best.is_empty() { return [waiting(link, was, :missing)] }
-  [only] = best else return [waiting(link, was, :ambiguous)]
-  for id, other in departed {
-    if id != link.entry_id and best_successors(other, arrived).any(rival => {
-      rival.ids.any(part => only.ids.has(part)) and not is_better(only.change, rival.change)
-    }) {
-      return [waiting(link, was, :ambiguous)]
+// Returns the entries that have successors, but none that's clearly theirs.
+fn doubtful(departed: Entries, arrived: Entries) -> Set<Text> {
+  var found = Set<Text>()
+  for _ in 0..departed.size {
+    for id, was in departed {
+      best = best_successors(was, arrived)
+      if best.is_empty() { continue }
+      is_contested = departed.any((other_id, other) => {
+        rivals = if found.has(other_id) {
+          edits(other, arrived) + splits(other, arrived)
+        } else {
+          best_successors(other, arrived)
+        }
+
+        other_id != id and rivals.any(rival => {
+          rival.ids.any(part => best[0].ids.has(part))
+            and not is_better(best[0].change, rival.change)
+        })
+      })
+
+      if best.size > 1 or is_contested { found.add(id) }
     }
   }
 
+  found
+}
+
+fn follow(link: Link, assigned: Int, was: Entry, arrived: Entries) -> List<Link> {
+  [only] = best_successors(was, arrived) else return [waiting(link, was, :missing)]
   if only.ids is [id] {
     if arrived[id].cents < assigned { return [waiting(link, was, :lowered)] }
     return [Link { entry_id: id, cents: link.cents }]
@@ -77,28 +96,38 @@ fn is_better(a: Change, b: Change) -> Bool {
 data Successor { ids: List<Text>, change: Change }
 
 fn best_successors(was: Entry, arrived: Entries) -> List<Successor> {
-  var all = List<Successor>(), parts = List<Text>()
-  for id, now in arrived {
-    if time.days_between(was.date, now.date).abs() > 5 { continue }
-    change = change_between(was, now)
-    if Int(change[0] == 0) + Int(change[1] <= 1) + Int(change[2] == 0) >= 2 {
-      all.push(Successor { ids: [id], change })
-    }
-
-    if change[1] <= 1 and now.cents < was.cents { parts.push(id) }
-  }
-
+  var all = edits(was, arrived)
   if not all.any(it => is_better(it.change, split)) {
-    ways = if parts.size > 12 { [] } else { ways_to_make(was.cents, parts, arrived) }
-    if ways is [ids] {
-      all.retain(it => not ids.has(it.ids[0]))
-      all.push(Successor { ids, change: split })
-    } else if ways.size > 1 or parts.size > 12 {
-      all += parts.map(id => Successor { ids: [id], change: split })
-    }
+    ways = splits(was, arrived)
+    if ways is [only] { all.retain(it => not only.ids.has(it.ids[0])) }
+    all += ways
   }
 
   all.filter(it => not all.any(other => is_better(other.change, it.change)))
+}
+
+fn nearby(was: Entry, arrived: Entries) -> List<Successor> {
+  arrived.keys()
+    .filter(id => time.days_between(was.date, arrived[id].date).abs() <= 5)
+    .map(id => Successor { ids: [id], change: change_between(was, arrived[id]) })
+}
+
+fn edits(was: Entry, arrived: Entries) -> List<Successor> {
+  nearby(was, arrived)
+    .filter(it => Int(it.change[0] == 0) + Int(it.change[1] <= 1) + Int(it.change[2] == 0) >= 2)
+}
+
+// If there may be several ways, each possible part stands by itself.
+fn splits(was: Entry, arrived: Entries) -> List<Successor> {
+  parts = nearby(was, arrived)
+    .filter(it => it.change[1] <= 1 and arrived[it.ids[0]].cents < was.cents)
+    .flat_map(it => it.ids)
+  ways = if parts.size > 12 { [] } else { ways_to_make(was.cents, parts, arrived) }
+  if ways.size > 1 or parts.size > 12 {
+    return parts.map(id => Successor { ids: [id], change: split })
+  }
+
+  ways.map(ids => Successor { ids, change: split })
 }
 
 // In these tests, a payee is only ever respelled by adding a word.
