@@ -168,6 +168,20 @@ test "with two equally good successors a link waits, even after one of them is d
   })
 }
 
+test "when an entry is refiled as money owed, its link doesn't go to the next day's purchase" {
+  with_server(() => {
+    bea = bookkeeper()
+    lunch = spent("2027-01-05", "Diner", 3000)
+    _ = put_ledger(bea, [lunch])
+    receipt = post_receipt(bea, "2027-01-05", "Diner", 3000).text_at("id")
+    _ = post_links(bea, receipt, [(entry_ids(bea)[0], 3000)])
+
+    owed = lunch.replace("Expenses:Food", "Assets:Owed By Work")
+    _ = put_ledger(bea, [owed, spent("2027-01-06", "Diner", 3000)])
+    expect bea.get("/receipts/{receipt}").text_at("links.0.status") == "waiting"
+  })
+}
+
 test "a link for a whole entry is divided when that's split, and one for part of it waits" {
   with_server(() => {
     bea = bookkeeper()
