@@ -4,6 +4,7 @@ import time
 import server/attachments { fake_file }
 import server/saved_state
 import ./access { Role }
+import ./journal
 import ./ledger { Entry, Posting }
 import ./link { Link, Reason }
 import ./receipt { Details, Upload }
@@ -21,10 +22,12 @@ fn Drawn.entry(self) -> Entry {
 // The entries to take out, by position, and those to add.
 data Edit { remove: List<u8>, add: List<Drawn> }
 
+fn upload(edit state: State, entries: [Entry]) { save(edit state, ledger.identify(entries)) }
+
 // Saves a new ledger as the route does, and expects that the rules allow it.
-fn upload(edit state: State, entries: [Entry]) {
+fn save(edit state: State, entries: Entries) {
   before = copy state
-  replace_ledger(edit state, "", revision_to(before, ledger.identify(entries)))
+  replace_ledger(edit state, "", revision_to(before, entries))
   var tx = saved_state.fake_tx("bea", Moment.epoch(), Role.bookkeeper.level)
   saved_state.run_rules(before, state, edit tx)
   expect tx.broken_rule is none
@@ -302,4 +305,47 @@ test "with two different successors that are equally good, every receipt's link 
   for i, id in ids {
     expect has_only_waiting(state, id, was, 1000 + i, :ambiguous)
   }
+}
+
+// ## Entries that stop spending
+// These go through the journal's text, since what's read from it leaves such entries out.
+
+fn text_of(entry: Entry) -> Text {
+  "{entry.date} {entry.payee}\n  Expenses:Food  ${entry.cents}\n  Cash\n"
+}
+
+test "an entry that stays but stops spending never leaves its link to another purchase" (
+  others: List<(Alteration, Days, Few)>,
+  is_whole: Bool,
+) {
+  was = Entry { date: january(15), payee: "Shop", cents: 50 }
+  (part, replacement) = each(
+    ("Expenses:Food", "Assets:Owed"),
+    ("Expenses:Food", "(Expenses:Food)"),
+    ("$50", "$0"),
+    ("$50", "$-50"),
+    ("Cash", "Expenses:Paid Back"),
+  )
+  var state = State {}, text = text_of(was).replace(part, replacement)
+  save(edit state, journal.read_entries(text_of(was)))
+  (entry_id, entry) = state.entries.all().to_list()[0]
+  id = add_linked_receipt(edit state, entry, if is_whole { entry.cents } else { 1 })
+
+  // Each differs in its date, its merchant or its amount, and two may add up to the old one.
+  for (how, days, share) in others.first_items(3) {
+    other = if share == 0 {
+      altered(was, how)
+    } else {
+      Entry { ..altered(was, :move(days)), cents: 10 + 10 * share }
+    }
+
+    if other.date != was.date or other.cents != was.cents or how == :rename {
+      text += text_of(other)
+    }
+  }
+
+  save(edit state, journal.read_entries(text))
+  expect state.receipts.get(id)?.links is some([link])
+    and link.is_waiting()
+    and link.entry_id == entry_id
 }
