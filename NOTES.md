@@ -30,6 +30,7 @@
 - One successor is better than another only if it changed less in some way and more in none. So a moved date ties with a changed amount, and one day's move ties with three. Accounts and notes only break ties between successors that are otherwise changed alike.
 - A link also waits if another edited entry has as good a claim to its successor, or if the successor spent less than its links assign. If it spent more, the link keeps its amount.
 - An entry that's followed claims only what it became. One that's left in doubt claims all of its possible successors, and not just the best.
+- If the new ledger has an entry that spends nothing, with exactly an edited entry's date and payee, the old entry may have been refiled or voided. Its links then follow only an edit that kept the date, the amount and the payee's spelling.
 - A split is two or more new entries for the same payee, within 5 days, that add up to the old entry exactly. A link for the whole entry is divided among them, and a link for part of it waits. So does any link if there are two ways to split, or more than 12 possible parts.
 - A link that waits because its entry went missing is confirmed again if exactly that entry comes back with room for it. Any other waits until it's decided. So keep past years in the uploaded file, or their links will wait.
 - A receipt gets up to 5 proposals, from entries dated 5 days before it to 30 days after. One that matches only the amount or only the merchant has to be within 5 days. Several charges are looked for among the merchant's 16 nearest. Two receipts may be offered the same entry.

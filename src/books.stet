@@ -2,7 +2,7 @@
 part proofs/books, proofs/fitting
 
 import error
-import ./ledger { Entries, Entry }
+import ./ledger { Entries, Entry, Ledger }
 import ./link { Departure, Link, Share }
 import ./receipt { Receipt, has_waiting }
 import ./revision { Revision }
@@ -11,11 +11,11 @@ import ./successor_rules {
   are_apart, as_edit, is_best_edit, is_best_split, is_beyond_doubt, successors_in,
 }
 
-// Works out what replacing this state's ledger with one that has these entries would change.
-pub fn revision_to(state: State, entries: Entries) -> Revision {
-  claim follows_from(state, result) and identical(result.after, entries)
+// Works out what replacing this state's ledger with this one would change.
+pub fn revision_to(state: State, latest: Ledger) -> Revision {
+  claim follows_from(state, result) and identical(result.after, latest.entries)
 
-  revision.compare(state.entries.all().to_map(), entries)
+  revision.compare(state.entries.all().to_map(), latest.entries, latest.non_spending)
 }
 
 // `revision` has to have been worked out from this state's entries.

@@ -22,12 +22,14 @@ fn Drawn.entry(self) -> Entry {
 // The entries to take out, by position, and those to add.
 data Edit { remove: List<u8>, add: List<Drawn> }
 
-fn upload(edit state: State, entries: [Entry]) { save(edit state, ledger.identify(entries)) }
+fn upload(edit state: State, entries: [Entry]) {
+  save(edit state, Ledger { entries: ledger.identify(entries), non_spending: Set() })
+}
 
 // Saves a new ledger as the route does, and expects that the rules allow it.
-fn save(edit state: State, entries: Entries) {
+fn save(edit state: State, latest: Ledger) {
   before = copy state
-  replace_ledger(edit state, "", revision_to(before, entries))
+  replace_ledger(edit state, "", revision_to(before, latest))
   var tx = saved_state.fake_tx("bea", Moment.epoch(), Role.bookkeeper.level)
   saved_state.run_rules(before, state, edit tx)
   expect tx.broken_rule is none
@@ -182,7 +184,7 @@ test "no entry takes a successor that one left waiting has as good a claim to" (
     before = ledger.identify(entries)
     for step in [Step.change, :divide, :delete] { take_step(step, edit entries, [], edit rng) }
     after = ledger.identify(entries)
-    departures = revision.compare(before, after).departures
+    departures = revision.compare(before, after, Set()).departures
     for id, Departure { fate, .. } in departures {
       shares: List<Share> = match fate {
         :edited(successor) => [successor]
@@ -194,7 +196,7 @@ test "no entry takes a successor that one left waiting has as good a claim to" (
       for rival_id, rival in departures {
         if rival.fate is not :unclear(_) { continue }
         pair: Entries = Map.of_pairs([("it", before[id]), ("rival", before[rival_id])])
-        expect revision.compare(pair, successors).departures["it"].fate == fate
+        expect revision.compare(pair, successors, Set()).departures["it"].fate == fate
       }
     }
   }
@@ -324,10 +326,10 @@ test "an entry that stays but stops spending never leaves its link to another pu
     ("Expenses:Food", "(Expenses:Food)"),
     ("$50", "$0"),
     ("$50", "$-50"),
-    ("Cash", "Expenses:Paid Back"),
+    ("Cash", "Expenses:Paid Back  $-50"),
   )
   var state = State {}, text = text_of(was).replace(part, replacement)
-  save(edit state, journal.read_entries(text_of(was)))
+  save(edit state, journal.read(text_of(was)))
   (entry_id, entry) = state.entries.all().to_list()[0]
   id = add_linked_receipt(edit state, entry, if is_whole { entry.cents } else { 1 })
 
@@ -344,8 +346,18 @@ test "an entry that stays but stops spending never leaves its link to another pu
     }
   }
 
-  save(edit state, journal.read_entries(text))
+  save(edit state, journal.read(text))
   expect state.receipts.get(id)?.links is some([link])
     and link.is_waiting()
     and link.entry_id == entry_id
+}
+
+test "a refund on the same day doesn't stop a link from following a change of account" {
+  purchase = text_of(Entry { date: january(15), payee: "Shop", cents: 50 })
+  refund = purchase.replace("$50", "$-20")
+  var state = State {}
+  save(edit state, journal.read(purchase + refund))
+  id = add_linked_receipt(edit state, state.entries.all().values()[0], 5000)
+  save(edit state, journal.read(purchase.replace("Food", "Home") + refund))
+  expect state.receipts.get(id)?.links == [link_to(state.entries.all().values()[0], 5000)]
 }

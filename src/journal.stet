@@ -6,7 +6,7 @@
 //
 // What can't be read exactly is refused, since a skipped entry would hide spending.
 import time
-import ./ledger { Entries, Entry, Posting }
+import ./ledger { Entry, Ledger, NonSpending, Posting }
 import ./money { Amount, Cents }
 
 pub const max_payee_bytes = 1_000
@@ -24,10 +24,10 @@ pub table Problem   | message: Literal {
 
 pub data Invalid { line: Int, problem: Problem }
 
-pub fn read_entries(text: Str) -> Entries {
-  var entries = List<Entry>(), currency: Text? = none
+pub fn read(text: Str) -> Ledger {
+  var entries = List<Entry>(), non_spending = NonSpending(), currency: Text? = none
   for block in entry_blocks(text.trim_prefix("\u{feff}")) {
-    (entry, spent_in) = read_entry(block) else continue
+    (entry, spent_in) = read_entry(block, edit non_spending) else continue
     if currency is some(earlier) and earlier != spent_in {
       fail Invalid { line: block.header.number, problem: :second_currency }
     }
@@ -36,7 +36,7 @@ pub fn read_entries(text: Str) -> Entries {
     entries.push(entry)
   }
 
-  ledger.identify(entries)
+  Ledger { entries: ledger.identify(entries), non_spending }
 }
 
 // ## Lines
@@ -116,14 +116,18 @@ fn tidy(text: Str) -> Text { text.words().list().join(" ") }
 
 data PostingLine { number: Int, posting: Posting, has_balance: Bool, notes: List<Text> }
 
-// Returns the entry and its currency, or none if it isn't spending.
-fn read_entry(block: Block) -> (Entry, Text)? {
+// Returns the entry and its currency. If it spent nothing, it's added to `non_spending` instead.
+fn read_entry(block: Block, edit non_spending: NonSpending) -> (Entry, Text)? {
   line = block.header.number
   var notes = List<Text>()
   (date, payee) = read_header(block.header, edit notes)
   lines = read_postings(block.body, edit notes)
-  spent = try amount_spent(lines)
-  if spent.cents <= 0 { return none }
+  spent = amount_spent(lines) else Amount { currency: "", cents: 0 }
+  if spent.cents <= 0 {
+    non_spending.add((date.day_number(), payee))
+    return none
+  }
+
   if payee.size > max_payee_bytes { fail Invalid { line, problem: :long_payee } }
 
   // Notes are sorted along with their postings, or swapping two postings would be an edit.

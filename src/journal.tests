@@ -2,6 +2,8 @@ import random
 import ./journal_model
 import ./journal_writer
 
+fn read_entries(text: Str) -> ledger.Entries { read(text).entries }
+
 fn spending(text: Str) -> List<Text> {
   read_entries(text).values().map(entry => "{entry.date} {entry.payee} {entry.cents}").sorted()
 }
@@ -138,8 +140,7 @@ test "nor do layout, directives, balances or the order of postings" (
   seed: u32,
 ) {
   var rng = random.new(seed)
-  expect read_entries(journal_writer.write(drawn, edit rng))
-    == read_entries(journal_writer.write(drawn, edit rng))
+  expect read(journal_writer.write(drawn, edit rng)) == read(journal_writer.write(drawn, edit rng))
 }
 
 test "a journal in any layout yields all of its spending, and nothing else" (

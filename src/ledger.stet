@@ -22,6 +22,12 @@ pub data Entry {
 // Entries by id.
 pub type Entries = Map<Text, Entry>
 
+// The day number and the payee of each entry that spent nothing. Those take no receipts, but one
+// may be what became of an entry that did.
+pub type NonSpending = Set<(Int, Text)>
+
+pub data Ledger { entries: Entries, non_spending: NonSpending }
+
 // Gives each entry an id that's made from what it says, and never from where it stands. Entries
 // that are exactly alike are numbered, and since nothing tells them apart, no reordering can swap
 // them. An id begins with the date, so ids sort by date.

@@ -7,7 +7,7 @@ import server/verbs { Verbs }
 import ./access
 import ./books
 import ./journal
-import ./ledger { Entries }
+import ./ledger { Ledger }
 import ./paging { Page, Wanted }
 import ./state { database }
 import ./views { EntryView }
@@ -32,9 +32,9 @@ data Uploaded is Json { version: Int, entries: Int, receipts_waiting: Int }
 
 fn upload(caller: Staff<Text>, request: Request, body: http.Body) -> Response {
   text = body.bytes.utf8() else fail invalid_ledger("the ledger isn't UTF-8 text")
-  entries = request.compute(() => Frozen.of(read_ledger(text)))
+  latest = request.compute(() => Frozen.of(read_ledger(text)))
   (version, changes) = database.read(request, state => {
-    (state.ledger_version, Frozen.of(books.revision_to(state, entries)))
+    (state.ledger_version, Frozen.of(books.revision_to(state, latest)))
   })
 
   database.write(request, caller, (state, tx) => {
@@ -47,28 +47,26 @@ fn upload(caller: Staff<Text>, request: Request, body: http.Body) -> Response {
     receipts_waiting = state.receipts.all_by(it => it.undecided).count()
     http.json_of(200, Uploaded {
       version: state.ledger_version,
-      entries: entries.size,
+      entries: latest.entries.size,
       receipts_waiting,
     })
   })
 }
 
-fn read_ledger(text: Str) -> Entries {
-  entries = journal.read_entries(text) catch e {
-    fail invalid_ledger("line {e.line}: {e.problem.message}")
-  }
+fn read_ledger(text: Str) -> Ledger {
+  latest = journal.read(text) catch e { fail invalid_ledger("line {e.line}: {e.problem.message}") }
 
-  if entries.size > max_entries {
+  if latest.entries.size > max_entries {
     fail invalid_ledger("a ledger may have {max_entries} spending entries")
   }
 
   var counts = Map<time.Date, Int>()
-  for _, entry in entries { counts.increment(entry.date) }
+  for _, entry in latest.entries { counts.increment(entry.date) }
   if counts.any((_, count) => count > max_entries_a_day) {
     fail invalid_ledger("a day may have {max_entries_a_day} spending entries")
   }
 
-  entries
+  latest
 }
 
 fn invalid_ledger(take reason: error.Sentence) -> error.Error {

@@ -1,6 +1,6 @@
 // What changes when one ledger replaces another. It's worked out from the two ledgers alone, so the
 // slow part of an upload doesn't hold up other writers.
-import ./ledger { Entries, Entry }
+import ./ledger { Entries, Entry, NonSpending }
 import ./link { Departure, Fate, FormerEntry }
 import ./successor_rules { are_apart, is_beyond_doubt, successors_in }
 import ./successors
@@ -54,7 +54,8 @@ pub spec fn Revision.has_sound_fates(self) -> Bool {
   }
 }
 
-pub fn compare(before: Entries, after: Entries) -> Revision {
+// `non_spending` is the rest of the new ledger.
+pub fn compare(before: Entries, after: Entries, non_spending: NonSpending) -> Revision {
   claim identical(result.before, before) and identical(result.after, after) and result.is_sound()
 
   // Maps are equal whatever their order, so this says that reordering changes nothing.
@@ -67,7 +68,7 @@ pub fn compare(before: Entries, after: Entries) -> Revision {
 
   written = new_or_changed(before, after)
   (departed, arrived) = (not_staying(before, before, after), not_staying(after, before, after))
-  fates = successors.fates(departed, arrived)
+  fates = successors.fates(departed, arrived, non_spending)
   departures = with_fates(departed, fates)
   removed = before.keys().filter(id => not after.has(id))
   prove every id: Text { removed.has(id) == (before.has(id) and not after.has(id)) }

@@ -9,7 +9,8 @@ fn entry(day: Int, payee: Str, cents: Int, account: Str = "Food", note: Str = ""
 // Describes what becomes of the first of the old entries.
 fn outcome(old_entries: [Entry], new_entries: [Entry]) -> Text {
   (before, after) = (ledger.identify(old_entries), ledger.identify(new_entries))
-  departure = compare(before, after).departures.get(before.keys()[0]) else return "stays"
+  departure =
+    compare(before, after, NonSpending()).departures.get(before.keys()[0]) else return "stays"
   match departure.fate {
     :edited(successor) => describe(after[successor.entry_id])
     :split(parts) => parts.map(part => describe(after[part.entry_id])).join(" + ")

@@ -2,7 +2,7 @@
 // in doubt it says so, since a link that waits costs a minute and a wrong one may never be noticed.
 part proofs/successors
 
-import ./ledger { Entries, Entry }
+import ./ledger { Entries, Entry, NonSpending }
 import ./link { Fate, Share }
 import ./money { Cents }
 import ./name { Name }
@@ -18,7 +18,7 @@ const max_days_moved = 5
 
 // Returns the fate of each departed entry, by id. Those without links take part too, since one of
 // them may have the better claim to a successor.
-pub fn fates(departed: Entries, arrived: Entries) -> Map<Text, Fate> {
+pub fn fates(departed: Entries, arrived: Entries, non_spending: NonSpending) -> Map<Text, Fate> {
   // An entry gets a successor only if that's better than every other one that it could have.
   claim every id, was in departed {
     result.get(id) is some(fate) and is_beyond_doubt(was, fate, arrived)
@@ -35,7 +35,7 @@ pub fn fates(departed: Entries, arrived: Entries) -> Map<Text, Fate> {
 
   (departures, arrivals) = (profiles(departed), profiles(arrived))
   (choices, claims) = choices_for(departures, arrivals)
-  has_won = winners(departures, arrivals, choices, claims)
+  has_won = winners(departures, arrivals, choices, claims, non_spending)
   settled =
     List.filled_by(choices.size, i => (departures[i].id, settle(choices[i], has_won[i], arrivals)))
   prove every i in 0..settled.size {
@@ -343,6 +343,12 @@ fn Claims.is_won_by(self, distance: Distance) -> Bool {
   ranking.clear_best(@distances) is some(best) and @distances[best] == distance
 }
 
+// An entry that spends nothing, with the same date and payee, may be this one refiled or voided. It
+// counts as an edit of the amount that can't take the links.
+fn beats_non_spending(was: Profile, best: Candidate, non_spending: NonSpending) -> Bool {
+  best.distance.beats(Distance { amount: :changed }) or not non_spending.has((was.day, was.payee))
+}
+
 // The departure that has won an arrival so far.
 data Holder { departure: Size, distance: Distance }
 
@@ -354,6 +360,7 @@ fn winners(
   arrivals: [Profile],
   choices: [Choice],
   claims: [Claims],
+  non_spending: NonSpending,
 ) -> List<Bool> {
   proved require is_by_day(arrivals)
   claim result.size == choices.size
@@ -362,7 +369,9 @@ fn winners(
   var has_won = List.filled(choices.size, false), losers = List<Size>()
   var holders = List.filled<Holder?>(arrivals.size, none)
   for departure, choice in choices {
-    if choice is :best(best) and best.parts.all(at => claims[at].is_won_by(best.distance)) {
+    if choice is :best(best)
+        and best.parts.all(at => claims[at].is_won_by(best.distance))
+        and beats_non_spending(departures[departure], best, non_spending) {
       has_won[departure] = true
       for at in best.parts { holders[at] = Holder { departure, distance: best.distance } }
     } else if choice is not :no_candidate {
