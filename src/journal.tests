@@ -92,6 +92,11 @@ test "no spending hides behind a hyphen or the end of a comment" {
   expect spending("comment\nend  comment ; of 2026\n{coffee}") == ["2027-01-05 Cafe 400"]
 }
 
+test "moving money from one expense account to another spends nothing" {
+  moved = "2027-01-06 Wrong account\n  Expenses:Work  $4\n  Expenses:Coffee\n"
+  expect spending(coffee + moved) == ["2027-01-05 Cafe 400"]
+}
+
 test "layout, status marks and balances aren't part of an entry" {
   restyled = "2027/01/05  *  Cafe\n\tCash  = $16\n\t* Expenses:Coffee        $4\n"
   expect read_entries(restyled) == read_entries(coffee)
