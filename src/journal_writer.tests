@@ -29,9 +29,9 @@ table Price      | text: Literal                | cents: Int {
 
 data Item { account: Account, price: Price, notes: Few }
 
-// A card pays for the items. `unstated` is the posting that leaves out its amount, counting from
-// the card's.
-pub data Drawn { day: Few, payee: Few, notes: Few, items: Items, unstated: Few?, copies: Few }
+// `payer` pays for the items, or else a card does. `unstated` is the posting that leaves out its
+// amount, counting from the payer's.
+pub data Drawn { day: Few, payee: Few, notes: Few, items: Items, payer: Account?, unstated: Few?, copies: Few }
 type Items = List<Item> where it.size <= 3
 
 const payees = ["Cafe", "Corner Grocer", "Bäckerei 24"]
@@ -40,7 +40,8 @@ const payees = ["Cafe", "Corner Grocer", "Bäckerei 24"]
 pub fn spending_of(drawn: [Drawn]) -> List<Text> {
   var lines = List<Text>()
   for entry in drawn {
-    cents = entry.items.filter(item => item.account.is_expense).sum(item => item.price.cents)
+    var cents = entry.items.filter(item => item.account.is_expense).sum(item => item.price.cents)
+    if entry.payer?.is_expense == true { cents -= entry.items.sum(item => item.price.cents) }
     if cents <= 0 { continue }
     lines.grow_by(1 + entry.copies, "2027-01-0{5 + entry.day} {payees[entry.payee]} {cents}")
   }
@@ -89,8 +90,12 @@ fn entry_text(entry: Drawn, edit rng: Rng) -> Text {
 
   paid = -entry.items.sum(item => item.price.cents)
   amount = "${if paid < 0 { "-" } else { "" }}{paid.abs() / 100}.{(paid.abs() % 100).zero_pad(2)}"
+  payer = entry.payer?.text else "Liabilities:Card"
+
+  // An expense with no amount and no other posting is a slip, which is refused.
+  is_worked_out = entry.unstated == 0 and (entry.payer is none or not entry.items.is_empty())
   var postings: List<Text> = [
-    posting_text("Liabilities:Card", if entry.unstated == 0 { "" } else { amount }, 0, edit rng),
+    posting_text(payer, if is_worked_out { "" } else { amount }, 0, edit rng),
   ]
   for at, item in entry.items {
     stated = if entry.unstated == at + 1 { "" } else { item.price.text }
