@@ -326,7 +326,7 @@ test "an entry that stays but stops spending never leaves its link to another pu
     ("Expenses:Food", "(Expenses:Food)"),
     ("$50", "$0"),
     ("$50", "$-50"),
-    ("Cash", "Expenses:Paid Back  $-50"),
+    ("Cash", "Expenses:Paid Back"),
   )
   var state = State {}, text = text_of(was).replace(part, replacement)
   save(edit state, journal.read(text_of(was)))

@@ -192,8 +192,9 @@ fn is_expense_account(account: Str) -> Bool {
   top.equals_no_case_ascii("expenses") or top.equals_no_case_ascii("expense")
 }
 
-// Returns the sum of the postings to expense accounts, or none if there aren't any. The amounts of
-// other postings are read only if they're needed, so they may be in shares or anything else.
+// Returns the sum of the postings to expense accounts, or none if there aren't any or they only pay
+// each other. The amounts of other postings are read only if they're needed, so they may be in
+// shares or anything else.
 fn amount_spent(lines: [PostingLine]) -> Amount? {
   expenses = lines.filter(line => is_expense(line))
   unstated = lines.filter(line => line.posting.amount.is_empty() and not line.has_balance)
@@ -203,9 +204,10 @@ fn amount_spent(lines: [PostingLine]) -> Amount? {
 
   if not unstated.any(line => is_expense(line)) { return add_up(expenses) }
 
+  if lines is [only] { fail Invalid { line: only.number, problem: :bad_amount } }
+
   // An entry balances, so the expenses are the opposite of everything else.
-  others = add_up(lines.filter(line => not is_expense(line)))
-    else fail Invalid { line: unstated[0].number, problem: :bad_amount }
+  others = try add_up(lines.filter(line => not is_expense(line)))
   Amount { currency: others.currency, cents: -others.cents }
 }
 

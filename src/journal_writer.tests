@@ -31,7 +31,16 @@ data Item { account: Account, price: Price, notes: Few }
 
 // `payer` pays for the items, or else a card does. `unstated` is the posting that leaves out its
 // amount, counting from the payer's.
-pub data Drawn { day: Few, payee: Few, notes: Few, items: Items, payer: Account?, unstated: Few?, copies: Few }
+pub data Drawn {
+  day: Few,
+  payee: Few,
+  notes: Few,
+  items: Items,
+  payer: Account?,
+  unstated: Few?,
+  copies: Few,
+}
+
 type Items = List<Item> where it.size <= 3
 
 const payees = ["Cafe", "Corner Grocer", "Bäckerei 24"]
