@@ -92,6 +92,21 @@ test "no spending hides behind a hyphen or the end of a comment" {
   expect spending("comment\nend  comment ; of 2026\n{coffee}") == ["2027-01-05 Cafe 400"]
 }
 
+test "spending isn't hidden or moved by a slip that's hard to see" {
+  (text, line) = each(
+    ("; 2027\n" + coffee.replace("\n", "\r"), 2),
+    (coffee.replace("  Expenses", " \u{a0}Expenses"), 2),
+    (coffee.replace("  Expenses", "  \u{200b}Expenses"), 2),
+    ("2027-01-05 Cafe\n  Expenses:Coffee\n  Cash  \u{2212}$4\n", 3),
+    ("2027-01-05 Cafe\n  Expenses:Coffee\n  Cash  \u{2013}3 EUR @@ $4\n", 3),
+    ("2027-01-05 Cafe\n  Expenses:Coffee\n  Cash  (1 - 4) @@ $4\n", 3),
+    ("payee Cafe\n {coffee}", 2),
+    ("{coffee} {coffee}".replace("Cash", "Cash  $-4"), 4),
+    (coffee.replace("Cafe\n", "Cafe\ntag trip\n"), 3),
+  )
+  expect refusal(text)?.0 == line
+}
+
 test "moving money from one expense account to another spends nothing" {
   moved = "2027-01-06 Wrong account\n  Expenses:Work  $4\n  Expenses:Coffee\n"
   expect spending(coffee + moved) == ["2027-01-05 Cafe 400"]
