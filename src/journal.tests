@@ -210,3 +210,47 @@ test "a damaged journal that's accepted spends what a plain reader finds in it" 
     if refusal(changed) is none { expect journal_model.spending(changed) == spending(changed) }
   }
 }
+
+// Returns the line with a slip that leaves its meaning plain to a person.
+fn mistyped(line: Str, edit rng: random.Rng) -> Text {
+  at = rng.below(line.size)
+  (before, after) = (line.first_bytes(at), line[line.first_bytes(at).size..])
+  if line[0].is_digit() {
+    return rng.choice([" {line}", "; new\r{line}", "{line}\ntag trip", "{line}\naccount Cash"])
+      else ""
+  }
+
+  (ascii, lookalike) = rng.choice(lookalikes) else ("", "")
+  (start, rest) = after.cut_text(ascii)
+  before + start + (rest.map(it => lookalike + it) else "")
+}
+
+const lookalikes = [
+  (" ", "\u{a0}"),
+  (" ", "\u{2009}"),
+  (" ", "\u{3000}"),
+  (" ", " \u{200b}"),
+  (" ", " \u{200e}"),
+  (" ", " \u{feff}"),
+  ("-", "\u{2010}"),
+  ("-", "\u{2013}"),
+  ("-", "\u{2212}"),
+  ("-", "\u{ff0d}"),
+]
+
+// This needs no second reader, since the writer knows what was spent.
+test "a journal with a slip in an entry is refused, or still yields just its spending" (
+  drawn: List<journal_writer.Drawn>,
+  seed: u32,
+) {
+  var rng = random.new(seed)
+  text = journal_writer.write(drawn.first_items(3), edit rng)
+  lines: List<Text> = text.lines().map(line => Text(line))
+  for at, line in lines {
+    if line.get(0) is not some(' ' | '\t' | '0'..='9') { continue }
+    changed = (lines[..at] + [mistyped(line, edit rng)] + lines[at + 1..]).join("\n")
+    if refusal(changed) is none {
+      expect spending(changed) == journal_writer.spending_of(drawn.first_items(3))
+    }
+  }
+}
