@@ -18,6 +18,7 @@
 ## Other rules
 - An entry's spending is the sum of its postings to accounts under `Expenses` or `Expense`, in any case. Entries that spend nothing, such as transfers and refunds, aren't listed and take no receipts.
 - A ledger that can't be read exactly is refused whole, with the line: `include` and other directives that change entries (such as an `alias` for an expense account), dates with no year, decimal commas, fractions of a cent, unit prices (`@`) on spending, and spending in a second currency.
+- So is one with a slip that could hide spending: an indented date, an expense's posting under a directive, a carriage return inside a line, a no-break or invisible space in an account, or a typographic minus or arithmetic in an amount that's needed.
 - Budgets (`~`), automated postings (`=`), virtual postings and second dates are ignored. So is a `comment` block, which runs to the end of the file if nothing ends it. Whether entries balance isn't checked.
 - Spacing, the order of postings, status marks (`*`, `!`) and balance assertions aren't part of an entry, so changing them isn't an edit. A note under a posting belongs to that posting. Respelling an amount, as `$4` to `$ 4.00`, is an edit.
 - The same file can't be stored twice with the same date and total.

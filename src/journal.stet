@@ -6,6 +6,7 @@
 //
 // What can't be read exactly is refused, since a skipped entry would hide spending.
 import time
+import unicode
 import ./ledger { Entry, Ledger, NonSpending, Posting }
 import ./money { Amount, Cents }
 
@@ -18,6 +19,9 @@ pub table Problem   | message: Literal {
   too_large         | "the entry spends more than 1,000,000,000"
   long_payee        | "the payee is longer than 1,000 bytes"
   second_currency   | "all spending has to be in one currency, so give this one's cost after @@"
+  indented_date     | "an entry's date can't be indented"
+  carriage_return   | "end each line with a line feed, and not just a carriage return"
+  hidden_character  | "the account has a no-break space or another character that can't be seen"
   stray_posting     | "this indented line belongs to no entry"
   unknown_directive | "this is neither an entry, a comment nor a directive that can be skipped"
 }
@@ -46,7 +50,7 @@ data Line { number: Int, text: Str }
 // An entry's first line, and the indented ones under it.
 data Block { header: Line, body: List<Line> = [] }
 
-type Place = between | in_entry | in_directive | in_expense_account | in_comment
+type Place = between | in_entry | in_template | in_directive | in_expense_account | in_comment
 
 // These don't change what any entry says. Others, such as include, alias and year, do.
 const skipped_directives = ["account", "commodity", "payee", "tag"]
@@ -58,6 +62,10 @@ fn entry_blocks(text: Str) -> List<Block> {
   var blocks = List<Block>(), place = Place.between
   for index, whole in text.lines() {
     line = Line { number: index + 1, text: whole.trim() }
+    if line.text.has('\r') {
+      fail Invalid { line: line.number, problem: :carriage_return }
+    }
+
     if place == :in_comment {
       if tidy(line.text).starts_with("end comment") { place = :between }
     } else if line.text.is_empty() {
@@ -65,16 +73,25 @@ fn entry_blocks(text: Str) -> List<Block> {
     } else if not whole[0].is_space() {
       place = place_begun_by(line)
       if place == :in_entry { blocks.push(Block { header: line }) }
+    } else if problem_if_indented(line, place) is some(problem) {
+      fail Invalid { line: line.number, problem }
     } else if place == :in_entry {
       blocks[blocks.size - 1].body.push(line)
-    } else if place == :between and not line.text.starts_with(";") {
-      fail Invalid { line: line.number, problem: :stray_posting }
-    } else if place == :in_expense_account and redirections.has(first_word(line.text).0) {
-      fail Invalid { line: line.number, problem: :unknown_directive }
     }
   }
 
   blocks
+}
+
+fn problem_if_indented(line: Line, place: Place) -> Problem? {
+  word = first_word(line.text).0
+  if read_date(word) is not none { return :indented_date }
+  match place {
+    :between if not word.starts_with(";") => :stray_posting
+    :in_directive | :in_expense_account if is_expense(read_posting(line)) => :stray_posting
+    :in_expense_account if redirections.has(word) => :unknown_directive
+    _ => none
+  }
 }
 
 fn place_begun_by(line: Line) -> Place {
@@ -82,7 +99,7 @@ fn place_begun_by(line: Line) -> Place {
   match line.text.get(0) {
     some('0'..='9') => :in_entry
     some(';' | '#' | '*' | '%' | '|') => :between
-    some('~' | '=') => :in_directive  // a budget, or an automated posting
+    some('~' | '=') => :in_template  // a budget, or an automated posting
     _ if word == "comment" => :in_comment
     _ if word == "P" or word == "N" => :between  // These take one line, so a posting can't follow.
     _ if word == "account" and is_expense_account(rest.cut(';').0.trim()) => :in_expense_account
@@ -141,7 +158,7 @@ fn read_entry(block: Block, edit non_spending: NonSpending) -> (Entry, Text)? {
 fn read_header(header: Line, edit notes: List<Text>) -> (time.Date, Text) {
   text = cut_note(header.text, ";", edit notes)
   (dates, rest) = first_word(text)
-  date = read_date(dates.cut('=').0) else fail Invalid { line: header.number, problem: :bad_date }
+  date = read_date(dates) else fail Invalid { line: header.number, problem: :bad_date }
   var description = without_status(rest)
   if description.starts_with("(") and description.cut(')') is (code, some(after)) {
     notes.push(tidy("{code})"))
@@ -151,8 +168,9 @@ fn read_header(header: Line, edit notes: List<Text>) -> (time.Date, Text) {
   (date, tidy(cut_note(description, "|", edit notes)))
 }
 
-fn read_date(text: Str) -> time.Date? {
-  [year, month, day] = text.split_in(ascii_set("-/.")).list() else return none
+// A second date may follow an equals sign, and is ignored.
+fn read_date(dates: Str) -> time.Date? {
+  [year, month, day] = dates.cut('=').0.split_in(ascii_set("-/.")).list() else return none
   if year.size != 4 { return none }
   time.Date.of(try year.to_int(), try month.to_int(), try day.to_int())
 }
@@ -180,9 +198,20 @@ fn read_posting(line: Line) -> PostingLine {
   var notes = List<Text>()
   text = without_status(cut_note(line.text, ";", edit notes)).replace("\t", "  ")
   (account, rest) = text.cut_text("  ")
+  if account.chars.any(c => is_hidden(c)) {
+    fail Invalid { line: line.number, problem: :hidden_character }
+  }
+
   (amount, balance) = (rest else "").cut('=')
   posting = Posting { account, amount: tidy(amount) }
   PostingLine { number: line.number, posting, has_balance: balance is not none, notes }
+}
+
+// Such a character would keep an account from being the one that it looks like. Joiners and
+// variation selectors are let through, since Persian and emoji are spelled with them.
+fn is_hidden(c: Char) -> Bool {
+  c is not ' '..='~' | '\u{200c}' | '\u{200d}' | '\u{fe00}'..='\u{fe0f}'
+    and (c.is_space() or unicode.is_default_ignorable(c))
 }
 
 fn is_expense(line: PostingLine) -> Bool { is_expense_account(line.posting.account) }
@@ -233,11 +262,23 @@ fn add_up(lines: [PostingLine]) -> Amount? {
 
 // A posting such as "20 EUR @@ $22" counts as its cost, which takes the sign of the quantity.
 fn cost(line: PostingLine) -> Amount {
+  if has_unclear_sign(line.posting.amount) {
+    fail Invalid { line: line.number, problem: :bad_amount }
+  }
+
   (quantity, price) = line.posting.amount.cut_text("@@")
   amount = money.read_amount((price else quantity).trim())
     else fail Invalid { line: line.number, problem: :bad_amount }
   if price is none or not is_negative(quantity) { return amount }
   Amount { currency: amount.currency, cents: -amount.cents.abs() }
+}
+
+// Arithmetic may be negative, and a typographic dash would pass for part of a currency's name.
+fn has_unclear_sign(amount: Str) -> Bool {
+  amount.starts_with("(")
+    or amount.chars.any(
+      c => c != '-' and (c == '\u{2212}' or unicode.category(c) == :dash_punctuation)
+    )
 }
 
 const digits = ascii_set("0123456789")
