@@ -7,6 +7,8 @@ test resemble {
   "Пекарня", "ПЕКАРНЯ 5"         => true
   "City Bakery", "City Parking"  => false
   "Shell", "Shelley's"           => false
+  "राम", "मोरी"                  => false
+  "バス", "パス"                 => false
   "", "Grocer"                   => false
 }
 
