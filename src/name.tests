@@ -1,3 +1,5 @@
+import arrays
+
 fn resemble(a: Str, b: Str) -> Bool { Name(a).resembles(Name(b)) }
 
 test resemble {
@@ -14,4 +16,24 @@ test resemble {
 
 test "it doesn't matter which name comes first" (a: Text, b: Text) {
   expect resemble(a, b) == resemble(b, a)
+}
+
+// Within a script, no two of these sound alike.
+const syllables: List<List<Text>> = [
+  ["ka", "ki", "ma"],
+  ["क", "का", "कि", "मो"],
+  ["க", "கா", "மி"],
+  ["กา", "กิ", "มุ"],
+  ["ハ", "バ", "パ"],
+  ["가", "기", "마"],
+]
+
+test "in any script, two words are one merchant's only if they have the same syllables" (
+  a: [u8; 2],
+  b: [u8; 2],
+) {
+  script = syllables[each(0..syllables.size)]
+  [one, other] = arrays.map([a, b], word => word.map(at => script[at % script.size]).join(""))
+  expect resemble(one, other) == (one == other)
+  expect resemble(one, "{other} {one} #12")
 }
