@@ -9,11 +9,9 @@ pub type Name { words: List<Text>, letters: Text }
 pub fn Name.new(text: Str) -> Name {
   var plain = ""
   for c in unicode.fold_full(unicode.nfkd(text)).chars {
-    if unicode.is_letter(c) {
-      plain.push_char(c)
-    } else if c is not '\'' | '’' | '\u{300}'..='\u{36f}' {
-      plain.push(' ')
-    }
+    if c is '\'' | '’' or is_accent(c) { continue }
+    is_in_word = not plain.is_empty() and not plain.ends_with(" ")
+    plain.push_char(if unicode.is_letter(c) or (is_in_word and is_mark(c)) { c } else { ' ' })
   }
 
   var words: List<Text> = plain.words().map(word => Text(word))
@@ -21,6 +19,16 @@ pub fn Name.new(text: Str) -> Name {
   words.sort()
   words.dedup()
   Name { words, letters }
+}
+
+// Many scripts write their vowels as marks on a letter, so a mark is part of its word.
+fn is_mark(c: Char) -> Bool { unicode.category(c) is :nonspacing_mark | :spacing_mark }
+
+// These are the marks that people often leave out: those of Latin, Greek and Cyrillic, of Hebrew
+// and of Arabic, and those that can't be seen.
+fn is_accent(c: Char) -> Bool {
+  is_mark(c)
+    and (c is '\u{300}'..='\u{36f}' | '\u{590}'..='\u{6ff}' or unicode.is_default_ignorable(c))
 }
 
 // One shared word isn't enough, or "City Bakery" would resemble "City Parking".

@@ -7,6 +7,8 @@ test resemble {
   "Amazon", "AMAZON MKTP US*2K4" => true
   "Wal-Mart", "Walmart"          => true
   "Пекарня", "ПЕКАРНЯ 5"         => true
+  "أحمد", "احمد"                 => true
+  "Cafe ☕️", "Cafe Roma"         => true
   "City Bakery", "City Parking"  => false
   "Shell", "Shelley's"           => false
   "राम", "मोरी"                  => false
