@@ -2,6 +2,7 @@
 // entry, and kills it to see that everything is really on the disk.
 import exec
 import json { Json }
+import random
 import settings
 import time
 import unix
@@ -41,11 +42,12 @@ fn start() -> exec.Child {
 }
 
 // Uploads just under 16 MiB, with 200 entries a day.
-fn upload_ledger(api: web.Client, payee: Str) {
+fn upload_ledger(api: web.Client, description: fn() -> Text, days_later: Int = 0) {
   var text = ""
   for i in 0..entry_count {
-    date = time.Date { year: 2027, month: 1, day: 1 }.plus_days(i / 200) else panic("that's a date")
-    text.add("{date} {payee}\n  ; {"x".repeat(265)}\n  Expenses:Food  ${i + 1}\n  Assets:Bank\n")
+    date = time.Date { year: 2027, month: 1, day: 1 }.plus_days(i / 200 + days_later)
+      else panic("that's a date")
+    text.add("{date} {description()}\n  Expenses:Food  ${i + 1}\n  Assets:Bank\n")
   }
 
   request = web.Request { method: "PUT", body: :bytes("text/plain", text), timeout: 60s }
@@ -54,11 +56,19 @@ fn upload_ledger(api: web.Client, payee: Str) {
   }
 }
 
+fn with_note(payee: Str) -> Text { "{payee}\n  ; {"x".repeat(265)}" }
+
+// A bank's long description of a payment, which shares its first words with the rest.
+fn long_payee(edit rng: random.Rng) -> Text {
+  words = List.filled_by(42, _ => List.filled_by(5, _ => 'a' + u8(rng.below(26))).utf8_lossy())
+  "SEPA DIRECT DEBIT {words.join(" ")}"
+}
+
 fn main() {
   url = settings.url("URL") else panic("URL isn't set")
   var api = web.Client { site: web.site(url) }, server = start()
   api.auth = web.bearer_from_secret(api.post_json<Session>("/login", json.encode(login)).token, url)
-  upload_ledger(api, "Shop")
+  upload_ledger(api, () => with_note("Shop"))
 
   file = List.filled_by(file_bytes, i => u8(i % 251))
   id = api.post(
@@ -67,7 +77,7 @@ fn main() {
   ).parse_json<Receipt>().id
   best = api.get_json<Proposed>("/receipts/{id}/proposals").proposals[0]
   _ = api.post_json<Receipt>("/receipts/{id}/links", json.encode(best))
-  upload_ledger(api, "The Shop")
+  upload_ledger(api, () => with_note("The Shop"))
 
   _ = exec.stop(server, :kill, 0s)
   server = start()
@@ -79,6 +89,12 @@ fn main() {
 
   download = api.request("/receipts/{id}/file", web.Request { max_body: file_bytes })
   if download.full_body() != file { panic("the file is damaged") }
+
+  // Moving every entry has each one's payee compared with those of 11 days.
+  for days_later in [0, 1] {
+    var rng = random.new(1)
+    upload_ledger(api, () => long_payee(edit rng), days_later)
+  }
 
   // On Windows, :term is a kill.
   stopped = exec.stop(server, :term, 10s)
