@@ -1,5 +1,6 @@
 // Compares the names of merchants, which a receipt, a bank and a bookkeeper each spell their own
 // way.
+import cost
 import unicode
 
 // `words` is sorted and has no repeats. `letters` is the words run together, as they were written.
@@ -33,8 +34,13 @@ fn is_accent(c: Char) -> Bool {
 
 // One shared word isn't enough, or "City Bakery" would resemble "City Parking".
 pub fn Name.resembles(self, other: Name) -> Bool {
+  // An upload may compare a hundred million pairs, so the work can't outgrow the names' lengths.
+  claim cost.steps() <= 4 * (@length() + other.length()) + @letters.size + 20
+
   if @words.is_empty() or other.words.is_empty() { return false }
   @letters == other.letters or @has_words_of(other) or other.has_words_of(self)
 }
+
+pub spec fn Name.length(self) -> Int { @words.sum(word => word.size + 1) }
 
 fn Name.has_words_of(self, other: Name) -> Bool { other.words.all(word => @words.has(word)) }

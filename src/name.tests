@@ -39,3 +39,15 @@ test "in any script, two words are one merchant's only if they have the same syl
   expect resemble(one, other) == (one == other)
   expect resemble(one, "{other} {one} #12")
 }
+
+const vocabulary = ["ash", "Elm", "fir", "firs", "oak", "yew"]
+
+test "names are one merchant's when either has all the words of the other" (
+  a: List<u8>,
+  b: List<u8>,
+) {
+  [one, other] = arrays.map([a, b], picks => picks.first_items(4).map(at => vocabulary[at % 6]))
+  is_within = one.all(word => other.has(word)) or other.all(word => one.has(word))
+  expect resemble(one.join(" "), other.join(" "))
+    == (is_within and not a.is_empty() and not b.is_empty())
+}
