@@ -4,7 +4,8 @@ import cost
 import unicode
 
 // `words` is sorted and has no repeats. `letters` is the words run together, as they were written.
-pub type Name { words: List<Text>, letters: Text }
+// `mask` has a bit for each word, which tells most names apart without comparing any text.
+pub type Name { words: List<Text>, letters: Text, mask: u64 }
 
 // Case, accents, digits and punctuation are dropped, so "JOE'S CAFÉ #12" is "joes cafe".
 pub fn Name.new(text: Str) -> Name {
@@ -19,7 +20,9 @@ pub fn Name.new(text: Str) -> Name {
   letters = words.join("")
   words.sort()
   words.dedup()
-  Name { words, letters }
+  var mask: u64 = 0
+  for word in words { mask |= u64(1) << (word.bytes.sum(byte => Int(byte)) % 64) }
+  Name { words, letters, mask }
 }
 
 // Many scripts write their vowels as marks on a letter, so a mark is part of its word.
@@ -43,4 +46,18 @@ pub fn Name.resembles(self, other: Name) -> Bool {
 
 pub spec fn Name.length(self) -> Int { @words.sum(word => word.size + 1) }
 
-fn Name.has_words_of(self, other: Name) -> Bool { other.words.all(word => @words.has(word)) }
+// Both lists are sorted, so this can stop at the first word that's missing.
+fn Name.has_words_of(self, other: Name) -> Bool {
+  claim cost.steps() <= 4 * @length() + 4
+
+  if other.words.size > @words.size or (other.mask & ~@mask) != 0 { return false }
+  var found: Size = 0
+  for word in @words {
+    wanted = other.words.get(found) else break
+    if word < wanted { continue }
+    if word != wanted { return false }
+    found += 1
+  }
+
+  found == other.words.size
+}
