@@ -201,6 +201,24 @@ test "a link for a whole entry is divided when that's split, and one for part of
   })
 }
 
+test "when two of a receipt's charges are merged, the link that waits can join the other" {
+  with_server(() => {
+    bea = bookkeeper()
+    _ = put_ledger(bea, charges)
+    ids = entry_ids(bea)
+    receipt = post_receipt(bea, "2027-01-05", "Shop", 5500).text_at("id")
+    _ = post_links(bea, receipt, [(ids[0], 3000), (ids[1], 2500)])
+
+    _ = put_ledger(bea, [spent("2027-01-05", "Shop", 5500)])
+    merged = entry_ids(bea)[0]
+    offered = bea.get("/reports/decisions")
+    decided = bea.post("/receipts/{receipt}/decisions/{ids[1]}", links_body([(merged, 2500)]))
+    expect decided.status() == 200
+    expect decided.int_at("links.size") == 1 and decided.int_at("links.0.cents") == 5500
+    expect offered.text_at("items.0.decisions.0.proposals.0.links.0.entry_id") == merged
+  })
+}
+
 test "after the wrong file is uploaded, the right one restores the links" {
   with_server(() => {
     bea = bookkeeper()
