@@ -202,6 +202,39 @@ test "no entry takes a successor that one left waiting has as good a claim to" (
   }
 }
 
+// ## Decisions
+
+test "a decision that fits is carried out, and moves only the cents that it names" (
+  steps: List<Step>,
+  seed: u32,
+) {
+  var state = state_with_receipts(), rng = random.new(seed)
+  var entries = List.filled_by(6, _ => random_entry(edit rng))
+  upload(edit state, entries)
+  link_at_random(edit state, edit rng)
+  for step in steps.first_items(4) { take_step(step, edit entries, [], edit rng) }
+  upload(edit state, entries)
+  for (id, was) in state.receipts.all().to_list() {
+    waiting = was.links.first_where(link => link.is_waiting()) else continue
+    for (entry_id, entry) in state.entries.all().to_list() {
+      cents = 1 + rng.below(3)
+      var after = copy state
+      _ = decide(edit after, id, waiting.entry_id, [Share { entry_id, cents }]) catch _ {
+        expect cents > min(
+          waiting.cents + was.unassigned_cents(),
+          entry.cents - state.supported_cents(entry_id),
+        )
+        continue
+      }
+
+      joined = Link { entry_id, cents: cents + was.confirmed_cents(entry_id) }
+      others =
+        was.links.filter(it => it != waiting and (it.is_waiting() or it.entry_id != entry_id))
+      expect after.receipts.get(id)?.links == others + [joined]
+    }
+  }
+}
+
 // ## Edits whose outcome is known
 // These don't use the rules for successors. Each knows what it did to an entry, and looks there.
 
