@@ -34,6 +34,7 @@
 - If the new ledger has an entry that spends nothing, with exactly an edited entry's date and payee, the old entry may have been refiled or voided. Its links then follow only an edit that kept the date, the amount and the payee's spelling.
 - A split is two or more new entries for the same payee, within 5 days, that add up to the old entry exactly. A link for the whole entry is divided among them, and a link for part of it waits. So does any link if there are two ways to split, or more than 12 possible parts.
 - A link that waits because its entry went missing is confirmed again if exactly that entry comes back with room for it. Any other waits until it's decided. So keep past years in the uploaded file, or their links will wait.
+- A receipt has one confirmed link to an entry. A decision adds to a link that's already there, but a new link is refused, so that a repeated request can't count twice. If two of a receipt's links wait for the same entry, one decision replaces both.
 - A receipt gets up to 5 proposals, from entries dated 5 days before it to 30 days after. One that matches only the amount or only the merchant has to be within 5 days. Several charges are looked for among the merchant's 16 nearest. Two receipts may be offered the same entry.
 - The reports count to the cent: a partly assigned receipt is listed as unused, and a partly supported entry as unsupported.
 - The bookkeeper chooses each person's first password, and can't reset it. Someone who forgets theirs is removed and added again, and then no longer sees their earlier receipts. Starting the server with a new `BOOKKEEPER_NAME` adds another bookkeeper.

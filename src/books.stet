@@ -4,6 +4,7 @@ part proofs/books, proofs/fitting
 import error
 import ./ledger { Entries, Entry, Ledger }
 import ./link { Departure, Link, Share }
+import ./money { Cents }
 import ./receipt { Receipt, has_waiting }
 import ./revision { Revision }
 import ./state { State }
@@ -253,18 +254,23 @@ pub fn confirm(edit state: State, receipt_id: Str, shares: [Share]) -> Receipt {
 }
 
 // Replaces a link that waits with confirmed ones. What they don't use goes back to the receipt.
+// If this fails, the change has to be dropped, as `database.write` does.
 pub fn decide(edit state: State, receipt_id: Str, entry_id: Str, shares: [Share]) -> Receipt {
   claim if (old state).has_fitting_links() { state.has_fitting_links() }
 
   var receipt = error.found(state.receipts.get(receipt_id))
   if not receipt.unlink(entry_id, waiting: true) { fail error.not_found() }
+  state.receipts.put(receipt_id, receipt)
   for share in shares {
-    invariant adds_only_what_fits(state, receipt_id, receipt)
+    invariant if (old state).has_fitting_links() { state.has_fitting_links() }
 
-    assign(state, edit receipt, share)
+    // The receipt may already be linked there, as when two of its entries were merged.
+    linked = receipt.confirmed_cents(share.entry_id)
+    if linked > 0 { unlink(edit state, receipt_id, share.entry_id) }
+    cents = Cents.of(linked + share.cents) else fail over_total()
+    receipt = confirm(edit state, receipt_id, [Share { ..share, cents }])
   }
 
-  state.receipts.put(receipt_id, receipt)
   receipt
 }
 
@@ -297,12 +303,17 @@ fn assign(state: State, edit receipt: Receipt, share: Share) {
 
   unsupported = entry.cents - state.count_support(share.entry_id)
   if share.cents > unsupported {
-    fail error.conflict("the entry has {unsupported} unsupported cents", code: "over_entry")
+    fail error.conflict(
+      "the entry has room for {unsupported} cents from this receipt",
+      code: "over_entry",
+    )
   }
 
-  if not receipt.assign(share) {
-    fail error.conflict("that would assign more than the receipt's total", code: "over_total")
-  }
+  if not receipt.assign(share) { fail over_total() }
+}
+
+fn over_total() -> error.Error {
+  error.conflict("that would assign more than the receipt's total", code: "over_total")
 }
 
 pub fn unlink(edit state: State, receipt_id: Str, entry_id: Str) {

@@ -63,8 +63,9 @@ fn set_up_household(name: Str) -> Customer {
   _ = post_links(bea, id, [(ids[0], 2), (ids[1], 2), (ids[2], 2)])
   _ = put_ledger(bea, entries[2..])
   _ = bea.post("/receipts/{id}/decisions/{ids[0]}", links_body([(ids[3], 1)]))
-  _ = bea.delete("/receipts/{id}/links/{ids[3]}")
-  _ = post_links(bea, id, [(ids[3], 1)])
+  _ = bea.delete("/receipts/{id}/links/{ids[2]}")
+  _ = post_links(bea, id, [(ids[2], 1)])
+  _ = bea.get("/entries/{ids[3]}")
 
   Customer {
     people: [bea, family, accountant],

@@ -65,7 +65,7 @@ fn list_decisions(caller: SignedIn<Text>, request: Request, wanted: Wanted) -> P
   database.read(request, state => {
     rows = state.receipts.all_by(it => it.undecided)
     paging.reply(rows.page(wanted.cursor, wanted.limit, (id, receipt) => {
-      decisions = receipt.links.filter_map(link => decision(state, receipt, link))
+      decisions = receipt.links.filter_map(link => decision(state, link))
       Undecided { receipt: views.of_receipt(caller.role, id, receipt), decisions }
     }))
   })
@@ -73,10 +73,11 @@ fn list_decisions(caller: SignedIn<Text>, request: Request, wanted: Wanted) -> P
 
 // The proposals come from the latest ledger, which may have changed again since the link began to
 // wait. Returns none for a confirmed link.
-fn decision(state: State, receipt: Receipt, link: Link) -> Decision? {
+fn decision(state: State, link: Link) -> Decision? {
   former = try link.wait?.entry
   purchase = Purchase { date: former.date, merchant: former.payee, cents: link.cents }
-  Decision { link: views.of_link(link), proposals: proposals_for(state, receipt, purchase) }
+  proposals = matching.propose(purchase, charges_near(state, purchase))
+  Decision { link: views.of_link(link), proposals }
 }
 
 data Proposed is Json { receipt: ReceiptView, proposals: List<Proposal> }
@@ -108,10 +109,14 @@ fn proposed(state: State, level: Int, id: Str, receipt: Receipt) -> Proposed {
   view = views.of_receipt(level, id, receipt)
   cents = Cents.of(receipt.unassigned_cents()) else return Proposed { receipt: view, proposals: [] }
   purchase = Purchase { date: receipt.details.date, merchant: receipt.details.merchant, cents }
-  Proposed { receipt: view, proposals: proposals_for(state, receipt, purchase) }
+
+  // Only a decision can add to a link that's already there.
+  var charges = charges_near(state, purchase)
+  charges.retain(charge => not receipt.is_confirmed_for(charge.entry_id))
+  Proposed { receipt: view, proposals: matching.propose(purchase, charges) }
 }
 
-fn proposals_for(state: State, receipt: Receipt, purchase: Purchase) -> List<Proposal> {
+fn charges_near(state: State, purchase: Purchase) -> List<Charge> {
   // Past either end of the calendar, the range is open.
   first = purchase.date.plus_days(-matching.days_before)
   last = purchase.date.plus_days(matching.days_after)
@@ -119,9 +124,8 @@ fn proposals_for(state: State, receipt: Receipt, purchase: Purchase) -> List<Pro
   for row in state.entries_between(first, last) {
     (entry_id, entry) = (row.key(), row.value())
     unsupported_cents = Cents.of(entry.cents - state.supported_cents(entry_id)) else continue
-    if receipt.is_confirmed_for(entry_id) { continue }
     charges.push(Charge { entry_id, date: entry.date, payee: entry.payee, unsupported_cents })
   }
 
-  matching.propose(purchase, charges)
+  charges
 }
