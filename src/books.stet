@@ -69,14 +69,11 @@ spec fn links_of(state: State, id: Text) -> [Link] {
   if state.receipts.row(id) is some(receipt) { receipt.links } else { [] }
 }
 
-// Each receipt has the links that its old ones were to become. This leaves out one whose entry is
-// missing, since that's confirmed again if the entry comes back.
+// Each receipt has the links that its old ones were to become.
 spec fn passes_on(before: State, after: State, revision: Revision) -> Bool {
   every id: Text {
     every link in links_of(before, id) {
-      every now in outcome(link, before, revision) {
-        now.wait?.reason == :missing or links_of(after, id).has(now)
-      }
+      every now in outcome(link, before, revision) { now.is_kept_in(links_of(after, id)) }
     }
   }
 }

@@ -36,6 +36,12 @@ pub fn Link.is_missing(self, entry_id: Str, copies: Int) -> Bool {
     and wait.entry.copies <= copies
 }
 
+// The link is among these as it was. If its entry was missing, it may have been confirmed again,
+// for the same entry and cents.
+pub spec fn Link.is_kept_in(self, links: [Link]) -> Bool {
+  links.has(self) or (@wait?.reason == :missing and links.has(Link { ..self, wait: none }))
+}
+
 // What became of an entry that an upload took out. A successor's Share is all that it spent.
 pub type Fate = edited(Share) | split(List<Share>) | unclear(Reason)
 

@@ -133,9 +133,7 @@ pub fn Receipt.resume(edit self, entry_id: Str, copies: Int, room: Int) -> Int {
   claim @details == old @details and @upload == old @upload
 
   // Only a link whose entry went missing can change, so a tie is left for a person.
-  claim every link in old @links {
-    if link.wait?.reason != :missing { @links.has(link) }
-  }
+  claim every link in old @links { link.is_kept_in(@links) }
 
   if @is_confirmed_for(entry_id) { return 0 }
   at = @links.find_where(link => link.is_missing(entry_id, copies) and link.cents <= room)

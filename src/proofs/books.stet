@@ -17,9 +17,7 @@ spec fn is_carried(before: State, after: State, revision: Revision) -> Bool {
 
 spec fn keeps_settled(before: State, after: State) -> Bool {
   every id: Text {
-    every link in links_of(before, id) {
-      link.wait?.reason == :missing or links_of(after, id).has(link)
-    }
+    every link in links_of(before, id) { link.is_kept_in(links_of(after, id)) }
   }
 }
 
