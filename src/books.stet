@@ -315,6 +315,12 @@ fn over_total() -> error.Error {
 
 pub fn unlink(edit state: State, receipt_id: Str, entry_id: Str) {
   claim if (old state).has_fitting_links() { state.has_fitting_links() }
+  claim every id: Text {
+    every link in links_of(old state, id) {
+      links_of(state, id).has(link)
+        or (id == receipt_id and link.entry_id == entry_id and not link.is_waiting())
+    }
+  }
 
   var receipt = error.found(state.receipts.get(receipt_id))
   if not receipt.unlink(entry_id, waiting: false) { fail error.not_found() }

@@ -81,6 +81,11 @@ pub fn Receipt.assign(edit self, share: Share) -> Bool {
 pub fn Receipt.unlink(edit self, entry_id: Str, waiting: Bool) -> Bool {
   claim every other: Text { @cents_for(other) <= (old self).cents_for(other) }
 
+  // No other link is lost.
+  claim every link in old @links {
+    @links.has(link) or (link.entry_id == entry_id and link.is_waiting() == waiting)
+  }
+
   count = @links.size
   @links.retain(link => link.entry_id != entry_id or link.is_waiting() != waiting)
   @links.size < count
