@@ -27,6 +27,25 @@ test "someone who is removed loses access, and the bookkeeper can't be removed" 
   })
 }
 
+// The access test can't try this, since everything in a household is shared.
+test "someone who is removed can't use even what they stored or were reading" {
+  with_server(() => {
+    (bea, ann, al) = (bookkeeper(), new_person("ann", "family"), new_person("al", "accountant"))
+    path = "/receipts/{post_receipt(ann, "2027-01-05", "Grocer", 5000).text_at("id")}"
+    urls = ["/receipts", path, "{path}/file"]
+    for client in [ann, al] {
+      for url in urls { expect client.get(url).status() == 200 }
+      id = bea.get("/people").text_at("items.1.id")
+      expect bea.delete("/people/{id}").status() == 204
+      for url in urls { expect client.get(url).status() == 401 }
+      expect client.delete(path).status() == 401
+    }
+
+    // Whoever takes the name is someone else.
+    expect new_person("ann", "family").get(path).status() == 404
+  })
+}
+
 test "a new password replaces the one that the bookkeeper chose" {
   with_server(() => {
     ann = new_person("ann", "family")
