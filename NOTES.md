@@ -1,8 +1,10 @@
 # Notes
 
 ## Open questions
-- **Which ledger format?** The spec says "plain text ledger". This reads the journal format of Ledger and hledger, in one file and one currency.
-- **What may family members see?** The spec only says that they upload. They see their own receipts, and neither the ledger nor anyone else's receipts. Two things are still told: how much of their own receipt is assigned, and that a file is a duplicate, even if someone else stored it with that date and total.
+- **Which ledger format?** The spec says "plain text ledger". This reads the journal format of Ledger and hledger, in one file and one currency. Only an account's name makes it an expense, so one that's just declared `type:X` isn't, and a comma in an amount always marks thousands, whatever a `commodity` directive says.
+- **Should a link follow an edit that may be another purchase?** It does. If one upload deletes Monday's coffee and adds Tuesday's, that looks like a moved date, and the receipt follows it. So it does from "Check 101" to "Check 102", and from "M&M" to "H&M", which count as respellings. The alternative is to ask the bookkeeper about every change of date, amount or payee.
+- **What may family members see?** The spec only says that they upload. They see their own receipts, and neither the ledger nor anyone else's receipts. Two things are still told: how much of their own receipt is assigned, and that a file is a duplicate, even if someone else stored it with that date and total. So someone who has the very same file can test guesses at those. The alternative is to look for duplicates only among a person's own receipts, which lets one be assigned twice.
+- **Should a bookkeeper be replaceable?** A second can be added, but nobody can remove the first or end their sessions, even if their password is stolen.
 - **Who is the person that a link waits for?** The bookkeeper, who alone confirms, removes and decides links.
 - **One household or many?** A server keeps one household, with one ledger.
 
@@ -35,6 +37,7 @@
 - A split is two or more new entries for the same payee, within 5 days, that add up to the old entry exactly. A link for the whole entry is divided among them, and a link for part of it waits. So does any link if there are two ways to split, or more than 12 possible parts.
 - A link that waits because its entry went missing is confirmed again if exactly that entry comes back with room for it. Any other waits until it's decided. So keep past years in the uploaded file, or their links will wait.
 - A receipt has one confirmed link to an entry. A decision adds to a link that's already there, but a new link is refused, so that a repeated request can't count twice. If two of a receipt's links wait for the same entry, one decision replaces both.
-- A receipt gets up to 5 proposals, from entries dated 5 days before it to 30 days after. One that matches only the amount or only the merchant has to be within 5 days. Several charges are looked for among the merchant's 16 nearest. Two receipts may be offered the same entry.
+- A receipt gets up to 5 proposals, from entries dated 5 days before it to 30 days after. One that matches only the amount or only the merchant has to be within 5 days. Several charges are looked for among the merchant's 16 nearest. Two receipts may be offered the same entry. A link that waits gets proposals in the same way, for its own cents, so they may leave out a successor that it tied on.
+- A split may take a receipt past 100 links. It keeps them, but takes no more, even by a decision.
 - The reports count to the cent: a partly assigned receipt is listed as unused, and a partly supported entry as unsupported.
 - The bookkeeper chooses each person's first password, and can't reset it. Someone who forgets theirs is removed and added again, and then no longer sees their earlier receipts. Starting the server with a new `BOOKKEEPER_NAME` adds another bookkeeper.

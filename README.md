@@ -51,7 +51,7 @@ The bookkeeper may use them all. The accountant may use every GET. Family member
 | `GET /proposals`, `GET /receipts/:id/proposals` | Matches for every unused receipt, or for one, best first |
 | `POST /receipts/:id/links` | Confirms `{links: [{entry_id, cents}]}`, all or none. A proposal's `links` fit here |
 | `DELETE /receipts/:id/links/:entry_id` | Removes a confirmed link |
-| `POST /receipts/:id/decisions/:entry_id` | Replaces a waiting link with `{links: […]}`. An empty list just frees its cents |
+| `POST /receipts/:id/decisions/:entry_id` | Replaces a waiting link with `{links: […]}`, which may add to links that are there. An empty list just frees its cents |
 | `GET /reports/unsupported?from=&to=` | Spending that receipts don't cover. The dates are optional |
 | `GET /reports/unused` | Receipts that aren't fully assigned |
 | `GET /reports/decisions` | Links that wait, each with its reason and with proposals |
@@ -60,7 +60,9 @@ Amounts are whole cents. A list is `{items, next}`: pass `next` as `cursor` for 
 
 A link waits because its entry is `missing`, its successor is `ambiguous`, the entry was `lowered` below its links, or the entry was `split` and the link was for only part of it. NOTES.md has the exact rules for ledgers, successors and proposals.
 
-A file may be 25 MiB, and each person may store 20 GiB. A receipt takes 100 links. A ledger may be 16 MiB, with 50,000 spending entries and 200 on one day. At that size, an upload that edits every entry takes 2 to 9 seconds and about 600 MB.
+A file may be 25 MiB, and each person may store 20 GiB in 100,000 files. A receipt takes 100 links. A ledger may be 16 MiB, with 50,000 spending entries and 200 on one day. At that size, an upload that edits every entry takes 2 to 7 seconds and up to 750 MB.
+
+Two extreme uploads are refused, and change nothing: one that takes 30 seconds (503), as when 200 payees a day are alike for 60 words, and one that would write 64 MiB (413), as when 50,000 links to long payees all begin to wait. Send such edits in several uploads.
 
 ## What's proved, and what isn't
 ### Proved, for every input
@@ -68,18 +70,20 @@ A file may be 25 MiB, and each person may store 20 GiB. A receipt takes 100 link
 
 **Reordering.** If a new ledger has the same entries as the old one, no receipt or link changes. That reordering the text gives the same entries is only tested.
 
-**Ties.** When an edited entry has two equally good successors, every link to it waits with all of its cents, on every receipt. The exception is an entry that was clearly split. A link follows an edit only if that's better than every other edit and split among the new entries, and is divided only if there's just one way to split. No two entries get the same successor.
+**Ties.** When an edited entry has two equally good successors, every link to it waits with all of its cents, on every receipt. The exception is an entry that was clearly split. A link follows an edit only if that's better than every other edit and split among the new entries, and is divided only if there's just one way to split. No two entries get the same successor. A link that waits stays as it is, except that one whose entry was missing may be confirmed again, for the same entry and cents.
+- In the proof, only entries that spend can be successors. That a link waits when its entry may have stopped spending is only tested.
 - The proof takes two things from the code, which are only tested: when two names are one merchant's, and when one change is smaller than another.
 - It would allow a link to wait needlessly. That a clear edit or split is followed is only tested. So is which of two edited entries gets a successor that both could claim, and when a link that waits is restored.
 
 **Links fit the ledger.** An upload saves just the entries that were read from it. If the links fitted the old ledger, then each confirmed link is to an entry in the new one, and no entry is supported by more than it spent. Every other route keeps that true, and a new link is refused only if it doesn't fit, is already there, or would be its receipt's 101st.
+- That a decision which fits is carried out, and changes no other link, is only tested. That removing a link removes no other is proved.
 - The proof supposes that the ledger wasn't replaced between an upload's comparing it and saving. A version number sees to that, and is only tested.
 
 **Who changes what.** Only the bookkeeper changes the ledger or a link. A family member changes only their own unlinked receipts, and the accountant changes no receipt.
 
 **What a family member is told.** When they ask for a receipt or its file, the answer or the refusal depends only on their own receipt with that id: what they uploaded, its details, and how much of it is assigned. So does whether they're allowed to correct or delete it. Their list has only their own receipts, with no links.
 - The proof trusts each handler to pass on who is asking. The list's order and pages, the rest of a write's reply, and the other routes are only tested.
-- The refusal of a duplicate does tell someone who has the very same file that it's stored. Nothing checks how long a reply takes.
+- The refusal of a duplicate does tell someone who has the very same file that it's stored. Nothing checks how long a reply takes, and their list takes longer the more receipts the household has.
 
 The proofs trust the server library's sign-in and storage.
 
@@ -87,7 +91,7 @@ The proofs trust the server library's sign-in and storage.
 A change is refused unless the confirmed links that it touches fit the ledger. This backs up the proof above, and uses the totals that the store's index keeps. That those agree with the links is only tested.
 
 ### Only tested
-- **Reading the ledger.** Drawn entries are written in random orders and layouts, with directives, comments, balances and notes, and have to give the same ids and their known spending. A damaged journal that's accepted has to spend what a plain reader finds in it.
-- **Following edits.** Random uploads to a crowded ledger are compared, link for link, with a plain model of NOTES.md. Other tests make edits, splits and ties whose right outcome is known.
+- **Reading the ledger.** Drawn entries are written in random orders and layouts, with directives, comments, balances and notes, and have to give the same ids and their known spending. A damaged journal that's accepted has to spend what a plain reader finds in it, and one with a lookalike character or a misplaced line has to spend just what was written.
+- **Following edits.** Random uploads to a crowded ledger are compared, link for link, with a plain model of NOTES.md. Other tests make edits, splits and ties whose right outcome is known, and check that no entry takes a successor that a waiting one could claim.
 - **Who may read what.** Every route is tried by every role. A family member also tries them all in pairs of worlds that differ only in the ledger, a link or someone else's receipt, and has to be sent the same bytes.
 - Proposals, the reports, managing people, simultaneous requests, and surviving crashes and disk faults.

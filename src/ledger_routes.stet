@@ -12,7 +12,7 @@ import ./paging { Page, Wanted }
 import ./state { database }
 import ./views { EntryView }
 
-// At these sizes, an upload that edits every entry takes under 10 s and about 600 MB. Each edited
+// At these sizes, an upload that edits every entry takes under 10 s and up to 750 MB. Each edited
 // entry is compared with those of 11 days, so a crowded day costs the square of its size.
 const max_ledger_bytes = 16 << 20
 const max_entries = 50_000
