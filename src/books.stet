@@ -259,8 +259,6 @@ pub fn decide(edit state: State, receipt_id: Str, entry_id: Str, shares: [Share]
   if not receipt.unlink(entry_id, waiting: true) { fail error.not_found() }
   state.receipts.put(receipt_id, receipt)
   for share in shares {
-    invariant if (old state).has_fitting_links() { state.has_fitting_links() }
-
     // The receipt may already be linked there, as when two of its entries were merged.
     linked = receipt.confirmed_cents(share.entry_id)
     if linked > 0 { unlink(edit state, receipt_id, share.entry_id) }

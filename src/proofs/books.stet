@@ -73,13 +73,21 @@ proof fn tie_is_unclear(entry_id: Text, revision: Revision) {
   if revision.departures.get(entry_id) is some(departure)
       and revision.before.get(entry_id) is some(was) {
     prove is_beyond_doubt(was, departure.fate, revision.arrived)
-    if departure.fate is :edited(successor) {
-      prove not is_best_edit(was, successor.entry_id, revision.arrived)
+
+    // A tie rules out each other fate. Without a step for each, the search is slow.
+    prove departure.fate is not :edited(_) by {
+      if departure.fate is :edited(successor) {
+        prove not is_best_edit(was, successor.entry_id, revision.arrived)
+      }
     }
 
-    if departure.fate is :split(parts) {
-      prove not is_best_split(was, parts.map(part => part.entry_id), revision.arrived)
+    prove departure.fate is not :split(_) by {
+      if departure.fate is :split(parts) {
+        prove not is_best_split(was, parts.map(part => part.entry_id), revision.arrived)
+      }
     }
+
+    prove departure.fate is not :unclear(:missing)
   }
 }
 
