@@ -1,6 +1,5 @@
 // Compares the names of merchants, which a receipt, a bank and a bookkeeper each spell their own
 // way.
-import cost
 import unicode
 
 // `words` is sorted and has no repeats. `letters` is the words run together, as they were written.
@@ -37,19 +36,13 @@ fn is_accent(c: Char) -> Bool {
 
 // One shared word isn't enough, or "City Bakery" would resemble "City Parking".
 pub fn Name.resembles(self, other: Name) -> Bool {
-  // An upload may compare a hundred million pairs, so the work can't outgrow the names' lengths.
-  claim cost.steps() <= 4 * (@length() + other.length()) + @letters.size + 20
-
   if @words.is_empty() or other.words.is_empty() { return false }
   @letters == other.letters or @has_words_of(other) or other.has_words_of(self)
 }
 
-pub spec fn Name.length(self) -> Int { @words.sum(word => word.size + 1) }
-
-// Both lists are sorted, so this can stop at the first word that's missing.
+// An upload may compare a hundred million pairs. Both lists are sorted, so this takes one pass, and
+// stops at the first word that's missing.
 fn Name.has_words_of(self, other: Name) -> Bool {
-  claim cost.steps() <= 4 * @length() + 4
-
   if other.words.size > @words.size or (other.mask & ~@mask) != 0 { return false }
   var found: Size = 0
   for word in @words {

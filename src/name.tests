@@ -1,5 +1,3 @@
-import arrays
-
 fn resemble(a: Str, b: Str) -> Bool { Name(a).resembles(Name(b)) }
 
 test resemble {
@@ -35,7 +33,8 @@ test "in any script, two words are one merchant's only if they have the same syl
   b: [u8; 2],
 ) {
   script = syllables[each(0..syllables.size)]
-  [one, other] = arrays.map([a, b], word => word.map(at => script[at % script.size]).join(""))
+  words = [a, b].map(word => word.map(at => script[at % script.size]).join(""))
+  (one, other) = (words[0], words[1])
   expect resemble(one, other) == (one == other)
   expect resemble(one, "{other} {one} #12")
 }
@@ -46,7 +45,8 @@ test "names are one merchant's when either has all the words of the other" (
   a: List<u8>,
   b: List<u8>,
 ) {
-  [one, other] = arrays.map([a, b], picks => picks.first_items(4).map(at => vocabulary[at % 6]))
+  names = [a, b].map(picks => picks.first_items(4).map(at => vocabulary[at % 6]))
+  (one, other) = (names[0], names[1])
   is_within = one.all(word => other.has(word)) or other.all(word => one.has(word))
   expect resemble(one.join(" "), other.join(" "))
     == (is_within and not a.is_empty() and not b.is_empty())
