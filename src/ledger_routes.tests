@@ -1,6 +1,8 @@
 import tasks
 import server/scenarios { kill, start }
-import ./household { bookkeeper, new_person, put_ledger, spent, with_server }
+import ./household {
+  bookkeeper, entry_ids, new_person, post_links, post_receipt, put_ledger, spent, with_server,
+}
 
 with scenarios
 
@@ -60,5 +62,25 @@ test "two uploads at once never leave a mixture" {
     entries = bea.get("/entries")
     expect entries.int_at("items.size") == 1
     expect bea.get("/ledger").contains(entries.text_at("items.0.payee"))
+  })
+}
+
+test "spending in a declared expense account is listed, wherever it's declared" {
+  with_server(() => {
+    bea = bookkeeper()
+    entries = spent("2027-01-05", "Markt", 1200).replace("Expenses:Food", "Ausgaben:Essen")
+      + spent("2027-01-05", "Bank", 500).replace("Expenses:Food", "AusgabenKonto")
+    expect put_ledger(bea, [entries, "account Ausgaben  ; type: X"]).int_at("entries") == 1
+    expect bea.get("/reports/unsupported").int_at("items.0.unsupported_cents") == 1200
+    ids = entry_ids(bea)
+    receipt = post_receipt(bea, "2027-01-05", "Markt", 1200).text_at("id")
+    linked = post_links(bea, receipt, [(ids[0], 1200)])
+
+    directive = "account Ausgaben\n  ; type: expense\n"
+    expect put_ledger(bea, [directive, entries]).status() == 200
+    expect entry_ids(bea) == ids and bea.get("/receipts/{receipt}").body == linked.body
+
+    refused = put_ledger(bea, [directive + "  alias essen\n", entries])
+    expect refused.status() == 422 and refused.text_at("message").starts_with("line 3:")
   })
 }
