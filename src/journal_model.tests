@@ -20,6 +20,7 @@ const with_lines_below = ["account", "commodity", "payee", "tag"]
 
 fn entries(text: Str) -> List<Entry>? {
   var found = List<Entry>(), above = "", is_comment = false
+  declared = declared_expenses(text)
   for line in text.trim_prefix("\u{feff}").lines() {
     words = line.words().list()
     if is_comment {
@@ -31,13 +32,40 @@ fn entries(text: Str) -> List<Entry>? {
       is_comment = above == "comment"
       if above[0].is_digit() { found.push(Entry { header: words.join(" ") }) }
     } else if above.get(0) is some('0'..='9') {
-      if posting(line) is some(it) { found[found.size - 1].postings.push(it) }
+      if posting(line, declared) is some(it) { found[found.size - 1].postings.push(it) }
     } else if words[0][0] != ';' and above.get(0) is not some('~' | '=') {
       if not with_lines_below.any(name => name == above) { return none }
     }
   }
 
   found
+}
+
+fn declared_expenses(text: Str) -> List<Text> {
+  var found = List<Text>(), account = "", is_comment = false
+  for line in text.trim_prefix("\u{feff}").lines() {
+    words = line.words().list()
+    if is_comment {
+      is_comment = not words.join(" ").starts_with("end comment")
+      continue
+    }
+
+    (before, comment) = line.cut(';')
+    if words.is_empty() or not line[0].is_space() {
+      is_comment = words.first() == "comment"
+      name = if words.first() == "account" { before["account".size..].trim() } else { "" }
+      account = name.replace("\t", "  ").cut_text("  ").0
+    }
+
+    for tag in (comment else "").lower_ascii().split(',') {
+      (label, value) = tag.cut(':')
+      if " {label}".ends_with(" type") and (value else "").trim() is "x" | "expense" {
+        found.push(account)
+      }
+    }
+  }
+
+  found.filter(name => not name.is_empty())
 }
 
 fn date_and_payee(header: Str) -> Text? {
@@ -54,13 +82,14 @@ fn unmarked(text: Str) -> Text {
   if trimmed.get(0) is some('*' | '!') { trimmed[1..].trim() } else { trimmed }
 }
 
-fn posting(line: Str) -> Posting? {
+fn posting(line: Str, declared: [Text]) -> Posting? {
   text = unmarked(line.cut(';').0).replace("\t", "  ")
   if text.get(0) is none | some('(' | '[') { return none }
   (account, rest) = text.cut_text("  ")
   name = account.lower_ascii() + ":"
   Posting {
-    is_expense: name.starts_with("expenses:") or name.starts_with("expense:"),
+    is_expense: name.starts_with("expenses:") or name.starts_with("expense:")
+      or declared.any(parent => "{account}:".starts_with("{parent}:")),
     cents: cents_in((rest else "").cut('=').0),
     is_unstated: rest is none,
   }

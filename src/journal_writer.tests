@@ -12,7 +12,24 @@ table Account  | text: Literal         | is_expense: Bool {
   cash         | "Assets:Cash"         | false
   claimed_back | "Income:Expenses"     | false
   owed         | "Expenses Owed:Ann"   | false
+  declared     | "Ausgaben"            | true
+  under_that   | "Ausgaben:Essen:Brot" | true
+  look_alike   | "AusgabenKonto"       | false
+  nested       | "Our House:Costs:Gas" | true
+  above_that   | "Our House"           | false
+  beside_that  | "Our House:Loan"      | false
 }
+
+const declared_expenses = ["Ausgaben", "Our House:Costs"]
+
+// What may follow such an account's name in its directive.
+const expense_tags = [
+  "  ; type: X\n",
+  " ;type:x\n",
+  "\t; since: 2020, type: EXPENSE , owner: Ann\n",
+  "\n  ; type: Expense\n",
+  "  ; our spending\n  note Since 2020\n  ; all of it has type:X\n",
+]
 
 table Price      | text: Literal                | cents: Int {
   small          | "$4"                         | 400
@@ -60,12 +77,16 @@ pub fn spending_of(drawn: [Drawn]) -> List<Text> {
 
 // Each call gives the same entries in another order and layout.
 pub fn write(drawn: [Drawn], edit rng: Rng) -> Text {
-  var entries = drawn.flat_map(entry => List.filled(1 + entry.copies, entry))
-  rng.shuffle(edit entries)
+  var blocks = declared_expenses.map(account => "account {account}{pick(expense_tags, edit rng)}")
+  for entry in drawn {
+    for _ in 0..=entry.copies { blocks.push(entry_text(entry, edit rng)) }
+  }
+
+  rng.shuffle(edit blocks)
   var text = pick(["", "\u{feff}"], edit rng)
-  for entry in entries {
+  for block in blocks {
     for _ in 0..rng.below(3) { text.add(pick(fillers, edit rng)) }
-    text.add(entry_text(entry, edit rng))
+    text.add(block)
   }
 
   text.add(pick(fillers, edit rng))
@@ -80,6 +101,10 @@ const fillers = [
   "# a comment\n* a heading\n% a comment\n| a comment\n",
   "comment\n2027-01-05 Cafe\n  Expenses:Food  $4\n\ninclude 2026.journal\nend comment\n",
   "account Expenses:Food  ; type:X\n  note What we eat\n",
+  "account Assets:Cash  ; type: C\naccount Ausgaben:Essen  ; type: A\n",
+  "account Our House  ; subtype: X, type: Xmas\n  ; was: type: X\n  note type: X\n",
+  "account Our House:Loan\n; type: X\npayee AusgabenKonto  ; type: X\n",
+  "comment\naccount Assets  ; type: X\nend comment\n",
   "commodity $\n  format $1,000.00\n",
   "payee Cafe\ntag trip\n",
   "P 2027-01-05 EUR $1.1234\nN $\n",
