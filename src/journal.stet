@@ -7,6 +7,7 @@
 // What can't be read exactly is refused, since a skipped entry would hide spending.
 import time
 import unicode
+import ./declarations { Declarations }
 import ./ledger { Entry, Ledger, NonSpending, Posting }
 import ./money { Amount, Cents }
 
@@ -30,8 +31,11 @@ pub data Invalid { line: Int, problem: Problem }
 
 pub fn read(text: Str) -> Ledger {
   var entries = List<Entry>(), non_spending = NonSpending(), currency: Text? = none
-  for block in entry_blocks(text.trim_prefix("\u{feff}")) {
-    (entry, spent_in) = read_entry(block, edit non_spending) else continue
+  blocks = blocks_of(text)
+  declared = read_directives(blocks.directives)
+  for directive in blocks.directives { check_directive(directive, declared) }
+  for block in blocks.entries {
+    (entry, spent_in) = read_entry(block, declared, edit non_spending) else continue
     if currency is some(earlier) and earlier != spent_in {
       fail Invalid { line: block.header.number, problem: :second_currency }
     }
@@ -47,20 +51,18 @@ pub fn read(text: Str) -> Ledger {
 
 data Line { number: Int, text: Str }
 
-// An entry's first line, and the indented ones under it.
+// The first line of an entry or a directive, and the indented ones under it.
 data Block { header: Line, body: List<Line> = [] }
+data Blocks { entries: List<Block> = [], directives: List<Block> = [] }
 
-type Place = between | in_entry | in_template | in_directive | in_expense_account | in_comment
+type Place = between | in_entry | in_template | in_directive | in_comment
 
-// These don't change what any entry says. Others, such as include, alias and year, do.
-const skipped_directives = ["account", "commodity", "payee", "tag"]
+// Others, such as include, alias and year, change entries in ways that this doesn't follow.
+const known_directives = ["account", "commodity", "payee", "tag"]
 
-// Under an account's directive, these send it postings that don't name it.
-const redirections = ["alias", "default", "payee"]
-
-fn entry_blocks(text: Str) -> List<Block> {
-  var blocks = List<Block>(), place = Place.between
-  for index, whole in text.lines() {
+fn blocks_of(text: Str) -> Blocks {
+  var entries = List<Block>(), directives = List<Block>(), place = Place.between
+  for index, whole in text.trim_prefix("\u{feff}").lines() {
     line = Line { number: index + 1, text: whole.trim() }
     if line.text.has('\r') {
       fail Invalid { line: line.number, problem: :carriage_return }
@@ -72,38 +74,35 @@ fn entry_blocks(text: Str) -> List<Block> {
       place = :between
     } else if not whole[0].is_space() {
       place = place_begun_by(line)
-      if place == :in_entry { blocks.push(Block { header: line }) }
+      if place == :in_entry { entries.push(Block { header: line }) }
+      if place == :in_directive { directives.push(Block { header: line }) }
     } else if problem_if_indented(line, place) is some(problem) {
       fail Invalid { line: line.number, problem }
     } else if place == :in_entry {
-      blocks[blocks.size - 1].body.push(line)
+      entries[entries.size - 1].body.push(line)
+    } else if place == :in_directive {
+      directives[directives.size - 1].body.push(line)
     }
   }
 
-  blocks
+  Blocks { entries, directives }
 }
 
 fn problem_if_indented(line: Line, place: Place) -> Problem? {
   word = first_word(line.text).0
   if read_date(word) is not none { return :indented_date }
-  match place {
-    :between if not word.starts_with(";") => :stray_posting
-    :in_directive | :in_expense_account if is_expense(read_posting(line)) => :stray_posting
-    :in_expense_account if redirections.has(word) => :unknown_directive
-    _ => none
-  }
+  if place == :between and not word.starts_with(";") { :stray_posting } else { none }
 }
 
 fn place_begun_by(line: Line) -> Place {
-  (word, rest) = first_word(line.text)
+  word = first_word(line.text).0
   match line.text.get(0) {
     some('0'..='9') => :in_entry
     some(';' | '#' | '*' | '%' | '|') => :between
     some('~' | '=') => :in_template  // a budget, or an automated posting
     _ if word == "comment" => :in_comment
     _ if word == "P" or word == "N" => :between  // These take one line, so a posting can't follow.
-    _ if word == "account" and is_expense_account(rest.cut(';').0.trim()) => :in_expense_account
-    _ if skipped_directives.any(name => name == word) => :in_directive
+    _ if known_directives.any(name => name == word) => :in_directive
     _ => fail Invalid { line: line.number, problem: :unknown_directive }
   }
 }
@@ -129,17 +128,70 @@ fn cut_note(text: Str, mark: Str, edit notes: List<Text>) -> Text {
 
 fn tidy(text: Str) -> Text { text.words().list().join(" ") }
 
+// ## Directives
+
+fn read_directives(directives: [Block]) -> Declarations {
+  var declared = Declarations {}
+  for Block { header, body } in directives {
+    if account_of(header) is some(account)
+        and (is_tagged_expense(header) or body.any(line => is_tagged_expense(line))) {
+      check_visible(account, header)
+      declared.expense_accounts.add(account)
+    }
+  }
+
+  declared
+}
+
+// Returns the name from `account NAME [; COMMENT]`, or none for any other line.
+fn account_of(header: Line) -> Text? {
+  ("account", rest) = first_word(header.text) else return none
+  name: Text = rest.cut(';').0.replace("\t", "  ").cut_text("  ").0.trim()
+  if name.is_empty() { none } else { name }
+}
+
+// A comment may hold any character, so one that can't be seen counts as a space.
+fn is_tagged_expense(line: Line) -> Bool {
+  var comment = ""
+  for c in (line.text.cut(';').1 else "").chars {
+    comment.push_char(if is_hidden(c) { ' ' } else { c })
+  }
+
+  declarations.has_expense_tag(comment)
+}
+
+// Under an account's directive, these send it postings that don't name it.
+const redirections = ["alias", "default", "payee"]
+
+// Refuses the lines under a directive that could hide spending.
+fn check_directive(directive: Block, declared: Declarations) {
+  is_expense = account_of(directive.header) is some(account) and declared.is_expense(account)
+  for line in directive.body {
+    if declared.is_expense(read_posting(line).posting.account) {
+      fail Invalid { line: line.number, problem: :stray_posting }
+    }
+
+    if is_expense and redirections.has(first_word(line.text).0) {
+      fail Invalid { line: line.number, problem: :unknown_directive }
+    }
+  }
+}
+
 // ## Entries
 
 data PostingLine { number: Int, posting: Posting, has_balance: Bool, notes: List<Text> }
 
 // Returns the entry and its currency. If it spent nothing, it's added to `non_spending` instead.
-fn read_entry(block: Block, edit non_spending: NonSpending) -> (Entry, Text)? {
+fn read_entry(
+  block: Block,
+  declared: Declarations,
+  edit non_spending: NonSpending,
+) -> (Entry, Text)? {
   line = block.header.number
   var notes = List<Text>()
   (date, payee) = read_header(block.header, edit notes)
   lines = read_postings(block.body, edit notes)
-  spent = amount_spent(lines) else Amount { currency: "", cents: 0 }
+  spent = amount_spent(lines, declared) else Amount { currency: "", cents: 0 }
   if spent.cents <= 0 {
     non_spending.add((date.day_number(), payee))
     return none
@@ -198,13 +250,16 @@ fn read_posting(line: Line) -> PostingLine {
   var notes = List<Text>()
   text = without_status(cut_note(line.text, ";", edit notes)).replace("\t", "  ")
   (account, rest) = text.cut_text("  ")
-  if account.chars.any(c => is_hidden(c)) {
-    fail Invalid { line: line.number, problem: :hidden_character }
-  }
-
+  check_visible(account, line)
   (amount, balance) = (rest else "").cut('=')
   posting = Posting { account, amount: tidy(amount) }
   PostingLine { number: line.number, posting, has_balance: balance is not none, notes }
+}
+
+fn check_visible(account: Str, line: Line) {
+  if account.chars.any(c => is_hidden(c)) {
+    fail Invalid { line: line.number, problem: :hidden_character }
+  }
 }
 
 // Such a character would keep an account from being the one that it looks like. Joiners and
@@ -214,29 +269,22 @@ fn is_hidden(c: Char) -> Bool {
     and (c.is_space() or unicode.is_default_ignorable(c))
 }
 
-fn is_expense(line: PostingLine) -> Bool { is_expense_account(line.posting.account) }
-
-fn is_expense_account(account: Str) -> Bool {
-  top = account.cut(':').0
-  top.equals_no_case_ascii("expenses") or top.equals_no_case_ascii("expense")
-}
-
 // Returns the sum of the postings to expense accounts, or none if there aren't any or they only pay
 // each other. The amounts of other postings are read only if they're needed, so they may be in
 // shares or anything else.
-fn amount_spent(lines: [PostingLine]) -> Amount? {
-  expenses = lines.filter(line => is_expense(line))
+fn amount_spent(lines: [PostingLine], declared: Declarations) -> Amount? {
+  expenses = lines.filter(line => declared.is_expense(line.posting.account))
   unstated = lines.filter(line => line.posting.amount.is_empty() and not line.has_balance)
   if unstated is [_, second, ..] {
     fail Invalid { line: second.number, problem: :missing_amount }
   }
 
-  if not unstated.any(line => is_expense(line)) { return add_up(expenses) }
+  if not unstated.any(line => declared.is_expense(line.posting.account)) { return add_up(expenses) }
 
   if lines is [only] { fail Invalid { line: only.number, problem: :bad_amount } }
 
   // An entry balances, so the expenses are the opposite of everything else.
-  others = try add_up(lines.filter(line => not is_expense(line)))
+  others = try add_up(lines.filter(line => not declared.is_expense(line.posting.account)))
   Amount { currency: others.currency, cents: -others.cents }
 }
 

@@ -80,6 +80,10 @@ test refusal {
   "account Expenses:Food\n note Bread\n alias food" => (3, :unknown_directive)
   "account Expenses  ; the rest\n default"          => (2, :unknown_directive)
   "account Assets:Bank\n alias bank"                => none
+  "account Aus:Essen\n alias e\naccount Aus  ; type: X" => (2, :unknown_directive)
+  "tag trip\n Aus:Essen  $1\naccount Aus  ; type: X" => (2, :stray_posting)
+  "account Aus\u{a0} ; type: X"                     => (1, :hidden_character)
+  "account  ; type: X\n ; nothing is declared"      => none
 }
 
 const coffee = "2027-01-05 Cafe\n  Expenses:Coffee  $4\n  Cash\n"

@@ -88,7 +88,8 @@ fn posting(line: Str, declared: [Text]) -> Posting? {
   (account, rest) = text.cut_text("  ")
   name = account.lower_ascii() + ":"
   Posting {
-    is_expense: name.starts_with("expenses:") or name.starts_with("expense:")
+    is_expense: name.starts_with("expenses:")
+      or name.starts_with("expense:")
       or declared.any(parent => "{account}:".starts_with("{parent}:")),
     cents: cents_in((rest else "").cut('=').0),
     is_unstated: rest is none,
