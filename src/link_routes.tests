@@ -182,6 +182,38 @@ test "when an entry is refiled as money owed, its link doesn't go to the next da
   })
 }
 
+test "a link follows a respelled payee, but doesn't go to one that only looks like it" {
+  (payee, cents, replacement, follows) = each(
+    ("M&M", 300, spent("2027-01-05", "H&M", 13_000), false),
+    ("Check 101", 30_000, spent("2027-01-05", "Check 102", 90_000), false),
+    ("Check 101", 30_000, spent("2027-01-05", "Check 102", 30_000), true),
+    ("CORNER GROCER 12", 500, spent("2027-01-06", "Corner Grocer", 500), true),
+    ("SHELL 5744", 500, spent("2027-01-06", "Shell 5744 pump 2", 500), true),
+  )
+  with_server(() => {
+    bea = bookkeeper()
+    _ = put_ledger(bea, [spent("2027-01-05", payee, cents)])
+    receipt = post_receipt(bea, "2027-01-05", payee, cents).text_at("id")
+    _ = post_links(bea, receipt, [(entry_ids(bea)[0], cents)])
+
+    _ = put_ledger(bea, [replacement])
+    now = bea.get("/receipts/{receipt}")
+    expect now.int_at("links.0.cents") == cents
+    expect now.text_at("links.0.status") == if follows { "confirmed" } else { "waiting" }
+    if not follows { expect now.text_at("links.0.reason") == "missing" }
+  })
+}
+
+test "a proposal still overlooks a name's numbers and repeated words" {
+  (merchant, payee) = each(("Store 12", "Store 34"), ("M&M", "H&M"))
+  with_server(() => {
+    bea = bookkeeper()
+    _ = put_ledger(bea, [spent("2027-01-05", payee, 500)])
+    receipt = post_receipt(bea, "2027-01-05", merchant, 500).text_at("id")
+    expect bea.get("/receipts/{receipt}/proposals").text_at("proposals.0.kind") == "exact"
+  })
+}
+
 test "a link for a whole entry is divided when that's split, and one for part of it waits" {
   with_server(() => {
     bea = bookkeeper()
