@@ -114,7 +114,7 @@ fn all_links(state: State) -> List<List<Link>> { state.receipts.all().values().m
 fn random_entry(edit rng: random.Rng) -> Entry {
   Entry {
     date: january([1, 6, 7][rng.below(3)]),
-    payee: ["Shop", "The Shop", "Cafe"][rng.below(3)],
+    payee: ["Shop", "The Shop 1", "Shop 2", "Shop Shop", "Cafe"][rng.below(5)],
     cents: 1 + rng.below(4),
     postings: [Posting { account: ["Food", "Home"][rng.below(2)], amount: "" }],
     notes: [["", "a note"][rng.below(2)]],

@@ -119,3 +119,32 @@ test "with too many possible parts to search, nothing is assumed" {
     == "10 Shop 3000 + 13 Shop online 2000"
   expect outcome([shop], small + [large_part, small_part]) == "ambiguous"
 }
+
+// How often a name has each of two words, and each of three numbers.
+type Few = Int where 0 <= it <= 2
+data DrawnName { words: [Few; 2], numbers: [Few; 3] }
+
+fn DrawnName.text(self, gap: Str) -> Text {
+  words = "shop{gap}" + "m{gap}".repeat(@words[0]) + "h{gap}".repeat(@words[1])
+  numbers = ["1", "11", "١٢"]
+  words + List.filled_by(3, i => "{numbers[i]}{gap}".repeat(@numbers[i])).join("")
+}
+
+fn has_all_or_is_within(a: [Few], b: [Few]) -> Bool {
+  (every i in 0..a.size { a[i] <= b[i] }) or every i in 0..a.size { b[i] <= a[i] }
+}
+
+test "an edit or a split keeps its payee only if one name has all the words, and one the numbers" (
+  a: DrawnName,
+  b: DrawnName,
+) {
+  (was, payee) = (entry(10, a.text(" "), 5000), b.text("&").upper_ascii())
+  is_kept = has_all_or_is_within(a.words, b.words) and has_all_or_is_within(a.numbers, b.numbers)
+  became: List<Entry> = each(
+    [entry(11, payee, 5000)],
+    [entry(10, payee, 9000)],
+    [entry(11, payee, 3000), entry(12, payee, 2000)],
+  )
+  followed = became.map(it => describe(it)).join(" + ")
+  expect outcome([was], became) == if is_kept { followed } else { "missing" }
+}

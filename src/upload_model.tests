@@ -130,9 +130,18 @@ fn splits(was: Entry, arrived: Entries) -> List<Successor> {
   ways.map(ids => Successor { ids, change: split })
 }
 
-// In these tests, a payee is only ever respelled by adding a word.
+// In these tests, a payee has at least one word, and only spaces between its words and numbers.
+fn has_all(payee: Str, other: Str, of_numbers: Bool) -> Bool {
+  (ours, theirs) = (payee.words().list(), other.words().list())
+  theirs.filter(word => word[0].is_digit() == of_numbers)
+    .all(word => ours.count(it => it == word) >= theirs.count(it => it == word))
+}
+
 fn change_between(was: Entry, now: Entry) -> Change {
-  is_respelled = was.payee.contains(now.payee) or now.payee.contains(was.payee)
+  is_respelled = [false, true].all(of_numbers => {
+    has_all(was.payee, now.payee, of_numbers) or has_all(now.payee, was.payee, of_numbers)
+  })
+
   [
     Int(now.date != was.date),
     if now.payee == was.payee { 0 } else if is_respelled { 1 } else { 2 },
