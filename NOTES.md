@@ -2,7 +2,7 @@
 
 ## Open questions
 - **Which ledger format?** The spec says "plain text ledger". This reads the journal format of Ledger and hledger, in one file and one currency. A comma in an amount always marks thousands, whatever a `commodity` directive says.
-- **Should a link follow an edit that may be another purchase?** It does. If one upload deletes Monday's coffee and adds Tuesday's, that looks like a moved date, and the receipt follows it. So it does from "Check 101" to "Check 102", and from "M&M" to "H&M", which count as respellings. The alternative is to ask the bookkeeper about every change of date, amount or payee.
+- **Should a link follow an edit that may be another purchase?** It does. If one upload deletes Monday's coffee and adds Tuesday's, that looks like a moved date, and the receipt follows it. The alternative is to ask the bookkeeper about every change of date, amount or payee.
 - **What may family members see?** The spec only says that they upload. They see their own receipts, and neither the ledger nor anyone else's receipts. Two things are still told: how much of their own receipt is assigned, and that a file is a duplicate, even if someone else stored it with that date and total. So someone who has the very same file can test guesses at those. The alternative is to look for duplicates only among a person's own receipts, which lets one be assigned twice.
 - **Should a bookkeeper be replaceable?** A second can be added, but nobody can remove the first or end their sessions, even if their password is stolen.
 - **Who is the person that a link waits for?** The bookkeeper, who alone confirms, removes and decides links.
@@ -30,7 +30,8 @@
 - A family member can correct or delete their own receipt until it has a link. After that only the bookkeeper can correct it, and nobody can delete it until its links are removed.
 - A link that waits still counts against its receipt's total, but supports no entry.
 - Entries that are exactly alike can't be told apart. Adding another changes no link, but if one of them is edited or deleted, the links to all of them wait.
-- An entry's successor has to be new in the same upload, be dated within 5 days of it, and keep two of its date, amount and payee. A respelled payee counts as kept: one name has all the words of the other, ignoring case, accents, digits and punctuation. The vowel signs of scripts such as Devanagari aren't accents.
+- An entry's successor has to be new in the same upload, be dated within 5 days of it, and keep two of its date, amount and payee. A respelled payee counts as kept.
+- A payee is respelled, in an edit or a split, if one name has all the words of the other, or the same letters, ignoring case, accents and punctuation. If both have numbers (runs of digits), either one must also have all the numbers of the other. A repeated word or number counts each time. The vowel signs of scripts such as Devanagari aren't accents. Proposals compare names in the same way, but ignore numbers and repeats.
 - One successor is better than another only if it changed less in some way and more in none. So a moved date ties with a changed amount, and one day's move ties with three. Accounts and notes only break ties between successors that are otherwise changed alike.
 - A link also waits if another edited entry has as good a claim to its successor, or if the successor spent less than its links assign. If it spent more, the link keeps its amount.
 - An entry that's followed claims only what it became. One that's left in doubt claims all of its possible successors, and not just the best.

@@ -2,14 +2,17 @@
 // way.
 import unicode
 
-// `words` is sorted and has no repeats. `letters` is the words run together, as they were written.
-// `mask` has a bit for each word, which tells most names apart without comparing any text.
-pub type Name { words: List<Text>, letters: Text, mask: u64 }
+// `words` and `numbers` are sorted, and keep their repeats. `letters` is the words run together, as
+// they were written. `mask` has a bit for each word, which tells most names apart without comparing
+// any text.
+pub type Name { words: List<Text>, numbers: List<Text>, letters: Text, mask: u64 }
 
-// Case, accents, digits and punctuation are dropped, so "JOE'S CAFÉ #12" is "joes cafe".
+// Case, accents and punctuation are dropped, so "JOE'S CAFÉ #12" is "joes cafe", with the
+// number 12.
 pub fn Name.new(text: Str) -> Name {
-  var plain = ""
+  var plain = "", digits = ""
   for c in unicode.fold_full(unicode.nfkd(text)).chars {
+    digits.push_char(if unicode.category(c) == :decimal_number { c } else { ' ' })
     if c is '\'' | '’' or is_accent(c) { continue }
     is_in_word = not plain.is_empty() and not plain.ends_with(" ")
     plain.push_char(if unicode.is_letter(c) or (is_in_word and is_mark(c)) { c } else { ' ' })
@@ -18,10 +21,9 @@ pub fn Name.new(text: Str) -> Name {
   var words: List<Text> = plain.words().map(word => Text(word))
   letters = words.join("")
   words.sort()
-  words.dedup()
   var mask: u64 = 0
   for word in words { mask |= u64(1) << (word.bytes.sum(byte => Int(byte)) % 64) }
-  Name { words, letters, mask }
+  Name { words, numbers: digits.words().map(number => Text(number)).sorted(), letters, mask }
 }
 
 // Many scripts write their vowels as marks on a letter, so a mark is part of its word.
@@ -34,23 +36,34 @@ fn is_accent(c: Char) -> Bool {
     and (c is '\u{300}'..='\u{36f}' | '\u{590}'..='\u{6ff}' or unicode.is_default_ignorable(c))
 }
 
+// This is enough for a proposal, which a person confirms. It overlooks numbers and repeated words.
+pub fn Name.resembles(self, other: Name) -> Bool { @agrees_in_words(other, counts_repeats: false) }
+
+// This moves a link with nobody looking, so "H&M" isn't "M&M", and "Check 102" isn't "Check 101".
+pub fn Name.is_respelling_of(self, other: Name) -> Bool {
+  @agrees_in_words(other, counts_repeats: true)
+    and (has_all(@numbers, other.numbers, counts_repeats: true)
+      or has_all(other.numbers, @numbers, counts_repeats: true))
+}
+
 // One shared word isn't enough, or "City Bakery" would resemble "City Parking".
-pub fn Name.resembles(self, other: Name) -> Bool {
+fn Name.agrees_in_words(self, other: Name, counts_repeats: Bool) -> Bool {
   if @words.is_empty() or other.words.is_empty() { return false }
-  @letters == other.letters or @has_words_of(other) or other.has_words_of(self)
+  @letters == other.letters
+    or ((other.mask & ~@mask) == 0 and has_all(@words, other.words, counts_repeats))
+    or ((@mask & ~other.mask) == 0 and has_all(other.words, @words, counts_repeats))
 }
 
 // An upload may compare a hundred million pairs. Both lists are sorted, so this takes one pass, and
 // stops at the first word that's missing.
-fn Name.has_words_of(self, other: Name) -> Bool {
-  if other.words.size > @words.size or (other.mask & ~@mask) != 0 { return false }
-  var found: Size = 0
-  for word in @words {
-    wanted = other.words.get(found) else break
-    if word < wanted { continue }
-    if word != wanted { return false }
-    found += 1
+fn has_all(words: [Text], wanted: [Text], counts_repeats: Bool) -> Bool {
+  if counts_repeats and wanted.size > words.size { return false }
+  var at: Size = 0
+  for word in wanted {
+    while at < words.size and words[at] < word { at += 1 }
+    if at >= words.size or words[at] != word { return false }
+    if counts_repeats { at += 1 }
   }
 
-  found == other.words.size
+  true
 }

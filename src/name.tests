@@ -51,3 +51,21 @@ test "names are one merchant's when either has all the words of the other" (
   expect resemble(one.join(" "), other.join(" "))
     == (is_within and not a.is_empty() and not b.is_empty())
 }
+
+fn is_respelled(a: Str, b: Str) -> Bool { Name(a).is_respelling_of(Name(b)) }
+
+test is_respelled {
+  "Joe's Café", "JOES CAFE #12" => true
+  "Wal-Mart 7", "Walmart #7"    => true
+  "Wal-Mart 7", "Walmart #8"    => false
+  "M&M", "M & M Foods"          => true
+  "Shell 57 44", "Shell 5744"   => false
+  "Check １０１", "Check 101"   => true
+  "101", "#101"                 => false
+}
+
+test "a respelling goes both ways, and would be proposed too" (a: Text, b: Text) {
+  other = each(b, "{a} {b}")
+  expect is_respelled(a, other) == is_respelled(other, a)
+  expect resemble(a, other) or not is_respelled(a, other)
+}

@@ -78,7 +78,7 @@ spec fn days_moved(was: Entry, now: Entry) -> Int { now.date.day_number() - was.
 
 pub spec fn payee_between(was: Entry, now: Entry) -> PayeeChange {
   if now.payee == was.payee { return :same }
-  if name_of(now) is some(a) and name_of(was) is some(b) and a.resembles(b) {
+  if name_of(now) is some(a) and name_of(was) is some(b) and a.is_respelling_of(b) {
     :respelled
   } else {
     :replaced

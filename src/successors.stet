@@ -266,7 +266,7 @@ fn payee_change(was: Profile, now: Profile) -> PayeeChange {
   claim result == payee_between(was.entry, now.entry)
 
   if now.payee == was.payee { return :same }
-  if now.name.resembles(was.name) { :respelled } else { :replaced }
+  if now.name.is_respelling_of(was.name) { :respelled } else { :replaced }
 }
 
 // ## Choosing among them

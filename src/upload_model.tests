@@ -133,7 +133,8 @@ fn splits(was: Entry, arrived: Entries) -> List<Successor> {
 // In these tests, a payee has at least one word, and only spaces between its words and numbers.
 fn has_all(payee: Str, other: Str, of_numbers: Bool) -> Bool {
   (ours, theirs) = (payee.words().list(), other.words().list())
-  theirs.filter(word => word[0].is_digit() == of_numbers)
+  theirs
+    .filter(word => word[0].is_digit() == of_numbers)
     .all(word => ours.count(it => it == word) >= theirs.count(it => it == word))
 }
 
