@@ -84,3 +84,19 @@ test "spending in a declared expense account is listed, wherever it's declared" 
     expect refused.status() == 422 and refused.text_at("message").starts_with("line 3:")
   })
 }
+
+test "a comma is refused in a currency that's declared with a decimal comma" {
+  with_server(() => {
+    bea = bookkeeper()
+    _ = put_ledger(bea, [cafe])
+    coffee = cafe.replace("$4.00", "1,500 TND")
+    refused = put_ledger(bea, [coffee, "commodity 1.000,000 TND"])
+    expect refused.status() == 422 and refused.text_at("message").starts_with("line 2:")
+    expect bea.get("/ledger").body == cafe
+
+    _ = put_ledger(bea, [coffee, "commodity 1,000.00 TND"])
+    expect bea.get("/entries").int_at("items.0.cents") == 150_000
+    _ = put_ledger(bea, ["commodity 1.000,00 EUR", cafe.replace("$4.00", "20,50 EUR @@ $22.00")])
+    expect bea.get("/entries").int_at("items.0.cents") == 2200
+  })
+}
