@@ -116,6 +116,64 @@ test "moving money from one expense account to another spends nothing" {
   expect spending(coffee + moved) == ["2027-01-05 Cafe 400"]
 }
 
+// Each is a number that a commodity directive may show, and whether it has a decimal comma.
+const samples = [
+  ("1.000,000", true),
+  ("1000,00", true),
+  ("1000,000", true),
+  ("1.000.000,", true),
+  ("1 000,000", true),
+  ("1\u{202f}000,000", true),
+  ("0,000", true),
+  ("1,000.00", false),
+  ("1,00,000.000", false),
+  ("1,000,000", false),
+  ("1,000", false),
+  ("1000.", false),
+]
+
+// A directive and an amount may each write the currency on either side.
+fn in_currency(number: Str, currency: Str, style: Int) -> Text {
+  ["{number} {currency}", "{number}{currency}", "{currency}{number}", "{currency} {number}"][style]
+}
+
+test "a comma is read as thousands unless it's needed, and its currency has a decimal comma" (
+  thousands: u8,
+  seed: u32,
+) {
+  var rng = random.new(seed)
+  (sample, has_decimal_comma) = samples[each(0..samples.size)]
+  currencies = ["TND", "€", "\"TND\""]
+  (declared, used) = (currencies[rng.below(3)], currencies[rng.below(3)])
+  shown = in_currency(sample, declared, rng.below(4))
+  directive = [
+    "commodity {shown}\n",
+    "commodity\t{shown}  ; since 2020, at 1.5\n",
+    "commodity {declared}\n  note 1,5 to the dollar\n  format {shown} ; as at home\n",
+    "commodity {declared}\n  format {sample}\n",
+  ][rng.below(4)]
+
+  amount = in_currency("{Int(thousands) + 1},500", used, rng.below(4))
+  cents = 100_000 * (Int(thousands) + 1) + 50_000
+  (postings, spent, is_needed) = [
+    (" Expenses:X  {amount}\n Cash\n", cents, true),
+    (" Cash  -{amount}\n Expenses:X\n", cents, true),
+    (" Expenses:X  2 USD @@ {amount}\n Cash\n", cents, true),
+    (" Expenses:X  {amount.replace(",", "")}\n Cash  -{amount}\n", cents, false),
+    (" Expenses:X  {amount} @@ $22\n Cash  = {amount}\n", 2200, false),
+  ][rng.below(5)]
+
+  entry = "2027-01-05 A\n{postings}"
+  is_same_currency = (declared == "€") == (used == "€")
+  for (text, line) in [(entry + directive, 2), (directive + entry, directive.count("\n") + 2)] {
+    if has_decimal_comma and is_same_currency and is_needed {
+      expect refusal(text)?.0 == line
+    } else {
+      expect spending(text) == ["2027-01-05 A {spent}"]
+    }
+  }
+}
+
 test "layout, status marks and balances aren't part of an entry" {
   restyled = "2027/01/05  *  Cafe\n\tCash  = $16\n\t* Expenses:Coffee        $4\n"
   expect read_entries(restyled) == read_entries(coffee)
