@@ -1,7 +1,7 @@
 # Notes
 
 ## Open questions
-- **Which ledger format?** The spec says "plain text ledger". This reads the journal format of Ledger and hledger, in one file and one currency. A comma in an amount always marks thousands, whatever a `commodity` directive says.
+- **Which ledger format?** The spec says "plain text ledger". This reads the journal format of Ledger and hledger, in one file and one currency.
 - **Should a link follow an edit that may be another purchase?** It does. If one upload deletes Monday's coffee and adds Tuesday's, that looks like a moved date, and the receipt follows it. The alternative is to ask the bookkeeper about every change of date, amount or payee.
 - **What may family members see?** The spec only says that they upload. They see their own receipts, and neither the ledger nor anyone else's receipts. Two things are still told: how much of their own receipt is assigned, and that a file is a duplicate, even if someone else stored it with that date and total. So someone who has the very same file can test guesses at those. The alternative is to look for duplicates only among a person's own receipts, which lets one be assigned twice.
 - **Should a bookkeeper be replaceable?** A second can be added, but nobody can remove the first or end their sessions, even if their password is stolen.
@@ -21,7 +21,8 @@
 - An entry's spending is the sum of its postings to expense accounts. Entries that spend nothing, such as transfers and refunds, aren't listed and take no receipts.
 - The expense accounts are `Expenses` and `Expense`, in any case, those that an `account` directive tags `type: X` or `type: Expense`, and all of their subaccounts. The tag may be in any case, on the directive's line or in an indented comment under it, and the directive anywhere in the file. A declared name has to match exactly, and other types are ignored, even on a subaccount.
 - A ledger that can't be read exactly is refused whole, with the line: `include` and other directives that change entries (such as an `alias` for an expense account), dates with no year, decimal commas, fractions of a cent, unit prices (`@`) on spending, and spending in a second currency.
-- So is one with a slip that could hide spending: an indented date, an expense's posting under a directive, a carriage return inside a line, a no-break or invisible space in an account, or a typographic minus or arithmetic in an amount that's needed.
+- A comma marks thousands, unless a `commodity` directive or its `format` line, anywhere in the file, shows that currency with a decimal comma, as in `1.000,000` or `1000,00`. Then a needed amount in it that has a comma is refused, with its line.
+- A ledger is also refused for a slip that could hide spending: an indented date, an expense's posting under a directive, a carriage return inside a line, a no-break or invisible space in an account, or a typographic minus or arithmetic in an amount that's needed.
 - Budgets (`~`), automated postings (`=`), virtual postings and second dates are ignored. So is a `comment` block, which runs to the end of the file if nothing ends it. Whether entries balance isn't checked.
 - Spacing, the order of postings, status marks (`*`, `!`) and balance assertions aren't part of an entry, so changing them isn't an edit. A note under a posting belongs to that posting. Respelling an amount, as `$4` to `$ 4.00`, is an edit.
 - The same file can't be stored twice with the same date and total.

@@ -16,6 +16,7 @@ pub const max_payee_bytes = 1_000
 pub table Problem   | message: Literal {
   bad_date          | "write the date as year-month-day"
   bad_amount        | "write an amount such as $1,204.50, and a foreign one with its cost after @@"
+  decimal_comma     | "this currency has a decimal comma, so write it as 1204.50, with no comma"
   missing_amount    | "only one posting may leave out its amount"
   too_large         | "the entry spends more than 1,000,000,000"
   long_payee        | "the payee is longer than 1,000 bytes"
@@ -138,16 +139,25 @@ fn read_directives(directives: [Block]) -> Declarations {
       check_visible(account, header)
       declared.expense_accounts.add(account)
     }
+
+    if argument_of("commodity", header) is some(commodity) {
+      formats = body.filter_map(line => argument_of("format", line))
+      for sample in [commodity] + formats { declared.add_format(commodity, sample) }
+    }
   }
 
   declared
 }
 
-// Returns the name from `account NAME [; COMMENT]`, or none for any other line.
+// Returns the argument from `KEYWORD ARGUMENT [; COMMENT]`, or none for any other line.
+fn argument_of(keyword: Str, line: Line) -> Text? {
+  (word, rest) = first_word(line.text)
+  argument = rest.cut(';').0.trim()
+  if word == keyword and not argument.is_empty() { argument } else { none }
+}
+
 fn account_of(header: Line) -> Text? {
-  ("account", rest) = first_word(header.text) else return none
-  name: Text = rest.cut(';').0.replace("\t", "  ").cut_text("  ").0.trim()
-  if name.is_empty() { none } else { name }
+  (try argument_of("account", header)).replace("\t", "  ").cut_text("  ").0
 }
 
 // A comment may hold any character, so one that can't be seen counts as a space.
@@ -167,11 +177,13 @@ const redirections = ["alias", "default", "payee"]
 fn check_directive(directive: Block, declared: Declarations) {
   is_expense = account_of(directive.header) is some(account) and declared.is_expense(account)
   for line in directive.body {
+    word = first_word(line.text).0
+    if word == "format" { continue }  // Its digits may be grouped by no-break spaces.
     if declared.is_expense(read_posting(line).posting.account) {
       fail Invalid { line: line.number, problem: :stray_posting }
     }
 
-    if is_expense and redirections.has(first_word(line.text).0) {
+    if is_expense and redirections.has(word) {
       fail Invalid { line: line.number, problem: :unknown_directive }
     }
   }
@@ -279,21 +291,23 @@ fn amount_spent(lines: [PostingLine], declared: Declarations) -> Amount? {
     fail Invalid { line: second.number, problem: :missing_amount }
   }
 
-  if not unstated.any(line => declared.is_expense(line.posting.account)) { return add_up(expenses) }
+  if not unstated.any(line => declared.is_expense(line.posting.account)) {
+    return add_up(expenses, declared)
+  }
 
   if lines is [only] { fail Invalid { line: only.number, problem: :bad_amount } }
 
   // An entry balances, so the expenses are the opposite of everything else.
-  others = try add_up(lines.filter(line => not declared.is_expense(line.posting.account)))
+  others = try add_up(lines.filter(line => not declared.is_expense(line.posting.account)), declared)
   Amount { currency: others.currency, cents: -others.cents }
 }
 
-fn add_up(lines: [PostingLine]) -> Amount? {
+fn add_up(lines: [PostingLine], declared: Declarations) -> Amount? {
   first = try lines.first()
-  currency = cost(first).currency
+  currency = cost(first, declared).currency
   var cents = 0
   for line in lines {
-    amount = cost(line)
+    amount = cost(line, declared)
     if amount.currency != currency {
       fail Invalid { line: line.number, problem: :second_currency }
     }
@@ -309,14 +323,18 @@ fn add_up(lines: [PostingLine]) -> Amount? {
 }
 
 // A posting such as "20 EUR @@ $22" counts as its cost, which takes the sign of the quantity.
-fn cost(line: PostingLine) -> Amount {
+fn cost(line: PostingLine, declared: Declarations) -> Amount {
   if has_unclear_sign(line.posting.amount) {
     fail Invalid { line: line.number, problem: :bad_amount }
   }
 
   (quantity, price) = line.posting.amount.cut_text("@@")
-  amount = money.read_amount((price else quantity).trim())
-    else fail Invalid { line: line.number, problem: :bad_amount }
+  needed = (price else quantity).trim()
+  amount = money.read_amount(needed) else fail Invalid { line: line.number, problem: :bad_amount }
+  if needed.has(',') and declared.comma_currencies.has(amount.currency) {
+    fail Invalid { line: line.number, problem: :decimal_comma }
+  }
+
   if price is none or not is_negative(quantity) { return amount }
   Amount { currency: amount.currency, cents: -amount.cents.abs() }
 }
