@@ -214,6 +214,30 @@ test "a proposal still overlooks a name's numbers and repeated words" {
   })
 }
 
+fn fares_and_rent(fare: Str, rent: Str, paid: Str) -> List<Text> {
+  metro = "2027-01-05 Metro\n  Expenses:Food  {fare}\n  Assets:Bank\n"
+  landlord = "2027-01-05 Landlord\n  Expenses:Food  {rent}\n  Assets:Bank  {paid}\n"
+  [metro, metro, landlord, landlord]
+}
+
+test "respelling amounts changes no id and no link, even of entries that are alike" {
+  with_server(() => {
+    bea = bookkeeper()
+    _ = put_ledger(bea, fares_and_rent("$4", "$1204.5", "-$1204.5"))
+    ids = entry_ids(bea)
+    for i, id in ids {
+      cents = bea.get("/entries/{id}").int_at("cents")
+      receipt = post_receipt(bea, "2027-01-05", "Receipt {i}", cents).text_at("id")
+      expect post_links(bea, receipt, [(id, cents)]).status() == 200
+    }
+
+    linked = bea.get("/receipts").body
+    respelled = fares_and_rent("$ 4.00", "1,204.50 $", "$-1,204.50")
+    expect put_ledger(bea, respelled).int_at("receipts_waiting") == 0
+    expect entry_ids(bea) == ids and bea.get("/receipts").body == linked
+  })
+}
+
 test "a link for a whole entry is divided when that's split, and one for part of it waits" {
   with_server(() => {
     bea = bookkeeper()
