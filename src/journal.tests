@@ -179,6 +179,36 @@ test "layout, status marks and balances aren't part of an entry" {
   expect read_entries(restyled) == read_entries(coffee)
 }
 
+fn is_edit(amount: Str, other: Str) -> Bool {
+  text = "commodity 1.000,000 TND\n{coffee}  Assets:Other  "
+  read_entries(text + amount) != read_entries(text + other)
+}
+
+test is_edit {
+  "$4", "$4.000"                        => false
+  "$0", "-0.00 $"                       => false
+  "-€4", "-4\u{a0}€"                    => false
+  "$12000000000", "$12,000,000,000.00"  => false
+  "1.5 VTI @ $200", "VTI 1.50@200.00 $" => false
+  "20,50 EUR", "EUR 20,5"               => false
+  "1.500,000 TND", "1500 TND"           => false
+  "1,500 TND", "1500 TND"               => true
+  "1,500 EUR", "1500 EUR"               => false
+  "1.500 EUR", "1500 EUR"               => true
+  "$4", "-$4"                           => true
+  "$4", "$40"                           => true
+  "$4", "€4"                            => true
+  "$4", "4"                             => true
+  "1.2345 VTI", "1.2346 VTI"            => true
+  "1 VTI @ $4", "1 VTI @@ $4"           => true
+  "1 VTI \{$4}", "1 VTI \{$5}"          => true
+  "($4 * 2)", "($4 * 3)"                => true
+}
+
+test "filling in an amount that was left out is an edit" {
+  expect read_entries(coffee.replace("Cash", "Cash  $-4")).keys() != read_entries(coffee).keys()
+}
+
 test "notes move with their postings, and a virtual posting's are ignored" {
   (food, home) = ("  Expenses:Food  $4  ; bread\n", "  Expenses:Home  $9\n  ; soap\n")
   entries = read_entries("2027-01-05 (no. 7) Shop\n{food}{home}  Cash\n")
@@ -217,7 +247,7 @@ test "the order of entries changes no entry and no id" (drawn: List<Drawn>, seed
   expect read_entries(texts.join("\n")) == entries
 }
 
-test "nor do layout, directives, balances or the order of postings" (
+test "nor do layout, directives, balances, the spelling of amounts or the order of postings" (
   drawn: List<journal_writer.Drawn>,
   seed: u32,
 ) {

@@ -31,17 +31,18 @@ const expense_tags = [
   "  ; our spending\n  note Since 2020\n  ; all of it has type:X\n",
 ]
 
-table Price      | text: Literal                | cents: Int {
-  small          | "$4"                         | 400
-  large          | "$1,204.5"                   | 120_450
-  cent           | ".01 $"                      | 1
-  coupon         | "-$4"                        | -400
-  refund         | "$-2.10"                     | -210
-  foreign        | "20 EUR @@ $22"              | 2200
-  foreign_refund | "EUR -2 @@ $2.20"            | -220
-  lot            | "10 VTI [2026-01-02] @@ $20" | 2000
-  gift_card      | `"GIFT-CARD" 1 @@ $25`       | 2500
-  gift_refund    | `"CARD 4" -1 @@ $25`         | -2500
+// Each <CURRENCY|NUMBER> is an amount, which is spelled at random whenever it's written.
+table Price      | text: Literal                               | cents: Int {
+  small          | "<$|4>"                                     | 400
+  large          | "<$|1204.5>"                                | 120_450
+  cent           | "<$|0.01>"                                  | 1
+  coupon         | "<$|-4>"                                    | -400
+  refund         | "<$|-2.1>"                                  | -210
+  foreign        | "<EUR|20> @@ <$|22>"                        | 2200
+  foreign_refund | "<EUR|-2> @@ <$|2.2>"                       | -220
+  lot            | `<VTI|10> {<$|2>} [2026-01-02] @@ <$|20>`   | 2000
+  gift_card      | `<"GIFT-CARD"|1> @@ <$|25>`                 | 2500
+  gift_refund    | `<"CARD 4"|-1> @@ <$|25>`                   | -2500
 }
 
 data Item { account: Account, price: Price, notes: Few }
@@ -123,7 +124,7 @@ fn entry_text(entry: Drawn, edit rng: Rng) -> Text {
   if entry.notes == 2 { text.add(spaced(" ; paid in person", edit rng) + "\n") }
 
   paid = -entry.items.sum(item => item.price.cents)
-  amount = "${if paid < 0 { "-" } else { "" }}{paid.abs() / 100}.{(paid.abs() % 100).zero_pad(2)}"
+  amount = "<$|{if paid < 0 { "-" } else { "" }}{paid.abs() / 100}.{(paid.abs() % 100).zero_pad(2)}>"
   payer = entry.payer?.text else "Liabilities:Card"
 
   // An expense with no amount and no other posting is a slip, which is refused.
@@ -151,7 +152,8 @@ fn posting_text(account: Str, amount: Str, notes: Few, edit rng: Rng) -> Text {
   var text = spaced(" {status(edit rng)}", edit rng) + account
   if not amount.is_empty() {
     balance = pick(["", " = ${rng.below(99)}", "==* $-{rng.below(99)}"], edit rng)
-    text.add(pick(["  ", "\t", " \t", "      "], edit rng) + spaced(amount + balance, edit rng))
+    gap = pick(["  ", "\t", " \t", "      "], edit rng)
+    text.add(gap + spaced(with_amounts(amount, edit rng) + balance, edit rng))
   }
 
   // A posting's notes may begin on its own line or on the next.
@@ -161,6 +163,33 @@ fn posting_text(account: Str, amount: Str, notes: Few, edit rng: Rng) -> Text {
   }
 
   text + "\n"
+}
+
+fn with_amounts(template: Str, edit rng: Rng) -> Text {
+  (before, marked) = template.cut('<')
+  (amount, after) = (marked else return before).cut('>')
+  (currency, number) = amount.cut('|')
+  before + spelled(currency, number else "", edit rng) + with_amounts(after else "", edit rng)
+}
+
+fn spelled(currency: Str, number: Str, edit rng: Rng) -> Text {
+  sign = if number.starts_with("-") { "-" } else { "" }
+  (whole, fraction) = number.trim_prefix("-").cut('.')
+  units = whole.to_int() else panic("that's a number")
+  places = (fraction else "").pad_end(2, '0').trim_suffix("0").trim_suffix("0")
+  padded = places.pad_end(rng.below(3), '0')
+  left_out = if units == 0 and not padded.is_empty() { "" } else { whole }
+  digits = pick([whole, "0{whole}", units.with_commas(), left_out], edit rng)
+    + if padded.is_empty() { pick(["", "."], edit rng) } else { ".{padded}" }
+  gap = pick(["", " "], edit rng)
+  pick(
+    [
+      "{sign}{currency}{gap}{digits}",
+      "{currency}{gap}{sign}{digits}",
+      "{sign}{digits}{gap}{currency}",
+    ],
+    edit rng,
+  )
 }
 
 fn status(edit rng: Rng) -> Text { pick(["", "* ", "! "], edit rng) }
