@@ -24,7 +24,8 @@
 - A comma marks thousands, unless a `commodity` directive or its `format` line, anywhere in the file, shows that currency with a decimal comma, as in `1.000,000` or `1000,00`. Then a needed amount in it that has a comma is refused, with its line.
 - A ledger is also refused for a slip that could hide spending: an indented date, an expense's posting under a directive, a carriage return inside a line, a no-break or invisible space in an account, or a typographic minus or arithmetic in an amount that's needed.
 - Budgets (`~`), automated postings (`=`), virtual postings and second dates are ignored. So is a `comment` block, which runs to the end of the file if nothing ends it. Whether entries balance isn't checked.
-- Spacing, the order of postings, status marks (`*`, `!`) and balance assertions aren't part of an entry, so changing them isn't an edit. A note under a posting belongs to that posting. Respelling an amount, as `$4` to `$ 4.00`, is an edit.
+- Spacing, the order of postings, status marks (`*`, `!`) and balance assertions aren't part of an entry, so changing them isn't an edit. A note under a posting belongs to that posting.
+- Nor is an amount's spelling: its spaces, needless zeros and thousands commas, and which side the currency is on. That goes for any posting, and for its prices. Entries are listed with one standard spelling, such as `$-1204.50` or `20.00 EUR`. Filling in an amount that was left out is an edit.
 - The same file can't be stored twice with the same date and total.
 - A removed member's receipts are kept.
 - Of two ledger uploads that overlap, one may get 409 `ledger_changed`, and can be sent again.

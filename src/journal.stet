@@ -10,6 +10,7 @@ import unicode
 import ./declarations { Declarations }
 import ./ledger { Entry, Ledger, NonSpending, Posting }
 import ./money { Amount, Cents }
+import ./spelling
 
 pub const max_payee_bytes = 1_000
 
@@ -202,7 +203,7 @@ fn read_entry(
   line = block.header.number
   var notes = List<Text>()
   (date, payee) = read_header(block.header, edit notes)
-  lines = read_postings(block.body, edit notes)
+  var lines = read_postings(block.body, edit notes)
   spent = amount_spent(lines, declared) else Amount { currency: "", cents: 0 }
   if spent.cents <= 0 {
     non_spending.add((date.day_number(), payee))
@@ -210,6 +211,9 @@ fn read_entry(
   }
 
   if payee.size > max_payee_bytes { fail Invalid { line, problem: :long_payee } }
+  for edit it in lines {
+    it.posting.amount = spelling.standard(it.posting.amount, declared)
+  }
 
   // Notes are sorted along with their postings, or swapping two postings would be an edit.
   sorted = lines.sorted_by(it => (it.posting.account[..], it.posting.amount[..], it.notes[..]))

@@ -225,8 +225,8 @@ test "the limit is on an entry's sum, whatever the order of its postings" {
 test "an id is the same in every release, and tells alike entries apart" {
   ids = read_entries(coffee + coffee + coffee + "  ; Ann's\n").keys()
   expect ids == [
-    "2027-01-05-8a581f237b342b5e1b04-1", "2027-01-05-8a581f237b342b5e1b04-2",
-    "2027-01-05-b7749c43644c88c708b8-1",
+    "2027-01-05-c4bf4a04f3bfa65fbeb748-1", "2027-01-05-c4bf4a04f3bfa65fbeb748-2",
+    "2027-01-05-fc40e2c0c0622ff4b1d046-1",
   ]
 }
 

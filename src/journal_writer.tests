@@ -32,17 +32,17 @@ const expense_tags = [
 ]
 
 // Each <CURRENCY|NUMBER> is an amount, which is spelled at random whenever it's written.
-table Price      | text: Literal                               | cents: Int {
-  small          | "<$|4>"                                     | 400
-  large          | "<$|1204.5>"                                | 120_450
-  cent           | "<$|0.01>"                                  | 1
-  coupon         | "<$|-4>"                                    | -400
-  refund         | "<$|-2.1>"                                  | -210
-  foreign        | "<EUR|20> @@ <$|22>"                        | 2200
-  foreign_refund | "<EUR|-2> @@ <$|2.2>"                       | -220
-  lot            | `<VTI|10> {<$|2>} [2026-01-02] @@ <$|20>`   | 2000
-  gift_card      | `<"GIFT-CARD"|1> @@ <$|25>`                 | 2500
-  gift_refund    | `<"CARD 4"|-1> @@ <$|25>`                   | -2500
+table Price      | text: Literal                             | cents: Int {
+  small          | "<$|4>"                                   | 400
+  large          | "<$|1204.5>"                              | 120_450
+  cent           | "<$|0.01>"                                | 1
+  coupon         | "<$|-4>"                                  | -400
+  refund         | "<$|-2.1>"                                | -210
+  foreign        | "<EUR|20> @@ <$|22>"                      | 2200
+  foreign_refund | "<EUR|-2> @@ <$|2.2>"                     | -220
+  lot            | `<VTI|10> {<$|2>} [2026-01-02] @@ <$|20>` | 2000
+  gift_card      | `<"GIFT-CARD"|1> @@ <$|25>`               | 2500
+  gift_refund    | `<"CARD 4"|-1> @@ <$|25>`                 | -2500
 }
 
 data Item { account: Account, price: Price, notes: Few }
@@ -124,7 +124,8 @@ fn entry_text(entry: Drawn, edit rng: Rng) -> Text {
   if entry.notes == 2 { text.add(spaced(" ; paid in person", edit rng) + "\n") }
 
   paid = -entry.items.sum(item => item.price.cents)
-  amount = "<$|{if paid < 0 { "-" } else { "" }}{paid.abs() / 100}.{(paid.abs() % 100).zero_pad(2)}>"
+  amount =
+    "<$|{if paid < 0 { "-" } else { "" }}{paid.abs() / 100}.{(paid.abs() % 100).zero_pad(2)}>"
   payer = entry.payer?.text else "Liabilities:Card"
 
   // An expense with no amount and no other posting is a slip, which is refused.

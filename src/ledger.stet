@@ -5,7 +5,7 @@ import sha256
 import time
 import ./money { Cents }
 
-// `amount` is as it was written, and is "" if the ledger leaves it to be worked out.
+// `amount` is in its standard spelling, and is "" if the ledger leaves it to be worked out.
 pub data Posting is Json { account: Text, amount: Text }
 
 // `cents` is what the entry spent. `copies` counts the entries in its ledger that are exactly
@@ -47,5 +47,5 @@ pub fn identify(entries: [Entry]) -> Entries {
 fn fingerprint_of(entry: Entry) -> Text {
   postings = entry.postings.map(posting => (posting.account, posting.amount))
   hash = sha256.sha256(json.encode((entry.payee, entry.cents, postings, entry.notes[..])))
-  "{entry.date}-{codec.hex(hash[..10])}"
+  "{entry.date}-{codec.hex(hash[..11])}"
 }

@@ -1,4 +1,5 @@
 // Every amount is a whole number of cents.
+import unicode
 
 // A billion dollars. The limit lets any list of amounts that fits in memory add up in an Int.
 pub const max_cents = 100_000_000_000
@@ -27,8 +28,8 @@ pub fn take_apart(text: Str) -> Written? {
   from text
 
   (start, end) = try number_in(text)
-  (is_negative, before) = read_sign(text[..start].trim())
-  after = text[end..].trim()
+  (is_negative, before) = read_sign(unicode.trim(text[..start]))
+  after = unicode.trim(text[end..])
   currency = if before.is_empty() { after } else if after.is_empty() { before } else { return none }
   Written { currency: unquoted(currency), is_negative, number: text[start..end] }
 }
@@ -53,7 +54,7 @@ pub fn unquoted(currency: Str) -> Str {
   if is_plain(currency) { currency.trim_chars("\"") } else { currency }
 }
 
-fn is_plain(currency: Str) -> Bool { currency.find_in(not_in_currency) is none }
+pub fn is_plain(currency: Str) -> Bool { currency.find_in(not_in_currency) is none }
 
 // Whether a number such as "1.000,000" or "1000,00" has a comma that can't mark thousands.
 pub fn shows_decimal_comma(number: Str) -> Bool {
@@ -64,7 +65,7 @@ pub fn shows_decimal_comma(number: Str) -> Bool {
 // Takes a minus sign from either side of a currency.
 fn read_sign(text: Str) -> (Bool, Str) {
   rest = (text.strip_prefix("-") else text.strip_suffix("-")) else return (false, text)
-  (true, rest.trim())
+  (true, unicode.trim(rest))
 }
 
 fn read_cents(number: Str) -> Int? {
@@ -77,7 +78,7 @@ fn read_cents(number: Str) -> Int? {
   Int(cents)
 }
 
-fn has_thousands_in_place(whole: Str) -> Bool {
+pub fn has_thousands_in_place(whole: Str) -> Bool {
   groups = whole.split(',').list()
   [first, _, ..] = groups else return true
   1 <= first.size <= 3 and first[0] != '0' and groups[1..].all(group => group.size == 3)
