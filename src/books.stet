@@ -3,8 +3,9 @@ part proofs/books, proofs/fitting
 
 import error
 import ./ledger { Entries, Entry, Ledger }
-import ./link { Departure, Link, Share }
+import ./link { Departure, Fate, Link, Share }
 import ./money { Cents }
+import ./old_ids { Renaming }
 import ./receipt { Receipt, has_waiting }
 import ./revision { Revision }
 import ./state { State }
@@ -229,6 +230,29 @@ fn resume_links_to(edit state: State, entry_id: Str) {
     _ = state.receipts.update(id, receipt => {
       room -= receipt.resume(entry_id, entry.copies, room)
     })
+  }
+}
+
+// Gives the stored entries today's ids, and takes their confirmed links along.
+pub fn rename_entries(edit state: State, renaming: Renaming) {
+  claim keeps_receipts(old state, state)
+
+  var moves = Map<Text, Departure>(), affected = Set<Text>()
+  for old_id, entry_id in renaming.new_ids {
+    entry = renaming.entries[entry_id]
+    if state.supported_cents(old_id) > entry.cents {
+      fail error.conflict("a receipt was linked meanwhile", code: "ledger_changed")
+    }
+
+    fate = Fate.edited(Share { entry_id, cents: entry.cents })
+    moves[old_id] = Departure { entry: revision.former(entry), fate }
+    affected.extend(state.receipts_linked_to(old_id))
+    state.entries.remove(old_id)
+  }
+
+  for id, entry in renaming.entries { state.entries.put(id, entry) }
+  for id in affected {
+    _ = state.receipts.update(id, receipt => receipt.follow(moves))
   }
 }
 

@@ -49,6 +49,27 @@ pub fn read(text: Str) -> Ledger {
   Ledger { entries: ledger.identify(entries), non_spending }
 }
 
+// An entry as it was read when old_ids.stet's ids were made, and as it's read now. Each is none if
+// it spent nothing.
+pub data BothWays { was: Entry?, now: Entry? }
+
+// This refuses nothing, since a ledger that was saved may not be accepted today. If the
+// declarations get an entry refused, it's read without them.
+pub fn read_both_ways(text: Str) -> List<BothWays> {
+  blocks = blocks_of(text) catch _ { return [] }
+  undeclared = Declarations {}
+  declared = read_directives(blocks.directives) catch _ { Declarations {} }
+  var ignored = NonSpending()
+  blocks.entries.map(block => {
+    was = read_entry(block, undeclared, edit ignored, as_written: true) catch _ { none }
+    now = read_entry(block, declared, edit ignored) catch _ {
+      read_entry(block, undeclared, edit ignored) catch _ { none }
+    }
+
+    BothWays { was: was?.0, now: now?.0 }
+  })
+}
+
 // ## Lines
 
 data Line { number: Int, text: Str }
@@ -199,6 +220,7 @@ fn read_entry(
   block: Block,
   declared: Declarations,
   edit non_spending: NonSpending,
+  as_written: Bool = false,
 ) -> (Entry, Text)? {
   line = block.header.number
   var notes = List<Text>()
@@ -211,8 +233,10 @@ fn read_entry(
   }
 
   if payee.size > max_payee_bytes { fail Invalid { line, problem: :long_payee } }
-  for edit it in lines {
-    it.posting.amount = spelling.standard(it.posting.amount, declared)
+  if not as_written {
+    for edit it in lines {
+      it.posting.amount = spelling.standard(it.posting.amount, declared)
+    }
   }
 
   // Notes are sorted along with their postings, or swapping two postings would be an edit.

@@ -44,7 +44,7 @@ pub fn identify(entries: [Entry]) -> Entries {
 
 // Saved links hold these, so a change to what's hashed makes the next upload look like an edit of
 // every entry.
-fn fingerprint_of(entry: Entry) -> Text {
+pub fn fingerprint_of(entry: Entry) -> Text {
   postings = entry.postings.map(posting => (posting.account, posting.amount))
   hash = sha256.sha256(json.encode((entry.payee, entry.cents, postings, entry.notes[..])))
   "{entry.date}-{codec.hex(hash[..11])}"

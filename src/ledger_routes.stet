@@ -8,8 +8,10 @@ import ./access
 import ./books
 import ./journal
 import ./ledger { Ledger }
+import ./old_ids { Renaming }
 import ./paging { Page, Wanted }
-import ./state { database }
+import ./revision { Revision }
+import ./state { database, State }
 import ./views { EntryView }
 
 // At these sizes, an upload that edits every entry takes under 10 s and up to 750 MB. Each edited
@@ -33,9 +35,8 @@ data Uploaded is Json { version: Int, entries: Int, receipts_waiting: Int }
 fn upload(caller: Staff<Text>, request: Request, body: http.Body) -> Response {
   text = body.bytes.utf8() else fail invalid_ledger("the ledger isn't UTF-8 text")
   latest = request.compute(() => Frozen.of(read_ledger(text)))
-  (version, changes) = database.read(request, state => {
-    (state.ledger_version, Frozen.of(books.revision_to(state, latest)))
-  })
+  (version, plan) =
+    database.read(request, state => { (state.ledger_version, Frozen.of(plan_for(state, latest))) })
 
   database.write(request, caller, (state, tx) => {
     access.permit(tx.role, :keep_books)
@@ -43,7 +44,7 @@ fn upload(caller: Staff<Text>, request: Request, body: http.Body) -> Response {
       fail error.conflict("another ledger was uploaded meanwhile", code: "ledger_changed")
     }
 
-    books.replace_ledger(edit state, text, changes)
+    carry_out(edit state, text, plan)
     receipts_waiting = state.receipts.all_by(it => it.undecided).count()
     http.json_of(200, Uploaded {
       version: state.ledger_version,
@@ -51,6 +52,24 @@ fn upload(caller: Staff<Text>, request: Request, body: http.Body) -> Response {
       receipts_waiting,
     })
   })
+}
+
+// An upload's changes, which are worked out before it holds up other writers.
+pub type Plan { renaming: Renaming?, revision: Revision }
+
+pub fn plan_for(state: State, latest: Ledger) -> Plan {
+  renaming = old_ids.renaming_for(state)
+  changes = match renaming {
+    some(renamed) => revision.compare(renamed.entries, latest.entries, latest.non_spending)
+    none => books.revision_to(state, latest)
+  }
+
+  Plan { renaming, revision: changes }
+}
+
+pub inline fn carry_out(edit state: State, text: Str, plan: Plan) {
+  if plan.renaming is some(renaming) { books.rename_entries(edit state, renaming) }
+  books.replace_ledger(edit state, text, plan.revision)
 }
 
 fn read_ledger(text: Str) -> Ledger {

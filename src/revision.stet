@@ -142,6 +142,6 @@ fn stays(id: Str, before: Entries, after: Entries) -> Bool {
     and now.copies >= was.copies
 }
 
-fn former(entry: Entry) -> FormerEntry {
+pub fn former(entry: Entry) -> FormerEntry {
   FormerEntry { date: entry.date, payee: entry.payee, cents: entry.cents, copies: entry.copies }
 }

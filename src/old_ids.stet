@@ -1,0 +1,74 @@
+// Ids used to be made from amounts as they were written, and from the spending under `Expenses`
+// alone. Saved data may still have such ids, and this finds the entries that they stand for.
+import codec
+import json
+import sha256
+import ./journal
+import ./ledger { Entries, Entry }
+import ./state { State }
+
+// The stored entries as they are with today's ids, and the new id for each old one.
+pub data Renaming { entries: Entries, new_ids: Map<Text, Text> }
+
+// Returns none if the stored entries have today's ids. An entry keeps its old id if the stored text
+// no longer gives one that its links fit, and an upload then takes it to have been edited.
+pub fn renaming_for(state: State) -> Renaming? {
+  if not state.entries.all().limit(1).keys().any(id => is_old(id)) { return none }
+  var entries = state.entries.all().to_map(), new_ids = Map<Text, Text>()
+  for pair in pairs_in(try state.ledger_text.get(state.ledger_version)) {
+    if pair.was is some(was) {
+      if not entries.has(was.id) or state.supported_cents(was.id) > pair.entry.cents { continue }
+      _ = entries.swap_remove(was.id)
+      new_ids[was.id] = pair.id
+    }
+
+    // This includes those in declared accounts, which mustn't look as if they'd just arrived.
+    entries[pair.id] = pair.entry
+  }
+
+  Renaming { entries, new_ids }
+}
+
+// Today's hashes are longer.
+const hash_bytes = 10
+
+fn is_old(id: Str) -> Bool { id.split('-').get(3)?.size == 2 * hash_bytes }
+
+// This is apart from ledger.stet's, since it has to stay as it was.
+fn old_fingerprint_of(entry: Entry) -> Text {
+  postings = entry.postings.map(posting => (posting.account, posting.amount))
+  hash = sha256.sha256(json.encode((entry.payee, entry.cents, postings, entry.notes[..])))
+  "{entry.date}-{codec.hex(hash[..hash_bytes])}"
+}
+
+data Id { id: Text, copies: Int }
+data Pair { was: Id?, id: Text, entry: Entry }
+
+// Returns each entry that spends something, with the id that it would have had.
+fn pairs_in(text: Str) -> List<Pair> {
+  readings = journal.read_both_ways(text)
+  old_ids = numbered(readings.map(it => it.was.map(entry => old_fingerprint_of(entry))))
+  new_ids = numbered(readings.map(it => it.now.map(entry => ledger.fingerprint_of(entry))))
+  var pairs = List<Pair>()
+  for at, reading in take readings {
+    if new_ids[at] is some(Id { id, copies }) and reading.now is some(entry) {
+      pairs.push(Pair { was: old_ids[at], id, entry: Entry { ..entry, copies } })
+    }
+  }
+
+  pairs
+}
+
+// Numbers the entries that are alike, as `ledger.identify` does.
+fn numbered(fingerprints: [Text?]) -> List<Id?> {
+  var copies = Map<Text, Int>(), seen = Map<Text, Int>()
+  for it in fingerprints {
+    if it is some(fingerprint) { copies.increment(fingerprint) }
+  }
+
+  fingerprints.map(it => {
+    fingerprint = try it
+    seen.increment(fingerprint)
+    Id { id: "{fingerprint}-{seen[fingerprint]}", copies: copies[fingerprint] }
+  })
+}

@@ -1,0 +1,177 @@
+// These start from data as it was saved before amounts had a standard spelling.
+import error
+import random
+import time
+import server/attachments { fake_file }
+import server/saved_state
+import ./access { Role }
+import ./books
+import ./ledger { Ledger, Posting }
+import ./ledger_routes
+import ./link { Link, Share }
+import ./receipt { Details, Receipt, Upload }
+
+const date = time.Date { year: 2027, month: 1, day: 5 }
+
+// `amount` is as it's written. `declared` is a second amount, in an account that may be declared.
+data Purchase { payee: Text, amount: Text, cents: Int = 400, declared: Text? = none }
+
+fn Purchase.text(self) -> Text {
+  second = @declared.map(amount => "  Ausgaben  {amount}\n") else ""
+  "2027-01-05 {@payee}\n  Expenses:Food  {@amount}\n{second}  Assets:Bank\n"
+}
+
+fn text_of(purchases: [Purchase]) -> Text { purchases.map(it => it.text()).join("") }
+
+const directive = "account Ausgaben  ; type: X\n"
+
+// Saves a ledger as the old program did, without reading its text.
+fn upload_as_before(edit state: State, purchases: [Purchase], more: Str = "") {
+  var entries = Entries()
+  for _, alike in purchases.group_by(it => it.text()) {
+    Purchase { payee, amount, cents, declared } = alike[0]
+    var postings: List<Posting> = [Posting { account: "Assets:Bank", amount: "" }]
+    if declared is some(second) {
+      postings.push(Posting { account: "Ausgaben", amount: second })
+    }
+
+    postings.push(Posting { account: "Expenses:Food", amount })
+    entry = Entry { date, payee, cents, postings, copies: alike.size }
+    for number in 1..=alike.size { entries["{old_fingerprint_of(entry)}-{number}"] = entry }
+  }
+
+  changes = books.revision_to(state, Ledger { entries, non_spending: Set() })
+  books.replace_ledger(edit state, text_of(purchases) + more, changes)
+}
+
+// Gives each entry a receipt of its own, for all but `short` of its cents.
+fn saved_before(purchases: [Purchase], more: Str = "", short: Int = 0) -> State {
+  var state = State {}
+  upload_as_before(edit state, purchases, more)
+  for (entry_id, entry) in state.entries.all().to_list() {
+    uploaded = Upload { member_id: "ann", file: fake_file(entry_id), media_type: "image/png" }
+    details = Details { date, merchant: entry.payee, total_cents: entry.cents }
+    state.receipts.put(entry_id, Receipt(uploaded, details))
+    _ = books.confirm(edit state, entry_id, [Share { entry_id, cents: entry.cents - short }])
+  }
+
+  state
+}
+
+// Saves a ledger as the route does, and expects that the rules allow it.
+fn upload(edit state: State, text: Str) {
+  (before, latest) = (copy state, journal.read(text))
+  ledger_routes.carry_out(edit state, text, ledger_routes.plan_for(before, latest))
+  var tx = saved_state.fake_tx("bea", Moment.epoch(), Role.bookkeeper.level)
+  saved_state.run_rules(before, state, edit tx)
+  expect tx.broken_rule is none and state.entries.all().to_map() == latest.entries
+}
+
+fn links_in(state: State) -> List<Link> { state.receipts.all().values().flat_map(it => it.links) }
+
+// Each receipt is confirmed for its cents, on an entry of its merchant that it has to itself.
+fn has_every_link(state: State, short: Int = 0) -> Bool {
+  Set.of(links_in(state).map(link => link.entry_id)).size == state.receipts.size()
+    and state.receipts.all().values().all(receipt => {
+      receipt.links is [link]
+        and not link.is_waiting()
+        and link.cents == receipt.details.total_cents - short
+        and state.entries.get(link.entry_id)?.payee == receipt.details.merchant
+    })
+}
+
+fn statuses(state: State) -> List<Text> {
+  links_in(state).map(link => Text(link.wait?.reason.name else "confirmed"))
+}
+
+const fare = Purchase { payee: "Metro", amount: "$4" }
+const fares: List<Purchase> = [fare, fare, Purchase { ..fare, amount: "$4.00" }]
+const cafe = Purchase { payee: "Cafe", amount: "$3", cents: 300 }
+
+test "the old ids are the ones that the old program gave" {
+  expect saved_before(fares + [cafe]).entries.all().keys() == [
+    "2027-01-05-446682e2d1adf6e27fcb-1", "2027-01-05-6c189ef3eab894ecca6e-1",
+    "2027-01-05-6c189ef3eab894ecca6e-2", "2027-01-05-8dfc5a9b50deeb85a25a-1",
+  ]
+}
+
+// With so few values, entries are often alike, or alike but for their spelling.
+type Few = Int where 0 <= it <= 2
+data Drawn { is_cafe: Bool, spelling: Few, declared: Few }
+
+fn Drawn.purchase(self) -> Purchase {
+  Purchase {
+    payee: if @is_cafe { "Cafe" } else { "Metro" },
+    amount: ["$4", "$4.00", "4 $"][@spelling],
+    declared: if @declared == 0 { none } else { Text(["$2", "$-1"][@declared - 1]) },
+  }
+}
+
+test "saved links that fit stay confirmed, however the ledger is respelled and reordered" (
+  drawn: List<Drawn>,
+  seed: u32,
+) {
+  var purchases = drawn.first_items(8).map(it => it.purchase()), rng = random.new(seed)
+  more = each("", directive)
+  var state = saved_before(purchases, more, short: 100), respelled = copy state
+  upload(edit state, text_of(purchases) + more)
+  expect has_every_link(state, short: 100)
+
+  rng.shuffle(edit purchases)
+  upload(edit respelled, more + text_of(purchases).replace("$4\n", "$ 4.0\n"))
+  expect links_in(respelled) == links_in(state)
+}
+
+test "the first upload still follows an edit, and still asks which of alike entries went" {
+  var state = saved_before(fares + [cafe])
+  upload(edit state, text_of(fares[..2] + [Purchase { ..cafe, payee: "The Cafe" }]))
+  expect statuses(state) == ["confirmed", "ambiguous", "ambiguous", "ambiguous"]
+}
+
+test "a link that waited stays as it was, and can be decided" {
+  var state = saved_before(fares[..2])
+  upload_as_before(edit state, [fare])
+  waiting = links_in(state)
+  upload(edit state, fare.text())
+  expect links_in(state) == waiting
+  (id, entry_id) = (waiting[0].entry_id, state.entries.all().keys()[0])
+  _ = books.decide(edit state, id, id, [Share { entry_id, cents: 400 }])
+  expect statuses(state) == ["confirmed", "ambiguous"]
+}
+
+test "a link waits if a declared account shows that its entry spent less" {
+  couponed = Purchase { ..fare, declared: "$-1" }
+  var state = saved_before([couponed], directive)
+  upload(edit state, couponed.text() + directive)
+  expect statuses(state) == ["lowered"]
+}
+
+test "spending that was there all along isn't taken for a deleted entry's successor" {
+  unlisted = directive + fare.text().replace("Expenses:Food", "Ausgaben")
+  var state = saved_before([fare], unlisted)
+  upload(edit state, unlisted)
+  expect statuses(state) == ["missing"]
+}
+
+test "links survive the mending of a saved ledger that's now refused" {
+  dinars = Purchase { payee: "Souk", amount: "1,500 TND", cents: 150_000 }
+  (purchase, slip) = each(
+    (dinars, "commodity 1.000,000 TND\n"),
+    (fare, directive + "  alias essen\n"),
+    (fare, directive + "2027-01-05 Markt\n  Ausgaben  4,50 EUR\n  Cash\n"),
+  )
+  var state = saved_before([purchase, purchase], slip)
+  upload(edit state, text_of([purchase, purchase]))
+  expect has_every_link(state)
+}
+
+test "a link that's added during the first upload gets it refused, if it no longer fits" {
+  couponed = Purchase { ..fare, declared: "$-1" }
+  text = couponed.text() + directive
+  var state = saved_before([couponed], directive, short: 100)
+  plan = ledger_routes.plan_for(state, journal.read(text))
+  id = links_in(state)[0].entry_id
+  books.unlink(edit state, id, id)
+  _ = books.confirm(edit state, id, [Share { entry_id: id, cents: 400 }])
+  expect ledger_routes.carry_out(edit state, text, plan) fails error.Error { status: 409, .. }
+}
