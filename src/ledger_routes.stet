@@ -8,7 +8,7 @@ import ./access
 import ./books
 import ./journal
 import ./ledger { Ledger }
-import ./old_ids { Renaming }
+import ./old_ids { Renaming, Return }
 import ./paging { Page, Wanted }
 import ./revision { Revision }
 import ./state { database, State }
@@ -35,8 +35,9 @@ data Uploaded is Json { version: Int, entries: Int, receipts_waiting: Int }
 fn upload(caller: Staff<Text>, request: Request, body: http.Body) -> Response {
   text = body.bytes.utf8() else fail invalid_ledger("the ledger isn't UTF-8 text")
   latest = request.compute(() => Frozen.of(read_ledger(text)))
-  (version, plan) =
-    database.read(request, state => { (state.ledger_version, Frozen.of(plan_for(state, latest))) })
+  (version, plan) = database.read(request, state => {
+    (state.ledger_version, Frozen.of(plan_for(state, text, latest)))
+  })
 
   database.write(request, caller, (state, tx) => {
     access.permit(tx.role, :keep_books)
@@ -55,21 +56,23 @@ fn upload(caller: Staff<Text>, request: Request, body: http.Body) -> Response {
 }
 
 // An upload's changes, which are worked out before it holds up other writers.
-pub type Plan { renaming: Renaming?, revision: Revision }
+pub type Plan { renaming: Renaming?, revision: Revision, returns: List<Return> }
 
-pub fn plan_for(state: State, latest: Ledger) -> Plan {
+pub fn plan_for(state: State, text: Str, latest: Ledger) -> Plan {
   renaming = old_ids.renaming_for(state)
   changes = match renaming {
     some(renamed) => revision.compare(renamed.entries, latest.entries, latest.non_spending)
     none => books.revision_to(state, latest)
   }
 
-  Plan { renaming, revision: changes }
+  returns = old_ids.returns_in(text, changes.written, state)
+  Plan { renaming, revision: changes, returns }
 }
 
 pub inline fn carry_out(edit state: State, text: Str, plan: Plan) {
   if plan.renaming is some(renaming) { books.rename_entries(edit state, renaming) }
   books.replace_ledger(edit state, text, plan.revision)
+  books.resume_old_links(edit state, plan.returns)
 }
 
 fn read_ledger(text: Str) -> Ledger {

@@ -29,6 +29,32 @@ pub fn renaming_for(state: State) -> Renaming? {
   Renaming { entries, new_ids }
 }
 
+// Entries that are alike by today's rules, and the old ids among them that links are missing.
+pub data Return { entry_ids: List<Text>, missed: List<Id> }
+
+// Finds the entries of `text` that went missing under old ids. Only those that the upload writes
+// count, so a respelling brings nothing back.
+pub fn returns_in(text: Str, written: Entries, state: State) -> List<Return> {
+  missing = Set.of(state.receipts.all_by(it => it.undecided).values().flat_map(receipt => {
+    receipt.links
+      .filter(link => link.wait?.reason == :missing and is_old(link.entry_id))
+      .map(link => link.entry_id)
+  }))
+
+  // Such a link may wait for years, and most uploads needn't be read again for it.
+  dates = Set.of(missing.map(id => date_in(id)))
+  if not written.any((id, _) => dates.has(date_in(id))) { return [] }
+
+  pairs = pairs_in(text).filter(pair => written.has(pair.id))
+  pairs.group_by(pair => Text(pair.id.cut_last('-').0)).filter_map((_, alike) => {
+    missed = alike.filter_map(pair => pair.was).filter(was => missing.has(was.id))
+    if missed.is_empty() { return none }
+    Return { entry_ids: alike.map(pair => pair.id), missed: missed.sorted_by(was => was.id[..]) }
+  })
+}
+
+fn date_in(id: Str) -> Text { id.first_bytes("2027-01-05".size) }
+
 // Today's hashes are longer.
 const hash_bytes = 10
 
@@ -41,7 +67,7 @@ fn old_fingerprint_of(entry: Entry) -> Text {
   "{entry.date}-{codec.hex(hash[..hash_bytes])}"
 }
 
-data Id { id: Text, copies: Int }
+pub data Id { id: Text, copies: Int }
 data Pair { was: Id?, id: Text, entry: Entry }
 
 // Returns each entry that spends something, with the id that it would have had.

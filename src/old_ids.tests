@@ -61,7 +61,7 @@ fn saved_before(purchases: [Purchase], more: Str = "", short: Int = 0) -> State 
 // Saves a ledger as the route does, and expects that the rules allow it.
 fn upload(edit state: State, text: Str) {
   (before, latest) = (copy state, journal.read(text))
-  ledger_routes.carry_out(edit state, text, ledger_routes.plan_for(before, latest))
+  ledger_routes.carry_out(edit state, text, ledger_routes.plan_for(before, text, latest))
   var tx = saved_state.fake_tx("bea", Moment.epoch(), Role.bookkeeper.level)
   saved_state.run_rules(before, state, edit tx)
   expect tx.broken_rule is none and state.entries.all().to_map() == latest.entries
@@ -169,9 +169,61 @@ test "a link that's added during the first upload gets it refused, if it no long
   couponed = Purchase { ..fare, declared: "$-1" }
   text = couponed.text() + directive
   var state = saved_before([couponed], directive, short: 100)
-  plan = ledger_routes.plan_for(state, journal.read(text))
+  plan = ledger_routes.plan_for(state, text, journal.read(text))
   id = links_in(state)[0].entry_id
   books.unlink(edit state, id, id)
   _ = books.confirm(edit state, id, [Share { entry_id: id, cents: 400 }])
   expect ledger_routes.carry_out(edit state, text, plan) fails error.Error { status: 409, .. }
+}
+
+// ## Links that were missing their entries
+
+test "fares that were spelled two ways keep their links, as a deleted entry comes back" {
+  var state = saved_before(fares + [cafe])
+  upload_as_before(edit state, fares)
+  expect statuses(state) == ["missing", "confirmed", "confirmed", "confirmed"]
+  upload(edit state, text_of(fares + [cafe]))
+  expect has_every_link(state)
+  expect state.entries.all().to_map().all((id, entry) => state.supported_cents(id) == entry.cents)
+}
+
+test "every missing link is restored to a copy of its own, in that upload or a later one" (
+  drawn: List<Drawn>,
+  seed: u32,
+) {
+  var purchases = drawn.first_items(8).map(it => it.purchase()), rng = random.new(seed)
+  more = each("", directive)
+  var state = saved_before(purchases, more, short: 300)
+  groups = purchases.group_by(it => it.text()).values()
+  kept = groups.filter(_ => rng.below(2) == 0).flat_map(alike => alike)
+  upload_as_before(edit state, kept, more)
+  if each(false, true) { upload(edit state, text_of(kept) + more) }
+
+  var shuffled = copy state
+  upload(edit state, text_of(purchases) + more)
+  expect has_every_link(state, short: 300)
+  rng.shuffle(edit purchases)
+  upload(edit shuffled, more + text_of(purchases))
+  expect links_in(shuffled) == links_in(state)
+}
+
+test "a missing link isn't restored by a respelling, or before all of its copies are back" {
+  var state = saved_before(fares)
+  upload_as_before(edit state, fares[2..])
+  upload(edit state, text_of(fares[2..]))
+  links = links_in(state)
+  for purchases in [fares[..1], fares[1..]] {
+    upload(edit state, text_of(purchases))
+    expect links_in(state) == links and statuses(state) == ["missing", "missing", "confirmed"]
+  }
+
+  upload(edit state, text_of(fares))
+  expect has_every_link(state)
+}
+
+test "a respelling doesn't give a missing link the fare that stayed" {
+  var state = saved_before(fares[1..], short: 300)
+  upload_as_before(edit state, fares[2..])
+  upload(edit state, fare.text())
+  expect statuses(state) == ["missing", "confirmed"]
 }
