@@ -1,5 +1,8 @@
-import server/scenarios { anonymous }
-import ./household { new_person, bookkeeper, logged_in, post_receipt, with_server }
+import server/scenarios { TestClient, anonymous, start }
+import ./household {
+  bookkeeper, entry_ids, logged_in, new_person, post_links, post_receipt, put_ledger, spent,
+  with_server,
+}
 
 with scenarios
 
@@ -53,5 +56,51 @@ test "a new password replaces the one that the bookkeeper chose" {
     expect ann.post("/password", body).status() == 200
     expect anonymous().post("/login", "name=ann&password=ann+password", :form).status() == 401
     expect anonymous().post("/login", "name=ann&password=only+ann+knows", :form).status() == 200
+  })
+}
+
+// ## Removing a bookkeeper
+
+fn adding(name: Str) -> List<Text> {
+  ["BOOKKEEPER_NAME={name}", "BOOKKEEPER_PASSWORD={name} password"]
+}
+
+fn names_seen_by(client: TestClient) -> List<Text> {
+  people = client.get("/people")
+  List.filled_by(people.int_at("items.size"), i => people.text_at("items.{i}.name")).sorted()
+}
+
+test "whoever starts the server can replace the bookkeeper, and the books stay" {
+  with_server(() => {
+    bea = bookkeeper()
+    _ = put_ledger(bea, [spent("2027-01-05", "Shop", 5000)])
+    id = post_receipt(bea, "2027-01-05", "Shop", 5000).text_at("id")
+    linked = post_links(bea, id, [(entry_ids(bea)[0], 5000)])
+    start(["REMOVE_BOOKKEEPER=bea"])
+    expect names_seen_by(bea) == ["bea"]
+
+    for _ in 0..2 {
+      start(adding("cleo") + ["REMOVE_BOOKKEEPER=bea"])
+      expect bea.get("/people").status() == 401
+      expect anonymous().post("/login", "name=bea&password=bea+password", :form).status() == 401
+      cleo = logged_in("cleo")
+      expect cleo.get("/receipts/{id}").body == linked.body
+      expect cleo.get("/receipts/{id}/file").body == "a photo from Shop"
+      expect names_seen_by(cleo) == ["cleo"]
+    }
+
+    // Her old settings don't bring her back.
+    start(adding("bea") + ["REMOVE_BOOKKEEPER="])
+    expect names_seen_by(logged_in("cleo")) == ["cleo"]
+  })
+}
+
+test "that setting removes no family member, and no request removes a bookkeeper" {
+  with_server(() => {
+    _ = new_person("ann", "family")
+    start(adding("cleo") + ["REMOVE_BOOKKEEPER=ann"])
+    cleo = logged_in("cleo")
+    expect cleo.delete("/people/{cleo.get("/people").text_at("items.0.id")}").status() == 403
+    expect names_seen_by(cleo) == ["ann", "bea", "cleo"]
   })
 }
