@@ -1,4 +1,4 @@
-import server/scenarios { TestClient, anonymous, start }
+import server/scenarios { TestClient, anonymous, checkpoint, start }
 import ./household {
   bookkeeper, entry_ids, logged_in, new_person, post_links, post_receipt, put_ledger, spent,
   with_server,
@@ -102,5 +102,50 @@ test "that setting removes no family member, and no request removes a bookkeeper
     cleo = logged_in("cleo")
     expect cleo.delete("/people/{cleo.get("/people").text_at("items.0.id")}").status() == 403
     expect names_seen_by(cleo) == ["ann", "bea", "cleo"]
+  })
+}
+
+// The last two are never bookkeepers.
+const names = ["bea", "cleo", "dee@example.com", "ann", "nobody"]
+
+type Addable = Int where 0 <= it <= 2
+type Named = Int where 0 <= it <= 4
+data Restart { add: Addable, remove: Named, in_capitals: Bool }
+type Restarts = List<Restart> where it.size <= 4
+
+test "after any restarts there's a bookkeeper, and just those who were removed are shut out" (
+  restarts: Restarts,
+) {
+  set_time_limit(5m)
+  with_server(() => {
+    var clients: List<(Text, TestClient)> = [("ann", new_person("ann", "family"))]
+    var bookkeepers: List<Text> = ["bea"], ever_added = Set.of(bookkeepers)
+    for Restart { add, remove, in_capitals } in restarts {
+      for name in bookkeepers { clients.push((name, logged_in(name))) }
+      (added, removed) = (names[add], names[remove])
+      since = checkpoint()
+      setting = if in_capitals { removed.upper_ascii() } else { removed }
+      start(adding(added) + ["REMOVE_BOOKKEEPER={setting}"])
+      if not ever_added.has(added) { bookkeepers.push(added) }
+      ever_added.add(added)
+      is_removed = bookkeepers.has(removed) and bookkeepers.size > 1
+      if is_removed { bookkeepers.retain(name => name != removed) }
+
+      expect since.was_logged("removed nobody") == not is_removed
+      expect names_seen_by(logged_in(bookkeepers[0])) == (bookkeepers + ["ann"]).sorted()
+      for (name, client) in clients {
+        is_member = name == "ann" or bookkeepers.has(name)
+        expect client.get("/receipts").status() == if is_member { 200 } else { 401 }
+      }
+    }
+  })
+}
+
+test "whatever fails as a bookkeeper is replaced, the next start finishes it" {
+  with_server(() => {
+    bea = bookkeeper()
+    simulate(() => start(adding("cleo") + ["REMOVE_BOOKKEEPER=bea"]))
+    start([])
+    expect names_seen_by(logged_in("cleo")) == ["cleo"] and bea.get("/people").status() == 401
   })
 }
