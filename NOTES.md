@@ -4,7 +4,6 @@
 - **Which ledger format?** The spec says "plain text ledger". This reads the journal format of Ledger and hledger, in one file and one currency.
 - **Should a link follow an edit that may be another purchase?** It does. If one upload deletes Monday's coffee and adds Tuesday's, that looks like a moved date, and the receipt follows it. The alternative is to ask the bookkeeper about every change of date, amount or payee.
 - **What may family members see?** The spec only says that they upload. They see their own receipts, and neither the ledger nor anyone else's receipts. Two things are still told: how much of their own receipt is assigned, and that a file is a duplicate, even if someone else stored it with that date and total. So someone who has the very same file can test guesses at those. The alternative is to look for duplicates only among a person's own receipts, which lets one be assigned twice.
-- **Should a bookkeeper be replaceable?** A second can be added, but nobody can remove the first or end their sessions, even if their password is stolen.
 - **Who is the person that a link waits for?** The bookkeeper, who alone confirms, removes and decides links.
 - **One household or many?** A server keeps one household, with one ledger.
 
@@ -16,6 +15,7 @@
 5. A confirmed link is to an entry in the latest ledger, and no entry is supported by more than it spent.
 6. The accountant changes nothing, and only the bookkeeper changes the ledger or a link.
 7. Nobody sees a receipt or the ledger unless their role allows it.
+8. The household always has a bookkeeper, and only whoever starts the server can remove one.
 
 ## Other rules
 - An entry's spending is the sum of its postings to expense accounts. Entries that spend nothing, such as transfers and refunds, aren't listed and take no receipts.
@@ -45,4 +45,5 @@
 - A receipt gets up to 5 proposals, from entries dated 5 days before it to 30 days after. One that matches only the amount or only the merchant has to be within 5 days. Several charges are looked for among the merchant's 16 nearest. Two receipts may be offered the same entry. A link that waits gets proposals in the same way, for its own cents, so they may leave out a successor that it tied on.
 - A split may take a receipt past 100 links. It keeps them, but takes no more, even by a decision.
 - The reports count to the cent: a partly assigned receipt is listed as unused, and a partly supported entry as unsupported.
-- The bookkeeper chooses each person's first password, and can't reset it. Someone who forgets theirs is removed and added again, and then no longer sees their earlier receipts. Starting the server with a new `BOOKKEEPER_NAME` adds another bookkeeper.
+- The bookkeeper chooses each person's first password, and can't reset it. Someone who forgets theirs is removed and added again, and then no longer sees their earlier receipts. Starting the server with a new `BOOKKEEPER_NAME` adds another bookkeeper. A name works there only once, so it can't bring back one who was removed.
+- `REMOVE_BOOKKEEPER` matches a name in any case, as logging in does. The people that a removed bookkeeper added stay.

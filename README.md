@@ -8,6 +8,12 @@ An HTTP receipt store for one household. It attaches files to the entries of a p
 
 Those two settings create the bookkeeper, and are needed only at the first start. It listens on `HOST` and `PORT` (127.0.0.1:8080), and keeps everything in the folder `DATA` (data).
 
+To replace a bookkeeper, as when their login is stolen, start it with a new name and password, and the old name in `REMOVE_BOOKKEEPER`:
+
+    BOOKKEEPER_NAME=cleo BOOKKEEPER_PASSWORD='another password' REMOVE_BOOKKEEPER=bea tmp/main
+
+The old one's tokens and password stop working, and their receipts and all links stay. Then check `GET /people` for anyone that a thief added. If the name is unknown, isn't a bookkeeper's or is the only bookkeeper's, the server removes nobody, logs a warning and starts as usual.
+
 In another shell, log in, and upload a ledger and a receipt:
 
     url=127.0.0.1:8080

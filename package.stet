@@ -8,3 +8,6 @@ limits src/main.stet
   may edit ($DATA or data) including $MORE_DATA
   // A change that called this would be left out of the proofs of State.rules.
   nobody may use saved_state.Tx.skip_proof
+  // Only whoever starts the server can remove a bookkeeper.
+  only src/bookkeepers may use members.allowed_by_app
+  only src/main may use src/bookkeepers.stet

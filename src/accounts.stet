@@ -55,7 +55,7 @@ fn list_people(caller: SignedIn<Text>) -> People {
 data NewPerson is Json { name: Text, password: Text, role: Role }
 
 fn add_person(caller: Staff<Text>, request: Request, new: NewPerson) -> Response {
-  // A second bookkeeper couldn't be removed again, since nobody would outrank them.
+  // Only whoever starts the server adds and removes bookkeepers.
   error.check(new.role != :bookkeeper, "the role has to be family or accountant")
   password = members.hash_password(new.password, database)
   database.write(request, caller, (_, tx) => {

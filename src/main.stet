@@ -12,6 +12,7 @@ import server/members
 import server/saved_state
 import ./access { Role }
 import ./accounts
+import ./bookkeepers
 import ./ledger_routes
 import ./link_routes
 import ./privacy
@@ -36,6 +37,7 @@ pub fn main() {
   system.private_file_modes()  // so that this machine's other users can't read what it saves
   host = settings.host("HOST") else "127.0.0.1"
   port = settings.port("PORT") else 8080
+  to_remove = settings.text("REMOVE_BOOKKEEPER")
   http_config = http.Config {
     max_body: 65_536,
     staff_role: Role.bookkeeper.level,
@@ -52,6 +54,7 @@ pub fn main() {
       database,
       Role.bookkeeper.level,
     )
+    if to_remove is some(name) { bookkeepers.remove(name) }
     cores.each(config.core_count(port), _ => {
       http.serve(
         host,
