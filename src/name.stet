@@ -2,10 +2,10 @@
 // way.
 import unicode
 
-// `words` and `numbers` are sorted, and keep their repeats. `letters` is the words run together, as
-// they were written. `mask` has a bit for each word, which tells most names apart without comparing
-// any text.
-pub type Name { words: List<Text>, numbers: List<Text>, letters: Text, mask: u64 }
+// `words` and `numbers` are sorted, with their repeats, and joined by spaces, since lists of short
+// texts would take many times the memory. `letters` is the words run together, as they were
+// written. `mask` has a bit for each word, which tells most names apart without comparing any text.
+pub type Name { words: Text, numbers: Text, letters: Text, mask: u64 }
 
 // Case, accents and punctuation are dropped, so "JOE'S CAFÉ #12" is "joes cafe", with the
 // number 12.
@@ -18,12 +18,11 @@ pub fn Name.new(text: Str) -> Name {
     plain.push_char(if unicode.is_letter(c) or (is_in_word and is_mark(c)) { c } else { ' ' })
   }
 
-  var words: List<Text> = plain.words().map(word => Text(word))
-  letters = words.join("")
-  words.sort()
+  words = plain.words().list()
   var mask: u64 = 0
   for word in words { mask |= u64(1) << (word.bytes.sum(byte => Int(byte)) % 64) }
-  Name { words, numbers: digits.words().map(number => Text(number)).sorted(), letters, mask }
+  numbers = digits.words().list().sorted().join(" ")
+  Name { words: words.sorted().join(" "), numbers, letters: words.join(""), mask }
 }
 
 // Many scripts write their vowels as marks on a letter, so a mark is part of its word.
@@ -56,13 +55,20 @@ fn Name.agrees_in_words(self, other: Name, counts_repeats: Bool) -> Bool {
 
 // An upload may compare a hundred million pairs. Both lists are sorted, so this takes one pass, and
 // stops at the first word that's missing.
-fn has_all(words: [Text], wanted: [Text], counts_repeats: Bool) -> Bool {
+fn has_all(words: Str, wanted: Str, counts_repeats: Bool) -> Bool {
   if counts_repeats and wanted.size > words.size { return false }
-  var at: Size = 0
-  for word in wanted {
-    while at < words.size and words[at] < word { at += 1 }
-    if at >= words.size or words[at] != word { return false }
-    if counts_repeats { at += 1 }
+  var rest = words
+  for word in wanted.words() {
+    loop {
+      (first, after) = rest.cut(' ')
+      if first == word {
+        if counts_repeats { rest = after else "" }
+        break
+      }
+
+      if first > word { return false }
+      rest = after else return false
+    }
   }
 
   true

@@ -64,6 +64,12 @@ fn long_payee(edit rng: random.Rng) -> Text {
   "SEPA DIRECT DEBIT {words.join(" ")}"
 }
 
+// Every one of a name's words and numbers is kept for comparing, however short.
+fn payee_of_digits(edit rng: random.Rng) -> Text {
+  word = List.filled_by(5, _ => 'a' + u8(rng.below(26))).utf8_lossy()
+  "{word} {List.filled_by(132, _ => "{rng.below(10)}").join(" ")}"
+}
+
 fn main() {
   url = settings.url("URL") else panic("URL isn't set")
   var api = web.Client { site: web.site(url) }, server = start()
@@ -94,6 +100,11 @@ fn main() {
   for days_later in [0, 1] {
     var rng = random.new(1)
     upload_ledger(api, () => long_payee(edit rng), days_later)
+  }
+
+  for days_later in [0, 1] {
+    var rng = random.new(1)
+    upload_ledger(api, () => payee_of_digits(edit rng), days_later)
   }
 
   // On Windows, :term is a kill.
