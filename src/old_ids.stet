@@ -35,6 +35,8 @@ pub data Return { entry_ids: List<Text>, missed: List<Id> }
 // Finds the entries of `text` that went missing under old ids. Only those that the upload writes
 // count, so a respelling brings nothing back.
 pub fn returns_in(text: Str, written: Entries, state: State) -> List<Return> {
+  claim if written.is_empty() { result.is_empty() }
+
   missing = Set.of(state.receipts.all_by(it => it.undecided).values().flat_map(receipt => {
     receipt.links
       .filter(link => link.wait?.reason == :missing and is_old(link.entry_id))
