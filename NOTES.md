@@ -1,11 +1,8 @@
 # Notes
 
 ## Open questions
-- **Which ledger format?** The spec says "plain text ledger". This reads the journal format of Ledger and hledger, in one file and one currency.
-- **Should a link follow an edit that may be another purchase?** It does. If one upload deletes Monday's coffee and adds Tuesday's, that looks like a moved date, and the receipt follows it. The alternative is to ask the bookkeeper about every change of date, amount or payee.
-- **What may family members see?** The spec only says that they upload. They see their own receipts, and neither the ledger nor anyone else's receipts. Two things are still told: how much of their own receipt is assigned, and that a file is a duplicate, even if someone else stored it with that date and total. So someone who has the very same file can test guesses at those. The alternative is to look for duplicates only among a person's own receipts, which lets one be assigned twice.
-- **Who is the person that a link waits for?** The bookkeeper, who alone confirms, removes and decides links.
-- **One household or many?** A server keeps one household, with one ledger.
+- **Should `$4.000` be accepted as spending?** A needed amount with a third decimal place is refused, even if that's a zero, since `1.500 EUR` may mean fifteen hundred. So a formatter that pads to three places gets 422, and changes no link. In an amount that isn't needed, such zeros are no edit.
+- **Does `commodity 1,000 TND` show a decimal comma?** It's taken not to, since that comma may mark thousands, though hledger reads it as a decimal one. Write `1.000,000` or `1000,000` to get the refusal.
 
 ## Rules that must always hold
 1. The amounts assigned from a receipt never add up to more than its total, in whole cents.
@@ -16,24 +13,28 @@
 6. The accountant changes nothing, and only the bookkeeper changes the ledger or a link.
 7. Nobody sees a receipt or the ledger unless their role allows it.
 8. The household always has a bookkeeper, and only whoever starts the server can remove one.
+9. Respelling amounts, or moving declarations, never changes a link.
 
 ## Other rules
+- A server keeps one household, with one ledger. That's a journal of Ledger or hledger, in one file and one currency.
+- Family members see their own receipts, and neither the ledger nor anyone else's receipts. They're told how much of their own receipt is assigned.
+- A link waits for the bookkeeper, who alone confirms, removes and decides links.
 - An entry's spending is the sum of its postings to expense accounts. Entries that spend nothing, such as transfers and refunds, aren't listed and take no receipts.
 - The expense accounts are `Expenses` and `Expense`, in any case, those that an `account` directive tags `type: X` or `type: Expense`, and all of their subaccounts. The tag may be in any case, on the directive's line or in an indented comment under it, and the directive anywhere in the file. A declared name has to match exactly, and other types are ignored, even on a subaccount.
-- A ledger that can't be read exactly is refused whole, with the line: `include` and other directives that change entries (such as an `alias` for an expense account), dates with no year, decimal commas, fractions of a cent, unit prices (`@`) on spending, and spending in a second currency.
+- A ledger that can't be read exactly is refused whole, with the line: `include` and other directives that change entries (such as an `alias` for an expense account), dates with no year, decimal commas, a third decimal place, unit prices (`@`) on spending, and spending in a second currency.
 - A comma marks thousands, unless a `commodity` directive or its `format` line, anywhere in the file, shows that currency with a decimal comma, as in `1.000,000` or `1000,00`. Then a needed amount in it that has a comma is refused, with its line.
 - A ledger is also refused for a slip that could hide spending: an indented date, an expense's posting under a directive, a carriage return inside a line, a no-break or invisible space in an account, or a typographic minus or arithmetic in an amount that's needed.
 - Budgets (`~`), automated postings (`=`), virtual postings and second dates are ignored. So is a `comment` block, which runs to the end of the file if nothing ends it. Whether entries balance isn't checked.
 - Spacing, the order of postings, status marks (`*`, `!`) and balance assertions aren't part of an entry, so changing them isn't an edit. A note under a posting belongs to that posting.
 - Nor is an amount's spelling: its spaces, needless zeros and thousands commas, and which side the currency is on. That goes for any posting, and for its prices. Entries are listed with one standard spelling, such as `$-1204.50` or `20.00 EUR`. Filling in an amount that was left out is an edit.
 - Entries that were saved before amounts had a standard spelling get new ids at the next upload, which also lists any spending in declared accounts. Their confirmed links go with them, unless a declared account now lowers an entry below its links. A link that waits keeps its old id. If its entry is missing, that has to come back spelled as it was.
-- The same file can't be stored twice with the same date and total.
+- The same file can't be stored twice with the same date and total, even by different people. So someone who has the very same file can test guesses at those.
 - A removed member's receipts are kept.
 - Of two ledger uploads that overlap, one may get 409 `ledger_changed`, and can be sent again.
 - A family member can correct or delete their own receipt until it has a link. After that only the bookkeeper can correct it, and nobody can delete it until its links are removed.
 - A link that waits still counts against its receipt's total, but supports no entry.
 - Entries that are exactly alike can't be told apart. Adding another changes no link, but if one of them is edited or deleted, the links to all of them wait.
-- An entry's successor has to be new in the same upload, be dated within 5 days of it, and keep two of its date, amount and payee. A respelled payee counts as kept.
+- An entry's successor has to be new in the same upload, be dated within 5 days of it, and keep two of its date, amount and payee. A respelled payee counts as kept. A link follows such an edit even if it may be another purchase.
 - A payee is respelled, in an edit or a split, if one name has all the words of the other, or the same letters, ignoring case, accents and punctuation. If both have numbers (runs of digits), either one must also have all the numbers of the other. A repeated word or number counts each time. The vowel signs of scripts such as Devanagari aren't accents. Proposals compare names in the same way, but ignore numbers and repeats.
 - One successor is better than another only if it changed less in some way and more in none. So a moved date ties with a changed amount, and one day's move ties with three. Accounts and notes only break ties between successors that are otherwise changed alike.
 - A link also waits if another edited entry has as good a claim to its successor, or if the successor spent less than its links assign. If it spent more, the link keeps its amount.

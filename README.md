@@ -62,7 +62,7 @@ The bookkeeper may use them all. The accountant may use every GET. Family member
 | `GET /reports/unused` | Receipts that aren't fully assigned |
 | `GET /reports/decisions` | Links that wait, each with its reason and with proposals |
 
-Amounts are whole cents. A list is `{items, next}`: pass `next` as `cursor` for the following page, with a `limit` of up to 200. An error is `{error, message}`. An entry's id comes from what it says, so an edit gives it a new one.
+Amounts are whole cents. A list is `{items, next}`: pass `next` as `cursor` for the following page, with a `limit` of up to 200. An error is `{error, message}`. An entry's id comes from what it says, so an edit gives it a new one, but respelling an amount doesn't. Entries that were saved before that was so get new ids once, at the next upload, and keep their links.
 
 A link waits because its entry is `missing`, its successor is `ambiguous`, the entry was `lowered` below its links, or the entry was `split` and the link was for only part of it. NOTES.md has the exact rules for ledgers, successors and proposals.
 
@@ -76,16 +76,22 @@ Two extreme uploads are refused, and change nothing: one that takes 30 seconds (
 ### Proved, for every input
 **Totals.** The amounts assigned from a receipt, including those that wait, never exceed its total. No ledger upload removes a receipt, or changes its file, its details or the sum that's assigned from it.
 
-**Reordering.** If a new ledger has the same entries as the old one, no receipt or link changes. That reordering the text gives the same entries is only tested.
+**Reordering.** If a new ledger has the same entries as the old one, no receipt or link changes. That reordering the text, respelling its amounts or moving its declarations gives the same entries is only tested.
 
 **Ties.** When an edited entry has two equally good successors, every link to it waits with all of its cents, on every receipt. The exception is an entry that was clearly split. A link follows an edit only if that's better than every other edit and split among the new entries, and is divided only if there's just one way to split. No two entries get the same successor. A link that waits stays as it is, except that one whose entry was missing may be confirmed again, for the same entry and cents.
 - In the proof, only entries that spend can be successors. That a link waits when its entry may have stopped spending is only tested.
-- The proof takes two things from the code, which are only tested: when two names are one merchant's, and when one change is smaller than another.
+- The proof takes two things from the code, which are only tested: when one name is a respelling of another, and when one change is smaller than another.
 - It would allow a link to wait needlessly. That a clear edit or split is followed is only tested. So is which of two edited entries gets a successor that both could claim, and when a link that waits is restored.
 
 **Links fit the ledger.** An upload saves just the entries that were read from it. If the links fitted the old ledger, then each confirmed link is to an entry in the new one, and no entry is supported by more than it spent. Every other route keeps that true, and a new link is refused only if it doesn't fit, is already there, or would be its receipt's 101st.
 - That a decision which fits is carried out, and changes no other link, is only tested. That removing a link removes no other is proved.
 - The proof supposes that the ledger wasn't replaced between an upload's comparing it and saving. A version number sees to that, and is only tested.
+
+**Old ids.** Giving saved entries their new ids loses no receipt and no assigned cent. Nor does restoring a link that went missing under an old id, which also keeps the links fitting.
+- That either finds the right entry is only tested. That the links fit after the renaming is checked as it's saved. The three paragraphs above are about the rest of such an upload.
+
+**A bookkeeper remains.** The test that allows a bookkeeper's removal passes only if there's another. The compiler lets only `main` call the code that removes one.
+- That the removal follows that test, and that the library refuses a request to remove a bookkeeper, are only tested.
 
 **Who changes what.** Only the bookkeeper changes the ledger or a link. A family member changes only their own unlinked receipts, and the accountant changes no receipt.
 
@@ -99,7 +105,9 @@ The proofs trust the server library's sign-in and storage.
 A change is refused unless the confirmed links that it touches fit the ledger. This backs up the proof above, and uses the totals that the store's index keeps. That those agree with the links is only tested.
 
 ### Only tested
-- **Reading the ledger.** Drawn entries are written in random orders and layouts, with directives, comments, balances and notes, and have to give the same ids and their known spending. A damaged journal that's accepted has to spend what a plain reader finds in it, and one with a lookalike character or a misplaced line has to spend just what was written.
+- **Reading the ledger.** Drawn entries are written in random orders and layouts, with declared accounts, other directives, comments, balances, notes and any spelling of their amounts, and have to give the same ids and their known spending. A damaged journal that's accepted has to spend what a plain reader finds in it, and one with a lookalike character or a misplaced line has to spend just what was written. Commas are tried under `commodity` directives of many forms.
 - **Following edits.** Random uploads to a crowded ledger are compared, link for link, with a plain model of NOTES.md. Other tests make edits, splits and ties whose right outcome is known, and check that no entry takes a successor that a waiting one could claim.
+- **Data with old ids.** Drawn ledgers are saved with those, and every link that fits has to be kept or restored, on an entry of its own.
+- **Removing a bookkeeper.** Random restarts add and remove them, and just those who were removed have to be shut out.
 - **Who may read what.** Every route is tried by every role. A family member also tries them all in pairs of worlds that differ only in the ledger, a link or someone else's receipt, and has to be sent the same bytes.
 - Proposals, the reports, managing people, simultaneous requests, and surviving crashes and disk faults.
