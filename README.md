@@ -90,7 +90,7 @@ Two extreme uploads are refused, and change nothing: one that takes 30 seconds (
 **Old ids.** Giving saved entries their new ids loses no receipt and no assigned cent. Nor does restoring a link that went missing under an old id, which also keeps the links fitting.
 - That either finds the right entry is only tested. That the links fit after the renaming is checked as it's saved. The three paragraphs above are about the rest of such an upload.
 
-**A bookkeeper remains.** The test that allows a bookkeeper's removal passes only if there's another. The compiler lets only `main` call the code that removes one.
+**A bookkeeper remains.** The test that allows a bookkeeper's removal passes only if there's another. The compiler lets only src/main.stet call the code that removes one.
 - That the removal follows that test, and that the library refuses a request to remove a bookkeeper, are only tested.
 
 **Who changes what.** Only the bookkeeper changes the ledger or a link. A family member changes only their own unlinked receipts, and the accountant changes no receipt.
