@@ -111,6 +111,11 @@ test "spending isn't hidden or moved by a slip that's hard to see" {
   expect refusal(text)?.0 == line
 }
 
+test "a space before a tag's colon doesn't hide a declared account's spending" {
+  expect spending("account Aus ;type :x\n" + coffee.replace("Expenses", "Aus"))
+    == ["2027-01-05 Cafe 400"]
+}
+
 test "moving money from one expense account to another spends nothing" {
   moved = "2027-01-06 Wrong account\n  Expenses:Work  $4\n  Expenses:Coffee\n"
   expect spending(coffee + moved) == ["2027-01-05 Cafe 400"]

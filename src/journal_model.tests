@@ -59,7 +59,8 @@ fn declared_expenses(text: Str) -> List<Text> {
 
     for tag in (comment else "").lower_ascii().split(',') {
       (label, value) = tag.cut(':')
-      if " {label}".ends_with(" type") and (value else "").trim() is "x" | "expense" {
+      if " {label.trim().replace("\t", " ")}".ends_with(" type")
+          and (value else "").trim() is "x" | "expense" {
         found.push(account)
       }
     }
