@@ -252,6 +252,8 @@ proof fn holds_of_entries(
       prove positions_of(others, arrivals).all(at => best.parts.has(at))
     }
 
+    // Without this step, the search is slow.
+    prove every id, _ in arrived { ids.has(id) or not best.parts.has(position_of(id, arrivals)) }
     prove is_best_split(was, ids, arrived)
   }
 
