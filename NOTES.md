@@ -1,8 +1,8 @@
 # Notes
 
 ## Open questions
-- **Should `$4.000` be accepted as spending?** A needed amount with a third decimal place is refused, even if that's a zero, since `1.500 EUR` may mean fifteen hundred. So a formatter that pads to three places gets 422, and changes no link. In an amount that isn't needed, such zeros are no edit.
-- **Does `commodity 1,000 TND` show a decimal comma?** It's taken not to, since that comma may mark thousands, though hledger reads it as a decimal one. Write `1.000,000` or `1000,000` to get the refusal.
+- **Does an entry "spend in" an account that it only refunds?** It's taken to: any posting to an expense account meets an exemption's `account`. So exempting `Expenses:Coupons` lowers what another exemption excuses of the same entry, as the ticket's "never below zero" suggests.
+- **What is a posting worth if its amount can't be read?** When one expense leaves out its amount, a ledger is accepted even if another says `20 EUR` or `2 KG @ $3`. Only the sum of such postings is known, so it's exempt only if all of them are covered.
 
 ## Rules that must always hold
 1. The amounts assigned from a receipt never add up to more than its total, in whole cents.
@@ -10,10 +10,13 @@
 3. When an edited entry has two equally good successors, the link waits for a person.
 4. No ledger upload loses a receipt, its file, or a cent that was assigned from it.
 5. A confirmed link is to an entry in the latest ledger, and no entry is supported by more than it spent.
-6. The accountant changes nothing, and only the bookkeeper changes the ledger or a link.
-7. Nobody sees a receipt or the ledger unless their role allows it.
+6. The accountant changes nothing, and only the bookkeeper changes the ledger, a link, an exemption or a waiver.
+7. Nobody sees a receipt, the ledger, an exemption or a waiver unless their role allows it.
 8. The household always has a bookkeeper, and only whoever starts the server can remove one.
 9. Respelling amounts, or moving declarations, never changes a link.
+10. Each cent of an entry is exactly one of supported, waived, exempt or unsupported.
+11. No upload adds to the waivers' cents, counting those that wait.
+12. Excusing spending never changes a receipt, a link or a proposal.
 
 ## Other rules
 - A server keeps one household, with one ledger. That's a journal of Ledger or hledger, in one file and one currency.
@@ -22,12 +25,13 @@
 - An entry's spending is the sum of its postings to expense accounts. Entries that spend nothing, such as transfers and refunds, aren't listed and take no receipts.
 - The expense accounts are `Expenses` and `Expense`, in any case, those that an `account` directive tags `type: X` or `type: Expense`, and all of their subaccounts. The tag may be in any case, on the directive's line or in an indented comment under it, and the directive anywhere in the file. A declared name has to match exactly, and other types are ignored, even on a subaccount.
 - A ledger that can't be read exactly is refused whole, with the line: `include` and other directives that change entries (such as an `alias` for an expense account), dates with no year, decimal commas, a third decimal place, unit prices (`@`) on spending, and spending in a second currency.
-- A comma marks thousands, unless a `commodity` directive or its `format` line, anywhere in the file, shows that currency with a decimal comma, as in `1.000,000` or `1000,00`. Then a needed amount in it that has a comma is refused, with its line.
+- A comma marks thousands, unless a `commodity` directive or its `format` line, anywhere in the file, shows that currency with a decimal comma, as in `1.000,000` or `1000,00`. Then a needed amount in it that has a comma is refused, with its line. `commodity 1,000 TND` shows thousands, and not a decimal comma.
+- A needed amount with a third decimal place is refused even if that's a zero, as in `$4.000`, since `1.500 EUR` may mean fifteen hundred. In an amount that isn't needed, such zeros are no edit.
 - A ledger is also refused for a slip that could hide spending: an indented date, an expense's posting under a directive, a carriage return inside a line, a no-break or invisible space in an account, or a typographic minus or arithmetic in an amount that's needed.
 - Budgets (`~`), automated postings (`=`), virtual postings and second dates are ignored. So is a `comment` block, which runs to the end of the file if nothing ends it. Whether entries balance isn't checked.
 - Spacing, the order of postings, status marks (`*`, `!`) and balance assertions aren't part of an entry, so changing them isn't an edit. A note under a posting belongs to that posting.
 - Nor is an amount's spelling: its spaces, needless zeros and thousands commas, and which side the currency is on. That goes for any posting, and for its prices. Entries are listed with one standard spelling, such as `$-1204.50` or `20.00 EUR`. Filling in an amount that was left out is an edit.
-- Entries that were saved before amounts had a standard spelling get new ids at the next upload, which also lists any spending in declared accounts. Their confirmed links go with them, unless a declared account now lowers an entry below its links. A link that waits keeps its old id. If its entry is missing, that has to come back spelled as it was.
+- Entries that were saved before amounts had a standard spelling get new ids at the next upload, which also lists any spending in declared accounts. Their confirmed links and waivers go with them, unless a declared account now lowers an entry below those. A link that waits keeps its old id. If its entry is missing, that has to come back spelled as it was.
 - The same file can't be stored twice with the same date and total, even by different people. So someone who has the very same file can test guesses at those.
 - A removed member's receipts are kept.
 - Of two ledger uploads that overlap, one may get 409 `ledger_changed`, and can be sent again.
@@ -45,6 +49,14 @@
 - A receipt has one confirmed link to an entry. A decision adds to a link that's already there, but a new link is refused, so that a repeated request can't count twice. If two of a receipt's links wait for the same entry, one decision replaces both.
 - A receipt gets up to 5 proposals, from entries dated 5 days before it to 30 days after. One that matches only the amount or only the merchant has to be within 5 days. Several charges are looked for among the merchant's 16 nearest. Two receipts may be offered the same entry. A link that waits gets proposals in the same way, for its own cents, so they may leave out a successor that it tied on.
 - A split may take a receipt past 100 links. It keeps them, but takes no more, even by a decision.
-- The reports count to the cent: a partly assigned receipt is listed as unused, and a partly supported entry as unsupported.
+- The reports count to the cent: a partly assigned receipt is listed as unused, and an entry as unsupported while any of it is neither supported, waived nor exempt.
+- An exemption applies to each entry that meets all of its conditions. Its `account` has to match exactly, case included, and covers only postings to expense accounts. Its `payee` ignores case in any script, but not accents or spacing. `tip_percent` looks at the receipts alone, and not at a waiver.
+- An entry's exempt cents are the sum of its covered postings, each counted once, but never below zero or above what its receipts and waiver leave. A posting is worth the amount or the cost (`@@`) that's listed for it, and one with no amount is worth the rest.
+- An entry's `excuses` name every exemption that applies, even one that has nothing left to cover.
+- An upload carries a waiver as it does a link, by the rules above. The first part of a divided waiver keeps its id, and every part keeps its note. A waiver that waits excuses nothing.
+- A waiver waits as `lowered` if its successor has no room for both it and the old entry's links, even if those wait too.
+- Links are restored before waivers. An entry has one confirmed waiver, so of those that are missing it, the oldest that fits is restored, and none is if another has followed an edit there.
+- A link that's confirmed, decided or restored onto waived cents shrinks the waiver to what the receipts leave, and removes it at zero. Removing the link doesn't bring it back.
+- Proposals take no notice of excuses, so a charge's `unsupported_cents` there is all that its receipts leave.
 - The bookkeeper chooses each person's first password, and can't reset it. Someone who forgets theirs is removed and added again, and then no longer sees their earlier receipts. Starting the server with a new `BOOKKEEPER_NAME` adds another bookkeeper. A name works there only once, so it can't bring back one who was removed.
 - `REMOVE_BOOKKEEPER` matches a name in any case, as logging in does. The people that a removed bookkeeper added stay.
