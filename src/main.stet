@@ -13,6 +13,7 @@ import server/saved_state
 import ./access { Role }
 import ./accounts
 import ./bookkeepers
+import ./exemption_routes
 import ./ledger_routes
 import ./link_routes
 import ./privacy
@@ -25,6 +26,7 @@ fn add_routes(edit router: http.Router<Text>) {
   receipt_routes.add_routes(edit router)
   ledger_routes.add_routes(edit router)
   link_routes.add_routes(edit router)
+  exemption_routes.add_routes(edit router)
   report_routes.add_routes(edit router)
   router.health("/healthz", () => true)
 }

@@ -66,6 +66,10 @@ fn set_up_household(name: Str) -> Customer {
   _ = bea.delete("/receipts/{id}/links/{ids[2]}")
   _ = post_links(bea, id, [(ids[2], 1)])
   _ = bea.get("/entries/{ids[3]}")
+  _ = bea.post(
+    "/exemptions",
+    json.object().put("note", "{name} tips").put("tip_percent", 100).finish(),
+  )
 
   Customer {
     people: [bea, family, accountant],

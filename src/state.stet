@@ -5,6 +5,7 @@ import time
 import server/saved_state { Tx }
 import server/store
 import ./access { Role }
+import ./exemption { Exemption }
 import ./ledger { Entry }
 import ./receipt { Receipt }
 
@@ -51,6 +52,8 @@ pub type State {
 
   // Its one row is the latest ledger, by version. A plain field would be copied by every change.
   pub ledger_text: store.Table<Int, Text> = store.Table(),
+
+  pub exemptions: store.Table<Text, Exemption> = store.Table(),  // Their ids sort oldest first.
 }
 
 pub State is store.Tables
@@ -123,7 +126,7 @@ pub State is saved_state.Stored {
   // This runs after every change, whichever route made it. If a rule is broken, nothing is saved.
   fn rules(before: State, after: State, edit tx: Tx) {
     // A new table won't compile until it's listed here.
-    State { receipts, entries, ledger_version, ledger_text } = after
+    State { receipts, entries, ledger_version, ledger_text, exemptions } = after
 
     is_bookkeeper = tx.role == Role.bookkeeper.level
     is_family = tx.role == Role.family.level
@@ -134,6 +137,11 @@ pub State is saved_state.Stored {
     kept_ledger =
       tx.keeps_rule("only the bookkeeper changes the ledger", is_bookkeeper or keeps_ledger)
     proved require kept_ledger
+
+    keeps_excuses = exemptions.all_changes(before.exemptions, (_, _, _) => false)
+    kept_excuses =
+      tx.keeps_rule("only the bookkeeper excuses spending", is_bookkeeper or keeps_excuses)
+    proved require kept_excuses
 
     only_own_receipts = receipts.all_changes(before.receipts, (_, was, now) => {
       is_bookkeeper

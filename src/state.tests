@@ -62,6 +62,12 @@ test "only the bookkeeper changes the ledger" {
   expect is_allowed("ann", role, state => state.ledger_version += 1) == is_bookkeeper
 }
 
+test "only the bookkeeper excuses spending" {
+  role = each(Role.all)
+  fares = Exemption { note: "fares", up_to_cents: 290 }
+  expect is_allowed("ann", role, state => state.exemptions.put("x", fares)) == (role == :bookkeeper)
+}
+
 test "confirmed links are to entries that spent at least as much" {
   expect is_allowed("bea", :bookkeeper, state => add_link(edit state, "r", "e", 400))
   expect not is_allowed("bea", :bookkeeper, state => add_link(edit state, "r", "e", 401))

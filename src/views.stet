@@ -1,8 +1,9 @@
-// Receipts and entries as clients see them. These are apart from the stored types, so that a new
-// stored field isn't sent by accident.
+// Receipts, entries and excuses as clients see them. These are apart from the stored types, so that
+// a new stored field isn't sent by accident.
 import json { Json }
 import time
 import ./access
+import ./exemption { Exemption }
 import ./ledger { Entry, Posting }
 import ./link { FormerEntry, Link, Reason }
 import ./receipt { Details, Receipt }
@@ -69,4 +70,18 @@ pub fn of_entry(state: State, id: Str, entry: Entry) -> EntryView {
   unsupported_cents = cents - state.supported_cents(id)
   receipt_ids = state.receipts_linked_to(id)
   EntryView { id, date, payee, cents, unsupported_cents, receipt_ids, postings, notes }
+}
+
+pub data ExemptionView is Json {
+  id: Text,
+  note: Text,
+  account: Text?,
+  payee: Text?,
+  up_to_cents: Int?,
+  tip_percent: Int?,
+}
+
+pub fn of_exemption(id: Str, exemption: Exemption) -> ExemptionView {
+  Exemption { note, account, payee, up_to_cents, tip_percent } = exemption
+  ExemptionView { id, note, account, payee, up_to_cents, tip_percent }
 }

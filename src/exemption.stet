@@ -1,0 +1,22 @@
+// A standing rule that some spending needs no receipt.
+import json { Json }
+import ./money { Cents }
+
+// Says why spending is excused.
+pub type Note = Text where not it.is_blank() and it.char_count() <= 200
+
+pub type Pattern = Text where not it.is_blank()
+pub type Percent = Int where 1 <= it <= 100
+
+// It applies to each entry that meets all of the conditions that it has.
+pub data Exemption {
+  note: Note,
+  account: Pattern? = none,
+  payee: Pattern? = none,
+  up_to_cents: Cents? = none,
+  tip_percent: Percent? = none,
+}
+
+pub Exemption is Json
+
+pub fn Exemption.has_condition(self) -> Bool { self != Exemption { note: @note } }
