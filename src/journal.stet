@@ -70,6 +70,37 @@ pub fn read_both_ways(text: Str) -> List<BothWays> {
   })
 }
 
+// This refuses nothing either. It's for a ledger that was saved.
+pub fn declarations_in(text: Str) -> Declarations {
+  read_directives(blocks_of(text).directives) catch _ { Declarations {} }
+}
+
+// A posting to an expense account. `cents` is none if its amount was left out. If one was, the
+// others weren't needed to read the entry, so they too may be unreadable, or in another currency.
+pub data Expense { account: Text, cents: Int? }
+
+// `declared` has to be what the entry was read with.
+pub fn expenses_of(entry: Entry, declared: Declarations) -> List<Expense> {
+  expenses = entry.postings.filter(it => declared.is_expense(it.account))
+
+  // As in `amount_spent`, the other postings give the currency if they gave the sum.
+  is_stated = expenses.all(it => not it.amount.is_empty())
+  basis = entry.postings.first_where(it => declared.is_expense(it.account) == is_stated)
+  currency = if basis is some(posting) { saved_cost(posting)?.currency } else { none }
+  expenses.map(posting => {
+    amount = saved_cost(posting)
+    cents = if amount?.currency == currency { amount?.cents } else { none }
+    Expense { account: posting.account, cents }
+  })
+}
+
+// A standard spelling has no decimal comma, so this needs no declarations.
+fn saved_cost(posting: Posting) -> Amount? {
+  cost(PostingLine { number: 0, posting, has_balance: false, notes: [] }, Declarations {}) catch _ {
+    none
+  }
+}
+
 // ## Lines
 
 data Line { number: Int, text: Str }

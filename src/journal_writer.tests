@@ -76,6 +76,22 @@ pub fn spending_of(drawn: [Drawn]) -> List<Text> {
   lines.sorted()
 }
 
+// Returns each of the entry's postings to an expense account, and its worth unless that's left out.
+pub fn expenses_of(entry: Drawn) -> List<(Text, Int?)> {
+  var found = List<(Text, Int?)>()
+  if entry.payer is some(payer) and payer.is_expense {
+    paid = -entry.items.sum(item => item.price.cents)
+    found.push((payer.text, if entry.unstated == 0 { none } else { paid }))
+  }
+
+  for at, Item { account, price, .. } in entry.items {
+    if not account.is_expense { continue }
+    found.push((account.text, if entry.unstated == at + 1 { none } else { price.cents }))
+  }
+
+  found
+}
+
 // Each call gives the same entries in another order and layout.
 pub fn write(drawn: [Drawn], edit rng: Rng) -> Text {
   var blocks = declared_expenses.map(account => "account {account}{pick(expense_tags, edit rng)}")
