@@ -20,3 +20,13 @@ pub data Exemption {
 pub Exemption is Json
 
 pub fn Exemption.has_condition(self) -> Bool { self != Exemption { note: @note } }
+
+// Whether an entry that spent this much, with this much supported, meets the conditions on those.
+pub fn Exemption.allows_amounts(self, spent: Int, supported: Int) -> Bool {
+  if @up_to_cents is some(most) and spent > most { return false }
+  if @tip_percent is some(percent) {
+    100 * (spent - supported) <= percent * supported
+  } else {
+    true
+  }
+}

@@ -1,0 +1,83 @@
+// Works out which exemptions apply to an entry, and how much of its spending they cover.
+import unicode
+import ./declarations { Declarations }
+import ./exemption { Exemption }
+import ./journal { Expense }
+import ./ledger { Entry }
+
+// All of the exemptions, ready to be tried on many entries. Each of `payees` is an exemption's
+// own, in folded case.
+pub type Policy { exemptions: List<Exemption>, payees: List<Text?>, declared: Declarations }
+
+// `read_declared` gives what the entries were read with. That may be slow, so it's called only if
+// accounts matter.
+pub fn Policy.new(take exemptions: List<Exemption>, read_declared: fn() -> Declarations) -> Policy {
+  payees = exemptions.map(it => it.payee.map(payee => unicode.fold_full(payee)))
+  has_accounts = exemptions.any(it => it.account is not none)
+  Policy {
+    exemptions,
+    payees,
+    declared: if has_accounts { read_declared() } else { Declarations {} },
+  }
+}
+
+// `applied` has the positions of the exemptions that apply. With refunds among the postings,
+// `cents` may be below zero, or above what the entry spent.
+pub data Coverage { applied: List<Size> = [], cents: Int = 0 }
+
+// `supported` is the sum of the entry's confirmed links.
+pub fn Policy.coverage_of(self, entry: Entry, supported: Int) -> Coverage {
+  if @exemptions.is_empty() { return Coverage {} }
+  payee = unicode.fold_full(entry.payee)
+  expenses = journal.expenses_of(entry, @declared)
+  var applied = List<Size>(), is_covered = List.filled(expenses.size, false), is_whole = false
+  for at, exemption in @exemptions {
+    if not exemption.allows_amounts(entry.cents, supported) { continue }
+    if @payees[at] is some(wanted) and not payee.contains(wanted) { continue }
+    if exemption.account is some(account) {
+      if not mark_postings(account, expenses, edit is_covered) { continue }
+    } else {
+      is_whole = true
+    }
+
+    applied.push(at)
+  }
+
+  cents = if is_whole { entry.cents } else { covered_cents(entry.cents, expenses, is_covered) }
+  Coverage { applied, cents }
+}
+
+pub fn Policy.notes_of(self, coverage: Coverage) -> List<Text> {
+  coverage.applied.map(at => Text(@exemptions[at].note))
+}
+
+// Marks the postings to this account and its subaccounts, and returns whether there are any.
+fn mark_postings(account: Str, expenses: [Expense], edit is_covered: [Bool]) -> Bool {
+  var found = false
+  for at, expense in expenses {
+    if expense.account.get(account.size) is none | some(':')
+        and expense.account.starts_with(account) {
+      is_covered[at] = true
+      found = true
+    }
+  }
+
+  found
+}
+
+// The postings whose amounts aren't known spent the rest between them. Nothing says how they share
+// it, so that counts only if all of them are covered.
+fn covered_cents(spent: Int, expenses: [Expense], is_covered: [Bool]) -> Int {
+  var covered = 0, rest = spent, unknown = 0, unknown_covered = 0
+  for at, expense in expenses {
+    if expense.cents is some(cents) {
+      rest -= cents
+      if is_covered[at] { covered += cents }
+    } else {
+      unknown += 1
+      if is_covered[at] { unknown_covered += 1 }
+    }
+  }
+
+  if unknown > 0 and unknown_covered == unknown { covered + rest } else { covered }
+}
