@@ -21,6 +21,7 @@ fn add_own_receipts(bo: TestClient, edit worlds: two_worlds.Worlds) {
 // two_worlds can't always make up these requests by itself.
 fn try_other_writes(bo: TestClient, receipt_id: Str, entry_id: Str) {
   _ = bo.post("/receipts/{receipt_id}/decisions/{entry_id}", links_body([]))
+  _ = bo.delete("/receipts/{receipt_id}")
   _ = bo.post("/password", `{"password":"a wrong guess","new_password":"a new password"}`)
 }
 

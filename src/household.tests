@@ -49,3 +49,31 @@ pub fn links_body(links: [(Text, Int)]) -> Text {
 pub fn post_links(client: TestClient, receipt_id: Str, links: [(Text, Int)]) -> Reply {
   client.post("/receipts/{receipt_id}/links", links_body(links))
 }
+
+// Links a new receipt for this many cents to the entry, and returns the receipt's id.
+pub fn link_receipt(client: TestClient, entry_id: Str, cents: Int) -> Text {
+  id = post_receipt(client, "2027-01-05", "Shop", cents).text_at("id")
+  expect post_links(client, id, [(entry_id, cents)]).status() == 200
+  id
+}
+
+// Returns the supported, waived, exempt and unsupported cents of an entry, or of the totals.
+pub fn amounts_at(client: TestClient, path: Str) -> List<Int> {
+  reply = client.get(path)
+  amounts = ["supported", "waived", "exempt", "unsupported"].map(it => reply.int_at("{it}_cents"))
+  expect amounts.sum() == reply.int_at("cents")
+  amounts
+}
+
+pub fn entry_of(client: TestClient, payee: Str, cents: Int) -> Text {
+  entry_ids(client).first_where(id => {
+    entry = client.get("/entries/{id}")
+    entry.text_at("payee") == payee and entry.int_at("cents") == cents
+  }) else panic("there's no such entry")
+}
+
+// Returns the JSON of one field of each item in a list, in sorted order.
+pub fn column(client: TestClient, path: Str, field: Str) -> List<Text> {
+  list = client.get(path)
+  List.filled_by(list.int_at("items.size"), i => list.json_at("items.{i}.{field}")).sorted()
+}

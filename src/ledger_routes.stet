@@ -6,6 +6,8 @@ import server/http { Request, Response, SignedIn, Staff }
 import server/verbs { Verbs }
 import ./access
 import ./books
+import ./declarations { Declarations }
+import ./excuses
 import ./journal
 import ./ledger { Ledger }
 import ./old_ids { Renaming, Return }
@@ -56,7 +58,12 @@ fn upload(caller: Staff<Text>, request: Request, body: http.Body) -> Response {
 }
 
 // An upload's changes, which are worked out before it holds up other writers.
-pub type Plan { renaming: Renaming?, revision: Revision, returns: List<Return> }
+pub type Plan {
+  renaming: Renaming?,
+  revision: Revision,
+  returns: List<Return>,
+  declared: Declarations,
+}
 
 pub fn plan_for(state: State, text: Str, latest: Ledger) -> Plan {
   renaming = old_ids.renaming_for(state)
@@ -66,13 +73,15 @@ pub fn plan_for(state: State, text: Str, latest: Ledger) -> Plan {
   }
 
   returns = old_ids.returns_in(text, changes.written, state)
-  Plan { renaming, revision: changes, returns }
+  Plan { renaming, revision: changes, returns, declared: journal.declarations_in(text) }
 }
 
 pub inline fn carry_out(edit state: State, text: Str, plan: Plan) {
   if plan.renaming is some(renaming) { books.rename_entries(edit state, renaming) }
   books.replace_ledger(edit state, text, plan.revision)
   books.resume_old_links(edit state, plan.returns)
+  state.declarations.clear()
+  state.declarations.put(state.ledger_version, plan.declared)
 }
 
 fn read_ledger(text: Str) -> Ledger {
@@ -104,14 +113,22 @@ fn download(caller: SignedIn<Text>, request: Request) -> Response {
 fn list_entries(caller: SignedIn<Text>, request: Request, wanted: Wanted) -> Page<EntryView> {
   access.permit(caller.role, :read_books)
   database.read(request, state => {
-    paging.reply(
-      state.entries.all()
-        .page(wanted.cursor, wanted.limit, (id, entry) => views.of_entry(state, id, entry))
-    )
+    policy = excuses.policy_in(state)
+    paging.reply(state.entries.all().page(wanted.cursor, wanted.limit, (id, entry) => {
+      views.of_entry(state, id, entry, excuses.breakdown_of(state, policy, id, entry))
+    }))
   })
 }
 
 fn show_entry(caller: SignedIn<Text>, request: Request, id: Str) -> EntryView {
   access.permit(caller.role, :read_books)
-  database.read(request, state => views.of_entry(state, id, error.found(state.entries.get(id))))
+  database.read(request, state => {
+    entry = error.found(state.entries.get(id))
+    views.of_entry(
+      state,
+      id,
+      entry,
+      excuses.breakdown_of(state, excuses.policy_in(state), id, entry),
+    )
+  })
 }

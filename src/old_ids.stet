@@ -10,10 +10,13 @@ import ./state { State }
 // The stored entries as they are with today's ids, and the new id for each old one.
 pub data Renaming { entries: Entries, new_ids: Map<Text, Text> }
 
+// An upload leaves no old ids, so one entry speaks for them all.
+pub fn are_in(state: State) -> Bool { state.entries.all().limit(1).keys().any(id => is_old(id)) }
+
 // Returns none if the stored entries have today's ids. An entry keeps its old id if the stored text
 // no longer gives one that its links fit, and an upload then takes it to have been edited.
 pub fn renaming_for(state: State) -> Renaming? {
-  if not state.entries.all().limit(1).keys().any(id => is_old(id)) { return none }
+  if not are_in(state) { return none }
   var entries = state.entries.all().to_map(), new_ids = Map<Text, Text>()
   for pair in pairs_in(try state.ledger_text.get(state.ledger_version)) {
     if pair.was is some(was) {

@@ -6,6 +6,8 @@ import server/attachments { fake_file }
 import server/saved_state
 import ./access { Role }
 import ./books
+import ./excuses
+import ./exemption { Exemption }
 import ./ledger { Ledger, Posting }
 import ./ledger_routes
 import ./link { Link, Share }
@@ -174,6 +176,23 @@ test "a link that's added during the first upload gets it refused, if it no long
   books.unlink(edit state, id, id)
   _ = books.confirm(edit state, id, [Share { entry_id: id, cents: 400 }])
   expect ledger_routes.carry_out(edit state, text, plan) fails error.Error { status: 409, .. }
+}
+
+test "a declared account isn't exempt until an upload counts it as spending" {
+  purchase = Purchase { ..fare, declared: "$2" }
+  var state = saved_before([purchase], directive, short: 300)
+  state.exemptions.put("x", Exemption { note: "why", account: "Ausgaben" })
+  expect amounts_in(state) == [(100, 0, 0, 300)]
+  upload(edit state, purchase.text() + directive)
+  expect amounts_in(state) == [(100, 0, 200, 300)]
+}
+
+// Returns each entry's supported, waived, exempt and unsupported cents.
+fn amounts_in(state: State) -> List<(Int, Int, Int, Int)> {
+  state.entries.all().to_list().map(((id, entry)) => {
+    it = excuses.breakdown_of(state, excuses.policy_in(state), id, entry)
+    (it.supported_cents, it.waived_cents, it.exempt_cents, it.unsupported_cents)
+  })
 }
 
 // ## Links that were missing their entries

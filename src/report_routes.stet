@@ -5,6 +5,8 @@ import time
 import server/http { Request, SignedIn }
 import server/verbs { Verbs }
 import ./access
+import ./breakdown { Breakdown }
+import ./excuses
 import ./link { Link }
 import ./matching { Charge, Proposal, Purchase }
 import ./money { Cents }
@@ -14,7 +16,13 @@ import ./state { database, State }
 import ./views { EntryView, LinkView, ReceiptView }
 
 pub fn add_routes(edit router: http.Router<Text>) {
-  router.read("GET /reports/unsupported", list_unsupported)
+  // These may try every exemption on every entry, and have to finish on a busy server too.
+  router.with(http.Options { slow: :finish }, group => {
+    group.read("GET /reports/unsupported", list_unsupported)
+    group.read("GET /reports/excused", list_excused)
+    group.read("GET /reports/totals", show_totals)
+  })
+
   router.read("GET /reports/unused", list_unused)
   router.read("GET /reports/decisions", list_decisions)
   router.read("GET /proposals", list_proposals)
@@ -32,14 +40,43 @@ fn list_unsupported(
 ) -> Page<EntryView> {
   access.permit(caller.role, :read_books)
   database.read(request, state => {
-    rows = state.entries_between(period.from, period.to)
+    (policy, rows) = (excuses.policy_in(state), state.entries_between(period.from, period.to))
     paging.reply(rows.page(wanted.cursor, wanted.limit, (id, entry) => {
-      if state.supported_cents(id) < entry.cents {
-        some(views.of_entry(state, id, entry))
-      } else {
-        none
-      }
+      breakdown = excuses.breakdown_of(state, policy, id, entry)
+      if breakdown.unsupported_cents == 0 { return none }
+      some(views.of_entry(state, id, entry, breakdown))
     }))
+  })
+}
+
+fn list_excused(
+  caller: SignedIn<Text>,
+  request: Request,
+  period: Period,
+  wanted: Wanted,
+) -> Page<EntryView> {
+  access.permit(caller.role, :read_books)
+  database.read(request, state => {
+    (policy, rows) = (excuses.policy_in(state), state.entries_between(period.from, period.to))
+    paging.reply(rows.page(wanted.cursor, wanted.limit, (id, entry) => {
+      breakdown = excuses.breakdown_of(state, policy, id, entry)
+      if breakdown.waived_cents == 0 and breakdown.exempt_cents == 0 { return none }
+      notes = excuses.notes_on(state, policy, id, entry)
+      some(EntryView { ..views.of_entry(state, id, entry, breakdown), excuses: notes })
+    }))
+  })
+}
+
+fn show_totals(caller: SignedIn<Text>, request: Request, period: Period) -> Breakdown {
+  access.permit(caller.role, :read_books)
+  database.read(request, state => {
+    policy = excuses.policy_in(state)
+    var totals = Breakdown.zero()
+    for row in state.entries_between(period.from, period.to) {
+      totals = totals.plus(excuses.breakdown_of(state, policy, row.key(), row.value()))
+    }
+
+    totals
   })
 }
 

@@ -5,6 +5,7 @@ import time
 import server/saved_state { Tx }
 import server/store
 import ./access { Role }
+import ./declarations { Declarations }
 import ./exemption { Exemption }
 import ./ledger { Entry }
 import ./receipt { Receipt }
@@ -52,6 +53,9 @@ pub type State {
 
   // Its one row is the latest ledger, by version. A plain field would be copied by every change.
   pub ledger_text: store.Table<Int, Text> = store.Table(),
+
+  // Its one row is what that ledger declares, so that a report needn't read the text again.
+  pub declarations: store.Table<Int, Declarations> = store.Table(),
 
   pub exemptions: store.Table<Text, Exemption> = store.Table(),  // Their ids sort oldest first.
 }
@@ -126,13 +130,14 @@ pub State is saved_state.Stored {
   // This runs after every change, whichever route made it. If a rule is broken, nothing is saved.
   fn rules(before: State, after: State, edit tx: Tx) {
     // A new table won't compile until it's listed here.
-    State { receipts, entries, ledger_version, ledger_text, exemptions } = after
+    State { receipts, entries, ledger_version, ledger_text, declarations, exemptions } = after
 
     is_bookkeeper = tx.role == Role.bookkeeper.level
     is_family = tx.role == Role.family.level
 
     keeps_ledger = ledger_version == before.ledger_version
       and ledger_text.all_changes(before.ledger_text, (_, _, _) => false)
+      and declarations.all_changes(before.declarations, (_, _, _) => false)
       and entries.all_changes(before.entries, (_, _, _) => false)
     kept_ledger =
       tx.keeps_rule("only the bookkeeper changes the ledger", is_bookkeeper or keeps_ledger)

@@ -59,6 +59,8 @@ test "only the bookkeeper changes the ledger" {
   is_bookkeeper = role == :bookkeeper
   expect is_allowed("ann", role, state => state.entries.put("new", entry_of(1))) == is_bookkeeper
   expect is_allowed("ann", role, state => state.ledger_text.put(1, "")) == is_bookkeeper
+  expect is_allowed("ann", role, state => state.declarations.put(1, Declarations {}))
+    == is_bookkeeper
   expect is_allowed("ann", role, state => state.ledger_version += 1) == is_bookkeeper
 }
 

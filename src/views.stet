@@ -3,6 +3,7 @@
 import json { Json }
 import time
 import ./access
+import ./breakdown { Breakdown }
 import ./exemption { Exemption }
 import ./ledger { Entry, Posting }
 import ./link { FormerEntry, Link, Reason }
@@ -59,17 +60,32 @@ pub data EntryView is Json {
   date: time.Date,
   payee: Text,
   cents: Int,
+  supported_cents: Int,
+  waived_cents: Int,
+  exempt_cents: Int,
   unsupported_cents: Int,
   receipt_ids: List<Text>,
   postings: List<Posting>,
   notes: List<Text>,
+  excuses: List<Text>? = none,  // only in the report of what's excused
 }
 
-pub fn of_entry(state: State, id: Str, entry: Entry) -> EntryView {
-  Entry { date, payee, cents, postings, notes, .. } = entry
-  unsupported_cents = cents - state.supported_cents(id)
-  receipt_ids = state.receipts_linked_to(id)
-  EntryView { id, date, payee, cents, unsupported_cents, receipt_ids, postings, notes }
+pub fn of_entry(state: State, id: Str, entry: Entry, breakdown: Breakdown) -> EntryView {
+  Entry { date, payee, postings, notes, .. } = entry
+  Breakdown { cents, supported_cents, waived_cents, exempt_cents, unsupported_cents } = breakdown
+  EntryView {
+    id,
+    date,
+    payee,
+    cents,
+    supported_cents,
+    waived_cents,
+    exempt_cents,
+    unsupported_cents,
+    receipt_ids: state.receipts_linked_to(id),
+    postings,
+    notes,
+  }
 }
 
 pub data ExemptionView is Json {
