@@ -12,6 +12,7 @@ import ./state { State }
 import ./successor_rules {
   are_apart, as_edit, is_best_edit, is_best_split, is_beyond_doubt, successors_in,
 }
+import ./waivers
 
 // Works out what replacing this state's ledger with this one would change.
 pub fn revision_to(state: State, latest: Ledger) -> Revision {
@@ -292,6 +293,7 @@ pub fn confirm(edit state: State, receipt_id: Str, shares: [Share]) -> Receipt {
   }
 
   state.receipts.put(receipt_id, receipt)
+  for share in shares { waivers.give_way(edit state, share.entry_id) }
   receipt
 }
 
@@ -329,8 +331,7 @@ fn assign(state: State, edit receipt: Receipt, share: Share) {
     }
   }
 
-  entry = state.entries.get(share.entry_id)
-    else fail error.conflict("the latest ledger has no such entry", code: "no_such_entry")
+  entry = state.entry_to_assign(share.entry_id)
 
   // This also keeps one request from counting twice on the same unsupported cents.
   if receipt.is_confirmed_for(share.entry_id) {

@@ -23,9 +23,13 @@ fn declared_in(state: State) -> Declarations {
 
 pub fn breakdown_of(state: State, policy: Policy, id: Str, entry: Entry) -> Breakdown {
   supported = state.supported_cents(id)
-  Breakdown(entry.cents, supported, 0, policy.coverage_of(entry, supported).cents)
+  covered = policy.coverage_of(entry, supported).cents
+  Breakdown(entry.cents, supported, state.waived_cents(id), covered)
 }
 
+// Returns the note of its waiver, and then those of the exemptions that apply.
 pub fn notes_on(state: State, policy: Policy, id: Str, entry: Entry) -> List<Text> {
-  policy.notes_of(policy.coverage_of(entry, state.supported_cents(id)))
+  var notes = policy.notes_of(policy.coverage_of(entry, state.supported_cents(id)))
+  if state.waiver_on(id) is some((_, waiver)) { notes.insert(0, waiver.note) }
+  notes
 }

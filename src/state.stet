@@ -1,6 +1,7 @@
 // The stored data, and the rules that every change to it has to follow.
 part proofs/state
 
+import error
 import time
 import server/saved_state { Tx }
 import server/store
@@ -9,6 +10,7 @@ import ./declarations { Declarations }
 import ./exemption { Exemption }
 import ./ledger { Entry }
 import ./receipt { Receipt }
+import ./waiver { Waiver }
 
 pub data ReceiptIndexes {
   date: store.Index<time.Date>,
@@ -46,6 +48,21 @@ pub ReceiptIndexes is store.Indexes<Text, Receipt> {
   }
 }
 
+pub data WaiverIndexes {
+  waived: store.Index<Text>,   // its entry, if it's confirmed. An entry has only one such
+  awaited: store.Index<Text>,  // the entry that it was for, if it waits
+}
+
+pub WaiverIndexes is store.Indexes<Text, Waiver> {
+  fn add_keys(edit self, _id: Text, waiver: Waiver) {
+    if waiver.link.is_waiting() {
+      @awaited.add(waiver.link.entry_id)
+    } else {
+      @waived.add_unique(waiver.link.entry_id)
+    }
+  }
+}
+
 pub type State {
   pub receipts: store.Table<Text, Receipt, store.InMemory, ReceiptIndexes> = store.Table(),
   pub entries: store.Table<Text, Entry> = store.Table(),  // the latest ledger's spending
@@ -58,6 +75,7 @@ pub type State {
   pub declarations: store.Table<Int, Declarations> = store.Table(),
 
   pub exemptions: store.Table<Text, Exemption> = store.Table(),  // Their ids sort oldest first.
+  pub waivers: store.Table<Text, Waiver, store.InMemory, WaiverIndexes> = store.Table(),
 }
 
 pub State is store.Tables
@@ -72,6 +90,19 @@ pub fn State.entries_between(self, first: time.Date?, last: time.Date?) -> store
   end = last.map(date => "{date}~") else "~"
   @entries.all().from(start).through(end)
 }
+
+// Returns the entry that a new link or waiver names.
+pub fn State.entry_to_assign(self, entry_id: Str) -> Entry {
+  @entries.get(entry_id)
+    else fail error.conflict("the latest ledger has no such entry", code: "no_such_entry")
+}
+
+// Returns the entry's confirmed waiver, with its id.
+pub fn State.waiver_on(self, entry_id: Str) -> (Text, Waiver)? {
+  @waivers.find(it => it.waived, entry_id)
+}
+
+pub fn State.waived_cents(self, entry_id: Str) -> Size { @waiver_on(entry_id)?.1.link.cents else 0 }
 
 // The sum of the confirmed links to an entry.
 pub fn State.supported_cents(self, entry_id: Str) -> Size {
@@ -130,7 +161,8 @@ pub State is saved_state.Stored {
   // This runs after every change, whichever route made it. If a rule is broken, nothing is saved.
   fn rules(before: State, after: State, edit tx: Tx) {
     // A new table won't compile until it's listed here.
-    State { receipts, entries, ledger_version, ledger_text, declarations, exemptions } = after
+    State { receipts, entries, ledger_version, ledger_text, declarations, exemptions, waivers } =
+      after
 
     is_bookkeeper = tx.role == Role.bookkeeper.level
     is_family = tx.role == Role.family.level
@@ -144,6 +176,7 @@ pub State is saved_state.Stored {
     proved require kept_ledger
 
     keeps_excuses = exemptions.all_changes(before.exemptions, (_, _, _) => false)
+      and waivers.all_changes(before.waivers, (_, _, _) => false)
     kept_excuses =
       tx.keeps_rule("only the bookkeeper excuses spending", is_bookkeeper or keeps_excuses)
     proved require kept_excuses
@@ -188,6 +221,16 @@ pub State is saved_state.Stored {
       }
     }
 
+    waivers_fit = waivers.all_changes(before.waivers, (_, _, now) => {
+      covers_its_waiver(after, (now else return true).link.entry_id)
+    })
+      and receipts.all_changes(before.receipts, (_, _, now) => {
+        (now else return true).links.all(link => covers_its_waiver(after, link.entry_id))
+      })
+      and entries.all_changes(before.entries, (id, _, _) => covers_its_waiver(after, id))
+
+    tx.guard_rule("a confirmed waiver is for no more than its entry's receipts leave", waivers_fit)
+
     uploads_are_fixed = receipts.all_changes(before.receipts, (_, was, now) => match (was, now) {
       (some(old_row), some(new_row)) => old_row.upload == new_row.upload
       (none, some(new_row)) => new_row.upload.member_id == tx.user_id
@@ -209,4 +252,9 @@ fn is_own_unlinked(row: Receipt?, member_id: Str) -> Bool {
 
 fn covers_its_links(state: State, entry_id: Str) -> Bool {
   state.supported_cents(entry_id) <= (state.entries.get(entry_id)?.cents else 0)
+}
+
+fn covers_its_waiver(state: State, entry_id: Str) -> Bool {
+  (_, waiver) = state.waiver_on(entry_id) else return true
+  state.supported_cents(entry_id) + waiver.link.cents <= (state.entries.get(entry_id)?.cents else 0)
 }

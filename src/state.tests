@@ -2,7 +2,7 @@
 // would notice if a rule were weakened or removed.
 import time
 import server/attachments { fake_file }
-import ./link { Share }
+import ./link { Link, Share }
 import ./receipt { Details, Upload }
 
 const date = time.Date { year: 2027, month: 1, day: 5 }
@@ -14,6 +14,10 @@ fn receipt_of(member_id: Str, contents: Str) -> Receipt {
   Receipt(upload, Details { date, merchant: "Grocer", total_cents: 5000 })
 }
 
+fn waive(edit state: State, entry_id: Str, cents: Int) {
+  state.waivers.put("w", Waiver { link: Link { entry_id, cents }, note: "lost" })
+}
+
 fn add_link(edit state: State, receipt_id: Str, entry_id: Str, cents: Int) {
   expect state.receipts.update(receipt_id, receipt => {
     expect receipt.assign(Share { entry_id, cents })
@@ -22,12 +26,14 @@ fn add_link(edit state: State, receipt_id: Str, entry_id: Str, cents: Int) {
 
 // Returns whether the rules let `user_id` make this edit, starting from a State in which Ann has
 // the receipts "r" and "linked", and the second supports 600 of the 1,000 cents of the entry "e".
-fn is_allowed(user_id: Str, role: Role, make_edit: fn(edit State)) -> Bool {
+// `waived` of the rest are waived.
+fn is_allowed(user_id: Str, role: Role, make_edit: fn(edit State), waived: Int = 0) -> Bool {
   var before = State {}
   before.receipts.put("r", receipt_of("ann", "photo"))
   before.receipts.put("linked", receipt_of("ann", "another photo"))
   before.entries.put("e", entry_of(1000))
   add_link(edit before, "linked", "e", 600)
+  if waived > 0 { waive(edit before, "e", waived) }
   var after = copy before, tx = saved_state.fake_tx(user_id, Moment.epoch(), role.level)
   make_edit(edit after)
   saved_state.run_rules(before, after, edit tx)
@@ -68,6 +74,7 @@ test "only the bookkeeper excuses spending" {
   role = each(Role.all)
   fares = Exemption { note: "fares", up_to_cents: 290 }
   expect is_allowed("ann", role, state => state.exemptions.put("x", fares)) == (role == :bookkeeper)
+  expect is_allowed("ann", role, state => waive(edit state, "e", 1)) == (role == :bookkeeper)
 }
 
 test "confirmed links are to entries that spent at least as much" {
@@ -77,6 +84,20 @@ test "confirmed links are to entries that spent at least as much" {
   expect is_allowed("bea", :bookkeeper, state => state.entries.put("e", entry_of(600)))
   expect not is_allowed("bea", :bookkeeper, state => state.entries.put("e", entry_of(599)))
   expect not is_allowed("bea", :bookkeeper, state => state.entries.remove("e"))
+}
+
+fn is_allowed_with_waiver(make_edit: fn(edit State)) -> Bool {
+  is_allowed("bea", :bookkeeper, make_edit, waived: 300)
+}
+
+test "a confirmed waiver is for no more than its entry's receipts leave" {
+  expect is_allowed_with_waiver(state => waive(edit state, "e", 400))
+  expect not is_allowed_with_waiver(state => waive(edit state, "e", 401))
+  expect not is_allowed_with_waiver(state => waive(edit state, "gone", 1))
+  expect is_allowed_with_waiver(state => add_link(edit state, "r", "e", 100))
+  expect not is_allowed_with_waiver(state => add_link(edit state, "r", "e", 101))
+  expect is_allowed_with_waiver(state => state.entries.put("e", entry_of(900)))
+  expect not is_allowed_with_waiver(state => state.entries.put("e", entry_of(899)))
 }
 
 fn is_allowed_in_upload(make_edit: fn(edit State)) -> Bool {
