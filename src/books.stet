@@ -266,8 +266,7 @@ pub fn rename_entries(edit state: State, renaming: Renaming) {
       fail error.conflict("a receipt was linked meanwhile", code: "ledger_changed")
     }
 
-    fate = Fate.edited(Share { entry_id, cents: entry.cents })
-    moves[old_id] = Departure { entry: revision.former(entry), fate }
+    moves[old_id] = old_ids.move_to(entry_id, entry)
     affected.extend(state.receipts_linked_to(old_id))
     state.entries.remove(old_id)
   }

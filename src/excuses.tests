@@ -1,3 +1,4 @@
+import server/saved_state
 import server/scenarios
 import ./exemption { Exemption }
 import ./household {
@@ -87,12 +88,9 @@ test "the accountant reads what's excused, and family members don't" with scenar
 
 // Returns the exempt cents of a ledger, which have to be the same if an older program saved it.
 fn exempt_in(text: Str, account: Str) -> Int {
-  var state = State {}
-  ledger_routes.carry_out(
-    edit state,
-    text,
-    ledger_routes.plan_for(State {}, text, journal.read(text)),
-  )
+  var state = State {}, tx = saved_state.fake_tx("bea", Moment.epoch())
+  plan = ledger_routes.plan_for(state, text, journal.read(text))
+  ledger_routes.carry_out(edit state, text, plan, edit tx)
   state.exemptions.put("x", Exemption { note: "why", account: Text(account) })
   var older = copy state
   older.declarations.clear()

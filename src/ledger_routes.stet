@@ -3,6 +3,7 @@ import error
 import json { Json }
 import time
 import server/http { Request, Response, SignedIn, Staff }
+import server/saved_state { Tx }
 import server/verbs { Verbs }
 import ./access
 import ./books
@@ -15,6 +16,7 @@ import ./paging { Page, Wanted }
 import ./revision { Revision }
 import ./state { database, State }
 import ./views { EntryView }
+import ./waivers
 
 // At these sizes, an upload that edits every entry takes under 10 s and up to 750 MB. Each edited
 // entry is compared with those of 11 days, so a crowded day costs the square of its size.
@@ -32,7 +34,7 @@ pub fn add_routes(edit router: http.Router<Text>) {
 }
 
 // A jump in `receipts_waiting` tells the bookkeeper at once that this was the wrong file.
-data Uploaded is Json { version: Int, entries: Int, receipts_waiting: Int }
+data Uploaded is Json { version: Int, entries: Int, receipts_waiting: Int, waivers_waiting: Int }
 
 fn upload(caller: Staff<Text>, request: Request, body: http.Body) -> Response {
   text = body.bytes.utf8() else fail invalid_ledger("the ledger isn't UTF-8 text")
@@ -47,12 +49,13 @@ fn upload(caller: Staff<Text>, request: Request, body: http.Body) -> Response {
       fail error.conflict("another ledger was uploaded meanwhile", code: "ledger_changed")
     }
 
-    carry_out(edit state, text, plan)
+    carry_out(edit state, text, plan, edit tx)
     receipts_waiting = state.receipts.all_by(it => it.undecided).count()
     http.json_of(200, Uploaded {
       version: state.ledger_version,
       entries: latest.entries.size,
       receipts_waiting,
+      waivers_waiting: state.waivers.all_by(it => it.awaited).count(),
     })
   })
 }
@@ -76,10 +79,12 @@ pub fn plan_for(state: State, text: Str, latest: Ledger) -> Plan {
   Plan { renaming, revision: changes, returns, declared: journal.declarations_in(text) }
 }
 
-pub inline fn carry_out(edit state: State, text: Str, plan: Plan) {
+pub inline fn carry_out(edit state: State, text: Str, plan: Plan, edit tx: Tx) {
+  waivers.carry(edit state, plan.renaming, plan.revision, edit tx)
   if plan.renaming is some(renaming) { books.rename_entries(edit state, renaming) }
   books.replace_ledger(edit state, text, plan.revision)
   books.resume_old_links(edit state, plan.returns)
+  waivers.resume(edit state, plan.revision.written, plan.returns)
   state.declarations.clear()
   state.declarations.put(state.ledger_version, plan.declared)
 }

@@ -5,6 +5,8 @@ import json
 import sha256
 import ./journal
 import ./ledger { Entries, Entry }
+import ./link { Departure, Link, Share }
+import ./revision
 import ./state { State }
 
 // The stored entries as they are with today's ids, and the new id for each old one.
@@ -32,7 +34,13 @@ pub fn renaming_for(state: State) -> Renaming? {
   Renaming { entries, new_ids }
 }
 
-// Entries that are alike by today's rules, and the old ids among them that links are missing.
+// Takes what was assigned to an entry along to its new id.
+pub fn move_to(entry_id: Str, entry: Entry) -> Departure {
+  Departure { entry: revision.former(entry), fate: :edited(Share { entry_id, cents: entry.cents }) }
+}
+
+// Entries that are alike by today's rules, and the old ids among them that links or waivers are
+// missing.
 pub data Return { entry_ids: List<Text>, missed: List<Id> }
 
 // Finds the entries of `text` that went missing under old ids. Only those that the upload writes
@@ -40,11 +48,14 @@ pub data Return { entry_ids: List<Text>, missed: List<Id> }
 pub fn returns_in(text: Str, written: Entries, state: State) -> List<Return> {
   claim if written.is_empty() { result.is_empty() }
 
-  missing = Set.of(state.receipts.all_by(it => it.undecided).values().flat_map(receipt => {
-    receipt.links
-      .filter(link => link.wait?.reason == :missing and is_old(link.entry_id))
-      .map(link => link.entry_id)
-  }))
+  var missing = Set<Text>()
+  for row in state.receipts.all_by(it => it.undecided) {
+    for link in row.value().links { add_if_missing(link, edit missing) }
+  }
+
+  for row in state.waivers.all_by(it => it.awaited) {
+    add_if_missing(row.value().link, edit missing)
+  }
 
   // Such a link may wait for years, and most uploads needn't be read again for it.
   dates = Set.of(missing.map(id => date_in(id)))
@@ -56,6 +67,10 @@ pub fn returns_in(text: Str, written: Entries, state: State) -> List<Return> {
     if missed.is_empty() { return none }
     Return { entry_ids: alike.map(pair => pair.id), missed: missed.sorted_by(was => was.id[..]) }
   })
+}
+
+fn add_if_missing(link: Link, edit missing: Set<Text>) {
+  if link.wait?.reason == :missing and is_old(link.entry_id) { missing.add(link.entry_id) }
 }
 
 fn date_in(id: Str) -> Text { id.first_bytes("2027-01-05".size) }

@@ -12,6 +12,7 @@ import ./ledger { Ledger, Posting }
 import ./ledger_routes
 import ./link { Link, Share }
 import ./receipt { Details, Receipt, Upload }
+import ./waivers
 
 const date = time.Date { year: 2027, month: 1, day: 5 }
 
@@ -63,8 +64,8 @@ fn saved_before(purchases: [Purchase], more: Str = "", short: Int = 0) -> State 
 // Saves a ledger as the route does, and expects that the rules allow it.
 fn upload(edit state: State, text: Str) {
   (before, latest) = (copy state, journal.read(text))
-  ledger_routes.carry_out(edit state, text, ledger_routes.plan_for(before, text, latest))
   var tx = saved_state.fake_tx("bea", Moment.epoch(), Role.bookkeeper.level)
+  ledger_routes.carry_out(edit state, text, ledger_routes.plan_for(before, text, latest), edit tx)
   saved_state.run_rules(before, state, edit tx)
   expect tx.broken_rule is none and state.entries.all().to_map() == latest.entries
 }
@@ -175,7 +176,11 @@ test "a link that's added during the first upload gets it refused, if it no long
   id = links_in(state)[0].entry_id
   books.unlink(edit state, id, id)
   _ = books.confirm(edit state, id, [Share { entry_id: id, cents: 400 }])
-  expect ledger_routes.carry_out(edit state, text, plan) fails error.Error { status: 409, .. }
+  var tx = saved_state.fake_tx("bea", Moment.epoch(), Role.bookkeeper.level)
+  expect ledger_routes.carry_out(edit state, text, plan, edit tx) fails error.Error {
+    status: 409,
+    ..,
+  }
 }
 
 test "a declared account isn't exempt until an upload counts it as spending" {
@@ -245,4 +250,57 @@ test "a respelling doesn't give a missing link the fare that stayed" {
   upload_as_before(edit state, fares[2..])
   upload(edit state, fare.text())
   expect statuses(state) == ["missing", "confirmed"]
+}
+
+// ## Waivers that were added before the first upload
+
+// Waives all that each entry's receipts leave.
+fn waive_the_rest(edit state: State) {
+  for (entry_id, entry) in state.entries.all().to_list() {
+    cents = entry.cents - state.supported_cents(entry_id)
+    _ = waivers.put(edit state, entry_id, Share { entry_id, cents }, "lost")
+  }
+}
+
+fn waiver_statuses(state: State) -> List<Text> {
+  state.waivers.all().values().map(it => Text(it.link.wait?.reason.name else "confirmed"))
+}
+
+test "waivers go with their entries' links, at once or when those entries come back" (
+  drawn: List<Drawn>,
+) {
+  (purchases, more) = (drawn.first_items(8).map(it => it.purchase()), each("", directive))
+  var state = saved_before(purchases, more, short: 300), plain = copy state
+  waive_the_rest(edit state)
+  kept = each(purchases, [])
+  for text in [text_of(kept) + more, text_of(purchases) + more] {
+    upload(edit state, text)
+    upload(edit plain, text)
+    expect links_in(state) == links_in(plain)
+  }
+
+  // A waiver has no room if a declared refund lowered its entry.
+  with_room = purchases.count(it => more.is_empty() or it.declared != "$-1")
+  expect amounts_in(state).count(it => it.0 == 100 and it.1 == 300) == with_room
+  reason = if kept.is_empty() { "missing" } else { "lowered" }
+  expect waiver_statuses(state).count(it => it == reason) == purchases.size - with_room
+}
+
+test "a waiver follows an edit in the first upload" {
+  var state = saved_before([cafe], short: 100)
+  waive_the_rest(edit state)
+  upload(edit state, Purchase { ..cafe, payee: "The Cafe" }.text())
+  expect amounts_in(state) == [(200, 100, 0, 0)]
+}
+
+test "a waiver that went missing under an old id is restored, with or without a link" {
+  refunded = Purchase { ..fare, declared: "$-4" }
+  var state = saved_before([refunded, refunded], directive, short: 100)
+  id = links_in(state)[each(0, 1)].entry_id
+  books.unlink(edit state, id, id)
+  waive_the_rest(edit state)
+  upload(edit state, text_of([refunded, refunded]) + directive)
+  expect waiver_statuses(state) == ["missing", "missing"]
+  upload(edit state, text_of([refunded, refunded]))
+  expect amounts_in(state).sorted() == [(0, 400, 0, 0), (300, 100, 0, 0)]
 }

@@ -205,6 +205,13 @@ pub State is saved_state.Stored {
     )
     proved require kept_cents
 
+    kept_waivers = tx.keeps_rule(
+      "a new ledger adds no cents to the waivers",
+      ledger_version == before.ledger_version
+        or waivers.total_change(before.waivers, waiver.cents_of) <= 0,
+    )
+    proved require kept_waivers
+
     // This can be broken from either side: by a new link, or by a change to an entry.
     links_fit = receipts.all_changes(before.receipts, (_, _, now) => {
       receipt = now else return true

@@ -114,3 +114,11 @@ test "a new ledger loses no receipt and no assigned cent" {
     _ = state.receipts.update("linked", receipt => { _ = receipt.unlink("e", waiting: false) })
   })
 }
+
+test "a new ledger adds no cents to the waivers" {
+  cents = each(299, 300, 301)
+  expect (cents <= 300) == is_allowed_with_waiver(state => {
+    state.ledger_version += 1
+    waive(edit state, "e", cents)
+  })
+}

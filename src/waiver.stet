@@ -4,3 +4,5 @@ import ./link { Link }
 
 // It holds on to its entry by a link, so that uploads treat the two alike.
 pub data Waiver { link: Link, note: Note }
+
+pub fn cents_of(waiver: Waiver) -> Int { waiver.link.cents }

@@ -1,13 +1,22 @@
 // The changes to waivers. None of them touches anything else.
 import error
+import server/saved_state { Tx }
 import ./exemption { Note }
-import ./link { Link, Share }
+import ./ledger { Entries }
+import ./link { Departure, Link, Share }
 import ./money { Cents }
+import ./old_ids { Renaming, Return }
+import ./revision { Revision }
 import ./state { State }
 import ./waiver { Waiver }
 
 pub spec fn changes_only_waivers(before: State, after: State) -> Bool {
   identical(after, State { ..before, waivers: after.waivers })
+}
+
+// This counts the waivers that wait.
+spec fn adds_no_cents(before: State, after: State) -> Bool {
+  after.waivers.sum_change(before.waivers, waiver.cents_of) is some(change) and change <= 0
 }
 
 // Saves a confirmed waiver with this id, in place of any that has it.
@@ -35,7 +44,7 @@ pub fn put(edit state: State, id: Str, share: Share, note: Note) -> Waiver {
 // Receipts come first, so this shrinks the entry's waiver to what they leave. Call it once the
 // entry has gained a link.
 pub fn give_way(edit state: State, entry_id: Str) {
-  claim changes_only_waivers(old state, state)
+  claim changes_only_waivers(old state, state) and adds_no_cents(old state, state)
 
   (id, waiver) = state.waiver_on(entry_id) else return
   entry = state.entries.get(entry_id) else panic("a confirmed waiver's entry is in the ledger")
@@ -44,5 +53,69 @@ pub fn give_way(edit state: State, entry_id: Str) {
   match Cents.of(left) {
     some(cents) => state.waivers.put(id, Waiver { ..waiver, link: Link { entry_id, cents } })
     none => state.waivers.remove(id)
+  }
+}
+
+// ## Uploads
+
+// Takes each waiver where a link would go. Call it before the links are carried, since a successor
+// needs room for those too, whether or not they follow.
+pub fn carry(edit state: State, renaming: Renaming?, revision: Revision, edit tx: Tx) {
+  claim changes_only_waivers(old state, state) and adds_no_cents(old state, state)
+
+  for id in state.waivers.all().keys() {
+    Waiver { link, note } = state.waivers.get(id) else panic("each waiver is carried once")
+    if link.is_waiting() { continue }
+    (entry_id, departure) = departure_of(link.entry_id, renaming, revision) else continue
+    verdict = departure.for_links(state.supported_cents(link.entry_id) + link.cents)
+    state.waivers.remove(id)
+    for at, part in Link { ..link, entry_id }.follow(verdict) {
+      state.waivers.insert(if at == 0 { id } else { tx.new_id() }, Waiver { link: part, note })
+    }
+  }
+}
+
+// Returns a stored entry's id by today's rules, and what became of it, or none if it stays as it
+// is. A new id counts as an edit, since a declared account may have lowered the entry.
+fn departure_of(stored_id: Str, renaming: Renaming?, revision: Revision) -> (Text, Departure)? {
+  entry_id = renaming?.new_ids.get(stored_id) else stored_id
+  if revision.departures.get(entry_id) is some(departure) { return (entry_id, departure) }
+  if entry_id == stored_id { return none }
+  entry = (try renaming).entries[entry_id]
+  (entry_id, old_ids.move_to(entry_id, entry))
+}
+
+// Call this once the links have been restored. Waivers give way to those, and then the ones that
+// were missing their entries are restored too.
+pub fn resume(edit state: State, written: Entries, returns: [Return]) {
+  claim changes_only_waivers(old state, state) and adds_no_cents(old state, state)
+
+  for id, entry in written {
+    give_way(edit state, id)
+    resume_to(edit state, id, id, entry.copies)
+  }
+
+  // Each takes the copy with the least room that's enough, which leaves the most for the others.
+  for Return { entry_ids, missed } in returns {
+    ids = entry_ids.sorted_by(id => -state.supported_cents(id))
+    for was in missed {
+      for id in ids { resume_to(edit state, was.id, id, was.copies) }
+    }
+  }
+}
+
+// Confirms the oldest waiver that went missing under `awaited_id` and fits this entry.
+fn resume_to(edit state: State, awaited_id: Str, entry_id: Str, copies: Int) {
+  claim changes_only_waivers(old state, state) and adds_no_cents(old state, state)
+
+  ids = state.waivers.all_with_key(it => it.awaited, awaited_id).keys()
+  if ids.is_empty() or state.waiver_on(entry_id) is not none { return }
+  entry = state.entries.get(entry_id) else panic("the upload wrote this entry")
+  room = entry.cents - state.supported_cents(entry_id)
+  for id in ids {
+    Waiver { link, note } = state.waivers.get(id) else panic("the index has just given this id")
+    if link.is_missing(awaited_id, copies) and link.cents <= room {
+      return state.waivers.put(id, Waiver { link: Link { entry_id, cents: link.cents }, note })
+    }
   }
 }
