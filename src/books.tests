@@ -6,6 +6,7 @@ import server/saved_state
 import ./access { Role }
 import ./journal
 import ./ledger { Entry, Posting }
+import ./ledger_routes
 import ./link { Link, Reason }
 import ./receipt { Details, Upload }
 import ./upload_model
@@ -170,6 +171,46 @@ test "in a crowded ledger, every link goes just where NOTES.md says" (
     expect all_links(state) == expected
     expect state.entries.all().to_map() == after
     expect after.all((id, _) => state.count_support(id) == state.supported_cents(id))
+  }
+}
+
+// Tries a waiver on each entry. Those that don't fit are refused.
+fn waive_at_random(edit state: State, edit rng: random.Rng, round: Int) {
+  for at, entry_id in state.entries.all().keys() {
+    share = Share { entry_id, cents: 1 + rng.below(4) }
+    _ = waivers.put(edit state, "{round}-{at}", share, "note {round}-{at}") catch _ { continue }
+  }
+}
+
+test "in a crowded ledger, every waiver goes just where NOTES.md says, and moves no link" (
+  seed: u32,
+) {
+  var state = state_with_receipts(), rng = random.new(seed), past = List<List<Entry>>()
+  var entries = List.filled_by(1 + rng.below(3), _ => random_entry(edit rng))
+  upload(edit state, entries)
+  for round in 0..12 {
+    if rng.below(2) == 0 { waive_at_random(edit state, edit rng, round) }
+    if rng.below(2) == 0 { link_at_random(edit state, edit rng) }
+    before = ledger.identify(entries)
+    past.push(entries)
+    for _ in 0..=rng.below(2) {
+      step = if entries.size > 5 { Step.go_back } else { Step.all[rng.below(Step.all.size)] }
+      take_step(step, edit entries, past, edit rng)
+    }
+
+    (was, after) = (copy state, ledger.identify(entries))
+    var tx = saved_state.fake_tx("bea", Moment.epoch(), Role.bookkeeper.level)
+    plan = ledger_routes.plan_for(was, "", Ledger { entries: after, non_spending: Set() })
+    ledger_routes.carry_out(edit state, "", plan, edit tx)
+    saved_state.run_rules(was, state, edit tx)
+    expect tx.broken_rule is none
+    expect all_links(state) == upload_model.carried(all_links(was), before, after)
+
+    found = state.waivers.all().values()
+    expected =
+      upload_model.carried_waivers(was.waivers.all().values(), all_links(was), before, after)
+    expect found.size == expected.size
+    expect expected.all(one => found.count(it => it == one) == expected.count(it => it == one))
   }
 }
 

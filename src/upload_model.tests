@@ -1,14 +1,13 @@
-// What an upload does to links, written out from NOTES.md by trying everything. It shares no
-// function with the real code.
+// What an upload does to links and waivers, written out from NOTES.md by trying everything. It
+// shares no function with the real code.
 import time
 import ./ledger { Entries, Entry }
 import ./link { FormerEntry, Link, Reason, Wait }
+import ./waiver { Waiver }
 
 // Returns each receipt's links as they should be once `after` has replaced `before`.
 pub fn carried(receipts: [List<Link>], before: Entries, after: Entries) -> List<List<Link>> {
-  var (departed, arrived) = (copy before, copy after)
-  departed.retain((id, was) => (after.get(id)?.copies else 0) < was.copies)
-  arrived.retain((id, _) => departed.has(id) or not before.has(id))
+  (departed, arrived) = departed_and_arrived(before, after)
   in_doubt = doubtful(departed, arrived)
   var result = receipts.map(links => links.flat_map(link => {
     if link.wait is not none or not departed.has(link.entry_id) { return [link] }
@@ -32,6 +31,57 @@ pub fn carried(receipts: [List<Link>], before: Entries, after: Entries) -> List<
   }
 
   result
+}
+
+// Returns the same for the waivers, which are given oldest first. `receipts` are the old links.
+pub fn carried_waivers(
+  waivers: [Waiver],
+  receipts: [List<Link>],
+  before: Entries,
+  after: Entries,
+) -> List<Waiver> {
+  (departed, arrived) = departed_and_arrived(before, after)
+  (in_doubt, links_after) = (doubtful(departed, arrived), carried(receipts, before, after))
+  followed = waivers.flat_map(waiver => {
+    Waiver { link, note } = waiver
+    if link.wait is not none or not departed.has(link.entry_id) { return [waiver] }
+    was = departed[link.entry_id]
+    if in_doubt.has(link.entry_id) {
+      return [Waiver { link: waiting(link, was, :ambiguous), note }]
+    }
+
+    both = supported(receipts, link.entry_id) + link.cents
+    follow(link, both, was, arrived).map(part => Waiver { link: part, note })
+  })
+
+  var result = followed.filter_map(waiver => {
+    Link { entry_id, cents, wait } = waiver.link
+    if wait is not none { return some(waiver) }
+    left = after[entry_id].cents - supported(links_after, entry_id)
+    if left == 0 { return none }
+    some(Waiver { ..waiver, link: Link { entry_id, cents: min(cents, left) } })
+  })
+
+  for at in 0..result.size {
+    Link { entry_id, cents, wait } = copy result[at].link
+    now = after.get(entry_id) else continue
+    if wait is some(Wait { reason: :missing, entry })
+        and before.get(entry_id) != now
+        and now.copies >= entry.copies
+        and supported(links_after, entry_id) + cents <= now.cents
+        and not result.any(it => it.link.entry_id == entry_id and it.link.wait is none) {
+      result[at].link.wait = none
+    }
+  }
+
+  result
+}
+
+fn departed_and_arrived(before: Entries, after: Entries) -> (Entries, Entries) {
+  var (departed, arrived) = (copy before, copy after)
+  departed.retain((id, was) => (after.get(id)?.copies else 0) < was.copies)
+  arrived.retain((id, _) => departed.has(id) or not before.has(id))
+  (departed, arrived)
 }
 
 fn supported(receipts: [List<Link>], entry_id: Str) -> Int {
