@@ -4,7 +4,7 @@ import server/scenarios { TestClient, anonymous }
 import server/two_worlds
 import ./household {
   bookkeeper, entry_ids, links_body, new_person, post_links, post_receipt, put_ledger, spent,
-  with_server,
+  waiver_body, with_server,
 }
 
 with scenarios
@@ -22,6 +22,8 @@ fn add_own_receipts(bo: TestClient, edit worlds: two_worlds.Worlds) {
 fn try_other_writes(bo: TestClient, receipt_id: Str, entry_id: Str) {
   _ = bo.post("/receipts/{receipt_id}/decisions/{entry_id}", links_body([]))
   _ = bo.delete("/receipts/{receipt_id}")
+  _ = bo.post("/waivers", waiver_body(entry_id, 1))
+  _ = bo.delete("/waivers/{receipt_id}")
   _ = bo.post("/password", `{"password":"a wrong guess","new_password":"a new password"}`)
 }
 
@@ -97,6 +99,24 @@ test "a family member can't tell what became of the entry that their receipt is 
     entry_id = entry_ids(bea)[0]
     _ = post_links(bea, id, [(entry_id, 5000)])
     _ = worlds.secretly(bea, [bo], () => put_ledger(bea, [became]))
+    try_other_writes(bo, id, entry_id)
+  })
+}
+
+test "a family member can't tell whether the entry that their receipt is linked to is excused" {
+  set_time_limit(3m)
+  is_waived = each(true, false)
+  two_worlds.run(with_server, worlds => {
+    (bea, bo) = (bookkeeper(), new_person("bo", "family"))
+    _ = put_ledger(bea, [shop])
+    (id, entry_id) = (post_receipt(bo, "2027-01-05", "Shop", 4000).text_at("id"), entry_ids(bea)[0])
+    _ = post_links(bea, id, [(entry_id, 4000)])
+    _ = worlds.secretly(bea, [bo], () => if is_waived {
+      bea.post("/waivers", waiver_body(entry_id, 1000))
+    } else {
+      bea.post("/exemptions", `{"note":"tips","tip_percent":25}`)
+    })
+
     try_other_writes(bo, id, entry_id)
   })
 }

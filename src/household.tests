@@ -77,3 +77,7 @@ pub fn column(client: TestClient, path: Str, field: Str) -> List<Text> {
   list = client.get(path)
   List.filled_by(list.int_at("items.size"), i => list.json_at("items.{i}.{field}")).sorted()
 }
+
+pub fn waiver_body(entry_id: Str, cents: Int, note: Str = "lost") -> Text {
+  json.object().put("entry_id", entry_id).put("cents", cents).put("note", note).finish()
+}

@@ -20,6 +20,7 @@ import ./privacy
 import ./receipt_routes
 import ./report_routes
 import ./state { database }
+import ./waiver_routes
 
 fn add_routes(edit router: http.Router<Text>) {
   accounts.add_routes(edit router)
@@ -27,6 +28,7 @@ fn add_routes(edit router: http.Router<Text>) {
   ledger_routes.add_routes(edit router)
   link_routes.add_routes(edit router)
   exemption_routes.add_routes(edit router)
+  waiver_routes.add_routes(edit router)
   report_routes.add_routes(edit router)
   router.health("/healthz", () => true)
 }

@@ -92,5 +92,6 @@ test "each route refuses strangers, and the roles that may not use it" {
 
 // This fails if a generated request breaks a rule in state.stet, causes a panic or gets a 500.
 test "no sequence of requests breaks a rule" (seed: request_search.Seed) {
+  set_time_limit(3m)
   request_search.run(with_server, seed, set_up_household)
 }

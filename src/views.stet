@@ -9,6 +9,7 @@ import ./ledger { Entry, Posting }
 import ./link { FormerEntry, Link, Reason }
 import ./receipt { Details, Receipt }
 import ./state { State }
+import ./waiver { Waiver }
 
 pub type Status = confirmed | waiting
 
@@ -100,4 +101,19 @@ pub data ExemptionView is Json {
 pub fn of_exemption(id: Str, exemption: Exemption) -> ExemptionView {
   Exemption { note, account, payee, up_to_cents, tip_percent } = exemption
   ExemptionView { id, note, account, payee, up_to_cents, tip_percent }
+}
+
+pub data WaiverView is Json {
+  id: Text,
+  note: Text,
+  entry_id: Text,
+  cents: Int,
+  status: Status,
+  reason: Reason?,
+  former_entry: FormerEntry?,
+}
+
+pub fn of_waiver(id: Str, waiver: Waiver) -> WaiverView {
+  LinkView { entry_id, cents, status, reason, former_entry } = of_link(waiver.link)
+  WaiverView { id, note: waiver.note, entry_id, cents, status, reason, former_entry }
 }
