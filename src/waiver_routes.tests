@@ -129,3 +129,104 @@ test "two waivers, a link and an upload at once never count a cent twice" {
     expect totals(bea) == [supported, waived, 0, 10_000 - supported - waived]
   })
 }
+
+// ## Uploads
+
+test "a waiver follows an edit until there's no room for it, and can then be replaced" {
+  with_server(() => {
+    bea = bookkeeper()
+    entry_id = upload_one(bea, garage(10_000))
+    _ = link_receipt(bea, entry_id, 8000)
+    id = waive(bea, entry_id, 2000)
+    expect put_ledger(bea, [garage(11_000)]).int_at("waivers_waiting") == 0
+    expect totals(bea) == [8000, 2000, 0, 1000] and listed(bea, "?status=waiting").is_empty()
+
+    lowered = put_ledger(bea, [garage(9000)])
+    expect lowered.int_at("waivers_waiting") == 1 and lowered.int_at("receipts_waiting") == 0
+    expect listed(bea, "?status=waiting") == ["lost 2000 lowered"]
+    expect bea.get("/waivers").int_at("items.0.former_entry.cents") == 11_000
+    expect totals(bea) == [8000, 0, 0, 1000]
+
+    _ = bea.put("/waivers/{id}", waiver_body(entry_ids(bea)[0], 1000))
+    expect listed(bea) == ["lost 1000 confirmed"] and totals(bea) == [8000, 1000, 0, 0]
+  })
+}
+
+test "a waiver waits beside a link that waits, and gives way to the decision" {
+  with_server(() => {
+    bea = bookkeeper()
+    old_id = upload_one(bea, garage(10_000))
+    receipt = link_receipt(bea, old_id, 8000)
+    id = waive(bea, old_id, 2000)
+    entry_id = upload_one(bea, garage(7000))
+    expect listed(bea) == ["lost 2000 lowered"] and totals(bea) == [0, 0, 0, 7000]
+
+    _ = bea.put("/waivers/{id}", waiver_body(entry_id, 2000))
+    _ = bea.post("/receipts/{receipt}/decisions/{old_id}", links_body([(entry_id, 6500)]))
+    expect totals(bea) == [6500, 500, 0, 0]
+  })
+}
+
+test "a waiver for a whole entry is divided in a split, and waits in a tie" {
+  parts: List<Text> = [spent("2027-01-05", "Costco", 6000), spent("2027-01-05", "Costco", 3000)]
+  rivals: List<Text> = [spent("2027-01-06", "Costco", 9000), spent("2027-01-07", "Costco", 9000)]
+  (cents, became, expected, unsupported) = each(
+    (9000, parts, "lost 3000 confirmed, lost 6000 confirmed", 0),
+    (5000, parts, "lost 5000 split", 9000),
+    (9000, rivals, "lost 9000 ambiguous", 18_000),
+  )
+  with_server(() => {
+    bea = bookkeeper()
+    id = waive(bea, upload_one(bea, spent("2027-01-05", "Costco", 9000)), cents)
+    _ = put_ledger(bea, became)
+    expect listed(bea).sorted().join(", ") == expected and totals(bea)[3] == unsupported
+    expect bea.delete("/waivers/{id}").status() == 204
+  })
+}
+
+test "after the wrong file and a restart, the right one restores a link and a waiver" {
+  with_server(() => {
+    bea = bookkeeper()
+    entry_id = upload_one(bea, garage(10_000))
+    receipt = link_receipt(bea, entry_id, 8000)
+    _ = waive(bea, entry_id, 2000)
+    _ = put_ledger(bea, [])
+    expect bea.get("/receipts/{receipt}").text_at("links.0.reason") == "missing"
+    expect listed(bea) == ["lost 2000 missing"]
+
+    kill()
+    start([])
+    _ = put_ledger(bea, [garage(10_000).replace("$100.00", "$100")])
+    expect listed(bea) == ["lost 2000 confirmed"] and totals(bea) == [8000, 2000, 0, 0]
+  })
+}
+
+test "a restored link shrinks a waiver that followed an edit there, and the missing one waits on" {
+  with_server(() => {
+    bea = bookkeeper()
+    _ = put_ledger(bea, [garage(10_000), garage(9000)])
+    (first, second) = (entry_of(bea, "Garage", 10_000), entry_of(bea, "Garage", 9000))
+    _ = link_receipt(bea, first, 8000)
+    _ = waive(bea, first, 2000)
+    _ = waive(bea, second, 9000, "cash")
+    _ = put_ledger(bea, [garage(9000)])
+    _ = put_ledger(bea, [garage(10_000)])
+    expect listed(bea) == ["lost 2000 missing", "cash 2000 confirmed"]
+    expect totals(bea) == [8000, 2000, 0, 0]
+  })
+}
+
+test "the oldest missing waiver is restored, once all of its entry's copies are back" {
+  with_server(() => {
+    bea = bookkeeper()
+    fare = garage(100)
+    _ = put_ledger(bea, [fare, fare])
+    _ = waive(bea, entry_ids(bea)[0], 60, "older")
+    _ = put_ledger(bea, [])
+    _ = waive(bea, upload_one(bea, fare), 30, "newer")
+    expect listed(bea) == ["older 60 missing", "newer 30 confirmed"]
+    expect put_ledger(bea, []).int_at("waivers_waiting") == 2
+    _ = put_ledger(bea, [fare, fare])
+    expect listed(bea) == ["older 60 confirmed", "newer 30 missing"]
+  })
+}
