@@ -2,23 +2,29 @@
 import unicode
 import ./declarations { Declarations }
 import ./exemption { Exemption }
+import ./finder { Finder }
 import ./journal { Expense }
 import ./ledger { Entry }
 
-// All of the exemptions, ready to be tried on many entries. Each of `payees` is an exemption's
-// own, in folded case.
-pub type Policy { exemptions: List<Exemption>, payees: List<Text?>, declared: Declarations }
+// All of the exemptions, ready to be tried on many entries. `payees` has a phrase for each.
+pub type Policy { exemptions: List<Exemption>, payees: Finder, declared: Declarations }
 
 // `read_declared` gives what the entries were read with. That may be slow, so it's called only if
 // accounts matter.
 pub fn Policy.new(take exemptions: List<Exemption>, read_declared: fn() -> Declarations) -> Policy {
-  payees = exemptions.map(it => it.payee.map(payee => unicode.fold_full(payee)))
+  payees = Finder(exemptions.map(it => phrase_of(it)))
   has_accounts = exemptions.any(it => it.account is not none)
   Policy {
     exemptions,
     payees,
     declared: if has_accounts { read_declared() } else { Declarations {} },
   }
+}
+
+// Folding case at most triples a payee's size. A longer phrase can't be found, so it's left out.
+fn phrase_of(exemption: Exemption) -> Text {
+  phrase = unicode.fold_full(exemption.payee else "")
+  if phrase.size > 3 * journal.max_payee_bytes { "" } else { phrase }
 }
 
 // `applied` has the positions of the exemptions that apply. With refunds among the postings,
@@ -28,12 +34,12 @@ pub data Coverage { applied: List<Size> = [], cents: Int = 0 }
 // `supported` is the sum of the entry's confirmed links.
 pub fn Policy.coverage_of(self, entry: Entry, supported: Int) -> Coverage {
   if @exemptions.is_empty() { return Coverage {} }
-  payee = unicode.fold_full(entry.payee)
+  has_payee = @payees.find_in(unicode.fold_full(entry.payee))
   expenses = journal.expenses_of(entry, @declared)
   var applied = List<Size>(), is_covered = List.filled(expenses.size, false), is_whole = false
   for at, exemption in @exemptions {
     if not exemption.allows_amounts(entry.cents, supported) { continue }
-    if @payees[at] is some(wanted) and not payee.contains(wanted) { continue }
+    if exemption.payee is not none and not has_payee[at] { continue }
     if exemption.account is some(account) {
       if not mark_postings(account, expenses, edit is_covered) { continue }
     } else {
@@ -51,12 +57,14 @@ pub fn Policy.notes_of(self, coverage: Coverage) -> List<Text> {
   coverage.applied.map(at => Text(@exemptions[at].note))
 }
 
-// Marks the postings to this account and its subaccounts, and returns whether there are any.
+// Marks the postings to this account and its subaccounts, and returns whether there are any. An
+// entry's postings are sorted by account, so those that begin with this one are together.
 fn mark_postings(account: Str, expenses: [Expense], edit is_covered: [Bool]) -> Bool {
+  first = expenses.partition_point(it => it.account < account)
+  count = expenses[first..].partition_point(it => it.account.starts_with(account))
   var found = false
-  for at, expense in expenses {
-    if expense.account.get(account.size) is none | some(':')
-        and expense.account.starts_with(account) {
+  for at in first..first + count {
+    if expenses[at].account.get(account.size) is none | some(':') {
       is_covered[at] = true
       found = true
     }

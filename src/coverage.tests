@@ -39,6 +39,12 @@ test "a payee is found anywhere in an entry's, in any case" {
   }
 }
 
+test "the longest payee is found, even if folding its case makes it longer" {
+  payee = "\u{390}".repeat(500)
+  exemptions = [payee, payee + "x"].map(it => Exemption { note: "why", payee: it })
+  expect coverage_in(acme.replace("Acme", payee), exemptions).applied == [0]
+}
+
 test "an exemption applies only if all of its conditions are met, by the whole entry" {
   all = Exemption {
     note: "why",
