@@ -46,7 +46,7 @@ pub fn read(text: Str) -> Ledger {
     entries.push(entry)
   }
 
-  Ledger { entries: ledger.identify(entries), non_spending }
+  Ledger { entries: ledger.identify(entries), non_spending, declared }
 }
 
 // An entry as it was read when old_ids.stet's ids were made, and as it's read now. Each is none if

@@ -257,7 +257,9 @@ test "nor do layout, directives, balances, the spelling of amounts or the order 
   seed: u32,
 ) {
   var rng = random.new(seed)
-  expect read(journal_writer.write(drawn, edit rng)) == read(journal_writer.write(drawn, edit rng))
+  one = read(journal_writer.write(drawn, edit rng))
+  other = read(journal_writer.write(drawn, edit rng))
+  expect one.entries == other.entries and one.non_spending == other.non_spending
 }
 
 test "a journal in any layout yields all of its spending, and nothing else" (

@@ -3,6 +3,7 @@ import codec
 import json { Json }
 import sha256
 import time
+import ./declarations { Declarations }
 import ./money { Cents }
 
 // `amount` is in its standard spelling, and is "" if the ledger leaves it to be worked out.
@@ -26,7 +27,7 @@ pub type Entries = Map<Text, Entry>
 // may be what became of an entry that did.
 pub type NonSpending = Set<(Int, Text)>
 
-pub data Ledger { entries: Entries, non_spending: NonSpending }
+pub data Ledger { entries: Entries, non_spending: NonSpending, declared: Declarations = Declarations {} }
 
 // Gives each entry an id that's made from what it says, and never from where it stands. Entries
 // that are exactly alike are numbered, and since nothing tells them apart, no reordering can swap

@@ -76,7 +76,7 @@ pub fn plan_for(state: State, text: Str, latest: Ledger) -> Plan {
   }
 
   returns = old_ids.returns_in(text, changes.written, state)
-  Plan { renaming, revision: changes, returns, declared: journal.declarations_in(text) }
+  Plan { renaming, revision: changes, returns, declared: latest.declared }
 }
 
 pub inline fn carry_out(edit state: State, text: Str, plan: Plan, edit tx: Tx) {
