@@ -116,7 +116,9 @@ const known_directives = ["account", "commodity", "payee", "tag"]
 
 fn blocks_of(text: Str) -> Blocks {
   var entries = List<Block>(), directives = List<Block>(), place = Place.between
-  for index, whole in text.trim_prefix("\u{feff}").lines() {
+
+  // A list of all the lines could take more memory than a report may use.
+  for index, whole in text.trim_prefix("\u{feff}").split('\n') {
     line = Line { number: index + 1, text: whole.trim() }
     if line.text.has('\r') {
       fail Invalid { line: line.number, problem: :carriage_return }

@@ -27,7 +27,11 @@ pub type Entries = Map<Text, Entry>
 // may be what became of an entry that did.
 pub type NonSpending = Set<(Int, Text)>
 
-pub data Ledger { entries: Entries, non_spending: NonSpending, declared: Declarations = Declarations {} }
+pub data Ledger {
+  entries: Entries,
+  non_spending: NonSpending,
+  declared: Declarations = Declarations {},
+}
 
 // Gives each entry an id that's made from what it says, and never from where it stands. Entries
 // that are exactly alike are numbered, and since nothing tells them apart, no reordering can swap
