@@ -1,5 +1,6 @@
 // Runs the built server with the largest ledger and the largest file that it takes, edits every
-// entry, and kills it to see that everything is really on the disk.
+// entry, and kills it to see that everything is really on the disk. It also times the reports with
+// the most exemptions.
 import exec
 import json { Json }
 import random
@@ -20,6 +21,11 @@ data Proposed is Json { proposals: List<Proposal> }
 data Link is Json { entry_id: Text, status: Text }
 data Receipt is Json { id: Text, links: List<Link> }
 data Entry is Json { payee: Text }
+data Exemption is Json { note: Text, account: Text, payee: Text }
+data Waiver is Json { entry_id: Text, cents: Int, note: Text }
+data Totals is Json { waived_cents: Int, exempt_cents: Int }
+data Listed is Json { id: Text }
+data Page is Json { items: List<Listed> }
 
 const login = Login { name: "bea", password: "a long password" }
 
@@ -70,6 +76,34 @@ fn payee_of_digits(edit rng: random.Rng) -> Text {
   "{word} {List.filled_by(132, _ => "{rng.below(10)}").join(" ")}"
 }
 
+// Each payee nearly occurs all along an entry's, which is the worst case for a plain search. Only
+// the last exemption applies, so the unsupported report has to try every entry.
+fn time_reports(api: web.Client) {
+  upload_ledger(api, () => "0".repeat(275), days_later: 500)
+  entry_id = api.get_json<Page>("/entries").items[0].id
+  _ = api.post_json<Listed>("/waivers", json.encode(Waiver { entry_id, cents: 1, note: "lost" }))
+  for i in 1..=200 {
+    payee = if i == 200 { "0" } else { "{"0".repeat(i / 4 + 1)}1{"0".repeat(i % 4 + 1)}" }
+    exemption = Exemption { note: "why", account: "Expenses:Food", payee }
+    _ = api.post_json<Listed>("/exemptions", json.encode(exemption))
+  }
+
+  totals = timed<Totals>(api, "/reports/totals")
+  spent = 100 * entry_count * (entry_count + 1) / 2
+  if totals != (Totals { waived_cents: 1, exempt_cents: spent - 1 })
+      or timed<Page>(api, "/reports/unsupported").items.size != 0
+      or timed<Page>(api, "/reports/excused?limit=200").items.size != 200 {
+    panic("a report is wrong")
+  }
+}
+
+fn timed<T: Json + Owned>(api: web.Client, path: Url) -> T {
+  began = Clock.monotonic()
+  reply = api.get_json<T>(path)
+  if Clock.monotonic() - began > 5s { panic("a report took more than 5 seconds") }
+  reply
+}
+
 fn main() {
   url = settings.url("URL") else panic("URL isn't set")
   var api = web.Client { site: web.site(url) }, server = start()
@@ -102,10 +136,14 @@ fn main() {
     upload_ledger(api, () => long_payee(edit rng), days_later)
   }
 
-  for days_later in [0, 1] {
+  // The first of these overlaps a tenth of the last ledger. Comparing it with all of that takes
+  // nearly the 30 seconds that an upload may have.
+  for days_later in [225, 226] {
     var rng = random.new(1)
     upload_ledger(api, () => payee_of_digits(edit rng), days_later)
   }
+
+  time_reports(api)
 
   // On Windows, :term is a kill.
   stopped = exec.stop(server, :term, 10s)
