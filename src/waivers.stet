@@ -15,8 +15,12 @@ pub spec fn changes_only_waivers(before: State, after: State) -> Bool {
 }
 
 // This counts the waivers that wait.
+spec fn added_cents(before: State, after: State) -> Int? {
+  after.waivers.sum_change(before.waivers, waiver.cents_of)
+}
+
 spec fn adds_no_cents(before: State, after: State) -> Bool {
-  after.waivers.sum_change(before.waivers, waiver.cents_of) is some(change) and change <= 0
+  added_cents(before, after) is some(cents) and cents <= 0
 }
 
 // Saves a confirmed waiver with this id, in place of any that has it.
@@ -61,17 +65,29 @@ pub fn give_way(edit state: State, entry_id: Str) {
 // Takes each waiver where a link would go. Call it before the links are carried, since a successor
 // needs room for those too, whether or not they follow.
 pub fn carry(edit state: State, renaming: Renaming?, revision: Revision, edit tx: Tx) {
-  claim changes_only_waivers(old state, state) and adds_no_cents(old state, state)
+  claim changes_only_waivers(old state, state) and added_cents(old state, state) == 0
 
   for id in state.waivers.all().keys() {
+    invariant added_cents(old state, state) == 0
+
     Waiver { link, note } = state.waivers.get(id) else panic("each waiver is carried once")
     if link.is_waiting() { continue }
     (entry_id, departure) = departure_of(link.entry_id, renaming, revision) else continue
     verdict = departure.for_links(state.supported_cents(link.entry_id) + link.cents)
     state.waivers.remove(id)
-    for at, part in Link { ..link, entry_id }.follow(verdict) {
-      state.waivers.insert(if at == 0 { id } else { tx.new_id() }, Waiver { link: part, note })
-    }
+    add_parts(edit state, id, Link { ..link, entry_id }.follow(verdict), note, edit tx)
+  }
+}
+
+// The first part keeps the waiver's id.
+fn add_parts(edit state: State, id: Str, parts: [Link], note: Note, edit tx: Tx) {
+  claim changes_only_waivers(old state, state)
+  claim added_cents(old state, state) == parts.sum(part => part.cents)
+
+  for at, part in parts {
+    invariant added_cents(old state, state) == parts[..at].sum(it => it.cents)
+
+    state.waivers.insert(if at == 0 { id } else { tx.new_id() }, Waiver { link: part, note })
   }
 }
 
