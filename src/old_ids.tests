@@ -304,3 +304,11 @@ test "a waiver that went missing under an old id is restored, with or without a 
   upload(edit state, text_of([refunded, refunded]))
   expect amounts_in(state).sorted() == [(0, 400, 0, 0), (300, 100, 0, 0)]
 }
+
+test "a waiver waits if its entry is lowered and split at once, and the link fills the parts" {
+  var state = saved_before([Purchase { ..fare, declared: "$-2" }], directive, short: 200)
+  waive_the_rest(edit state)
+  part = Purchase { ..fare, amount: "$1" }
+  upload(edit state, text_of([part, part]) + directive)
+  expect statuses(state) == ["confirmed", "confirmed"] and waiver_statuses(state) == ["lowered"]
+}

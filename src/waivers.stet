@@ -73,10 +73,20 @@ pub fn carry(edit state: State, renaming: Renaming?, revision: Revision, edit tx
     Waiver { link, note } = state.waivers.get(id) else panic("each waiver is carried once")
     if link.is_waiting() { continue }
     (entry_id, departure) = departure_of(link.entry_id, renaming, revision) else continue
-    verdict = departure.for_links(state.supported_cents(link.entry_id) + link.cents)
+    verdict = verdict_on(departure, state.supported_cents(link.entry_id) + link.cents)
     state.waivers.remove(id)
     add_parts(edit state, id, Link { ..link, entry_id }.follow(verdict), note, edit tx)
   }
+}
+
+// `assigned` counts the entry's links and its waiver. A split's parts have room for both, unless
+// the entry was lowered as it got a new id.
+fn verdict_on(departure: Departure, assigned: Int) -> Departure {
+  if departure.fate is :split(_) and departure.entry.cents < assigned {
+    return Departure { ..departure, fate: :unclear(:lowered) }
+  }
+
+  departure.for_links(assigned)
 }
 
 // The first part keeps the waiver's id.
