@@ -26,8 +26,13 @@ const max_entries_a_day = 200
 
 pub fn add_routes(edit router: http.Router<Text>) {
   router.read("GET /ledger", download)
-  router.read("GET /entries", list_entries)
-  router.read("GET /entries/:id", show_entry)
+
+  // On data that an older program saved, these may have to read the ledger's declarations.
+  router.with(http.Options { slow: :finish }, group => {
+    group.read("GET /entries", list_entries)
+    group.read("GET /entries/:id", show_entry)
+  })
+
   router.with(http.Options { max_body: max_ledger_bytes, memory: 1 << 30, cpu: 10s }, group => {
     group.write("PUT /ledger", upload)
   })
