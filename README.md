@@ -1,6 +1,6 @@
 # Receipts for a Changing Ledger
 
-An HTTP receipt store for one household. It attaches files to the entries of a plain text ledger (a Ledger or hledger journal), with no identifiers in the ledger, and keeps them attached as entries are edited, split and reordered. Where it can't tell what became of an entry, the link waits for the bookkeeper.
+An HTTP receipt store for one household. It attaches files to the entries of a plain text ledger (a Ledger or hledger journal), with no identifiers in the ledger, and keeps them attached as entries are edited, split and reordered. Where it can't tell what became of an entry, the link waits for the bookkeeper. Spending that needs no receipt can be excused.
 
 ## Running it
     stet build
@@ -37,6 +37,11 @@ Confirm the proposed match, edit the ledger, and see that the link has followed:
     api -T home.journal $url/ledger
     api $url/receipts/$receipt
 
+Exempt the rent, which needs no receipts, and see the year's totals:
+
+    api $url/exemptions --json '{"note":"on the lease","account":"Expenses:Home:Rent"}'
+    api "$url/reports/totals?from=2027-01-01&to=2027-12-31"
+
 Add the rest of the household, as `family` or `accountant`:
 
     api $url/people --json '{"name":"ann","password":"her first password","role":"family"}'
@@ -58,7 +63,12 @@ The bookkeeper may use them all. The accountant may use every GET. Family member
 | `POST /receipts/:id/links` | Confirms `{links: [{entry_id, cents}]}`, all or none. A proposal's `links` fit here |
 | `DELETE /receipts/:id/links/:entry_id` | Removes a confirmed link |
 | `POST /receipts/:id/decisions/:entry_id` | Replaces a waiting link with `{links: […]}`, which may add to links that are there. An empty list just frees its cents |
-| `GET /reports/unsupported?from=&to=` | Spending that receipts don't cover. The dates are optional |
+| `GET /exemptions`, `POST /exemptions`, `DELETE /exemptions/:id` | Lists, adds and removes standing exemptions. Each has a `note`, and one or more of `account`, `payee`, `up_to_cents` and `tip_percent` |
+| `GET /waivers?status=`, `POST /waivers` | Lists waivers, or just the `waiting` or `confirmed` ones. Waives part of one entry, by `{entry_id, cents, note}` |
+| `PUT /waivers/:id`, `DELETE /waivers/:id` | Replaces a waiver, waiting or not. Removes one |
+| `GET /reports/unsupported?from=&to=` | Spending that's neither supported by receipts nor excused. The dates are optional |
+| `GET /reports/excused?from=&to=` | Entries with waived or exempt cents, each with the notes that are its `excuses` |
+| `GET /reports/totals?from=&to=` | The period's `cents`, and how many are supported, waived, exempt and unsupported |
 | `GET /reports/unused` | Receipts that aren't fully assigned |
 | `GET /reports/decisions` | Links that wait, each with its reason and with proposals |
 
@@ -66,11 +76,13 @@ Amounts are whole cents. A list is `{items, next}`: pass `next` as `cursor` for 
 
 A link waits because its entry is `missing`, its successor is `ambiguous`, the entry was `lowered` below its links, or the entry was `split` and the link was for only part of it. NOTES.md has the exact rules for ledgers, successors and proposals.
 
+An entry's `cents` are its `supported_cents`, `waived_cents`, `exempt_cents` and `unsupported_cents`, which are filled in that order. An exemption applies to each entry that meets all of its conditions: it spends in that `account` or a subaccount (and only those postings are covered), its `payee` contains that text in any case, the whole entry spent at most `up_to_cents`, and what its receipts leave is at most `tip_percent` of what they support. A waiver follows its entry and waits as a link does, and an upload's reply has `waivers_waiting`. It shrinks for good when a receipt is linked onto its cents.
+
 An edit can't always be told from another purchase. If one upload deletes Monday's coffee and adds Tuesday's, that looks like a moved date, and the receipt follows it. To make the link wait, delete and add in separate uploads.
 
-A file may be 25 MiB, and each person may store 20 GiB in 100,000 files. A receipt takes 100 links. A ledger may be 16 MiB, with 50,000 spending entries and 200 on one day. At that size, an upload that edits every entry takes 2 to 7 seconds and up to 750 MB.
+A file may be 25 MiB, and each person may store 20 GiB in 100,000 files. A receipt takes 100 links. A ledger may be 16 MiB, with 50,000 spending entries and 200 on one day. At that size, an upload that edits every entry takes 2 to 7 seconds and up to 750 MB. There may be 200 exemptions, and a note may have 200 characters. With that many, a report on the largest ledger takes up to 1.5 seconds.
 
-Two extreme uploads are refused, and change nothing: one that takes 30 seconds (503), as when 200 payees a day are alike for 60 words, and one that would write 64 MiB (413), as when 50,000 links to long payees all begin to wait. Send such edits in several uploads.
+Two extreme uploads are refused, and change nothing: one that takes 30 seconds (503), as when 200 payees a day are alike for 60 words, and one that would write 64 MiB (413), as when 50,000 links to long payees all begin to wait, or 50,000 waivers with the longest notes all move. Send such edits in several uploads.
 
 ## What's proved, and what isn't
 ### Proved, for every input
@@ -90,10 +102,16 @@ Two extreme uploads are refused, and change nothing: one that takes 30 seconds (
 **Old ids.** Giving saved entries their new ids loses no receipt and no assigned cent. Nor does restoring a link that went missing under an old id, which also keeps the links fitting.
 - That either finds the right entry is only tested. That the links fit after the renaming is checked as it's saved. The three paragraphs above are about the rest of such an upload.
 
+**Each cent counts once.** In the breakdown of an entry, and in a sum of those, the supported, waived, exempt and unsupported cents add up to what was spent, and none is negative. Exemptions take no cents from receipts or a waiver, and no more than they cover.
+- The proof supposes that the entry's links and waiver fit it, which is checked at every change. Which exemptions apply, what they cover, and that the replies show these amounts are only tested.
+
+**Waivers.** No upload adds to the waivers' cents, counting those that wait. A waiver is accepted only if its entry's receipts leave room for it. Saving, shrinking, carrying or restoring one changes nothing but waivers, and no link is refused for want of room that a waiver takes.
+- Where a waiver goes in an upload, and how far it shrinks, are only tested. So is that excuses change no proposal and no link's fate in an upload, and that deleting a waiver, or adding or deleting an exemption, changes nothing else.
+
 **A bookkeeper remains.** The test that allows a bookkeeper's removal passes only if there's another. The compiler lets only src/main.stet call the code that removes one.
 - That the removal follows that test, and that the library refuses a request to remove a bookkeeper, are only tested.
 
-**Who changes what.** Only the bookkeeper changes the ledger or a link. A family member changes only their own unlinked receipts, and the accountant changes no receipt.
+**Who changes what.** Only the bookkeeper changes the ledger, a link, an exemption or a waiver. A family member changes only their own unlinked receipts, and the accountant changes no receipt.
 
 **What a family member is told.** When they ask for a receipt or its file, the answer or the refusal depends only on their own receipt with that id: what they uploaded, its details, and how much of it is assigned. So does whether they're allowed to correct or delete it. Their list has only their own receipts, with no links.
 - The proof trusts each handler to pass on who is asking. The list's order and pages, the rest of a write's reply, and the other routes are only tested.
@@ -104,10 +122,13 @@ The proofs trust the server library's sign-in and storage.
 ### Checked at every change
 A change is refused unless the confirmed links that it touches fit the ledger. This backs up the proof above, and uses the totals that the store's index keeps. That those agree with the links is only tested.
 
+It's also refused if it leaves an entry with two confirmed waivers, or with one for more than its receipts leave, or leaves one on an entry that's gone.
+
 ### Only tested
 - **Reading the ledger.** Drawn entries are written in random orders and layouts, with declared accounts, other directives, comments, balances, notes and any spelling of their amounts, and have to give the same ids and their known spending. A damaged journal that's accepted has to spend what a plain reader finds in it, and one with a lookalike character or a misplaced line has to spend just what was written. Commas are tried under `commodity` directives of many forms.
-- **Following edits.** Random uploads to a crowded ledger are compared, link for link, with a plain model of NOTES.md. Other tests make edits, splits and ties whose right outcome is known, and check that no entry takes a successor that a waiting one could claim.
-- **Data with old ids.** Drawn ledgers are saved with those, and every link that fits has to be kept or restored, on an entry of its own.
+- **Following edits.** Random uploads to a crowded ledger are compared, link for link and waiver for waiver, with a plain model of NOTES.md. Other tests make edits, splits and ties whose right outcome is known, and check that no entry takes a successor that a waiting one could claim.
+- **Exemptions.** Drawn entries in random layouts have to be covered for just what was written in the exempt accounts. The search for payees is compared with a plain one. A script times the three reports on the largest ledger.
+- **Data with old ids.** Drawn ledgers are saved with those, and every link that fits has to be kept or restored, on an entry of its own. So does every waiver.
 - **Removing a bookkeeper.** Random restarts add and remove them, and just those who were removed have to be shut out.
-- **Who may read what.** Every route is tried by every role. A family member also tries them all in pairs of worlds that differ only in the ledger, a link or someone else's receipt, and has to be sent the same bytes.
+- **Who may read what.** Every route is tried by every role. A family member also tries them all in pairs of worlds that differ only in the ledger, a link, an excuse or someone else's receipt, and has to be sent the same bytes.
 - Proposals, the reports, managing people, simultaneous requests, and surviving crashes and disk faults.
