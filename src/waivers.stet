@@ -68,8 +68,6 @@ pub fn carry(edit state: State, renaming: Renaming?, revision: Revision, edit tx
   claim changes_only_waivers(old state, state) and added_cents(old state, state) == 0
 
   for id in state.waivers.all().keys() {
-    invariant added_cents(old state, state) == 0
-
     Waiver { link, note } = state.waivers.get(id) else panic("each waiver is carried once")
     if link.is_waiting() { continue }
     (entry_id, departure) = departure_of(link.entry_id, renaming, revision) else continue
