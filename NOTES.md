@@ -1,8 +1,7 @@
 # Notes
 
 ## Open questions
-- **Does an entry "spend in" an account that it only refunds?** It's taken to: any posting to an expense account meets an exemption's `account`. So exempting `Expenses:Coupons` lowers what another exemption excuses of the same entry, as the ticket's "never below zero" suggests.
-- **What is a posting worth if its amount can't be read?** When one expense leaves out its amount, a ledger is accepted even if another says `20 EUR` or `2 KG @ $3`. Only the sum of such postings is known, so it's exempt only if all of them are covered.
+- **What if one entry is the only `exact` proposal of two receipts?** `POST /proposals/confirm` can't confirm both (rule 5), so it leaves both for the bookkeeper. Taking the older one could be wrong: Monday's coffee, paid in cash, would get Friday's charge. Only receipts that the call would otherwise confirm count, so one outside its period doesn't, nor does one with several `exact` proposals.
 
 ## Rules that must always hold
 1. The amounts assigned from a receipt never add up to more than its total, in whole cents.
@@ -17,6 +16,9 @@
 10. Each cent of an entry is exactly one of supported, waived, exempt or unsupported.
 11. No upload adds to the waivers' cents, counting those that wait.
 12. Excusing spending never changes a receipt, a link or a proposal.
+13. Every link that `POST /proposals/confirm` makes was its receipt's only `exact` proposal.
+14. That call never changes or removes a link that was already there, confirmed or waiting.
+15. Its reply lists just the links that it saved.
 
 ## Other rules
 - A server keeps one household, with one ledger. That's a journal of Ledger or hledger, in one file and one currency.
@@ -48,10 +50,11 @@
 - A link that waits because its entry went missing is confirmed again if exactly that entry comes back with room for it. Any other waits until it's decided. So keep past years in the uploaded file, or their links will wait.
 - A receipt has one confirmed link to an entry. A decision adds to a link that's already there, but a new link is refused, so that a repeated request can't count twice. If two of a receipt's links wait for the same entry, one decision replaces both.
 - A receipt gets up to 5 proposals, from entries dated 5 days before it to 30 days after. One that matches only the amount or only the merchant has to be within 5 days. Several charges are looked for among the merchant's 16 nearest. Two receipts may be offered the same entry. A link that waits gets proposals in the same way, for its own cents, so they may leave out a successor that it tied on.
+- `POST /proposals/confirm` goes by the proposals as they were when it began, so a link that it makes doesn't settle another receipt's choice until the next call. It saves all of its links or none. A receipt that already has 100 links is left.
 - A split may take a receipt past 100 links. It keeps them, but takes no more, even by a decision.
 - The reports count to the cent: a partly assigned receipt is listed as unused, and an entry as unsupported while any of it is neither supported, waived nor exempt.
-- An exemption applies to each entry that meets all of its conditions. Its `account` has to match exactly, case included, and covers only postings to expense accounts. Its `payee` ignores case in any script, but not accents or spacing. `tip_percent` looks at the receipts alone, and not at a waiver.
-- An entry's exempt cents are the sum of its covered postings, each counted once, but never below zero or above what its receipts and waiver leave. A posting is worth the amount or the cost (`@@`) that's listed for it, and one with no amount is worth the rest.
+- An exemption applies to each entry that meets all of its conditions. Its `account` has to match exactly, case included, and covers only postings to expense accounts. Any posting there meets it, even a refund, so exempting `Expenses:Coupons` lowers what another exemption excuses of the same entry. Its `payee` ignores case in any script, but not accents or spacing. `tip_percent` looks at the receipts alone, and not at a waiver.
+- An entry's exempt cents are the sum of its covered postings, each counted once, but never below zero or above what its receipts and waiver leave. A posting is worth the amount or the cost (`@@`) that's listed for it, and one with no amount is worth the rest. If one expense leaves out its amount and another's can't be read, as with `20 EUR` or `2 KG @ $3`, only their sum is known, and it's exempt only if all of them are covered.
 - An entry's `excuses` name every exemption that applies, even one that has nothing left to cover.
 - An upload carries a waiver as it does a link, by the rules above. The first part of a divided waiver keeps its id, and every part keeps its note. A waiver that waits excuses nothing.
 - A waiver waits as `lowered` if its successor has no room for both it and the old entry's links, even if those wait too.
