@@ -8,9 +8,9 @@ import ./access
 import ./breakdown { Breakdown }
 import ./excuses
 import ./link { Link }
-import ./matching { Charge, Proposal, Purchase }
-import ./money { Cents }
+import ./matching { Proposal, Purchase }
 import ./paging { Page, Wanted }
+import ./proposals
 import ./receipt { Receipt }
 import ./state { database, State }
 import ./views { EntryView, LinkView, ReceiptView }
@@ -30,7 +30,8 @@ pub fn add_routes(edit router: http.Router<Text>) {
 }
 
 // Both dates are included.
-data Period is http.Query { from: time.Date?, to: time.Date? }
+pub data Period { from: time.Date?, to: time.Date? }
+pub Period is http.Query
 
 fn list_unsupported(
   caller: SignedIn<Text>,
@@ -113,8 +114,7 @@ fn list_decisions(caller: SignedIn<Text>, request: Request, wanted: Wanted) -> P
 fn decision(state: State, link: Link) -> Decision? {
   former = try link.wait?.entry
   purchase = Purchase { date: former.date, merchant: former.payee, cents: link.cents }
-  proposals = matching.propose(purchase, charges_near(state, purchase))
-  Decision { link: views.of_link(link), proposals }
+  Decision { link: views.of_link(link), proposals: proposals.for_purchase(state, purchase) }
 }
 
 data Proposed is Json { receipt: ReceiptView, proposals: List<Proposal> }
@@ -143,26 +143,8 @@ fn show_proposals(caller: SignedIn<Text>, request: Request, id: Str) -> Proposed
 }
 
 fn proposed(state: State, level: Int, id: Str, receipt: Receipt) -> Proposed {
-  view = views.of_receipt(level, id, receipt)
-  cents = Cents.of(receipt.unassigned_cents()) else return Proposed { receipt: view, proposals: [] }
-  purchase = Purchase { date: receipt.details.date, merchant: receipt.details.merchant, cents }
-
-  // Only a decision can add to a link that's already there.
-  var charges = charges_near(state, purchase)
-  charges.retain(charge => not receipt.is_confirmed_for(charge.entry_id))
-  Proposed { receipt: view, proposals: matching.propose(purchase, charges) }
-}
-
-fn charges_near(state: State, purchase: Purchase) -> List<Charge> {
-  // Past either end of the calendar, the range is open.
-  first = purchase.date.plus_days(-matching.days_before)
-  last = purchase.date.plus_days(matching.days_after)
-  var charges = List<Charge>()
-  for row in state.entries_between(first, last) {
-    (entry_id, entry) = (row.key(), row.value())
-    unsupported_cents = Cents.of(entry.cents - state.supported_cents(entry_id)) else continue
-    charges.push(Charge { entry_id, date: entry.date, payee: entry.payee, unsupported_cents })
+  Proposed {
+    receipt: views.of_receipt(level, id, receipt),
+    proposals: proposals.for_receipt(state, receipt),
   }
-
-  charges
 }
