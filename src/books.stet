@@ -278,7 +278,7 @@ pub fn rename_entries(edit state: State, renaming: Renaming) {
 }
 
 // Every change to a receipt rewrites all of its links.
-const max_links = 100
+pub const max_links = 100
 
 // Adds all of the links, or fails and adds none.
 pub fn confirm(edit state: State, receipt_id: Str, shares: [Share]) -> Receipt {

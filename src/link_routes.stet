@@ -5,6 +5,8 @@ import server/verbs { Verbs }
 import ./access
 import ./books
 import ./link { Share }
+import ./obvious
+import ./report_routes { Period }
 import ./state { database }
 import ./views
 
@@ -12,6 +14,7 @@ pub fn add_routes(edit router: http.Router<Text>) {
   router.write("POST /receipts/:id/links", confirm)
   router.write("DELETE /receipts/:id/links/:entry_id", unlink)
   router.write("POST /receipts/:id/decisions/:entry_id", decide)
+  router.write("POST /proposals/confirm", confirm_obvious)
 }
 
 data NewLinks is Json { links: List<Share> }
@@ -21,6 +24,14 @@ fn confirm(caller: Staff<Text>, request: Request, id: Str, new: NewLinks) -> Res
     access.permit(tx.role, :keep_books)
     receipt = books.confirm(edit state, id, new.links)
     http.json_of(200, views.of_receipt(tx.role, id, receipt))
+  })
+}
+
+// The matches are found in the change that saves them, so nothing can come between.
+fn confirm_obvious(caller: Staff<Text>, request: Request, period: Period) -> Response {
+  database.write(request, caller, (state, tx) => {
+    access.permit(tx.role, :keep_books)
+    http.json_of(200, obvious.confirm(edit state, period.from, period.to))
   })
 }
 

@@ -7,7 +7,7 @@ import server/request_search
 import server/scenarios { as_user }
 import ./household {
   bookkeeper, entry_ids, links_body, new_person, post_links, post_receipt, put_ledger, spent,
-  with_server,
+  waiver_body, with_server,
 }
 
 with scenarios
@@ -55,7 +55,7 @@ fn set_up_household(name: Str) -> Customer {
   // This is called twice on one server. In the same year, the second ledger would be a renaming of
   // the first, and would take over its links.
   year = if name == access_test.names[0] { 2026 } else { 2027 }
-  entries = List.filled_by(4, i => spent("{year}-0{i + 1}-05", "{name} shop", 2))
+  entries = List.filled_by(5, i => spent("{year}-0{i + 1}-05", "{name} shop", 2))
   _ = put_ledger(bea, entries)
   ids = entry_ids(bea)
   id = post_receipt(family, "{year}-01-05", "{name} shop", 7).text_at("id")
@@ -66,6 +66,8 @@ fn set_up_household(name: Str) -> Customer {
   _ = bea.delete("/receipts/{id}/links/{ids[2]}")
   _ = post_links(bea, id, [(ids[2], 1)])
   _ = bea.get("/entries/{ids[3]}")
+  _ = post_receipt(family, "{year}-05-05", "{name} shop", 2)
+  _ = bea.post("/proposals/confirm?from={year}-05-05", "")
   _ = bea.post(
     "/exemptions",
     json.object().put("note", "{name} tips").put("tip_percent", 100).finish(),
@@ -90,8 +92,20 @@ test "each route refuses strangers, and the roles that may not use it" {
   access_test.run(with_server, set_up_household, [:shared("/*")])
 }
 
+// The search seldom replaces or deletes a waiver by itself. These steps are for it alone, since
+// after them the test above finds no entry to try its routes on.
+fn set_up_with_waiver(name: Str) -> Customer {
+  customer = set_up_household(name)
+  bea = customer.people[0]
+  ids = entry_ids(bea)
+  path = "/waivers/{bea.post("/waivers", waiver_body(ids[0], 1)).text_at("id")}"
+  _ = bea.put(path, waiver_body(ids[1], 1))
+  _ = bea.delete(path)
+  customer
+}
+
 // This fails if a generated request breaks a rule in state.stet, causes a panic or gets a 500.
 test "no sequence of requests breaks a rule" (seed: request_search.Seed) {
   set_time_limit(3m)
-  request_search.run(with_server, seed, set_up_household)
+  request_search.run(with_server, seed, set_up_with_waiver)
 }

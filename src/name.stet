@@ -35,7 +35,7 @@ fn is_accent(c: Char) -> Bool {
     and (c is '\u{300}'..='\u{36f}' | '\u{590}'..='\u{6ff}' or unicode.is_default_ignorable(c))
 }
 
-// This is enough for a proposal, which a person confirms. It overlooks numbers and repeated words.
+// This is enough for a proposal. It overlooks numbers and repeated words.
 pub fn Name.resembles(self, other: Name) -> Bool { @agrees_in_words(other, counts_repeats: false) }
 
 // This moves a link with nobody looking, so "H&M" isn't "M&M", and "Check 102" isn't "Check 101".

@@ -91,6 +91,14 @@ pub fn State.entries_between(self, first: time.Date?, last: time.Date?) -> store
   @entries.all().from(start).through(end)
 }
 
+// Returns the unused receipts from one date through another, by date and then oldest first.
+pub fn State.unused_between(self, first: time.Date?, last: time.Date?) -> List<(Text, Receipt)> {
+  var rows = @receipts.all_by(it => it.unused)
+  if first is some(date) { rows = rows.from(date) }
+  if last is some(date) { rows = rows.through(date) }
+  rows.to_list()
+}
+
 // Returns the entry that a new link or waiver names.
 pub fn State.entry_to_assign(self, entry_id: Str) -> Entry {
   @entries.get(entry_id)
