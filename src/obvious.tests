@@ -1,8 +1,14 @@
+import random
+import tasks
+import server/attachments { fake_file }
 import server/scenarios { TestClient, anonymous, kill, start }
 import ./household {
   amounts_at, bookkeeper, column, entry_ids, entry_of, new_person, post_links, post_receipt,
   put_ledger, spent, waiver_body, with_server,
 }
+import ./ledger { Entry, Ledger }
+import ./receipt { Details, Upload }
+import ./waivers
 
 const day = "2027-01-05"
 
@@ -195,4 +201,118 @@ test "a receipt with 100 links is left, and doesn't hold up the others" with sce
     links = [(shop, ids[count], 50), (vet, ids[count + 1], 8000)]
     expect confirm_all(bea) == if count == 99 { (links[..], 0) } else { (links[1..], 1) }
   })
+}
+
+test "two calls, a link and an upload at once end as they would one by one" with scenarios {
+  with_server(() => {
+    bea = bookkeeper()
+    entries = [spent(day, "Shell", 3000), spent("2027-01-06", "Vet", 8000)]
+    _ = put_ledger(bea, entries)
+    ids = entry_ids(bea)
+    (shell, vet) = (add_receipt(bea, "Shell", 3000), add_receipt(bea, "Vet", 8000))
+    replies = simulate(only: [], () => tasks.map_index(4, i => match i {
+      0 | 1 => bea.post("/proposals/confirm", "")
+      2 => post_links(bea, shell, [(ids[0], 3000)])
+      else => put_ledger(bea, [entries[0], spent("2027-01-07", "Vet", 8000)])
+    }))
+
+    expect [0, 1, 3].all(i => replies[i].status() == 200) and replies[2].status() is 200 | 409
+    expect replies[..2].all(reply => reply.int_at("left") == 0)
+    expect replies[..2].map(reply => reply.int_at("confirmed.size")).sorted()
+      == [0, if replies[2].status() == 200 { 1 } else { 2 }]
+    expect links_on(bea, shell) == ["confirmed 3000"] and links_on(bea, vet) == ["confirmed 8000"]
+  })
+}
+
+test "whatever fails, the obvious matches are saved together" with scenarios {
+  with_server(() => {
+    bea = bookkeeper()
+    _ = put_ledger(bea, [spent(day, "Shell", 3000), spent(day, "Vet", 8000)])
+    _ = (add_receipt(bea, "Shell", 3000), add_receipt(bea, "Vet", 8000))
+
+    reply = simulate(() => bea.post("/proposals/confirm", ""))
+    unused = bea.get("/reports/unused").int_at("items.size")
+    expect unused is 0 | 2
+    if reply.end is :status(200) { expect unused == 0 and reply.int_at("confirmed.size") == 2 }
+  })
+}
+
+// ## Against the proposals
+
+// Some resemble others, and the last two have no words.
+const names = ["Shop", "The Shop 1", "Shop Shop", "The Cafe", "Thecafe", "Cafe", "12", "#12"]
+
+// These are 5, 6, 30 and 31 days apart, which is on either side of each limit.
+fn random_date(edit rng: random.Rng) -> time.Date {
+  time.Date { year: 2027, month: 1, day: 1 }.plus_days([0, 5, 6, 30, 36][rng.below(5)])
+    else panic("that's a date")
+}
+
+fn random_entry(edit rng: random.Rng) -> Entry {
+  Entry { date: random_date(edit rng), payee: names[rng.below(8)], cents: 1 + rng.below(3) }
+}
+
+fn upload(edit state: State, entries: [Entry]) {
+  latest = Ledger { entries: ledger.identify(entries), non_spending: Set() }
+  books.replace_ledger(edit state, "", books.revision_to(state, latest))
+}
+
+// It has links that are confirmed, links that wait, and waivers.
+fn random_state(edit rng: random.Rng) -> State {
+  var state = State {}
+  for i in 0..8 {
+    Entry { date, payee, cents, .. } = random_entry(edit rng)
+    uploaded = Upload { member_id: "ann", file: fake_file("{i}"), media_type: "image/png" }
+    details = Details { date, merchant: payee, total_cents: cents }
+    state.receipts.put("{i}", Receipt(uploaded, details))
+  }
+
+  entries = List.filled_by(2 + rng.below(12), _ => random_entry(edit rng))
+  upload(edit state, entries)
+  for entry_id in state.entries.all().keys() {
+    _ = books.confirm(edit state, "{rng.below(24)}", [Share { entry_id, cents: 1 }]) catch _ {}
+  }
+
+  upload(edit state, entries[2..])
+  for entry_id in state.entries.all().keys() {
+    _ = waivers.put(edit state, "{rng.below(4)}", Share { entry_id, cents: 1 }, "lost") catch _ {}
+  }
+
+  state
+}
+
+// What the bookkeeper would confirm, after reading every receipt's proposals.
+fn by_hand(state: State, first: time.Date?, last: time.Date?) -> Outcome {
+  receipts = state.receipts.all().to_list().filter(((_, receipt)) => {
+    date = receipt.details.date
+    receipt.unassigned_cents() > 0 and (first else date) <= date <= (last else date)
+  })
+
+  var wanted = List<Match>()
+  for (receipt_id, receipt) in receipts.sorted_by(((_, receipt)) => receipt.details.date) {
+    [only] = proposals.for_receipt(state, receipt).filter(it => it.kind == :exact) else continue
+    for Share { entry_id, cents } in only.links {
+      wanted.push(Match { receipt_id, entry_id, cents })
+    }
+  }
+
+  confirmed = wanted.filter(one => wanted.count(other => other.entry_id == one.entry_id) == 1)
+  Outcome { confirmed, left: receipts.size - confirmed.size }
+}
+
+test "the call does just what confirming each only exact proposal by hand would" (seed: u32) {
+  var rng = random.new(seed)
+  for _ in 0..10 {
+    var state = random_state(edit rng), other = copy state
+    first = if rng.below(3) == 0 { some(random_date(edit rng)) } else { none }
+    last = if rng.below(3) == 0 { some(random_date(edit rng)) } else { none }
+    expected = by_hand(state, first, last)
+    for Match { receipt_id, entry_id, cents } in expected.confirmed {
+      _ = books.confirm(edit other, receipt_id, [Share { entry_id, cents }])
+    }
+
+    expect confirm(edit state, first, last) == expected
+    expect state.receipts.all().to_list() == other.receipts.all().to_list()
+    expect state.waivers.all().to_list() == other.waivers.all().to_list()
+  }
 }
