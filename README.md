@@ -127,6 +127,7 @@ It's also refused if it leaves an entry with two confirmed waivers, or with one 
 ### Only tested
 - **Reading the ledger.** Drawn entries are written in random orders and layouts, with declared accounts, other directives, comments, balances, notes and any spelling of their amounts, and have to give the same ids and their known spending. A damaged journal that's accepted has to spend what a plain reader finds in it, and one with a lookalike character or a misplaced line has to spend just what was written. Commas are tried under `commodity` directives of many forms.
 - **Following edits.** Random uploads to a crowded ledger are compared, link for link and waiver for waiver, with a plain model of NOTES.md. Other tests make edits, splits and ties whose right outcome is known, and check that no entry takes a successor that a waiting one could claim.
+- **The largest ledger.** A script edits and moves all of its entries. Replacing them with wholly different long payees on the same days is too slow for the usual tests, so run `slow/run.sh` for that.
 - **Exemptions.** Drawn entries in random layouts have to be covered for just what was written in the exempt accounts. The search for payees is compared with a plain one. A script times the three reports on the largest ledger.
 - **Data with old ids.** Drawn ledgers are saved with those, and every link that fits has to be kept or restored, on an entry of its own. So does every waiver.
 - **Removing a bookkeeper.** Random restarts add and remove them, and just those who were removed have to be shut out.

@@ -4,17 +4,13 @@
 import exec
 import json { Json }
 import random
-import settings
-import time
-import unix
 import web
+import ./support/built {
+  entry_count, log_in, long_payee, payee_of_digits, start, stop, upload_ledger,
+}
 
-const entry_count = 50_000
 const file_bytes = 25 << 20
 
-data Login is Json { name: Text, password: Text }
-data Session is Json { token: Text }
-data Uploaded is Json { entries: Int }
 data Share is Json { entry_id: Text, cents: Int }
 data Proposal is Json { links: List<Share> }
 data Proposed is Json { proposals: List<Proposal> }
@@ -27,54 +23,7 @@ data Totals is Json { waived_cents: Int, exempt_cents: Int }
 data Listed is Json { id: Text }
 data Page is Json { items: List<Listed> }
 
-const login = Login { name: "bea", password: "a long password" }
-
-// Starts the server, and waits until it says that it's ready.
-fn start() -> exec.Child {
-  program = settings.program("PROGRAM") else panic("PROGRAM isn't set")
-  options = exec.Start {
-    output: :pipe,
-    error: :inherit,
-    overrides: exec.any_environment(),
-    settings: [
-      exec.EnvVar { name: "BOOKKEEPER_NAME", value: "bea" },
-      exec.EnvVar { name: "BOOKKEEPER_PASSWORD", value: "a long password" },
-    ],
-  }
-
-  :started(server) = exec.start(program, options) else panic("the server didn't start")
-  if Exec.stream(server, :output)?.next() is none { panic("the server didn't start") }
-  server
-}
-
-// Uploads just under 16 MiB, with 200 entries a day.
-fn upload_ledger(api: web.Client, description: fn() -> Text, days_later: Int = 0) {
-  var text = ""
-  for i in 0..entry_count {
-    date = time.Date { year: 2027, month: 1, day: 1 }.plus_days(i / 200 + days_later)
-      else panic("that's a date")
-    text.add("{date} {description()}\n  Expenses:Food  ${i + 1}\n  Assets:Bank\n")
-  }
-
-  request = web.Request { method: "PUT", body: :bytes("text/plain", text), timeout: 60s }
-  if api.request("/ledger", request).parse_json<Uploaded>().entries != entry_count {
-    panic("some entries are missing")
-  }
-}
-
 fn with_note(payee: Str) -> Text { "{payee}\n  ; {"x".repeat(265)}" }
-
-// A bank's long description of a payment, which shares its first words with the rest.
-fn long_payee(edit rng: random.Rng) -> Text {
-  words = List.filled_by(42, _ => List.filled_by(5, _ => 'a' + u8(rng.below(26))).utf8_lossy())
-  "SEPA DIRECT DEBIT {words.join(" ")}"
-}
-
-// Every one of a name's words and numbers is kept for comparing, however short.
-fn payee_of_digits(edit rng: random.Rng) -> Text {
-  word = List.filled_by(5, _ => 'a' + u8(rng.below(26))).utf8_lossy()
-  "{word} {List.filled_by(132, _ => "{rng.below(10)}").join(" ")}"
-}
 
 // Each payee nearly occurs all along an entry's, which is the worst case for a plain search. Only
 // the last exemption applies, so the unsupported report has to try every entry.
@@ -105,9 +54,8 @@ fn timed<T: Json + Owned>(api: web.Client, path: Url) -> T {
 }
 
 fn main() {
-  url = settings.url("URL") else panic("URL isn't set")
-  var api = web.Client { site: web.site(url) }, server = start()
-  api.auth = web.bearer_from_secret(api.post_json<Session>("/login", json.encode(login)).token, url)
+  var server = start()
+  api = log_in()
   upload_ledger(api, () => with_note("Shop"))
 
   file = List.filled_by(file_bytes, i => u8(i % 251))
@@ -136,18 +84,13 @@ fn main() {
     upload_ledger(api, () => long_payee(edit rng), days_later)
   }
 
-  // The first of these overlaps a tenth of the last ledger. Comparing it with all of that takes
-  // nearly the 30 seconds that an upload may have.
+  // The first of these overlaps a tenth of the last ledger. slow/replace_ledger.stet overlaps it
+  // all.
   for days_later in [225, 226] {
     var rng = random.new(1)
     upload_ledger(api, () => payee_of_digits(edit rng), days_later)
   }
 
   time_reports(api)
-
-  // On Windows, :term is a kill.
-  stopped = exec.stop(server, :term, 10s)
-  if stopped is not :exited(0) and Process.system() is not :windows {
-    panic("the server didn't stop cleanly")
-  }
+  stop(server)
 }
