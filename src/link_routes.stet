@@ -14,7 +14,9 @@ pub fn add_routes(edit router: http.Router<Text>) {
   router.write("POST /receipts/:id/links", confirm)
   router.write("DELETE /receipts/:id/links/:entry_id", unlink)
   router.write("POST /receipts/:id/decisions/:entry_id", decide)
-  router.write("POST /proposals/confirm", confirm_obvious)
+  router.with(http.Options { memory: 1 << 30, cpu: 10s }, group => {
+    group.write("POST /proposals/confirm", confirm_obvious)
+  })
 }
 
 data NewLinks is Json { links: List<Share> }

@@ -28,10 +28,10 @@ pub fn confirm(edit state: State, first: time.Date?, last: time.Date?) -> Outcom
 // Returns the matches in the order of their receipts.
 fn matches_for(state: State, receipts: [(Text, Receipt)]) -> List<Match> {
   var matches = List<Match>(), claims = Map<Text, Int>()
-  for (receipt_id, receipt) in receipts {
+  shares = proposals.only_exact(state, receipts.map(((_, receipt)) => receipt))
+  for at, (receipt_id, receipt) in receipts {
     if receipt.links.size >= books.max_links { continue }
-    [only] = proposals.for_receipt(state, receipt).filter(it => it.kind == :exact) else continue
-    Share { entry_id, cents } = only.links[0]
+    Share { entry_id, cents } = shares[at] else continue
     matches.push(Match { receipt_id, entry_id, cents })
     claims.increment(entry_id)
   }

@@ -48,19 +48,29 @@ pub fn stop(take server: exec.Child) {
   }
 }
 
-// Uploads just under 16 MiB, with 200 entries a day.
-pub fn upload_ledger(api: web.Client, description: fn() -> Text, days_later: Int = 0) {
+// Uploads just under 16 MiB, with 200 entries a day. Their amounts differ, unless `dollars` is
+// given.
+pub fn upload_ledger(
+  api: web.Client,
+  description: fn() -> Text,
+  days_later: Int = 0,
+  dollars: Int? = none,
+) {
   var text = ""
   for i in 0..entry_count {
-    date = time.Date { year: 2027, month: 1, day: 1 }.plus_days(i / 200 + days_later)
-      else panic("that's a date")
-    text.add("{date} {description()}\n  Expenses:Food  ${i + 1}\n  Assets:Bank\n")
+    date = date_of(i, days_later)
+    text.add("{date} {description()}\n  Expenses:Food  ${dollars else (i + 1)}\n  Assets:Bank\n")
   }
 
   request = web.Request { method: "PUT", body: :bytes("text/plain", text), timeout: 60s }
   if api.request("/ledger", request).parse_json<Uploaded>().entries != entry_count {
     panic("some entries are missing")
   }
+}
+
+pub fn date_of(entry: Int, days_later: Int = 0) -> time.Date {
+  time.Date { year: 2027, month: 1, day: 1 }.plus_days(entry / 200 + days_later)
+    else panic("that's a date")
 }
 
 // A bank's long description of a payment, which shares its first words with the rest.

@@ -1,0 +1,53 @@
+// Times confirming 1,000 receipts on the largest ledger. Every entry has the receipts' amount, and
+// its payee shares 60 words with their merchants, so only its last word rules it out.
+import json { Json }
+import web
+import ./support/built { date_of, entry_count, log_in, start, stop, upload_ledger }
+
+const receipt_count = 1000
+
+data Receipt is Json { id: Text }
+data Match is Json { receipt_id: Text, entry_id: Text, cents: Int }
+data Outcome is Json { confirmed: List<Match>, left: Int }
+data Entry is Json { payee: Text, receipt_ids: List<Text> }
+
+fn word(number: Int, size: Size) -> Text {
+  List.filled_by(size, at => 'a' + u8(number / 26.pow(at) % 26)).utf8_lossy()
+}
+
+fn merchant_of(entry: Int) -> Text {
+  "{List.filled_by(60, i => word(i, 2)).join(" ")} zz{word(entry, 4)}"
+}
+
+fn payee_of(entry: Int) -> Text {
+  "{merchant_of(entry)} {List.filled_by(32, i => word(60 + i, 2)).join(" ")}"
+}
+
+fn main() {
+  server = start()
+  api = log_in()
+  var uploaded = 0
+  upload_ledger(api, () => payee_of(replace(edit uploaded, uploaded + 1)), dollars: 4)
+
+  entries = List.filled_by(receipt_count, i => i * entry_count / receipt_count)
+  ids = entries.map(
+    entry => api.post(
+      "/receipts?date={date_of(entry)}&merchant={merchant_of(entry)}&total_cents=400",
+      :bytes("text/plain", "receipt {entry}"),
+    ).parse_json<Receipt>().id
+  )
+
+  began = Clock.monotonic()
+  outcome = api.request("/proposals/confirm", web.Request { method: "POST" }).parse_json<Outcome>()
+  if Clock.monotonic() - began > 10s { panic("confirming took more than 10 seconds") }
+  if outcome.left != 0 or outcome.confirmed.map(it => it.receipt_id) != ids {
+    panic("some receipts were left, or are out of order")
+  }
+
+  for i, link in outcome.confirmed {
+    expected = Entry { payee: payee_of(entries[i]), receipt_ids: [ids[i]] }
+    if api.get_json<Entry>("/entries/{link.entry_id}") != expected { panic("a link is wrong") }
+  }
+
+  stop(server)
+}
