@@ -67,7 +67,7 @@ spec fn has_entries(state: State, entries: Entries) -> Bool {
   every id: Text { state.entries.row(id) == entries.get(id) }
 }
 
-spec fn links_of(state: State, id: Text) -> [Link] {
+pub spec fn links_of(state: State, id: Text) -> [Link] {
   if state.receipts.row(id) is some(receipt) { receipt.links } else { [] }
 }
 
@@ -283,10 +283,19 @@ pub const max_links = 100
 // Adds all of the links, or fails and adds none.
 pub fn confirm(edit state: State, receipt_id: Str, shares: [Share]) -> Receipt {
   claim if (old state).has_fitting_links() { state.has_fitting_links() }
+  claim every id: Text {
+    links_of(state, id)
+      == if succeeds and id == receipt_id {
+        links_of(old state, id) + as_links(shares)
+      } else {
+        links_of(old state, id)
+      }
+  }
 
   var receipt = error.found(state.receipts.get(receipt_id))
-  for share in shares {
+  for done, share in shares {
     invariant adds_only_what_fits(state, receipt_id, receipt)
+    invariant receipt.links == links_of(state, receipt_id) + as_links(shares[..done])
 
     assign(state, edit receipt, share)
   }
@@ -294,6 +303,10 @@ pub fn confirm(edit state: State, receipt_id: Str, shares: [Share]) -> Receipt {
   state.receipts.put(receipt_id, receipt)
   for share in shares { waivers.give_way(edit state, share.entry_id) }
   receipt
+}
+
+spec fn as_links(shares: [Share]) -> [Link] {
+  shares.map(share => Link { entry_id: share.entry_id, cents: share.cents })
 }
 
 // Replaces a link that waits with confirmed ones. What they don't use goes back to the receipt.
@@ -329,6 +342,8 @@ fn assign(state: State, edit receipt: Receipt, share: Share) {
         == if entry_id == share.entry_id { share.cents } else { (old receipt).cents_for(entry_id) }
     }
   }
+
+  claim if succeeds { receipt.links == (old receipt).links + as_links([share]) }
 
   entry = state.entry_to_assign(share.entry_id)
 

@@ -1,8 +1,8 @@
 // Confirms the matches that need no choosing.
 import json { Json }
 import time
-import ./books
-import ./link { Share }
+import ./books { links_of }
+import ./link { Link, Share }
 import ./money { Cents }
 import ./proposals
 import ./receipt { Receipt }
@@ -16,13 +16,29 @@ pub data Outcome is Json { confirmed: List<Match>, left: Int }
 // Links each unused receipt of the period that has an obvious match.
 // If this fails, the change has to be dropped, as `database.write` does.
 pub fn confirm(edit state: State, first: time.Date?, last: time.Date?) -> Outcome {
+  claim if (old state).has_fitting_links() { state.has_fitting_links() }
+  claim if succeeds { adds_just(old state, state, result.confirmed) }
+
   receipts = state.unused_between(first, last)
   matches = matches_for(state, receipts)
-  for Match { receipt_id, entry_id, cents } in matches {
+  for done, Match { receipt_id, entry_id, cents } in matches {
+    invariant adds_just(old state, state, matches[..done])
+
     _ = books.confirm(edit state, receipt_id, [Share { entry_id, cents }])
   }
 
   Outcome { confirmed: matches, left: receipts.size - matches.size }
+}
+
+// Every receipt has the links that it had, confirmed or waiting, and then just those that are
+// listed.
+spec fn adds_just(before: State, after: State, matches: [Match]) -> Bool {
+  every id: Text {
+    links_of(after, id)
+      == links_of(before, id) + matches
+        .filter(it => it.receipt_id == id)
+        .map(it => Link { entry_id: it.entry_id, cents: it.cents })
+  }
 }
 
 // Returns the matches in the order of their receipts.
