@@ -37,6 +37,10 @@ Confirm the proposed match, edit the ledger, and see that the link has followed:
     api -T home.journal $url/ledger
     api $url/receipts/$receipt
 
+Or confirm all of January's obvious matches at once:
+
+    api -X POST "$url/proposals/confirm?from=2027-01-01&to=2027-01-31"
+
 Exempt the rent, which needs no receipts, and see the year's totals:
 
     api $url/exemptions --json '{"note":"on the lease","account":"Expenses:Home:Rent"}'
@@ -60,6 +64,7 @@ The bookkeeper may use them all. The accountant may use every GET. Family member
 | `PUT /ledger`, `GET /ledger` | Replaces the ledger, and carries the links over. Returns its text |
 | `GET /entries`, `GET /entries/:id` | The ledger's spending, with each entry's receipts |
 | `GET /proposals`, `GET /receipts/:id/proposals` | Matches for every unused receipt, or for one, best first |
+| `POST /proposals/confirm?from=&to=` | Confirms each unused receipt's `exact` proposal, if it has just one. The dates are optional, and are the receipts'. Returns `{confirmed: [{receipt_id, entry_id, cents}], left}`, by date and then by upload |
 | `POST /receipts/:id/links` | Confirms `{links: [{entry_id, cents}]}`, all or none. A proposal's `links` fit here |
 | `DELETE /receipts/:id/links/:entry_id` | Removes a confirmed link |
 | `POST /receipts/:id/decisions/:entry_id` | Replaces a waiting link with `{links: […]}`, which may add to links that are there. An empty list just frees its cents |
@@ -76,11 +81,15 @@ Amounts are whole cents. A list is `{items, next}`: pass `next` as `cursor` for 
 
 A link waits because its entry is `missing`, its successor is `ambiguous`, the entry was `lowered` below its links, or the entry was `split` and the link was for only part of it. NOTES.md has the exact rules for ledgers, successors and proposals.
 
+A proposal is `exact` if one entry has the receipt's merchant, and its other receipts leave just the cents that this one has unassigned. Numbers in a name are overlooked, so "Check 101" matches "Check 102". `POST /proposals/confirm` leaves a receipt that has no such proposal or several, and two that would both take the same entry. `left` counts those.
+
 An entry's `cents` are its `supported_cents`, `waived_cents`, `exempt_cents` and `unsupported_cents`, which are filled in that order. An exemption applies to each entry that meets all of its conditions: it spends in that `account` or a subaccount (and only those postings are covered), its `payee` contains that text in any case, the whole entry spent at most `up_to_cents`, and what its receipts leave is at most `tip_percent` of what they support. A waiver follows its entry and waits as a link does, and an upload's reply has `waivers_waiting`. It shrinks for good when a receipt is linked onto its cents.
 
 An edit can't always be told from another purchase. If one upload deletes Monday's coffee and adds Tuesday's, that looks like a moved date, and the receipt follows it. To make the link wait, delete and add in separate uploads.
 
 A file may be 25 MiB, and each person may store 20 GiB in 100,000 files. A receipt takes 100 links. A ledger may be 16 MiB, with 50,000 spending entries and 200 on one day. At that size, an upload that edits every entry takes 2 to 7 seconds and up to 750 MB. There may be 200 exemptions, and a note may have 200 characters. With that many, a report on the largest ledger takes up to 1.5 seconds.
+
+Confirming 1,000 receipts on the largest ledger takes under 2 seconds, and other writes wait for it. A call that needs 10 seconds gets 422 `over_cpu` and saves nothing, so split it with `from` and `to`. That takes some 30,000 receipts that all have one amount and long, alike names. 50,000 ordinary ones take a second.
 
 Two extreme uploads are refused, and change nothing: one that takes 30 seconds (503), as when 200 payees a day are alike for 60 words, and one that would write 64 MiB (413), as when 50,000 links to long payees all begin to wait, or 50,000 waivers with the longest notes all move. Send such edits in several uploads.
 
@@ -98,6 +107,9 @@ Two extreme uploads are refused, and change nothing: one that takes 30 seconds (
 **Links fit the ledger.** An upload saves just the entries that were read from it. If the links fitted the old ledger, then each confirmed link is to an entry in the new one, and no entry is supported by more than it spent. Every other route keeps that true, and a new link is refused only if it doesn't fit, is already there, or would be its receipt's 101st.
 - That a decision which fits is carried out, and changes no other link, is only tested. That removing a link removes no other is proved.
 - The proof supposes that the ledger wasn't replaced between an upload's comparing it and saving. A version number sees to that, and is only tested.
+
+**Obvious matches.** After `POST /proposals/confirm`, every receipt has all the links that it had, confirmed or waiting, and gains just those that the call lists.
+- That each was its receipt's only `exact` proposal, and that none is missed, are only tested. So are the list's order, `left`, and writing the list as JSON.
 
 **Old ids.** Giving saved entries their new ids loses no receipt and no assigned cent. Nor does restoring a link that went missing under an old id, which also keeps the links fitting.
 - That either finds the right entry is only tested. That the links fit after the renaming is checked as it's saved. The three paragraphs above are about the rest of such an upload.
@@ -127,6 +139,7 @@ It's also refused if it leaves an entry with two confirmed waivers, or with one 
 ### Only tested
 - **Reading the ledger.** Drawn entries are written in random orders and layouts, with declared accounts, other directives, comments, balances, notes and any spelling of their amounts, and have to give the same ids and their known spending. A damaged journal that's accepted has to spend what a plain reader finds in it, and one with a lookalike character or a misplaced line has to spend just what was written. Commas are tried under `commodity` directives of many forms.
 - **Following edits.** Random uploads to a crowded ledger are compared, link for link and waiver for waiver, with a plain model of NOTES.md. Other tests make edits, splits and ties whose right outcome is known, and check that no entry takes a successor that a waiting one could claim.
+- **Obvious matches.** On drawn ledgers with links and waivers, the call has to do just what reading each receipt's proposals and confirming by hand would. A script times it on the largest ledger.
 - **The largest ledger.** A script edits and moves all of its entries. Replacing them with wholly different long payees on the same days is too slow for the usual tests, so run `slow/run.sh` for that.
 - **Exemptions.** Drawn entries in random layouts have to be covered for just what was written in the exempt accounts. The search for payees is compared with a plain one. A script times the three reports on the largest ledger.
 - **Data with old ids.** Drawn ledgers are saved with those, and every link that fits has to be kept or restored, on an entry of its own. So does every waiver.
