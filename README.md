@@ -89,7 +89,7 @@ An edit can't always be told from another purchase. If one upload deletes Monday
 
 A file may be 25 MiB, and each person may store 20 GiB in 100,000 files. A receipt takes 100 links. A ledger may be 16 MiB, with 50,000 spending entries and 200 on one day. At that size, an upload that edits every entry takes 2 to 7 seconds and up to 750 MB. There may be 200 exemptions, and a note may have 200 characters. With that many, a report on the largest ledger takes up to 1.5 seconds.
 
-Confirming 1,000 receipts on the largest ledger takes under 2 seconds, and other writes wait for it. A call that needs 10 seconds gets 422 `over_cpu` and saves nothing, so split it with `from` and `to`. That takes some 30,000 receipts that all have one amount and long, alike names. 50,000 ordinary ones take a second.
+Confirming 1,000 receipts on the largest ledger takes under 2 seconds, and other writes wait for it. A call that needs 10 seconds gets 422 `over_cpu` and saves nothing, so split it with `from` and `to`. Receipts that all have one amount and long, alike names are the slowest: 10,000 take 3 seconds, and 50,000 are refused. 50,000 ordinary ones take a second.
 
 Two extreme uploads are refused, and change nothing: one that takes 30 seconds (503), as when 200 payees a day are alike for 60 words, and one that would write 64 MiB (413), as when 50,000 links to long payees all begin to wait, or 50,000 waivers with the longest notes all move. Send such edits in several uploads.
 
