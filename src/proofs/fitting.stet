@@ -171,6 +171,7 @@ proof fn has_one_source(
 
   if link.wait is none {
     if revision.departures.get(link.entry_id) is some(other) {
+      // No two departed entries share a successor.
       prove are_apart(departure.fate, other.fate)
     }
   }
@@ -254,6 +255,8 @@ proof fn carried_links_fit(before: State, after: State, revision: Revision) {
       at = successors_in(departure.fate).find_where(share => share.entry_id == entry_id) else 0
       prove revision.arrived.get(entry_id)?.cents == successors_in(departure.fate)[at].cents
       support_is_of_every_link(before, revision, gone)
+
+      // The links to the departed entry fitted it.
       prove before.support(gone) <= (revision.before.get(gone)?.cents else 0)
       successor_fits(links, gone, departure, at, before, revision)
     } else {

@@ -32,6 +32,8 @@ proof fn sum_by_ids(rows: SpecMap<Text, Receipt>, ids: [Text], entry_id: Str) {
   if ids.last() is some(last) {
     (rest, others) = (ids[..ids.size - 1], rows.without(last))
     sum_by_ids(others, rest, entry_id)
+
+    // The other ids' rows are as they were.
     prove every id in rest {
       cents_in(others, id, entry_id) == cents_in(rows, id, entry_id)
     }
