@@ -1,0 +1,43 @@
+# Reviews
+
+## 2027-01-09, of commit 24a8dbc
+I found two small bugs, both in an exemption's `payee`. I found no lost data, panic, wrong sum or way past a role.
+
+### What I tried
+All of it was over HTTP, on the built server.
+- 8,000 random steps on crowded ledgers: edits, splits, twins, reorderings, an empty file and back, links, waivers and decisions. The cents always added up, and `POST /proposals/confirm` always agreed with `GET /proposals`.
+- Each role and a stranger, repeated requests, six confirming calls racing two uploads, `kill -9`, replacing the bookkeeper, and data saved by the program of commit d509f5c.
+- About 40 odd journals, a ledger cut short, the years 0000 and 9999, names in several scripts, and odd content types.
+- Ledgers of 50,000 entries in 10 shapes. The slowest upload took 4.7 s, and confirming 1,000 receipts 0.04 s. The slowest read was a page of 200 proposals, at 4.6 s with long payees.
+
+I didn't try disk faults, the limits on files, or the extreme calls that README.md says are refused.
+
+### Bugs
+In both, the ledger has one entry, for $5.00 to `Expenses:Food`. NOTES.md says that an exemption's `payee` "ignores case in any script, but not accents".
+
+1. **An accent that's stored as a separate character gives the wrong answer, both ways.** The entry's payee is `Café Rouge`, with `é` written as `e` and U+0301, as in text that's pasted from some file names and PDFs.
+   - Add `{"note":"n","payee":"Cafe"}`. The accent differs, so `exempt_cents` should be 0, as it is when the ledger's `é` is U+00E9. It was 500.
+   - Add `{"note":"n","payee":"Café"}` instead, with U+00E9. That's the same text to any reader, so it should be 500. It was 0.
+2. **Turkish capitals don't match their small letters.** The payee is `MİGROS`, and the exemption is `{"note":"n","payee":"Migros"}`. They differ only in case, so `exempt_cents` should be 500. It was 0, though a receipt from `Migros` is `exact` for that payee. `KIRTASİYE` with `Kırtasiye` also gave 0, and there a receipt isn't confirmed as `exact` either.
+
+### For the owner to decide
+I saw each of these. The ticket or the notes allow them, but they could hurt. Amounts are equal unless they're given.
+
+**Confirming in one call.** Nothing undoes a call but removing its links one by one, and the next call makes a removed link again.
+1. **A cash receipt can take another receipt's charge.** "Cafe" has charges on 01-09 and 02-07, and receipts on 01-05 (cash) and 01-09. The first call links the cash receipt to 01-09's charge, since the true receipt has two `exact` proposals. The second links the true one to 02-07's. Both are wrong, and `left` is 0. With only the first charge, the call leaves both receipts, but `to=2027-01-05` gives it to the cash one.
+2. **A mistyped period confirms every year's receipts.** With `?form=2028-01-01`, or with the dates sent as a JSON body, the call got 200 and linked receipts from before 2028.
+3. **Different merchants are confirmed.** A receipt from "H&M" went to "M&M", "B&Q" to "B&B", "7-Eleven" to "Eleven Madison Park", "Uber" to "Uber Eats" and "Check 101" to "Check 102". README.md warns only of numbers.
+4. **A family member can learn a charge by guessing.** Ann uploaded 100 receipts from "Pharmacy", for 400 to 499 cents. After the bookkeeper's next call, only her 437 showed as assigned, which told her of "CITY PHARMACY 12" for $4.37. Her made-up receipt now supports it, too.
+5. **A wrong match deletes a waiver and its note for good.** A "Cafe" receipt of 01-05 took the waived charge of 01-25. The reply doesn't mention the waiver.
+6. **A match can take what belongs with another receipt.** After the ticket's case 6, where Vet's link waits, another "Vet" receipt from 25 days before the moved entry took it. And a $10 "Luigi" receipt took the $10 tip that was left on a $60 dinner 20 days later.
+
+**Uploads.**
+
+7. **A receipt can follow another purchase, with no warning.** "Luigi" for $50 became $60 two days later, and the same upload added "Shell" for $50 on Luigi's old date. Luigi's receipt was then confirmed for Shell. Deleting Monday's coffee and adding Tuesday's moves a receipt too.
+8. **Some slips still drop spending, and the upload gets 200.** They are: `end coment`, which drops the rest of the file; `Expenses :Food`; `Expenses $5.00` with one space, paid by `$-5.00`; `$５0` with a wide digit; and an account tagged `type: Expenses`. Spending in a virtual or automated posting isn't counted either.
+9. **Uploading the whole file doesn't undo a cut one.** A file that ends in the middle of `$80.50`, at `$8`, is accepted. The link waits as `lowered`, and still does once the entry is back.
+
+**Other.**
+
+10. **An exemption whose `payee` has two spaces in a row is accepted, but can't match.** `City  Parking`, copied from the ledger's own line, exempted nothing, since the entry is listed as `City Parking`.
+11. **Someone who has another's very file can test guesses at its date and total.** The right guess gets 409, and a wrong one 201.
