@@ -95,41 +95,42 @@ Two extreme uploads are refused, and change nothing: one that takes 30 seconds (
 
 ## What's proved, and what isn't
 ### Proved, for every input
+The proofs trust the server library's sign-in and storage. Most are about the code that a route calls. That the route passes it the right request and caller, and sends back its answer, is only tested.
+
 **Totals.** The amounts assigned from a receipt, including those that wait, never exceed its total. No ledger upload removes a receipt, or changes its file, its details or the sum that's assigned from it.
 
 **Reordering.** If a new ledger has the same entries as the old one, no receipt or link changes. That reordering the text, respelling its amounts or moving its declarations gives the same entries is only tested.
 
 **Ties.** When an edited entry has two equally good successors, every link to it waits with all of its cents, on every receipt. The exception is an entry that was clearly split. A link follows an edit only if that's better than every other edit and split among the new entries, and is divided only if there's just one way to split. No two entries get the same successor. A link that waits stays as it is, except that one whose entry was missing may be confirmed again, for the same entry and cents.
 - In the proof, only entries that spend can be successors. That a link waits when its entry may have stopped spending is only tested.
-- The proof takes two things from the code, which are only tested: when one name is a respelling of another, and when one change is smaller than another.
-- It would allow a link to wait needlessly. That a clear edit or split is followed is only tested. So is which of two edited entries gets a successor that both could claim, and when a link that waits is restored.
+- What counts as a respelled payee, and what makes one successor better than another, are only tested.
+- The proof would allow a link to wait needlessly. That a clear edit or split is followed is only tested. So is which of two edited entries gets a successor that both could claim, and when a link that waits is restored.
 
-**Links fit the ledger.** An upload saves just the entries that were read from it. If the links fitted the old ledger, then each confirmed link is to an entry in the new one, and no entry is supported by more than it spent. Every other route keeps that true, and a new link is refused only if it doesn't fit, is already there, or would be its receipt's 101st.
-- That a decision which fits is carried out, and changes no other link, is only tested. That removing a link removes no other is proved.
+**Links fit the ledger.** An upload saves just the entries that were read from it. If the links fitted the old ledger, then each confirmed link is to an entry in the new one, and no entry is supported by more than it spent. Every other route keeps that true. Removing a link removes no other. A new link passes its check unless its entry or its receipt has no room for it, it's already there, or it would be the receipt's 101st.
+- That a link which passes is then saved, even where it takes a waiver's cents, is only tested. So is that a decision which fits is carried out, and changes no other link.
 - The proof supposes that the ledger wasn't replaced between an upload's comparing it and saving. A version number sees to that, and is only tested.
 
 **Obvious matches.** After `POST /proposals/confirm`, every receipt has all the links that it had, confirmed or waiting, and gains just those that the call lists.
-- That each was its receipt's only `exact` proposal, and that none is missed, are only tested. So are the list's order, `left`, and writing the list as JSON.
+- Which links it makes is only tested: that each was its receipt's only `exact` proposal, that the receipt is in the period, and that none is missed. So are the list's order and `left`.
 
-**Old ids.** Giving saved entries their new ids loses no receipt and no assigned cent. Nor does restoring a link that went missing under an old id, which also keeps the links fitting.
-- That either finds the right entry is only tested. That the links fit after the renaming is checked as it's saved. The three paragraphs above are about the rest of such an upload.
+**Old ids.** Entries that an older version saved get new ids at the next upload. That loses no receipt and no assigned cent. Nor does restoring a link that went missing under an old id, and the links still fit the ledger after it.
+- That either finds the right entry is only tested. That the links fit once the ids have changed is checked as the upload is saved. "Reordering", "Ties" and "Links fit the ledger" cover the rest of that upload, but not these two steps.
 
-**Each cent counts once.** In the breakdown of an entry, and in a sum of those, the supported, waived, exempt and unsupported cents add up to what was spent, and none is negative. Exemptions take no cents from receipts or a waiver, and no more than they cover.
-- The proof supposes that the entry's links and waiver fit it, which is checked at every change. Which exemptions apply, what they cover, and that the replies show these amounts are only tested.
+**Each cent counts once.** For each entry, and in the totals, the supported, waived, exempt and unsupported cents add up to what was spent, and none is negative. Exemptions take no cents from receipts or a waiver, and no more than they cover.
+- The proof supposes that the entry's links and waiver fit it, which is checked at every change. Which exemptions apply, what they cover, and which entries a report counts are only tested.
 
-**Waivers.** No upload adds to the waivers' cents, counting those that wait. A waiver is accepted only if its entry's receipts leave room for it. Saving, shrinking, carrying or restoring one changes nothing but waivers, and no link is refused for want of room that a waiver takes.
-- Where a waiver goes in an upload, and how far it shrinks, are only tested. So is that excuses change no proposal and no link's fate in an upload, and that deleting a waiver, or adding or deleting an exemption, changes nothing else.
+**Waivers.** No upload adds to the waivers' cents, counting those that wait. A waiver is accepted only if its entry's receipts leave room for it. Saving, shrinking, carrying or restoring one changes nothing but waivers.
+- That an upload keeps a waiver, and takes it to the right entry, is only tested. So is that a waiver never blocks a link, and shrinks by just enough to make room for it.
+- That waivers and exemptions never affect a proposal, or where an upload takes a link, is only tested. So is that deleting a waiver, or adding or deleting an exemption, changes nothing else.
 
-**A bookkeeper remains.** The test that allows a bookkeeper's removal passes only if there's another. The compiler lets only src/main.stet call the code that removes one.
-- That the removal follows that test, and that the library refuses a request to remove a bookkeeper, are only tested.
+**A bookkeeper remains.** The check before a bookkeeper is removed passes only if there's another. Only the code in src/main.stet, which starts the server, can ask for that removal.
+- That the removal obeys the check, and that `DELETE /people/:id` refuses to remove a bookkeeper, are only tested.
 
 **Who changes what.** Only the bookkeeper changes the ledger, a link, an exemption or a waiver. A family member changes only their own unlinked receipts, and the accountant changes no receipt.
 
 **What a family member is told.** When they ask for a receipt or its file, the answer or the refusal depends only on their own receipt with that id: what they uploaded, its details, and how much of it is assigned. So does whether they're allowed to correct or delete it. Their list has only their own receipts, with no links.
-- The proof trusts each handler to pass on who is asking. The list's order and pages, the rest of a write's reply, and the other routes are only tested.
-- The refusal of a duplicate does tell someone who has the very same file that it's stored. Nothing checks how long a reply takes, and their list takes longer the more receipts the household has.
-
-The proofs trust the server library's sign-in and storage.
+- The list's order and pages, the rest of a write's reply, and the other routes are only tested.
+- They can still learn some things. If `POST /proposals/confirm` links a receipt that they made up, its assigned cents tell them that the ledger has such a charge. The refusal of a duplicate tells someone who has the very same file that it's stored. Nothing checks how long a reply takes, and their list takes longer the more receipts the household has.
 
 ### Checked at every change
 A change is refused unless the confirmed links that it touches fit the ledger. This backs up the proof above, and uses the totals that the store's index keeps. That those agree with the links is only tested.
