@@ -41,3 +41,36 @@ I saw each of these. The ticket or the notes allow them, but they could hurt. Am
 
 10. **An exemption whose `payee` has two spaces in a row is accepted, but can't match.** `City  Parking`, copied from the ledger's own line, exempted nothing, since the entry is listed as `City Parking`.
 11. **Someone who has another's very file can test guesses at its date and total.** The right guess gets 409, and a wrong one 201.
+
+## 2027-01-09, second review, of commit 39d88bf
+The code is the same as above, so those findings stand. I looked where that review didn't, and found one small bug, in comparing names. I found no lost data, panic or way past a role.
+
+### What I tried
+All of it was over HTTP, on the built server.
+- **Files:** 25 MiB and a byte more, a person's 100,001st, one file in two receipts, uploads that were cut off, compressed or partial, and repeats under an idempotency key.
+- **The disk:** writes that fail, by a limit on file size. Each stored file cut short, altered and deleted. A second server on the same folder, and a folder behind a link. Twelve stops and kills during uploads of ledgers and receipts. Damage was either refused or harmless.
+- **People:** changing passwords, logging out, odd names, removing someone during their upload, and naming a family member as the new bookkeeper.
+- **Size:** 100,000 linked receipts on 50,000 entries, through a renamed account, an empty ledger and back, and a kill. Every link was kept, and no upload took over 4 s. The upload that README.md says gets 503 did, and changed nothing. Six other shapes of the largest ledger, and eight readers at once.
+- **Proposals:** about 3,000 random links and decisions, made from what was proposed, were all accepted. Pages of 1, 7 and 200 gave the same lists.
+- About 60 more odd journals, 20 pairs of names, and odd dates and totals in queries.
+
+I didn't try the 20 GiB limit, a disk that's really full, backups, or the refusals at 64 MiB and at 10 seconds of confirming.
+
+### Bugs
+1. **A letter with a stroke (ł, ø, đ) isn't matched with its plain letter, so a tie can be missed and a receipt go to the wrong entry.** NOTES.md says that names are compared "ignoring case, accents and punctuation". I take the stroke for an accent, since a bank that prints "Żabka" as "ZABKA" prints "Złota" as "ZLOTA". Each case starts from "ZLOTA KACZKA" for $50.00 on 2027-01-05, and a receipt for 5000 on that day.
+   - Link the receipt. Upload a ledger with "Złota Kaczka" on 01-06 and "Shell" on 01-05, both for $50.00. A moved date ties with a replaced payee, so the link should wait as `ambiguous`. It was confirmed for Shell.
+   - Do the same without Shell. The link should follow. It waited as `missing`.
+   - With the receipt unlinked, and from "Złota Kaczka", `POST /proposals/confirm` should link it. It was left.
+
+   "FOTEX" with "Føtex", and "DIEN MAY" with "Điện Máy", went wrong in all three ways, while "ZABKA" with "Żabka" was right in all three. "SUBWAY" went wrong with "Subway™" too, but not with "Subway®".
+
+### For the owner to decide
+I saw each of these. The notes allow them or don't say, but they could hurt.
+
+1. **Joining two files can merge two entries, and the upload gets 200.** January's file ends with Shell's `Assets:Bank  $-30.00` and no line feed, and February's begins with `2027-02-01 Vet`, for $80.00. Joined by `cat`, they gave one entry: Shell, for $110.00 on 01-05, with a posting of `$-30.002027-02-01 Vet`. January's total was 11000, and February's 0. Since `include` is refused, joining files is the natural way to upload several years.
+2. **`Rs.50` is read as 0.50 Rs,** and `kr.25` as 0.25 kr, with 200. `Rs.500` and `kr. 25` are refused.
+3. **A posting that's commented out with an indented `#` still counts.** With `Expenses:Food` left blank, `# Expenses:Tip  $2.00` and `Assets:Bank  $-10.00`, the entry spent 800, and not 1000.
+4. **A receipt's damaged file can't be put back.** With its stored file altered or deleted, a download gets 503, "it can't be done now", and only the log says why. Uploading the original gets 409, "that file is already stored". The routes leave only removing its links, deleting it and starting again.
+5. **A blank date confirms every year's receipts.** `POST /proposals/confirm?from=&to=`, as from a script with an unset variable, got 200 and linked a receipt from 2026. The ticket says that a bad date gets 400.
+6. **`GET /reports/decisions` can time out on a ledger that's within the limits,** and README.md doesn't say so. With 200 entries a day, and 50 receipts that have 12 waiting links each, the first page took 2 s with short payees and 15 s with payees of 265 bytes. With 980 bytes it got 504 after 30 s. `limit=5` then worked, in 4 s. At 20 entries a day with short payees, a page took 0.3 s.
+7. **An amount over 1,000,000,000 gets the whole ledger refused,** as with `1,200,000,000 VND`. The message says only how to write an amount, and neither README.md nor NOTES.md gives this limit.
