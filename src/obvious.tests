@@ -173,6 +173,56 @@ test "two receipts whose only exact proposal is the same entry are both left" wi
   })
 }
 
+test "a receipt doesn't get an entry that's one of another receipt's exact matches" with scenarios {
+  with_server(() => {
+    bea = bookkeeper()
+    _ = put_ledger(bea, [
+      spent(day, "Shell", 3000),
+      spent("2027-01-09", "Cafe", 450),
+      spent("2027-02-07", "Cafe", 450),
+    ])
+    ids = entry_ids(bea)
+    _ = add_receipt(bea, "Cafe", 450)
+    later = add_receipt(bea, "Cafe", 450, "2027-01-09")
+    shell = add_receipt(bea, "Shell", 3000)
+
+    expect confirm_all(bea) == ([(shell, ids[0], 3000)], 2)
+    expect confirm_all(bea) == ([], 2)
+    expect post_links(bea, later, [(ids[1], 450)]).status() == 200
+    expect confirm_all(bea) == ([], 1)
+  })
+}
+
+test "a receipt outside the period keeps its claim to an entry" with scenarios {
+  with_server(() => {
+    bea = bookkeeper()
+    _ = put_ledger(bea, [spent("2027-01-09", "Cafe", 450)])
+    (cash, later) = (add_receipt(bea, "Cafe", 450), add_receipt(bea, "Cafe", 450, "2027-01-09"))
+
+    expect confirm_all(bea, "?to=2027-01-05") == ([], 1)
+    expect confirm_all(bea, "?from=2027-01-09") == ([], 1)
+    expect bea.delete("/receipts/{cash}").status() == 204
+    expect confirm_all(bea, "?from=2027-01-09") == ([(later, entry_ids(bea)[0], 450)], 0)
+  })
+}
+
+test "a link that waits keeps its claim to an entry, until it's decided" with scenarios {
+  with_server(() => {
+    bea = bookkeeper()
+    _ = put_ledger(bea, [spent(day, "Vet", 8000)])
+    (first, old_entry) = (add_receipt(bea, "Vet", 8000), entry_ids(bea)[0])
+    _ = post_links(bea, first, [(old_entry, 8000)])
+    _ = put_ledger(bea, [spent("2027-01-20", "Vet", 8000)])
+    second = add_receipt(bea, "Vet", 8000, "2027-01-18")
+
+    expect confirm_all(bea) == ([], 1)
+    expect bea.get("/receipts/{first}").text_at("links.0.reason") == "missing"
+    expect bea.post("/receipts/{first}/decisions/{old_entry}", `{"links":[]}`).status() == 200
+    expect bea.delete("/receipts/{first}").status() == 204
+    expect confirm_all(bea) == ([(second, entry_ids(bea)[0], 8000)], 0)
+  })
+}
+
 test "a link that the call makes doesn't settle another receipt's choice" with scenarios {
   with_server(() => {
     bea = bookkeeper()
