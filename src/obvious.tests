@@ -7,6 +7,7 @@ import ./household {
   put_ledger, spent, waiver_body, with_server,
 }
 import ./ledger { Entry, Ledger }
+import ./matching { Purchase }
 import ./receipt { Details, Upload }
 import ./waivers
 
@@ -298,6 +299,10 @@ fn random_date(edit rng: random.Rng) -> time.Date {
     else panic("that's a date")
 }
 
+fn random_bound(edit rng: random.Rng) -> time.Date? {
+  if rng.below(3) == 0 { random_date(edit rng) } else { none }
+}
+
 fn random_entry(edit rng: random.Rng) -> Entry {
   Entry { date: random_date(edit rng), payee: names[rng.below(8)], cents: 1 + rng.below(3) }
 }
@@ -331,6 +336,24 @@ fn random_state(edit rng: random.Rng) -> State {
   state
 }
 
+// The receipts that are offered this entry as `exact`, for their unassigned cents or for a link
+// that waits. The entry is put in a ledger by itself, so that no better proposal can crowd it out.
+fn offered(state: State, entry_id: Str) -> List<Text> {
+  var alone = copy state
+  alone.entries.clear()
+  alone.entries.put(entry_id, state.entry_to_assign(entry_id))
+  state.receipts.all().to_list().filter_map(((receipt_id, receipt)) => {
+    var found = proposals.for_receipt(alone, receipt)
+    for link in receipt.links {
+      former = link.wait?.entry else continue
+      purchase = Purchase { date: former.date, merchant: former.payee, cents: link.cents }
+      found += proposals.for_purchase(alone, purchase)
+    }
+
+    if found.any(it => it.kind == :exact) { some(receipt_id) } else { none }
+  })
+}
+
 // What the bookkeeper would confirm, after reading every receipt's proposals.
 fn by_hand(state: State, first: time.Date?, last: time.Date?) -> Outcome {
   receipts = state.receipts.all().to_list().filter(((_, receipt)) => {
@@ -354,8 +377,7 @@ test "the call does just what confirming each only exact proposal by hand would"
   var rng = random.new(seed)
   for _ in 0..10 {
     var state = random_state(edit rng), other = copy state
-    first = if rng.below(3) == 0 { some(random_date(edit rng)) } else { none }
-    last = if rng.below(3) == 0 { some(random_date(edit rng)) } else { none }
+    (first, last) = (random_bound(edit rng), random_bound(edit rng))
     expected = by_hand(state, first, last)
     for Match { receipt_id, entry_id, cents } in expected.confirmed {
       _ = books.confirm(edit other, receipt_id, [Share { entry_id, cents }])
@@ -364,5 +386,42 @@ test "the call does just what confirming each only exact proposal by hand would"
     expect confirm(edit state, first, last) == expected
     expect state.receipts.all().to_list() == other.receipts.all().to_list()
     expect state.waivers.all().to_list() == other.waivers.all().to_list()
+  }
+}
+
+// ## What must never happen
+
+fn confirmed_in(state: State, first: time.Date?, last: time.Date?) -> List<Match> {
+  var trial = copy state
+  confirm(edit trial, first, last).confirmed
+}
+
+test "the call never takes an entry that another receipt is offered as exact" (seed: u32) {
+  var rng = random.new(seed)
+  for _ in 0..10 {
+    state = random_state(edit rng)
+    for link in confirmed_in(state, random_bound(edit rng), random_bound(edit rng)) {
+      expect offered(state, link.entry_id) == [link.receipt_id]
+    }
+  }
+}
+
+test "a period only picks among the links that the call makes without one" (seed: u32) {
+  var rng = random.new(seed)
+  for _ in 0..10 {
+    state = random_state(edit rng)
+    (first, last) = (random_bound(edit rng), random_bound(edit rng))
+    in_period = Set.of(state.unused_between(first, last).map(((id, _)) => id))
+    expect confirmed_in(state, first, last)
+      == confirmed_in(state, none, none).filter(link => in_period.has(link.receipt_id))
+  }
+}
+
+test "a second call finds nothing more to confirm" (seed: u32) {
+  var rng = random.new(seed)
+  for _ in 0..10 {
+    var state = random_state(edit rng)
+    _ = confirm(edit state, none, none)
+    expect confirm(edit state, none, none).confirmed.is_empty()
   }
 }
