@@ -1,7 +1,7 @@
 # Notes
 
 ## Open questions
-- **What if one entry is the only `exact` proposal of two receipts?** `POST /proposals/confirm` can't confirm both (rule 5), so it leaves both for the bookkeeper. Taking the older one could be wrong: Monday's coffee, paid in cash, would get Friday's charge. Only receipts that the call would otherwise confirm count, so one outside its period doesn't, nor does one with several `exact` proposals.
+None.
 
 ## Rules that must always hold
 1. The amounts assigned from a receipt never add up to more than its total, in whole cents.
@@ -19,6 +19,8 @@
 13. Every link that `POST /proposals/confirm` makes was its receipt's only `exact` proposal.
 14. That call never changes or removes a link that was already there, confirmed or waiting.
 15. Its reply lists just the links that it saved.
+16. It never links an entry that's also an `exact` match for another receipt's unassigned cents or waiting link.
+17. `from` and `to` never make it confirm a link that it wouldn't confirm without them.
 
 ## Other rules
 - A server keeps one household, with one ledger. That's a journal of Ledger or hledger, in one file and one currency.
@@ -50,7 +52,7 @@
 - A link that waits because its entry went missing is confirmed again if exactly that entry comes back with room for it. Any other waits until it's decided. So keep past years in the uploaded file, or their links will wait.
 - A receipt has one confirmed link to an entry. A decision adds to a link that's already there, but a new link is refused, so that a repeated request can't count twice. If two of a receipt's links wait for the same entry, one decision replaces both.
 - A receipt gets up to 5 proposals, from entries dated 5 days before it to 30 days after. One that matches only the amount or only the merchant has to be within 5 days. Several charges are looked for among the merchant's 16 nearest. Two receipts may be offered the same entry. A link that waits gets proposals in the same way, for its own cents, so they may leave out a successor that it tied on.
-- `POST /proposals/confirm` goes by the proposals as they were when it began, so a link that it makes doesn't settle another receipt's choice until the next call. It saves all of its links or none. A receipt that already has 100 links is left.
+- `POST /proposals/confirm` saves all of its links or none. A receipt that already has 100 links is left. Any other receipt's `exact` match keeps the call from an entry, even if it's past the 5 that are listed, or the call would never confirm it. A receipt's own waiting link doesn't, nor does a waiver that waits, nor the unassigned cents of a receipt that's already linked to the entry.
 - A split may take a receipt past 100 links. It keeps them, but takes no more, even by a decision.
 - The reports count to the cent: a partly assigned receipt is listed as unused, and an entry as unsupported while any of it is neither supported, waived nor exempt.
 - An exemption applies to each entry that meets all of its conditions. Its `account` has to match exactly, case included, and covers only postings to expense accounts. Any posting there meets it, even a refund, so exempting `Expenses:Coupons` lowers what another exemption excuses of the same entry. Its `payee` ignores case in any script, but not accents or spacing. `tip_percent` looks at the receipts alone, and not at a waiver.

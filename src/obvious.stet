@@ -43,15 +43,16 @@ spec fn adds_just(before: State, after: State, matches: [Match]) -> Bool {
 
 // Returns the matches in the order of their receipts.
 fn matches_for(state: State, receipts: [(Text, Receipt)]) -> List<Match> {
-  var matches = List<Match>(), claims = Map<Text, Int>()
+  var matches = List<Match>()
   shares = proposals.only_exact(state, receipts.map(((_, receipt)) => receipt))
   for at, (receipt_id, receipt) in receipts {
     if receipt.links.size >= books.max_links { continue }
     Share { entry_id, cents } = shares[at] else continue
     matches.push(Match { receipt_id, entry_id, cents })
-    claims.increment(entry_id)
   }
 
-  // An exact match takes all that's left of its entry, so of two, a person has to choose one.
-  matches.filter(it => claims[it.entry_id] == 1)
+  // An exact match takes all that's left of its entry, so if another receipt could have that, a
+  // person has to choose. The period has no say in this.
+  contested = proposals.contested(state, Set.of(matches.map(it => it.entry_id)))
+  matches.filter(it => not contested.has(it.entry_id))
 }

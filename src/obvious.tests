@@ -166,11 +166,11 @@ test "two receipts whose only exact proposal is the same entry are both left" wi
     _ = put_ledger(bea, [spent("2027-01-09", "Cafe", 450), spent("2027-01-10", "Shell", 3000)])
     ids = entry_ids(bea)
     _ = add_receipt(bea, "Cafe", 450)
-    later = add_receipt(bea, "Cafe", 450, "2027-01-09")
+    _ = add_receipt(bea, "Cafe", 450, "2027-01-09")
     shell = add_receipt(bea, "Shell", 3000)
 
     expect confirm_all(bea) == ([(shell, ids[1], 3000)], 2)
-    expect confirm_all(bea, "?from=2027-01-09") == ([(later, ids[0], 450)], 0)
+    expect confirm_all(bea, "?from=2027-01-09") == ([], 1)
   })
 }
 
@@ -224,15 +224,37 @@ test "a link that waits keeps its claim to an entry, until it's decided" with sc
   })
 }
 
-test "a link that the call makes doesn't settle another receipt's choice" with scenarios {
+test "a receipt's own waiting link doesn't keep it from an entry" with scenarios {
+  with_server(() => {
+    bea = bookkeeper()
+    _ = put_ledger(bea, [spent(day, "Vet", 8000)])
+    id = add_receipt(bea, "Vet", 16_000)
+    _ = post_links(bea, id, [(entry_ids(bea)[0], 8000)])
+    _ = put_ledger(bea, [spent("2027-01-20", "Vet", 8000)])
+
+    expect confirm_all(bea) == ([(id, entry_ids(bea)[0], 8000)], 0)
+    expect links_on(bea, id) == ["waiting 8000", "confirmed 8000"]
+  })
+}
+
+test "a receipt keeps its claim to an entry that's past its fifth proposal" with scenarios {
+  with_server(() => {
+    bea = bookkeeper()
+    _ = put_ledger(bea, [spent(day, "Cafe", 450).repeat(5), spent("2027-02-01", "Cafe", 450)])
+    _ = (add_receipt(bea, "Cafe", 450), add_receipt(bea, "Cafe", 450, "2027-02-01"))
+
+    expect confirm_all(bea) == ([], 2)
+  })
+}
+
+test "the call doesn't choose for a receipt by taking one of its two matches" with scenarios {
   with_server(() => {
     bea = bookkeeper()
     _ = put_ledger(bea, [spent("2027-02-01", "Cafe", 450), spent("2027-02-20", "Cafe", 450)])
-    ids = entry_ids(bea)
-    (first, second) = (add_receipt(bea, "Cafe", 450), add_receipt(bea, "Cafe", 450, "2027-02-01"))
+    _ = (add_receipt(bea, "Cafe", 450), add_receipt(bea, "Cafe", 450, "2027-02-01"))
 
-    expect confirm_all(bea) == ([(first, ids[0], 450)], 1)
-    expect confirm_all(bea) == ([(second, ids[1], 450)], 0)
+    expect confirm_all(bea) == ([], 2)
+    expect confirm_all(bea) == ([], 2)
   })
 }
 
@@ -369,7 +391,7 @@ fn by_hand(state: State, first: time.Date?, last: time.Date?) -> Outcome {
     }
   }
 
-  confirmed = wanted.filter(one => wanted.count(other => other.entry_id == one.entry_id) == 1)
+  confirmed = wanted.filter(one => offered(state, one.entry_id) == [one.receipt_id])
   Outcome { confirmed, left: receipts.size - confirmed.size }
 }
 

@@ -8,7 +8,7 @@ import ./access
 import ./breakdown { Breakdown }
 import ./excuses
 import ./link { Link }
-import ./matching { Proposal, Purchase }
+import ./matching { Proposal }
 import ./paging { Page, Wanted }
 import ./proposals
 import ./receipt { Receipt }
@@ -112,8 +112,7 @@ fn list_decisions(caller: SignedIn<Text>, request: Request, wanted: Wanted) -> P
 // The proposals come from the latest ledger, which may have changed again since the link began to
 // wait. Returns none for a confirmed link.
 fn decision(state: State, link: Link) -> Decision? {
-  former = try link.wait?.entry
-  purchase = Purchase { date: former.date, merchant: former.payee, cents: link.cents }
+  purchase = try proposals.awaited_by(link)
   Decision { link: views.of_link(link), proposals: proposals.for_purchase(state, purchase) }
 }
 
