@@ -1,7 +1,8 @@
 import tasks
 import server/scenarios { kill, start }
 import ./household {
-  bookkeeper, entry_ids, new_person, post_links, post_receipt, put_ledger, spent, with_server,
+  bookkeeper, column, entry_ids, new_person, post_links, post_receipt, put_ledger, spent,
+  with_server,
 }
 
 with scenarios
@@ -37,6 +38,42 @@ test "a ledger that can't be read is refused, and the last one stays" {
     expect put_ledger(bea, [cafe.repeat(201)]).status() == 422
     expect bea.get("/ledger").body == cafe
     expect put_ledger(bea, [cafe.repeat(200)]).int_at("entries") == 200
+  })
+}
+
+const january = "2027-01-05 Shell\n  Expenses:Fuel  $30.00\n  Assets:Bank  $-30.00"
+const february = "2027-02-01 Vet\n  Expenses:Pets  $80.00\n  Assets:Bank  $-80.00\n"
+
+test "two files that were joined with no line feed between them are refused" {
+  joined = each(
+    january + february,
+    january.trim_suffix("  $-30.00") + february,
+    "{january} = $70.00" + february.replace("2027-02-01", "2027/02/01 *"),
+  )
+  with_server(() => {
+    bea = bookkeeper()
+    _ = put_ledger(bea, [cafe])
+    reply = put_ledger(bea, [joined])
+    expect reply.status() == 422 and reply.text_at("message").starts_with("line 3: ")
+    expect bea.get("/ledger").body == cafe
+
+    expect put_ledger(bea, [january, february]).status() == 200
+    expect column(bea, "/entries", "payee") == [`"Shell"`, `"Vet"`]
+    expect column(bea, "/entries", "cents") == ["3000", "8000"]
+  })
+}
+
+test "a date in an account or a note isn't taken for a join" {
+  text = each(
+    january.replace("Fuel", "Trips:2027-02-01 Paris"),
+    january.replace("Bank", "Bank:12345-01-02"),
+    january + "  ; ref A2027-02-01 paid",
+  )
+  with_server(() => {
+    bea = bookkeeper()
+    expect put_ledger(bea, [text]).status() == 200
+    expect column(bea, "/entries", "payee") == [`"Shell"`]
+    expect column(bea, "/entries", "cents") == ["3000"]
   })
 }
 
