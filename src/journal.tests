@@ -354,6 +354,31 @@ test "a journal with a slip in an entry is refused, or still yields just its spe
   }
 }
 
+// Notes and a directive's own lines are free text. After a mark such as a bracket or a colon, a
+// date may belong to the posting.
+fn is_posting_with_plain_end(line: Str) -> Bool {
+  last = line.trim().bytes.last() else return false
+  line[0].is_space()
+    and not line.has(';')
+    and line.words().first() is not some("note" | "format")
+    and (last.is_letter() or last.is_digit() or last == '$')
+}
+
+test "no entry is lost by running into the posting above it" (
+  drawn: List<journal_writer.Drawn>,
+  seed: u32,
+) {
+  var rng = random.new(seed)
+  lines: List<Text> =
+    journal_writer.write(drawn.first_items(4), edit rng).lines().map(line => Text(line))
+  for at in 1..lines.size {
+    is_header = lines[at].get(0) is some('0'..='9')
+    if not is_header or not is_posting_with_plain_end(lines[at - 1]) { continue }
+    joined = lines[at - 1].trim_end() + lines[at].words().list().join(" ")
+    expect refusal((lines[..at - 1] + [joined] + lines[at + 1..]).join("\n"))?.0 == at
+  }
+}
+
 // ## What each posting spent
 
 fn expenses_in(text: Str) -> List<(Text, Int?)> {
