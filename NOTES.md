@@ -1,7 +1,7 @@
 # Notes
 
 ## Open questions
-None.
+- **Should more joins of two files be refused?** Only those that the owner described are. A join still merges two entries if the last posting ends with a note, a bracket, a quote or a point, or if the date is followed by a tab, two spaces or nothing. Refusing those could refuse a real account, such as `Assets:Bank:12345-01-02`.
 
 ## Rules that must always hold
 1. The amounts assigned from a receipt never add up to more than its total, in whole cents.
@@ -33,6 +33,7 @@ None.
 - A needed amount with a third decimal place is refused even if that's a zero, as in `$4.000`, since `1.500 EUR` may mean fifteen hundred. In an amount that isn't needed, such zeros are no edit.
 - A ledger is also refused for a slip that could hide spending: an indented date, an expense's posting under a directive, a carriage return inside a line, a no-break or invisible space in an account, or a typographic minus or arithmetic in an amount that's needed.
 - Budgets (`~`), automated postings (`=`), virtual postings and second dates are ignored. So is a `comment` block, which runs to the end of the file if nothing ends it. Whether entries balance isn't checked.
+- The check for joined files still covers virtual and automated postings, and a budget's. It looks past a byte order mark and a second date. An account that reads as a join, such as `Assets:Bank:12345-01-02 Main`, is refused as one.
 - Spacing, the order of postings, status marks (`*`, `!`) and balance assertions aren't part of an entry, so changing them isn't an edit. A note under a posting belongs to that posting.
 - Nor is an amount's spelling: its spaces, needless zeros and thousands commas, and which side the currency is on. That goes for any posting, and for its prices. Entries are listed with one standard spelling, such as `$-1204.50` or `20.00 EUR`. Filling in an amount that was left out is an edit.
 - Entries that were saved before amounts had a standard spelling get new ids at the next upload, which also lists any spending in declared accounts. Their confirmed links and waivers go with them, unless a declared account now lowers an entry below those. A link that waits keeps its old id. If its entry is missing, that has to come back spelled as it was.

@@ -85,6 +85,8 @@ A proposal is `exact` if one entry has the receipt's merchant, and its other rec
 
 An entry's `cents` are its `supported_cents`, `waived_cents`, `exempt_cents` and `unsupported_cents`, which are filled in that order. An exemption applies to each entry that meets all of its conditions: it spends in that `account` or a subaccount (and only those postings are covered), its `payee` contains that text in any case, the whole entry spent at most `up_to_cents`, and what its receipts leave is at most `tip_percent` of what they support. A waiver follows its entry and waits as a link does, and an upload's reply has `waivers_waiting`. It shrinks for good when a receipt is linked onto its cents.
 
+If you join several files into one ledger, end each with a line feed. A ledger is refused, with 422 and the line, if a posting runs straight from a letter, a digit or a currency sign into a date, one space and a payee. Notes are free text, so a join after a note isn't caught, and merges two entries. NOTES.md lists the other joins that aren't.
+
 An edit can't always be told from another purchase. If one upload deletes Monday's coffee and adds Tuesday's, that looks like a moved date, and the receipt follows it. To make the link wait, delete and add in separate uploads.
 
 A file may be 25 MiB, and each person may store 20 GiB in 100,000 files. A receipt takes 100 links. A ledger may be 16 MiB, with 50,000 spending entries and 200 on one day. At that size, an upload that edits every entry takes 2 to 7 seconds and up to 750 MB. There may be 200 exemptions, and a note may have 200 characters. With that many, a report on the largest ledger takes up to 1.5 seconds.
@@ -138,7 +140,7 @@ A change is refused unless the confirmed links that it touches fit the ledger. T
 It's also refused if it leaves an entry with two confirmed waivers, or with one for more than its receipts leave, or leaves one on an entry that's gone.
 
 ### Only tested
-- **Reading the ledger.** Drawn entries are written in random orders and layouts, with declared accounts, other directives, comments, balances, notes and any spelling of their amounts, and have to give the same ids and their known spending. A damaged journal that's accepted has to spend what a plain reader finds in it, and one with a lookalike character or a misplaced line has to spend just what was written. Commas are tried under `commodity` directives of many forms.
+- **Reading the ledger.** Drawn entries are written in random orders and layouts, with declared accounts, other directives, comments, balances, notes and any spelling of their amounts, and have to give the same ids and their known spending. A damaged journal that's accepted has to spend what a plain reader finds in it, and one with a lookalike character or a misplaced line has to spend just what was written. One in which a posting runs into an entry has to be refused at that line. Commas are tried under `commodity` directives of many forms.
 - **Following edits.** Random uploads to a crowded ledger are compared, link for link and waiver for waiver, with a plain model of NOTES.md. Other tests make edits, splits and ties whose right outcome is known, and check that no entry takes a successor that a waiting one could claim.
 - **Obvious matches.** On drawn ledgers with links and waivers, the call has to do just what reading each receipt's proposals and confirming by hand would. It must never take an entry that another receipt is offered as `exact`, or confirm more for being given a period. A script times it on the largest ledger.
 - **The largest ledger.** A script edits and moves all of its entries. Replacing them with wholly different long payees on the same days is too slow for the usual tests, so run `slow/run.sh` for that.

@@ -23,6 +23,7 @@ pub table Problem   | message: Literal {
   long_payee        | "the payee is longer than 1,000 bytes"
   second_currency   | "all spending has to be in one currency, so give this one's cost after @@"
   indented_date     | "an entry's date can't be indented"
+  joined_entry      | "an entry begins in the middle of this line, so put a line feed before its date"
   carriage_return   | "end each line with a line feed, and not just a carriage return"
   hidden_character  | "the account has a no-break space or another character that can't be seen"
   stray_posting     | "this indented line belongs to no entry"
@@ -36,7 +37,9 @@ pub fn read(text: Str) -> Ledger {
   blocks = blocks_of(text)
   declared = read_directives(blocks.directives)
   for directive in blocks.directives { check_directive(directive, declared) }
+  for template in blocks.templates { check_not_joined(template) }
   for block in blocks.entries {
+    check_not_joined(block)
     (entry, spent_in) = read_entry(block, declared, edit non_spending) else continue
     if currency is some(earlier) and earlier != spent_in {
       fail Invalid { line: block.header.number, problem: :second_currency }
@@ -105,9 +108,9 @@ fn saved_cost(posting: Posting) -> Amount? {
 
 data Line { number: Int, text: Str }
 
-// The first line of an entry or a directive, and the indented ones under it.
+// The first line of an entry, a template or a directive, and the indented ones under it.
 data Block { header: Line, body: List<Line> = [] }
-data Blocks { entries: List<Block> = [], directives: List<Block> = [] }
+data Blocks { entries: List<Block>, templates: List<Block>, directives: List<Block> }
 
 type Place = between | in_entry | in_template | in_directive | in_comment
 
@@ -115,7 +118,8 @@ type Place = between | in_entry | in_template | in_directive | in_comment
 const known_directives = ["account", "commodity", "payee", "tag"]
 
 fn blocks_of(text: Str) -> Blocks {
-  var entries = List<Block>(), directives = List<Block>(), place = Place.between
+  var entries = List<Block>(), templates = List<Block>(), directives = List<Block>()
+  var place = Place.between
 
   // A list of all the lines could take more memory than a report may use.
   for index, whole in text.trim_prefix("\u{feff}").split('\n') {
@@ -131,17 +135,20 @@ fn blocks_of(text: Str) -> Blocks {
     } else if not whole[0].is_space() {
       place = place_begun_by(line)
       if place == :in_entry { entries.push(Block { header: line }) }
+      if place == :in_template { templates.push(Block { header: line }) }
       if place == :in_directive { directives.push(Block { header: line }) }
     } else if problem_if_indented(line, place) is some(problem) {
       fail Invalid { line: line.number, problem }
     } else if place == :in_entry {
       entries[entries.size - 1].body.push(line)
+    } else if place == :in_template {
+      templates[templates.size - 1].body.push(line)
     } else if place == :in_directive {
       directives[directives.size - 1].body.push(line)
     }
   }
 
-  Blocks { entries, directives }
+  Blocks { entries, templates, directives }
 }
 
 fn problem_if_indented(line: Line, place: Place) -> Problem? {
@@ -183,6 +190,39 @@ fn cut_note(text: Str, mark: Str, edit notes: List<Text>) -> Text {
 }
 
 fn tidy(text: Str) -> Text { text.words().list().join(" ") }
+
+// ## Files that were joined
+
+// If a file has no final line feed, the next one's first entry begins inside its last posting.
+// Only `read` checks this, since a ledger that was saved may have such a line.
+fn check_not_joined(block: Block) {
+  for line in block.body {
+    for phrase in line.text.cut(';').0.replace("\t", "  ").split_text("  ") {
+      // A date is followed by one space and a payee, or first by an equals sign and a second date.
+      (words, last_word) = phrase.trim().cut_last(' ')
+      if last_word is not none and words.split_in(date_ends).any(word => runs_into_date(word)) {
+        fail Invalid { line: line.number, problem: :joined_entry }
+      }
+    }
+  }
+}
+
+const date_ends = ascii_set(" =")
+
+// Whether this ends with a date that comes straight after a letter, a digit or a currency sign.
+fn runs_into_date(word: Str) -> Bool {
+  before_day = word.bytes.find_last_where(byte => date_marks.has(byte)) else return false
+  before_month =
+    word[..before_day].bytes.find_last_where(byte => date_marks.has(byte)) else return false
+  start = before_month - 4
+  if word.get(start) is not some('0'..='9') or read_date(word[start..]) is none { return false }
+
+  // The second file may begin with a byte order mark, and a letter may end with an accent.
+  last = word[..start].trim_suffix("\u{feff}").char_list().last() else return false
+  unicode.is_letter(last)
+    or unicode.category(last) is :decimal_number | :currency_symbol | :nonspacing_mark
+      | :spacing_mark
+}
 
 // ## Directives
 
@@ -293,9 +333,11 @@ fn read_header(header: Line, edit notes: List<Text>) -> (time.Date, Text) {
   (date, tidy(cut_note(description, "|", edit notes)))
 }
 
+const date_marks = ascii_set("-/.")
+
 // A second date may follow an equals sign, and is ignored.
 fn read_date(dates: Str) -> time.Date? {
-  [year, month, day] = dates.cut('=').0.split_in(ascii_set("-/.")).list() else return none
+  [year, month, day] = dates.cut('=').0.split_in(date_marks).list() else return none
   if year.size != 4 { return none }
   time.Date.of(try year.to_int(), try month.to_int(), try day.to_int())
 }

@@ -111,6 +111,34 @@ test "spending isn't hidden or moved by a slip that's hard to see" {
   expect refusal(text)?.0 == line
 }
 
+fn is_joined(posting: Str) -> Bool {
+  refusal("2027-01-05 A\n Expenses:X  $1\n {posting}\n") == (3, :joined_entry)
+}
+
+test is_joined {
+  "Cash  -1 €2027.2.1 Vet"                  => true
+  "Cash\t$-12027-02-01=02-03 (7) Vet ; Rex" => true
+  "Caisse:Café2027-02-01 Vet"               => true
+  "Caisse:Cafe\u{301}2027-02-01 Vet"        => true
+  "Cash  $-1\u{feff}2027-02-01 Vet"         => true
+  "Cash:12345-01-02 Main  $-1"              => true
+  "Cash:12345-01-02\t$-1"                   => false
+  "Cash:12345-01-02 \t $-1"                 => false
+  "Cash:12345-01-02 ; a note"               => false
+  "Cash:12345-02-30 Main  $-1"              => false
+  "Cash 2027-02-01 Paris  $-1"              => false
+  "Cash:€€-02-01 Paris  $-1"                => false
+  "Cash  -1 VTI [2026-01-02] @@ $1"         => false
+  "; ref A2027-02-01 paid"                  => false
+}
+
+test "a joined ledger that was saved still gives its entries and declarations" {
+  text = "account Aus  ; type: X\n2027-01-05 A\n Aus  $1\n Cash  $-12027-02-01 B\n Aus  $2\n"
+  expect refusal(text) == (4, :joined_entry)
+  expect declarations_in(text).is_expense("Aus")
+  expect read_both_ways(text).map(it => it.now?.cents) == [300]
+}
+
 test "a space before a tag's colon doesn't hide a declared account's spending" {
   expect spending("account Aus ;type :x\n" + coffee.replace("Expenses", "Aus"))
     == ["2027-01-05 Cafe 400"]
