@@ -84,6 +84,30 @@ test "a receipt with no exact proposal, or with several, is left" with scenarios
   })
 }
 
+test "a match with another merchant's name is proposed, but left" with scenarios {
+  with_server(() => {
+    bea = bookkeeper()
+    sales = [
+      ("Check 101", "Check 102", 10_000),
+      ("H&M", "M&M", 1000),
+      ("Corner Grocer", "CORNER GROCER 12", 4210),
+      ("Uber", "Uber Eats", 1800),
+    ]
+    _ = put_ledger(bea, sales.map(((_, payee, cents)) => spent(day, payee, cents)))
+    links = sales.map(((merchant, payee, cents)) => {
+      (add_receipt(bea, merchant, cents), entry_of(bea, payee, cents), cents)
+    })
+
+    expect confirm_all(bea) == (links[2..], 2)
+    for (receipt_id, entry_id, cents) in links[..2] {
+      proposed = bea.get("/receipts/{receipt_id}/proposals")
+      expect proposed.text_at("proposals.0.kind") == "exact"
+      expect proposed.text_at("proposals.0.links.0.entry_id") == entry_id
+      expect post_links(bea, receipt_id, [(entry_id, cents)]).status() == 200
+    }
+  })
+}
+
 test "a partly assigned receipt gets a link for the rest" with scenarios {
   with_server(() => {
     bea = bookkeeper()
