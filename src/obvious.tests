@@ -9,6 +9,7 @@ import ./household {
 import ./ledger { Entry, Ledger }
 import ./matching { Purchase }
 import ./receipt { Details, Upload }
+import ./revision
 import ./waivers
 
 const day = "2027-01-05"
@@ -336,8 +337,10 @@ test "whatever fails, the obvious matches are saved together" with scenarios {
 
 // ## Against the proposals
 
-// Some resemble others, and the last two have no words.
-const names = ["Shop", "The Shop 1", "Shop Shop", "The Cafe", "Thecafe", "Cafe", "12", "#12"]
+// Some resemble others, of which not all are respellings, and the last two have no words.
+const names = [
+  "Shop", "The Shop 1", "Shop 2", "Shop Shop", "The Cafe", "Thecafe", "Cafe", "12", "#12",
+]
 
 // These are 5, 6, 30 and 31 days apart, which is on either side of each limit.
 fn random_date(edit rng: random.Rng) -> time.Date {
@@ -350,7 +353,11 @@ fn random_bound(edit rng: random.Rng) -> time.Date? {
 }
 
 fn random_entry(edit rng: random.Rng) -> Entry {
-  Entry { date: random_date(edit rng), payee: names[rng.below(8)], cents: 1 + rng.below(3) }
+  Entry {
+    date: random_date(edit rng),
+    payee: names[rng.below(names.size)],
+    cents: 1 + rng.below(3),
+  }
 }
 
 fn upload(edit state: State, entries: [Entry]) {
@@ -398,6 +405,16 @@ fn offered(state: State, entry_id: Str) -> List<Text> {
 
     if found.any(it => it.kind == :exact) { some(receipt_id) } else { none }
   })
+}
+
+// Whether an upload would take the receipt's merchant for the entry's payee. It follows an entry to
+// another amount only if the payee is kept.
+fn is_same_payee(state: State, link: Match) -> Bool {
+  now = state.entry_to_assign(link.entry_id)
+  receipt = state.receipts.get(link.receipt_id) else panic("there's such a receipt")
+  was = Entry { ..now, payee: receipt.details.merchant, cents: now.cents + 1 }
+  changes = revision.compare(ledger.identify([was]), ledger.identify([now]), Set())
+  changes.departures.values()[0].fate is :edited(_)
 }
 
 // What the bookkeeper would confirm, after reading every receipt's proposals.
@@ -449,6 +466,14 @@ test "the call never takes an entry that another receipt is offered as exact" (s
     for link in confirmed_in(state, random_bound(edit rng), random_bound(edit rng)) {
       expect offered(state, link.entry_id) == [link.receipt_id]
     }
+  }
+}
+
+test "the call never links names that an upload takes for different payees" (seed: u32) {
+  var rng = random.new(seed)
+  for _ in 0..10 {
+    state = random_state(edit rng)
+    expect confirmed_in(state, none, none).all(link => is_same_payee(state, link))
   }
 }
 
