@@ -64,7 +64,7 @@ The bookkeeper may use them all. The accountant may use every GET. Family member
 | `PUT /ledger`, `GET /ledger` | Replaces the ledger, and carries the links over. Returns its text |
 | `GET /entries`, `GET /entries/:id` | The ledger's spending, with each entry's receipts |
 | `GET /proposals`, `GET /receipts/:id/proposals` | Matches for every unused receipt, or for one, best first |
-| `POST /proposals/confirm?from=&to=` | Confirms each unused receipt's `exact` proposal, if it has just one. The dates are optional, and are the receipts'. Returns `{confirmed: [{receipt_id, entry_id, cents}], left}`, by date and then by upload |
+| `POST /proposals/confirm?from=&to=` | Confirms each unused receipt's `exact` proposal, if it has just one and that's beyond doubt (see below). The dates are optional, and are the receipts'. Returns `{confirmed: [{receipt_id, entry_id, cents}], left}`, by date and then by upload |
 | `POST /receipts/:id/links` | Confirms `{links: [{entry_id, cents}]}`, all or none. A proposal's `links` fit here |
 | `DELETE /receipts/:id/links/:entry_id` | Removes a confirmed link |
 | `POST /receipts/:id/decisions/:entry_id` | Replaces a waiting link with `{links: […]}`, which may add to links that are there. An empty list just frees its cents |
@@ -81,7 +81,10 @@ Amounts are whole cents. A list is `{items, next}`: pass `next` as `cursor` for 
 
 A link waits because its entry is `missing`, its successor is `ambiguous`, the entry was `lowered` below its links, or the entry was `split` and the link was for only part of it. NOTES.md has the exact rules for ledgers, successors and proposals.
 
-A proposal is `exact` if one entry has the receipt's merchant, and its other receipts leave just the cents that this one has unassigned. Numbers in a name are overlooked, so "Check 101" matches "Check 102". `POST /proposals/confirm` leaves a receipt that has no such proposal or several. It also leaves one whose entry is an `exact` match for another receipt's unassigned cents or waiting link, however many matches that one has and whatever its date. `left` counts the receipts in the period that it leaves.
+A proposal is `exact` if one entry has the receipt's merchant, and its other receipts leave just the cents that this one has unassigned. Numbers and repeated words in a name are overlooked, so "Check 102" is proposed for "Check 101". `POST /proposals/confirm` leaves a receipt, and counts it in `left` if it's in the period, when:
+- It has no such proposal, or several.
+- The entry is also an `exact` match for another receipt's unassigned cents or waiting link, however many matches that one has and whatever its date.
+- An upload wouldn't take its merchant for the entry's payee, the same or respelled. So "Check 101" isn't confirmed for "Check 102", nor "H&M" for "M&M". A name with more words counts as respelled, so "Uber" does still go to "Uber Eats".
 
 An entry's `cents` are its `supported_cents`, `waived_cents`, `exempt_cents` and `unsupported_cents`, which are filled in that order. An exemption applies to each entry that meets all of its conditions: it spends in that `account` or a subaccount (and only those postings are covered), its `payee` contains that text in any case, the whole entry spent at most `up_to_cents`, and what its receipts leave is at most `tip_percent` of what they support. A waiver follows its entry and waits as a link does, and an upload's reply has `waivers_waiting`. It shrinks for good when a receipt is linked onto its cents.
 
@@ -113,7 +116,7 @@ The proofs trust the server library's sign-in and storage. Most are about the co
 - The proof supposes that the ledger wasn't replaced between an upload's comparing it and saving. A version number sees to that, and is only tested.
 
 **Obvious matches.** After `POST /proposals/confirm`, every receipt has all the links that it had, confirmed or waiting, and gains just those that the call lists.
-- Which links it makes is only tested: that each was its receipt's only `exact` proposal, that no other receipt could take its entry, that the receipt is in the period, and that none is missed. So are the list's order and `left`.
+- Which links it makes is only tested: that each was its receipt's only `exact` proposal, that no other receipt could take its entry, that the names agree, that the receipt is in the period, and that none is missed. So are the list's order and `left`.
 
 **Old ids.** Entries that an older version saved get new ids at the next upload. That loses no receipt and no assigned cent. Nor does restoring a link that went missing under an old id, and the links still fit the ledger after it.
 - That either finds the right entry is only tested. That the links fit once the ids have changed is checked as the upload is saved. "Reordering", "Ties" and "Links fit the ledger" cover the rest of that upload, but not these two steps.
@@ -142,7 +145,7 @@ It's also refused if it leaves an entry with two confirmed waivers, or with one 
 ### Only tested
 - **Reading the ledger.** Drawn entries are written in random orders and layouts, with declared accounts, other directives, comments, balances, notes and any spelling of their amounts, and have to give the same ids and their known spending. A damaged journal that's accepted has to spend what a plain reader finds in it, and one with a lookalike character or a misplaced line has to spend just what was written. One in which a posting runs into an entry has to be refused at that line. Commas are tried under `commodity` directives of many forms.
 - **Following edits.** Random uploads to a crowded ledger are compared, link for link and waiver for waiver, with a plain model of NOTES.md. Other tests make edits, splits and ties whose right outcome is known, and check that no entry takes a successor that a waiting one could claim.
-- **Obvious matches.** On drawn ledgers with links and waivers, the call has to do just what reading each receipt's proposals and confirming by hand would. It must never take an entry that another receipt is offered as `exact`, or confirm more for being given a period. A script times it on the largest ledger.
+- **Obvious matches.** On drawn ledgers with links and waivers, the call has to do just what reading each receipt's proposals and confirming by hand would. It must never take an entry that another receipt is offered as `exact`, link names that an upload tells apart, or confirm more for being given a period. A script times it on the largest ledger.
 - **The largest ledger.** A script edits and moves all of its entries. Replacing them with wholly different long payees on the same days is too slow for the usual tests, so run `slow/run.sh` for that.
 - **Exemptions.** Drawn entries in random layouts have to be covered for just what was written in the exempt accounts. The search for payees is compared with a plain one. A script times the three reports on the largest ledger.
 - **Data with old ids.** Drawn ledgers are saved with those, and every link that fits has to be kept or restored, on an entry of its own. So does every waiver.

@@ -4,6 +4,7 @@ import time
 import ./books { links_of }
 import ./link { Link, Share }
 import ./money { Cents }
+import ./name { Name }
 import ./proposals
 import ./receipt { Receipt }
 import ./state { State }
@@ -48,6 +49,8 @@ fn matches_for(state: State, receipts: [(Text, Receipt)]) -> List<Match> {
   for at, (receipt_id, receipt) in receipts {
     if receipt.links.size >= books.max_links { continue }
     Share { entry_id, cents } = shares[at] else continue
+    entry = state.entries.get(entry_id) else panic("a proposal is for an entry in the ledger")
+    if not is_one_merchant(receipt.details.merchant, entry.payee) { continue }
     matches.push(Match { receipt_id, entry_id, cents })
   }
 
@@ -55,4 +58,9 @@ fn matches_for(state: State, receipts: [(Text, Receipt)]) -> List<Match> {
   // person has to choose. The period has no say in this.
   contested = proposals.contested(state, Set.of(matches.map(it => it.entry_id)))
   matches.filter(it => not contested.has(it.entry_id))
+}
+
+// Nobody looks at these links, so the names have to agree as they do when an upload moves one.
+fn is_one_merchant(merchant: Str, payee: Str) -> Bool {
+  payee == merchant or Name(payee).is_respelling_of(Name(merchant))
 }

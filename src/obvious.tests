@@ -109,6 +109,21 @@ test "a match with another merchant's name is proposed, but left" with scenarios
   })
 }
 
+test "an exact proposal under another name still counts as a choice, and as a claim"
+    with scenarios {
+  (payees, merchants) = each(
+    (["Check 101", "Check 102"][..], ["Check 101"][..]),
+    (["Check 101"][..], ["Check 101", "Check 102"][..]),
+  )
+  with_server(() => {
+    bea = bookkeeper()
+    _ = put_ledger(bea, payees.map(payee => spent(day, payee, 10_000)))
+    for merchant in merchants { _ = add_receipt(bea, merchant, 10_000) }
+
+    expect confirm_all(bea) == ([], merchants.size)
+  })
+}
+
 test "a partly assigned receipt gets a link for the rest" with scenarios {
   with_server(() => {
     bea = bookkeeper()
@@ -432,7 +447,9 @@ fn by_hand(state: State, first: time.Date?, last: time.Date?) -> Outcome {
     }
   }
 
-  confirmed = wanted.filter(one => offered(state, one.entry_id) == [one.receipt_id])
+  confirmed = wanted.filter(
+    one => is_same_payee(state, one) and offered(state, one.entry_id) == [one.receipt_id]
+  )
   Outcome { confirmed, left: receipts.size - confirmed.size }
 }
 
