@@ -124,6 +124,34 @@ test "an exact proposal under another name still counts as a choice, and as a cl
   })
 }
 
+test "a bank's plain spelling of a name is matched, followed and tied as that name" with scenarios {
+  (printed, corrected) = each(
+    ("ZABKA", "Żabka"),
+    ("ZLOTA KACZKA", "Złota Kaczka"),
+    ("FOTEX", "Føtex"),
+    ("DIEN MAY", "Điện Máy"),
+    ("KIRTASİYE", "Kırtasiye"),
+    ("SUBWAY", "Subway™"),
+  )
+  has_rival = each(true, false)
+  with_server(() => {
+    bea = bookkeeper()
+    _ = put_ledger(bea, [spent(day, printed, 5000)])
+    id = add_receipt(bea, corrected, 5000)
+    expect confirm_all(bea) == ([(id, entry_ids(bea)[0], 5000)], 0)
+
+    rival = if has_rival { spent(day, "Shell", 5000) } else { "" }
+    _ = put_ledger(bea, [spent("2027-01-06", corrected, 5000), rival])
+    receipt = bea.get("/receipts/{id}")
+    if has_rival {
+      expect receipt.text_at("links.0.reason") == "ambiguous"
+    } else {
+      expect links_on(bea, id) == ["confirmed 5000"]
+      expect receipt.text_at("links.0.entry_id") == entry_of(bea, corrected, 5000)
+    }
+  })
+}
+
 test "a partly assigned receipt gets a link for the rest" with scenarios {
   with_server(() => {
     bea = bookkeeper()
