@@ -1,3 +1,5 @@
+import text_search
+
 fn resemble(a: Str, b: Str) -> Bool { Name(a).resembles(Name(b)) }
 
 test resemble {
@@ -68,6 +70,29 @@ test "a respelling goes both ways, and would be proposed too" (a: Text, b: Text)
   other = each(b, "{a} {b}")
   expect is_respelled(a, other) == is_respelled(other, a)
   expect resemble(a, other) or not is_respelled(a, other)
+}
+
+// The library's search also takes these for plain letters. They have a hook or a shape of their
+// own, and no accent or stroke.
+const other_letters = "ĸŋƃƈƌƒƙƞƥƭƴǝȥɋɓɔɖɗəɛɠɣɩɲʃʈʊʋʌʒ"
+
+test "every letter that the library's search finds by a plain one is a respelling of it" {
+  var wrong = ""
+  for code in 0x80..0x3000 {
+    letter = Char.of(u32(code)) else continue
+    plain = text_search.fold("{letter}")
+    if not unicode.is_letter(letter) or plain.size != 1 or not plain[0].is_letter() { continue }
+    if letter is 'Ŀ' | 'ŀ' | 'ŉ' { continue }  // Each of these is a letter and a punctuation mark.
+    is_other = other_letters.contains(unicode.fold_full(unicode.nfd("{letter}")).first_chars(1))
+    if is_respelled("Shop A{letter}a", "A{plain}a") == is_other { wrong.push_char(letter) }
+  }
+
+  expect wrong == ""
+}
+
+test "a sign for a trademark changes no name, wherever it stands" (before: Text, after: Text) {
+  sign = each("®", "©", "™", "℠", "🅪", "🅫", "🅬")
+  expect Name(before + sign + after) == Name("{before} {after}")
 }
 
 // Some of these run together as another does, and the last two make no word.
