@@ -44,7 +44,7 @@
 - A link that waits still counts against its receipt's total, but supports no entry.
 - Entries that are exactly alike can't be told apart. Adding another changes no link, but if one of them is edited or deleted, the links to all of them wait.
 - An entry's successor has to be new in the same upload, be dated within 5 days of it, and keep two of its date, amount and payee. A respelled payee counts as kept. A link follows such an edit even if it may be another purchase.
-- A payee is respelled, in an edit or a split, if one name has all the words of the other, or the same letters, ignoring case, accents and punctuation. If both have numbers (runs of digits), either one must also have all the numbers of the other. A repeated word or number counts each time. The vowel signs of scripts such as Devanagari aren't accents. Proposals compare names in the same way, but ignore numbers and repeats. `POST /proposals/confirm` needs the same or a respelled name for the link that it makes, but counts every `exact` match as a choice or a rival.
+- A payee is respelled, in an edit or a split, if one name has all the words of the other, or the same letters, ignoring case, accents and punctuation. If both have numbers (runs of digits), either one must also have all the numbers of the other. A repeated word or number counts each time. A stroke or a bar through a letter counts as an accent, as in ł, ø, đ, ð and ғ, and ı counts as i. Other letters, such as æ and þ, stay as they are, and the vowel signs of scripts such as Devanagari aren't accents. Signs such as ®, ™ and ℠ count as spaces. Proposals compare names in the same way, but ignore numbers and repeats. `POST /proposals/confirm` needs the same or a respelled name for the link that it makes, but counts every `exact` match as a choice or a rival.
 - One successor is better than another only if it changed less in some way and more in none. So a moved date ties with a changed amount, and one day's move ties with three. Accounts and notes only break ties between successors that are otherwise changed alike.
 - A link also waits if another edited entry has as good a claim to its successor, or if the successor spent less than its links assign. If it spent more, the link keeps its amount.
 - An entry that's followed claims only what it became. One that's left in doubt claims all of its possible successors, and not just the best.

@@ -7,11 +7,12 @@ import unicode
 // written. `mask` has a bit for each word, which tells most names apart without comparing any text.
 pub type Name { words: Text, numbers: Text, letters: Text, mask: u64 }
 
-// Case, accents and punctuation are dropped, so "JOE'S CAFÉ #12" is "joes cafe", with the
+// Case, accents, strokes and punctuation are dropped, so "JOE'S CAFÉ #12" is "joes cafe", with the
 // number 12.
 pub fn Name.new(text: Str) -> Name {
   var plain = "", digits = ""
-  for c in unicode.fold_full(unicode.nfkd(text)).chars {
+  for folded in unicode.fold_full(unicode.nfkd(without_trademarks(text))).chars {
+    c = plain_letter(folded) else folded
     digits.push_char(if unicode.category(c) == :decimal_number { c } else { ' ' })
     if c is '\'' | '’' or is_accent(c) { continue }
     is_in_word = not plain.is_empty() and not plain.ends_with(" ")
@@ -23,6 +24,52 @@ pub fn Name.new(text: Str) -> Name {
   for word in words { mask |= u64(1) << (word.bytes.sum(byte => Int(byte)) % 64) }
   numbers = digits.words().list().sorted().join(" ")
   Name { words: words.sorted().join(" "), numbers, letters: words.join(""), mask }
+}
+
+// NFKD would spell these signs with letters, and join them to the word before. "®" needs no help.
+fn without_trademarks(text: Str) -> Text {
+  var kept = ""
+  for c in text.chars {
+    kept.push_char(if c is '™' | '℠' | '🅪' | '🅫' | '🅬' { ' ' } else { c })
+  }
+
+  kept
+}
+
+// NFKD splits an accent from its letter, but not a stroke. These are in lower case.
+table plain_letter(c: Char) -> Char? {
+  'ⱥ'                             => 'a'
+  'ƀ'                             => 'b'
+  'ȼ' or 'ꞓ'                      => 'c'
+  'đ' or 'ð' or 'ꟈ'               => 'd'
+  'ɇ' or 'ꬳ'                      => 'e'
+  'ꞙ'                             => 'f'
+  'ǥ' or 'ꞡ'                      => 'g'
+  'ħ'                             => 'h'
+  'ı' or 'ɨ'                      => 'i'
+  'ɉ' or 'ɟ'                      => 'j'
+  'ꝁ' or 'ꝃ' or 'ꝅ' or 'ꞣ'        => 'k'
+  'ł' or 'ƚ' or 'ⱡ' or 'ꝉ'        => 'l'
+  'ꞥ'                             => 'n'
+  'ø' or 'ɵ' or 'ꝋ'               => 'o'
+  'ᵽ' or 'ꝑ'                      => 'p'
+  'ꝗ' or 'ꝙ'                      => 'q'
+  'ɍ' or 'ꞧ'                      => 'r'
+  'ꞩ' or 'ꟊ' or 'ꟍ' or 'ẜ' or 'ẝ' => 's'
+  'ŧ' or 'ⱦ'                      => 't'
+  'ʉ' or 'ꞹ'                      => 'u'
+  'ꝟ'                             => 'v'
+  'ɏ'                             => 'y'
+  'ƶ'                             => 'z'
+  'ꝥ' or 'ꝧ'                      => 'þ'
+  'ƛ'                             => 'λ'
+  'ғ'                             => 'г'
+  'ҝ' or 'ҟ'                      => 'к'
+  'ө'                             => 'о'
+  'ұ'                             => 'ү'
+  'ӿ'                             => 'х'
+  'ҹ'                             => 'ч'
+  else                            => none
 }
 
 // Many scripts write their vowels as marks on a letter, so a mark is part of its word.

@@ -63,6 +63,9 @@ test is_respelled {
   "M&M", "M & M Foods"          => true
   "Shell 57 44", "Shell 5744"   => false
   "Check １０１", "Check 101"   => true
+  "Ғалым Өнер", "ГАЛЫМ ОНЕР"    => true
+  "Ꞡ Ꝁ Ᵽ", "g k p"              => true
+  "Złota", "Ztota"              => false
   "101", "#101"                 => false
 }
 
