@@ -1,3 +1,4 @@
+import json
 import server/saved_state
 import server/scenarios
 import ./exemption { Exemption }
@@ -31,6 +32,27 @@ test "an exempt account covers its own postings, once, until the exemption is de
 
     for id in [first, second] { _ = bea.delete("/exemptions/{id}") }
     expect amounts_at(bea, "/reports/totals") == [0, 0, 0, 223_000]
+  })
+}
+
+test "an exemption's payee finds text that reads the same, and is listed as it was typed"
+    with scenarios {
+  (payee, typed, cents) = each(
+    ("Cafe\u{301} Rouge", "Caf\u{e9}", 500),
+    ("Caf\u{e9} Rouge", "Cafe\u{301}", 500),
+    ("Cafe\u{301} Rouge", "Cafe", 0),
+    ("Caf\u{e9} Rouge", "Cafe", 0),
+    ("MİGROS", "Migros", 500),
+    ("Kırtasiye", "KIRTASİYE", 500),
+    ("City  Parking", "City  Parking", 500),
+    ("Złota Kaczka", "Zlota", 0),
+  )
+  with_server(() => {
+    bea = bookkeeper()
+    _ = put_ledger(bea, [spent("2027-01-05", payee, 500)])
+    _ = bea.post("/exemptions", json.object().put("note", "why").put("payee", typed).finish())
+    expect amounts_at(bea, "/reports/totals") == [0, 0, cents, 500 - cents]
+    expect bea.get("/exemptions").text_at("items.0.payee") == typed
   })
 }
 
