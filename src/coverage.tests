@@ -96,3 +96,77 @@ test "any accounts cover just what was written as spent in them" (
     expect found.applied.has(at) == written.any(it => "{it.0}:".starts_with("{account}:"))
   }
 }
+
+// ## Text that reads the same
+
+// Each row has the ways to write one letter, and no two rows read alike. Some accents have no
+// single character with their letter. The first row is the space.
+const letters: List<List<Text>> = [
+  [" ", "  ", "\t", " \u{a0}"],
+  ["e", "E"],
+  ["\u{e9}", "e\u{301}", "\u{c9}", "E\u{341}"],
+  ["\u{1eb9}", "e\u{323}"],
+  ["\u{1eb9}\u{301}", "\u{e9}\u{323}", "E\u{323}\u{301}"],
+  ["\u{117}", "e\u{307}"],
+  ["i", "I", "\u{131}", "\u{130}", "I\u{307}", "i\u{307}"],
+  ["\u{ed}", "I\u{301}", "\u{131}\u{301}", "\u{130}\u{301}"],
+  ["\u{1ecb}", "\u{130}\u{323}", "I\u{323}\u{307}"],
+  ["l", "L"],
+  ["ł", "Ł"],
+  ["l\u{303}", "L\u{303}"],
+  ["ハ"],
+  ["\u{30d0}", "ハ\u{3099}"],
+  ["\u{ac00}", "\u{1100}\u{1161}"],
+  ["\u{ac01}", "\u{ac00}\u{11a8}", "\u{1100}\u{1161}\u{11a8}"],
+  ["ש"],
+  ["\u{fb2a}", "ש\u{5c1}"],
+]
+
+// Returns rows of `letters`, from a few that are next to each other. No space follows a space.
+fn random_rows(count: Int, first: Int, edit rng: random.Rng) -> List<u8> {
+  var rows = List<u8>()
+  while rows.size < count {
+    row = u8(if rng.below(5) == 0 { 0 } else { (first + rng.below(3)) % letters.size })
+    if row != 0 or rows.last() != 0 { rows.push(row) }
+  }
+
+  rows
+}
+
+fn written(rows: [u8], edit rng: random.Rng) -> Text {
+  rows.map(row => letters[row][rng.below(letters[row].size)]).join("")
+}
+
+test "a payee is found just if its letters are there, however either side is written" (seed: u32) {
+  var rng = random.new(seed)
+  for first in 0..letters.size {
+    (payee, phrase) =
+      (random_rows(6, first, edit rng), random_rows(1 + rng.below(3), first, edit rng))
+    typed = exemption.Pattern.of(written(phrase, edit rng)) else continue
+    text = acme.replace("Acme", "x{written(payee, edit rng)}x")
+    found = coverage_in(text, [Exemption { note: "why", payee: typed }])
+    expect (found.cents > 0) == payee.contains(phrase)
+  }
+}
+
+// These sort differently when their accents are stored apart.
+const accented = [
+  "Expenses:Café", "Expenses:Café:Thé", "Expenses:Cafe", "Expenses:Cafe:Thé", "Expenses:Caff",
+]
+
+fn stored(text: Str, edit rng: random.Rng) -> Text {
+  if rng.below(2) == 0 { unicode.nfc(text) } else { unicode.nfd(text) }
+}
+
+test "how the accents of accounts and currencies are stored never changes what's covered" (
+  seed: u32,
+) {
+  var rng = random.new(seed)
+  var lines: List<Text> = ["2027-01-05 Acme", "  Expenses:Home", "  Assets:Bank  -100 Kč"]
+  for at, account in accented { lines.push("  {account}  {2.pow(at)} Kč") }
+  chosen = List.filled_by(1 + rng.below(2), _ => accented[rng.below(accented.size)])
+
+  text = lines.map(line => stored(line, edit rng)).join("\n")
+  exemptions = chosen.map(it => Exemption { note: "why", account: stored(it, edit rng) })
+  expect coverage_in(text, exemptions) == coverage_in(lines.join("\n"), of_accounts(chosen))
+}
