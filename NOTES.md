@@ -2,6 +2,7 @@
 
 ## Open questions
 - **Should more joins of two files be refused?** Only those that the owner described are. A join still merges two entries if the last posting ends with a note, a bracket, a quote or a point, or if the date is followed by a tab, two spaces or nothing. Refusing those could refuse a real account, such as `Assets:Bank:12345-01-02`.
+- **Should a declared account match a posting that stores its accents another way?** It doesn't, so that posting isn't spending, and there's nothing for an exemption to excuse. Rule 18 is taken to be about the spending that was read. Changing this would change some entries' amounts and ids.
 
 ## Rules that must always hold
 1. The amounts assigned from a receipt never add up to more than its total, in whole cents.
@@ -21,6 +22,7 @@
 15. Its reply lists just the links that it saved.
 16. It never links an entry that's also an `exact` match for another receipt's unassigned cents or waiting link.
 17. `from` and `to` never make it confirm a link that it wouldn't confirm without them.
+18. How an accent is stored never changes what an exemption excuses.
 
 ## Other rules
 - A server keeps one household, with one ledger. That's a journal of Ledger or hledger, in one file and one currency.
@@ -56,7 +58,7 @@
 - `POST /proposals/confirm` saves all of its links or none. A receipt that already has 100 links is left. Any other receipt's `exact` match keeps the call from an entry, even if it's past the 5 that are listed, or the call would never confirm it. A receipt's own waiting link doesn't, nor does a waiver that waits, nor the unassigned cents of a receipt that's already linked to the entry.
 - A split may take a receipt past 100 links. It keeps them, but takes no more, even by a decision.
 - The reports count to the cent: a partly assigned receipt is listed as unused, and an entry as unsupported while any of it is neither supported, waived nor exempt.
-- An exemption applies to each entry that meets all of its conditions. Its `account` has to match exactly, case included, and covers only postings to expense accounts. Any posting there meets it, even a refund, so exempting `Expenses:Coupons` lowers what another exemption excuses of the same entry. Its `payee` ignores case in any script, but not accents or spacing. `tip_percent` looks at the receipts alone, and not at a waiver.
+- An exemption applies to each entry that meets all of its conditions. Its `account` has to match exactly, case included, apart from how accents are stored, and covers only postings to expense accounts. Any posting there meets it, even a refund, so exempting `Expenses:Coupons` lowers what another exemption excuses of the same entry. Its `payee` ignores case in any script, and how accents are stored, and takes I, İ, ı and i for one letter. Any other accent or stroke matters. A run of spaces, tabs or no-break spaces counts as one space, which still has to be there, even at either end. `tip_percent` looks at the receipts alone, and not at a waiver.
 - An entry's exempt cents are the sum of its covered postings, each counted once, but never below zero or above what its receipts and waiver leave. A posting is worth the amount or the cost (`@@`) that's listed for it, and one with no amount is worth the rest. If one expense leaves out its amount and another's can't be read, as with `20 EUR` or `2 KG @ $3`, only their sum is known, and it's exempt only if all of them are covered.
 - An entry's `excuses` name every exemption that applies, even one that has nothing left to cover.
 - An upload carries a waiver as it does a link, by the rules above. The first part of a divided waiver keeps its id, and every part keeps its note. A waiver that waits excuses nothing.

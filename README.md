@@ -86,7 +86,7 @@ A proposal is `exact` if one entry has the receipt's merchant, and its other rec
 - The entry is also an `exact` match for another receipt's unassigned cents or waiting link, however many matches that one has and whatever its date.
 - An upload wouldn't take its merchant for the entry's payee, the same or respelled. So "Check 101" isn't confirmed for "Check 102", nor "H&M" for "M&M". A name with more words counts as respelled, so "Uber" does still go to "Uber Eats".
 
-An entry's `cents` are its `supported_cents`, `waived_cents`, `exempt_cents` and `unsupported_cents`, which are filled in that order. An exemption applies to each entry that meets all of its conditions: it spends in that `account` or a subaccount (and only those postings are covered), its `payee` contains that text in any case, the whole entry spent at most `up_to_cents`, and what its receipts leave is at most `tip_percent` of what they support. A waiver follows its entry and waits as a link does, and an upload's reply has `waivers_waiting`. It shrinks for good when a receipt is linked onto its cents.
+An entry's `cents` are its `supported_cents`, `waived_cents`, `exempt_cents` and `unsupported_cents`, which are filled in that order. An exemption applies to each entry that meets all of its conditions: it spends in that `account` or a subaccount (and only those postings are covered), its `payee` contains that text in any case, the whole entry spent at most `up_to_cents`, and what its receipts leave is at most `tip_percent` of what they support. In a `payee`, a run of spaces counts as one, and I, İ, ı and i are one letter. Any other accent or stroke matters, but not how it's stored. A waiver follows its entry and waits as a link does, and an upload's reply has `waivers_waiting`. It shrinks for good when a receipt is linked onto its cents.
 
 If you join several files into one ledger, end each with a line feed. A ledger is refused, with 422 and the line, if a posting runs straight from a letter, a digit or a currency sign into a date, one space and a payee. Notes are free text, so a join after a note isn't caught, and merges two entries. NOTES.md lists the other joins that aren't.
 
@@ -147,7 +147,7 @@ It's also refused if it leaves an entry with two confirmed waivers, or with one 
 - **Following edits.** Random uploads to a crowded ledger are compared, link for link and waiver for waiver, with a plain model of NOTES.md. Other tests make edits, splits and ties whose right outcome is known, and check that no entry takes a successor that a waiting one could claim.
 - **Obvious matches.** On drawn ledgers with links and waivers, the call has to do just what reading each receipt's proposals and confirming by hand would. It must never take an entry that another receipt is offered as `exact`, link names that an upload tells apart, or confirm more for being given a period. A script times it on the largest ledger.
 - **The largest ledger.** A script edits and moves all of its entries. Replacing them with wholly different long payees on the same days is too slow for the usual tests, so run `slow/run.sh` for that.
-- **Exemptions.** Drawn entries in random layouts have to be covered for just what was written in the exempt accounts. The search for payees is compared with a plain one. A script times the three reports on the largest ledger.
+- **Exemptions.** Drawn entries in random layouts have to be covered for just what was written in the exempt accounts. The search for payees is compared with a plain one. Drawn payees are written in any case, spacing and stored form, and have to be found just where their letters are. Accounts are tried with their accents stored either way. A script times the three reports on the largest ledger.
 - **Data with old ids.** Drawn ledgers are saved with those, and every link that fits has to be kept or restored, on an entry of its own. So does every waiver.
 - **Removing a bookkeeper.** Random restarts add and remove them, and just those who were removed have to be shut out.
 - **Who may read what.** Every route is tried by every role. A family member also tries them all in pairs of worlds that differ only in the ledger, a link, an excuse or someone else's receipt, and has to be sent the same bytes.

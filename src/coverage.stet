@@ -5,26 +5,57 @@ import ./exemption { Exemption }
 import ./finder { Finder }
 import ./journal { Expense }
 import ./ledger { Entry }
+import ./name
 
-// All of the exemptions, ready to be tried on many entries. `payees` has a phrase for each.
-pub type Policy { exemptions: List<Exemption>, payees: Finder, declared: Declarations }
+// All of the exemptions, ready to be tried on many entries. `payees` has a phrase for each, and
+// `accounts` has each one's account in NFC.
+pub type Policy {
+  exemptions: List<Exemption>,
+  payees: Finder,
+  accounts: List<Text?>,
+  declared: Declarations,
+}
 
 // `read_declared` gives what the entries were read with. That may be slow, so it's called only if
 // accounts matter.
 pub fn Policy.new(take exemptions: List<Exemption>, read_declared: fn() -> Declarations) -> Policy {
   payees = Finder(exemptions.map(it => phrase_of(it)))
-  has_accounts = exemptions.any(it => it.account is not none)
+  accounts = exemptions.map(it => it.account.map(account => unicode.nfc(account)))
+  has_accounts = accounts.any(it => it is not none)
   Policy {
     exemptions,
     payees,
+    accounts,
     declared: if has_accounts { read_declared() } else { Declarations {} },
   }
 }
 
-// Folding case at most triples a payee's size. A longer phrase can't be found, so it's left out.
+// Folding at most triples a payee's size. A longer phrase can't be found, so it's left out.
 fn phrase_of(exemption: Exemption) -> Text {
-  phrase = unicode.fold_full(exemption.payee else "")
+  phrase = folded(exemption.payee else "")
   if phrase.size > 3 * journal.max_payee_bytes { "" } else { phrase }
+}
+
+// Gives the same text for payees that differ only in case, in how their accents are stored, in the
+// length of a run of spaces, or in the dot of an i. A space at either end still counts.
+fn folded(payee: Str) -> Text {
+  var text = "", letter: Char? = none  // the last character that wasn't an accent
+  for c in unicode.fold_full(unicode.nfd(payee)).chars {
+    plain: Char = if c.is_space() { ' ' } else if c == 'ı' { 'i' } else { c }
+    if (plain == ' ' and text.ends_with(" ")) or (letter == 'i' and plain == dot_above) { continue }
+    if not name.is_accent(plain) { letter = plain }
+    text.push_char(plain)
+  }
+
+  unicode.nfc(text)
+}
+
+const dot_above: Char = '\u{307}'
+
+// Some accents stay apart from their letters even in NFC, as does the dot under a consonant in
+// scripts such as Devanagari. A phrase that stops short of one has another letter.
+fn continues_letter(c: Char) -> Bool {
+  name.is_accent(c) or c is '\u{93c}' | '\u{9bc}' | '\u{a3c}' | '\u{b3c}'
 }
 
 // `applied` has the positions of the exemptions that apply. With refunds among the postings,
@@ -34,13 +65,13 @@ pub data Coverage { applied: List<Size> = [], cents: Int = 0 }
 // `supported` is the sum of the entry's confirmed links.
 pub fn Policy.coverage_of(self, entry: Entry, supported: Int) -> Coverage {
   if @exemptions.is_empty() { return Coverage {} }
-  has_payee = @payees.find_in(unicode.fold_full(entry.payee))
-  expenses = journal.expenses_of(entry, @declared)
+  has_payee = @payees.find_in(folded(entry.payee), next => continues_letter(next))
+  expenses = expenses_by_account(entry, @declared)
   var applied = List<Size>(), is_covered = List.filled(expenses.size, false), is_whole = false
   for at, exemption in @exemptions {
     if not exemption.allows_amounts(entry.cents, supported) { continue }
     if exemption.payee is not none and not has_payee[at] { continue }
-    if exemption.account is some(account) {
+    if @accounts[at] is some(account) {
       if not mark_postings(account, expenses, edit is_covered) { continue }
     } else {
       is_whole = true
@@ -57,8 +88,16 @@ pub fn Policy.notes_of(self, coverage: Coverage) -> List<Text> {
   coverage.applied.map(at => Text(@exemptions[at].note))
 }
 
-// Marks the postings to this account and its subaccounts, and returns whether there are any. An
-// entry's postings are sorted by account, so those that begin with this one are together.
+// Returns them with their accounts in NFC, and sorted by those.
+fn expenses_by_account(entry: Entry, declared: Declarations) -> List<Expense> {
+  var expenses = journal.expenses_of(entry, declared)
+  for edit expense in expenses { expense.account = unicode.nfc(expense.account) }
+  expenses.sort_by(it => it.account[..])
+  expenses
+}
+
+// Marks the postings to this account and its subaccounts, and returns whether there are any.
+// They're sorted by account, so those that begin with this one are together.
 fn mark_postings(account: Str, expenses: [Expense], edit is_covered: [Bool]) -> Bool {
   first = expenses.partition_point(it => it.account < account)
   count = expenses[first..].partition_point(it => it.account.starts_with(account))

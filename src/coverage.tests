@@ -39,6 +39,25 @@ test "a payee is found anywhere in an entry's, in any case" {
   }
 }
 
+test "a space at the end of a payee still counts, and a vowel sign or an emoji's style isn't an accent" {
+  (payee, typed, cents) = each(
+    ("Bar Roma", "Bar  ", 10_000),
+    ("Barber", "Bar  ", 0),
+    ("Barroma", "Bar  Roma", 0),
+    ("रामा स्टोर", "राम", 10_000),
+    ("Cafe \u{2615}\u{fe0f}", "\u{2615}", 10_000),
+  )
+  exemption = Exemption { note: "why", payee: Text(typed) }
+  expect coverage_in(acme.replace("Acme", payee), [exemption]).cents == cents
+}
+
+test "folding at most triples the size of any character" {
+  for code in 0..0x30000 {
+    text = "{Char.of(u32(code)) else continue}"
+    expect max(folded(text).size, unicode.nfd(folded(text)).size) <= 3 * text.size
+  }
+}
+
 test "the longest payee is found, even if folding its case makes it longer" {
   payee = "\u{390}".repeat(500)
   exemptions = [payee, payee + "x"].map(it => Exemption { note: "why", payee: it })
@@ -118,6 +137,8 @@ const letters: List<List<Text>> = [
   ["\u{30d0}", "ハ\u{3099}"],
   ["\u{ac00}", "\u{1100}\u{1161}"],
   ["\u{ac01}", "\u{ac00}\u{11a8}", "\u{1100}\u{1161}\u{11a8}"],
+  ["ज"],
+  ["\u{95b}", "ज\u{93c}"],
   ["ש"],
   ["\u{fb2a}", "ש\u{5c1}"],
 ]

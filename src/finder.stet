@@ -48,13 +48,14 @@ fn Finder.step(self, start: Size, byte: u8) -> Size {
   }
 }
 
-// Returns whether each phrase occurs.
-pub fn Finder.find_in(self, text: Str) -> List<Bool> {
+// Returns whether each phrase occurs, apart from where the next character `continues` its last.
+pub fn Finder.find_in(self, text: Str, continues: fn(Char) -> Bool) -> List<Bool> {
   var is_found = List.filled(@shorter.size, false), state: Size = 0
-  for byte in text.bytes {
+  for offset, byte in text.bytes {
     state = @step(state, byte)
     var phrase = @states[state].phrase
     while phrase is some(at) and not is_found[at] {
+      if text.bytes.decode_char(offset + 1) is some((next, _)) and continues(next) { break }
       is_found[at] = true
       phrase = @shorter[at]
     }

@@ -11,6 +11,10 @@ test "it finds what searching for each phrase would" (seed: u32) {
   finder = Finder(phrases)
   for _ in 0..10 {
     text = random_text(16, edit rng)
-    expect finder.find_in(text) == phrases.map(it => not it.is_empty() and text.contains(it))
+    expect finder.find_in(text, _ => false)
+      == phrases.map(it => not it.is_empty() and text.contains(it))
+    expect finder.find_in(text, next => next == 'é') == phrases.map(it => {
+      not it.is_empty() and (text.ends_with(it) or text.contains("{it}a") or text.contains("{it}b"))
+    })
   }
 }

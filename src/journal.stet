@@ -97,11 +97,11 @@ pub fn expenses_of(entry: Entry, declared: Declarations) -> List<Expense> {
   })
 }
 
-// A standard spelling has no decimal comma, so this needs no declarations.
+// A standard spelling has no decimal comma, so this needs no declarations. The currency is in NFC.
 fn saved_cost(posting: Posting) -> Amount? {
-  cost(PostingLine { number: 0, posting, has_balance: false, notes: [] }, Declarations {}) catch _ {
-    none
-  }
+  line = PostingLine { number: 0, posting, has_balance: false, notes: [] }
+  amount = cost(line, Declarations {}) catch _ { return none }
+  Amount { currency: unicode.nfc(amount.currency), cents: amount.cents }
 }
 
 // ## Lines

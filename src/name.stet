@@ -14,7 +14,7 @@ pub fn Name.new(text: Str) -> Name {
   for folded in unicode.fold_full(unicode.nfkd(without_trademarks(text))).chars {
     c = plain_letter(folded) else folded
     digits.push_char(if unicode.category(c) == :decimal_number { c } else { ' ' })
-    if c is '\'' | '’' or is_accent(c) { continue }
+    if c is '\'' | '’' or is_accent(c) or is_unseen_mark(c) { continue }
     is_in_word = not plain.is_empty() and not plain.ends_with(" ")
     plain.push_char(if unicode.is_letter(c) or (is_in_word and is_mark(c)) { c } else { ' ' })
   }
@@ -76,11 +76,12 @@ table plain_letter(c: Char) -> Char? {
 fn is_mark(c: Char) -> Bool { unicode.category(c) is :nonspacing_mark | :spacing_mark }
 
 // These are the marks that people often leave out: those of Latin, Greek and Cyrillic, of Hebrew
-// and of Arabic, and those that can't be seen.
-fn is_accent(c: Char) -> Bool {
-  is_mark(c)
-    and (c is '\u{300}'..='\u{36f}' | '\u{590}'..='\u{6ff}' or unicode.is_default_ignorable(c))
+// and of Arabic.
+pub fn is_accent(c: Char) -> Bool {
+  c is '\u{300}'..='\u{36f}' | '\u{590}'..='\u{6ff}' and is_mark(c)
 }
+
+fn is_unseen_mark(c: Char) -> Bool { is_mark(c) and unicode.is_default_ignorable(c) }
 
 // This is enough for a proposal. It overlooks numbers and repeated words.
 pub fn Name.resembles(self, other: Name) -> Bool { @agrees_in_words(other, counts_repeats: false) }
