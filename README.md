@@ -94,7 +94,7 @@ An edit can't always be told from another purchase. If one upload deletes Monday
 
 A file may be 25 MiB, and each person may store 20 GiB in 100,000 files. A receipt takes 100 links. A ledger may be 16 MiB, with 50,000 spending entries and 200 on one day. At that size, an upload that edits every entry takes 2 to 7 seconds and up to 750 MB. There may be 200 exemptions, and a note may have 200 characters. With that many, a report on the largest ledger takes up to 1.5 seconds.
 
-Confirming 1,000 receipts on the largest ledger takes under 2 seconds, and other writes wait for it. A call that needs 10 seconds gets 422 `over_cpu` and saves nothing, so split it with `from` and `to`. Receipts that all have one amount and long, alike names are the slowest: 10,000 take 3 seconds, and 50,000 are refused. 50,000 ordinary ones take a second.
+Confirming 1,000 receipts on the largest ledger takes under 2 seconds, or up to 4 if thousands of links wait with long payees that are alike. Other writes wait for it. A call that needs 10 seconds gets 422 `over_cpu` and saves nothing, so split it with `from` and `to`. Receipts that all have one amount and long, alike names are the slowest: 10,000 take 5 seconds, and 50,000 are refused. 50,000 ordinary ones take a second.
 
 Two extreme uploads are refused, and change nothing: one that takes 30 seconds (503), as when 200 payees a day are alike for 60 words, and one that would write 64 MiB (413), as when 50,000 links to long payees all begin to wait, or 50,000 waivers with the longest notes all move. Send such edits in several uploads.
 
@@ -145,7 +145,7 @@ It's also refused if it leaves an entry with two confirmed waivers, or with one 
 ### Only tested
 - **Reading the ledger.** Drawn entries are written in random orders and layouts, with declared accounts, other directives, comments, balances, notes and any spelling of their amounts, and have to give the same ids and their known spending. A damaged journal that's accepted has to spend what a plain reader finds in it, and one with a lookalike character or a misplaced line has to spend just what was written. One in which a posting runs into an entry has to be refused at that line. Commas are tried under `commodity` directives of many forms.
 - **Following edits.** Random uploads to a crowded ledger are compared, link for link and waiver for waiver, with a plain model of NOTES.md. Other tests make edits, splits and ties whose right outcome is known, and check that no entry takes a successor that a waiting one could claim.
-- **Obvious matches.** On drawn ledgers with links and waivers, the call has to do just what reading each receipt's proposals and confirming by hand would. It must never take an entry that another receipt is offered as `exact`, link names that an upload tells apart, or confirm more for being given a period. A script times it on the largest ledger.
+- **Obvious matches.** On drawn ledgers with links and waivers, the call has to do just what reading each receipt's proposals and confirming by hand would. It must never take an entry that another receipt is offered as `exact`, link names that an upload tells apart, or confirm more for being given a period. A script times it on the largest ledger, with 50,000 links that wait.
 - **The largest ledger.** A script edits and moves all of its entries. Replacing them with wholly different long payees on the same days is too slow for the usual tests, so run `slow/run.sh` for that.
 - **Exemptions.** Drawn entries in random layouts have to be covered for just what was written in the exempt accounts. The search for payees is compared with a plain one. Drawn payees are written in any case, spacing and stored form, and have to be found just where their letters are. Accounts are tried with their accents stored either way. A script times the three reports on the largest ledger.
 - **Data with old ids.** Drawn ledgers are saved with those, and every link that fits has to be kept or restored, on an entry of its own. So does every waiver.
