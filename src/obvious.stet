@@ -19,11 +19,13 @@ pub data Outcome is Json { confirmed: List<Match>, left: Int }
 pub fn confirm(edit state: State, first: time.Date?, last: time.Date?) -> Outcome {
   claim if (old state).has_fitting_links() { state.has_fitting_links() }
   claim if succeeds { adds_just(old state, state, result.confirmed) }
+  claim keeps_uploads(old state, state)
 
   receipts = state.unused_between(first, last)
   matches = matches_for(state, receipts)
   for done, Match { receipt_id, entry_id, cents } in matches {
     invariant adds_just(old state, state, matches[..done])
+    invariant keeps_uploads(old state, state)
 
     _ = books.confirm(edit state, receipt_id, [Share { entry_id, cents }])
   }
@@ -40,6 +42,11 @@ spec fn adds_just(before: State, after: State, matches: [Match]) -> Bool {
         .filter(it => it.receipt_id == id)
         .map(it => Link { entry_id: it.entry_id, cents: it.cents })
   }
+}
+
+// No receipt is added or removed, and each has the file and the uploader that it had.
+spec fn keeps_uploads(before: State, after: State) -> Bool {
+  every id: Text { after.receipts.row(id)?.upload == before.receipts.row(id)?.upload }
 }
 
 // Returns the matches in the order of their receipts.
