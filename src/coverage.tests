@@ -39,7 +39,7 @@ test "a payee is found anywhere in an entry's, in any case" {
   }
 }
 
-test "a space at the end of a payee still counts, and a vowel sign or an emoji's style isn't an accent" {
+test "a payee's last space counts, and a vowel sign or an emoji's style isn't an accent" {
   (payee, typed, cents) = each(
     ("Bar Roma", "Bar  ", 10_000),
     ("Barber", "Bar  ", 0),

@@ -23,7 +23,7 @@ pub table Problem   | message: Literal {
   long_payee        | "the payee is longer than 1,000 bytes"
   second_currency   | "all spending has to be in one currency, so give this one's cost after @@"
   indented_date     | "an entry's date can't be indented"
-  joined_entry      | "an entry begins in the middle of this line, so put a line feed before its date"
+  joined_entry      | "an entry begins inside this line, so put a line feed before its date"
   carriage_return   | "end each line with a line feed, and not just a carriage return"
   hidden_character  | "the account has a no-break space or another character that can't be seen"
   stray_posting     | "this indented line belongs to no entry"
@@ -219,9 +219,9 @@ fn runs_into_date(word: Str) -> Bool {
 
   // The second file may begin with a byte order mark, and a letter may end with an accent.
   last = word[..start].trim_suffix("\u{feff}").char_list().last() else return false
+  category = unicode.category(last)
   unicode.is_letter(last)
-    or unicode.category(last) is :decimal_number | :currency_symbol | :nonspacing_mark
-      | :spacing_mark
+    or category is :decimal_number | :currency_symbol | :nonspacing_mark | :spacing_mark
 }
 
 // ## Directives

@@ -46,7 +46,9 @@ spec fn adds_just(before: State, after: State, matches: [Match]) -> Bool {
 
 // No receipt is added or removed, and each has the file and the uploader that it had.
 spec fn keeps_uploads(before: State, after: State) -> Bool {
-  every id: Text { after.receipts.row(id)?.upload == before.receipts.row(id)?.upload }
+  every id: Text {
+    after.receipts.row(id)?.upload == before.receipts.row(id)?.upload
+  }
 }
 
 // Returns the matches in the order of their receipts.
