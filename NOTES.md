@@ -1,9 +1,5 @@
 # Notes
 
-## Open questions
-- **Should more joins of two files be refused?** Only those that the owner described are. A join still merges two entries if the last posting ends with a note, a bracket, a quote or a point, or if the date is followed by a tab, two spaces or nothing. Refusing those could refuse a real account, such as `Assets:Bank:12345-01-02`.
-- **Should a declared account match a posting that stores its accents another way?** It doesn't, so that posting isn't spending, and there's nothing for an exemption to excuse. Rule 18 is taken to be about the spending that was read. Changing this would change some entries' amounts and ids.
-
 ## Rules that must always hold
 1. The amounts assigned from a receipt never add up to more than its total, in whole cents.
 2. Reordering the ledger's entries never changes a confirmed link.
@@ -22,14 +18,14 @@
 15. Its reply lists just the links that it saved.
 16. It never links an entry that's also an `exact` match for another receipt's unassigned cents or waiting link.
 17. `from` and `to` never make it confirm a link that it wouldn't confirm without them.
-18. How an accent is stored never changes what an exemption excuses.
+18. Of the spending that was read from a ledger, how an accent is stored never changes what an exemption excuses.
 
 ## Other rules
 - A server keeps one household, with one ledger. That's a journal of Ledger or hledger, in one file and one currency.
 - Family members see their own receipts, and neither the ledger nor anyone else's receipts. They're told how much of their own receipt is assigned.
 - A link waits for the bookkeeper, who alone confirms, removes and decides links.
 - An entry's spending is the sum of its postings to expense accounts. Entries that spend nothing, such as transfers and refunds, aren't listed and take no receipts.
-- The expense accounts are `Expenses` and `Expense`, in any case, those that an `account` directive tags `type: X` or `type: Expense`, and all of their subaccounts. The tag may be in any case, on the directive's line or in an indented comment under it, and the directive anywhere in the file. A declared name has to match exactly, and other types are ignored, even on a subaccount.
+- The expense accounts are `Expenses` and `Expense`, in any case, those that an `account` directive tags `type: X` or `type: Expense`, and all of their subaccounts. The tag may be in any case, on the directive's line or in an indented comment under it, and the directive anywhere in the file. Other types are ignored, even on a subaccount.
 - A ledger that can't be read exactly is refused whole, with the line: `include` and other directives that change entries (such as an `alias` for an expense account), dates with no year, decimal commas, a third decimal place, unit prices (`@`) on spending, and spending in a second currency.
 - A comma marks thousands, unless a `commodity` directive or its `format` line, anywhere in the file, shows that currency with a decimal comma, as in `1.000,000` or `1000,00`. Then a needed amount in it that has a comma is refused, with its line. `commodity 1,000 TND` shows thousands, and not a decimal comma.
 - A needed amount with a third decimal place is refused even if that's a zero, as in `$4.000`, since `1.500 EUR` may mean fifteen hundred. In an amount that isn't needed, such zeros are no edit.

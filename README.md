@@ -88,7 +88,7 @@ A proposal is `exact` if one entry has the receipt's merchant, and its other rec
 
 An entry's `cents` are its `supported_cents`, `waived_cents`, `exempt_cents` and `unsupported_cents`, which are filled in that order. An exemption applies to each entry that meets all of its conditions: it spends in that `account` or a subaccount (and only those postings are covered), its `payee` contains that text in any case, the whole entry spent at most `up_to_cents`, and what its receipts leave is at most `tip_percent` of what they support. In a `payee`, a run of spaces counts as one, and I, İ, ı and i are one letter. Any other accent or stroke matters, but not how it's stored. A waiver follows its entry and waits as a link does, and an upload's reply has `waivers_waiting`. It shrinks for good when a receipt is linked onto its cents.
 
-If you join several files into one ledger, end each with a line feed. A ledger is refused, with 422 and the line, if a posting runs straight from a letter, a digit or a currency sign into a date, one space and a payee. Notes are free text, so a join after a note isn't caught, and merges two entries. NOTES.md lists the other joins that aren't.
+If you join several files into one ledger, end each with a line feed. A ledger is refused, with 422 and the line, if a posting runs straight from a letter, a digit or a currency sign into a date, one space and a payee.
 
 An edit can't always be told from another purchase. If one upload deletes Monday's coffee and adds Tuesday's, that looks like a moved date, and the receipt follows it. To make the link wait, delete and add in separate uploads.
 
@@ -97,6 +97,10 @@ A file may be 25 MiB, and each person may store 20 GiB in 100,000 files. A recei
 Confirming 1,000 receipts on the largest ledger takes under 2 seconds, or up to 4 if thousands of links wait with long payees that are alike. Other writes wait for it. A call that needs 10 seconds gets 422 `over_cpu` and saves nothing, so split it with `from` and `to`. Receipts that all have one amount and long, alike names are the slowest: 10,000 take 5 seconds, and 50,000 are refused. 50,000 ordinary ones take a second.
 
 Two extreme uploads are refused, and change nothing: one that takes 30 seconds (503), as when 200 payees a day are alike for 60 words, and one that would write 64 MiB (413), as when 50,000 links to long payees all begin to wait, or 50,000 waivers with the longest notes all move. Send such edits in several uploads.
+
+## Limits
+- Not every join of two files is caught. If the first file's last posting ends with a note, a bracket, a quote or a point, or if the second file's first date is followed by a tab, two spaces or nothing, the two entries are merged.
+- A declared expense account has to be written exactly as its postings write it. A posting that stores its accents another way isn't counted as spending.
 
 ## What's proved, and what isn't
 ### Proved, for every input
