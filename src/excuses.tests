@@ -35,6 +35,19 @@ test "an exempt account covers its own postings, once, until the exemption is de
   })
 }
 
+test "exempting a refund's account lowers what another exemption excuses" with scenarios {
+  with_server(() => {
+    bea = bookkeeper()
+    postings = "  Expenses:Food  $10.00\n  Expenses:Home  $20.00\n  Expenses:Coupons  $-3.00\n"
+    _ = put_ledger(bea, ["2027-01-05 Shop\n{postings}  Assets:Bank\n"])
+    _ = bea.post("/exemptions", `{"note":"food","account":"Expenses:Food"}`)
+    expect amounts_at(bea, "/reports/totals") == [0, 0, 1000, 1700]
+    _ = bea.post("/exemptions", `{"note":"coupons","account":"Expenses:Coupons"}`)
+    expect amounts_at(bea, "/reports/totals") == [0, 0, 700, 2000]
+    expect column(bea, "/reports/excused", "excuses") == [`["food","coupons"]`]
+  })
+}
+
 test "an exemption's payee finds text that reads the same, and is listed as it was typed"
     with scenarios {
   (payee, typed, cents) = each(

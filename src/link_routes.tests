@@ -318,3 +318,46 @@ test "a receipt takes 100 links" {
     expect post_links(bea, receipt, links[100..]).text_at("error") == "too_many_links"
   })
 }
+
+test "a split may take a receipt past 100 links, and it then takes no more" {
+  with_server(() => {
+    bea = bookkeeper()
+    (shops, garage) =
+      (spent("2027-01-05", "Shop", 1).repeat(99), spent("2027-06-01", "Garage", 500))
+    _ = put_ledger(bea, [shops, spent("2027-03-01", "Vet", 8000), garage])
+    ids = entry_ids(bea)
+    receipt = post_receipt(bea, "2027-01-05", "Shop", 9000).text_at("id")
+    _ = post_links(bea, receipt, ids[..99].map(id => (id, 1)) + [(ids[99], 8000)])
+
+    parts = spent("2027-03-01", "Vet", 5000) + spent("2027-03-02", "Vet", 3000)
+    expect put_ledger(bea, [shops, parts, garage]).int_at("receipts_waiting") == 0
+    expect bea.get("/receipts/{receipt}").int_at("links.size") == 101
+    refused = post_links(bea, receipt, [(ids[100], 500)])
+    expect refused.status() == 409 and refused.text_at("error") == "too_many_links"
+  })
+}
+
+test "one decision replaces both of a receipt's links that wait for one entry" {
+  with_server(() => {
+    bea = bookkeeper()
+    vet = spent("2027-01-05", "Vet", 8000)
+    _ = put_ledger(bea, [vet])
+    id = entry_ids(bea)[0]
+    receipt = post_receipt(bea, "2027-01-05", "Vet", 8000).text_at("id")
+    _ = post_links(bea, receipt, [(id, 3000)])
+    _ = put_ledger(bea, [spent("2027-01-04", "Vet", 8000), spent("2027-01-06", "Vet", 8000)])
+    _ = put_ledger(bea, [vet])
+    _ = post_links(bea, receipt, [(id, 2000)])
+    _ = put_ledger(bea, [])
+
+    now = bea.get("/receipts/{receipt}")
+    expect now.int_at("links.size") == 2
+    for at, (cents, reason) in [(3000, "ambiguous"), (2000, "missing")] {
+      expect now.text_at("links.{at}.entry_id") == id
+      expect now.int_at("links.{at}.cents") == cents and now.text_at("links.{at}.reason") == reason
+    }
+
+    decided = bea.post("/receipts/{receipt}/decisions/{id}", links_body([]))
+    expect decided.int_at("links.size") == 0 and decided.int_at("unassigned_cents") == 8000
+  })
+}

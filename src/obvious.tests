@@ -292,6 +292,39 @@ test "a link that waits keeps its claim to an entry, until it's decided" with sc
   })
 }
 
+test "a link that waits is matched by its former entry, and not by its receipt" with scenarios {
+  with_server(() => {
+    bea = bookkeeper()
+    _ = put_ledger(bea, [spent(day, "Vet", 8000)])
+    clinic = add_receipt(bea, "Animal Clinic", 8000, "2026-11-01")
+    _ = post_links(bea, clinic, [(entry_ids(bea)[0], 8000)])
+    _ = put_ledger(bea, [spent("2027-01-20", "Vet", 8000)])
+
+    (report, decision) = (bea.get("/reports/decisions"), "items.0.decisions.0")
+    expect report.text_at("{decision}.link.reason") == "missing"
+    expect report.text_at("{decision}.proposals.0.kind") == "exact"
+    expect report.text_at("{decision}.proposals.0.links.0.entry_id") == entry_ids(bea)[0]
+    _ = add_receipt(bea, "Vet", 8000, "2027-01-18")
+    expect confirm_all(bea) == ([], 1)
+  })
+}
+
+test "a waiver that waits has no claim to an entry" with scenarios {
+  with_server(() => {
+    bea = bookkeeper()
+    _ = put_ledger(bea, [spent(day, "Vet", 8000)])
+    _ = bea.post("/waivers", waiver_body(entry_ids(bea)[0], 8000))
+    _ = put_ledger(bea, [spent("2027-01-20", "Vet", 8000)])
+    waiting = bea.get("/waivers")
+    expect waiting.text_at("items.0.reason") == "missing"
+    expect waiting.int_at("items.0.cents") == 8000
+
+    id = add_receipt(bea, "Vet", 8000, "2027-01-18")
+    expect confirm_all(bea) == ([(id, entry_ids(bea)[0], 8000)], 0)
+    expect bea.get("/waivers").body == waiting.body
+  })
+}
+
 test "a receipt's own waiting link doesn't keep it from an entry" with scenarios {
   with_server(() => {
     bea = bookkeeper()

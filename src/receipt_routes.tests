@@ -96,3 +96,15 @@ test "a file is downloaded with its type and a name to match, and a form is refu
     expect file.header("content-type") == "application/pdf" and file.contains("receipt-{id}.pdf")
   })
 }
+
+test "a download keeps its type as it was written, and has an extension only for a known one" {
+  (media_type, extension) = each(("IMAGE/JPEG; q=1", ".jpg"), ("application/zip", ""))
+  with_server(() => {
+    (bea, path) = (bookkeeper(), "/receipts?date=2027-01-05&merchant=A&total_cents=1")
+    client = bea.with_header("content-type", media_type)
+    id = client.call_with_bytes("POST", path, "a file").text_at("id")
+    file = bea.get("/receipts/{id}/file")
+    expect file.header("content-type") == media_type
+    expect file.header("content-disposition").contains("\"receipt-{id}{extension}\"")
+  })
+}

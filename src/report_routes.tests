@@ -31,6 +31,25 @@ test "a proposal can be confirmed as it is, and its charges aren't proposed agai
   })
 }
 
+test "several charges are looked for only among the merchant's 16 nearest" {
+  nearer = each(14, 15)
+  with_server(() => {
+    bea = bookkeeper()
+    _ = put_ledger(bea, [
+      spent("2027-01-05", "Shop", 1).repeat(nearer),
+      spent("2027-01-15", "Shop", 3000),
+      spent("2027-01-16", "Shop", 2000),
+    ])
+    id = post_receipt(bea, "2027-01-05", "Shop", 5000).text_at("id")
+    found = bea.get("/receipts/{id}/proposals")
+    if nearer == 14 {
+      expect found.text_at("proposals.0.kind") == "several_charges"
+    } else {
+      expect found.status() == 200 and not found.contains("several_charges")
+    }
+  })
+}
+
 test "receipts at the ends of the calendar are matched too" {
   with_server(() => {
     bea = bookkeeper()
