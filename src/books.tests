@@ -1,14 +1,9 @@
 // These make random edits to a small ledger, with random links, and look for harm.
 import random
 import time
-import server/attachments { fake_file }
-import server/saved_state
-import ./access { Role }
-import ./journal
+import ./fixtures { new_receipt, put_linked_receipt, upload_entries, upload_text }
 import ./ledger { Entry, Posting }
-import ./ledger_routes
 import ./link { Link, Reason }
-import ./receipt { Details, Upload }
 import ./upload_model
 
 // With so few values, entries are often alike, tie, or add up to each other.
@@ -23,25 +18,10 @@ fn Drawn.entry(self) -> Entry {
 // The entries to take out, by position, and those to add.
 data Edit { remove: List<u8>, add: List<Drawn> }
 
-fn upload(edit state: State, entries: [Entry]) {
-  save(edit state, Ledger { entries: ledger.identify(entries), non_spending: Set() })
-}
-
-// Saves a new ledger as the route does, and expects that the rules allow it.
-fn save(edit state: State, latest: Ledger) {
-  before = copy state
-  replace_ledger(edit state, "", revision_to(before, latest))
-  var tx = saved_state.fake_tx("bea", Moment.epoch(), Role.bookkeeper.level)
-  saved_state.run_rules(before, state, edit tx)
-  expect tx.broken_rule is none
-}
-
 fn state_with_receipts() -> State {
   var state = State {}
   for i in 0..4 {
-    uploaded = Upload { member_id: "ann", file: fake_file("{i}"), media_type: "image/png" }
-    date = time.Date { year: 2027, month: 1, day: 1 }
-    state.receipts.put("{i}", Receipt(uploaded, Details { date, merchant: "Shop", total_cents: 6 }))
+    state.receipts.put("{i}", new_receipt("{i}", total_cents: 6))
   }
 
   state
@@ -69,13 +49,13 @@ test "whatever the edits, every cent stays assigned, and order never matters" (
     before = state.receipts.all().values()
     var shuffled = copy entries, other = copy state
     rng.shuffle(edit shuffled)
-    upload(edit state, entries)
-    upload(edit other, shuffled)
+    upload_entries(edit state, entries)
+    upload_entries(edit other, shuffled)
 
     // An edit ends the same way whatever order it comes in, and a reordering alone changes nothing.
     after = state.receipts.all().values()
     expect other.receipts.all().values() == after
-    upload(edit state, shuffled)
+    upload_entries(edit state, shuffled)
     expect state.receipts.all().values() == after
 
     for i, receipt in after {
@@ -96,10 +76,10 @@ test "whatever the edits, every cent stays assigned, and order never matters" (
 test "a link never goes to one of two successors that are exactly alike" (was: Drawn, now: Drawn) {
   if was == now { return }
   var state = state_with_receipts()
-  upload(edit state, [was.entry()])
+  upload_entries(edit state, [was.entry()])
   entry_id = state.entries.all().keys()[0]
   _ = confirm(edit state, "0", [Share { entry_id, cents: was.entry().cents }])
-  upload(edit state, [now.entry(), now.entry()])
+  upload_entries(edit state, [now.entry(), now.entry()])
 
   // It waits, unless the two are its halves, and each has a link.
   links = state.receipts.all().values()[0].links
@@ -159,7 +139,7 @@ test "in a crowded ledger, every link goes just where NOTES.md says" (
 ) {
   var state = state_with_receipts(), rng = random.new(seed), past = List<List<Entry>>()
   var entries = List.filled_by(rng.below(5), _ => random_entry(edit rng))
-  upload(edit state, entries)
+  upload_entries(edit state, entries)
   for steps in uploads.first_items(5) {
     link_at_random(edit state, edit rng)
     before = ledger.identify(entries)
@@ -167,7 +147,7 @@ test "in a crowded ledger, every link goes just where NOTES.md says" (
     for step in steps.first_items(4) { take_step(step, edit entries, past, edit rng) }
     after = ledger.identify(entries)
     expected = upload_model.carried(all_links(state), before, after)
-    upload(edit state, entries)
+    upload_entries(edit state, entries)
     expect all_links(state) == expected
     expect state.entries.all().to_map() == after
     expect after.all((id, _) => state.count_support(id) == state.supported_cents(id))
@@ -187,7 +167,7 @@ test "in a crowded ledger, every waiver goes just where NOTES.md says, and moves
 ) {
   var state = state_with_receipts(), rng = random.new(seed), past = List<List<Entry>>()
   var entries = List.filled_by(1 + rng.below(3), _ => random_entry(edit rng))
-  upload(edit state, entries)
+  upload_entries(edit state, entries)
   for round in 0..12 {
     if rng.below(2) == 0 { waive_at_random(edit state, edit rng, round) }
     if rng.below(2) == 0 { link_at_random(edit state, edit rng) }
@@ -199,11 +179,7 @@ test "in a crowded ledger, every waiver goes just where NOTES.md says, and moves
     }
 
     (was, after) = (copy state, ledger.identify(entries))
-    var tx = saved_state.fake_tx("bea", Moment.epoch(), Role.bookkeeper.level)
-    plan = ledger_routes.plan_for(was, "", Ledger { entries: after, non_spending: Set() })
-    ledger_routes.carry_out(edit state, "", plan, edit tx)
-    saved_state.run_rules(was, state, edit tx)
-    expect tx.broken_rule is none
+    upload_entries(edit state, entries)
     expect all_links(state) == upload_model.carried(all_links(was), before, after)
 
     found = state.waivers.all().values()
@@ -251,10 +227,10 @@ test "a decision that fits is carried out, and moves only the cents that it name
 ) {
   var state = state_with_receipts(), rng = random.new(seed)
   var entries = List.filled_by(6, _ => random_entry(edit rng))
-  upload(edit state, entries)
+  upload_entries(edit state, entries)
   link_at_random(edit state, edit rng)
   for step in steps.first_items(4) { take_step(step, edit entries, [], edit rng) }
-  upload(edit state, entries)
+  upload_entries(edit state, entries)
   for (id, was) in state.receipts.all().to_list() {
     waiting = was.links.first_where(link => link.is_waiting()) else continue
     for (entry_id, entry) in state.entries.all().to_list() {
@@ -297,10 +273,7 @@ fn altered(was: Entry, how: Alteration) -> Entry {
 // Adds a receipt for this many cents of an entry, and returns its id.
 fn add_linked_receipt(edit state: State, entry: Entry, cents: Int) -> Text {
   id = "{state.receipts.size()}"
-  uploaded = Upload { member_id: "ann", file: fake_file(id), media_type: "image/png" }
-  details = Details { date: entry.date, merchant: entry.payee, total_cents: cents }
-  state.receipts.put(id, Receipt(uploaded, details))
-  _ = confirm(edit state, id, [Share { entry_id: id_of(entry), cents }])
+  put_linked_receipt(edit state, id, Share { entry_id: id_of(entry), cents })
   id
 }
 
@@ -340,9 +313,9 @@ test "when many entries change at once, each link follows its own" (
   }
 
   var state = State {}
-  upload(edit state, before)
+  upload_entries(edit state, before)
   ids = before.map(was => add_linked_receipt(edit state, was, was.cents))
-  upload(edit state, became.flat_map(entries => entries).reversed())
+  upload_entries(edit state, became.flat_map(entries => entries).reversed())
   for at, was in before {
     links = state.receipts.get(ids[at])?.links else []
     match became[at] {
@@ -374,10 +347,10 @@ test "with two different successors that are equally good, every receipt's link 
   if [first, second].any(how => how is :move(0) | :move_and_respell(0)) { return }
   was = Entry { date: january(7), payee: "Shop", cents: 5000 }
   var state = State {}
-  upload(edit state, [was])
+  upload_entries(edit state, [was])
   ids = List.filled_by(1 + more_receipts, i => add_linked_receipt(edit state, was, 1000 + i))
   others = bystanders.first_items(4).map(it => it.entry())
-  upload(edit state, others + [altered(was, first), altered(was, second)])
+  upload_entries(edit state, others + [altered(was, first), altered(was, second)])
   for i, id in ids {
     expect has_only_waiting(state, id, was, 1000 + i, :ambiguous)
   }
@@ -403,7 +376,7 @@ test "an entry that stays but stops spending never leaves its link to another pu
     ("Cash", "Expenses:Paid Back"),
   )
   var state = State {}, text = text_of(was).replace(part, replacement)
-  save(edit state, journal.read(text_of(was)))
+  upload_text(edit state, text_of(was))
   (entry_id, entry) = state.entries.all().to_list()[0]
   id = add_linked_receipt(edit state, entry, if is_whole { entry.cents } else { 1 })
 
@@ -420,7 +393,7 @@ test "an entry that stays but stops spending never leaves its link to another pu
     }
   }
 
-  save(edit state, journal.read(text))
+  upload_text(edit state, text)
   expect state.receipts.get(id)?.links is some([link])
     and link.is_waiting()
     and link.entry_id == entry_id
@@ -430,8 +403,8 @@ test "a refund on the same day doesn't stop a link from following a change of ac
   purchase = text_of(Entry { date: january(15), payee: "Shop", cents: 50 })
   refund = purchase.replace("$50", "$-20")
   var state = State {}
-  save(edit state, journal.read(purchase + refund))
+  upload_text(edit state, purchase + refund)
   id = add_linked_receipt(edit state, state.entries.all().values()[0], 5000)
-  save(edit state, journal.read(purchase.replace("Food", "Home") + refund))
+  upload_text(edit state, purchase.replace("Food", "Home") + refund)
   expect state.receipts.get(id)?.links == [link_to(state.entries.all().values()[0], 5000)]
 }

@@ -1,12 +1,11 @@
 import json
-import server/saved_state
 import server/scenarios
 import ./exemption { Exemption }
+import ./fixtures { upload_text }
 import ./household {
   amounts_at, bookkeeper, column, entry_ids, entry_of, link_receipt, new_person, post_links,
   post_receipt, put_ledger, spent, with_server,
 }
-import ./ledger_routes
 
 const house: List<Text> = [
   spent("2027-01-05", "Landlord", 210_000, "Home:Rent"),
@@ -123,9 +122,8 @@ test "the accountant reads what's excused, and family members don't" with scenar
 
 // Returns the exempt cents of a ledger, which have to be the same if an older program saved it.
 fn exempt_in(text: Str, account: Str) -> Int {
-  var state = State {}, tx = saved_state.fake_tx("bea", Moment.epoch())
-  plan = ledger_routes.plan_for(state, text, journal.read(text))
-  ledger_routes.carry_out(edit state, text, plan, edit tx)
+  var state = State {}
+  upload_text(edit state, text)
   state.exemptions.put("x", Exemption { note: "why", account: Text(account) })
   var older = copy state
   older.declarations.clear()

@@ -1,14 +1,13 @@
 import random
 import tasks
-import server/attachments { fake_file }
 import server/scenarios { TestClient, anonymous, kill, start }
+import ./fixtures { new_receipt, upload_entries }
 import ./household {
   amounts_at, bookkeeper, column, entry_ids, entry_of, new_person, post_links, post_receipt,
   put_ledger, spent, waiver_body, with_server,
 }
-import ./ledger { Entry, Ledger }
+import ./ledger { Entry }
 import ./matching { Purchase }
-import ./receipt { Details, Upload }
 import ./revision
 import ./waivers
 
@@ -436,28 +435,21 @@ fn random_entry(edit rng: random.Rng) -> Entry {
   }
 }
 
-fn upload(edit state: State, entries: [Entry]) {
-  latest = Ledger { entries: ledger.identify(entries), non_spending: Set() }
-  books.replace_ledger(edit state, "", books.revision_to(state, latest))
-}
-
 // It has links that are confirmed, links that wait, and waivers.
 fn random_state(edit rng: random.Rng) -> State {
   var state = State {}
   for i in 0..8 {
     Entry { date, payee, cents, .. } = random_entry(edit rng)
-    uploaded = Upload { member_id: "ann", file: fake_file("{i}"), media_type: "image/png" }
-    details = Details { date, merchant: payee, total_cents: cents }
-    state.receipts.put("{i}", Receipt(uploaded, details))
+    state.receipts.put("{i}", new_receipt("{i}", cents, payee, date))
   }
 
   entries = List.filled_by(2 + rng.below(12), _ => random_entry(edit rng))
-  upload(edit state, entries)
+  upload_entries(edit state, entries)
   for entry_id in state.entries.all().keys() {
     _ = books.confirm(edit state, "{rng.below(24)}", [Share { entry_id, cents: 1 }]) catch _ {}
   }
 
-  upload(edit state, entries[2..])
+  upload_entries(edit state, entries[2..])
   for entry_id in state.entries.all().keys() {
     _ = waivers.put(edit state, "{rng.below(4)}", Share { entry_id, cents: 1 }, "lost") catch _ {}
   }

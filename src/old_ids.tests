@@ -1,20 +1,14 @@
 // These start from data as it was saved before amounts had a standard spelling.
 import error
 import random
-import time
-import server/attachments { fake_file }
-import server/saved_state
-import ./access { Role }
 import ./books
 import ./excuses
 import ./exemption { Exemption }
+import ./fixtures { bookkeepers_tx, day, put_linked_receipt, upload_text }
 import ./ledger { Ledger, Posting }
 import ./ledger_routes
 import ./link { Link, Share }
-import ./receipt { Details, Receipt, Upload }
 import ./waivers
-
-const date = time.Date { year: 2027, month: 1, day: 5 }
 
 // `amount` is as it's written. `declared` is a second amount, in an account that may be declared.
 data Purchase { payee: Text, amount: Text, cents: Int = 400, declared: Text? = none }
@@ -28,7 +22,8 @@ fn text_of(purchases: [Purchase]) -> Text { purchases.map(it => it.text()).join(
 
 const directive = "account Ausgaben  ; type: X\n"
 
-// Saves a ledger as the old program did, without reading its text.
+// Saves a ledger as the old program did, without reading its text. It can't use `upload_text`,
+// which would give the entries today's ids. That program had no waivers, and saved no declarations.
 fn upload_as_before(edit state: State, purchases: [Purchase], more: Str = "") {
   var entries = Entries()
   for _, alike in purchases.group_by(it => it.text()) {
@@ -39,7 +34,7 @@ fn upload_as_before(edit state: State, purchases: [Purchase], more: Str = "") {
     }
 
     postings.push(Posting { account: "Expenses:Food", amount })
-    entry = Entry { date, payee, cents, postings, copies: alike.size }
+    entry = Entry { date: day, payee, cents, postings, copies: alike.size }
     for number in 1..=alike.size { entries["{old_fingerprint_of(entry)}-{number}"] = entry }
   }
 
@@ -52,22 +47,11 @@ fn saved_before(purchases: [Purchase], more: Str = "", short: Int = 0) -> State 
   var state = State {}
   upload_as_before(edit state, purchases, more)
   for (entry_id, entry) in state.entries.all().to_list() {
-    uploaded = Upload { member_id: "ann", file: fake_file(entry_id), media_type: "image/png" }
-    details = Details { date, merchant: entry.payee, total_cents: entry.cents }
-    state.receipts.put(entry_id, Receipt(uploaded, details))
-    _ = books.confirm(edit state, entry_id, [Share { entry_id, cents: entry.cents - short }])
+    share = Share { entry_id, cents: entry.cents - short }
+    put_linked_receipt(edit state, entry_id, share, unassigned: short)
   }
 
   state
-}
-
-// Saves a ledger as the route does, and expects that the rules allow it.
-fn upload(edit state: State, text: Str) {
-  (before, latest) = (copy state, journal.read(text))
-  var tx = saved_state.fake_tx("bea", Moment.epoch(), Role.bookkeeper.level)
-  ledger_routes.carry_out(edit state, text, ledger_routes.plan_for(before, text, latest), edit tx)
-  saved_state.run_rules(before, state, edit tx)
-  expect tx.broken_rule is none and state.entries.all().to_map() == latest.entries
 }
 
 fn links_in(state: State) -> List<Link> { state.receipts.all().values().flat_map(it => it.links) }
@@ -117,17 +101,17 @@ test "saved links that fit stay confirmed, however the ledger is respelled and r
   var purchases = drawn.first_items(8).map(it => it.purchase()), rng = random.new(seed)
   more = each("", directive)
   var state = saved_before(purchases, more, short: 100), respelled = copy state
-  upload(edit state, text_of(purchases) + more)
+  upload_text(edit state, text_of(purchases) + more)
   expect has_every_link(state, short: 100)
 
   rng.shuffle(edit purchases)
-  upload(edit respelled, more + text_of(purchases).replace("$4\n", "$ 4.0\n"))
+  upload_text(edit respelled, more + text_of(purchases).replace("$4\n", "$ 4.0\n"))
   expect links_in(respelled) == links_in(state)
 }
 
 test "the first upload still follows an edit, and still asks which of alike entries went" {
   var state = saved_before(fares + [cafe])
-  upload(edit state, text_of(fares[..2] + [Purchase { ..cafe, payee: "The Cafe" }]))
+  upload_text(edit state, text_of(fares[..2] + [Purchase { ..cafe, payee: "The Cafe" }]))
   expect statuses(state) == ["confirmed", "ambiguous", "ambiguous", "ambiguous"]
 }
 
@@ -135,7 +119,7 @@ test "a link that waited stays as it was, and can be decided" {
   var state = saved_before(fares[..2])
   upload_as_before(edit state, [fare])
   waiting = links_in(state)
-  upload(edit state, fare.text())
+  upload_text(edit state, fare.text())
   expect links_in(state) == waiting
   (id, entry_id) = (waiting[0].entry_id, state.entries.all().keys()[0])
   _ = books.decide(edit state, id, id, [Share { entry_id, cents: 400 }])
@@ -145,14 +129,14 @@ test "a link that waited stays as it was, and can be decided" {
 test "a link waits if a declared account shows that its entry spent less" {
   couponed = Purchase { ..fare, declared: "$-1" }
   var state = saved_before([couponed], directive)
-  upload(edit state, couponed.text() + directive)
+  upload_text(edit state, couponed.text() + directive)
   expect statuses(state) == ["lowered"]
 }
 
 test "spending that was there all along isn't taken for a deleted entry's successor" {
   unlisted = directive + fare.text().replace("Expenses:Food", "Ausgaben")
   var state = saved_before([fare], unlisted)
-  upload(edit state, unlisted)
+  upload_text(edit state, unlisted)
   expect statuses(state) == ["missing"]
 }
 
@@ -164,7 +148,7 @@ test "links survive the mending of a saved ledger that's now refused" {
     (fare, directive + "2027-01-05 Markt\n  Ausgaben  4,50 EUR\n  Cash\n"),
   )
   var state = saved_before([purchase, purchase], slip)
-  upload(edit state, text_of([purchase, purchase]))
+  upload_text(edit state, text_of([purchase, purchase]))
   expect has_every_link(state)
 }
 
@@ -176,7 +160,7 @@ test "a link that's added during the first upload gets it refused, if it no long
   id = links_in(state)[0].entry_id
   books.unlink(edit state, id, id)
   _ = books.confirm(edit state, id, [Share { entry_id: id, cents: 400 }])
-  var tx = saved_state.fake_tx("bea", Moment.epoch(), Role.bookkeeper.level)
+  var tx = bookkeepers_tx()
   expect ledger_routes.carry_out(edit state, text, plan, edit tx) fails error.Error {
     status: 409,
     ..,
@@ -188,7 +172,7 @@ test "a declared account isn't exempt until an upload counts it as spending" {
   var state = saved_before([purchase], directive, short: 300)
   state.exemptions.put("x", Exemption { note: "why", account: "Ausgaben" })
   expect amounts_in(state) == [(100, 0, 0, 300)]
-  upload(edit state, purchase.text() + directive)
+  upload_text(edit state, purchase.text() + directive)
   expect amounts_in(state) == [(100, 0, 200, 300)]
 }
 
@@ -206,7 +190,7 @@ test "fares that were spelled two ways keep their links, as a deleted entry come
   var state = saved_before(fares + [cafe])
   upload_as_before(edit state, fares)
   expect statuses(state) == ["missing", "confirmed", "confirmed", "confirmed"]
-  upload(edit state, text_of(fares + [cafe]))
+  upload_text(edit state, text_of(fares + [cafe]))
   expect has_every_link(state)
   expect state.entries.all().to_map().all((id, entry) => state.supported_cents(id) == entry.cents)
 }
@@ -221,34 +205,34 @@ test "every missing link is restored to a copy of its own, in that upload or a l
   groups = purchases.group_by(it => it.text()).values()
   kept = groups.filter(_ => rng.below(2) == 0).flat_map(alike => alike)
   upload_as_before(edit state, kept, more)
-  if each(false, true) { upload(edit state, text_of(kept) + more) }
+  if each(false, true) { upload_text(edit state, text_of(kept) + more) }
 
   var shuffled = copy state
-  upload(edit state, text_of(purchases) + more)
+  upload_text(edit state, text_of(purchases) + more)
   expect has_every_link(state, short: 300)
   rng.shuffle(edit purchases)
-  upload(edit shuffled, more + text_of(purchases))
+  upload_text(edit shuffled, more + text_of(purchases))
   expect links_in(shuffled) == links_in(state)
 }
 
 test "a missing link isn't restored by a respelling, or before all of its copies are back" {
   var state = saved_before(fares)
   upload_as_before(edit state, fares[2..])
-  upload(edit state, text_of(fares[2..]))
+  upload_text(edit state, text_of(fares[2..]))
   links = links_in(state)
   for purchases in [fares[..1], fares[1..]] {
-    upload(edit state, text_of(purchases))
+    upload_text(edit state, text_of(purchases))
     expect links_in(state) == links and statuses(state) == ["missing", "missing", "confirmed"]
   }
 
-  upload(edit state, text_of(fares))
+  upload_text(edit state, text_of(fares))
   expect has_every_link(state)
 }
 
 test "a respelling doesn't give a missing link the fare that stayed" {
   var state = saved_before(fares[1..], short: 300)
   upload_as_before(edit state, fares[2..])
-  upload(edit state, fare.text())
+  upload_text(edit state, fare.text())
   expect statuses(state) == ["missing", "confirmed"]
 }
 
@@ -274,8 +258,8 @@ test "waivers go with their entries' links, at once or when those entries come b
   waive_the_rest(edit state)
   kept = each(purchases, [])
   for text in [text_of(kept) + more, text_of(purchases) + more] {
-    upload(edit state, text)
-    upload(edit plain, text)
+    upload_text(edit state, text)
+    upload_text(edit plain, text)
     expect links_in(state) == links_in(plain)
   }
 
@@ -289,7 +273,7 @@ test "waivers go with their entries' links, at once or when those entries come b
 test "a waiver follows an edit in the first upload" {
   var state = saved_before([cafe], short: 100)
   waive_the_rest(edit state)
-  upload(edit state, Purchase { ..cafe, payee: "The Cafe" }.text())
+  upload_text(edit state, Purchase { ..cafe, payee: "The Cafe" }.text())
   expect amounts_in(state) == [(200, 100, 0, 0)]
 }
 
@@ -299,9 +283,9 @@ test "a waiver that went missing under an old id is restored, with or without a 
   id = links_in(state)[each(0, 1)].entry_id
   books.unlink(edit state, id, id)
   waive_the_rest(edit state)
-  upload(edit state, text_of([refunded, refunded]) + directive)
+  upload_text(edit state, text_of([refunded, refunded]) + directive)
   expect waiver_statuses(state) == ["missing", "missing"]
-  upload(edit state, text_of([refunded, refunded]))
+  upload_text(edit state, text_of([refunded, refunded]))
   expect amounts_in(state).sorted() == [(0, 400, 0, 0), (300, 100, 0, 0)]
 }
 
@@ -309,6 +293,6 @@ test "a waiver waits if its entry is lowered and split at once, and the link fil
   var state = saved_before([Purchase { ..fare, declared: "$-2" }], directive, short: 200)
   waive_the_rest(edit state)
   part = Purchase { ..fare, amount: "$1" }
-  upload(edit state, text_of([part, part]) + directive)
+  upload_text(edit state, text_of([part, part]) + directive)
   expect statuses(state) == ["confirmed", "confirmed"] and waiver_statuses(state) == ["lowered"]
 }

@@ -1,11 +1,9 @@
-import server/attachments { fake_file }
+import ./fixtures { day, new_receipt }
 import ./link { FormerEntry }
 
 test "of two links that wait for the same entry, one that fits is restored, and only one" {
-  date = time.Date { year: 2027, month: 1, day: 5 }
-  upload = Upload { member_id: "ann", file: fake_file("photo"), media_type: "image/png" }
-  var receipt = Receipt(upload, Details { date, merchant: "Shop", total_cents: 9 })
-  entry = FormerEntry { date, payee: "Shop", cents: 9, copies: 1 }
+  var receipt = new_receipt("photo", total_cents: 9)
+  entry = FormerEntry { date: day, payee: "Shop", cents: 9, copies: 1 }
   for cents in [3, 2] {
     expect receipt.assign(Share { entry_id: "e", cents })
     receipt.follow(Map.of_pairs([("e", Departure { entry, fate: :unclear(:missing) })]))

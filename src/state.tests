@@ -1,17 +1,12 @@
 // These tests break each rule in `State.rules` on purpose. The routes never do, so nothing else
 // would notice if a rule were weakened or removed.
-import time
-import server/attachments { fake_file }
+import ./fixtures { day, new_receipt }
 import ./link { Link, Share }
-import ./receipt { Details, Upload }
 
-const date = time.Date { year: 2027, month: 1, day: 5 }
-
-fn entry_of(cents: Int) -> Entry { Entry { date, payee: "Grocer", cents } }
+fn entry_that_spent(cents: Int) -> Entry { Entry { date: day, payee: "Grocer", cents } }
 
 fn receipt_of(member_id: Str, contents: Str) -> Receipt {
-  upload = Upload { member_id, file: fake_file(contents), media_type: "image/png" }
-  Receipt(upload, Details { date, merchant: "Grocer", total_cents: 5000 })
+  new_receipt(contents, total_cents: 5000, member_id: member_id)
 }
 
 fn waive(edit state: State, entry_id: Str, cents: Int) {
@@ -31,7 +26,7 @@ fn is_allowed(user_id: Str, role: Role, make_edit: fn(edit State), waived: Int =
   var before = State {}
   before.receipts.put("r", receipt_of("ann", "photo"))
   before.receipts.put("linked", receipt_of("ann", "another photo"))
-  before.entries.put("e", entry_of(1000))
+  before.entries.put("e", entry_that_spent(1000))
   add_link(edit before, "linked", "e", 600)
   if waived > 0 { waive(edit before, "e", waived) }
   var after = copy before, tx = saved_state.fake_tx(user_id, Moment.epoch(), role.level)
@@ -63,7 +58,8 @@ test "only the bookkeeper changes links, or someone else's receipt" {
 test "only the bookkeeper changes the ledger" {
   role = each(Role.all)
   is_bookkeeper = role == :bookkeeper
-  expect is_allowed("ann", role, state => state.entries.put("new", entry_of(1))) == is_bookkeeper
+  expect is_allowed("ann", role, state => state.entries.put("new", entry_that_spent(1)))
+    == is_bookkeeper
   expect is_allowed("ann", role, state => state.ledger_text.put(1, "")) == is_bookkeeper
   expect is_allowed("ann", role, state => state.declarations.put(1, Declarations {}))
     == is_bookkeeper
@@ -81,8 +77,8 @@ test "confirmed links are to entries that spent at least as much" {
   expect is_allowed("bea", :bookkeeper, state => add_link(edit state, "r", "e", 400))
   expect not is_allowed("bea", :bookkeeper, state => add_link(edit state, "r", "e", 401))
   expect not is_allowed("bea", :bookkeeper, state => add_link(edit state, "r", "gone", 1))
-  expect is_allowed("bea", :bookkeeper, state => state.entries.put("e", entry_of(600)))
-  expect not is_allowed("bea", :bookkeeper, state => state.entries.put("e", entry_of(599)))
+  expect is_allowed("bea", :bookkeeper, state => state.entries.put("e", entry_that_spent(600)))
+  expect not is_allowed("bea", :bookkeeper, state => state.entries.put("e", entry_that_spent(599)))
   expect not is_allowed("bea", :bookkeeper, state => state.entries.remove("e"))
 }
 
@@ -96,8 +92,8 @@ test "a confirmed waiver is for no more than its entry's receipts leave" {
   expect not is_allowed_with_waiver(state => waive(edit state, "gone", 1))
   expect is_allowed_with_waiver(state => add_link(edit state, "r", "e", 100))
   expect not is_allowed_with_waiver(state => add_link(edit state, "r", "e", 101))
-  expect is_allowed_with_waiver(state => state.entries.put("e", entry_of(900)))
-  expect not is_allowed_with_waiver(state => state.entries.put("e", entry_of(899)))
+  expect is_allowed_with_waiver(state => state.entries.put("e", entry_that_spent(900)))
+  expect not is_allowed_with_waiver(state => state.entries.put("e", entry_that_spent(899)))
 }
 
 fn is_allowed_in_upload(make_edit: fn(edit State)) -> Bool {
@@ -108,7 +104,7 @@ fn is_allowed_in_upload(make_edit: fn(edit State)) -> Bool {
 }
 
 test "a new ledger loses no receipt and no assigned cent" {
-  expect is_allowed_in_upload(state => state.entries.put("new", entry_of(1)))
+  expect is_allowed_in_upload(state => state.entries.put("new", entry_that_spent(1)))
   expect not is_allowed_in_upload(state => state.receipts.remove("r"))
   expect not is_allowed_in_upload(state => {
     _ = state.receipts.update("linked", receipt => { _ = receipt.unlink("e", waiting: false) })

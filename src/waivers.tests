@@ -1,10 +1,5 @@
-import time
-import server/attachments { fake_file }
-import ./books
+import ./fixtures { day, put_linked_receipt }
 import ./ledger { Entry }
-import ./receipt { Details, Receipt, Upload }
-
-const date = time.Date { year: 2027, month: 1, day: 5 }
 
 fn waive(edit state: State, id: Str, entry_id: Str, cents: Int) -> Text {
   _ = put(edit state, id, Share { entry_id, cents }, "lost") catch e { return e.code }
@@ -13,14 +8,12 @@ fn waive(edit state: State, id: Str, entry_id: Str, cents: Int) -> Text {
 
 // Links a new receipt to the entry "e".
 fn link(edit state: State, id: Str, cents: Int) {
-  upload = Upload { member_id: "ann", file: fake_file(id), media_type: "image/png" }
-  state.receipts.put(id, Receipt(upload, Details { date, merchant: "Garage", total_cents: cents }))
-  _ = books.confirm(edit state, id, [Share { entry_id: "e", cents }])
+  put_linked_receipt(edit state, id, Share { entry_id: "e", cents })
 }
 
 fn with_entry() -> State {
   var state = State {}
-  state.entries.put("e", Entry { date, payee: "Garage", cents: 100 })
+  state.entries.put("e", Entry { date: day, payee: "Garage", cents: 100 })
   state
 }
 
