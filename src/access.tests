@@ -3,8 +3,8 @@
 import server/scenarios { TestClient, anonymous }
 import server/two_worlds
 import ./household {
-  bookkeeper, entry_ids, links_body, new_person, post_links, post_receipt, put_ledger, spent,
-  waiver_body, with_server,
+  add_receipt, bookkeeper, entry_ids, links_body, new_person, post_links, post_receipt, put_ledger,
+  spent, waiver_body, with_server,
 }
 
 with scenarios
@@ -50,8 +50,7 @@ test "a family member can't tell whether another's receipt is linked" {
   two_worlds.run(with_server, worlds => {
     (bea, ann, bo) = (bookkeeper(), new_person("ann", "family"), new_person("bo", "family"))
     _ = put_ledger(bea, [shop])
-    (id, entry_id) =
-      (post_receipt(ann, "2027-01-05", "Shop", 5000).text_at("id"), entry_ids(bea)[0])
+    (id, entry_id) = (add_receipt(ann, "Shop", 5000), entry_ids(bea)[0])
     _ = worlds.secretly(bea, [bo, anonymous()], () => post_links(bea, id, [(entry_id, 5000)]))
     try_other_writes(bo, id, entry_id)
     add_own_receipts(bo, edit worlds)
@@ -74,7 +73,7 @@ test "a family member can't tell which entries their own receipt is linked to" {
   two_worlds.run(with_server, worlds => {
     (bea, bo) = (bookkeeper(), new_person("bo", "family"))
     _ = put_ledger(bea, [shop, spent("2027-01-06", "Garage", 9000)])
-    (id, ids) = (post_receipt(bo, "2027-01-05", "Shop", 5000).text_at("id"), entry_ids(bea))
+    (id, ids) = (add_receipt(bo, "Shop", 5000), entry_ids(bea))
     _ = worlds.secretly_either(
       bea,
       [bo],
@@ -95,7 +94,7 @@ test "a family member can't tell what became of the entry that their receipt is 
   two_worlds.run(with_server, worlds => {
     (bea, bo) = (bookkeeper(), new_person("bo", "family"))
     _ = put_ledger(bea, [shop])
-    id = post_receipt(bo, "2027-01-05", "Shop", 5000).text_at("id")
+    id = add_receipt(bo, "Shop", 5000)
     entry_id = entry_ids(bea)[0]
     _ = post_links(bea, id, [(entry_id, 5000)])
     _ = worlds.secretly(bea, [bo], () => put_ledger(bea, [became]))
@@ -109,7 +108,7 @@ test "a family member can't tell whether the entry that their receipt is linked 
   two_worlds.run(with_server, worlds => {
     (bea, bo) = (bookkeeper(), new_person("bo", "family"))
     _ = put_ledger(bea, [shop])
-    (id, entry_id) = (post_receipt(bo, "2027-01-05", "Shop", 4000).text_at("id"), entry_ids(bea)[0])
+    (id, entry_id) = (add_receipt(bo, "Shop", 4000), entry_ids(bea)[0])
     _ = post_links(bea, id, [(entry_id, 4000)])
     _ = worlds.secretly(bea, [bo], () => if is_waived {
       bea.post("/waivers", waiver_body(entry_id, 1000))

@@ -1,7 +1,7 @@
 import server/scenarios { TestClient, anonymous, checkpoint, start }
 import ./household {
-  bookkeeper, entry_ids, logged_in, new_person, post_links, post_receipt, put_ledger, spent,
-  with_server,
+  add_receipt, bookkeeper, entry_ids, logged_in, new_person, post_links, post_receipt, put_ledger,
+  spent, with_server,
 }
 
 with scenarios
@@ -34,7 +34,7 @@ test "someone who is removed loses access, and the bookkeeper can't be removed" 
 test "someone who is removed can't use even what they stored or were reading" {
   with_server(() => {
     (bea, ann, al) = (bookkeeper(), new_person("ann", "family"), new_person("al", "accountant"))
-    path = "/receipts/{post_receipt(ann, "2027-01-05", "Grocer", 5000).text_at("id")}"
+    path = "/receipts/{add_receipt(ann, "Grocer", 5000)}"
     urls = ["/receipts", path, "{path}/file"]
     for client in [ann, al] {
       for url in urls { expect client.get(url).status() == 200 }
@@ -74,7 +74,7 @@ test "whoever starts the server can replace the bookkeeper, and the books stay" 
   with_server(() => {
     bea = bookkeeper()
     _ = put_ledger(bea, [spent("2027-01-05", "Shop", 5000)])
-    id = post_receipt(bea, "2027-01-05", "Shop", 5000).text_at("id")
+    id = add_receipt(bea, "Shop", 5000)
     linked = post_links(bea, id, [(entry_ids(bea)[0], 5000)])
     start(["REMOVE_BOOKKEEPER=bea"])
     expect names_seen_by(bea) == ["bea"]

@@ -3,8 +3,8 @@ import server/scenarios
 import ./exemption { Exemption }
 import ./fixtures { upload_text }
 import ./household {
-  amounts_at, bookkeeper, column, entry_ids, entry_of, link_receipt, new_person, post_links,
-  post_receipt, put_ledger, spent, with_server,
+  add_receipt, amounts_at, bookkeeper, column, entry_ids, find_entry_id, link_receipt, new_person,
+  post_links, put_ledger, spent, with_server,
 }
 
 const house: List<Text> = [
@@ -79,7 +79,7 @@ test "small fares are exempt as they arrive, and still take receipts" with scena
     ]
 
     _ = put_ledger(bea, entries)
-    fare = entry_of(bea, "MTA*NYCT", 290)
+    fare = find_entry_id(bea, "MTA*NYCT", 290)
     expect column(bea, "/reports/excused", "id") == ["\"{fare}\""]
     _ = put_ledger(bea, entries + [spent("2027-03-01", "MTA*NYCT", 290)])
     expect amounts_at(bea, "/reports/totals?from=2027-03-01") == [0, 0, 290, 0]
@@ -87,7 +87,7 @@ test "small fares are exempt as they arrive, and still take receipts" with scena
     expect amounts_at(bea, "/reports/totals?from=2027-03-02") == [0, 0, 0, 0]
     expect column(bea, "/reports/excused?to=2027-01-05", "id") == ["\"{fare}\""]
 
-    receipt = post_receipt(bea, "2027-01-05", "MTA", 290).text_at("id")
+    receipt = add_receipt(bea, "MTA", 290)
     offered = bea.get("/receipts/{receipt}/proposals")
     expect offered.text_at("proposals.0.kind") == "exact"
     expect offered.text_at("proposals.0.links.0.entry_id") == fare

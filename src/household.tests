@@ -26,6 +26,16 @@ pub fn post_receipt(client: TestClient, date: Str, merchant: Str, cents: Int) ->
   client.post("/receipts?{query}", "a photo from {merchant}", :text)
 }
 
+// Returns the new receipt's id.
+pub fn add_receipt(
+  client: TestClient,
+  merchant: Str,
+  cents: Int,
+  date: Str = "2027-01-05",
+) -> Text {
+  post_receipt(client, date, merchant, cents).text_at("id")
+}
+
 // Returns the text of a ledger's entry.
 pub fn spent(date: Str, payee: Str, cents: Int, account: Str = "Food") -> Text {
   "{date} {payee}\n  Expenses:{account}  ${cents / 100}.{(cents % 100).zero_pad(2)}\n  Assets:Bank\n"
@@ -50,9 +60,9 @@ pub fn post_links(client: TestClient, receipt_id: Str, links: [(Text, Int)]) -> 
   client.post("/receipts/{receipt_id}/links", links_body(links))
 }
 
-// Links a new receipt for this many cents to the entry, and returns the receipt's id.
-pub fn link_receipt(client: TestClient, entry_id: Str, cents: Int) -> Text {
-  id = post_receipt(client, "2027-01-05", "Shop", cents).text_at("id")
+// Links all of a new receipt to the entry, and returns the receipt's id.
+pub fn link_receipt(client: TestClient, entry_id: Str, cents: Int, merchant: Str = "Shop") -> Text {
+  id = add_receipt(client, merchant, cents)
   expect post_links(client, id, [(entry_id, cents)]).status() == 200
   id
 }
@@ -65,7 +75,7 @@ pub fn amounts_at(client: TestClient, path: Str) -> List<Int> {
   amounts
 }
 
-pub fn entry_of(client: TestClient, payee: Str, cents: Int) -> Text {
+pub fn find_entry_id(client: TestClient, payee: Str, cents: Int) -> Text {
   entry_ids(client).first_where(id => {
     entry = client.get("/entries/{id}")
     entry.text_at("payee") == payee and entry.int_at("cents") == cents

@@ -1,7 +1,7 @@
 import tasks
 import server/scenarios { kill, start }
 import ./household {
-  bookkeeper, column, entry_ids, new_person, post_links, post_receipt, put_ledger, spent,
+  add_receipt, bookkeeper, column, entry_ids, new_person, post_links, put_ledger, spent,
   with_server,
 }
 
@@ -110,7 +110,7 @@ test "spending in a declared expense account is listed, wherever it's declared" 
     expect put_ledger(bea, [entries, "account Ausgaben  ; type: X"]).int_at("entries") == 1
     expect bea.get("/reports/unsupported").int_at("items.0.unsupported_cents") == 1200
     ids = entry_ids(bea)
-    receipt = post_receipt(bea, "2027-01-05", "Markt", 1200).text_at("id")
+    receipt = add_receipt(bea, "Markt", 1200)
     linked = post_links(bea, receipt, [(ids[0], 1200)])
 
     directive = "account Ausgaben\n  ; type: expense\n"

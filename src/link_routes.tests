@@ -1,8 +1,8 @@
 import tasks
 import server/scenarios
 import ./household {
-  bookkeeper, entry_ids, links_body, new_person, post_links, post_receipt, put_ledger, spent,
-  with_server,
+  add_receipt, bookkeeper, entry_ids, link_receipt, links_body, new_person, post_links, put_ledger,
+  spent, with_server,
 }
 
 with scenarios
@@ -14,7 +14,7 @@ test "a receipt is assigned to several charges, up to its total to the cent" {
     bea = bookkeeper()
     _ = put_ledger(bea, charges)
     ids = entry_ids(bea)
-    receipt = post_receipt(bea, "2027-01-05", "Shop", 5000).text_at("id")
+    receipt = add_receipt(bea, "Shop", 5000)
 
     expect post_links(bea, receipt, [(ids[0], 3000), (ids[1], 2001)]).text_at("error")
       == "over_total"
@@ -36,8 +36,8 @@ test "an entry takes several receipts, up to what it spent" {
     bea = bookkeeper()
     _ = put_ledger(bea, charges)
     id = entry_ids(bea)[0]
-    first = post_receipt(bea, "2027-01-05", "Shop", 2000).text_at("id")
-    second = post_receipt(bea, "2027-01-05", "Shop", 1500).text_at("id")
+    first = add_receipt(bea, "Shop", 2000)
+    second = add_receipt(bea, "Shop", 1500)
 
     expect post_links(bea, first, [(id, 0)]).status() == 400
     expect post_links(bea, first, [("gone", 1)]).text_at("error") == "no_such_entry"
@@ -53,7 +53,7 @@ test "a linked receipt can't be deleted or lowered, and only the bookkeeper corr
     (bea, ann, al) = (bookkeeper(), new_person("ann", "family"), new_person("al", "accountant"))
     _ = put_ledger(bea, charges)
     id = entry_ids(bea)[0]
-    receipt = post_receipt(ann, "2027-01-05", "Shop", 5000).text_at("id")
+    receipt = add_receipt(ann, "Shop", 5000)
     for client in [ann, al] {
       expect post_links(client, receipt, [(id, 3000)]).status() == 403
     }
@@ -75,7 +75,7 @@ test "two confirmations at once can't overdraw a receipt" {
     bea = bookkeeper()
     _ = put_ledger(bea, charges)
     ids = entry_ids(bea)
-    receipt = post_receipt(bea, "2027-01-05", "Shop", 3000).text_at("id")
+    receipt = add_receipt(bea, "Shop", 3000)
     statuses = simulate(only: [], () => {
       tasks.map_index(2, i => post_links(bea, receipt, [(ids[i], 2000)]).status())
     })
@@ -90,7 +90,7 @@ test "a link whose entry is gone waits with its cents, until the bookkeeper deci
     bea = bookkeeper()
     _ = put_ledger(bea, charges)
     ids = entry_ids(bea)
-    receipt = post_receipt(bea, "2027-01-05", "Shop", 3000).text_at("id")
+    receipt = add_receipt(bea, "Shop", 3000)
     linked = post_links(bea, receipt, [(ids[0], 3000)])
     (path, decision) = ("/receipts/{receipt}", "/receipts/{receipt}/decisions/{ids[0]}")
     expect bea.post(decision, links_body([])).status() == 404
@@ -119,7 +119,7 @@ test "a confirmation during an upload is refused, or is brought up to date by it
     bea = bookkeeper()
     _ = put_ledger(bea, charges)
     id = entry_ids(bea)[0]
-    receipt = post_receipt(bea, "2027-01-05", "Shop", 3000).text_at("id")
+    receipt = add_receipt(bea, "Shop", 3000)
     replies = simulate(only: [], () => tasks.map_index(2, i => {
       if i == 0 { put_ledger(bea, []) } else { post_links(bea, receipt, [(id, 3000)]) }
     }))
@@ -138,8 +138,7 @@ test "a link follows its entry through edits, until the entry spends less than t
   with_server(() => {
     bea = bookkeeper()
     _ = put_ledger(bea, [spent("2027-01-05", "Diner", 3000)])
-    receipt = post_receipt(bea, "2027-01-05", "Diner", 3000).text_at("id")
-    _ = post_links(bea, receipt, [(entry_ids(bea)[0], 3000)])
+    receipt = link_receipt(bea, entry_ids(bea)[0], 3000, "Diner")
 
     _ = put_ledger(bea, [spent("2027-01-07", "The Diner", 3000, "Meals")])
     _ = put_ledger(bea, [spent("2027-01-07", "The Diner", 3600, "Meals")])
@@ -156,8 +155,7 @@ test "with two equally good successors a link waits, even after one of them is d
   with_server(() => {
     bea = bookkeeper()
     _ = put_ledger(bea, [spent("2027-01-05", "Diner", 3000)])
-    receipt = post_receipt(bea, "2027-01-05", "Diner", 3000).text_at("id")
-    _ = post_links(bea, receipt, [(entry_ids(bea)[0], 3000)])
+    receipt = link_receipt(bea, entry_ids(bea)[0], 3000, "Diner")
 
     rivals = [spent("2027-01-04", "Diner", 3000), spent("2027-01-06", "Diner", 3000)]
     for count in [2, 1] {
@@ -173,8 +171,7 @@ test "when an entry is refiled as money owed, its link doesn't go to the next da
     bea = bookkeeper()
     lunch = spent("2027-01-05", "Diner", 3000)
     _ = put_ledger(bea, [lunch])
-    receipt = post_receipt(bea, "2027-01-05", "Diner", 3000).text_at("id")
-    _ = post_links(bea, receipt, [(entry_ids(bea)[0], 3000)])
+    receipt = link_receipt(bea, entry_ids(bea)[0], 3000, "Diner")
 
     owed = lunch.replace("Expenses:Food", "Assets:Owed By Work")
     _ = put_ledger(bea, [owed, spent("2027-01-06", "Diner", 3000)])
@@ -193,8 +190,7 @@ test "a link follows a respelled payee, but doesn't go to one that only looks li
   with_server(() => {
     bea = bookkeeper()
     _ = put_ledger(bea, [spent("2027-01-05", payee, cents)])
-    receipt = post_receipt(bea, "2027-01-05", payee, cents).text_at("id")
-    _ = post_links(bea, receipt, [(entry_ids(bea)[0], cents)])
+    receipt = link_receipt(bea, entry_ids(bea)[0], cents, payee)
 
     _ = put_ledger(bea, [replacement])
     now = bea.get("/receipts/{receipt}")
@@ -209,7 +205,7 @@ test "a proposal still overlooks a name's numbers and repeated words" {
   with_server(() => {
     bea = bookkeeper()
     _ = put_ledger(bea, [spent("2027-01-05", payee, 500)])
-    receipt = post_receipt(bea, "2027-01-05", merchant, 500).text_at("id")
+    receipt = add_receipt(bea, merchant, 500)
     expect bea.get("/receipts/{receipt}/proposals").text_at("proposals.0.kind") == "exact"
   })
 }
@@ -227,8 +223,7 @@ test "respelling amounts changes no id and no link, even of entries that are ali
     ids = entry_ids(bea)
     for i, id in ids {
       cents = bea.get("/entries/{id}").int_at("cents")
-      receipt = post_receipt(bea, "2027-01-05", "Receipt {i}", cents).text_at("id")
-      expect post_links(bea, receipt, [(id, cents)]).status() == 200
+      receipt = link_receipt(bea, id, cents, "Receipt {i}")
     }
 
     linked = bea.get("/receipts").body
@@ -242,7 +237,7 @@ test "a link for a whole entry is divided when that's split, and one for part of
   with_server(() => {
     bea = bookkeeper()
     _ = put_ledger(bea, [spent("2027-01-05", "Shop", 5500)])
-    receipt = post_receipt(bea, "2027-01-05", "Shop", 5500).text_at("id")
+    receipt = add_receipt(bea, "Shop", 5500)
     cents = each(5500, 5499)
     _ = post_links(bea, receipt, [(entry_ids(bea)[0], cents)])
 
@@ -262,7 +257,7 @@ test "when two of a receipt's charges are merged, the link that waits can join t
     bea = bookkeeper()
     _ = put_ledger(bea, charges)
     ids = entry_ids(bea)
-    receipt = post_receipt(bea, "2027-01-05", "Shop", 5500).text_at("id")
+    receipt = add_receipt(bea, "Shop", 5500)
     _ = post_links(bea, receipt, [(ids[0], 3000), (ids[1], 2500)])
 
     _ = put_ledger(bea, [spent("2027-01-05", "Shop", 5500)])
@@ -280,7 +275,7 @@ test "after the wrong file is uploaded, the right one restores the links" {
     bea = bookkeeper()
     _ = put_ledger(bea, charges)
     ids = entry_ids(bea)
-    receipt = post_receipt(bea, "2027-01-05", "Shop", 5500).text_at("id")
+    receipt = add_receipt(bea, "Shop", 5500)
     linked = post_links(bea, receipt, [(ids[0], 3000), (ids[1], 2500)])
 
     expect put_ledger(bea, [spent("2019-06-01", "Garage", 900)]).int_at("receipts_waiting") == 1
@@ -297,8 +292,7 @@ test "a link isn't restored to an entry that's taken, or that may be the wrong c
     cafe = spent("2027-02-01", "Cafe", 400)
     _ = put_ledger(bea, [first, second, cafe, cafe])
     ids = entry_ids(bea)
-    receipts =
-      List.filled_by(3, i => post_receipt(bea, "2027-01-05", "Shop {i}", 3000).text_at("id"))
+    receipts = List.filled_by(3, i => add_receipt(bea, "Shop {i}", 3000))
     for i, cents in [3000, 3000, 400] { _ = post_links(bea, receipts[i], [(ids[i], cents)]) }
 
     _ = put_ledger(bea, [second])
@@ -313,7 +307,7 @@ test "a receipt takes 100 links" {
     bea = bookkeeper()
     _ = put_ledger(bea, [spent("2027-01-05", "Shop", 1).repeat(101)])
     links = entry_ids(bea).map(id => (id, 1))
-    receipt = post_receipt(bea, "2027-01-05", "Shop", 101).text_at("id")
+    receipt = add_receipt(bea, "Shop", 101)
     expect post_links(bea, receipt, links[..100]).status() == 200
     expect post_links(bea, receipt, links[100..]).text_at("error") == "too_many_links"
   })
@@ -326,7 +320,7 @@ test "a split may take a receipt past 100 links, and it then takes no more" {
       (spent("2027-01-05", "Shop", 1).repeat(99), spent("2027-06-01", "Garage", 500))
     _ = put_ledger(bea, [shops, spent("2027-03-01", "Vet", 8000), garage])
     ids = entry_ids(bea)
-    receipt = post_receipt(bea, "2027-01-05", "Shop", 9000).text_at("id")
+    receipt = add_receipt(bea, "Shop", 9000)
     _ = post_links(bea, receipt, ids[..99].map(id => (id, 1)) + [(ids[99], 8000)])
 
     parts = spent("2027-03-01", "Vet", 5000) + spent("2027-03-02", "Vet", 3000)
@@ -343,7 +337,7 @@ test "one decision replaces both of a receipt's links that wait for one entry" {
     vet = spent("2027-01-05", "Vet", 8000)
     _ = put_ledger(bea, [vet])
     id = entry_ids(bea)[0]
-    receipt = post_receipt(bea, "2027-01-05", "Vet", 8000).text_at("id")
+    receipt = add_receipt(bea, "Vet", 8000)
     _ = post_links(bea, receipt, [(id, 3000)])
     _ = put_ledger(bea, [spent("2027-01-04", "Vet", 8000), spent("2027-01-06", "Vet", 8000)])
     _ = put_ledger(bea, [vet])

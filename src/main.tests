@@ -6,8 +6,8 @@ import server/access_test { Customer }
 import server/request_search
 import server/scenarios { as_user }
 import ./household {
-  bookkeeper, entry_ids, links_body, new_person, post_links, post_receipt, put_ledger, spent,
-  waiver_body, with_server,
+  add_receipt, bookkeeper, entry_ids, link_receipt, links_body, new_person, post_links,
+  post_receipt, put_ledger, spent, waiver_body, with_server,
 }
 
 with scenarios
@@ -17,8 +17,7 @@ test "whatever fails, a new ledger and the links that follow it are saved togeth
   with_server(() => {
     bea = bookkeeper()
     _ = put_ledger(bea, [spent("2027-01-05", "Shop", 5000)])
-    id = post_receipt(bea, "2027-01-05", "Shop", 5000).text_at("id")
-    _ = post_links(bea, id, [(entry_ids(bea)[0], 5000)])
+    id = link_receipt(bea, entry_ids(bea)[0], 5000)
 
     parts = [spent("2027-01-05", "Shop", 3000), spent("2027-01-06", "Shop", 2000)]
     reply = simulate(() => put_ledger(bea, parts))
@@ -58,7 +57,7 @@ fn set_up_household(name: Str) -> Customer {
   entries = List.filled_by(5, i => spent("{year}-0{i + 1}-05", "{name} shop", 2))
   _ = put_ledger(bea, entries)
   ids = entry_ids(bea)
-  id = post_receipt(family, "{year}-01-05", "{name} shop", 7).text_at("id")
+  id = add_receipt(family, "{name} shop", 7, "{year}-01-05")
   _ = post_receipt(family, "{year}-04-05", "{name} shop", 2)
   _ = post_links(bea, id, [(ids[0], 2), (ids[1], 2), (ids[2], 2)])
   _ = put_ledger(bea, entries[2..])

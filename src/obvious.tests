@@ -3,8 +3,8 @@ import tasks
 import server/scenarios { TestClient, anonymous, kill, start }
 import ./fixtures { new_receipt, upload_entries }
 import ./household {
-  amounts_at, bookkeeper, column, entry_ids, entry_of, new_person, post_links, post_receipt,
-  put_ledger, spent, waiver_body, with_server,
+  add_receipt, amounts_at, bookkeeper, column, entry_ids, find_entry_id, link_receipt, new_person,
+  post_links, put_ledger, spent, waiver_body, with_server,
 }
 import ./ledger { Entry }
 import ./matching { Purchase }
@@ -12,10 +12,6 @@ import ./revision
 import ./waivers
 
 const day = "2027-01-05"
-
-fn add_receipt(bea: TestClient, merchant: Str, cents: Int, date: Str = day) -> Text {
-  post_receipt(bea, date, merchant, cents).text_at("id")
-}
 
 // Returns each confirmed link's receipt, entry and cents, and how many receipts were left.
 fn confirm_all(bea: TestClient, query: Str = "") -> (List<(Text, Text, Int)>, Int) {
@@ -49,8 +45,8 @@ test "a receipt's only exact proposal is confirmed, as an ordinary link" with sc
     grocer = add_receipt(bea, "Corner Grocer", 4210)
 
     links = [
-      (shell, entry_of(bea, "Shell", 3000), 3000),
-      (grocer, entry_of(bea, "CORNER GROCER 12", 4210), 4210),
+      (shell, find_entry_id(bea, "Shell", 3000), 3000),
+      (grocer, find_entry_id(bea, "CORNER GROCER 12", 4210), 4210),
     ]
     expect confirm_all(bea) == (links, 0)
     expect column(bea, "/reports/unsupported", "payee") == [`"Cafe"`]
@@ -59,7 +55,7 @@ test "a receipt's only exact proposal is confirmed, as an ordinary link" with sc
     kill()
     start([])
     _ = put_ledger(bea, [others.join("\n"), spent("2027-01-08", "Shell", 3000)])
-    moved = bea.get("/entries/{entry_of(bea, "Shell", 3000)}")
+    moved = bea.get("/entries/{find_entry_id(bea, "Shell", 3000)}")
     expect moved.text_at("date") == "2027-01-08" and moved.text_at("receipt_ids.0") == shell
   })
 }
@@ -95,7 +91,7 @@ test "a match with another merchant's name is proposed, but left" with scenarios
     ]
     _ = put_ledger(bea, sales.map(((_, payee, cents)) => spent(day, payee, cents)))
     links = sales.map(((merchant, payee, cents)) => {
-      (add_receipt(bea, merchant, cents), entry_of(bea, payee, cents), cents)
+      (add_receipt(bea, merchant, cents), find_entry_id(bea, payee, cents), cents)
     })
 
     expect confirm_all(bea) == (links[2..], 2)
@@ -146,7 +142,7 @@ test "a bank's plain spelling of a name is matched, followed and tied as that na
       expect receipt.text_at("links.0.reason") == "ambiguous"
     } else {
       expect links_on(bea, id) == ["confirmed 5000"]
-      expect receipt.text_at("links.0.entry_id") == entry_of(bea, corrected, 5000)
+      expect receipt.text_at("links.0.entry_id") == find_entry_id(bea, corrected, 5000)
     }
   })
 }
@@ -197,8 +193,7 @@ test "a link that waits isn't decided by an obvious match" with scenarios {
   with_server(() => {
     bea = bookkeeper()
     _ = put_ledger(bea, [spent(day, "Vet", 8000)])
-    id = add_receipt(bea, "Vet", 8000)
-    _ = post_links(bea, id, [(entry_ids(bea)[0], 8000)])
+    id = link_receipt(bea, entry_ids(bea)[0], 8000, "Vet")
     _ = put_ledger(bea, [spent("2027-01-20", "Vet", 8000)])
     waiting = bea.get("/receipts/{id}")
     expect waiting.text_at("links.0.reason") == "missing"

@@ -1,5 +1,5 @@
 import server/scenarios { anonymous, kill, start }
-import ./household { bookkeeper, new_person, post_receipt, with_server }
+import ./household { add_receipt, bookkeeper, new_person, post_receipt, with_server }
 
 with scenarios
 
@@ -38,7 +38,7 @@ test "a family member sees only their own receipts, and the accountant sees them
   with_server(() => {
     (ann, bo) = (new_person("ann", "family"), new_person("bo", "family"))
     al = new_person("al", "accountant")
-    id = post_receipt(ann, "2027-01-05", "Gift shop", 5000).text_at("id")
+    id = add_receipt(ann, "Gift shop", 5000)
     _ = post_receipt(bo, "2027-01-02", "Cafe", 400)
 
     expect bo.get("/receipts").int_at("items.size") == 1
@@ -61,7 +61,7 @@ test "its uploader can correct or delete a receipt" {
   with_server(() => {
     (ann, bo) = (new_person("ann", "family"), new_person("bo", "family"))
     al = new_person("al", "accountant")
-    path = "/receipts/{post_receipt(ann, "2027-01-05", "Grocer", 5000).text_at("id")}"
+    path = "/receipts/{add_receipt(ann, "Grocer", 5000)}"
     _ = post_receipt(ann, "2027-01-05", "Grocer", 700)
 
     details = `{"date":"2027-01-05","merchant":"Grocer","total_cents":5100}`

@@ -1,6 +1,7 @@
 import server/scenarios
 import ./household {
-  bookkeeper, entry_ids, new_person, post_links, post_receipt, put_ledger, spent, with_server,
+  add_receipt, bookkeeper, entry_ids, link_receipt, new_person, post_links, put_ledger, spent,
+  with_server,
 }
 
 with scenarios
@@ -15,8 +16,8 @@ test "a proposal can be confirmed as it is, and its charges aren't proposed agai
   with_server(() => {
     (bea, ann) = (bookkeeper(), new_person("ann", "family"))
     _ = put_ledger(bea, entries)
-    id = post_receipt(ann, "2027-01-05", "Amazon", 5500).text_at("id")
-    other = post_receipt(ann, "2027-01-06", "Amazon", 3000).text_at("id")
+    id = add_receipt(ann, "Amazon", 5500)
+    other = add_receipt(ann, "Amazon", 3000, "2027-01-06")
     for path in ["/proposals", "/receipts/{id}/proposals"] { expect ann.get(path).status() == 403 }
 
     all = bea.get("/proposals")
@@ -40,7 +41,7 @@ test "several charges are looked for only among the merchant's 16 nearest" {
       spent("2027-01-15", "Shop", 3000),
       spent("2027-01-16", "Shop", 2000),
     ])
-    id = post_receipt(bea, "2027-01-05", "Shop", 5000).text_at("id")
+    id = add_receipt(bea, "Shop", 5000)
     found = bea.get("/receipts/{id}/proposals")
     if nearer == 14 {
       expect found.text_at("proposals.0.kind") == "several_charges"
@@ -56,7 +57,7 @@ test "receipts at the ends of the calendar are matched too" {
     dates = ["0000-01-01", "9999-12-31"]
     _ = put_ledger(bea, dates.map(date => spent(date, "Cafe", 400)))
     for date in dates {
-      found = bea.get("/receipts/{post_receipt(bea, date, "Cafe", 400).text_at("id")}/proposals")
+      found = bea.get("/receipts/{add_receipt(bea, "Cafe", 400, date)}/proposals")
       expect found.int_at("proposals.size") == 1
         and found.text_at("proposals.0.charges.0.date") == date
     }
@@ -68,8 +69,8 @@ test "spending is unsupported, and a receipt unused, until its last cent is assi
     (bea, al) = (bookkeeper(), new_person("al", "accountant"))
     _ = put_ledger(bea, entries)
     ids = entry_ids(bea)
-    cafe = post_receipt(bea, "2026-12-31", "Cafe", 400).text_at("id")
-    amazon = post_receipt(bea, "2027-01-05", "Amazon", 3000).text_at("id")
+    cafe = add_receipt(bea, "Cafe", 400, "2026-12-31")
+    amazon = add_receipt(bea, "Amazon", 3000)
     expect al.get("/reports/unused").int_at("items.size") == 2
     expect al.get("/reports/unsupported").int_at("items.size") == 3
     expect al.get("/reports/unsupported?from=2027-01-05&to=2027-02-04").int_at("items.size") == 2
@@ -91,8 +92,7 @@ test "a link that waits is listed with its possible successors, until it's decid
     (bea, al) = (bookkeeper(), new_person("al", "accountant"))
     _ = put_ledger(bea, [spent("2027-01-05", "Cafe", 400)])
     old_id = entry_ids(bea)[0]
-    id = post_receipt(bea, "2027-01-05", "Cafe", 400).text_at("id")
-    _ = post_links(bea, id, [(old_id, 400)])
+    id = link_receipt(bea, old_id, 400, "Cafe")
     expect al.get("/reports/decisions").int_at("items.size") == 0
 
     _ = put_ledger(bea, [spent("2027-01-04", "Cafe", 400), spent("2027-01-06", "Cafe", 400)])

@@ -1,8 +1,8 @@
 import tasks
 import server/scenarios { TestClient, kill, start }
 import ./household {
-  amounts_at, bookkeeper, column, entry_ids, entry_of, link_receipt, links_body, new_person,
-  post_links, post_receipt, put_ledger, spent, waiver_body, with_server,
+  add_receipt, amounts_at, bookkeeper, column, entry_ids, find_entry_id, link_receipt, links_body,
+  new_person, post_links, post_receipt, put_ledger, spent, waiver_body, with_server,
 }
 
 with scenarios
@@ -115,7 +115,7 @@ test "two waivers, a link and an upload at once never count a cent twice" {
   with_server(() => {
     bea = bookkeeper()
     entry_id = upload_one(bea, garage(10_000))
-    receipt = post_receipt(bea, "2027-01-05", "Garage", 5000).text_at("id")
+    receipt = add_receipt(bea, "Garage", 5000)
     statuses = simulate(only: [], () => tasks.map_index(4, i => match i {
       0 | 1 => bea.post("/waivers", waiver_body(entry_id, 8000)).status()
       2 => post_links(bea, receipt, [(entry_id, 5000)]).status()
@@ -205,7 +205,7 @@ test "a restored link shrinks a waiver that followed an edit there, and the miss
   with_server(() => {
     bea = bookkeeper()
     _ = put_ledger(bea, [garage(10_000), garage(9000)])
-    (first, second) = (entry_of(bea, "Garage", 10_000), entry_of(bea, "Garage", 9000))
+    (first, second) = (find_entry_id(bea, "Garage", 10_000), find_entry_id(bea, "Garage", 9000))
     _ = link_receipt(bea, first, 8000)
     _ = waive(bea, first, 2000)
     _ = waive(bea, second, 9000, "cash")

@@ -3,19 +3,14 @@
 // wait for 50,000 entries that were just as alike, and the call has to rule those out too.
 import json { Json }
 import web
+import ./support/bodies { Listed, NewLinks, Page, Share, Uploaded }
 import ./support/built { date_of, entry_count, log_in, start, stop, upload_ledger }
 
 const receipt_count = 1000
 
-data Receipt is Json { id: Text }
 data Match is Json { receipt_id: Text, entry_id: Text, cents: Int }
 data Outcome is Json { confirmed: List<Match>, left: Int }
 data Entry is Json { payee: Text, receipt_ids: List<Text> }
-data Listed is Json { id: Text }
-data Page is Json { items: List<Listed>, next: Text? }
-data Share is Json { entry_id: Text, cents: Int }
-data NewLinks is Json { links: List<Share> }
-data Uploaded is Json { receipts_waiting: Int }
 
 fn word(number: Int, size: Size) -> Text {
   List.filled_by(size, at => 'a' + u8(number / 26.pow(at) % 26)).utf8_lossy()
@@ -44,9 +39,9 @@ fn make_links_wait(api: web.Client) {
     id = api.post(
       "/receipts?date=2027-01-01&merchant=Shop&total_cents=40000",
       :bytes("text/plain", "statement {i}"),
-    ).parse_json<Receipt>().id
+    ).parse_json<Listed>().id
     links = NewLinks { links: page.items.map(entry => Share { entry_id: entry.id, cents: 400 }) }
-    _ = api.post_json<Receipt>("/receipts/{id}/links", json.encode(links))
+    _ = api.post_json<Listed>("/receipts/{id}/links", json.encode(links))
   }
 
   emptied = api.request("/ledger", web.Request { method: "PUT", body: :bytes("text/plain", "\n") })
@@ -66,7 +61,7 @@ fn main() {
     entry => api.post(
       "/receipts?date={date_of(entry)}&merchant={merchant_of(entry)}&total_cents=400",
       :bytes("text/plain", "receipt {entry}"),
-    ).parse_json<Receipt>().id
+    ).parse_json<Listed>().id
   )
 
   began = Clock.monotonic()

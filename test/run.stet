@@ -5,23 +5,20 @@ import exec
 import json { Json }
 import random
 import web
+import ./support/bodies { Listed, NewLinks, Page }
 import ./support/built {
   entry_count, log_in, long_payee, payee_of_digits, start, stop, upload_ledger,
 }
 
 const file_bytes = 25 << 20
 
-data Share is Json { entry_id: Text, cents: Int }
-data Proposal is Json { links: List<Share> }
-data Proposed is Json { proposals: List<Proposal> }
+data Proposed is Json { proposals: List<NewLinks> }
 data Link is Json { entry_id: Text, status: Text }
 data Receipt is Json { id: Text, links: List<Link> }
 data Entry is Json { payee: Text }
 data Exemption is Json { note: Text, account: Text, payee: Text }
 data Waiver is Json { entry_id: Text, cents: Int, note: Text }
 data Totals is Json { waived_cents: Int, exempt_cents: Int }
-data Listed is Json { id: Text }
-data Page is Json { items: List<Listed> }
 
 fn with_note(payee: Str) -> Text { "{payee}\n  ; {"x".repeat(265)}" }
 

@@ -6,12 +6,12 @@ import settings
 import time
 import unix
 import web
+import ./bodies { Uploaded }
 
 pub const entry_count = 50_000
 
 data Login is Json { name: Text, password: Text }
 data Session is Json { token: Text }
-data Uploaded is Json { entries: Int }
 
 const login = Login { name: "bea", password: "a long password" }
 
