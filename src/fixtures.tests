@@ -7,10 +7,10 @@ import ./access { Role }
 import ./books
 import ./journal
 import ./ledger { Entry, Ledger }
-import ./ledger_routes
 import ./link { Share }
 import ./receipt { Details, Receipt, Upload }
 import ./state { State }
+import ./upload
 
 pub const day = time.Date { year: 2027, month: 1, day: 5 }
 
@@ -48,7 +48,7 @@ pub fn upload_entries(edit state: State, entries: [Entry]) {
 fn save(edit state: State, text: Str, latest: Ledger) {
   before = copy state
   var tx = bookkeepers_tx()
-  ledger_routes.carry_out(edit state, text, ledger_routes.plan_for(before, text, latest), edit tx)
+  upload.carry_out(edit state, text, upload.plan_for(before, text, latest), edit tx)
   saved_state.run_rules(before, state, edit tx)
   expect tx.broken_rule is none and state.entries.all().to_map() == latest.entries
 }

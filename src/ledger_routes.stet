@@ -3,20 +3,15 @@ import error
 import json { Json }
 import time
 import server/http { Request, Response, SignedIn, Staff }
-import server/saved_state { Tx }
 import server/verbs { Verbs }
 import ./access
-import ./books
-import ./declarations { Declarations }
 import ./excuses
 import ./journal
 import ./ledger { Ledger }
-import ./old_ids { Renaming, Return }
 import ./paging { Page, Wanted }
-import ./revision { Revision }
-import ./state { database, State }
+import ./state { database }
+import ./upload
 import ./views { EntryView }
-import ./waivers
 
 // At these sizes, an upload that edits every entry takes under 10 s and up to 750 MB. Each edited
 // entry is compared with those of 11 days, so a crowded day costs the square of its size.
@@ -34,18 +29,18 @@ pub fn add_routes(edit router: http.Router<Text>) {
   })
 
   router.with(http.Options { max_body: max_ledger_bytes, memory: 1 << 30, cpu: 10s }, group => {
-    group.write("PUT /ledger", upload)
+    group.write("PUT /ledger", replace_ledger)
   })
 }
 
 // A jump in `receipts_waiting` tells the bookkeeper at once that this was the wrong file.
 data Uploaded is Json { version: Int, entries: Int, receipts_waiting: Int, waivers_waiting: Int }
 
-fn upload(caller: Staff<Text>, request: Request, body: http.Body) -> Response {
+fn replace_ledger(caller: Staff<Text>, request: Request, body: http.Body) -> Response {
   text = body.bytes.utf8() else fail invalid_ledger("the ledger isn't UTF-8 text")
   latest = request.compute(() => Frozen.of(read_ledger(text)))
   (version, plan) = database.read(request, state => {
-    (state.ledger_version, Frozen.of(plan_for(state, text, latest)))
+    (state.ledger_version, Frozen.of(upload.plan_for(state, text, latest)))
   })
 
   database.write(request, caller, (state, tx) => {
@@ -54,7 +49,7 @@ fn upload(caller: Staff<Text>, request: Request, body: http.Body) -> Response {
       fail error.conflict("another ledger was uploaded meanwhile", code: "ledger_changed")
     }
 
-    carry_out(edit state, text, plan, edit tx)
+    upload.carry_out(edit state, text, plan, edit tx)
     receipts_waiting = state.receipts.all_by(it => it.undecided).count()
     http.json_of(200, Uploaded {
       version: state.ledger_version,
@@ -63,35 +58,6 @@ fn upload(caller: Staff<Text>, request: Request, body: http.Body) -> Response {
       waivers_waiting: state.waivers.all_by(it => it.awaited).count(),
     })
   })
-}
-
-// An upload's changes, which are worked out before it holds up other writers.
-pub type Plan {
-  renaming: Renaming?,
-  revision: Revision,
-  returns: List<Return>,
-  declared: Declarations,
-}
-
-pub fn plan_for(state: State, text: Str, latest: Ledger) -> Plan {
-  renaming = old_ids.renaming_for(state)
-  changes = match renaming {
-    some(renamed) => revision.compare(renamed.entries, latest.entries, latest.non_spending)
-    none => books.revision_to(state, latest)
-  }
-
-  returns = old_ids.returns_in(text, changes.written, state)
-  Plan { renaming, revision: changes, returns, declared: latest.declared }
-}
-
-pub inline fn carry_out(edit state: State, text: Str, plan: Plan, edit tx: Tx) {
-  waivers.carry(edit state, plan.renaming, plan.revision, edit tx)
-  if plan.renaming is some(renaming) { books.rename_entries(edit state, renaming) }
-  books.replace_ledger(edit state, text, plan.revision)
-  books.resume_old_links(edit state, plan.returns)
-  waivers.resume(edit state, plan.revision.written, plan.returns)
-  state.declarations.clear()
-  state.declarations.put(state.ledger_version, plan.declared)
 }
 
 fn read_ledger(text: Str) -> Ledger {

@@ -6,8 +6,8 @@ import ./excuses
 import ./exemption { Exemption }
 import ./fixtures { bookkeepers_tx, day, put_linked_receipt, upload_text }
 import ./ledger { Ledger, Posting }
-import ./ledger_routes
 import ./link { Link, Share }
+import ./upload
 import ./waivers
 
 // `amount` is as it's written. `declared` is a second amount, in an account that may be declared.
@@ -156,15 +156,12 @@ test "a link that's added during the first upload gets it refused, if it no long
   couponed = Purchase { ..fare, declared: "$-1" }
   text = couponed.text() + directive
   var state = saved_before([couponed], directive, short: 100)
-  plan = ledger_routes.plan_for(state, text, journal.read(text))
+  plan = upload.plan_for(state, text, journal.read(text))
   id = links_in(state)[0].entry_id
   books.unlink(edit state, id, id)
   _ = books.confirm(edit state, id, [Share { entry_id: id, cents: 400 }])
   var tx = bookkeepers_tx()
-  expect ledger_routes.carry_out(edit state, text, plan, edit tx) fails error.Error {
-    status: 409,
-    ..,
-  }
+  expect upload.carry_out(edit state, text, plan, edit tx) fails error.Error { status: 409, .. }
 }
 
 test "a declared account isn't exempt until an upload counts it as spending" {

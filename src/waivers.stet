@@ -61,9 +61,9 @@ pub fn give_way(edit state: State, entry_id: Str) {
 }
 
 // ## Uploads
+// `upload.carry_out` says when each of these has to run.
 
-// Takes each waiver where a link would go. Call it before the links are carried, since a successor
-// needs room for those too, whether or not they follow.
+// Takes each waiver where a link would go. A successor needs room for the entry's links too.
 pub fn carry(edit state: State, renaming: Renaming?, revision: Revision, edit tx: Tx) {
   claim changes_only_waivers(old state, state) and added_cents(old state, state) == 0
 
@@ -109,8 +109,8 @@ fn departure_of(stored_id: Str, renaming: Renaming?, revision: Revision) -> (Tex
   (entry_id, old_ids.move_to(entry_id, entry))
 }
 
-// Call this once the links have been restored. Waivers give way to those, and then the ones that
-// were missing their entries are restored too.
+// Waivers give way to the links that were restored, and then the ones that were missing their
+// entries are restored too.
 pub fn resume(edit state: State, written: Entries, returns: [Return]) {
   claim changes_only_waivers(old state, state) and adds_no_cents(old state, state)
 
