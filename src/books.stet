@@ -5,7 +5,7 @@ import error
 import ./ledger { Entries, Entry, Ledger }
 import ./link { Departure, Fate, Link, Share }
 import ./money { Cents }
-import ./old_ids { Renaming, Return }
+import ./old_ids { Return }
 import ./receipt { Receipt, has_waiting }
 import ./revision { Revision }
 import ./state { State }
@@ -119,7 +119,7 @@ spec fn is_unbeaten(was: Entry, now: Entry, arrived: Entries) -> Bool {
 }
 
 // Both have the same receipts, with the same details and as much assigned.
-spec fn keeps_receipts(before: State, after: State) -> Bool {
+pub spec fn keeps_receipts(before: State, after: State) -> Bool {
   every id: Text {
     match (before.receipts.row(id), after.receipts.row(id)) {
       (some(was), some(now)) => now.details == was.details
@@ -252,28 +252,6 @@ fn resume_links_to(edit state: State, awaited_id: Str, entry_id: Str, copies: In
     _ = state.receipts.update(id, receipt => {
       room -= receipt.resume(awaited_id, entry_id, copies, room)
     })
-  }
-}
-
-// Gives the stored entries today's ids, and takes their confirmed links along.
-pub fn rename_entries(edit state: State, renaming: Renaming) {
-  claim keeps_receipts(old state, state)
-
-  var moves = Map<Text, Departure>(), affected = Set<Text>()
-  for old_id, entry_id in renaming.new_ids {
-    entry = renaming.entries[entry_id]
-    if state.supported_cents(old_id) > entry.cents {
-      fail error.conflict("a receipt was linked meanwhile", code: "ledger_changed")
-    }
-
-    moves[old_id] = old_ids.move_to(entry_id, entry)
-    affected.extend(state.receipts_linked_to(old_id))
-    state.entries.remove(old_id)
-  }
-
-  for id, entry in renaming.entries { state.entries.put(id, entry) }
-  for id in affected {
-    _ = state.receipts.update(id, receipt => receipt.follow(moves))
   }
 }
 

@@ -1,43 +1,23 @@
 // Ids used to be made from amounts as they were written, and from the spending under `Expenses`
-// alone. Saved data may still have such ids, and this finds the entries that they stand for.
+// alone. Saved data may still have such ids. This finds the entries that they stand for, and has
+// all that an upload does about them.
+part old_ids/renaming
+
 import codec
+import error
 import json
 import sha256
+import ./books { keeps_receipts }
 import ./journal
 import ./ledger { Entries, Entry }
-import ./link { Departure, Link, Share }
-import ./revision
+import ./link { Departure, Link, Share, Wait }
+import ./revision { Revision }
 import ./state { State }
-
-// The stored entries as they are with today's ids, and the new id for each old one.
-pub data Renaming { entries: Entries, new_ids: Map<Text, Text> }
+import ./waiver { Waiver }
+import ./waivers { added_cents, changes_only_waivers }
 
 // An upload leaves no old ids, so one entry speaks for them all.
 pub fn are_in(state: State) -> Bool { state.entries.all().limit(1).keys().any(id => is_old(id)) }
-
-// Returns none if the stored entries have today's ids. An entry keeps its old id if the stored text
-// no longer gives one that its links fit, and an upload then takes it to have been edited.
-pub fn renaming_for(state: State) -> Renaming? {
-  if not are_in(state) { return none }
-  var entries = state.entries.all().to_map(), new_ids = Map<Text, Text>()
-  for pair in pairs_in(try state.ledger_text.get(state.ledger_version)) {
-    if pair.was is some(was) {
-      if not entries.has(was.id) or state.supported_cents(was.id) > pair.entry.cents { continue }
-      _ = entries.swap_remove(was.id)
-      new_ids[was.id] = pair.id
-    }
-
-    // This includes those in declared accounts, which mustn't look as if they'd just arrived.
-    entries[pair.id] = pair.entry
-  }
-
-  Renaming { entries, new_ids }
-}
-
-// Takes what was assigned to an entry along to its new id.
-pub fn move_to(entry_id: Str, entry: Entry) -> Departure {
-  Departure { entry: revision.former(entry), fate: :edited(Share { entry_id, cents: entry.cents }) }
-}
 
 // Entries that are alike by today's rules, and the old ids among them that links or waivers are
 // missing.

@@ -29,10 +29,12 @@ pub fn plan_for(state: State, text: Str, latest: Ledger) -> Plan {
 
 // `plan` has to have been made for the ledger that's stored.
 pub inline fn carry_out(edit state: State, text: Str, plan: Plan, edit tx: Tx) {
+  // The revision speaks of today's ids, so entries that have old ones get those first.
+  if plan.renaming is some(renaming) { old_ids.rename(edit state, renaming, plan.revision) }
+
   // Waivers move before links do. A waiver follows only if the successor also has room for the old
   // entry's links, whether or not those follow, and they can't be counted once they've moved.
-  waivers.carry(edit state, plan.renaming, plan.revision, edit tx)
-  if plan.renaming is some(renaming) { books.rename_entries(edit state, renaming) }
+  waivers.carry(edit state, plan.revision, edit tx)
 
   // This moves the links, saves the entries, and restores the links whose entries are back.
   books.replace_ledger(edit state, text, plan.revision)

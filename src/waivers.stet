@@ -3,9 +3,9 @@ import error
 import server/saved_state { Tx }
 import ./exemption { Note }
 import ./ledger { Entries }
-import ./link { Departure, Link, Share }
+import ./link { Link, Share }
 import ./money { Cents }
-import ./old_ids { Renaming, Return }
+import ./old_ids { Return }
 import ./revision { Revision }
 import ./state { State }
 import ./waiver { Waiver }
@@ -15,7 +15,7 @@ pub spec fn changes_only_waivers(before: State, after: State) -> Bool {
 }
 
 // This counts the waivers that wait.
-spec fn added_cents(before: State, after: State) -> Int? {
+pub spec fn added_cents(before: State, after: State) -> Int? {
   after.waivers.sum_change(before.waivers, waiver.cents_of)
 }
 
@@ -64,27 +64,17 @@ pub fn give_way(edit state: State, entry_id: Str) {
 // `upload.carry_out` says when each of these has to run.
 
 // Takes each waiver where a link would go. A successor needs room for the entry's links too.
-pub fn carry(edit state: State, renaming: Renaming?, revision: Revision, edit tx: Tx) {
+pub fn carry(edit state: State, revision: Revision, edit tx: Tx) {
   claim changes_only_waivers(old state, state) and added_cents(old state, state) == 0
 
   for id in state.waivers.all().keys() {
     Waiver { link, note } = state.waivers.get(id) else panic("each waiver is carried once")
     if link.is_waiting() { continue }
-    (entry_id, departure) = departure_of(link.entry_id, renaming, revision) else continue
-    verdict = verdict_on(departure, state.supported_cents(link.entry_id) + link.cents)
+    departure = revision.departures.get(link.entry_id) else continue
+    verdict = departure.for_links(state.supported_cents(link.entry_id) + link.cents)
     state.waivers.remove(id)
-    add_parts(edit state, id, Link { ..link, entry_id }.follow(verdict), note, edit tx)
+    add_parts(edit state, id, link.follow(verdict), note, edit tx)
   }
-}
-
-// `assigned` counts the entry's links and its waiver. A split's parts have room for both, unless
-// the entry was lowered as it got a new id.
-fn verdict_on(departure: Departure, assigned: Int) -> Departure {
-  if departure.fate is :split(_) and departure.entry.cents < assigned {
-    return Departure { ..departure, fate: :unclear(:lowered) }
-  }
-
-  departure.for_links(assigned)
 }
 
 // The first part keeps the waiver's id.
@@ -97,16 +87,6 @@ fn add_parts(edit state: State, id: Str, parts: [Link], note: Note, edit tx: Tx)
 
     state.waivers.insert(if at == 0 { id } else { tx.new_id() }, Waiver { link: part, note })
   }
-}
-
-// Returns a stored entry's id by today's rules, and what became of it, or none if it stays as it
-// is. A new id counts as an edit, since a declared account may have lowered the entry.
-fn departure_of(stored_id: Str, renaming: Renaming?, revision: Revision) -> (Text, Departure)? {
-  entry_id = renaming?.new_ids.get(stored_id) else stored_id
-  if revision.departures.get(entry_id) is some(departure) { return (entry_id, departure) }
-  if entry_id == stored_id { return none }
-  entry = (try renaming).entries[entry_id]
-  (entry_id, old_ids.move_to(entry_id, entry))
 }
 
 // Waivers give way to the links that were restored, and then the ones that were missing their
