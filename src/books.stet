@@ -5,7 +5,6 @@ import error
 import ./ledger { Entries, Entry, Ledger }
 import ./link { Departure, Fate, Link, Share }
 import ./money { Cents }
-import ./old_ids { Return }
 import ./receipt { Receipt, has_waiting }
 import ./revision { Revision }
 import ./state { State }
@@ -211,47 +210,26 @@ fn resume_links(edit state: State, revision: Revision) {
   claim identical(state.entries, old state.entries)
   claim if (old state).has_fitting_links() { state.has_fitting_links() }
 
-  for id, entry in revision.written { resume_links_to(edit state, id, id, entry.copies) }
+  for id, entry in revision.written { resume_links_to(edit state, id, entry.copies) }
 }
 
-// Does the same for links that went missing under old ids. Entries that were spelled differently
-// may be alike now, so each old id gets a copy of its own, beginning with the least supported.
-pub fn resume_old_links(edit state: State, returns: [Return]) {
+fn resume_links_to(edit state: State, entry_id: Str, copies: Int) {
   claim keeps_receipts(old state, state)
-  claim if returns.is_empty() { identical(state, old state) }
+  claim keeps_settled(old state, state)
   claim identical(state, State { ..old state, receipts: state.receipts })
   claim if (old state).has_fitting_links() { state.has_fitting_links() }
 
-  for Return { entry_ids, missed } in returns {
-    ids = entry_ids.sorted_by(id => state.supported_cents(id))
-    var next: Size = 0
-    for was in missed {
-      supported = state.supported_cents(ids[next])
-      resume_links_to(edit state, was.id, ids[next], was.copies)
-      if state.supported_cents(ids[next]) > supported { next += 1 }
-    }
-  }
-}
-
-fn resume_links_to(edit state: State, awaited_id: Str, entry_id: Str, copies: Int) {
-  claim keeps_receipts(old state, state)
-  claim if awaited_id == entry_id { keeps_settled(old state, state) }
-  claim identical(state, State { ..old state, receipts: state.receipts })
-  claim if (old state).has_fitting_links() { state.has_fitting_links() }
-
-  ids = state.receipts.all_with_key(it => it.awaited, awaited_id).keys()
+  ids = state.receipts.all_with_key(it => it.awaited, entry_id).keys()
   if ids.is_empty() { return }
   entry = state.entries.get(entry_id) else return
   var room = entry.cents - state.count_support(entry_id)
   for id in ids {
     invariant keeps_receipts(old state, state)
-    invariant if awaited_id == entry_id { keeps_settled(old state, state) }
+    invariant keeps_settled(old state, state)
     invariant room == state.spent(entry_id) - state.support(entry_id)
     invariant if (old state).has_fitting_links() { state.has_fitting_links() }
 
-    _ = state.receipts.update(id, receipt => {
-      room -= receipt.resume(awaited_id, entry_id, copies, room)
-    })
+    _ = state.receipts.update(id, receipt => { room -= receipt.resume(entry_id, copies, room) })
   }
 }
 

@@ -47,10 +47,13 @@ pub fn identify(entries: [Entry]) -> Entries {
   identified
 }
 
+// This has to differ from the old ids' length, since that's how `old_ids.is_old` tells them apart.
+pub const hash_bytes = 11
+
 // Saved links hold these, so a change to what's hashed makes the next upload look like an edit of
 // every entry.
 pub fn fingerprint_of(entry: Entry) -> Text {
   postings = entry.postings.map(posting => (posting.account, posting.amount))
   hash = sha256.sha256(json.encode((entry.payee, entry.cents, postings, entry.notes[..])))
-  "{entry.date}-{codec.hex(hash[..11])}"
+  "{entry.date}-{codec.hex(hash[..hash_bytes])}"
 }

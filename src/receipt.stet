@@ -127,8 +127,8 @@ pub spec fn has_waiting(links: [Link], was: Link) -> Bool {
 }
 
 // Confirms again its link to an entry that went missing and is back, if it fits in `room` cents.
-// The entry's id was `awaited_id` when it went. Returns the cents that it took.
-pub fn Receipt.resume(edit self, awaited_id: Str, entry_id: Str, copies: Int, room: Int) -> Int {
+// Returns the cents that it took.
+pub fn Receipt.resume(edit self, entry_id: Str, copies: Int, room: Int) -> Int {
   claim result == 0 or 0 < result <= room
   claim every other: Text {
     @cents_for(other) == (old self).cents_for(other) + if other == entry_id { result } else { 0 }
@@ -138,18 +138,26 @@ pub fn Receipt.resume(edit self, awaited_id: Str, entry_id: Str, copies: Int, ro
   claim @details == old @details and @upload == old @upload
 
   // Only a link whose entry went missing can change, so a tie is left for a person.
-  claim if awaited_id == entry_id {
-    every link in old @links { link.is_kept_in(@links) }
-  }
-
+  claim every link in old @links { link.is_kept_in(@links) }
   claim every link in old @links {
     @links.has(link)
-      or (link.is_missing(awaited_id, copies) and @links.has(Link { entry_id, cents: link.cents }))
+      or (link.is_missing(entry_id, copies) and @links.has(Link { entry_id, cents: link.cents }))
   }
 
   if @is_confirmed_for(entry_id) { return 0 }
-  at = @links.find_where(link => link.is_missing(awaited_id, copies) and link.cents <= room)
-    else return 0
+  at = @find_missing(entry_id, copies, room) else return 0
+  @confirm_waiting(at, entry_id)
+}
+
+// Returns the position of its first link that's missing this entry, and fits in `room` cents.
+pub fn Receipt.find_missing(self, entry_id: Str, copies: Int, room: Int) -> Size? {
+  @links.find_where(link => link.is_missing(entry_id, copies) and link.cents <= room)
+}
+
+// Confirms the link at this position for the entry, and returns its cents.
+pub fn Receipt.confirm_waiting(edit self, at: Size, entry_id: Str) -> Int {
+  require at < @links.size and @links[at].is_waiting()
+
   @links[at] = Link { entry_id, cents: @links[at].cents }
   @links[at].cents
 }

@@ -9,8 +9,8 @@ test "of two links that wait for the same entry, one that fits is restored, and 
     receipt.follow(Map.of_pairs([("e", Departure { entry, fate: :unclear(:missing) })]))
   }
 
-  expect receipt.resume("e", "e", copies: 1, room: 1) == 0
-  expect receipt.resume("e", "e", copies: 1, room: 2) == 2
-  expect receipt.resume("e", "e", copies: 1, room: 7) == 0
+  expect receipt.resume("e", copies: 1, room: 1) == 0
+  expect receipt.resume("e", copies: 1, room: 2) == 2
+  expect receipt.resume("e", copies: 1, room: 7) == 0
   expect receipt.links.map(link => link.is_waiting()) == [true, false]
 }

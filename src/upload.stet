@@ -1,4 +1,5 @@
-// Replaces the ledger, and brings the links and the waivers up to date with it.
+// Replaces the ledger, and brings the links and the waivers up to date with it. On data that
+// today's program saved, each call to old_ids does nothing.
 import server/saved_state { Tx }
 import ./books
 import ./declarations { Declarations }
@@ -10,10 +11,12 @@ import ./waivers
 
 // An upload's changes, which are worked out before it holds up other writers.
 pub type Plan {
-  renaming: Renaming?,
   revision: Revision,
-  returns: List<Return>,
   declared: Declarations,
+
+  // These are none and empty unless the saved data has old ids.
+  renaming: Renaming?,
+  returns: List<Return>,
 }
 
 pub fn plan_for(state: State, text: Str, latest: Ledger) -> Plan {
@@ -24,7 +27,7 @@ pub fn plan_for(state: State, text: Str, latest: Ledger) -> Plan {
   }
 
   returns = old_ids.returns_in(text, changes.written, state)
-  Plan { renaming, revision: changes, returns, declared: latest.declared }
+  Plan { revision: changes, declared: latest.declared, renaming, returns }
 }
 
 // `plan` has to have been made for the ledger that's stored.
@@ -38,10 +41,11 @@ pub inline fn carry_out(edit state: State, text: Str, plan: Plan, edit tx: Tx) {
 
   // This moves the links, saves the entries, and restores the links whose entries are back.
   books.replace_ledger(edit state, text, plan.revision)
-  books.resume_old_links(edit state, plan.returns)
+  old_ids.resume_links(edit state, plan.returns)
 
   // Receipts come first, so waivers shrink or are restored only once every link is in place.
-  waivers.resume(edit state, plan.revision.written, plan.returns)
+  waivers.resume(edit state, plan.revision.written)
+  old_ids.resume_waivers(edit state, plan.returns)
 
   // These are saved under the new ledger's version.
   state.declarations.clear()

@@ -5,7 +5,6 @@ import ./exemption { Note }
 import ./ledger { Entries }
 import ./link { Link, Share }
 import ./money { Cents }
-import ./old_ids { Return }
 import ./revision { Revision }
 import ./state { State }
 import ./waiver { Waiver }
@@ -19,7 +18,7 @@ pub spec fn added_cents(before: State, after: State) -> Int? {
   after.waivers.sum_change(before.waivers, waiver.cents_of)
 }
 
-spec fn adds_no_cents(before: State, after: State) -> Bool {
+pub spec fn adds_no_cents(before: State, after: State) -> Bool {
   added_cents(before, after) is some(cents) and cents <= 0
 }
 
@@ -91,34 +90,33 @@ fn add_parts(edit state: State, id: Str, parts: [Link], note: Note, edit tx: Tx)
 
 // Waivers give way to the links that were restored, and then the ones that were missing their
 // entries are restored too.
-pub fn resume(edit state: State, written: Entries, returns: [Return]) {
+pub fn resume(edit state: State, written: Entries) {
   claim changes_only_waivers(old state, state) and adds_no_cents(old state, state)
 
   for id, entry in written {
     give_way(edit state, id)
-    resume_to(edit state, id, id, entry.copies)
-  }
-
-  // Each takes the copy with the least room that's enough, which leaves the most for the others.
-  for Return { entry_ids, missed } in returns {
-    ids = entry_ids.sorted_by(id => -state.supported_cents(id))
-    for was in missed {
-      for id in ids { resume_to(edit state, was.id, id, was.copies) }
-    }
+    restore_one(edit state, missing(state, id, entry.copies), id)
   }
 }
 
-// Confirms the oldest waiver that went missing under `awaited_id` and fits this entry.
-fn resume_to(edit state: State, awaited_id: Str, entry_id: Str, copies: Int) {
+// Returns the ids of the waivers that wait only because this entry went missing, oldest first.
+pub fn missing(state: State, entry_id: Str, copies: Int) -> List<Text> {
+  state.waivers.all_with_key(it => it.awaited, entry_id).keys().filter(id => {
+    state.waivers.read(id, waiver => waiver.link.is_missing(entry_id, copies))
+      else panic("the index has just given this id")
+  })
+}
+
+// Confirms the first of these waivers that fits the entry, unless that has one already.
+pub fn restore_one(edit state: State, ids: [Text], entry_id: Str) {
   claim changes_only_waivers(old state, state) and adds_no_cents(old state, state)
 
-  ids = state.waivers.all_with_key(it => it.awaited, awaited_id).keys()
   if ids.is_empty() or state.waiver_on(entry_id) is not none { return }
   entry = state.entries.get(entry_id) else panic("the upload wrote this entry")
   room = entry.cents - state.supported_cents(entry_id)
   for id in ids {
-    Waiver { link, note } = state.waivers.get(id) else panic("the index has just given this id")
-    if link.is_missing(awaited_id, copies) and link.cents <= room {
+    Waiver { link, note } = state.waivers.get(id) else panic("these are waivers' ids")
+    if link.cents <= room {
       return state.waivers.put(id, Waiver { link: Link { entry_id, cents: link.cents }, note })
     }
   }
