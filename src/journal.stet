@@ -99,8 +99,7 @@ pub fn expenses_of(entry: Entry, declared: Declarations) -> List<Expense> {
 
 // A standard spelling has no decimal comma, so this needs no declarations. The currency is in NFC.
 fn saved_cost(posting: Posting) -> Amount? {
-  line = PostingLine { number: 0, posting, has_balance: false, notes: [] }
-  amount = cost(line, Declarations {}) catch _ { return none }
+  amount = cost_of(posting.amount, Declarations {}) catch _ { return none }
   Amount { currency: unicode.nfc(amount.currency), cents: amount.cents }
 }
 
@@ -177,6 +176,18 @@ fn first_word(text: Str) -> (Str, Str) {
   (text[..end], text[end..].trim())
 }
 
+// A tab or two spaces ends an account, so its name may have single spaces. Returns the text before
+// the first such gap, and the text after it.
+fn cut_at_gap(text: Str) -> (Str, Str) {
+  for at, byte in text.bytes {
+    if byte == '\t' or (byte == ' ' and text.get(at + 1) is some(' ' | '\t')) {
+      return (text[..at], text[text.skip(at, blanks)..])
+    }
+  }
+
+  (text, "")
+}
+
 // Clearing an entry or a posting isn't an edit, so its mark is dropped.
 fn without_status(text: Str) -> Str {
   (text.strip_prefix("*") else text.strip_prefix("!") else text).trim()
@@ -197,14 +208,19 @@ fn tidy(text: Str) -> Text { text.words().list().join(" ") }
 // Only `read` checks this, since a ledger that was saved may have such a line.
 fn check_not_joined(block: Block) {
   for line in block.body {
-    for phrase in line.text.cut(';').0.replace("\t", "  ").split_text("  ") {
-      // A date is followed by one space and a payee, or first by an equals sign and a second date.
-      (words, last_word) = phrase.trim().cut_last(' ')
-      if last_word is not none and words.split_in(date_ends).any(word => runs_into_date(word)) {
-        fail Invalid { line: line.number, problem: :joined_entry }
-      }
+    var rest = line.text.cut(';').0
+    while not rest.is_empty() {
+      (phrase, after) = cut_at_gap(rest)
+      if has_header(phrase) { fail Invalid { line: line.number, problem: :joined_entry } }
+      rest = after
     }
   }
+}
+
+// A date is followed by one space and a payee, or first by an equals sign and a second date.
+fn has_header(phrase: Str) -> Bool {
+  (words, last_word) = phrase.trim().cut_last(' ')
+  last_word is not none and words.split_in(date_ends).any(word => runs_into_date(word))
 }
 
 const date_ends = ascii_set(" =")
@@ -251,9 +267,7 @@ fn argument_of(keyword: Str, line: Line) -> Text? {
   if word == keyword and not argument.is_empty() { argument } else { none }
 }
 
-fn account_of(header: Line) -> Text? {
-  (try argument_of("account", header)).replace("\t", "  ").cut_text("  ").0
-}
+fn account_of(header: Line) -> Text? { cut_at_gap(try argument_of("account", header)).0 }
 
 // A comment may hold any character, so one that can't be seen counts as a space.
 fn is_tagged_expense(line: Line) -> Bool {
@@ -363,10 +377,10 @@ fn read_postings(body: [Line], edit entry_notes: List<Text>) -> List<PostingLine
 // Posting, since it changes when entries are reordered.
 fn read_posting(line: Line) -> PostingLine {
   var notes = List<Text>()
-  text = without_status(cut_note(line.text, ";", edit notes)).replace("\t", "  ")
-  (account, rest) = text.cut_text("  ")
+  text = without_status(cut_note(line.text, ";", edit notes))
+  (account, rest) = cut_at_gap(text)
   check_visible(account, line)
-  (amount, balance) = (rest else "").cut('=')
+  (amount, balance) = rest.cut('=')
   posting = Posting { account, amount: tidy(amount) }
   PostingLine { number: line.number, posting, has_balance: balance is not none, notes }
 }
@@ -407,10 +421,10 @@ fn amount_spent(lines: [PostingLine], declared: Declarations) -> Amount? {
 
 fn add_up(lines: [PostingLine], declared: Declarations) -> Amount? {
   first = try lines.first()
-  currency = cost(first, declared).currency
+  currency = cost_on(first, declared).currency
   var cents = 0
   for line in lines {
-    amount = cost(line, declared)
+    amount = cost_on(line, declared)
     if amount.currency != currency {
       fail Invalid { line: line.number, problem: :second_currency }
     }
@@ -425,17 +439,20 @@ fn add_up(lines: [PostingLine], declared: Declarations) -> Amount? {
   Amount { currency, cents }
 }
 
-// A posting such as "20 EUR @@ $22" counts as its cost, which takes the sign of the quantity.
-fn cost(line: PostingLine, declared: Declarations) -> Amount {
-  if has_unclear_sign(line.posting.amount) {
-    fail Invalid { line: line.number, problem: :bad_amount }
+fn cost_on(line: PostingLine, declared: Declarations) -> Amount {
+  cost_of(line.posting.amount, declared) catch problem {
+    fail Invalid { line: line.number, problem }
   }
+}
 
-  (quantity, price) = line.posting.amount.cut_text("@@")
+// An amount such as "20 EUR @@ $22" counts as its cost, which takes the sign of the quantity.
+fn cost_of(written: Str, declared: Declarations) -> Amount {
+  if has_unclear_sign(written) { fail Problem.bad_amount }
+  (quantity, price) = written.cut_text("@@")
   needed = (price else quantity).trim()
-  amount = money.read_amount(needed) else fail Invalid { line: line.number, problem: :bad_amount }
+  amount = money.read_amount(needed) else fail Problem.bad_amount
   if needed.has(',') and declared.comma_currencies.has(amount.currency) {
-    fail Invalid { line: line.number, problem: :decimal_comma }
+    fail Problem.decimal_comma
   }
 
   if price is none or not is_negative(quantity) { return amount }
