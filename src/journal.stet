@@ -40,13 +40,19 @@ pub fn read(text: Str) -> Ledger {
   for template in blocks.templates { check_not_joined(template) }
   for block in blocks.entries {
     check_not_joined(block)
-    (entry, spent_in) = read_entry(block, declared, edit non_spending) else continue
-    if currency is some(earlier) and earlier != spent_in {
+    var draft = read_draft(block, declared)
+    if not draft.spends() {
+      non_spending.add((draft.date.day_number(), draft.payee))
+      continue
+    }
+
+    if currency is some(earlier) and earlier != draft.spent.currency {
       fail Invalid { line: block.header.number, problem: :second_currency }
     }
 
-    currency = spent_in
-    entries.push(entry)
+    currency = draft.spent.currency
+    draft.respell(declared)
+    entries.push(draft.into_entry())
   }
 
   Ledger { entries: ledger.identify(entries), non_spending, declared }
@@ -62,15 +68,24 @@ pub fn read_both_ways(text: Str) -> List<BothWays> {
   blocks = blocks_of(text) catch _ { return [] }
   undeclared = Declarations {}
   declared = read_directives(blocks.directives) catch _ { Declarations {} }
-  var ignored = NonSpending()
-  blocks.entries.map(block => {
-    was = read_entry(block, undeclared, edit ignored, as_written: true) catch _ { none }
-    now = read_entry(block, declared, edit ignored) catch _ {
-      read_entry(block, undeclared, edit ignored) catch _ { none }
-    }
-
-    BothWays { was: was?.0, now: now?.0 }
+  blocks.entries.map(block => BothWays {
+    was: read_as_before(block) catch _ { none },
+    now: read_as_today(block, declared) catch _ {
+      read_as_today(block, undeclared) catch _ { none }
+    },
   })
+}
+
+fn read_as_before(block: Block) -> Entry? {
+  draft = read_draft(block, Declarations {})
+  if draft.spends() { draft.into_entry() } else { none }
+}
+
+fn read_as_today(block: Block, declared: Declarations) -> Entry? {
+  var draft = read_draft(block, declared)
+  if not draft.spends() { return none }
+  draft.respell(declared)
+  draft.into_entry()
 }
 
 // This refuses nothing either. It's for a ledger that was saved.
@@ -302,35 +317,44 @@ fn check_directive(directive: Block, declared: Declarations) {
 
 data PostingLine { number: Int, posting: Posting, has_balance: Bool, notes: List<Text> }
 
-// Returns the entry and its currency. If it spent nothing, it's added to `non_spending` instead.
-fn read_entry(
-  block: Block,
-  declared: Declarations,
-  edit non_spending: NonSpending,
-  as_written: Bool = false,
-) -> (Entry, Text)? {
-  line = block.header.number
+// An entry with its amounts as they were written. It may have spent nothing, or less.
+data Draft {
+  date: time.Date,
+  payee: Text,
+  notes: List<Text>,
+  lines: List<PostingLine>,
+  spent: Amount,
+}
+
+fn read_draft(block: Block, declared: Declarations) -> Draft {
   var notes = List<Text>()
   (date, payee) = read_header(block.header, edit notes)
-  var lines = read_postings(block.body, edit notes)
+  lines = read_postings(block.body, edit notes)
   spent = amount_spent(lines, declared) else Amount { currency: "", cents: 0 }
-  if spent.cents <= 0 {
-    non_spending.add((date.day_number(), payee))
-    return none
+  if spent.cents > 0 and payee.size > max_payee_bytes {
+    fail Invalid { line: block.header.number, problem: :long_payee }
   }
 
-  if payee.size > max_payee_bytes { fail Invalid { line, problem: :long_payee } }
-  if not as_written {
-    for edit it in lines {
-      it.posting.amount = spelling.standard(it.posting.amount, declared)
-    }
+  Draft { date, payee, notes, lines, spent }
+}
+
+fn Draft.spends(self) -> Bool { @spent.cents > 0 }
+
+// Gives each amount its standard spelling.
+fn Draft.respell(edit self, declared: Declarations) {
+  for edit line in @lines {
+    line.posting.amount = spelling.standard(line.posting.amount, declared)
   }
+}
+
+fn Draft.into_entry(take self) -> Entry {
+  require @spends()
 
   // Notes are sorted along with their postings, or swapping two postings would be an edit.
-  sorted = lines.sorted_by(it => (it.posting.account[..], it.posting.amount[..], it.notes[..]))
+  sorted = @lines.sorted_by(it => (it.posting.account[..], it.posting.amount[..], it.notes[..]))
   postings = sorted.map(it => it.posting)
-  notes += sorted.flat_map(it => it.notes)
-  (Entry { date, payee, cents: spent.cents, postings, notes }, spent.currency)
+  @notes += sorted.flat_map(it => it.notes)
+  Entry { date: @date, payee: @payee, cents: @spent.cents, postings, notes: @notes }
 }
 
 // The header is `DATE[=DATE] [*] [(CODE)] PAYEE [| NOTE] [; NOTE]`.
