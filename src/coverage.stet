@@ -4,6 +4,7 @@ import ./declarations { Declarations }
 import ./exemption { Exemption }
 import ./finder { Finder }
 import ./journal { Expense }
+import ./journal/drafts { max_payee_bytes }
 import ./ledger { Entry }
 import ./name
 
@@ -33,7 +34,7 @@ pub fn Policy.new(take exemptions: List<Exemption>, read_declared: fn() -> Decla
 // Folding at most triples a payee's size. A longer phrase can't be found, so it's left out.
 fn phrase_of(exemption: Exemption) -> Text {
   phrase = folded(exemption.payee else "")
-  if phrase.size > 3 * journal.max_payee_bytes { "" } else { phrase }
+  if phrase.size > 3 * max_payee_bytes { "" } else { phrase }
 }
 
 // Gives the same text for payees that differ only in case, in how their accents are stored, in the

@@ -1,4 +1,5 @@
 import random
+import ./journal/problems { Problem }
 import ./journal_model
 import ./journal_writer
 
