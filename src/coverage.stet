@@ -2,8 +2,8 @@
 import unicode
 import ./declarations { Declarations }
 import ./exemption { Exemption }
+import ./expenses { Expense, expenses_of }
 import ./finder { Finder }
-import ./journal { Expense }
 import ./journal/drafts { max_payee_bytes }
 import ./ledger { Entry }
 import ./name
@@ -91,7 +91,7 @@ pub fn Policy.notes_of(self, coverage: Coverage) -> List<Text> {
 
 // Returns them with their accounts in NFC, and sorted by those.
 fn expenses_by_account(entry: Entry, declared: Declarations) -> List<Expense> {
-  var expenses = journal.expenses_of(entry, declared)
+  var expenses = expenses_of(entry, declared)
   for edit expense in expenses { expense.account = unicode.nfc(expense.account) }
   expenses.sort_by(it => it.account[..])
   expenses

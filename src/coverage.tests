@@ -1,4 +1,5 @@
 import random
+import ./journal
 import ./journal_writer
 
 fn coverage_in(text: Str, exemptions: [Exemption], supported: Int = 0) -> Coverage {

@@ -133,11 +133,10 @@ test is_joined {
   "; ref A2027-02-01 paid"                  => false
 }
 
-test "a joined ledger that was saved still gives its entries and declarations" {
+test "a joined ledger that was saved still gives its declarations" {
   text = "account Aus  ; type: X\n2027-01-05 A\n Aus  $1\n Cash  $-12027-02-01 B\n Aus  $2\n"
   expect refusal(text) == (4, :joined_entry)
   expect declarations_in(text).is_expense("Aus")
-  expect read_both_ways(text).map(it => it.now?.cents) == [300]
 }
 
 test "a space before a tag's colon doesn't hide a declared account's spending" {
@@ -405,35 +404,5 @@ test "no entry is lost by running into the posting above it" (
     if not is_header or not is_posting_with_plain_end(lines[at - 1]) { continue }
     joined = lines[at - 1].trim_end() + lines[at].words().list().join(" ")
     expect refusal((lines[..at - 1] + [joined] + lines[at + 1..]).join("\n"))?.0 == at
-  }
-}
-
-// ## What each posting spent
-
-fn expenses_in(text: Str) -> List<(Text, Int?)> {
-  expenses_of(read_entries(text).values()[0], declarations_in(text))
-    .map(it => (it.account, it.cents))
-}
-
-test "a saved entry still says what each of its postings spent" (
-  drawn: journal_writer.Drawn,
-  seed: u32,
-) {
-  var rng = random.new(seed)
-  text = journal_writer.write([drawn], edit rng)
-  if read_entries(text).is_empty() { return }
-  (found, written) = (expenses_in(text), journal_writer.expenses_of(drawn))
-  expect found.size == written.size
-  expect written.all(one => found.count(it => it == one) == written.count(it => it == one))
-}
-
-test "an amount that wasn't needed counts only if it can be read, in the entry's currency" {
-  text = "2027-01-05 Acme\n  Expenses:Food  AMOUNT\n  Expenses:Home\n  Assets:Bank  $-100\n"
-  for amount in ["$20", "$20.000", "18 EUR @@ $20"] {
-    expect expenses_in(text.replace("AMOUNT", amount))[0].1 == 2000
-  }
-
-  for amount in ["20 EUR", "2 KG @ $10", "$20.001", "($10 * 2)", "= $20"] {
-    expect expenses_in(text.replace("AMOUNT", amount))[0].1 is none
   }
 }

@@ -8,7 +8,10 @@ import error
 import json
 import sha256
 import ./books { keeps_receipts }
-import ./journal
+import ./declarations { Declarations }
+import ./journal/blocks { Block, blocks_of }
+import ./journal/directives { read_directives }
+import ./journal/drafts { read_draft }
 import ./ledger { Entries, Entry }
 import ./link { Departure, Link, Share, Wait }
 import ./receipt { Receipt }
@@ -38,7 +41,7 @@ data Pair { was: Id?, id: Text, entry: Entry }
 
 // Returns each entry that spends something, with the id that it would have had.
 fn pairs_in(text: Str) -> List<Pair> {
-  readings = journal.read_both_ways(text)
+  readings = read_both_ways(text)
   old_ids = numbered(readings.map(it => it.was.map(entry => old_fingerprint_of(entry))))
   new_ids = numbered(readings.map(it => it.now.map(entry => ledger.fingerprint_of(entry))))
   var pairs = List<Pair>()
@@ -63,4 +66,36 @@ fn numbered(fingerprints: [Text?]) -> List<Id?> {
     seen.increment(fingerprint)
     Id { id: "{fingerprint}-{seen[fingerprint]}", copies: copies[fingerprint] }
   })
+}
+
+// ## Reading a ledger as the old program did
+
+// An entry as it was read when the old ids were made, and as it's read now. Each is none if
+// it spent nothing.
+data BothWays { was: Entry?, now: Entry? }
+
+// This refuses nothing, since a ledger that was saved may not be accepted today. If the
+// declarations get an entry refused, it's read without them.
+fn read_both_ways(text: Str) -> List<BothWays> {
+  blocks = blocks_of(text) catch _ { return [] }
+  undeclared = Declarations {}
+  declared = read_directives(blocks.directives) catch _ { Declarations {} }
+  blocks.entries.map(block => BothWays {
+    was: read_as_before(block) catch _ { none },
+    now: read_as_today(block, declared) catch _ {
+      read_as_today(block, undeclared) catch _ { none }
+    },
+  })
+}
+
+fn read_as_before(block: Block) -> Entry? {
+  draft = read_draft(block, Declarations {})
+  if draft.spends() { draft.into_entry() } else { none }
+}
+
+fn read_as_today(block: Block, declared: Declarations) -> Entry? {
+  var draft = read_draft(block, declared)
+  if not draft.spends() { return none }
+  draft.respell(declared)
+  draft.into_entry()
 }

@@ -5,6 +5,7 @@ import ./books
 import ./excuses
 import ./exemption { Exemption }
 import ./fixtures { bookkeepers_tx, day, put_linked_receipt, upload_text }
+import ./journal
 import ./ledger { Ledger, Posting }
 import ./link { Link, Share }
 import ./upload
@@ -150,6 +151,11 @@ test "links survive the mending of a saved ledger that's now refused" {
   var state = saved_before([purchase, purchase], slip)
   upload_text(edit state, text_of([purchase, purchase]))
   expect has_every_link(state)
+}
+
+test "a joined ledger that was saved still gives its entries" {
+  text = "account Aus  ; type: X\n2027-01-05 A\n Aus  $1\n Cash  $-12027-02-01 B\n Aus  $2\n"
+  expect read_both_ways(text).map(it => it.now?.cents) == [300]
 }
 
 test "a link that's added during the first upload gets it refused, if it no longer fits" {
