@@ -2,10 +2,12 @@
 import json { Json }
 import time
 import ./books { links_of }
+import ./exact { ChargeIndex, PurchaseIndex }
 import ./link { Link, Share }
+import ./matching { Purchase }
 import ./money { Cents }
 import ./name { Name }
-import ./proposals
+import ./proposals { awaited_by, charge_of, purchase_of }
 import ./receipt { Receipt }
 import ./state { State }
 
@@ -54,7 +56,7 @@ spec fn keeps_uploads(before: State, after: State) -> Bool {
 // Returns the matches in the order of their receipts.
 fn matches_for(state: State, receipts: [(Text, Receipt)]) -> List<Match> {
   var matches = List<Match>()
-  shares = proposals.only_exact(state, receipts.map(((_, receipt)) => receipt))
+  shares = only_exact(state, receipts.map(((_, receipt)) => receipt))
   for at, (receipt_id, receipt) in receipts {
     if receipt.links.size >= books.max_links { continue }
     Share { entry_id, cents } = shares[at] else continue
@@ -65,11 +67,81 @@ fn matches_for(state: State, receipts: [(Text, Receipt)]) -> List<Match> {
 
   // An exact match takes all that's left of its entry, so if another receipt could have that, a
   // person has to choose. The period has no say in this.
-  contested = proposals.contested(state, Set.of(matches.map(it => it.entry_id)))
+  contested = contested_among(state, Set.of(matches.map(it => it.entry_id)))
   matches.filter(it => not contested.has(it.entry_id))
 }
 
 // Nobody looks at these links, so the names have to agree as they do when an upload moves one.
 fn is_one_merchant(merchant: Str, payee: Str) -> Bool {
   payee == merchant or Name(payee).is_respelling_of(Name(merchant))
+}
+
+// ## Finding exact matches
+
+// Returns the link of each receipt's `exact` proposal, if it has just one. They have to be unused.
+fn only_exact(state: State, receipts: [Receipt]) -> List<Share?> {
+  purchases = PurchaseIndex(receipts.map(it => purchase_of(it) else panic("the receipt is unused")))
+  var found = List.filled(receipts.size, List<Share>())
+  for row in state.entries.all() {
+    entry_id = row.key()
+    charge = charge_of(state, entry_id, row.value()) else continue
+    purchases.each_match(charge, at => {
+      // Two are enough to leave it.
+      if found[at].size < 2 and not receipts[at].is_confirmed_for(entry_id) {
+        found[at].push(Share { entry_id, cents: charge.unsupported_cents })
+      }
+    })
+  }
+
+  found.map(shares => if shares is [only] { some(only) } else { none })
+}
+
+// Returns those of these entries that are an `exact` match for more than one of all the receipts,
+// by its unassigned cents or by a link that waits. Receipts have to leave some of each entry.
+fn contested_among(state: State, entry_ids: Set<Text>) -> Set<Text> {
+  ids = entry_ids.keys()
+  charges = ChargeIndex(ids.map(id => {
+    charge_of(state, id, state.entries.get(id) else panic("the entry is in the ledger"))
+      else panic("some of the entry is left")
+  }))
+
+  var claimants = List.filled(ids.size, Claimants {})
+  for row in state.receipts.all_by(it => it.unused) {
+    (receipt_id, receipt) = (row.key(), row.value())
+    charges.each_match(purchase_of(receipt) else continue, at => {
+      if not receipt.is_confirmed_for(ids[at]) { claimants[at].add(receipt_id) }
+    })
+  }
+
+  for purchase, waiting in waiting_purchases(state) {
+    charges.each_match(purchase, at => {
+      for receipt_id in waiting.ids { claimants[at].add(receipt_id) }
+    })
+  }
+
+  var found = Set<Text>()
+  for at, id in ids {
+    if claimants[at].ids.size > 1 { found.add(id) }
+  }
+
+  found
+}
+
+// The first two receipts that want something, which is enough to tell that it's contested.
+data Claimants { ids: List<Text> = [] }
+
+fn Claimants.add(edit self, receipt_id: Str) {
+  if @ids.size < 2 and not @ids.has(receipt_id) { @ids.push(receipt_id) }
+}
+
+// Many links may wait for one entry, and its payee may be long, so each purchase is listed once.
+fn waiting_purchases(state: State) -> Map<Purchase, Claimants> {
+  var found = Map<Purchase, Claimants>()
+  for row in state.receipts.all_by(it => it.undecided) {
+    for link in row.value().links {
+      found.get_or_insert(awaited_by(link) else continue, Claimants {}).add(row.key())
+    }
+  }
+
+  found
 }

@@ -7,7 +7,6 @@ import ./household {
   post_links, put_ledger, spent, waiver_body, with_server,
 }
 import ./ledger { Entry }
-import ./matching { Purchase }
 import ./revision
 import ./waivers
 
