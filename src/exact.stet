@@ -59,6 +59,7 @@ fn Index.each_between(self, first: SortKey, last: SortKey, name: Str, visit: fn(
   if start == end { return }
 
   for i, resembles in @directory.resembling(Name(name), start, end) {
+    // A name with no words, such as "76", matches only by its text.
     if resembles or @names[start + i] == name { visit(@positions[start + i]) }
   }
 }

@@ -38,6 +38,8 @@ pub fn propose(purchase: Purchase, charges: [Charge]) -> List<Proposal> {
   for charge in charges.sorted_by(it => (days_from(purchase, it).abs(), it.entry_id[..])) {
     days = days_from(purchase, charge)
     if days < -days_before or days > days_after { continue }
+
+    // A name with no words, such as "76", matches only by its text.
     is_merchant = charge.payee == purchase.merchant or Name(charge.payee).resembles(merchant)
     if kind_of(is_merchant, charge.unsupported_cents == purchase.cents, days <= near_days)
         is some(kind) {

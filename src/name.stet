@@ -83,6 +83,9 @@ pub fn is_accent(c: Char) -> Bool {
 
 fn is_unseen_mark(c: Char) -> Bool { is_mark(c) and unicode.is_default_ignorable(c) }
 
+// A name with no words, such as the filling station "76", neither resembles nor respells any other,
+// or even itself. So callers also test whether the two texts are equal.
+
 // This is enough for a proposal. It overlooks numbers and repeated words.
 pub fn Name.resembles(self, other: Name) -> Bool { @agrees_in_words(other, counts_repeats: false) }
 

@@ -72,6 +72,7 @@ fn matches_for(state: State, receipts: [(Text, Receipt)]) -> List<Match> {
 }
 
 // Nobody looks at these links, so the names have to agree as they do when an upload moves one.
+// A name with no words, such as "76", agrees only by its text.
 fn is_one_merchant(merchant: Str, payee: Str) -> Bool {
   payee == merchant or Name(payee).is_respelling_of(Name(merchant))
 }

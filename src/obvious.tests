@@ -146,6 +146,18 @@ test "a bank's plain spelling of a name is matched, followed and tied as that na
   })
 }
 
+test "a name with no words is matched only by the very same text" with scenarios {
+  (payee, kind, left) = each(("76", "exact", 0), ("#76", "same_amount", 1))
+  with_server(() => {
+    bea = bookkeeper()
+    _ = put_ledger(bea, [spent(day, payee, 3000)])
+    id = add_receipt(bea, "76", 3000)
+
+    expect bea.get("/receipts/{id}/proposals").text_at("proposals.0.kind") == kind
+    expect confirm_all(bea).1 == left
+  })
+}
+
 test "a partly assigned receipt gets a link for the rest" with scenarios {
   with_server(() => {
     bea = bookkeeper()
