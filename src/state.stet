@@ -1,5 +1,5 @@
 // The stored data, and the rules that every change to it has to follow.
-part proofs/state
+part state_rules, proofs/state
 
 import error
 import time
@@ -133,8 +133,9 @@ pub spec fn State.support(self, entry_id: Str) -> Int {
   @receipts.sum(receipt => receipt.cents_for(entry_id))
 }
 
-// Returns the same as `supported_cents`, by reading the links. A proof can't see into an index's
-// total, so changes are decided by this, and the rules then check them by that.
+// Returns the same as `supported_cents`, but more slowly, by reading the links. A proof can't see
+// into an index's total, so this decides whether a link or a new waiver has room, which is proved.
+// Carrying, shrinking and restoring a waiver go by the total, and so do the store's rules.
 pub fn State.count_support(self, entry_id: Str) -> Int {
   claim result == @support(entry_id)
 
@@ -167,109 +168,73 @@ pub State is saved_state.Stored {
   keeps_files = true
 
   // This runs after every change, whichever route made it. If a rule is broken, nothing is saved.
+  // Each rule's function is in state_rules.stet. A `proved require` covers the routes only if it's
+  // written here.
   fn rules(before: State, after: State, edit tx: Tx) {
     // A new table won't compile until it's listed here.
-    State { receipts, entries, ledger_version, ledger_text, declarations, exemptions, waivers } =
-      after
+    State {
+      receipts: _,
+      entries: _,
+      ledger_version: _,
+      ledger_text: _,
+      declarations: _,
+      exemptions: _,
+      waivers: _,
+    } = after
 
-    is_bookkeeper = tx.role == Role.bookkeeper.level
-    is_family = tx.role == Role.family.level
+    var kept = tx.keeps_rule(
+      "only the bookkeeper changes the ledger",
+      may_change_ledger(before, after, tx.role),
+    )
+    proved require kept
 
-    keeps_ledger = ledger_version == before.ledger_version
-      and ledger_text.all_changes(before.ledger_text, (_, _, _) => false)
-      and declarations.all_changes(before.declarations, (_, _, _) => false)
-      and entries.all_changes(before.entries, (_, _, _) => false)
-    kept_ledger =
-      tx.keeps_rule("only the bookkeeper changes the ledger", is_bookkeeper or keeps_ledger)
-    proved require kept_ledger
+    kept = tx.keeps_rule(
+      "only the bookkeeper excuses spending",
+      may_change_excuses(before, after, tx.role),
+    )
+    proved require kept
 
-    keeps_excuses = exemptions.all_changes(before.exemptions, (_, _, _) => false)
-      and waivers.all_changes(before.waivers, (_, _, _) => false)
-    kept_excuses =
-      tx.keeps_rule("only the bookkeeper excuses spending", is_bookkeeper or keeps_excuses)
-    proved require kept_excuses
-
-    only_own_receipts = receipts.all_changes(before.receipts, (_, was, now) => {
-      is_bookkeeper
-        or (is_family and is_own_unlinked(was, tx.user_id) and is_own_unlinked(now, tx.user_id))
-    })
-
-    kept_receipts = tx.keeps_rule(
+    kept = tx.keeps_rule(
       "only the bookkeeper changes links, or someone else's receipt",
-      only_own_receipts,
+      may_change_receipts(before, after, tx.role, tx.user_id),
     )
-    proved require kept_receipts
+    proved require kept
 
-    keeps_receipts = receipts.all_changes(before.receipts, (_, was, now) => {
-      was is some(old_row)
-        and now is some(new_row)
-        and new_row.details == old_row.details
-        and new_row.assigned_cents() == old_row.assigned_cents()
-    })
-
-    kept_cents = tx.keeps_rule(
+    kept = tx.keeps_rule(
       "a new ledger loses no receipt and no assigned cent",
-      ledger_version == before.ledger_version or keeps_receipts,
+      new_ledger_loses_nothing(before, after),
     )
-    proved require kept_cents
+    proved require kept
 
-    kept_waivers = tx.keeps_rule(
+    kept = tx.keeps_rule(
       "a new ledger adds no cents to the waivers",
-      ledger_version == before.ledger_version
-        or waivers.total_change(before.waivers, waiver.cents_of) <= 0,
+      new_ledger_waives_no_more(before, after),
     )
-    proved require kept_waivers
+    proved require kept
 
-    // This can be broken from either side: by a new link, or by a change to an entry.
-    links_fit = receipts.all_changes(before.receipts, (_, _, now) => {
-      receipt = now else return true
-      receipt.links.all(link => covers_its_links(after, link.entry_id))
-    }) and entries.all_changes(before.entries, (id, _, _) => covers_its_links(after, id))
-
-    tx.guard_rule("confirmed links are to entries that spent at least as much", links_fit)
+    tx.guard_rule(
+      "confirmed links are to entries that spent at least as much",
+      links_fit(before, after),
+    )
 
     // No route but the upload can break that. The upload is left to the claim on
     // `books.replace_ledger`, since this proof can't see that its revision is of these entries.
     if not tx.skips_proof {
-      proved require if ledger_version == before.ledger_version and before.has_fitting_links() {
+      proved require if after.ledger_version == before.ledger_version
+          and before.has_fitting_links() {
         after.has_fitting_links()
       }
     }
 
-    waivers_fit = waivers.all_changes(before.waivers, (_, _, now) => {
-      covers_its_waiver(after, (now else return true).link.entry_id)
-    })
-      and receipts.all_changes(before.receipts, (_, _, now) => {
-        (now else return true).links.all(link => covers_its_waiver(after, link.entry_id))
-      })
-      and entries.all_changes(before.entries, (id, _, _) => covers_its_waiver(after, id))
-
-    tx.guard_rule("a confirmed waiver is for no more than its entry's receipts leave", waivers_fit)
-
-    uploads_are_fixed = receipts.all_changes(before.receipts, (_, was, now) => match (was, now) {
-      (some(old_row), some(new_row)) => old_row.upload == new_row.upload
-      (none, some(new_row)) => new_row.upload.member_id == tx.user_id
-      (_, none) => true
-    })
-
-    kept_uploads = tx.keeps_rule(
-      "a receipt keeps the file and the uploader that it came with",
-      uploads_are_fixed,
+    tx.guard_rule(
+      "a confirmed waiver is for no more than its entry's receipts leave",
+      waivers_fit(before, after),
     )
-    proved require kept_uploads
+
+    kept = tx.keeps_rule(
+      "a receipt keeps the file and the uploader that it came with",
+      keeps_files_and_uploaders(before, after, tx.user_id),
+    )
+    proved require kept
   }
-}
-
-fn is_own_unlinked(row: Receipt?, member_id: Str) -> Bool {
-  receipt = row else return true
-  receipt.upload.member_id == member_id and receipt.links.is_empty()
-}
-
-fn covers_its_links(state: State, entry_id: Str) -> Bool {
-  state.supported_cents(entry_id) <= (state.entries.get(entry_id)?.cents else 0)
-}
-
-fn covers_its_waiver(state: State, entry_id: Str) -> Bool {
-  (_, waiver) = state.waiver_on(entry_id) else return true
-  state.supported_cents(entry_id) + waiver.link.cents <= (state.entries.get(entry_id)?.cents else 0)
 }
