@@ -4,9 +4,10 @@ import ./declarations { Declarations }
 import ./exemption { Exemption }
 import ./expenses { Expense, expenses_of }
 import ./finder { Finder }
+import ./folding
 import ./journal/drafts { max_payee_bytes }
 import ./ledger { Entry }
-import ./name
+import ./letters { continues_letter }
 
 // All of the exemptions, ready to be tried on many entries. `payees` has a phrase for each, and
 // `accounts` has each one's account in NFC.
@@ -33,30 +34,8 @@ pub fn Policy.new(take exemptions: List<Exemption>, read_declared: fn() -> Decla
 
 // Folding at most triples a payee's size. A longer phrase can't be found, so it's left out.
 fn phrase_of(exemption: Exemption) -> Text {
-  phrase = folded(exemption.payee else "")
+  phrase = folding.for_exemption(exemption.payee else "")
   if phrase.size > 3 * max_payee_bytes { "" } else { phrase }
-}
-
-// Gives the same text for payees that differ only in case, in how their accents are stored, in the
-// length of a run of spaces, or in the dot of an i. A space at either end still counts.
-fn folded(payee: Str) -> Text {
-  var text = "", letter: Char? = none  // the last character that wasn't an accent
-  for c in unicode.fold_full(unicode.nfd(payee)).chars {
-    plain: Char = if c.is_space() { ' ' } else if c == 'ı' { 'i' } else { c }
-    if (plain == ' ' and text.ends_with(" ")) or (letter == 'i' and plain == dot_above) { continue }
-    if not name.is_accent(plain) { letter = plain }
-    text.push_char(plain)
-  }
-
-  unicode.nfc(text)
-}
-
-const dot_above: Char = '\u{307}'
-
-// Some accents stay apart from their letters even in NFC, as does the dot under a consonant in
-// scripts such as Devanagari. A phrase that stops short of one has another letter.
-fn continues_letter(c: Char) -> Bool {
-  name.is_accent(c) or c is '\u{93c}' | '\u{9bc}' | '\u{a3c}' | '\u{b3c}'
 }
 
 // `applied` has the positions of the exemptions that apply. With refunds among the postings,
@@ -66,7 +45,7 @@ pub data Coverage { applied: List<Size> = [], cents: Int = 0 }
 // `supported` is the sum of the entry's confirmed links.
 pub fn Policy.coverage_of(self, entry: Entry, supported: Int) -> Coverage {
   if @exemptions.is_empty() { return Coverage {} }
-  has_payee = @payees.find_in(folded(entry.payee), next => continues_letter(next))
+  has_payee = @payees.find_in(folding.for_exemption(entry.payee), next => continues_letter(next))
   expenses = expenses_by_account(entry, @declared)
   var applied = List<Size>(), is_covered = List.filled(expenses.size, false), is_whole = false
   for at, exemption in @exemptions {

@@ -55,7 +55,8 @@ test "a payee's last space counts, and a vowel sign or an emoji's style isn't an
 test "folding at most triples the size of any character" {
   for code in 0..0x30000 {
     text = "{Char.of(u32(code)) else continue}"
-    expect max(folded(text).size, unicode.nfd(folded(text)).size) <= 3 * text.size
+    folded = folding.for_exemption(text)
+    expect max(folded.size, unicode.nfd(folded).size) <= 3 * text.size
   }
 }
 
@@ -121,7 +122,7 @@ test "any accounts cover just what was written as spent in them" (
 
 // Each row has the ways to write one letter, and no two rows read alike. Some accents have no
 // single character with their letter. The first row is the space.
-const letters: List<List<Text>> = [
+const alphabet: List<List<Text>> = [
   [" ", "  ", "\t", " \u{a0}"],
   ["e", "E"],
   ["\u{e9}", "e\u{301}", "\u{c9}", "E\u{341}"],
@@ -144,11 +145,11 @@ const letters: List<List<Text>> = [
   ["\u{fb2a}", "ש\u{5c1}"],
 ]
 
-// Returns rows of `letters`, from a few that are next to each other. No space follows a space.
+// Returns rows of `alphabet`, from a few that are next to each other. No space follows a space.
 fn random_rows(count: Int, first: Int, edit rng: random.Rng) -> List<u8> {
   var rows = List<u8>()
   while rows.size < count {
-    row = u8(if rng.below(5) == 0 { 0 } else { (first + rng.below(3)) % letters.size })
+    row = u8(if rng.below(5) == 0 { 0 } else { (first + rng.below(3)) % alphabet.size })
     if row != 0 or rows.last() != 0 { rows.push(row) }
   }
 
@@ -156,12 +157,12 @@ fn random_rows(count: Int, first: Int, edit rng: random.Rng) -> List<u8> {
 }
 
 fn written(rows: [u8], edit rng: random.Rng) -> Text {
-  rows.map(row => letters[row][rng.below(letters[row].size)]).join("")
+  rows.map(row => alphabet[row][rng.below(alphabet[row].size)]).join("")
 }
 
 test "a payee is found just if its letters are there, however either side is written" (seed: u32) {
   var rng = random.new(seed)
-  for first in 0..letters.size {
+  for first in 0..alphabet.size {
     (payee, phrase) =
       (random_rows(6, first, edit rng), random_rows(1 + rng.below(3), first, edit rng))
     typed = exemption.Pattern.of(written(phrase, edit rng)) else continue

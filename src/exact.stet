@@ -1,7 +1,8 @@
 // Finds `exact` matches among many purchases or charges at once. Asking `matching.propose` takes
 // minutes for 1,000 receipts. The two have to agree.
 import ./matching { Charge, Purchase, days_after, days_before }
-import ./name { Directory, Name }
+import ./name { Name }
+import ./name_directory { Directory }
 
 // A charge may be further after its purchase than before it, so each side has a type of its own.
 pub type PurchaseIndex { index: Index }
