@@ -1,9 +1,7 @@
 // A standing rule that some spending needs no receipt.
 import json { Json }
 import ./money { Cents }
-
-// Says why spending is excused.
-pub type Note = Text where not it.is_blank() and it.char_count() <= 200
+import ./note { Note }
 
 pub type Pattern = Text where not it.is_blank()
 pub type Percent = Int where 1 <= it <= 100

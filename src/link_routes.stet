@@ -6,7 +6,7 @@ import ./access
 import ./books
 import ./link { Share }
 import ./obvious
-import ./report_routes { Period }
+import ./period { Period }
 import ./state { database }
 import ./views
 

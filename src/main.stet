@@ -11,11 +11,11 @@ import server/http
 import server/members
 import server/saved_state
 import ./access { Role }
-import ./accounts
 import ./bookkeepers
 import ./exemption_routes
 import ./ledger_routes
 import ./link_routes
+import ./people_routes
 import ./privacy
 import ./receipt_routes
 import ./report_routes
@@ -23,7 +23,7 @@ import ./state { database }
 import ./waiver_routes
 
 fn add_routes(edit router: http.Router<Text>) {
-  accounts.add_routes(edit router)
+  people_routes.add_routes(edit router)
   receipt_routes.add_routes(edit router)
   ledger_routes.add_routes(edit router)
   link_routes.add_routes(edit router)

@@ -1,7 +1,6 @@
 // The routes that say what's left to do.
 import error
 import json { Json }
-import time
 import server/http { Request, SignedIn }
 import server/verbs { Verbs }
 import ./access
@@ -10,6 +9,7 @@ import ./excuses
 import ./link { Link }
 import ./matching { Proposal }
 import ./paging { Page, Wanted }
+import ./period { Period }
 import ./proposals
 import ./receipt { Receipt }
 import ./state { database, State }
@@ -28,10 +28,6 @@ pub fn add_routes(edit router: http.Router<Text>) {
   router.read("GET /proposals", list_proposals)
   router.read("GET /receipts/:id/proposals", show_proposals)
 }
-
-// Both dates are included.
-pub data Period { from: time.Date?, to: time.Date? }
-pub Period is http.Query
 
 fn list_unsupported(
   caller: SignedIn<Text>,

@@ -1,6 +1,6 @@
 // A waiver excuses part of one entry, as when its receipt is lost.
-import ./exemption { Note }
 import ./link { Link }
+import ./note { Note }
 
 // It holds on to its entry by a link, so that uploads treat the two alike.
 pub data Waiver { link: Link, note: Note }

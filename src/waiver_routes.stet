@@ -4,9 +4,9 @@ import json { Json }
 import server/http { Created, Reply, Request, Response, SignedIn, Staff }
 import server/verbs { Verbs }
 import ./access
-import ./exemption { Note }
 import ./link { Share }
 import ./money { Cents }
+import ./note { Note }
 import ./paging { Page, Wanted }
 import ./state { database }
 import ./views { Status, WaiverView }

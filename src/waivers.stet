@@ -1,10 +1,10 @@
 // The changes to waivers. None of them touches anything else.
 import error
 import server/saved_state { Tx }
-import ./exemption { Note }
 import ./ledger { Entries }
 import ./link { Link, Share }
 import ./money { Cents }
+import ./note { Note }
 import ./revision { Revision }
 import ./state { State }
 import ./waiver { Waiver }

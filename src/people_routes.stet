@@ -1,4 +1,5 @@
-// Logging in, and the household's people. Nobody joins by themselves: the bookkeeper adds them.
+// The routes for logging in, and for the household's people. Nobody joins by themselves: the
+// bookkeeper adds them.
 import error
 import json { Json }
 import server/account
