@@ -27,11 +27,11 @@ pub fn read(text: Str) -> Ledger {
       continue
     }
 
-    if currency is some(earlier) and earlier != draft.spent.currency {
+    if currency is none { currency = draft.spent.currency }
+    if currency != draft.spent.currency {
       fail Invalid { line: block.header.number, problem: :second_currency }
     }
 
-    currency = draft.spent.currency
     draft.respell(declared)
     entries.push(draft.into_entry())
   }

@@ -84,8 +84,8 @@ fn only_exact(state: State, receipts: [Receipt]) -> List<Share?> {
   purchases = PurchaseIndex(receipts.map(it => purchase_of(it) else panic("the receipt is unused")))
   var found = List.filled(receipts.size, List<Share>())
   for row in state.entries.all() {
-    entry_id = row.key()
-    charge = charge_of(state, entry_id, row.value()) else continue
+    charge = charge_of(state, row.key(), row.value()) else continue
+    entry_id = charge.entry_id
     purchases.each_match(charge, at => {
       // Two are enough to leave it.
       if found[at].size < 2 and not receipts[at].is_confirmed_for(entry_id) {

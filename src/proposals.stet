@@ -32,7 +32,7 @@ pub fn awaited_by(link: Link) -> Purchase? {
 }
 
 // Returns what an entry's receipts leave of it, or none if that's nothing.
-pub fn charge_of(state: State, entry_id: Str, entry: Entry) -> Charge? {
+pub fn charge_of(state: State, take entry_id: Text, take entry: Entry) -> Charge? {
   unsupported_cents = try Cents.of(entry.cents - state.supported_cents(entry_id))
   Charge { entry_id, date: entry.date, payee: entry.payee, unsupported_cents }
 }
