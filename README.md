@@ -99,6 +99,12 @@ Confirming 1,000 receipts on the largest ledger takes under 2 seconds, or up to 
 Two extreme uploads are refused, and change nothing: one that takes 30 seconds (503), as when 200 payees a day are alike for 60 words, and one that would write 64 MiB (413), as when 50,000 links to long payees all begin to wait, or 50,000 waivers with the longest notes all move. Send such edits in several uploads.
 
 ## Limits
+- A blank or mistyped period, as in `?from=&to=` or `?form=2027-01-01`, makes `POST /proposals/confirm` confirm every year's receipts. The call also makes a link again after it was removed, and a match may delete a waiver or take a tip that's left on an entry.
+- Some slips in a ledger are accepted and misread. `Rs.50` is read as 0.50, and a posting behind an indented `#` still counts. Spending is missed after `end coment`, with `Expenses :Food`, with `Expenses $5.00` (one space), with a wide digit such as `５`, and in an account that's tagged `type: Expenses`.
+- An amount of spending over 1,000,000,000 gets the whole ledger refused.
+- If a file that was cut short lowers an entry below its link, the link waits until it's decided, even after the whole file is uploaded.
+- If a stored file is damaged, it can't be uploaded again until its receipt is deleted.
+- `GET /reports/decisions` can time out on crowded days with long payees. A smaller `limit` helps.
 - Not every join of two files is caught. If the first file's last posting ends with a note, a bracket, a quote or a point, or if the second file's first date is followed by a tab, two spaces or nothing, the two entries are merged.
 - A declared expense account has to be written exactly as its postings write it. A posting that stores its accents another way isn't counted as spending.
 
