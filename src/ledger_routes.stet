@@ -13,8 +13,10 @@ import ./state { database }
 import ./upload
 import ./views { EntryView }
 
-// At these sizes, an upload that edits every entry takes under 10 s and up to 750 MB. Each edited
-// entry is compared with those of 11 days, so a crowded day costs the square of its size.
+// Each edited entry is compared with those of 11 days, so a crowded day costs the square of its
+// size. At these sizes, editing every entry takes 2 to 4 s and up to 450 MB if the payees differ
+// and entries have two postings. Payees that are alike can run it out of time, and dozens of
+// postings in each entry out of memory. README.md has the figures for those.
 const max_ledger_bytes = 16 << 20
 const max_entries = 50_000
 const max_entries_a_day = 200
