@@ -135,7 +135,8 @@ pub spec fn State.support(self, entry_id: Str) -> Int {
 
 // Returns the same as `supported_cents`, but more slowly, by reading the links. A proof can't see
 // into an index's total, so this decides whether a link or a new waiver has room, which is proved.
-// Carrying, shrinking and restoring a waiver go by the total, and so do the store's rules.
+// Carrying, shrinking and restoring a waiver go by the total, as do the change from old ids and the
+// store's rules.
 pub fn State.count_support(self, entry_id: Str) -> Int {
   claim result == @support(entry_id)
 

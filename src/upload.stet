@@ -1,5 +1,5 @@
-// Replaces the ledger, and brings the links and the waivers up to date with it. On data that
-// today's program saved, each call to old_ids does nothing.
+// Replaces the ledger, and brings the links and the waivers up to date with it. The calls to
+// old_ids do nothing unless the saved data has ids from an early version.
 import server/saved_state { Tx }
 import ./books
 import ./declarations { Declarations }
