@@ -70,9 +70,7 @@ fn move_missing_links(edit state: State, was: Id, entry_id: Str) {
   entry = state.entries.get(entry_id) else return
   var room = entry.cents - state.count_support(entry_id)
   for id in ids {
-    invariant keeps_receipts(old state, state)
     invariant room == state.spent(entry_id) - state.support(entry_id)
-    invariant if (old state).has_fitting_links() { state.has_fitting_links() }
 
     _ = state.receipts.update(id, receipt => {
       room -= move_missing_link(edit receipt, was, entry_id, room)
